@@ -1,0 +1,22 @@
+// Small values that the tests share, with round numbers that can be checked by hand.
+import time
+import ./calendar { Day, Month, month_of }
+import ./schedule { Length, Phase, Schedule }
+import ./money { Dollars }
+
+pub fn day(text: Str) -> Day { time.Date.parse(text) else panic("that isn't a date") }
+
+pub fn month(text: Str) -> Month { month_of(day("{text}-01")) }
+
+fn phase(months: Length, cost: Dollars) -> Phase { Phase { planned: months, months, cost } }
+
+// From December 2026, that's investigation in January to March, permits in April to July, purchase
+// in August and site work in September to November. The lots are ready in December 2027.
+pub fn year_long(start: Str = "2026-12") -> Schedule {
+  Schedule {
+    start: month(start),
+    phases: [
+      phase(1, 1_000), phase(3, 30_000), phase(4, 80_000), phase(1, 5_000), phase(3, 600_000),
+    ],
+  }
+}

@@ -1,0 +1,96 @@
+// When a parcel's stages happen, and what their work costs. A schedule knows nothing of the
+// contract, so nothing here can move a contractual date.
+import ./calendar { EnteredMonth, Month, last_month }
+import ./money { Dollars }
+
+pub table Stage | label: Str {
+  offer         | "Offer"
+  investigation | "Investigation"
+  permits       | "Permits"
+  purchase      | "Purchase"
+  site_work     | "Site work"
+}
+
+pub const max_stage_months = 120
+
+pub type Length = Int where 1 <= it <= max_stage_months, "Give 1 to 120 months."
+
+// One stage of one parcel. It was budgeted over `planned` months, and now takes `months`.
+pub data Phase { planned: Length, months: Length, cost: Dollars }
+
+// The cost is paid in equal parts at the end of each planned month, so a delay adds nothing and
+// takes back nothing. A stage that finishes early pays the rest as it ends.
+fn Phase.spent_after(self, elapsed: Int) -> Int {
+  claim 0 <= result <= @cost
+  claim if elapsed <= 0 { result == 0 }
+  claim if elapsed >= @months { result == @cost }
+
+  if elapsed <= 0 { return 0 }
+  if elapsed >= min(@months, @planned) { return @cost }
+  @cost * elapsed / @planned
+}
+
+// The stages follow one another without a break, and `phases` has one for each Stage.
+pub data Schedule { start: EnteredMonth, phases: [Phase; 5] }
+
+pub fn Schedule.phase(self, stage: Stage) -> Phase { @phases[Int(stage)] }
+
+// The stage's first month.
+pub fn Schedule.start_of(self, stage: Stage) -> Month {
+  @start + @phases[..Int(stage)].sum(phase => phase.months)
+}
+
+// The first month after the stage.
+pub fn Schedule.end_of(self, stage: Stage) -> Month { @start_of(stage) + @phase(stage).months }
+
+// The first month in which the lots can be built on.
+pub fn Schedule.ready(self) -> Month {
+  claim result == @start + @phases.sum(phase => phase.months)
+  claim every stage: Stage { @end_of(stage) <= result }
+
+  @end_of(:site_work)
+}
+
+// This is none before the offer and after site work.
+pub fn Schedule.stage_in(self, month: Month) -> Stage? {
+  Stage.all.first_where(stage => @start_of(stage) <= month < @end_of(stage))
+}
+
+pub fn Schedule.total_cost(self) -> Int { @phases.sum(phase => phase.cost) }
+
+// What the work has cost by the time that this month begins.
+pub fn Schedule.spent_before(self, month: Month) -> Int {
+  claim 0 <= result <= @total_cost()
+
+  Stage.all.sum(stage => @phase(stage).spent_after(month - @start_of(stage)))
+}
+
+// Whether two schedules have spent the same, and finished the same stages, when a month begins.
+pub spec fn Schedule.has_same_past(self, other: Schedule, month: Month) -> Bool {
+  @spent_before(month) == other.spent_before(month)
+    and every stage: Stage { (@end_of(stage) <= month) == (other.end_of(stage) <= month) }
+}
+
+// Makes a stage longer, or shorter if `months` is negative, as far as it can go. The past stays as
+// it was: a stage that's over is left alone, and no stage is made to end before this month does.
+pub fn Schedule.stretch(edit self, stage: Stage, months: Int, now: Month) {
+  claim every month in 0..=now { @has_same_past(old self, month) }
+  claim every other: Stage { other == stage or @phase(other) == (old self).phase(other) }
+
+  if @end_of(stage) <= now { return }
+  shortest = max(1, now - @start_of(stage) + 1)
+  @phases[Int(stage)].months = (@phase(stage).months + months).clamp(shortest, max_stage_months)
+}
+
+// Moves all the work that's left. That changes the start if no month of work is over yet, and
+// otherwise the length of the stage that's under way.
+pub fn Schedule.shift(edit self, months: Int, now: EnteredMonth) {
+  claim every month in 0..=now { @has_same_past(old self, month) }
+  claim min(0, months) <= @ready() - (old self).ready() <= max(0, months)
+
+  if @start >= now {
+    @start = (@start + months).clamp(now, last_month)
+  } else if @stage_in(now) is some(stage) {
+    @stretch(stage, months, now)
+  }
+}
