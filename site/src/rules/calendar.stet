@@ -19,6 +19,12 @@ pub fn month_of(day: time.Date) -> Month { Int(day.year) * 12 + Int(day.month) -
 
 pub fn year_of(month: Month) -> Int { month.floor_div(12) }
 
+pub fn year_month(month: Month) -> time.YearMonth {
+  time.YearMonth { year: year_of(month), month: month.floor_mod(12) + 1 }
+}
+
+pub fn last_day_of(month: Month) -> time.Date { year_month(month).last_day() }
+
 pub fn month_name(month: Month) -> Text { month_names[month.floor_mod(12)] }
 
 pub fn month_text(month: Month) -> Text { "{month_name(month)} {year_of(month)}" }

@@ -3,6 +3,8 @@ import time
 import ./calendar { Day, Month, month_of }
 import ./schedule { Length, Phase, Schedule }
 import ./money { Dollars }
+import ./contract { Contract, Deposit }
+import ./parcel { Lots, Parcel }
 
 pub fn day(text: Str) -> Day { time.Date.parse(text) else panic("that isn't a date") }
 
@@ -18,5 +20,24 @@ pub fn year_long(start: Str = "2026-12") -> Schedule {
     phases: [
       phase(1, 1_000), phase(3, 30_000), phase(4, 80_000), phase(1, 5_000), phase(3, 600_000),
     ],
+  }
+}
+
+pub fn orchard(start: Str = "2026-12", lots: Lots = 40, id: Int = 1, town_id: Int = 1) -> Parcel {
+  Parcel {
+    id,
+    town_id,
+    name: "Orchard",
+    lots,
+    schedule: year_long(start),
+    contract: Contract {
+      price: 2_000_000,
+      close_by: day("2027-09-15"),
+      deposits: [
+        Deposit { amount: 50_000, due: day("2026-12-10"), nonrefundable_from: day("2027-02-10") },
+        Deposit { amount: 100_000, due: day("2027-02-15"), nonrefundable_from: day("2027-03-21") },
+        Deposit { amount: 200_000, due: day("2027-06-01"), nonrefundable_from: day("2027-08-05") },
+      ],
+    },
   }
 }

@@ -1,0 +1,94 @@
+// One land deal, and what it would cost to walk away from it.
+import time
+import ./calendar { Day, EnteredMonth, Month, last_day_of, month_of }
+import ./contract { Contract }
+import ./schedule { Schedule, Stage }
+
+pub type Name = Text where not it.is_blank() and it.size <= 120, "Give a short name."
+pub type Lots = Int where 1 <= it <= 100_000, "Give 1 to 100,000 lots."
+
+pub data Parcel {
+  key id: Int,
+  town_id: Int,
+  name: Name,
+  lots: Lots,
+  schedule: Schedule,
+  contract: Contract,
+  abandoned_on: Day? = none,
+}
+
+pub fn Parcel.is_active(self) -> Bool { @abandoned_on is none }
+
+// Whether there's work left, which could be delayed or abandoned.
+pub fn Parcel.is_open(self, now: Month) -> Bool { @is_active() and now < @schedule.ready() }
+
+// The purchase closes at the end of this month.
+pub fn Parcel.closing(self) -> Month { @schedule.end_of(:purchase) - 1 }
+
+pub fn Parcel.has_closed(self, day: time.Date) -> Bool { @closing() < month_of(day) }
+
+// How far the planned closing is past the month of the contract's deadline.
+pub fn Parcel.months_late(self) -> Int { max(0, @closing() - month_of(@contract.close_by)) }
+
+// All the cash that has gone out by this day, if the deal is still on.
+pub fn Parcel.paid_by(self, day: time.Date) -> Int {
+  for_land = if @has_closed(day) { @contract.price } else { @contract.paid_on(day) }
+  for_land + @schedule.spent_before(month_of(day))
+}
+
+// What becomes of the money that has been paid, if the deal is abandoned.
+pub data Exit { forfeited: Int, spent: Int, refunded: Int }
+
+pub fn Exit.lost(self) -> Int { @forfeited + @spent }
+
+pub fn Parcel.exit_on(self, day: time.Date) -> Exit {
+  spec work = @schedule.spent_before(month_of(day))
+  spec nonrefundable = @contract.deposits.filter(deposit => deposit.nonrefundable_from <= day)
+
+  // The loss is exactly the deposits that have become nonrefundable, plus the money spent. Once the
+  // land is bought that's its whole price, in which the deposits are counted once.
+  claim if @has_closed(day) {
+    result.lost() == @contract.price + work
+  } else {
+    result.lost() == nonrefundable.sum(deposit => deposit.amount) + work
+  }
+
+  // Nobody loses money that they never paid, and no dollar that they did pay goes missing.
+  claim result.forfeited >= 0 and result.spent >= 0 and result.refunded >= 0
+  claim result.lost() + result.refunded == @paid_by(day)
+
+  spent = @schedule.spent_before(month_of(day))
+  if @has_closed(day) {
+    forfeited = @contract.nonrefundable_on(last_day_of(@closing()))
+    return Exit { forfeited, spent: spent + @contract.price - forfeited, refunded: 0 }
+  }
+
+  forfeited = @contract.nonrefundable_on(day)
+  Exit { forfeited, spent, refunded: @contract.paid_on(day) - forfeited }
+}
+
+// What a drag does. It moves all the work that's left, or the end of one stage.
+pub type Grip = whole | end_of(Stage)
+
+pub fn Parcel.delay(edit self, grip: Grip, months: Int, now: EnteredMonth) {
+  // A delay never shifts a contractual deadline, or changes anything else but the schedule.
+  claim identical(self, Parcel { ..old self, schedule: @schedule })
+
+  // It can't unspend money, or undo a purchase.
+  claim every month in 0..=now { @schedule.has_same_past(old @schedule, month) }
+
+  if not @is_active() { return }
+  match grip {
+    :whole => @schedule.shift(months, now)
+    :end_of(stage) => @schedule.stretch(stage, months, now)
+  }
+}
+
+pub fn Parcel.abandon(edit self, today: Day) {
+  claim identical(self, Parcel { ..old self, abandoned_on: @abandoned_on })
+
+  // Abandoning it again can't move the day, and so can't add to the loss.
+  claim (old self).is_active() or identical(self, old self)
+
+  if @is_open(month_of(today)) { @abandoned_on = today }
+}
