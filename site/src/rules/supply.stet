@@ -1,0 +1,104 @@
+// The projection of a town's finished lots against its pace of sales.
+import ./calendar { EnteredMonth, Month }
+import ./parcel { Name, Parcel }
+
+pub type Pace = Int where 0 <= it <= 10_000, "Give a whole number of homes, up to 10,000."
+pub type Stock = Int where 0 <= it <= 1_000_000_000, "Give a whole number of lots."
+
+// `stock` is the finished lots that the town had when the month `counted` began, and `pace` is the
+// homes that it's expected to sell each month.
+pub data Town { key id: Int, name: Name, pace: Pace, stock: Stock, counted: EnteredMonth }
+
+// `available` includes the month's new lots. `short` is the sales that find no lot, which are lost
+// and don't wait for a later month.
+pub data Supply { key month: Month, new_lots: Int, available: Int, sold: Int, short: Int }
+
+// Every lot that the town has had by this month, sold or not.
+spec fn finished_by(town: Town, parcels: [Parcel], month: Int) -> Int {
+  town.stock + parcels.sum(parcel => {
+    is_ours = parcel.town_id == town.id and parcel.abandoned_on is none
+    if is_ours and town.counted < parcel.schedule.end_of(:site_work) <= month {
+      parcel.lots
+    } else {
+      0
+    }
+  })
+}
+
+// Lots that were ready by the time of the count are in the stock already.
+fn Town.new_lots(self, parcels: [Parcel], month: Month) -> Int {
+  claim 0 <= result == finished_by(self, parcels, month) - finished_by(self, parcels, month - 1)
+
+  var lots = 0
+  for at, parcel in parcels {
+    invariant 0
+      <= lots
+      == finished_by(self, parcels[..at], month) - finished_by(self, parcels[..at], month - 1)
+
+    if parcel.town_id == @id
+        and parcel.is_active()
+        and @counted < parcel.schedule.ready() == month {
+      lots += parcel.lots
+    }
+  }
+
+  lots
+}
+
+// Projects every month from the town's count up to `end`.
+fn project(town: Town, parcels: [Parcel], end: Month) -> List<Supply> {
+  claim result.size == max(0, end - town.counted)
+  claim every i, supply in result { supply.month == town.counted + i }
+
+  // The lots available are those whose site work has ended, less those that were sold earlier.
+  claim every i, supply in result {
+    supply.available == finished_by(town, parcels, supply.month) - result[..i].sum(it => it.sold)
+  }
+
+  // The town sells at its pace for as long as it has lots, and never sells one that it hasn't got.
+  claim every supply in result {
+    0 <= supply.sold == min(town.pace, supply.available) and supply.short == town.pace - supply.sold
+  }
+
+  var months = List<Supply>()
+  var left: Int = town.stock
+  for month in town.counted..end {
+    invariant left == finished_by(town, parcels, month - 1) - months.sum(it => it.sold)
+    invariant every i, supply in months {
+      supply.available == finished_by(town, parcels, supply.month) - months[..i].sum(it => it.sold)
+    }
+
+    new_lots = town.new_lots(parcels, month)
+    available = left + new_lots
+    sold = min(town.pace, available)
+    months.push(Supply { month, new_lots, available, sold, short: town.pace - sold })
+    left = available - sold
+  }
+
+  months
+}
+
+// The part of the projection that's still to come.
+pub fn outlook(town: Town, parcels: [Parcel], now: Month, end: Month) -> List<Supply> {
+  project(town, parcels, end).filter(supply => supply.month >= now)
+}
+
+// A run of months in which a town is short of lots, and the sales that it misses in them.
+pub data Gap { key first: Month, last: Month, homes: Int }
+
+pub fn gaps(months: [Supply]) -> List<Gap> {
+  claim result.sum(gap => gap.homes) == months.sum(supply => max(0, supply.short))
+
+  var found = List<Gap>()
+  for supply in months {
+    if supply.short <= 0 { continue }
+    if edit found.last() is some(gap) and gap.last + 1 == supply.month {
+      gap.last = supply.month
+      gap.homes += supply.short
+    } else {
+      found.push(Gap { first: supply.month, last: supply.month, homes: supply.short })
+    }
+  }
+
+  found
+}

@@ -1,0 +1,40 @@
+import ./examples { day, month, orchard }
+
+fn town(stock: Stock, counted: Str = "2027-09") -> Town {
+  Town { id: 1, name: "Alder", pace: 6, stock, counted: month(counted) }
+}
+
+fn next_year(town: Town, parcels: [Parcel]) -> List<Supply> {
+  outlook(town, parcels, month("2027-09"), month("2028-09"))
+}
+
+test "lots arrive in the month after site work, and missed sales aren't made up" {
+  months = next_year(town(10), [orchard()])
+  expect months.map(it => it.available) == [10, 4, 0, 40, 34, 28, 22, 16, 10, 4, 0, 0]
+  expect months.sum(it => it.sold) == 50
+  expect gaps(months) == [
+    Gap { first: month("2027-10"), last: month("2027-11"), homes: 8 },
+    Gap { first: month("2028-06"), last: month("2028-08"), homes: 14 },
+  ]
+}
+
+test "selling the last lot just as more arrive leaves no gap" {
+  expect gaps(next_year(town(18), [orchard(), orchard(id: 2)])).is_empty()
+}
+
+test "another town's parcels and abandoned ones supply nothing" {
+  abandoned = Parcel { ..orchard(), abandoned_on: day("2027-03-01") }
+  expect next_year(town(10), [orchard(town_id: 2), abandoned]) == next_year(town(10), [])
+}
+
+test "an old count is run forward to this month" {
+  expect next_year(town(30, counted: "2027-06"), [orchard("2026-08")])[0].available == 30 - 18 + 40
+}
+
+test "lots that were ready at the count aren't counted again" {
+  expect next_year(town(40), [orchard("2026-09"), orchard("2025-01")]).sum(it => it.sold) == 40
+}
+
+test "a town that sells nothing never runs out" {
+  expect gaps(next_year(Town { ..town(0), pace: 0 }, [])).is_empty()
+}
