@@ -3,6 +3,8 @@ import time
 import ./calendar { Day, Month, month_of }
 import ./schedule { Length, Phase, Schedule }
 import ./money { Dollars }
+import ./board { Board }
+import ./supply { Town }
 import ./contract { Contract, Deposit }
 import ./parcel { Lots, Parcel }
 
@@ -39,5 +41,30 @@ pub fn orchard(start: Str = "2026-12", lots: Lots = 40, id: Int = 1, town_id: In
         Deposit { amount: 200_000, due: day("2027-06-01"), nonrefundable_from: day("2027-08-05") },
       ],
     },
+  }
+}
+
+// From March 2027, Alder's stock lasts until Orchard's lots arrive in December, and those last
+// until Meadow's arrive in June 2028. Birch has no parcels, and runs out in August 2027.
+pub fn two_towns() -> Board {
+  var board = Board()
+  board.put_town(Town { id: 1, name: "Alder", pace: 6, stock: 56, counted: month("2027-03") })
+  board.put_town(Town { id: 2, name: "Birch", pace: 2, stock: 11, counted: month("2027-03") })
+  board.put_parcel(orchard())
+  board.put_parcel(meadow())
+  board
+}
+
+fn meadow() -> Parcel {
+  deposit = Deposit {
+    amount: 75_000,
+    due: day("2027-06-20"),
+    nonrefundable_from: day("2028-02-10"),
+  }
+
+  Parcel {
+    ..orchard("2027-06", lots: 150, id: 2),
+    name: "Meadow",
+    contract: Contract { price: 3_000_000, close_by: day("2028-03-31"), deposits: [deposit] },
   }
 }

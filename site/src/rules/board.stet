@@ -1,0 +1,81 @@
+// All the towns and their parcels. This is the value that's saved.
+import json { Json }
+import ./calendar { Day, EnteredMonth }
+import ./parcel { Grip, Parcel }
+import ./supply { Town }
+
+// Each parcel is listed once and is in exactly one town, so no two towns can sell its lots.
+pub type Board { pub readonly towns: List<Town>, pub readonly parcels: List<Parcel> }
+  // allow(slow-guard): A builder has tens of towns at most.
+  claim every i, a in @towns {
+    every j, b in @towns { i == j or a.id != b.id }
+  }
+  // allow(slow-guard): Parcels are entered by hand, so there are few.
+  claim every i, a in @parcels {
+    every j, b in @parcels { i == j or a.id != b.id }
+  }
+  // allow(slow-guard): Both lists are short.
+  claim every parcel in @parcels {
+    any town in @towns { town.id == parcel.town_id }
+  }
+
+pub Board is Json
+
+pub fn Board.new() -> Board { Board { towns: [], parcels: [] } }
+
+pub fn Board.town(self, id: Int) -> Town? { @towns.first_where(town => town.id == id) }
+
+pub fn Board.parcel(self, id: Int) -> Parcel? { @parcels.first_where(parcel => parcel.id == id) }
+
+pub fn Board.parcels_in(self, town_id: Int) -> List<Parcel> {
+  @parcels.filter(parcel => parcel.town_id == town_id)
+}
+
+// Adds a town, or replaces the one that has its id.
+pub fn Board.put_town(edit self, town: Town) {
+  if @towns.find_where(other => other.id == town.id) is some(at) {
+    @towns[at] = town
+  } else {
+    @towns.push(town)
+  }
+}
+
+// Adds a parcel, or replaces the one that has its id. Returns false if its town has gone.
+pub fn Board.put_parcel(edit self, parcel: Parcel) -> ignorable Bool {
+  if not @towns.any(town => town.id == parcel.town_id) { return false }
+  if @parcels.find_where(other => other.id == parcel.id) is some(at) {
+    @parcels[at] = parcel
+  } else {
+    @parcels.push(parcel)
+  }
+
+  true
+}
+
+pub fn Board.remove_parcel(edit self, id: Int) { @parcels.retain(parcel => parcel.id != id) }
+
+pub fn Board.remove_town(edit self, id: Int) {
+  @parcels.retain(parcel => parcel.town_id != id)
+  @towns.retain(town => town.id != id)
+}
+
+pub fn Board.delay(edit self, id: Int, grip: Grip, months: Int, now: EnteredMonth) {
+  // No contract on the board changes, and no other parcel moves.
+  claim @parcels.size == old @parcels.size
+  claim every i, before in old @parcels {
+    @parcels[i].contract == before.contract and (before.id == id or @parcels[i] == before)
+  }
+
+  at = @parcels.find_where(parcel => parcel.id == id) else return
+  @parcels[at].delay(grip, months, now)
+}
+
+pub fn Board.abandon(edit self, id: Int, today: Day) {
+  at = @parcels.find_where(parcel => parcel.id == id) else return
+  @parcels[at].abandon(today)
+}
+
+pub fn Board.restore(edit self, id: Int) {
+  at = @parcels.find_where(parcel => parcel.id == id) else return
+  @parcels[at].abandoned_on = none
+}
