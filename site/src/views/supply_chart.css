@@ -1,0 +1,23 @@
+.supply { height: 96px; align-self: end; }
+.month { position: absolute; inset-block: 0; padding: 20px 1px 2px; display: grid; grid-template-rows: 1fr 10px; }
+.month:hover { background: color-mix(in srgb, var(--foreground) 6%, transparent); }
+.above { position: relative; }
+.below { margin-inline: -1px; padding-inline: 1px; border-top: 1px solid var(--input); }
+
+.stock { position: absolute; inset: auto 0 0; border-radius: 2px 2px 0 0; background: var(--lots-soft); }
+.stock.fresh { background: var(--lots); }
+.short { border-radius: 0 0 2px 2px; background: var(--shortage); }
+
+.arrival {
+  position: absolute; bottom: 100%; left: 50%; translate: -50%;
+  font-size: 11px; font-weight: 700; color: var(--success);
+}
+
+.gap-label {
+  position: absolute; bottom: 24px; display: flex; flex-direction: column; align-items: center;
+  font-size: 11px; line-height: 1.2; color: var(--destructive); pointer-events: none;
+}
+
+@media (prefers-reduced-motion: no-preference) {
+  .stock, .short { transition: height 140ms; }
+}

@@ -1,0 +1,51 @@
+// A town's finished lots in each month. Sales that find no lot hang below the line.
+import ../rules/calendar { month_text }
+import ../rules/supply { Supply, gaps }
+import ./axis { Axis, share }
+import ./words
+
+fn describe(supply: Supply) -> Text {
+  missed = if supply.short > 0 { ", {words.sales(supply.short)} missed" } else { "" }
+  "{month_text(supply.month)}: {words.lots(supply.available)} available, {supply.sold} sold{missed}"
+}
+
+pub view SupplyChart(months: List<Supply>, axis: Axis) {
+  live peak = months.map(it => it.available).max() else 0
+
+  <div class="track supply" role="img" aria-label="Finished lots in each month">
+    for supply in months {
+      <div
+        class="month"
+        style.left="{axis.at(supply.month)}%"
+        style.width="{axis.width(1)}%"
+        data-tip={describe(supply)}
+      >
+        <div class="above">
+          <div
+            class="stock"
+            class.fresh={supply.new_lots > 0}
+            style.height="{share(supply.available, @peak)}%"
+          >
+            if supply.new_lots > 0 { <span class="arrival">"+{supply.new_lots}"</span> }
+          </div>
+        </div>
+        <div class="below">
+          <div
+            class="short"
+            style.height="{share(supply.short, supply.short + supply.sold)}%"
+          ></div>
+        </div>
+      </div>
+    }
+    for gap in gaps(months) {
+      <span
+        class="gap-label"
+        style.left="{axis.at(gap.first)}%"
+        style.width="{axis.width(gap.last + 1 - gap.first)}%"
+      >
+        <b>"−{gap.homes}"</b>
+        if gap.last - gap.first >= 2 { " sales" }
+      </span>
+    }
+  </div>
+}

@@ -1,0 +1,39 @@
+// One town on the board.
+import ../rules/calendar { month_text }
+import ../rules/parcel { Parcel }
+import ../rules/supply { Town, gaps, outlook }
+import ../state/clock
+import ./axis { Axis }
+import ./supply_chart { SupplyChart }
+import ./words
+
+pub view TownSection(town: Town, parcels: List<Parcel>, axis: Axis) {
+  live months = outlook(town, parcels, clock.now, axis.end)
+  live shortages = gaps(@months)
+
+  <section class="town" aria-label={town.name}>
+    <div class="guides" aria-hidden="true">
+      for gap in @shortages {
+        <span
+          class="gap-band"
+          style.left="{axis.at(gap.first)}%"
+          style.width="{axis.width(gap.last + 1 - gap.first)}%"
+        ></span>
+      }
+    </div>
+    <div class="lane">
+      <div class="lane-label">
+        <h2>{town.name}</h2>
+        <small class="town-facts">
+          "{words.lots(@months.first()?.available else town.stock)} now · sells {town.pace} a month"
+        </small>
+        if @shortages.first() is some(gap) {
+          <span class="badge danger">"Runs out {month_text(gap.first)}"</span>
+        } else {
+          <span class="badge success">"Covered to {month_text(axis.end - 1)}"</span>
+        }
+      </div>
+      <SupplyChart months={@months} axis={axis}/>
+    </div>
+  </section>
+}
