@@ -11,11 +11,10 @@
   --lots: light-dark(#2c7d58, #6cc497);
   --lots-soft: light-dark(#a9d3b9, #35624b);
   --shortage: light-dark(#d6402f, #f0705f);
-  --deposit: #f0a92e;
   --label-width: 204px;
 }
 
-body { background: var(--paper); font-variant-numeric: tabular-nums; }
+html, body { background: var(--paper); font-variant-numeric: tabular-nums; }
 main { padding: 16px 20px; }
 
 .top-bar { display: flex; align-items: center; gap: 6px; padding: 14px 20px 0; }
@@ -51,6 +50,16 @@ span.tick { color: var(--muted-foreground); }
 .year-line { border-left: 1px solid var(--border); }
 .today-line { z-index: 2; border-left: 1px solid var(--foreground); opacity: 0.6; }
 .gap-band { background: color-mix(in srgb, var(--shortage) 12%, transparent); }
+
+.stage-offer { background: light-dark(#d5d8de, #565b66); color: light-dark(#1c2433, #fff); }
+.stage-investigation { background: light-dark(#b3cbe8, #3d5a80); color: light-dark(#1c2433, #fff); }
+.stage-permits { background: light-dark(#4f77b0, #4a72ad); color: #fff; }
+.stage-purchase { background: light-dark(#232f55, #b4c1f0); color: light-dark(#fff, #1c2433); }
+.stage-site_work { background: light-dark(#d9bf97, #7a6240); color: light-dark(#3d2c10, #fff); }
+.swatch { flex: none; width: 12px; height: 12px; border-radius: 3px; }
+
+.diamond { flex: none; width: 10px; height: 10px; rotate: 45deg; border: 2px solid var(--warning-mark); background: var(--card); }
+.diamond.hard { background: var(--warning-mark); }
 
 @media (max-width: 860px) {
   :root { --label-width: 152px; }

@@ -3,6 +3,7 @@ import ../rules/board { Board }
 import ../rules/calendar { month_name, year_of }
 import ../state/clock
 import ./axis { Axis }
+import ./legend { Legend }
 import ./town_section { TownSection }
 
 pub view Timeline(board: Board, axis: Axis) {
@@ -22,6 +23,7 @@ pub view Timeline(board: Board, axis: Axis) {
       </div>
     </div>
   </div>
+  <Legend/>
 }
 
 view Ruler(axis: Axis) {

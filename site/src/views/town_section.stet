@@ -4,6 +4,7 @@ import ../rules/parcel { Parcel }
 import ../rules/supply { Town, gaps, outlook }
 import ../state/clock
 import ./axis { Axis }
+import ./parcel_lane { ParcelLane }
 import ./supply_chart { SupplyChart }
 import ./words
 
@@ -35,5 +36,6 @@ pub view TownSection(town: Town, parcels: List<Parcel>, axis: Axis) {
       </div>
       <SupplyChart months={@months} axis={axis}/>
     </div>
+    for parcel in parcels { <ParcelLane parcel={parcel} axis={axis}/> }
   </section>
 }

@@ -1,5 +1,6 @@
 // How figures are put into words.
-import ../rules/calendar { month_name, month_text, year_of }
+import ../rules/parcel { Parcel }
+import ../rules/calendar { Month, month_name, month_text, year_of }
 import ../rules/supply { Gap }
 
 pub fn months(count: Int) -> Text { count.with_noun("month", "months") }
@@ -13,4 +14,22 @@ pub fn period(gap: Gap) -> Text {
   is_one_year = year_of(gap.first) == year_of(gap.last)
   from = if is_one_year { month_name(gap.first) } else { month_text(gap.first) }
   "{from} to {month_text(gap.last)}"
+}
+
+pub fn dollars(amount: Int) -> Text { "${amount.with_commas()}" }
+
+// A rounded amount, for where there's little room.
+pub fn short_dollars(amount: Int) -> Text {
+  if amount < 1_000 { return "${amount}" }
+  if amount < 999_500 { return "${(amount + 500) / 1_000}k" }
+  "${(F64(amount) / 1_000_000.0).to_fixed(2)}M"
+}
+
+expect [999, 1_500, 999_499, 999_500, 2_346_000].map(short_dollars)
+  == ["$999", "$2k", "$999k", "$1.00M", "$2.35M"]
+
+pub fn status(parcel: Parcel, now: Month) -> Text {
+  if not parcel.is_active() { return "Abandoned" }
+  if now < parcel.schedule.start { return "Not started" }
+  parcel.schedule.stage_in(now)?.label else "Finished"
 }

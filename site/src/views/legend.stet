@@ -1,0 +1,15 @@
+import icons { Icon }
+import ../rules/schedule { Stage }
+
+pub view Legend() {
+  <ul class="legend" aria-label="Legend">
+    for stage in Stage.all {
+      <li><span class="swatch stage-{stage.name}"></span>{stage.label}</li>
+    }
+    <li><span class="swatch lots"></span>"Finished lots"</li>
+    <li><span class="swatch missed"></span>"Missed sales"</li>
+    <li><span class="diamond"></span>"Deposit turns nonrefundable"</li>
+    <li><span class="diamond hard"></span>"Already has"</li>
+    <li><Icon name={icons.flag_triangle_right}/>"Closing deadline"</li>
+  </ul>
+}

@@ -1,0 +1,17 @@
+.parcel { min-height: 50px; }
+.lane-label strong { max-width: 100%; overflow: hidden; text-overflow: ellipsis; white-space: nowrap; font-weight: 600; }
+
+.bar { position: absolute; top: 21px; height: 23px; display: flex; border-radius: 5px; }
+.stage { position: relative; container-type: inline-size; display: grid; place-items: center; box-shadow: inset -1px 0 var(--card); }
+.stage:first-child { border-radius: 5px 0 0 5px; }
+.stage-name { font-size: 11px; font-weight: 600; white-space: nowrap; }
+@container (max-width: 72px) { .stage-name { display: none; } }
+
+.lots-ready {
+  position: absolute; left: 100%; inset-block: 0; padding: 0 13px 0 7px; display: flex; align-items: center;
+  clip-path: polygon(0 0, calc(100% - 8px) 0, 100% 50%, calc(100% - 8px) 100%, 0 100%);
+  background: var(--lots); color: var(--card); font-size: 11px; font-weight: 700; white-space: nowrap;
+}
+
+.abandoned .track { filter: grayscale(1); opacity: 0.35; }
+.abandoned strong { color: var(--muted-foreground); text-decoration: line-through; }

@@ -1,0 +1,16 @@
+import test_tabs { wait }
+import ../visits { open_board, percent, read_all }
+
+with test_tabs
+
+test "a parcel's stages and dates are drawn where they fall among the board's 39 months" {
+  tab = open_board()
+  expect read_all(tab, ".parcel small") == ["40 lots · Investigation", "150 lots · Not started"]
+  expect percent(tab, "#parcel-2 .bar", "left") == "15.4"
+  expect percent(tab, "#parcel-2 .bar", "width") == "30.8"
+  expect percent(tab, "#parcel-2 .stage-permits", "width") == "33.3"
+  expect percent(tab, "#parcel-2 .deposit-mark", "left") == "36.7"
+  expect percent(tab, "#parcel-2 .close-by", "left") == "41.0"
+  expect read_all(tab, "#parcel-2 .deposit-mark") == ["$75k"]
+  expect read_all(tab, ".parcel .diamond.hard").size == 1
+}
