@@ -1,20 +1,19 @@
-import icons { Icon }
 import widgets/tooltips
 import ./state/clock
-import ./state/plan
+import ./state/commands
+import ./state/drag
 import ./views/axis { Axis, months_of_history }
 import ./views/timeline { Timeline }
+import ./views/top_bar { TopBar }
 
 view Page() {
   live axis = Axis { first: clock.now - months_of_history, end: clock.now + 36 }
 
-  <div class="app">
-    <header class="top-bar">
-      <h1><Icon name={icons.land_plot}/>"Land Deal Runway"</h1>
-    </header>
+  <div class="app" on.keydown={commands.press(event)}>
+    <TopBar/>
     <main>
-      <Timeline board={plan.saved} axis={@axis}/>
+      <Timeline board={drag.board} axis={@axis}/>
     </main>
-    <tooltips.Tooltips/>
+    if drag.held is none { <tooltips.Tooltips/> }
   </div>
 }

@@ -7,6 +7,11 @@
 .stage-name { font-size: 11px; font-weight: 600; white-space: nowrap; }
 @container (max-width: 72px) { .stage-name { display: none; } }
 
+.bar[aria-readonly="false"] { cursor: grab; touch-action: pan-y; }
+.bar.held[aria-readonly="false"] { cursor: grabbing; box-shadow: 0 2px 8px #0005; }
+.handle { position: absolute; inset: 0 0 0 auto; width: 9px; cursor: col-resize; }
+.bar:hover .handle::after { content: ""; position: absolute; inset: 6px 3px; border-inline: 1px solid; opacity: 0.8; }
+
 .lots-ready {
   position: absolute; left: 100%; inset-block: 0; padding: 0 13px 0 7px; display: flex; align-items: center;
   clip-path: polygon(0 0, calc(100% - 8px) 0, 100% 50%, calc(100% - 8px) 100%, 0 100%);

@@ -1,40 +1,69 @@
 // One parcel on the board: its stages as a bar, with its contract's dates pinned above them.
+import page
 import ../rules/calendar { month_text }
-import ../rules/parcel { Parcel }
+import ../rules/parcel { Grip, Parcel }
 import ../rules/schedule { Stage }
 import ../state/clock
+import ../state/drag
+import ../state/plan
 import ./axis { Axis, share }
 import ./contract_marks { ContractMarks }
 import ./words
 
 pub view ParcelLane(parcel: Parcel, axis: Axis) {
-  live length = parcel.schedule.ready() - parcel.schedule.start
-
   <div class="lane parcel" id="parcel-{parcel.id}" class.abandoned={not parcel.is_active()}>
     <div class="lane-label">
       <strong>{parcel.name}</strong>
       <small>"{words.lots(parcel.lots)} · {words.status(parcel, clock.now)}"</small>
     </div>
     <div class="track">
-      <div
-        class="bar"
-        style.left="{axis.at(parcel.schedule.start)}%"
-        style.width="{axis.width(@length)}%"
-      >
-        for stage in Stage.all {
-          <div
-            class="stage stage-{stage.name}"
-            style.width="{share(parcel.schedule.phase(stage).months, @length)}%"
-            style.padding-left="{share(hidden_months(parcel, stage, axis), @length)}%"
-            data-tip={describe(parcel, stage)}
-          >
-            <span class="stage-name">{stage.label}</span>
-          </div>
-        }
-        <span class="lots-ready">{words.lots(parcel.lots)}</span>
-      </div>
+      <Bar parcel={parcel} axis={axis}/>
       <ContractMarks parcel={parcel} axis={axis}/>
     </div>
+  </div>
+}
+
+view Bar(parcel: Parcel, axis: Axis) {
+  live length = parcel.schedule.ready() - parcel.schedule.start
+
+  fn grab(grip: Grip, event: PointerEvent) {
+    track = page.rect(".ruler .track") else return
+    drag.begin(parcel.id, grip, event, track.width / F64(axis.end - axis.first))
+  }
+
+  <div
+    class="bar"
+    class.held={drag.held?.id == parcel.id}
+    role="slider"
+    tabindex="0"
+    aria-label="Move {parcel.name}"
+    aria-valuenow={max(0, parcel.schedule.ready() - clock.now)}
+    aria-valuetext="Lots ready {month_text(parcel.schedule.ready())}"
+    aria-readonly={not parcel.is_open(clock.now)}
+    style.left="{axis.at(parcel.schedule.start)}%"
+    style.width="{axis.width(@length)}%"
+    on.pointerdown={grab(:whole, event)}
+    on.pointermove={drag.follow(event)}
+    on.pointerup={drag.drop(event)}
+    on.pointercancel={drag.cancel()}
+    on.keydown.left.prevent={plan.delay(parcel.id, :whole, -1)}
+    on.keydown.right.prevent={plan.delay(parcel.id, :whole, 1)}
+  >
+    for stage in Stage.all {
+      <div
+        class="stage stage-{stage.name}"
+        style.width="{share(parcel.schedule.phase(stage).months, @length)}%"
+        style.padding-left="{share(hidden_months(parcel, stage, axis), @length)}%"
+        data-tip={describe(parcel, stage)}
+      >
+        <span class="stage-name">{stage.label}</span>
+        if parcel.is_active() and parcel.schedule.end_of(stage) > clock.now {
+          // This hears the press before the bar does, so its grip is the one that's held.
+          <span class="handle" on.pointerdown={grab(:end_of(stage), event)}></span>
+        }
+      </div>
+    }
+    <span class="lots-ready">{words.lots(parcel.lots)}</span>
   </div>
 }
 

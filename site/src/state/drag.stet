@@ -1,0 +1,47 @@
+// A parcel that's being dragged. The page shows where it would land, and saves only at the drop.
+import ../rules/board { Board }
+import ../rules/calendar { EnteredMonth }
+import ../rules/parcel { Grip }
+import ./clock
+import ./plan
+
+pub data Drag { id: Int, grip: Grip, pointer: Int, from_x: F64, month_pixels: F64, months: Int = 0 }
+
+pub var held: Drag? = none
+
+// Every figure on the page comes from this board, so they all follow the pointer.
+pub live board = previewed(plan.saved, @held, clock.now)
+
+fn previewed(take saved: Board, moving: Drag?, now: EnteredMonth) -> Board {
+  if moving is some(drag) { saved.delay(drag.id, drag.grip, drag.months, now) }
+  saved
+}
+
+pub fn begin(id: Int, grip: Grip, event: PointerEvent, month_pixels: F64) {
+  if event.button != 0 or @held is not none { return }
+  @held = Drag { id, grip, pointer: event.id, from_x: event.client_x, month_pixels }
+}
+
+pub fn follow(event: PointerEvent) {
+  drag = @held else return
+  if drag.pointer != event.id { return }
+  months = ((event.client_x - drag.from_x) / drag.month_pixels).round().to_int() else return
+  @held = Drag { ..drag, months }
+}
+
+pub fn drop(event: PointerEvent) {
+  drag = @held else return
+  if drag.pointer != event.id { return }
+  @held = none
+  plan.delay(drag.id, drag.grip, drag.months)
+}
+
+pub fn cancel() { @held = none }
+
+// A button that's let go in another window may never be reported.
+task cancel_on_leaving {
+  loop {
+    await Window.wait_for(["blur"])
+    cancel()
+  }
+}

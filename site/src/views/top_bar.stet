@@ -1,0 +1,26 @@
+import icons { Icon }
+import ../state/plan
+
+pub view TopBar() {
+  <header class="top-bar">
+    <h1><Icon name={icons.land_plot}/>"Land Deal Runway"</h1>
+    <button
+      class="ghost icon"
+      aria-label="Undo"
+      data-tip="Undo"
+      disabled={not plan.can_undo}
+      on.click={plan.undo()}
+    >
+      <Icon name={icons.undo_2}/>
+    </button>
+    <button
+      class="ghost icon"
+      aria-label="Redo"
+      data-tip="Redo"
+      disabled={not plan.can_redo}
+      on.click={plan.redo()}
+    >
+      <Icon name={icons.redo_2}/>
+    </button>
+  </header>
+}
