@@ -15,9 +15,10 @@
 }
 
 html, body { background: var(--paper); font-variant-numeric: tabular-nums; }
+.app { display: grid; grid-template-columns: minmax(0, 1fr) 356px; }
 main { padding: 16px 20px; }
 
-.top-bar { display: flex; align-items: center; gap: 6px; padding: 14px 20px 0; }
+.top-bar { display: flex; align-items: center; gap: 6px; margin-bottom: 14px; }
 .top-bar h1 { display: flex; align-items: center; gap: 10px; margin: 0 auto 0 0; font: 700 24px var(--serif); }
 .top-bar h1 svg { flex: none; width: 34px; height: 34px; padding: 7px; border-radius: 8px; background: var(--forest); color: #cfe8d8; }
 
@@ -61,9 +62,21 @@ span.tick { color: var(--muted-foreground); }
 .diamond { flex: none; width: 10px; height: 10px; rotate: 45deg; border: 2px solid var(--warning-mark); background: var(--card); }
 .diamond.hard { background: var(--warning-mark); }
 
+.figures { display: grid; grid-template-columns: 1fr; gap: 4px; margin: 0; font-size: 13px; }
+.figures > div { display: flex; justify-content: space-between; gap: 8px; }
+.figures dt { color: var(--muted-foreground); font-weight: 400; }
+.figures dd { margin: 0; font-weight: 600; white-space: nowrap; }
+.figures .total { padding-top: 4px; border-top: 1px solid var(--input); }
+.figures .total > * { color: var(--foreground); font-size: 16px; font-weight: 700; }
+
+@media (max-width: 1100px) {
+  .app { display: block; }
+  main { min-height: 100dvh; }
+}
+
 @media (max-width: 860px) {
   :root { --label-width: 152px; }
-  main, .top-bar { padding-inline: 10px; }
+  main { padding-inline: 10px; }
   .top-bar h1 { font-size: 17px; }
   .timeline-frame { overflow-x: auto; }
   .timeline { min-width: 820px; }

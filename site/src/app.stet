@@ -3,6 +3,7 @@ import ./state/clock
 import ./state/commands
 import ./state/drag
 import ./views/axis { Axis, months_of_history }
+import ./views/side_panel { SidePanel }
 import ./views/timeline { Timeline }
 import ./views/top_bar { TopBar }
 
@@ -10,10 +11,11 @@ view Page() {
   live axis = Axis { first: clock.now - months_of_history, end: clock.now + 36 }
 
   <div class="app" on.keydown={commands.press(event)}>
-    <TopBar/>
     <main>
+      <TopBar/>
       <Timeline board={drag.board} axis={@axis}/>
     </main>
+    <SidePanel board={drag.board} end={@axis.end}/>
     if drag.held is none { <tooltips.Tooltips/> }
   </div>
 }

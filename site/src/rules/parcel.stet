@@ -30,6 +30,10 @@ pub fn Parcel.has_closed(self, day: time.Date) -> Bool { @closing() < month_of(d
 // How far the planned closing is past the month of the contract's deadline.
 pub fn Parcel.months_late(self) -> Int { max(0, @closing() - month_of(@contract.close_by)) }
 
+pub fn Parcel.will_close_late(self, today: time.Date) -> Bool {
+  @is_active() and not @has_closed(today) and @months_late() > 0
+}
+
 // All the cash that has gone out by this day, if the deal is still on.
 pub fn Parcel.paid_by(self, day: time.Date) -> Int {
   for_land = if @has_closed(day) { @contract.price } else { @contract.paid_on(day) }

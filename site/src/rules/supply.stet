@@ -102,3 +102,13 @@ pub fn gaps(months: [Supply]) -> List<Gap> {
 
   found
 }
+
+// The sales that `after` misses and `before` didn't. Both have to cover the same months.
+pub fn gaps_opened(before: [Supply], after: [Supply]) -> List<Gap> {
+  require before.size == after.size
+
+  gaps(List.filled_by(after.size, i => Supply {
+    ..after[i],
+    short: after[i].short - before[i].short,
+  }))
+}

@@ -12,6 +12,13 @@ pub var held: Drag? = none
 // Every figure on the page comes from this board, so they all follow the pointer.
 pub live board = previewed(plan.saved, @held, clock.now)
 
+// The parcel as it was, if there's a drag or a recent change whose effects should be shown.
+pub live compared = if @held is some(drag) and @board != plan.saved {
+  plan.baseline(drag.id)
+} else {
+  plan.trial
+}
+
 fn previewed(take saved: Board, moving: Drag?, now: EnteredMonth) -> Board {
   if moving is some(drag) { saved.delay(drag.id, drag.grip, drag.months, now) }
   saved

@@ -2,19 +2,27 @@
 import storage
 import extra/undo { History }
 import ../rules/board { Board }
-import ../rules/parcel { Grip }
+import ../rules/parcel { Grip, Parcel }
 import ../rules/sample { sample_board }
 import ./clock
 
 var history = History<Board>.new(max_steps: 200)
 
+// The parcel that's being tried out, as it was before its latest run of moves.
+pub var trial: Parcel? = none
+
 // After another tab has saved, Undo would erase its work.
-live slot = storage.slot("board", Board(), on.outside_change: @history.clear())
+live slot = storage.slot("board", Board(), on.outside_change: forget_changes())
 
 pub live is_sample = @slot.found is none
 pub live saved = @slot.found else sample_board(clock.now)
 pub live can_undo = @history.can_undo()
 pub live can_redo = @history.can_redo()
+
+fn forget_changes() {
+  @history.clear()
+  @trial = none
+}
 
 // Makes a change as one step for Undo. One that changes nothing isn't a step.
 pub fn change(make_change: fn(edit Board)) {
@@ -23,21 +31,45 @@ pub fn change(make_change: fn(edit Board)) {
   make_change(edit board)
   if board == @saved { return }
   @history.record(@saved)
+  save(board)
+}
+
+fn save(board: Board) {
   @slot.set(board)
+  @trial = none
+}
+
+// What a change to this parcel is compared with. Three moves of a month show as one of three.
+pub fn baseline(id: Int) -> Parcel? {
+  if @trial?.id == id { @trial } else { @saved.parcel(id) }
+}
+
+fn try_out(id: Int, make_change: fn(edit Board)) {
+  @slot.read_again()
+  before = baseline(id)
+  change(make_change)
+  @trial = if before == @saved.parcel(id) { none } else { before }
+}
+
+pub fn keep_trial() { @trial = none }
+
+pub fn revert_trial() {
+  before = @trial else return
+  change(board => board.put_parcel(before))
 }
 
 pub fn delay(id: Int, grip: Grip, months: Int) {
-  change(board => board.delay(id, grip, months, clock.now))
+  try_out(id, board => board.delay(id, grip, months, clock.now))
 }
 
 pub fn undo() {
   @slot.read_again()
   var board = copy @saved
-  if @history.undo(edit board) { @slot.set(board) }
+  if @history.undo(edit board) { save(board) }
 }
 
 pub fn redo() {
   @slot.read_again()
   var board = copy @saved
-  if @history.redo(edit board) { @slot.set(board) }
+  if @history.redo(edit board) { save(board) }
 }

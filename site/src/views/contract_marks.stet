@@ -19,8 +19,7 @@ fn has_room(deposit: Deposit, deposits: [Deposit], axis: Axis) -> Bool {
 
 pub view ContractMarks(parcel: Parcel, axis: Axis) {
   live deadline = axis.at_day(parcel.contract.close_by)
-  live is_late =
-    parcel.is_active() and parcel.months_late() > 0 and not parcel.has_closed(clock.today)
+  live is_late = parcel.will_close_late(clock.today)
 
   if @is_late {
     <span

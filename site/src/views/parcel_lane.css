@@ -12,6 +12,8 @@
 .handle { position: absolute; inset: 0 0 0 auto; width: 9px; cursor: col-resize; }
 .bar:hover .handle::after { content: ""; position: absolute; inset: 6px 3px; border-inline: 1px solid; opacity: 0.8; }
 
+.was { position: absolute; top: 44px; height: 5px; border: 1.5px dashed var(--muted-foreground); border-top: 0; }
+
 .lots-ready {
   position: absolute; left: 100%; inset-block: 0; padding: 0 13px 0 7px; display: flex; align-items: center;
   clip-path: polygon(0 0, calc(100% - 8px) 0, 100% 50%, calc(100% - 8px) 100%, 0 100%);

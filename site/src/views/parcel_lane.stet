@@ -17,6 +17,13 @@ pub view ParcelLane(parcel: Parcel, axis: Axis) {
       <small>"{words.lots(parcel.lots)} · {words.status(parcel, clock.now)}"</small>
     </div>
     <div class="track">
+      if drag.compared is some(before) and before.id == parcel.id {
+        <span
+          class="was"
+          style.left="{axis.at(before.schedule.start)}%"
+          style.width="{axis.width(before.schedule.ready() - before.schedule.start)}%"
+        ></span>
+      }
       <Bar parcel={parcel} axis={axis}/>
       <ContractMarks parcel={parcel} axis={axis}/>
     </div>

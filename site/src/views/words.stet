@@ -22,10 +22,11 @@ pub fn dollars(amount: Int) -> Text { "${amount.with_commas()}" }
 pub fn short_dollars(amount: Int) -> Text {
   if amount < 1_000 { return "${amount}" }
   if amount < 999_500 { return "${(amount + 500) / 1_000}k" }
-  "${(F64(amount) / 1_000_000.0).to_fixed(2)}M"
+  hundredths = (amount + 5_000) / 10_000
+  "${hundredths / 100}.{(hundredths % 100).zero_pad(2)}M"
 }
 
-expect [999, 1_500, 999_499, 999_500, 2_346_000].map(short_dollars)
+expect [999, 1_500, 999_499, 999_500, 2_345_000].map(short_dollars)
   == ["$999", "$2k", "$999k", "$1.00M", "$2.35M"]
 
 pub fn status(parcel: Parcel, now: Month) -> Text {

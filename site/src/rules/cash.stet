@@ -1,0 +1,25 @@
+// The money that a parcel ties up as time goes on.
+import time
+import ./calendar { Month, last_day_of, month_of }
+import ./parcel { Parcel }
+
+// What's still to be paid after today, in this month and the eleven that follow.
+pub fn to_pay_in_a_year(parcel: Parcel, today: time.Date) -> Int {
+  if not parcel.is_active() { return 0 }
+  last = month_of(today) + 11
+  contract = parcel.contract
+  for_land = if parcel.closing() <= last {
+    contract.price
+  } else {
+    contract.paid_on(last_day_of(last))
+  }
+
+  for_land + parcel.schedule.spent_before(last + 1) - parcel.paid_by(today)
+}
+
+// What walking away would lose if the permits were refused on their last day. A delay raises this,
+// since deposits go on becoming nonrefundable while the answer is awaited.
+pub fn committed_before_permits(parcel: Parcel) -> Int {
+  end = parcel.schedule.end_of(:permits)
+  parcel.contract.nonrefundable_on(last_day_of(end - 1)) + parcel.schedule.spent_before(end)
+}

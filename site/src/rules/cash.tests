@@ -1,0 +1,12 @@
+import ./examples { day, orchard }
+
+test "a year's payments run to the end of the twelfth month" {
+  // This closes in February 2028, and the next one closes a month too late to count.
+  expect to_pay_in_a_year(orchard("2027-06"), day("2027-03-01")) == 2_000_000 - 150_000 + 116_000
+  expect to_pay_in_a_year(orchard("2027-07"), day("2027-03-01")) == 200_000 + 111_000
+}
+
+test "a month's delay puts the last deposit at risk before the permits are in" {
+  expect committed_before_permits(orchard("2026-12")) == 150_000 + 111_000
+  expect committed_before_permits(orchard("2027-01")) == 350_000 + 111_000
+}

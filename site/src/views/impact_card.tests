@@ -1,0 +1,33 @@
+import test_tabs { css }
+import ../visits { hold, open_board, read_all, ready }
+
+with test_tabs
+
+test "a drag shows its gap, its missed deadline and its money before it's dropped" {
+  tab = open_board()
+  hold(tab, "#parcel-1 .stage-permits", 4)
+  expect read_all(tab, ".impact h2") == ["Orchard, 4 months later"]
+  expect read_all(tab, ".impact li")
+    == ["Alder loses 22 sales, Dec 2027 to Mar 2028", "Misses the closing deadline of Sep 15, 2027"]
+  expect read_all(tab, ".impact dd")
+    == ["Dec 2027 → Apr 2028", "$71k", "$261k → $461k", "$2.55M → $2.35M"]
+}
+
+test "several moves add up, and are put back together" {
+  tab = open_board()
+  for _ in 0..2 { tab.press_in("Move Meadow", "left") }
+  expect read_all(tab, ".impact h2") == ["Meadow, 2 months earlier"]
+  expect read_all(tab, ".impact li") == ["No new gap in Alder up to Feb 2030"]
+  tab.click("Put it back")
+  expect ready(tab, "Meadow") == "Jun 2028" and not tab.is_visible(css(".impact"))
+}
+
+test "once a move is kept, the next is compared with it" {
+  tab = open_board()
+  tab.press_in("Move Orchard", "right")
+  tab.click("Keep it")
+  tab.press_in("Move Orchard", "left")
+  expect read_all(tab, ".impact .success") == ["Alder gains 4 sales, Dec 2027"]
+  tab.click("Undo")
+  expect not tab.is_visible(css(".impact"))
+}

@@ -1,0 +1,10 @@
+.side-panel {
+  position: sticky; top: 0; height: 100dvh; display: flex; flex-direction: column;
+  border-left: 1px solid var(--border); background: var(--card);
+}
+
+.details { flex: 1; min-height: 0; padding: 18px; overflow-y: auto; }
+
+@media (max-width: 1100px) {
+  .side-panel { inset: auto 0 0; z-index: 5; height: auto; max-height: 62dvh; border: 0; box-shadow: 0 0 24px #0004; }
+}

@@ -1,0 +1,15 @@
+// The column beside the board. On a narrow screen it rises from the bottom when there's a need.
+import ../rules/board { Board }
+import ../rules/calendar { Month }
+import ../state/drag
+import ./impact_card { ImpactCard }
+
+pub view SidePanel(board: Board, end: Month) {
+  <aside class="side-panel">
+    <div class="details"></div>
+    // This is last, so that it doesn't push a button away from someone who's pressing it again.
+    <div aria-live="polite">
+      if drag.compared is some(before) { <ImpactCard before={before} board={board} end={end}/> }
+    </div>
+  </aside>
+}
