@@ -2,6 +2,7 @@
 import widgets/shortcuts { Command }
 import ./drag
 import ./plan
+import ./selection
 
 pub type Action = undo | redo | escape
 
@@ -21,6 +22,6 @@ pub fn press(event: KeyEvent) {
   match chosen {
     :undo => plan.undo()
     :redo => plan.redo()
-    :escape => {}
+    :escape => selection.clear()
   }
 }

@@ -4,8 +4,17 @@ import ../rules/calendar { EnteredMonth }
 import ../rules/parcel { Grip }
 import ./clock
 import ./plan
+import ./selection
 
-pub data Drag { id: Int, grip: Grip, pointer: Int, from_x: F64, month_pixels: F64, months: Int = 0 }
+pub data Drag {
+  id: Int,
+  grip: Grip,
+  pointer: Int,
+  from_x: F64,
+  month_pixels: F64,
+  months: Int = 0,
+  has_moved: Bool = false,
+}
 
 pub var held: Drag? = none
 
@@ -33,14 +42,19 @@ pub fn follow(event: PointerEvent) {
   drag = @held else return
   if drag.pointer != event.id { return }
   months = ((event.client_x - drag.from_x) / drag.month_pixels).round().to_int() else return
-  @held = Drag { ..drag, months }
+  @held = Drag { ..drag, months, has_moved: drag.has_moved or months != 0 }
 }
 
+// A press that never left its month is a click, which opens the parcel.
 pub fn drop(event: PointerEvent) {
   drag = @held else return
   if drag.pointer != event.id { return }
   @held = none
-  plan.delay(drag.id, drag.grip, drag.months)
+  if drag.has_moved {
+    plan.delay(drag.id, drag.grip, drag.months)
+  } else {
+    selection.select(drag.id)
+  }
 }
 
 pub fn cancel() { @held = none }

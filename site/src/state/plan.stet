@@ -62,6 +62,10 @@ pub fn delay(id: Int, grip: Grip, months: Int) {
   try_out(id, board => board.delay(id, grip, months, clock.now))
 }
 
+pub fn abandon(id: Int) { try_out(id, board => board.abandon(id, clock.today)) }
+
+pub fn restore(id: Int) { try_out(id, board => board.restore(id)) }
+
 pub fn undo() {
   @slot.read_again()
   var board = copy @saved

@@ -1,5 +1,7 @@
 .parcel { min-height: 50px; }
-.lane-label strong { max-width: 100%; overflow: hidden; text-overflow: ellipsis; white-space: nowrap; font-weight: 600; }
+.selected .lane-label { background: var(--selected); box-shadow: inset 3px 0 var(--primary); }
+.name:hover { text-decoration: underline; }
+.name { display: block; max-width: 100%; overflow: hidden; text-overflow: ellipsis; white-space: nowrap; font-weight: 600; }
 
 .bar { position: absolute; top: 21px; height: 23px; display: flex; border-radius: 5px; }
 .stage { position: relative; container-type: inline-size; display: grid; place-items: center; box-shadow: inset -1px 0 var(--card); }
@@ -21,4 +23,4 @@
 }
 
 .abandoned .track { filter: grayscale(1); opacity: 0.35; }
-.abandoned strong { color: var(--muted-foreground); text-decoration: line-through; }
+.abandoned .name { color: var(--muted-foreground); text-decoration: line-through; }

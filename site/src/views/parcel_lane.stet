@@ -6,14 +6,20 @@ import ../rules/schedule { Stage }
 import ../state/clock
 import ../state/drag
 import ../state/plan
+import ../state/selection
 import ./axis { Axis, share }
 import ./contract_marks { ContractMarks }
 import ./words
 
 pub view ParcelLane(parcel: Parcel, axis: Axis) {
-  <div class="lane parcel" id="parcel-{parcel.id}" class.abandoned={not parcel.is_active()}>
+  <div
+    class="lane parcel"
+    id="parcel-{parcel.id}"
+    class.selected={selection.parcel_id == parcel.id}
+    class.abandoned={not parcel.is_active()}
+  >
     <div class="lane-label">
-      <strong>{parcel.name}</strong>
+      <button class="plain name" on.click={selection.select(parcel.id)}>{parcel.name}</button>
       <small>"{words.lots(parcel.lots)} · {words.status(parcel, clock.now)}"</small>
     </div>
     <div class="track">

@@ -7,4 +7,5 @@
 
 @media (max-width: 1100px) {
   .side-panel { inset: auto 0 0; z-index: 5; height: auto; max-height: 62dvh; border: 0; box-shadow: 0 0 24px #0004; }
+  .idle { display: none; }
 }

@@ -2,11 +2,17 @@
 import ../rules/board { Board }
 import ../rules/calendar { Month }
 import ../state/drag
+import ../state/selection
 import ./impact_card { ImpactCard }
+import ./parcel_details { ParcelDetails }
 
 pub view SidePanel(board: Board, end: Month) {
   <aside class="side-panel">
-    <div class="details"></div>
+    if selection.parcel_id is some(id) and board.parcel(id) is some(parcel) {
+      <div class="details" key={id}><ParcelDetails parcel={parcel}/></div>
+    } else {
+      <div class="details idle"></div>
+    }
     // This is last, so that it doesn't push a button away from someone who's pressing it again.
     <div aria-live="polite">
       if drag.compared is some(before) { <ImpactCard before={before} board={board} end={end}/> }

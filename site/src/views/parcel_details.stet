@@ -1,0 +1,90 @@
+// All that's known about one parcel, with the buttons that change it.
+import icons { Icon }
+import ../rules/calendar { day_text, month_text }
+import ../rules/deadlines { deadlines_of }
+import ../rules/parcel { Parcel }
+import ../rules/schedule { Stage }
+import ../state/clock
+import ../state/plan
+import ../state/selection
+import ./exit_figures { ExitFigures }
+import ./words
+
+pub view ParcelDetails(parcel: Parcel) {
+  <header>
+    <div>
+      <h2>{parcel.name}</h2>
+      <p class="muted summary">
+        "{words.lots(parcel.lots)} for {words.dollars(parcel.contract.price)} · {words.status(parcel, clock.now)}"
+      </p>
+    </div>
+    <button class="ghost icon small" aria-label="Close details" on.click={selection.clear()}>
+      <Icon name={icons.x}/>
+    </button>
+  </header>
+  <section><Leaving parcel={parcel}/></section>
+  <section>
+    <h3>"Stages"</h3>
+    <ul>
+      for stage in Stage.all { <StageRow parcel={parcel} stage={stage}/> }
+    </ul>
+  </section>
+  <section>
+    <h3>"Contract dates"</h3>
+    <ul>
+      for i, deadline in deadlines_of(parcel) key i {
+        <li class="contract-date" class.muted={deadline.day < clock.today}>
+          <time>{day_text(deadline.day)}</time>
+          <span class="grow">{deadline.kind.label}</span>
+          <b>{words.dollars(deadline.amount)}</b>
+        </li>
+      }
+    </ul>
+  </section>
+}
+
+view Leaving(parcel: Parcel) {
+  if parcel.abandoned_on is some(day) {
+    <h3>"Abandoned on {day_text(day)}"</h3>
+    <ExitFigures exit={parcel.exit_on(day)}/>
+    // This is away from where Abandon was, so that a double click doesn't press both.
+    <button class="small restore" on.click={plan.restore(parcel.id)}>"Restore"</button>
+  } else if parcel.is_open(clock.now) {
+    <h3>"If you walk away today"</h3>
+    <ExitFigures exit={parcel.exit_on(clock.today)}/>
+    <button class="small danger" on.click={plan.abandon(parcel.id)}>"Abandon parcel"</button>
+  } else {
+    <p>"Its lots have been ready since {month_text(parcel.schedule.ready())}."</p>
+  }
+}
+
+fn can_stretch(parcel: Parcel, stage: Stage, months: Int) -> Bool {
+  var moved = copy parcel
+  moved.delay(:end_of(stage), months, clock.now)
+  moved != parcel
+}
+
+view StageRow(parcel: Parcel, stage: Stage) {
+  <li class="stage-row">
+    <span class="swatch stage-{stage.name}"></span>
+    <span class="grow">{stage.label}</span>
+    <small class="muted">"to {month_text(parcel.schedule.end_of(stage) - 1)}"</small>
+    <button
+      class="ghost icon small"
+      aria-label="Shorten {stage.label}"
+      disabled={not can_stretch(parcel, stage, -1)}
+      on.click={plan.delay(parcel.id, :end_of(stage), -1)}
+    >
+      <Icon name={icons.minus}/>
+    </button>
+    <b class="length">"{parcel.schedule.phase(stage).months} mo"</b>
+    <button
+      class="ghost icon small"
+      aria-label="Lengthen {stage.label}"
+      disabled={not can_stretch(parcel, stage, 1)}
+      on.click={plan.delay(parcel.id, :end_of(stage), 1)}
+    >
+      <Icon name={icons.plus}/>
+    </button>
+  </li>
+}

@@ -1,0 +1,50 @@
+import test_tabs { css, wait }
+import ../visits { open_board, read_all, ready }
+
+with test_tabs
+
+test "a click on a bar shows the parcel's dates, and what walking away would lose" {
+  tab = open_board()
+  tab.click("Move Orchard")
+  expect read_all(tab, ".exit dd") == ["$50,000", "$21,000", "$71,000", "$100,000"]
+  tab.click("Meadow")
+  expect read_all(tab, ".contract-date > *").chunks(3).map(row => row.join(" ")) == [
+    "Jun 20, 2027 Deposit due $75,000",
+    "Feb 10, 2028 Turns nonrefundable $75,000",
+    "Mar 31, 2028 Closing deadline $2,925,000",
+  ]
+  tab.press("escape")
+  expect not tab.is_visible(css(".exit"))
+}
+
+test "abandoning shows the loss and the gap, and restoring closes the gap" {
+  tab = open_board()
+  tab.click("Orchard")
+  tab.double_click("Abandon parcel")
+  expect read_all(tab, ".impact dd") == ["$50,000", "$21,000", "$71,000", "$100,000"]
+  expect read_all(tab, ".impact li") == ["Alder loses 34 sales, Dec 2027 to May 2028"]
+  expect read_all(tab, ".arrival") == ["+150"]
+  tab.click("Keep it")
+  tab.click("Restore")
+  expect read_all(tab, ".impact .success") == ["Alder gains 34 sales, Dec 2027 to May 2028"]
+}
+
+test "a deposit turns nonrefundable as time passes, unless the parcel was abandoned first" {
+  is_abandoned = each(true, false)
+  tab = open_board()
+  tab.click("Orchard")
+  if is_abandoned { tab.click("Abandon parcel") }
+  wait(24h * 20)
+  expect read_all(tab, ".details .total dd") == [if is_abandoned { "$71,000" } else { "$171,000" }]
+}
+
+test "a stage's buttons change its length, unless it's over" {
+  tab = open_board()
+  tab.click("Orchard")
+  expect tab.is_disabled("Lengthen Offer") and tab.is_disabled("Shorten Investigation")
+  tab.double_click("Lengthen Permits")
+  tab.click("Shorten Site work")
+  expect read_all(tab, ".stage-row b") == ["1 mo", "3 mo", "6 mo", "1 mo", "2 mo"]
+  expect read_all(tab, ".stage-row small")[2] == "to Sep 2027"
+  expect ready(tab, "Orchard") == "Jan 2028"
+}
