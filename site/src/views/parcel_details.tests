@@ -1,4 +1,5 @@
 import test_tabs { css, wait }
+import ../rules/examples { day, orchard, two_towns }
 import ../visits { open_board, read_all, ready }
 
 with test_tabs
@@ -31,10 +32,13 @@ test "abandoning shows the loss and the gap, and restoring closes the gap" {
 
 test "a deposit turns nonrefundable as time passes, unless the parcel was abandoned first" {
   is_abandoned = each(true, false)
-  tab = open_board()
+  var board = two_towns(), parcel = orchard()
+  parcel.contract.deposits[1].nonrefundable_from = day("2027-03-02")
+  board.put_parcel(parcel)
+  tab = open_board(board: board)
   tab.click("Orchard")
   if is_abandoned { tab.click("Abandon parcel") }
-  wait(24h * 20)
+  wait(16h)
   expect read_all(tab, ".details .total dd") == [if is_abandoned { "$71,000" } else { "$171,000" }]
 }
 
