@@ -3,6 +3,7 @@ import ./state/clock
 import ./state/commands
 import ./state/drag
 import ./views/axis { Axis, months_of_history }
+import ./views/overview { Overview }
 import ./views/side_panel { SidePanel }
 import ./views/timeline { Timeline }
 import ./views/top_bar { TopBar }
@@ -13,6 +14,7 @@ view Page() {
   <div class="app" on.keydown={commands.press(event)}>
     <main>
       <TopBar/>
+      <Overview board={drag.board} end={@axis.end}/>
       <Timeline board={drag.board} axis={@axis}/>
     </main>
     <SidePanel board={drag.board} end={@axis.end}/>

@@ -23,3 +23,21 @@ pub fn committed_before_permits(parcel: Parcel) -> Int {
   end = parcel.schedule.end_of(:permits)
   parcel.contract.nonrefundable_on(last_day_of(end - 1)) + parcel.schedule.spent_before(end)
 }
+
+// The money in deals that are still open, and what the abandoned ones have lost.
+pub data Totals { committed: Int = 0, refundable: Int = 0, lost: Int = 0 }
+
+pub fn totals(parcels: [Parcel], today: time.Date) -> Totals {
+  var sum = Totals {}
+  for parcel in parcels {
+    if parcel.abandoned_on is some(day) {
+      sum.lost += parcel.exit_on(day).lost()
+    } else if parcel.is_open(month_of(today)) {
+      exit = parcel.exit_on(today)
+      sum.committed += exit.lost()
+      sum.refundable += exit.refunded
+    }
+  }
+
+  sum
+}

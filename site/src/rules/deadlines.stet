@@ -32,3 +32,13 @@ pub fn deadlines_of(parcel: Parcel) -> List<Deadline> {
   found.push(Deadline { day: parcel.contract.close_by, kind: :closing, amount: balance, parcel_id })
   found.sorted_by(deadline => deadline.day)
 }
+
+// The dates that still call for a decision, soonest first. A closing deadline that has been missed
+// stays on the list until the parcel closes or is abandoned.
+pub fn upcoming(parcels: [Parcel], today: time.Date) -> List<Deadline> {
+  parcels
+    .filter(parcel => parcel.is_active() and not parcel.has_closed(today))
+    .flat_map(deadlines_of)
+    .filter(deadline => deadline.day >= today or deadline.kind == :closing)
+    .sorted_by(deadline => deadline.day)
+}

@@ -3,6 +3,7 @@ import ../rules/board { Board }
 import ../rules/calendar { Month }
 import ../state/drag
 import ../state/selection
+import ./coming_up { ComingUp }
 import ./impact_card { ImpactCard }
 import ./parcel_details { ParcelDetails }
 
@@ -11,7 +12,7 @@ pub view SidePanel(board: Board, end: Month) {
     if selection.parcel_id is some(id) and board.parcel(id) is some(parcel) {
       <div class="details" key={id}><ParcelDetails parcel={parcel}/></div>
     } else {
-      <div class="details idle"></div>
+      <div class="details idle"><ComingUp board={board}/></div>
     }
     // This is last, so that it doesn't push a button away from someone who's pressing it again.
     <div aria-live="polite">

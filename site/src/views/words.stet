@@ -1,4 +1,5 @@
 // How figures are put into words.
+import time
 import ../rules/parcel { Parcel }
 import ../rules/calendar { Month, month_name, month_text, year_of }
 import ../rules/supply { Gap }
@@ -33,4 +34,15 @@ pub fn status(parcel: Parcel, now: Month) -> Text {
   if not parcel.is_active() { return "Abandoned" }
   if now < parcel.schedule.start { return "Not started" }
   parcel.schedule.stage_in(now)?.label else "Finished"
+}
+
+pub fn countdown(day: time.Date, today: time.Date) -> Text {
+  days = time.days_between(today, day)
+  if days < 0 { return "{(-days).with_noun("day", "days")} ago" }
+  match days {
+    0 => "today"
+    1 => "tomorrow"
+    2..=90 => "in {days} days"
+    else => "in {months(today.months_until(day))}"
+  }
 }

@@ -1,0 +1,63 @@
+// The four figures above the board.
+import ../rules/board { Board }
+import ../rules/calendar { Month, month_text }
+import ../rules/cash { totals }
+import ../rules/deadlines { upcoming }
+import ../rules/supply { gaps, outlook }
+import ../state/clock
+import ./words { short_dollars }
+
+pub view Overview(board: Board, end: Month) {
+  live money = totals(board.parcels, clock.today)
+
+  <dl class="overview">
+    <FirstGap board={board} end={end}/>
+    <NextDeposit board={board}/>
+    <Figure
+      label="Committed to open deals"
+      value={short_dollars(@money.committed)}
+      note="{short_dollars(@money.refundable)} more is still refundable"
+    />
+    <Figure
+      label="Lost by walking away"
+      value={short_dollars(@money.lost)}
+      note="{board.parcels.count(it => not it.is_active()).with_noun("parcel", "parcels")} abandoned"
+    />
+  </dl>
+}
+
+view FirstGap(board: Board, end: Month) {
+  label = "First to run out of lots"
+  shortages = board.towns.filter_map(town => {
+    gaps(outlook(town, board.parcels, clock.now, end)).first().map(gap => (gap.first, town.name))
+  })
+
+  if shortages.min() is some((month, town)) {
+    <Figure label={label} value={month_text(month)} note={town} is_alarming={true}/>
+  } else {
+    <Figure label={label} value="No town" note="Up to {month_text(end - 1)}"/>
+  }
+}
+
+view NextDeposit(board: Board) {
+  label = "Next to turn nonrefundable"
+  next = upcoming(board.parcels, clock.today).first_where(it => it.kind == :nonrefundable)
+
+  if next is some(deadline) and board.parcel(deadline.parcel_id) is some(parcel) {
+    <Figure
+      label={label}
+      value={short_dollars(deadline.amount)}
+      note="{parcel.name}, {words.countdown(deadline.day, clock.today)}"
+    />
+  } else {
+    <Figure label={label} value="None" note="No deposit has a date ahead"/>
+  }
+}
+
+view Figure(label: Str, value: Str, note: Str, is_alarming: Bool = false) {
+  <div>
+    <dt>{label}</dt>
+    <dd class="value" class.danger={is_alarming}>{value}</dd>
+    <dd>{note}</dd>
+  </div>
+}

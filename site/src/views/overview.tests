@@ -1,0 +1,35 @@
+import test_tabs
+import ../rules/examples { day, orchard, two_towns }
+import ../visits { open_board, read_all }
+
+with test_tabs
+
+test "the figures follow a parcel from open to abandoned" {
+  tab = open_board()
+  expect read_all(tab, ".overview .value") == ["Aug 2027", "$100k", "$71k", "$0"]
+  expect read_all(tab, ".overview .value + dd")
+    == ["Birch", "Orchard, in 20 days", "$100k more is still refundable", "0 parcels abandoned"]
+  tab.click("Orchard")
+  tab.click("Abandon parcel")
+  expect read_all(tab, ".overview .value") == ["Aug 2027", "$75k", "$0", "$71k"]
+}
+
+test "the dates ahead are in order, and a delay changes only their warnings" {
+  tab = open_board()
+  dates: List<Text> = ["Mar 21", "Jun 1", "Jun 20", "Aug 5", "Sep 15", "Feb 10", "Mar 31"]
+  expect read_all(tab, ".coming-up time") == dates
+  expect read_all(tab, ".coming-up b")
+    == ["$100,000", "$200,000", "$75,000", "$200,000", "$1,650,000", "$75,000", "$2,925,000"]
+  expect read_all(tab, ".caution") == ["Before permits are in"]
+  for _ in 0..2 { tab.press_in("Move Orchard", "right") }
+  expect read_all(tab, ".coming-up time") == dates
+  expect read_all(tab, ".caution")
+    == ["Before permits are in", "Before permits are in", "The plan is 1 month late"]
+}
+
+test "a closing deadline that has been missed stays at the top" {
+  var board = two_towns(), parcel = orchard()
+  parcel.contract.close_by = day("2027-02-26")
+  board.put_parcel(parcel)
+  expect read_all(open_board(board: board), ".when small")[0] == "3 days ago"
+}
