@@ -18,7 +18,7 @@ html, body { background: var(--paper); font-variant-numeric: tabular-nums; }
 .app { display: grid; grid-template-columns: minmax(0, 1fr) 356px; }
 main { padding: 16px 20px; }
 
-.top-bar { display: flex; align-items: center; gap: 6px; margin-bottom: 14px; }
+.top-bar { display: flex; flex-wrap: wrap; align-items: center; gap: 6px; margin-bottom: 14px; }
 .top-bar h1 { display: flex; align-items: center; gap: 10px; margin: 0 auto 0 0; font: 700 24px var(--serif); }
 .top-bar h1 svg { flex: none; width: 34px; height: 34px; padding: 7px; border-radius: 8px; background: var(--forest); color: #cfe8d8; }
 
@@ -27,6 +27,7 @@ main { padding: 16px 20px; }
 .timeline, .town { position: relative; }
 .timeline { isolation: isolate; }
 .town + .town { border-top: 1px solid var(--border); }
+.town-name { display: flex; align-items: center; justify-content: space-between; width: 100%; }
 .town h2 { margin: 0; font: 700 18px/1.2 var(--serif); overflow-wrap: anywhere; }
 
 .lane { display: grid; grid-template-columns: var(--label-width) minmax(0, 1fr); }
@@ -68,6 +69,10 @@ span.tick { color: var(--muted-foreground); }
 .figures dd { margin: 0; font-weight: 600; white-space: nowrap; }
 .figures .total { padding-top: 4px; border-top: 1px solid var(--input); }
 .figures .total > * { color: var(--foreground); font-size: 16px; font-weight: 700; }
+
+dialog h2 { font: 700 22px var(--serif); }
+footer .delete { margin-right: auto; }
+.toasts { --toasts-inset: auto auto 1rem 1rem; }
 
 @media (max-width: 1100px) {
   .app { display: block; }

@@ -1,12 +1,15 @@
+import widgets/toasts
 import widgets/tooltips
 import ./state/clock
 import ./state/commands
 import ./state/drag
+import ./state/editor
 import ./views/axis { Axis, months_of_history }
 import ./views/overview { Overview }
 import ./views/side_panel { SidePanel }
 import ./views/timeline { Timeline }
 import ./views/top_bar { TopBar }
+import ./views/town_form { TownForm }
 
 view Page() {
   live axis = Axis { first: clock.now - months_of_history, end: clock.now + 36 }
@@ -18,6 +21,11 @@ view Page() {
       <Timeline board={drag.board} axis={@axis}/>
     </main>
     <SidePanel board={drag.board} end={@axis.end}/>
+    match editor.open {
+      some(:town(id)) => <TownForm id={id}/>
+      none => {}
+    }
+    <toasts.ToastList/>
     if drag.held is none { <tooltips.Tooltips/> }
   </div>
 }

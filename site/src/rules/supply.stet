@@ -83,6 +83,10 @@ pub fn outlook(town: Town, parcels: [Parcel], now: Month, end: Month) -> List<Su
   project(town, parcels, end).filter(supply => supply.month >= now)
 }
 
+pub fn Town.lots_in(self, parcels: [Parcel], month: Month) -> Int {
+  project(self, parcels, month + 1).last()?.available else @stock
+}
+
 // A run of months in which a town is short of lots, and the sales that it misses in them.
 pub data Gap { key first: Month, last: Month, homes: Int }
 

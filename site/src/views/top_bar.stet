@@ -1,4 +1,5 @@
 import icons { Icon }
+import ../state/editor
 import ../state/plan
 
 pub view TopBar() {
@@ -22,5 +23,6 @@ pub view TopBar() {
     >
       <Icon name={icons.redo_2}/>
     </button>
+    <button on.click={editor.add_town()}>"Add town"</button>
   </header>
 }

@@ -1,8 +1,10 @@
 // One town on the board.
+import icons { Icon }
 import ../rules/calendar { month_text }
 import ../rules/parcel { Parcel }
 import ../rules/supply { Town, gaps, outlook }
 import ../state/clock
+import ../state/editor
 import ./axis { Axis }
 import ./parcel_lane { ParcelLane }
 import ./supply_chart { SupplyChart }
@@ -24,9 +26,19 @@ pub view TownSection(town: Town, parcels: List<Parcel>, axis: Axis) {
     </div>
     <div class="lane">
       <div class="lane-label">
-        <h2>{town.name}</h2>
+        <div class="town-name">
+          <h2>{town.name}</h2>
+          <button
+            class="ghost icon small"
+            aria-label="Edit {town.name}"
+            data-tip="Change its lots or pace"
+            on.click={editor.edit_town(town.id)}
+          >
+            <Icon name={icons.pencil}/>
+          </button>
+        </div>
         <small class="town-facts">
-          "{words.lots(@months.first()?.available else town.stock)} now · sells {town.pace} a month"
+          "{words.lots(town.lots_in(parcels, clock.now))} now · sells {town.pace} a month"
         </small>
         if @shortages.first() is some(gap) {
           <span class="badge danger">"Runs out {month_text(gap.first)}"</span>

@@ -1,0 +1,64 @@
+import widgets/dialog
+import widgets/toasts
+import ../rules/parcel { Name }
+import ../rules/supply { Pace, Stock, Town }
+import ../state/clock
+import ../state/editor
+import ../state/plan
+
+pub view TownForm(id: Int) {
+  live town = plan.saved.town(id)
+  live title = if @town is none { "Add a town" } else { "Edit town" }
+  live lots_now = @town?.lots_in(plan.saved.parcels, clock.now)
+
+  // Saving counts the lots afresh, so a new pace doesn't rewrite the months that have passed.
+  fn save(name: Name, stock: Stock, pace: Pace) {
+    plan.change(board => board.put_town(Town {
+      id,
+      name: name.trim(),
+      pace,
+      stock,
+      counted: clock.now,
+    }))
+
+    editor.close()
+  }
+
+  fn delete() {
+    plan.change(board => board.remove_town(id))
+    editor.close()
+    toasts.show("The town and its parcels were deleted. Undo brings them back.")
+  }
+
+  <dialog.AlertDialog aria-label={@title} on.close={editor.close()}>
+    <form on.submit={save(form)}>
+      <h2>{@title}</h2>
+      <label>"Name" <input name="name" value={@town?.name else ""} autofocus/></label>
+      <label>
+        "Finished lots"
+        <input
+          name="stock"
+          aria-label="Finished lots"
+          aria-describedby="stock-hint"
+          inputmode="numeric"
+          value={@lots_now}
+        />
+        <small id="stock-hint">
+          "Those unsold when this month began, including any from finished parcels."
+        </small>
+      </label>
+      <label>
+        "Homes sold a month" <input name="pace" inputmode="numeric" value={@town?.pace}/>
+      </label>
+      <footer>
+        if @town is not none {
+          <button type="button" class="ghost danger delete" on.click={delete()}>
+            "Delete town"
+          </button>
+        }
+        <button type="button" on.click={editor.close()}>"Cancel"</button>
+        <button class="primary">"Save"</button>
+      </footer>
+    </form>
+  </dialog.AlertDialog>
+}
