@@ -6,6 +6,7 @@ import ./state/drag
 import ./state/editor
 import ./views/axis { Axis, months_of_history }
 import ./views/overview { Overview }
+import ./views/parcel_form { ParcelForm }
 import ./views/side_panel { SidePanel }
 import ./views/timeline { Timeline }
 import ./views/top_bar { TopBar }
@@ -23,6 +24,7 @@ view Page() {
     <SidePanel board={drag.board} end={@axis.end}/>
     match editor.open {
       some(:town(id)) => <TownForm id={id}/>
+      some(:parcel(id)) => <ParcelForm id={id}/>
       none => {}
     }
     <toasts.ToastList/>

@@ -7,7 +7,7 @@ pub type Month = Int
 pub const first_month = 2000 * 12
 pub const last_month = 2099 * 12 + 11
 
-// What people enter is held to this century, which catches a year that's only half typed.
+// What people enter is held to this century, which catches a mistyped year.
 pub type EnteredMonth = Int where first_month <= it <= last_month
 pub type Day = time.Date where 2000 <= it.year <= 2099, "Give a date from 2000 to 2099."
 

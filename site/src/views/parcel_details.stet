@@ -5,6 +5,7 @@ import ../rules/deadlines { deadlines_of }
 import ../rules/parcel { Parcel }
 import ../rules/schedule { Stage }
 import ../state/clock
+import ../state/editor
 import ../state/plan
 import ../state/selection
 import ./exit_figures { ExitFigures }
@@ -18,6 +19,7 @@ pub view ParcelDetails(parcel: Parcel) {
         "{words.lots(parcel.lots)} for {words.dollars(parcel.contract.price)} · {words.status(parcel, clock.now)}"
       </p>
     </div>
+    <button class="small" on.click={editor.edit_parcel(parcel.id)}>"Edit"</button>
     <button class="ghost icon small" aria-label="Close details" on.click={selection.clear()}>
       <Icon name={icons.x}/>
     </button>

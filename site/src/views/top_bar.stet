@@ -24,5 +24,8 @@ pub view TopBar() {
       <Icon name={icons.redo_2}/>
     </button>
     <button on.click={editor.add_town()}>"Add town"</button>
+    <button class="primary" disabled={plan.saved.towns.is_empty()} on.click={editor.add_parcel()}>
+      "Add parcel"
+    </button>
   </header>
 }

@@ -1,0 +1,72 @@
+// A parcel as its form holds it.
+import time
+import ./calendar { Month, month_of, year_month }
+import ./contract { Contract }
+import ./money { Dollars }
+import ./parcel { Lots, Name, Parcel }
+import ./schedule { Length, Phase, Schedule, Stage }
+
+pub type Start = time.YearMonth where 2000 <= it.year <= 2099, "Give a month from 2000 to 2099."
+
+pub data StageEntry { months: Length, cost: Dollars }
+
+// `stages` has one entry for each Stage.
+pub data ParcelEntry {
+  name: Name,
+  town_id: Int,
+  lots: Lots,
+  start: Start,
+  stages: List<StageEntry>,
+  contract: Contract,
+}
+
+pub fn entry_for(parcel: Parcel) -> ParcelEntry {
+  ParcelEntry {
+    name: parcel.name,
+    town_id: parcel.town_id,
+    lots: parcel.lots,
+    start: year_month(parcel.schedule.start),
+    stages: parcel.schedule.phases.map(phase => StageEntry {
+      months: phase.months,
+      cost: phase.cost,
+    }),
+    contract: parcel.contract,
+  }
+}
+
+// A stage whose length wasn't retyped keeps the months that it was budgeted over. Otherwise just
+// renaming a delayed parcel would change what it had spent.
+fn ParcelEntry.phase(self, stage: Stage, before: Parcel?) -> Phase {
+  entry = @stages[Int(stage)]
+  if before?.schedule.phase(stage) is some(phase) and phase.months == entry.months {
+    return Phase { ..phase, cost: entry.cost }
+  }
+
+  Phase { planned: entry.months, months: entry.months, cost: entry.cost }
+}
+
+// `before` is the parcel that's being edited, if it isn't a new one.
+pub fn ParcelEntry.parcel(self, id: Int, before: Parcel?) -> Parcel {
+  phases = [
+    @phase(:offer, before),
+    @phase(:investigation, before),
+    @phase(:permits, before),
+    @phase(:purchase, before),
+    @phase(:site_work, before),
+  ]
+
+  Parcel {
+    id,
+    town_id: @town_id,
+    name: @name.trim(),
+    lots: @lots,
+    schedule: Schedule { start: month_of(@start.first_day()), phases },
+    contract: @contract,
+    abandoned_on: before?.abandoned_on,
+  }
+}
+
+test "saving a form that wasn't touched changes nothing" (parcel: Parcel) {
+  expect entry_for(parcel).parcel(parcel.id, parcel)
+    == Parcel { ..parcel, name: parcel.name.trim() }
+}

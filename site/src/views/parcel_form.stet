@@ -1,0 +1,147 @@
+// The form for a parcel. It's the only place where a contract's dates can be changed.
+import editing { Draft }
+import icons { Icon }
+import widgets/dialog
+import widgets/toasts
+import ../rules/board { Board }
+import ../rules/calendar { Month, year_month }
+import ../rules/contract { Contract }
+import ../rules/parcel_entry { ParcelEntry, StageEntry, entry_for }
+import ../rules/schedule { Length, Stage }
+import ../state/clock
+import ../state/editor
+import ../state/plan
+
+const usual_months: List<Length> = [1, 3, 9, 1, 9]
+
+fn suggest(edit draft: Draft<ParcelEntry?>, board: Board, now: Month) {
+  if board.towns.first() is some(town) { draft.town_id.set(town.id) }
+  draft.start.set(year_month(now))
+  draft.stages.set(usual_months.map(months => StageEntry { months, cost: 0 }))
+}
+
+pub view ParcelForm(id: Int) {
+  var original = plan.saved.parcel(id).map(entry_for)
+  live is_new = @original is none
+
+  // The draft follows another tab's changes to the parcel, but outlasts its deletion.
+  live latest = if plan.saved.parcel(id) is some(parcel) {
+    some(entry_for(parcel))
+  } else {
+    @original
+  }
+
+  var draft =
+    Draft.of(@latest).preset((edit new) => if @is_new { suggest(edit new, plan.saved, clock.now) })
+  live title = if @is_new { "Add a parcel" } else { "Edit parcel" }
+
+  fn save(entry: ParcelEntry) {
+    plan.change(board => board.put_parcel(entry.parcel(id, board.parcel(id))))
+    editor.close()
+  }
+
+  fn delete() {
+    plan.change(board => board.remove_parcel(id))
+    editor.close()
+    toasts.show("The parcel was deleted. Undo brings it back.")
+  }
+
+  <dialog.AlertDialog class="parcel-form" aria-label={@title} on.close={editor.close()}>
+    <form edits={edit @draft} key={id} on.submit={save(form)}>
+      <h2>{@title}</h2>
+      <div class="fields basics">
+        <label>"Name" <input value={edit @draft.name} autofocus/></label>
+        <label>
+          "Town"
+          <select value={edit @draft.town_id}>
+            for town in plan.saved.towns { <option value={town.id}>{town.name}</option> }
+          </select>
+        </label>
+        <label>"Lots" <input inputmode="numeric" value={edit @draft.lots}/></label>
+        <label>
+          "Offer starts" <input type="month" placeholder="2027-03" value={edit @draft.start}/>
+        </label>
+      </div>
+      <StageFields draft={edit @draft}/>
+      <ContractFields contract={edit @draft.contract}/>
+      <footer>
+        if not @is_new {
+          <button type="button" class="ghost danger delete" on.click={delete()}>
+            "Delete parcel"
+          </button>
+        }
+        <button type="button" on.click={editor.close()}>"Cancel"</button>
+        <button class="primary">"Save"</button>
+      </footer>
+    </form>
+  </dialog.AlertDialog>
+}
+
+view StageFields(edit draft: Draft<ParcelEntry?>) {
+  <div class="fields stages">
+    for i, stage in Stage.all key i {
+      <div class="stage">
+        <b class="stage-{stage.name}">{stage.label}</b>
+        <label>
+          "Months"
+          <input
+            inputmode="numeric"
+            aria-label="{stage.label} months"
+            value={edit @draft.stages[i].months}
+          />
+        </label>
+        <label>
+          "Cost ($)"
+          <input
+            inputmode="numeric"
+            aria-label="{stage.label} cost"
+            value={edit @draft.stages[i].cost}
+          />
+        </label>
+      </div>
+    }
+  </div>
+  <small class="muted">"A stage's cost is its fees and work, without the price of the land."</small>
+}
+
+view ContractFields(edit contract: Draft<Contract>) {
+  <h3>"Contract"</h3>
+  <div class="fields">
+    <label>"Land price ($)" <input inputmode="numeric" value={edit @contract.price}/></label>
+    <label>"Must close by" <input type="date" value={edit @contract.close_by}/></label>
+  </div>
+  for i, _ in @contract.deposits key i {
+    <div class="fields deposit">
+      <label>
+        "Deposit {i + 1} ($)" <input inputmode="numeric" value={edit @contract.deposits[i].amount}/>
+      </label>
+      <label>
+        "Due"
+        <input type="date" aria-label="Deposit {i + 1} due" value={edit @contract.deposits[i].due}/>
+      </label>
+      <label>
+        "Nonrefundable from"
+        <input
+          type="date"
+          aria-label="Deposit {i + 1} nonrefundable from"
+          value={edit @contract.deposits[i].nonrefundable_from}
+        />
+      </label>
+      // The next row moves up under the pointer, so the second half of a double click is ignored.
+      <button
+        type="button"
+        class="ghost icon"
+        aria-label="Remove deposit {i + 1}"
+        on.click={if event.click_count < 2 { _ = @contract.deposits.remove(i) }}
+      >
+        <Icon name={icons.trash}/>
+      </button>
+    </div>
+  }
+  <div class="row">
+    <button type="button" class="small" on.click={_ = @contract.deposits.add()}>
+      "Add a deposit"
+    </button>
+    <small class="muted">"Deposits count toward the price."</small>
+  </div>
+}

@@ -1,0 +1,89 @@
+import test_tabs { BrowserTab, css, open_tab }
+import ../visits { open_board, read_all, ready }
+
+with test_tabs
+
+fn open_form(tab: BrowserTab) {
+  tab.click(css("#parcel-1 .name"))
+  tab.click("Edit")
+}
+
+test "a new parcel supplies its town, and its deposit is counted" {
+  tab = open_board()
+  tab.click("Add parcel")
+  tab.type("Name", "Hilltop")
+  tab.type("Town", "Birch")
+  tab.type("Lots", "30")
+  tab.type("Offer starts", "2027-02")
+  tab.type("Offer cost", "700")
+  tab.type("Permits months", "2")
+  tab.type("Land price ($)", "900,000")
+  tab.type("Must close by", "2027-12-01")
+  tab.click("Add a deposit")
+  tab.type("Deposit 1 ($)", "9000")
+  tab.type("Deposit 1 due", "2027-02-01")
+  tab.type("Deposit 1 nonrefundable from", "2027-03-01")
+  tab.click("Save")
+  expect ready(tab, "Hilltop") == "Jun 2028"
+  expect read_all(tab, "[aria-label=Birch] .arrival") == ["+30"]
+  tab.click("Hilltop")
+  expect read_all(tab, ".exit dd") == ["$9,000", "$700", "$9,700", "$0"]
+}
+
+test "a mistake is explained, and isn't saved" {
+  (field, text, message) = each(
+    ("Lots", "0", "Give 1 to 100,000 lots."),
+    ("Permits months", "0", "Give 1 to 120 months."),
+    ("Must close by", "0027-09-15", "Enter the year in full."),
+    ("Must close by", "1927-09-15", "Give a date from 2000 to 2099."),
+    ("Land price ($)", "349999", "The deposits come to more than the price."),
+    ("Deposit 2 due", "2027-03-22", "A deposit can't become nonrefundable before it's paid."),
+  )
+
+  tab = open_board()
+  open_form(tab)
+  tab.type(field, text)
+  tab.click("Save")
+  expect tab.has_text(css("dialog"), message)
+  tab.click("Cancel")
+  expect tab.is_disabled("Undo")
+  tab.click("Edit")
+  expect tab.value(field) != text
+}
+
+test "an extension from the seller cures a late closing" {
+  tab = open_board()
+  for _ in 0..2 { tab.press_in("Move Orchard", "right") }
+  expect tab.is_visible("Closes 1 month late")
+  open_form(tab)
+  tab.type("Must close by", "2027-10-31")
+  tab.click("Save")
+  expect not tab.is_visible("Closes 1 month late")
+  expect read_all(tab, ".total dd") == ["$71,000"]
+}
+
+test "a double click removes one deposit" {
+  tab = open_board()
+  open_form(tab)
+  tab.double_click("Remove deposit 1")
+  expect tab.value("Deposit 1 ($)") == "100000"
+}
+
+test "a deleted parcel loses nothing, unlike an abandoned one" {
+  tab = open_board()
+  open_form(tab)
+  tab.click("Delete parcel")
+  expect read_all(tab, ".parcel .name") == ["Meadow"]
+  expect read_all(tab, ".overview .value")[3] == "$0"
+}
+
+test "the form stays open if another tab has deleted its town" {
+  (tab, other) = (open_board(), open_tab("/"))
+  open_form(tab)
+  other.click("Edit Alder")
+  other.click("Delete town")
+  tab.click("Save")
+  tab.type("Town", "Birch")
+  tab.click("Save")
+  expect read_all(other, ".town h2, .parcel .name") == ["Birch", "Orchard"]
+}
