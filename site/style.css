@@ -22,6 +22,10 @@ main { padding: 16px 20px; }
 .top-bar h1 { display: flex; align-items: center; gap: 10px; margin: 0 auto 0 0; font: 700 24px var(--serif); }
 .top-bar h1 svg { flex: none; width: 34px; height: 34px; padding: 7px; border-radius: 8px; background: var(--forest); color: #cfe8d8; }
 
+.toolbar { margin-bottom: 8px; }
+[role="tabpanel"] { margin: 0; padding: 0; }
+.month-table tr:has(.danger) { --row-background: var(--destructive-soft); }
+
 /* The board is made of lanes. Each has a label, and a track along which time runs. */
 .timeline-frame { border: 1px solid var(--border); border-radius: 10px; background: var(--card); overflow: clip; }
 .timeline, .town { position: relative; }

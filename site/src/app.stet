@@ -1,27 +1,24 @@
 import widgets/toasts
 import widgets/tooltips
-import ./state/clock
 import ./state/commands
 import ./state/drag
 import ./state/editor
-import ./views/axis { Axis, months_of_history }
+import ./state/horizon
 import ./views/overview { Overview }
 import ./views/parcel_form { ParcelForm }
 import ./views/side_panel { SidePanel }
-import ./views/timeline { Timeline }
 import ./views/top_bar { TopBar }
 import ./views/town_form { TownForm }
+import ./views/workspace { Workspace }
 
 view Page() {
-  live axis = Axis { first: clock.now - months_of_history, end: clock.now + 36 }
-
   <div class="app" on.keydown={commands.press(event)}>
     <main>
       <TopBar/>
-      <Overview board={drag.board} end={@axis.end}/>
-      <Timeline board={drag.board} axis={@axis}/>
+      <Overview board={drag.board} end={horizon.end}/>
+      <Workspace board={drag.board}/>
     </main>
-    <SidePanel board={drag.board} end={@axis.end}/>
+    <SidePanel board={drag.board} end={horizon.end}/>
     match editor.open {
       some(:town(id)) => <TownForm id={id}/>
       some(:parcel(id)) => <ParcelForm id={id}/>

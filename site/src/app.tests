@@ -31,3 +31,11 @@ test "the chart draws the lots, their arrivals and the gaps" {
   expect percent(tab, ".gap-band", "width") == "79.5"
   expect percent(tab, "[aria-label=Birch] .month:nth-child(6) .short", "height") == "50.0"
 }
+
+test "looking further ahead finds a later shortage" {
+  tab = open_board()
+  tab.click("5 years")
+
+  // Alder's 246 lots last exactly 41 months.
+  expect read_all(tab, ".town .badge") == ["Runs out Aug 2030", "Runs out Aug 2027"]
+}

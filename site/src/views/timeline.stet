@@ -27,13 +27,15 @@ pub view Timeline(board: Board, axis: Axis) {
 }
 
 view Ruler(axis: Axis) {
+  live step = if axis.width(3) < 5.0 { 6 } else { 3 }
+
   <div class="lane ruler" aria-hidden="true">
     <div class="lane-label"></div>
     <div class="track">
       for month in axis.first..axis.end - 1 {
         if month % 12 == 0 {
           <b class="tick" style.left="{axis.at(month)}%">"{year_of(month)}"</b>
-        } else if month % 3 == 0 {
+        } else if month % @step == 0 {
           <span class="tick" style.left="{axis.at(month)}%">{month_name(month)}</span>
         }
       }
