@@ -19,9 +19,11 @@ html, body { background: var(--paper); font-variant-numeric: tabular-nums; }
 main { padding: 16px 20px; }
 
 .top-bar { display: flex; flex-wrap: wrap; align-items: center; gap: 6px; margin-bottom: 14px; }
-.top-bar h1 { display: flex; align-items: center; gap: 10px; margin: 0 auto 0 0; font: 700 24px var(--serif); }
+.top-bar h1 { display: flex; align-items: center; gap: 10px; margin: 0 6px 0 0; font: 700 24px var(--serif); }
 .top-bar h1 svg { flex: none; width: 34px; height: 34px; padding: 7px; border-radius: 8px; background: var(--forest); color: #cfe8d8; }
 
+main > .alert { margin-bottom: 14px; }
+.toolbar .hint { flex: 1; text-align: center; }
 .toolbar { margin-bottom: 8px; }
 [role="tabpanel"] { margin: 0; padding: 0; }
 .month-table tr:has(.danger) { --row-background: var(--destructive-soft); }

@@ -10,13 +10,23 @@ import ./views/side_panel { SidePanel }
 import ./views/top_bar { TopBar }
 import ./views/town_form { TownForm }
 import ./views/workspace { Workspace }
+import ./state/plan
 
 view Page() {
   <div class="app" on.keydown={commands.press(event)}>
     <main>
       <TopBar/>
-      <Overview board={drag.board} end={horizon.end}/>
-      <Workspace board={drag.board}/>
+      if plan.is_unreadable {
+        <p class="alert warning" role="alert">
+          "The board that was saved in this browser can't be read, so this is the sample."
+        </p>
+      }
+      if drag.board.towns.is_empty() {
+        <Welcome/>
+      } else {
+        <Overview board={drag.board} end={horizon.end}/>
+        <Workspace board={drag.board}/>
+      }
     </main>
     <SidePanel board={drag.board} end={horizon.end}/>
     match editor.open {
@@ -26,5 +36,15 @@ view Page() {
     }
     <toasts.ToastList/>
     if drag.held is none { <tooltips.Tooltips/> }
+  </div>
+}
+
+view Welcome() {
+  <div class="empty">
+    <h2>"Start with a town"</h2>
+    <p>
+      "Say how many finished lots it has and how fast it sells. Then add the parcels that will supply it."
+    </p>
+    <button class="primary" on.click={editor.add_town()}>"Add your first town"</button>
   </div>
 }

@@ -39,3 +39,9 @@ test "looking further ahead finds a later shortage" {
   // Alder's 246 lots last exactly 41 months.
   expect read_all(tab, ".town .badge") == ["Runs out Aug 2030", "Runs out Aug 2027"]
 }
+
+test "a saved board that can't be read is reported" {
+  tab = open_tab("/")
+  tab.store(:local, "board", "damaged")
+  expect tab.has_text(css(".alert"), "can't be read") and tab.is_visible("Sample data")
+}

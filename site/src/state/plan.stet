@@ -15,6 +15,7 @@ pub var trial: Parcel? = none
 live slot = storage.slot("board", Board(), on.outside_change: forget_changes())
 
 pub live is_sample = @slot.found is none
+pub live is_unreadable = @slot.is_unreadable
 pub live saved = @slot.found else sample_board(clock.now)
 pub live can_undo = @history.can_undo()
 pub live can_redo = @history.can_redo()

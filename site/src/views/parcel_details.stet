@@ -56,7 +56,9 @@ view Leaving(parcel: Parcel) {
     <ExitFigures exit={parcel.exit_on(clock.today)}/>
     <button class="small danger" on.click={plan.abandon(parcel.id)}>"Abandon parcel"</button>
   } else {
-    <p>"Its lots have been ready since {month_text(parcel.schedule.ready())}."</p>
+    <p>
+      "Its lots have been ready since {month_text(parcel.schedule.ready())}, so they're part of the town's finished lots."
+    </p>
   }
 }
 

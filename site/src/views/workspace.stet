@@ -25,6 +25,9 @@ pub view Workspace(board: Board) {
     >
       view label(choice) { {choice.label} }
     </tabs.Tabs>
+    <small class="muted hint wide-only">
+      "Drag a parcel, or the end of a stage, to try a delay. Click one for its details."
+    </small>
     <div class="segmented end" role="group" aria-label="Look ahead">
       for years in horizon.choices {
         <button

@@ -1,0 +1,60 @@
+// Moving a whole board in and out of the page. Each change here is one step for Undo.
+import browser
+import icons { Icon }
+import json
+import uploads
+import widgets/menus { Menu, MenuItem }
+import widgets/toasts
+import ../rules/board { Board }
+import ../rules/sample { sample_board }
+import ../state/clock
+import ../state/plan
+import ../state/selection
+
+fn replace_board(next: Board, message: Str) {
+  plan.change(board => board = next)
+  selection.clear()
+  toasts.show(message)
+}
+
+fn save_file() {
+  Files.download(File([json.encode(plan.saved)], "land-deals-{clock.today}.json"))
+}
+
+action open_file(file: File) {
+  queue if running
+
+  if await Files.read_text(file) is some(text) and json.try_decode<Board>(text) is some(board) {
+    replace_board(board, "The file is open. Undo brings back your board.")
+  } else {
+    toasts.show("That file isn't a board, so nothing was changed.", kind: :error)
+  }
+}
+
+pub view BoardMenu() {
+  <uploads.FileButton
+    class="ghost icon"
+    aria-label="Open a file"
+    data-tip="Open a file"
+    accept=".json"
+    multiple={false}
+    on.files={for file in value { open_file(file) }}
+  >
+    <Icon name={icons.folder_open}/>
+  </uploads.FileButton>
+  <Menu class="ghost icon" aria-label="More">
+    view label() { <Icon name={icons.ellipsis}/> }
+    <MenuItem on.click={save_file()}>"Save to a file"</MenuItem>
+    <MenuItem on.click={replace_board(Board(), "The board is empty. Undo brings it back.")}>
+      "Start an empty board"
+    </MenuItem>
+    <MenuItem
+      on.click={replace_board(
+        sample_board(clock.now),
+        "This is the sample. Undo brings back your board.",
+      )}
+    >
+      "Load the sample"
+    </MenuItem>
+  </Menu>
+}
