@@ -9,6 +9,7 @@ import ../state/editor
 import ../state/plan
 import ../state/selection
 import ./exit_figures { ExitFigures }
+import ./waiting_chart { WaitingChart }
 import ./words
 
 pub view ParcelDetails(parcel: Parcel) {
@@ -43,6 +44,12 @@ pub view ParcelDetails(parcel: Parcel) {
       }
     </ul>
   </section>
+  if parcel.is_open(clock.now) {
+    <section>
+      <h3>"If you walk away later"</h3>
+      <WaitingChart parcel={parcel}/>
+    </section>
+  }
 }
 
 view Leaving(parcel: Parcel) {

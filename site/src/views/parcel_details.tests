@@ -1,6 +1,6 @@
 import test_tabs { css, wait }
 import ../rules/examples { day, orchard, two_towns }
-import ../visits { open_board, read_all, ready }
+import ../visits { open_board, percent, read_all, ready }
 
 with test_tabs
 
@@ -51,4 +51,15 @@ test "a stage's buttons change its length, unless it's over" {
   expect read_all(tab, ".stage-row b") == ["1 mo", "3 mo", "6 mo", "1 mo", "2 mo"]
   expect read_all(tab, ".stage-row small")[2] == "to Sep 2027"
   expect ready(tab, "Orchard") == "Jan 2028"
+}
+
+test "the chart of later losses jumps once the land is bought" {
+  tab = open_board()
+  tab.click("Orchard")
+  expect tab.count(css(".waiting div")) == 9
+  expect tab.attribute(css(".waiting div:nth-child(6)"), "data-tip")
+    == "Walking away on Aug 31, 2027 loses $461,000"
+
+  // That's $2,116,000 in September, out of November's $2,516,000.
+  expect percent(tab, ".waiting div:nth-child(7) span", "height") == "84.1"
 }

@@ -1,0 +1,31 @@
+// How the loss from walking away grows, for each month until the lots are ready.
+import ../rules/calendar { Month, day_text, last_day_of, month_text }
+import ../rules/parcel { Parcel }
+import ../state/clock
+import ./axis { share }
+import ./words
+
+fn loss_in(parcel: Parcel, month: Month) -> Int { parcel.exit_on(last_day_of(month)).lost() }
+
+pub view WaitingChart(parcel: Parcel) {
+  live last = parcel.schedule.ready() - 1
+  live most = loss_in(parcel, @last)
+
+  <div
+    class="waiting"
+    role="img"
+    aria-label="The loss grows to {words.dollars(@most)} by {month_text(@last)}"
+  >
+    for month in clock.now..=@last {
+      loss = loss_in(parcel, month)
+      stage = parcel.schedule.stage_in(month) else :offer
+      <div data-tip="Walking away on {day_text(last_day_of(month))} loses {words.dollars(loss)}">
+        <span class="stage-{stage.name}" style.height="{share(loss, @most)}%"></span>
+      </div>
+    }
+  </div>
+  <small class="ends muted">
+    <span>{month_text(clock.now)}</span>
+    <span>"{words.short_dollars(@most)} by {month_text(@last)}"</span>
+  </small>
+}
