@@ -13,7 +13,13 @@ import ./views/workspace { Workspace }
 import ./state/plan
 
 view Page() {
-  <div class="app" on.keydown={commands.press(event)}>
+  // A drag ends here and not on its bar, which another tab may have deleted meanwhile.
+  <div
+    class="app"
+    on.keydown={commands.press(event)}
+    on.pointerup={drag.drop(event)}
+    on.pointercancel={drag.cancel()}
+  >
     <main>
       <TopBar/>
       if plan.is_unreadable {

@@ -83,6 +83,11 @@ pub fn outlook(town: Town, parcels: [Parcel], now: Month, end: Month) -> List<Su
   project(town, parcels, end).filter(supply => supply.month >= now)
 }
 
+// The same parcels, with one of them as it was before a change.
+pub fn as_before(parcels: [Parcel], before: Parcel) -> List<Parcel> {
+  parcels.map(parcel => if parcel.id == before.id { before } else { parcel })
+}
+
 pub fn Town.lots_in(self, parcels: [Parcel], month: Month) -> Int {
   project(self, parcels, month + 1).last()?.available else @stock
 }

@@ -18,18 +18,27 @@ pub data Drag {
 
 pub var held: Drag? = none
 
+live moving: Drag? = if @held is some(drag)
+    and drag.has_moved
+    and plan.saved.parcel(drag.id)?.is_open(clock.now) == true {
+  drag
+} else {
+  none
+}
+
 // Every figure on the page comes from this board, so they all follow the pointer.
 pub live board = previewed(plan.saved, @held, clock.now)
 
 // The parcel as it was, if there's a drag or a recent change whose effects should be shown.
-pub live compared = if @held is some(drag) and @board != plan.saved {
-  plan.baseline(drag.id)
-} else {
-  plan.trial
-}
+pub live compared = if @moving is some(drag) { plan.baseline(drag.id) } else { plan.trial }
 
-fn previewed(take saved: Board, moving: Drag?, now: EnteredMonth) -> Board {
-  if moving is some(drag) { saved.delay(drag.id, drag.grip, drag.months, now) }
+// Whether the pointer has gone further left than the parcel can follow.
+pub live is_at_earliest = @moving is some(drag)
+  and drag.months < 0
+  and @board == previewed(plan.saved, Drag { ..drag, months: drag.months + 1 }, clock.now)
+
+fn previewed(take saved: Board, pending: Drag?, now: EnteredMonth) -> Board {
+  if pending is some(drag) { saved.delay(drag.id, drag.grip, drag.months, now) }
   saved
 }
 

@@ -4,8 +4,9 @@ import ../rules/board { Board }
 import ../rules/calendar { Month, day_text, month_text }
 import ../rules/cash { committed_before_permits, to_pay_in_a_year }
 import ../rules/parcel { Parcel }
-import ../rules/supply { gaps_opened, outlook }
+import ../rules/supply { as_before, gaps_opened, outlook }
 import ../state/clock
+import ../state/drag
 import ../state/plan
 import ./exit_figures { ExitFigures }
 import ./words
@@ -24,6 +25,12 @@ pub view ImpactCard(before: Parcel, board: Board, end: Month) {
   <section class="impact dark" aria-label="What this changes">
     <h2>{headline(before, after)}</h2>
     <ul class="effects">
+      if drag.is_at_earliest {
+        <li class="warning">
+          <Icon name={icons.arrow_left_to_line}/>
+          "That's as early as it goes. To gain more time, shorten another stage."
+        </li>
+      }
       <SupplyEffects before={before} board={board} end={end}/>
       if after.will_close_late(clock.today) {
         <li class="danger">
@@ -46,8 +53,7 @@ pub view ImpactCard(before: Parcel, board: Board, end: Month) {
 
 view SupplyEffects(before: Parcel, board: Board, end: Month) {
   town = board.town(before.town_id) else return
-  earlier = board.parcels.map(parcel => if parcel.id == before.id { before } else { parcel })
-  old_supply = outlook(town, earlier, clock.now, end)
+  old_supply = outlook(town, as_before(board.parcels, before), clock.now, end)
   new_supply = outlook(town, board.parcels, clock.now, end)
   opened = gaps_opened(old_supply, new_supply)
 

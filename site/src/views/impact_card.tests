@@ -1,5 +1,5 @@
 import test_tabs { css }
-import ../visits { hold, open_board, read_all, ready }
+import ../visits { hold, open_board, percent, read_all, ready }
 
 with test_tabs
 
@@ -30,4 +30,22 @@ test "once a move is kept, the next is compared with it" {
   expect read_all(tab, ".impact .success") == ["Alder gains 4 sales, Dec 2027"]
   tab.click("Undo")
   expect not tab.is_visible(css(".impact"))
+}
+
+test "a drag that can go no earlier says so" {
+  (months, is_stopped) = each((-3, false), (-4, true))
+  tab = open_board()
+  hold(tab, "#parcel-2 .stage-permits", months)
+  expect read_all(tab, ".impact h2") == ["Meadow, 3 months earlier"]
+  expect tab.is_visible(css(".impact .warning")) == is_stopped
+}
+
+test "the supply before a move is outlined until the move is kept" {
+  tab = open_board()
+  tab.press_in("Move Meadow", "left")
+
+  // Only May 2028 differs. It had 12 lots, and is now the peak of 162.
+  expect percent(tab, ".outline", "height") == "7.4"
+  tab.click("Keep it")
+  expect tab.count(css(".outline")) == 0
 }

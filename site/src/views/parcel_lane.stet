@@ -57,8 +57,6 @@ view Bar(parcel: Parcel, axis: Axis) {
     style.width="{axis.width(@length)}%"
     on.pointerdown={grab(:whole, event)}
     on.pointermove={drag.follow(event)}
-    on.pointerup={drag.drop(event)}
-    on.pointercancel={drag.cancel()}
     on.keydown.left.prevent={plan.delay(parcel.id, :whole, -1)}
     on.keydown.right.prevent={plan.delay(parcel.id, :whole, 1)}
   >

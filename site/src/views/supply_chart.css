@@ -6,6 +6,7 @@
 
 .stock { position: absolute; inset: auto 0 0; border-radius: 2px 2px 0 0; background: var(--lots-soft); }
 .stock.fresh { background: var(--lots); }
+.outline { position: absolute; inset: auto 0 0; border: 1px dashed var(--lots); border-bottom: 0; opacity: 0.7; }
 .short { border-radius: 0 0 2px 2px; background: var(--shortage); }
 
 .arrival {

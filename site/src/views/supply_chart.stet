@@ -9,11 +9,12 @@ fn describe(supply: Supply) -> Text {
   "{month_text(supply.month)}: {words.lots(supply.available)} available, {supply.sold} sold{missed}"
 }
 
-pub view SupplyChart(months: List<Supply>, axis: Axis) {
-  live peak = months.map(it => it.available).max() else 0
+// `earlier` has the same months as they were before the latest change, which are drawn in outline.
+pub view SupplyChart(months: List<Supply>, earlier: List<Supply>, axis: Axis) {
+  live peak = (months + earlier).map(it => it.available).max() else 0
 
   <div class="track supply" role="img" aria-label="Finished lots in each month">
-    for supply in months {
+    for i, supply in months {
       <div
         class="month"
         style.left="{axis.at(supply.month)}%"
@@ -28,6 +29,9 @@ pub view SupplyChart(months: List<Supply>, axis: Axis) {
           >
             if supply.new_lots > 0 { <span class="arrival">"+{supply.new_lots}"</span> }
           </div>
+          if earlier.get(i) is some(was) and was.available != supply.available {
+            <div class="outline" style.height="{share(was.available, @peak)}%"></div>
+          }
         </div>
         <div class="below">
           <div

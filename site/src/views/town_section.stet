@@ -2,8 +2,9 @@
 import icons { Icon }
 import ../rules/calendar { month_text }
 import ../rules/parcel { Parcel }
-import ../rules/supply { Town, gaps, outlook }
+import ../rules/supply { Town, as_before, gaps, outlook }
 import ../state/clock
+import ../state/drag
 import ../state/editor
 import ./axis { Axis }
 import ./parcel_lane { ParcelLane }
@@ -12,6 +13,12 @@ import ./words
 
 pub view TownSection(town: Town, parcels: List<Parcel>, axis: Axis) {
   live months = outlook(town, parcels, clock.now, axis.end)
+  live earlier = if drag.compared is some(before) {
+    outlook(town, as_before(parcels, before), clock.now, axis.end)
+  } else {
+    @months
+  }
+
   live shortages = gaps(@months)
 
   <section class="town" aria-label={town.name}>
@@ -46,7 +53,7 @@ pub view TownSection(town: Town, parcels: List<Parcel>, axis: Axis) {
           <span class="badge success">"Covered to {month_text(axis.end - 1)}"</span>
         }
       </div>
-      <SupplyChart months={@months} axis={axis}/>
+      <SupplyChart months={@months} earlier={@earlier} axis={axis}/>
     </div>
     for parcel in parcels { <ParcelLane parcel={parcel} axis={axis}/> }
   </section>
