@@ -1,6 +1,6 @@
 // The dates in the contracts, as one list.
 import time
-import ./calendar { month_of }
+import ./calendar { last_day_of, month_of }
 import ./parcel { Parcel }
 
 pub table Kind  | label: Str {
@@ -11,8 +11,7 @@ pub table Kind  | label: Str {
 
 pub data Deadline { day: time.Date, kind: Kind, amount: Int, parcel_id: Int }
 
-// At closing, the amount is the part of the price that the deposits haven't paid. A deposit's date
-// that falls after the planned closing is left out, since the land is paid for by then.
+// At closing, the amount is the part of the price that the deposits won't have paid.
 pub fn deadlines_of(parcel: Parcel) -> List<Deadline> {
   parcel_id = parcel.id
   var found = List<Deadline>()
@@ -27,18 +26,21 @@ pub fn deadlines_of(parcel: Parcel) -> List<Deadline> {
     })
   }
 
-  found.retain(deadline => month_of(deadline.day) <= parcel.closing())
-  balance = parcel.contract.price - found.filter(it => it.kind == :due).sum(it => it.amount)
+  balance = parcel.contract.price - parcel.contract.paid_on(last_day_of(parcel.closing()))
   found.push(Deadline { day: parcel.contract.close_by, kind: :closing, amount: balance, parcel_id })
   found.sorted_by(deadline => deadline.day)
 }
 
-// The dates that still call for a decision, soonest first. A closing deadline that has been missed
-// stays on the list until the parcel closes or is abandoned.
+// A deposit's dates don't matter once the land is paid for. A closing deadline that has been missed
+// matters until the parcel closes or is abandoned.
+fn Deadline.is_ahead(self, parcel: Parcel, today: time.Date) -> Bool {
+  @kind == :closing or (@day >= today and month_of(@day) <= parcel.closing())
+}
+
+// The dates that still call for a decision, soonest first.
 pub fn upcoming(parcels: [Parcel], today: time.Date) -> List<Deadline> {
   parcels
     .filter(parcel => parcel.is_active() and not parcel.has_closed(today))
-    .flat_map(deadlines_of)
-    .filter(deadline => deadline.day >= today or deadline.kind == :closing)
+    .flat_map(parcel => deadlines_of(parcel).filter(it => it.is_ahead(parcel, today)))
     .sorted_by(deadline => deadline.day)
 }

@@ -41,13 +41,15 @@ view FirstGap(board: Board, end: Month) {
 
 view NextDeposit(board: Board) {
   label = "Next to turn nonrefundable"
-  next = upcoming(board.parcels, clock.today).first_where(it => it.kind == :nonrefundable)
+  deposits = upcoming(board.parcels, clock.today).filter(it => it.kind == :nonrefundable)
 
-  if next is some(deadline) and board.parcel(deadline.parcel_id) is some(parcel) {
+  if deposits.first() is some(next) and board.parcel(next.parcel_id) is some(parcel) {
+    same_day = deposits.filter(it => it.day == next.day)
+    subject = if same_day.size == 1 { parcel.name } else { "{same_day.size} deposits" }
     <Figure
       label={label}
-      value={short_dollars(deadline.amount)}
-      note="{parcel.name}, {words.countdown(deadline.day, clock.today)}"
+      value={short_dollars(same_day.sum(it => it.amount))}
+      note="{subject}, {words.countdown(next.day, clock.today)}"
     />
   } else {
     <Figure label={label} value="None" note="No deposit has a date ahead"/>

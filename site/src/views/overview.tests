@@ -33,3 +33,10 @@ test "a closing deadline that has been missed stays at the top" {
   board.put_parcel(parcel)
   expect read_all(open_board(board: board), ".when small")[0] == "3 days ago"
 }
+
+test "deposits that turn nonrefundable on the same day are added up" {
+  var board = two_towns()
+  board.put_parcel(orchard(id: 3, town_id: 2))
+  expect read_all(open_board(board: board), ".overview > :nth-child(2) dd")
+    == ["$200k", "2 deposits, in 20 days"]
+}
