@@ -86,7 +86,7 @@ footer .delete { margin-right: auto; }
 }
 
 @media (max-width: 860px) {
-  :root { --label-width: 152px; }
+  :root { --label-width: 156px; }
   main { padding-inline: 10px; }
   .top-bar h1 { font-size: 17px; }
   .timeline-frame { overflow-x: auto; }

@@ -10,8 +10,7 @@ test "a first visit shows a sample in which one town runs out" {
 
 test "each town says what it has, and when it runs out" {
   tab = open_board()
-  expect read_all(tab, ".town-facts")
-    == ["56 lots now · sells 6 a month", "11 lots now · sells 2 a month"]
+  expect read_all(tab, ".town-facts") == ["56 lots · sells 6 a month", "11 lots · sells 2 a month"]
   expect read_all(tab, ".town .badge") == ["Covered to Feb 2030", "Runs out Aug 2027"]
 }
 
@@ -44,4 +43,18 @@ test "a saved board that can't be read is reported" {
   tab = open_tab("/")
   tab.store(:local, "board", "damaged")
   expect tab.has_text(css(".alert"), "can't be read") and tab.is_visible("Sample data")
+}
+
+test "a phone shows the board and the dates without scrolling the page sideways" {
+  tab = open_board()
+  tab.resize(390, 800)
+  expect tab.is_visible("Coming up") and not tab.overflows_horizontally(css("html"))
+  tab.click(css("#parcel-1 .name"))
+  tab.click("Edit")
+  expect not tab.overflows_horizontally(css("dialog"))
+}
+
+test "random use doesn't break the page" {
+  set_time_limit(120s)
+  open_board().run_random_steps(100)
 }

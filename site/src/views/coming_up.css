@@ -1,4 +1,5 @@
 h2 { margin: 0; font: 700 22px/1.2 var(--serif); }
+h3 { margin: 8px 8px 2px; padding-top: 8px; border-top: 1px solid var(--border); font-size: 13px; }
 p { margin: 2px 0 10px; font-size: 13px; }
 ol { margin: 0 -8px; padding: 0; list-style: none; }
 li { margin: 0; }

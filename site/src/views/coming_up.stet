@@ -30,7 +30,11 @@ pub view ComingUp(board: Board) {
   <ol class="coming-up">
     for i, deadline in @dates key i {
       parcel = board.parcel(deadline.parcel_id) else continue
-      <li><Entry deadline={deadline} parcel={parcel}/></li>
+      previous = if i == 0 { clock.today } else { @dates[i - 1].day }
+      <li>
+        if deadline.day.year != previous.year { <h3>"{deadline.day.year}"</h3> }
+        <Entry deadline={deadline} parcel={parcel}/>
+      </li>
     }
   </ol>
 }

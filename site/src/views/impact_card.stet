@@ -45,7 +45,7 @@ pub view ImpactCard(before: Parcel, board: Board, end: Month) {
       <MoveFigures before={before} after={after}/>
     }
     <footer class="row">
-      <button class="small" on.click={plan.keep_trial()}>"Keep it"</button>
+      <button class="small primary" on.click={plan.keep_trial()}>"Keep it"</button>
       <button class="small ghost" on.click={plan.revert_trial()}>"Put it back"</button>
     </footer>
   </section>

@@ -8,8 +8,10 @@ pub view Legend() {
     }
     <li><span class="swatch lots"></span>"Finished lots"</li>
     <li><span class="swatch missed"></span>"Missed sales"</li>
-    <li><span class="diamond"></span>"Deposit turns nonrefundable"</li>
-    <li><span class="diamond hard"></span>"Already has"</li>
+    <li>
+      <span class="diamond" data-tip="It's filled in once that day has come"></span>
+      "Deposit turns nonrefundable"
+    </li>
     <li><Icon name={icons.flag_triangle_right}/>"Closing deadline"</li>
   </ul>
 }

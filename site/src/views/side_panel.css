@@ -7,5 +7,9 @@
 
 @media (max-width: 1100px) {
   .side-panel { inset: auto 0 0; z-index: 5; height: auto; max-height: 62dvh; border: 0; box-shadow: 0 0 24px #0004; }
-  .idle { display: none; }
+
+  /* With no parcel open, the dates follow the board, and only the latest change stays in view. */
+  .side-panel:has(.idle) { display: contents; }
+  .idle { background: var(--card); }
+  .latest { position: sticky; bottom: 12px; z-index: 5; width: min(100%, 420px); margin-left: auto; }
 }

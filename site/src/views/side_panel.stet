@@ -15,7 +15,7 @@ pub view SidePanel(board: Board, end: Month) {
       <div class="details idle"><ComingUp board={board}/></div>
     }
     // This is last, so that it doesn't push a button away from someone who's pressing it again.
-    <div aria-live="polite">
+    <div class="latest" aria-live="polite">
       if drag.compared is some(before) { <ImpactCard before={before} board={board} end={end}/> }
     </div>
   </aside>

@@ -1,4 +1,4 @@
-.supply { height: 96px; align-self: end; }
+.supply { height: 92px; align-self: end; }
 .month { position: absolute; inset-block: 0; padding: 20px 1px 2px; display: grid; grid-template-rows: 1fr 10px; }
 .month:hover { background: color-mix(in srgb, var(--foreground) 6%, transparent); }
 .above { position: relative; }
@@ -15,7 +15,7 @@
 }
 
 .gap-label {
-  position: absolute; bottom: 24px; display: flex; flex-direction: column; align-items: center;
+  position: absolute; top: 4px; display: flex; flex-wrap: wrap; justify-content: center; gap: 0 3px;
   font-size: 11px; line-height: 1.2; color: var(--destructive); pointer-events: none;
 }
 

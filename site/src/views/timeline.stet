@@ -7,6 +7,7 @@ import ./legend { Legend }
 import ./town_section { TownSection }
 
 pub view Timeline(board: Board, axis: Axis) {
+  <Legend/>
   <div class="timeline-frame">
     <div class="timeline">
       <Ruler axis={axis}/>
@@ -23,7 +24,6 @@ pub view Timeline(board: Board, axis: Axis) {
       </div>
     </div>
   </div>
-  <Legend/>
 }
 
 view Ruler(axis: Axis) {
@@ -32,7 +32,9 @@ view Ruler(axis: Axis) {
   <div class="lane ruler" aria-hidden="true">
     <div class="lane-label"></div>
     <div class="track">
-      for month in axis.first..axis.end - 1 {
+      for month in axis.first..axis.end {
+        // A label any nearer the edge would be cut off.
+        if axis.at(month) > 95.0 { continue }
         if month % 12 == 0 {
           <b class="tick" style.left="{axis.at(month)}%">"{year_of(month)}"</b>
         } else if month % @step == 0 {

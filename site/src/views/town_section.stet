@@ -45,7 +45,7 @@ pub view TownSection(town: Town, parcels: List<Parcel>, axis: Axis) {
           </button>
         </div>
         <small class="town-facts">
-          "{words.lots(town.lots_in(parcels, clock.now))} now · sells {town.pace} a month"
+          "{words.lots(town.lots_in(parcels, clock.now))} · sells {town.pace} a month"
         </small>
         if @shortages.first() is some(gap) {
           <span class="badge danger">"Runs out {month_text(gap.first)}"</span>
