@@ -54,8 +54,10 @@ pub fn Parcel.exit_on(self, day: time.Date) -> Exit {
   claim if @has_closed(day) {
     result.lost() == @contract.price + work
   } else {
-    result.lost() == nonrefundable.sum(deposit => deposit.amount) + work
+    result.forfeited == nonrefundable.sum(deposit => deposit.amount) and result.spent == work
   }
+
+  claim result.lost() == result.forfeited + result.spent
 
   // Nobody loses money that they never paid, and no dollar that they did pay goes missing.
   claim result.forfeited >= 0 and result.spent >= 0 and result.refunded >= 0
@@ -77,6 +79,9 @@ pub type Grip = whole | end_of(Stage)
 pub fn Parcel.delay(edit self, grip: Grip, months: Int, now: EnteredMonth) {
   // A delay never shifts a contractual deadline, or changes anything else but the schedule.
   claim identical(self, Parcel { ..old self, schedule: @schedule })
+
+  // The lots move the way that they were dragged, and no further.
+  claim min(0, months) <= @schedule.ready() - (old @schedule).ready() <= max(0, months)
 
   // It can't unspend money, or undo a purchase.
   claim every month in 0..=now { @schedule.has_same_past(old @schedule, month) }
