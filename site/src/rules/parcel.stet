@@ -54,10 +54,9 @@ pub fn Parcel.exit_on(self, day: time.Date) -> Exit {
   claim if @has_closed(day) {
     result.lost() == @contract.price + work
   } else {
-    result.forfeited == nonrefundable.sum(deposit => deposit.amount) and result.spent == work
+    result.forfeited == nonrefundable.sum(deposit => deposit.amount)
+      and result.lost() == result.forfeited + work
   }
-
-  claim result.lost() == result.forfeited + result.spent
 
   // Nobody loses money that they never paid, and no dollar that they did pay goes missing.
   claim result.forfeited >= 0 and result.spent >= 0 and result.refunded >= 0

@@ -1,5 +1,7 @@
 // The form for a parcel. It's the only place where a contract's dates can be changed.
+import calls
 import editing { Draft }
+import form_state
 import icons { Icon }
 import widgets/dialog
 import widgets/toasts
@@ -40,6 +42,9 @@ pub view ParcelForm(id: Int) {
     editor.close()
   }
 
+  // Reading an Edit makes the form point out another tab's changes before it saves.
+  fn update(edited: calls.Edit<ParcelEntry>) { save(form_state.typed(edited)) }
+
   fn delete() {
     plan.change(board => board.remove_parcel(id))
     editor.close()
@@ -47,7 +52,7 @@ pub view ParcelForm(id: Int) {
   }
 
   <dialog.AlertDialog class="parcel-form" aria-label={@title} on.close={editor.close()}>
-    <form edits={edit @draft} key={id} on.submit={save(form)}>
+    <form edits={edit @draft} key={id} on.submit={if @is_new { save(form) } else { update(form) }}>
       <h2>{@title}</h2>
       <div class="fields basics">
         <label>"Name" <input value={edit @draft.name} autofocus/></label>

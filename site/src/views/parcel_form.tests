@@ -87,3 +87,16 @@ test "the form stays open if another tab has deleted its town" {
   tab.click("Save")
   expect read_all(other, ".town h2, .parcel .name") == ["Birch", "Orchard"]
 }
+
+test "saving a form keeps a delay that another tab made meanwhile" {
+  (tab, other) = (open_board(), open_tab("/"))
+  open_form(tab)
+  tab.type("Lots", "45")
+  other.press_in("Move Orchard", "right")
+
+  // The first press stops to point out the other change.
+  tab.click("Save")
+  tab.click("Save")
+  expect ready(other, "Orchard") == "Jan 2028"
+  expect read_all(other, ".arrival") == ["+45", "+150"]
+}
