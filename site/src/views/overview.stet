@@ -32,8 +32,9 @@ view FirstGap(board: Board, end: Month) {
     gaps(outlook(town, board.parcels, clock.now, end)).first().map(gap => (gap.first, town.name))
   })
 
-  if shortages.min() is some((month, town)) {
-    <Figure label={label} value={month_text(month)} note={town} is_alarming={true}/>
+  if shortages.min() is some((month, _)) {
+    towns = shortages.filter(it => it.0 == month).map(it => it.1).join(", ")
+    <Figure label={label} value={month_text(month)} note={towns} is_alarming={true}/>
   } else {
     <Figure label={label} value="No town" note="Up to {month_text(end - 1)}"/>
   }

@@ -1,5 +1,6 @@
 import test_tabs
-import ../rules/examples { day, orchard, two_towns }
+import ../rules/examples { day, month, orchard, two_towns }
+import ../rules/supply { Town }
 import ../visits { open_board, read_all }
 
 with test_tabs
@@ -39,4 +40,11 @@ test "deposits that turn nonrefundable on the same day are added up" {
   board.put_parcel(orchard(id: 3, town_id: 2))
   expect read_all(open_board(board: board), ".overview > :nth-child(2) dd")
     == ["$200k", "2 deposits, in 20 days"]
+}
+
+test "towns that run out in the same month are all named" {
+  var board = two_towns()
+  board.put_town(Town { id: 3, name: "Cedar", pace: 1, stock: 5, counted: month("2027-03") })
+  expect read_all(open_board(board: board), ".overview > :first-child dd")
+    == ["Aug 2027", "Birch, Cedar"]
 }
