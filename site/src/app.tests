@@ -1,4 +1,4 @@
-import test_tabs { css, open_tab, wait }
+import test_tabs { css, open_tab }
 import ./visits { open_board, percent, read_all }
 
 with test_tabs
@@ -57,4 +57,11 @@ test "a phone shows the board and the dates without scrolling the page sideways"
 test "random use doesn't break the page" {
   set_time_limit(120s)
   open_board().run_random_steps(100)
+}
+
+test "the ruler names its months, and marks today" {
+  tab = open_board()
+  expect read_all(tab, ".tick")[..5] == ["2027", "Apr", "Jul", "Oct", "2028"]
+  expect percent(tab, ".tick:nth-child(5)", "left") == "33.3"
+  expect percent(tab, ".today-line", "left") == "7.7"
 }

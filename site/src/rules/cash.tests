@@ -10,3 +10,9 @@ test "a month's delay puts the last deposit at risk before the permits are in" {
   expect committed_before_permits(orchard("2026-12")) == 150_000 + 111_000
   expect committed_before_permits(orchard("2027-01")) == 350_000 + 111_000
 }
+
+test "the totals keep an old loss as it was, and leave out finished parcels" {
+  abandoned = Parcel { ..orchard(), abandoned_on: day("2027-02-10") }
+  expect totals([orchard(), abandoned, orchard("2025-01")], day("2027-03-01"))
+    == Totals { committed: 71_000, refundable: 100_000, lost: 61_000 }
+}

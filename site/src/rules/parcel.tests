@@ -49,3 +49,11 @@ test "finished lots can't be abandoned" {
 test "waiting never makes it cheaper to walk away" (parcel: Parcel, first: Day, second: Day) {
   expect parcel.exit_on(min(first, second)).lost() <= parcel.exit_on(max(first, second)).lost()
 }
+
+test "a late closing is flagged until the parcel closes or is abandoned" {
+  var parcel = orchard("2027-03")
+  expect parcel.will_close_late(day("2027-11-30"))
+  expect not parcel.will_close_late(day("2027-12-01"))
+  parcel.abandon(day("2027-04-01"))
+  expect not parcel.will_close_late(day("2027-04-01"))
+}
