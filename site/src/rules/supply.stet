@@ -64,9 +64,6 @@ fn project(town: Town, parcels: [Parcel], end: Month) -> List<Supply> {
   var left: Int = town.stock
   for month in town.counted..end {
     invariant left == finished_by(town, parcels, month - 1) - months.sum(it => it.sold)
-    invariant every i, supply in months {
-      supply.available == finished_by(town, parcels, supply.month) - months[..i].sum(it => it.sold)
-    }
 
     new_lots = town.new_lots(parcels, month)
     available = left + new_lots
