@@ -26,7 +26,7 @@ The claims are in site/src/rules, and hold for every call that returns.
 | Rule | Proved | Only tested |
 |-|-|-|
 | Lots count only after site work ends, and each is sold once. | A month's available lots are exactly the town's counted stock, plus the lots finished since on parcels that aren't abandoned, less those sold earlier. The town sells at its pace while it has lots. Each parcel is listed once, in one town. | Picking out the months to show, dating the gaps, and comparing them before and after a change. |
-| Abandoning loses exactly the nonrefundable deposits, plus money spent. | Before closing, the loss is those deposits plus the work paid for. After it, the loss is the whole price plus that work. What's lost and what's refunded are never negative, and add up to what was paid. Abandoning twice changes nothing. | Which month the land closes in, how a stage's cost is spread over its months, and that the loss stays fixed afterward. |
+| Abandoning loses exactly the nonrefundable deposits, plus money spent. | Before closing, the loss is those deposits plus the work paid for. After it, the loss is the whole price plus that work. What's lost and what's refunded are never negative, and add up to what was paid. Abandoning twice changes nothing. | Which month the land closes in, when a deposit counts as paid, how a stage's cost is spread over its months, and that the loss stays fixed afterward. |
 | A delay never shifts a contractual deadline. | A move changes no contract and no other parcel. It doesn't change what the work has cost so far or which stages are over. The lots never move the wrong way, or further than asked. | That a move goes as far as it should, and that a late closing is flagged. |
 
 All that the page draws, and its totals, forms, dragging, undo and saving, are only tested.
