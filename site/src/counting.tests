@@ -1,0 +1,151 @@
+// What saving a town's form does to its count of lots, as the months pass and its parcels change.
+import clock { FakeClock }
+import test_tabs { BrowserTab, css, open_tab, wait }
+import time
+import ./visits { read_all }
+
+with Clock = FakeClock(), test_tabs
+
+// This is written out, so that it stays as the first version of the page saved it. Alder had 20
+// lots in November 2026, and sells 5 a month. Oak's 60 lots are ready in January 2027.
+const november_board = `{"towns":[{"id":1,"name":"Alder","pace":5,"stock":20,"counted":24322}],`
+  + `"parcels":[{"id":1,"town_id":1,"name":"Oak","lots":60,"schedule":{"start":24308,"phases":[`
+  + `{"planned":1,"months":1,"cost":0},{"planned":3,"months":3,"cost":0},`
+  + `{"planned":5,"months":5,"cost":0},{"planned":1,"months":1,"cost":0},`
+  + `{"planned":6,"months":6,"cost":0}]},`
+  + `"contract":{"price":0,"close_by":"2026-06-30","deposits":[]}}]}`
+
+fn until(day: Str) -> Duration {
+  (time.parse("{day}T12:00:00Z") else panic("that isn't a date")) - Clock.now()
+}
+
+fn start_on(day: Str) -> BrowserTab {
+  Clock.jump_after(0s, until(day))
+  tab = open_tab("/")
+  tab.store(:local, "board", november_board)
+  tab
+}
+
+// An open page would wake once a minute, which is slow to run for a month.
+fn come_back_on(tab: BrowserTab, day: Str) -> BrowserTab {
+  tab.close()
+  wait(until(day))
+  open_tab("/")
+}
+
+fn save_alder(tab: BrowserTab, changes: [(Str, Str)] = []) {
+  tab.click("Edit Alder")
+  for (field, text) in changes { tab.type(field, text) }
+  tab.click("Save")
+}
+
+fn set_pace(tab: BrowserTab, pace: Int) { save_alder(tab, [("Homes sold a month", "{pace}")]) }
+
+fn open_oak(tab: BrowserTab) {
+  tab.click("Timeline")
+  tab.click(css("#parcel-1 .name"))
+}
+
+fn set_site_work(tab: BrowserTab, months: Int) {
+  open_oak(tab)
+  tab.click("Edit")
+  tab.type("Site work months", "{months}")
+  tab.click("Save")
+}
+
+table Figure | column: Int {
+  new_lots   | 3
+  available  | 4
+  sold       | 5
+}
+
+fn by_month(tab: BrowserTab, figure: Figure) -> List<Int> {
+  tab.click("By month")
+  read_all(tab, "tbody tr > :nth-child({figure.column})")
+    .map(cell => cell.to_int() else panic("that isn't a number"))
+}
+
+fn available(tab: BrowserTab) -> List<Int> { by_month(tab, :available)[..5] }
+
+fn runs_out(tab: BrowserTab) -> Text { read_all(tab, ".overview .value")[0] }
+
+test "a late parcel's lots are sold once, though its town was renamed" {
+  tab = start_on("2027-01-08")
+  save_alder(tab, [("Name", "Alder Creek")])
+  set_site_work(tab, 10)
+  expect read_all(tab, ".town h2") == ["Alder Creek"]
+  expect available(tab) == [10, 5, 0, 0, 60] and runs_out(tab) == "Mar 2027"
+  expect by_month(tab, :sold).sum() == 70
+}
+
+test "a new pace and a late parcel give the same projection in either order" {
+  is_pace_first = each(true, false)
+  tab = start_on("2027-01-08")
+  if is_pace_first { set_pace(tab, 4) }
+  set_site_work(tab, 10)
+  if not is_pace_first { set_pace(tab, 4) }
+  expect read_all(tab, ".town-facts") == ["10 lots · sells 4 a month"]
+  expect available(tab) == [10, 6, 2, 0, 60] and runs_out(tab) == "Mar 2027"
+}
+
+test "each month keeps the pace that it had, after a reload and in a file" {
+  var tab = start_on("2026-12-10")
+  set_pace(tab, 3)
+  tab = come_back_on(tab, "2027-01-08")
+  set_pace(tab, 4)
+  tab = come_back_on(tab, "2027-02-08")
+  set_site_work(tab, 10)
+  expect available(tab) == [8, 4, 0, 60, 56] and runs_out(tab) == "Apr 2027"
+  tab.reload()
+  expect available(tab) == [8, 4, 0, 60, 56] and runs_out(tab) == "Apr 2027"
+
+  tab.click("More")
+  tab.click("Save to a file")
+  other = open_elsewhere(tab.downloads()[0].body)
+  expect available(other) == [8, 4, 0, 60, 56] and runs_out(other) == "Apr 2027"
+}
+
+// Opens a file in a browser that has no board.
+fn open_elsewhere(file: [u8]) -> BrowserTab {
+  tab = open_tab("/", browser: "other")
+  tab.add_file("board.json", "application/json", file)
+  tab.type(css("input[type=file]"), "board.json")
+  tab
+}
+
+test "an early parcel's lots arrive, though its town was saved" {
+  tab = start_on("2027-01-08")
+  set_site_work(tab, 10)
+  save_alder(tab)
+  set_site_work(tab, 5)
+  expect available(tab) == [70, 65, 60, 55, 50] and runs_out(tab) == "Mar 2028"
+}
+
+test "a restored parcel's lots arrive, though its town was saved" {
+  var tab = start_on("2026-12-10")
+  open_oak(tab)
+  tab.click("Abandon parcel")
+  tab = come_back_on(tab, "2027-01-08")
+  save_alder(tab)
+  open_oak(tab)
+  tab.click("Restore")
+  expect available(tab) == [70, 65, 60, 55, 50]
+}
+
+test "a different number is this month's count, and stands" {
+  tab = start_on("2027-01-08")
+  tab.click("Edit Alder")
+  expect tab.value("Finished lots") == "70"
+  tab.type("Finished lots", "8")
+  tab.click("Save")
+  expect available(tab) == [8, 3, 0, 0, 0]
+  set_site_work(tab, 10)
+  expect available(tab) == [8, 3, 0, 0, 60] and runs_out(tab) == "Feb 2027"
+}
+
+test "a board that the first version saved has the same figures, from the browser or a file" {
+  for tab in [start_on("2027-01-08"), open_elsewhere(november_board)] {
+    expect available(tab) == [70, 65, 60, 55, 50]
+    expect by_month(tab, :new_lots)[..5] == [60, 0, 0, 0, 0]
+  }
+}
