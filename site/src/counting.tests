@@ -41,10 +41,7 @@ fn save_alder(tab: BrowserTab, changes: [(Str, Str)] = []) {
 
 fn set_pace(tab: BrowserTab, pace: Int) { save_alder(tab, [("Homes sold a month", "{pace}")]) }
 
-fn open_oak(tab: BrowserTab) {
-  tab.click("Timeline")
-  tab.click(css("#parcel-1 .name"))
-}
+fn open_oak(tab: BrowserTab) { tab.click(css("#parcel-1 .name")) }
 
 fn set_site_work(tab: BrowserTab, months: Int) {
   open_oak(tab)
@@ -61,8 +58,9 @@ table Figure | column: Int {
 
 fn by_month(tab: BrowserTab, figure: Figure) -> List<Int> {
   tab.click("By month")
-  read_all(tab, "tbody tr > :nth-child({figure.column})")
-    .map(cell => cell.to_int() else panic("that isn't a number"))
+  cells = read_all(tab, "tbody tr > :nth-child({figure.column})")
+  tab.click("Timeline")
+  cells.map(cell => cell.to_int() else panic("that isn't a number"))
 }
 
 fn available(tab: BrowserTab) -> List<Int> { by_month(tab, :available)[..5] }
@@ -148,4 +146,42 @@ test "a board that the first version saved has the same figures, from the browse
     expect available(tab) == [70, 65, 60, 55, 50]
     expect by_month(tab, :new_lots)[..5] == [60, 0, 0, 0, 0]
   }
+}
+
+test "an open form's own number isn't a count, though another tab changes the projection" {
+  is_retyped = each(false, true)
+  (tab, other) = (start_on("2027-01-08"), open_tab("/"))
+  tab.click("Edit Alder")
+  if is_retyped {
+    tab.type("Finished lots", "7")
+    tab.type("Finished lots", "70")
+  }
+
+  set_site_work(other, 10)
+  expect tab.value("Finished lots") == if is_retyped { "70" } else { "10" }
+  tab.click("Save")
+  expect available(tab) == [10, 5, 0, 0, 60]
+  set_site_work(tab, 6)
+  expect available(tab) == [70, 65, 60, 55, 50]
+}
+
+test "a typed number is a count, though another tab makes the projection agree with it" {
+  (tab, other) = (start_on("2027-01-08"), open_tab("/"))
+  tab.click("Edit Alder")
+  tab.type("Finished lots", "10")
+  set_site_work(other, 10)
+  tab.click("Save")
+  set_site_work(tab, 6)
+  expect available(tab) == [10, 5, 0, 0, 0]
+}
+
+test "a form that's left open into the next month makes no count" {
+  tab = start_on("2027-01-31")
+  tab.click("Edit Alder")
+  tab.type("Finished lots", "70")
+  tab.type("Homes sold a month", "2")
+  wait(13h)
+  tab.click("Save")
+  set_site_work(tab, 10)
+  expect available(tab) == [5, 3, 1, 60, 58]
 }

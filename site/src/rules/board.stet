@@ -18,6 +18,8 @@ pub type Board { pub readonly towns: List<Town>, pub readonly parcels: List<Parc
   claim every parcel in @parcels {
     any town in @towns { town.id == parcel.town_id }
   }
+  // Nothing that's done to a parcel changes a town's count or its pace.
+  claim every method except [put_town, remove_town] { @towns == old @towns }
 
 pub Board is Json
 

@@ -14,7 +14,7 @@ pub data Town { key id: Int, name: Name, pace: Pace, stock: Stock, counted: Ente
 pub data Supply { key month: Month, new_lots: Int, available: Int, sold: Int, short: Int }
 
 // Every lot that the town has had by this month, sold or not.
-spec fn finished_by(town: Town, parcels: [Parcel], month: Int) -> Int {
+pub spec fn finished_by(town: Town, parcels: [Parcel], month: Int) -> Int {
   town.stock + parcels.sum(parcel => {
     is_ours = parcel.town_id == town.id and parcel.abandoned_on is none
     if is_ours and town.counted < parcel.schedule.end_of(:site_work) <= month {

@@ -1,7 +1,8 @@
 import widgets/dialog
 import widgets/toasts
 import ../rules/parcel { Name }
-import ../rules/supply { Pace, Stock, Town }
+import ../rules/supply { Pace, Stock }
+import ../rules/town_entry { TownEntry }
 import ../state/clock
 import ../state/editor
 import ../state/plan
@@ -13,14 +14,8 @@ pub view TownForm(id: Int) {
 
   // Saving counts the lots afresh, so a new pace doesn't rewrite the months that have passed.
   fn save(name: Name, stock: Stock, pace: Pace) {
-    plan.change(board => board.put_town(Town {
-      id,
-      name: name.trim(),
-      pace,
-      stock,
-      counted: clock.now,
-    }))
-
+    entry = TownEntry { name, pace, stock, offered: @lots_now }
+    plan.change(board => board.put_town(entry.town(id, board.town(id), clock.now)))
     editor.close()
   }
 

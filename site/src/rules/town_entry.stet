@@ -1,0 +1,34 @@
+// A town as its form holds it.
+import ./calendar { EnteredMonth, Month }
+import ./parcel { Name, Parcel }
+import ./supply { Pace, Stock, Town, finished_by }
+
+// `offered` is the number of lots that the form was filled in with. That comes from the projection,
+// so it rests on parcels whose dates may yet be corrected.
+pub data TownEntry { name: Name, pace: Pace, stock: Stock, offered: Int? }
+
+// `before` is the town that's being edited, if it isn't a new one.
+pub fn TownEntry.town(self, id: Int, before: Town?, now: EnteredMonth) -> Town {
+  // Only a different number, or a new town's, is a count.
+  claim if before is some(was) and @offered == @stock {
+    result.stock == was.stock and result.counted == was.counted
+  } else {
+    result.stock == @stock and result.counted == now
+  }
+
+  Town { id, name: @name.trim(), pace: @pace, stock: @stock, counted: now }
+}
+
+// Whatever becomes of the parcels afterward, a save that isn't a count gives the town no lot twice,
+// and loses none.
+pub proof fn keeps_every_lot(
+  entry: TownEntry,
+  town: Town,
+  now: EnteredMonth,
+  parcels: [Parcel],
+  month: Month,
+) {
+  require entry.offered == entry.stock
+  claim finished_by(entry.town(town.id, town, now), parcels, month)
+    == finished_by(town, parcels, month)
+}
