@@ -5,9 +5,35 @@ import ./parcel { Name, Parcel }
 pub type Pace = Int where 0 <= it <= 10_000, "Give a whole number of homes, up to 10,000."
 pub type Stock = Int where 0 <= it <= 1_000_000_000, "Give a whole number of lots."
 
+// A pace that was replaced as the month `until` began.
+pub data EarlierPace { pace: Pace, until: EnteredMonth }
+
 // `stock` is the finished lots that the town had when the month `counted` began, and `pace` is the
-// homes that it's expected to sell each month.
-pub data Town { key id: Int, name: Name, pace: Pace, stock: Stock, counted: EnteredMonth }
+// homes that it's expected to sell each month. `earlier_paces` has the oldest first.
+pub data Town {
+  key id: Int,
+  name: Name,
+  pace: Pace,
+  stock: Stock,
+  counted: EnteredMonth,
+  earlier_paces: List<EarlierPace> = [],
+}
+
+pub fn Town.pace_in(self, month: Month) -> Pace {
+  @earlier_paces.first_where(earlier => month < earlier.until)?.pace else @pace
+}
+
+pub fn Town.set_pace(edit self, pace: Pace, now: EnteredMonth) {
+  if pace == @pace { return }
+
+  // A device whose date was ahead may have ended a pace later than this month.
+  for edit earlier in @earlier_paces { earlier.until = min(earlier.until, now) }
+  if not @earlier_paces.any(earlier => earlier.until == now) {
+    @earlier_paces.push(EarlierPace { pace: @pace, until: now })
+  }
+
+  @pace = pace
+}
 
 // `available` includes the month's new lots. `short` is the sales that find no lot, which are lost
 // and don't wait for a later month.
@@ -55,9 +81,10 @@ fn project(town: Town, parcels: [Parcel], end: Month) -> List<Supply> {
     supply.available == finished_by(town, parcels, supply.month) - result[..i].sum(it => it.sold)
   }
 
-  // The town sells at its pace for as long as it has lots, and never sells one that it hasn't got.
+  // The town sells at each month's pace while it has lots, and never sells one that it hasn't got.
   claim every supply in result {
-    0 <= supply.sold == min(town.pace, supply.available) and supply.short == town.pace - supply.sold
+    0 <= supply.sold == min(town.pace_in(supply.month), supply.available)
+      and supply.short == town.pace_in(supply.month) - supply.sold
   }
 
   var months = List<Supply>()
@@ -67,8 +94,9 @@ fn project(town: Town, parcels: [Parcel], end: Month) -> List<Supply> {
 
     new_lots = town.new_lots(parcels, month)
     available = left + new_lots
-    sold = min(town.pace, available)
-    months.push(Supply { month, new_lots, available, sold, short: town.pace - sold })
+    pace = town.pace_in(month)
+    sold = min(pace, available)
+    months.push(Supply { month, new_lots, available, sold, short: pace - sold })
     left = available - sold
   }
 

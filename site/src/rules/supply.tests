@@ -38,3 +38,17 @@ test "lots that were ready at the count aren't counted again" {
 test "a town that sells nothing never runs out" {
   expect gaps(next_year(Town { ..town(0), pace: 0 }, [])).is_empty()
 }
+
+test "changing the pace again in one month leaves no trace of the first change" {
+  var once = town(30, counted: "2027-06"), twice = town(30, counted: "2027-06")
+  once.set_pace(2, month("2027-09"))
+  for pace in [9, 2] { twice.set_pace(pace, month("2027-09")) }
+  expect twice == once
+}
+
+test "a new pace applies from this month, though the last was set on a later date" {
+  var alder = town(30, counted: "2027-08")
+  alder.set_pace(1, month("2027-11"))
+  alder.set_pace(4, month("2027-09"))
+  expect next_year(alder, [])[..4].map(it => it.available) == [24, 20, 16, 12]
+}

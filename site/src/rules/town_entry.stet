@@ -16,6 +16,21 @@ pub fn TownEntry.town(self, id: Int, before: Town?, now: EnteredMonth) -> Town {
     result.stock == @stock and result.counted == now
   }
 
+  // A new pace applies from this month on. Every other month since the count keeps the pace it had.
+  claim every month: Month {
+    if before is some(was) and @offered == @stock and (month < now or @pace == was.pace) {
+      result.pace_in(month) == was.pace_in(month)
+    } else {
+      result.pace_in(month) == @pace
+    }
+  }
+
+  if before is some(was) and @offered == @stock {
+    var town = Town { ..was, name: @name.trim() }
+    town.set_pace(@pace, now)
+    return town
+  }
+
   Town { id, name: @name.trim(), pace: @pace, stock: @stock, counted: now }
 }
 

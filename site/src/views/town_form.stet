@@ -10,11 +10,14 @@ import ../state/plan
 pub view TownForm(id: Int) {
   live town = plan.saved.town(id)
   live title = if @town is none { "Add a town" } else { "Edit town" }
-  live lots_now = @town?.lots_in(plan.saved.parcels, clock.now)
 
-  // Saving counts the lots afresh, so a new pace doesn't rewrite the months that have passed.
+  // The lots on offer follow the projection until the field is typed in. They're held from then on,
+  // so that another tab or a new month can't change whether what was typed is a count.
+  var held_offer: Int? = none
+  live offered = @town.map(town => @held_offer else town.lots_in(plan.saved.parcels, clock.now))
+
   fn save(name: Name, stock: Stock, pace: Pace) {
-    entry = TownEntry { name, pace, stock, offered: @lots_now }
+    entry = TownEntry { name, pace, stock, offered: @offered }
     plan.change(board => board.put_town(entry.town(id, board.town(id), clock.now)))
     editor.close()
   }
@@ -36,7 +39,8 @@ pub view TownForm(id: Int) {
           aria-label="Finished lots"
           aria-describedby="stock-hint"
           inputmode="numeric"
-          value={@lots_now}
+          value={@offered}
+          on.input={@held_offer = @offered}
         />
         <small id="stock-hint">
           "Those unsold when this month began, including any from finished parcels."
