@@ -15,7 +15,11 @@ const month_names: List<Text> = [
   "Jan", "Feb", "Mar", "Apr", "May", "Jun", "Jul", "Aug", "Sep", "Oct", "Nov", "Dec",
 ]
 
-pub fn month_of(day: time.Date) -> Month { Int(day.year) * 12 + Int(day.month) - 1 }
+pub fn month_of(day: time.Date) -> Month {
+  claim year_month(result) == time.YearMonth { year: day.year, month: day.month }
+
+  Int(day.year) * 12 + Int(day.month) - 1
+}
 
 pub fn year_of(month: Month) -> Int { month.floor_div(12) }
 
@@ -23,7 +27,12 @@ pub fn year_month(month: Month) -> time.YearMonth {
   time.YearMonth { year: year_of(month), month: month.floor_mod(12) + 1 }
 }
 
-pub fn last_day_of(month: Month) -> time.Date { year_month(month).last_day() }
+pub fn last_day_of(month: Month) -> time.Date {
+  claim month_of(result) == month
+  claim every day: time.Date { (day <= result) == (month_of(day) <= month) }
+
+  year_month(month).last_day()
+}
 
 pub fn month_name(month: Month) -> Text { month_names[month.floor_mod(12)] }
 

@@ -2,7 +2,7 @@
 import time
 import ./calendar { Day, EnteredMonth, Month, last_day_of, month_of }
 import ./contract { Contract }
-import ./schedule { Schedule, Stage }
+import ./schedule { Schedule, Stage, spending_only_grows }
 
 pub type Name = Text where not it.is_blank() and it.size <= 120, "Give a short name."
 pub type Lots = Int where 1 <= it <= 100_000, "Give 1 to 100,000 lots."
@@ -23,19 +23,37 @@ pub fn Parcel.is_active(self) -> Bool { @abandoned_on is none }
 pub fn Parcel.is_open(self, now: Month) -> Bool { @is_active() and now < @schedule.ready() }
 
 // The purchase closes at the end of this month.
-pub fn Parcel.closing(self) -> Month { @schedule.end_of(:purchase) - 1 }
+pub fn Parcel.closing(self) -> Month {
+  claim @schedule.stage_in(result) == some(:purchase)
+  claim @schedule.stage_in(result + 1) == some(:site_work)
 
-pub fn Parcel.has_closed(self, day: time.Date) -> Bool { @closing() < month_of(day) }
+  @schedule.end_of(:purchase) - 1
+}
+
+pub fn Parcel.has_closed(self, day: time.Date) -> Bool {
+  // The land is bought by the first day of site work, and not before.
+  claim result == (month_of(day) >= @schedule.start_of(:site_work))
+
+  @closing() < month_of(day)
+}
 
 // How far the planned closing is past the month of the contract's deadline.
 pub fn Parcel.months_late(self) -> Int { max(0, @closing() - month_of(@contract.close_by)) }
 
 pub fn Parcel.will_close_late(self, today: time.Date) -> Bool {
+  spec closing_day = last_day_of(@closing())
+  spec last_allowed = last_day_of(month_of(@contract.close_by))
+  claim result == (@abandoned_on is none and today <= closing_day and last_allowed < closing_day)
+
   @is_active() and not @has_closed(today) and @months_late() > 0
 }
 
 // All the cash that has gone out by this day, if the deal is still on.
 pub fn Parcel.paid_by(self, day: time.Date) -> Int {
+  spec due = @contract.deposits.filter(deposit => deposit.due <= day)
+  claim result - @schedule.spent_before(month_of(day))
+    == if @has_closed(day) { @contract.price } else { due.sum(deposit => deposit.amount) }
+
   for_land = if @has_closed(day) { @contract.price } else { @contract.paid_on(day) }
   for_land + @schedule.spent_before(month_of(day))
 }
@@ -70,6 +88,14 @@ pub fn Parcel.exit_on(self, day: time.Date) -> Exit {
 
   forfeited = @contract.nonrefundable_on(day)
   Exit { forfeited, spent, refunded: @contract.paid_on(day) - forfeited }
+}
+
+// Money that's lost on one day is never won back by waiting.
+pub proof fn waiting_never_lowers_the_loss(parcel: Parcel, earlier: Day, later: Day) {
+  require earlier <= later
+  claim parcel.exit_on(earlier).lost() <= parcel.exit_on(later).lost()
+
+  spending_only_grows(parcel.schedule, month_of(earlier), month_of(later))
 }
 
 // What a drag does. It moves all the work that's left, or the end of one stage.

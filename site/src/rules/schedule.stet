@@ -20,7 +20,13 @@ pub data Phase { planned: Length, months: Length, cost: Dollars }
 
 // The cost is paid in equal parts at the end of each planned month, so a delay adds nothing and
 // takes back nothing. A stage that finishes early pays the rest as it ends.
+spec fn Phase.due_after(self, elapsed: Int) -> Int {
+  parts_paid = if elapsed >= @months { @planned } else { elapsed.clamp(0, @planned) }
+  @cost * parts_paid / @planned
+}
+
 fn Phase.spent_after(self, elapsed: Int) -> Int {
+  claim result == @due_after(elapsed)
   claim 0 <= result <= @cost
   claim if elapsed <= 0 { result == 0 }
   claim if elapsed >= @months { result == @cost }
@@ -43,6 +49,17 @@ pub fn Schedule.start_of(self, stage: Stage) -> Month {
 // The first month after the stage.
 pub fn Schedule.end_of(self, stage: Stage) -> Month { @start_of(stage) + @phase(stage).months }
 
+pub proof fn stages_follow_one_another(schedule: Schedule) {
+  claim schedule.start_of(:offer) == schedule.start
+  claim schedule.start_of(:investigation) == schedule.end_of(:offer)
+  claim schedule.start_of(:permits) == schedule.end_of(:investigation)
+  claim schedule.start_of(:purchase) == schedule.end_of(:permits)
+  claim schedule.start_of(:site_work) == schedule.end_of(:purchase)
+  claim every stage: Stage {
+    schedule.end_of(stage) - schedule.start_of(stage) == schedule.phases[Int(stage)].months
+  }
+}
+
 // The first month in which the lots can be built on.
 pub fn Schedule.ready(self) -> Month {
   claim result == @start + @phases.sum(phase => phase.months)
@@ -53,6 +70,9 @@ pub fn Schedule.ready(self) -> Month {
 
 // This is none before the offer and after site work.
 pub fn Schedule.stage_in(self, month: Month) -> Stage? {
+  claim (result is none) == (month < @start or @ready() <= month)
+  claim if result is some(stage) { @start_of(stage) <= month < @end_of(stage) }
+
   Stage.all.first_where(stage => @start_of(stage) <= month < @end_of(stage))
 }
 
@@ -60,9 +80,24 @@ pub fn Schedule.total_cost(self) -> Int { @phases.sum(phase => phase.cost) }
 
 // What the work has cost by the time that this month begins.
 pub fn Schedule.spent_before(self, month: Month) -> Int {
+  claim result == Stage.all.sum(stage => @phase(stage).due_after(month - @start_of(stage)))
+
+  // Nothing is spent before the work starts, and in the end it costs just what was entered.
   claim 0 <= result <= @total_cost()
+  claim if month <= @start { result == 0 }
+  claim if month >= @ready() { result == @phases.sum(phase => phase.cost) }
 
   Stage.all.sum(stage => @phase(stage).spent_after(month - @start_of(stage)))
+}
+
+pub proof fn spending_only_grows(schedule: Schedule, earlier: EnteredMonth, later: EnteredMonth) {
+  require earlier <= later
+  claim schedule.spent_before(earlier) <= schedule.spent_before(later)
+
+  prove every stage: Stage {
+    schedule.phase(stage).due_after(earlier - schedule.start_of(stage))
+      <= schedule.phase(stage).due_after(later - schedule.start_of(stage))
+  }
 }
 
 // Whether two schedules have spent the same, and finished the same stages, when a month begins.
@@ -80,6 +115,14 @@ pub fn Schedule.stretch(edit self, stage: Stage, months: Int, now: Month) {
   if @end_of(stage) <= now { return }
   shortest = max(1, now - @start_of(stage) + 1)
   @phases[Int(stage)].months = (@phase(stage).months + months).clamp(shortest, max_stage_months)
+
+  // Each stage has spent what it had, so their sum has too.
+  prove every month in 0..=now {
+    every other: Stage {
+      @phase(other).due_after(month - @start_of(other))
+        == (old self).phase(other).due_after(month - (old self).start_of(other))
+    }
+  }
 }
 
 // Moves all the work that's left. That changes the start if no month of work is over yet, and
