@@ -101,7 +101,18 @@ pub proof fn waiting_never_lowers_the_loss(parcel: Parcel, earlier: Day, later: 
 // What a drag does. It moves all the work that's left, or the end of one stage.
 pub type Grip = whole | end_of(Stage)
 
+// Whether this is `before` after a drag. An abandoned parcel doesn't move.
+pub spec fn Parcel.is_delayed(self, before: Parcel, grip: Grip, months: Int, now: Month) -> Bool {
+  if before.abandoned_on is not none { return self == before }
+  self == Parcel { ..before, schedule: @schedule } and match grip {
+    :whole => @schedule.is_shifted(before.schedule, months, now)
+    :end_of(stage) => @schedule.is_stretched(before.schedule, stage, months, now)
+  }
+}
+
 pub fn Parcel.delay(edit self, grip: Grip, months: Int, now: EnteredMonth) {
+  claim @is_delayed(old self, grip, months, now)
+
   // A delay never shifts a contractual deadline, or changes anything else but the schedule.
   claim identical(self, Parcel { ..old self, schedule: @schedule })
 
@@ -111,6 +122,11 @@ pub fn Parcel.delay(edit self, grip: Grip, months: Int, now: EnteredMonth) {
   // It can't unspend money, or undo a purchase.
   claim every month in 0..=now { @schedule.has_same_past(old @schedule, month) }
 
+  // Lots that were finished stay so, and no drag can hurry others into this month.
+  claim every month in 0..=now {
+    (@schedule.ready() <= month) == ((old @schedule).ready() <= month)
+  }
+
   if not @is_active() { return }
   match grip {
     :whole => @schedule.shift(months, now)
@@ -118,7 +134,18 @@ pub fn Parcel.delay(edit self, grip: Grip, months: Int, now: EnteredMonth) {
   }
 }
 
+// A parcel can be abandoned once, and only until its site work ends.
+pub spec fn Parcel.as_abandoned(self, today: Day) -> Parcel {
+  has_work_left = month_of(today) < @schedule.end_of(:site_work)
+  if @abandoned_on is none and has_work_left {
+    Parcel { ..self, abandoned_on: today }
+  } else {
+    self
+  }
+}
+
 pub fn Parcel.abandon(edit self, today: Day) {
+  claim self == (old self).as_abandoned(today)
   claim identical(self, Parcel { ..old self, abandoned_on: @abandoned_on })
 
   // Abandoning it again can't move the day, and so can't add to the loss.

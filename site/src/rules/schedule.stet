@@ -106,9 +106,40 @@ pub spec fn Schedule.has_same_past(self, other: Schedule, month: Month) -> Bool 
     and every stage: Stage { (@end_of(stage) <= month) == (other.end_of(stage) <= month) }
 }
 
+// Whether this is `before` with one stage's end moved as near as it may go to where it was asked.
+// It has to end after this month and last 1 to 120 months, and a stage that's over stays.
+pub spec fn Schedule.is_stretched(
+  self,
+  before: Schedule,
+  stage: Stage,
+  months: Int,
+  now: Int,
+) -> Bool {
+  if before.end_of(stage) <= now { return self == before }
+  first = before.start_of(stage)
+  was = before.phase(stage)
+  @start == before.start
+    and @end_of(stage) == (before.end_of(stage) + months).clamp(max(first, now) + 1, first + 120)
+    and (@phase(stage).planned, @phase(stage).cost) == (was.planned, was.cost)
+    and every other: Stage { other == stage or @phase(other) == before.phase(other) }
+}
+
+// Whether this is `before` with all the work that's left moved. It can't start before this month.
+pub spec fn Schedule.is_shifted(self, before: Schedule, months: Int, now: Month) -> Bool {
+  if now <= before.start {
+    return @phases == before.phases and @start == (before.start + months).clamp(now, last_month)
+  }
+
+  match before.stage_in(now) {
+    some(stage) => @is_stretched(before, stage, months, now)
+    none => self == before
+  }
+}
+
 // Makes a stage longer, or shorter if `months` is negative, as far as it can go. The past stays as
 // it was: a stage that's over is left alone, and no stage is made to end before this month does.
 pub fn Schedule.stretch(edit self, stage: Stage, months: Int, now: Month) {
+  claim @is_stretched(old self, stage, months, now)
   claim every month in 0..=now { @has_same_past(old self, month) }
   claim every other: Stage { other == stage or @phase(other) == (old self).phase(other) }
 
@@ -128,6 +159,7 @@ pub fn Schedule.stretch(edit self, stage: Stage, months: Int, now: Month) {
 // Moves all the work that's left. That changes the start if no month of work is over yet, and
 // otherwise the length of the stage that's under way.
 pub fn Schedule.shift(edit self, months: Int, now: EnteredMonth) {
+  claim @is_shifted(old self, months, now)
   claim every month in 0..=now { @has_same_past(old self, month) }
   claim min(0, months) <= @ready() - (old self).ready() <= max(0, months)
 

@@ -46,3 +46,12 @@ test "what's over can't be moved" {
   schedule.shift(2, month("2027-12"))
   expect schedule == year_long()
 }
+
+test "a stage lasts from 1 to 120 months, and nothing starts after 2099" {
+  var schedule = year_long("2027-06")
+  schedule.stretch(:permits, 500, month("2027-03"))
+  schedule.stretch(:site_work, -500, month("2027-03"))
+  schedule.shift(5_000, month("2027-03"))
+  expect schedule.phases.map(phase => phase.months) == [1, 3, 120, 1, 1]
+  expect schedule.start == month("2099-12")
+}
