@@ -20,14 +20,40 @@ pub type Board { pub readonly towns: List<Town>, pub readonly parcels: List<Parc
   }
   // Nothing that's done to a parcel changes a town's count or its pace.
   claim every method except [put_town, remove_town] { @towns == old @towns }
+  // A contract changes only when its parcel is replaced or deleted.
+  claim every method except [put_parcel, remove_parcel, remove_town] {
+    @parcels.size == old @parcels.size and every i, before in old @parcels {
+      @parcels[i].id == before.id and @parcels[i].contract == before.contract
+    }
+  }
+  // An abandoned parcel stays as it was left, until it's restored, replaced or deleted.
+  claim every method except [restore, put_parcel, remove_parcel, remove_town] {
+    every i, before in old @parcels { before.abandoned_on is none or @parcels[i] == before }
+  }
 
 pub Board is Json
 
 pub fn Board.new() -> Board { Board { towns: [], parcels: [] } }
 
-pub fn Board.town(self, id: Int) -> Town? { @towns.first_where(town => town.id == id) }
+pub fn Board.town(self, id: Int) -> Town? {
+  claim every town in @towns {
+    if town.id == id { result == town }
+  }
 
-pub fn Board.parcel(self, id: Int) -> Parcel? { @parcels.first_where(parcel => parcel.id == id) }
+  claim if result is some(town) { town.id == id and @towns.has(town) }
+
+  @towns.first_where(town => town.id == id)
+}
+
+pub fn Board.parcel(self, id: Int) -> Parcel? {
+  claim every parcel in @parcels {
+    if parcel.id == id { result == parcel }
+  }
+
+  claim if result is some(parcel) { parcel.id == id and @parcels.has(parcel) }
+
+  @parcels.first_where(parcel => parcel.id == id)
+}
 
 pub fn Board.parcels_in(self, town_id: Int) -> List<Parcel> {
   @parcels.filter(parcel => parcel.town_id == town_id)
@@ -35,6 +61,12 @@ pub fn Board.parcels_in(self, town_id: Int) -> List<Parcel> {
 
 // Adds a town, or replaces the one that has its id.
 pub fn Board.put_town(edit self, town: Town) {
+  claim every id: Int {
+    @town(id) == if id == town.id { some(town) } else { (old self).town(id) }
+  }
+
+  claim @parcels == old @parcels
+
   if @towns.find_where(other => other.id == town.id) is some(at) {
     @towns[at] = town
   } else {
@@ -44,6 +76,11 @@ pub fn Board.put_town(edit self, town: Town) {
 
 // Adds a parcel, or replaces the one that has its id. Returns false if its town has gone.
 pub fn Board.put_parcel(edit self, parcel: Parcel) -> ignorable Bool {
+  claim result == (@town(parcel.town_id) is not none)
+  claim every id: Int {
+    @parcel(id) == if result and id == parcel.id { some(parcel) } else { (old self).parcel(id) }
+  }
+
   if not @towns.any(town => town.id == parcel.town_id) { return false }
   if @parcels.find_where(other => other.id == parcel.id) is some(at) {
     @parcels[at] = parcel
@@ -54,9 +91,16 @@ pub fn Board.put_parcel(edit self, parcel: Parcel) -> ignorable Bool {
   true
 }
 
-pub fn Board.remove_parcel(edit self, id: Int) { @parcels.retain(parcel => parcel.id != id) }
+pub fn Board.remove_parcel(edit self, id: Int) {
+  claim @parcels == (old @parcels).filter(parcel => parcel.id != id)
+
+  @parcels.retain(parcel => parcel.id != id)
+}
 
 pub fn Board.remove_town(edit self, id: Int) {
+  claim @towns == (old @towns).filter(town => town.id != id)
+  claim @parcels == (old @parcels).filter(parcel => parcel.town_id != id)
+
   @parcels.retain(parcel => parcel.town_id != id)
   @towns.retain(town => town.id != id)
 }
@@ -68,16 +112,28 @@ pub fn Board.delay(edit self, id: Int, grip: Grip, months: Int, now: EnteredMont
     @parcels[i].contract == before.contract and (before.id == id or @parcels[i] == before)
   }
 
+  claim every i, before in old @parcels {
+    if before.id == id { @parcels[i].is_delayed(before, grip, months, now) }
+  }
+
   at = @parcels.find_where(parcel => parcel.id == id) else return
   @parcels[at].delay(grip, months, now)
 }
 
 pub fn Board.abandon(edit self, id: Int, today: Day) {
+  claim every i, before in old @parcels {
+    @parcels[i] == if before.id == id { before.as_abandoned(today) } else { before }
+  }
+
   at = @parcels.find_where(parcel => parcel.id == id) else return
   @parcels[at].abandon(today)
 }
 
 pub fn Board.restore(edit self, id: Int) {
+  claim every i, before in old @parcels {
+    @parcels[i] == if before.id == id { Parcel { ..before, abandoned_on: none } } else { before }
+  }
+
   at = @parcels.find_where(parcel => parcel.id == id) else return
   @parcels[at].abandoned_on = none
 }

@@ -28,3 +28,14 @@ test "saved text that breaks a rule isn't read" {
 
   expect json.try_decode<Board>(json.encode(two_towns()).replace(good, bad)) is none
 }
+
+test "any board reads back as it was saved" (towns: List<Town>, parcels: List<Parcel>) {
+  var board = Board()
+  for town in towns { board.put_town(town) }
+  for i, parcel in parcels {
+    town = towns.get(i % max(1, towns.size)) else break
+    board.put_parcel(Parcel { ..parcel, town_id: town.id })
+  }
+
+  expect json.try_decode<Board>(json.encode(board)) == board
+}
