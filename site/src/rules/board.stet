@@ -1,6 +1,7 @@
 // All the towns and their parcels. This is the value that's saved.
 import json { Json }
-import ./calendar { Day, EnteredMonth }
+import ./calendar { Day, EnteredMonth, month_of }
+import ./cash { totals }
 import ./parcel { Grip, Parcel }
 import ./supply { Town }
 
@@ -116,6 +117,11 @@ pub fn Board.delay(edit self, id: Int, grip: Grip, months: Int, now: EnteredMont
     if before.id == id { @parcels[i].is_delayed(before, grip, months, now) }
   }
 
+  // Trying a move changes none of today's totals.
+  claim every today: Day {
+    if month_of(today) == now { totals(@parcels, today) == totals(old @parcels, today) }
+  }
+
   at = @parcels.find_where(parcel => parcel.id == id) else return
   @parcels[at].delay(grip, months, now)
 }
@@ -123,6 +129,11 @@ pub fn Board.delay(edit self, id: Int, grip: Grip, months: Int, now: EnteredMont
 pub fn Board.abandon(edit self, id: Int, today: Day) {
   claim every i, before in old @parcels {
     @parcels[i] == if before.id == id { before.as_abandoned(today) } else { before }
+  }
+
+  // Just what was committed to the parcel is lost, so no dollar is counted twice or dropped.
+  claim if (old self).parcel(id) is some(parcel) and parcel.is_open(month_of(today)) {
+    totals(@parcels, today).lost == totals(old @parcels, today).lost + parcel.loss_on(today)
   }
 
   at = @parcels.find_where(parcel => parcel.id == id) else return

@@ -16,3 +16,11 @@ test "the totals keep an old loss as it was, and leave out finished parcels" {
   expect totals([orchard(), abandoned, orchard("2025-01")], day("2027-03-01"))
     == Totals { committed: 71_000, refundable: 100_000, lost: 61_000 }
 }
+
+test "what's left to pay is never negative, or more than the whole deal" (
+  parcel: Parcel,
+  today: Day,
+) {
+  whole = parcel.contract.price + parcel.schedule.phases.sum(phase => phase.cost)
+  expect 0 <= to_pay_in_a_year(parcel, today) <= whole - parcel.paid_by(today)
+}

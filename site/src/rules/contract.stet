@@ -18,6 +18,9 @@ pub data Contract { price: Dollars, close_by: Day, deposits: List<Deposit> }
     "The deposits come to more than the price."
 
 pub fn Contract.nonrefundable_on(self, day: time.Date) -> Int {
+  claim 0 <= result <= @price
+  claim never panics
+
   @deposits.sum(deposit => if deposit.is_nonrefundable(day) { deposit.amount } else { 0 })
 }
 

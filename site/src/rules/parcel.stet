@@ -63,18 +63,28 @@ pub data Exit { forfeited: Int, spent: Int, refunded: Int }
 
 pub fn Exit.lost(self) -> Int { @forfeited + @spent }
 
-pub fn Parcel.exit_on(self, day: time.Date) -> Exit {
-  spec work = @schedule.spent_before(month_of(day))
-  spec nonrefundable = @contract.deposits.filter(deposit => deposit.nonrefundable_from <= day)
+// The loss is exactly the deposits that have become nonrefundable, plus the money spent. Once the
+// land is bought that's its whole price, in which the deposits are counted once.
+pub spec fn Parcel.loss_on(self, day: time.Date) -> Int {
+  work = @schedule.due_before(month_of(day))
+  if @has_closed(day) { return @contract.price + work }
+  nonrefundable = @contract.deposits.filter(deposit => deposit.nonrefundable_from <= day)
+  nonrefundable.sum(deposit => deposit.amount) + work
+}
 
-  // The loss is exactly the deposits that have become nonrefundable, plus the money spent. Once the
-  // land is bought that's its whole price, in which the deposits are counted once.
-  claim if @has_closed(day) {
-    result.lost() == @contract.price + work
-  } else {
-    result.forfeited == nonrefundable.sum(deposit => deposit.amount)
-      and result.lost() == result.forfeited + work
-  }
+pub spec fn Parcel.refund_on(self, day: time.Date) -> Int {
+  if @has_closed(day) { return 0 }
+  refundable = @contract.deposits.filter(deposit => deposit.due <= day < deposit.nonrefundable_from)
+  refundable.sum(deposit => deposit.amount)
+}
+
+pub fn Parcel.exit_on(self, day: time.Date) -> Exit {
+  claim result.lost() == @loss_on(day) and result.refunded == @refund_on(day)
+
+  // Deposits stop turning nonrefundable when the land is bought.
+  spec last = if @has_closed(day) { last_day_of(@closing()) } else { day }
+  spec nonrefundable = @contract.deposits.filter(deposit => deposit.nonrefundable_from <= last)
+  claim result.forfeited == nonrefundable.sum(deposit => deposit.amount)
 
   // Nobody loses money that they never paid, and no dollar that they did pay goes missing.
   claim result.forfeited >= 0 and result.spent >= 0 and result.refunded >= 0
@@ -121,6 +131,13 @@ pub fn Parcel.delay(edit self, grip: Grip, months: Int, now: EnteredMonth) {
 
   // It can't unspend money, or undo a purchase.
   claim every month in 0..=now { @schedule.has_same_past(old @schedule, month) }
+
+  // What walking away would lose today, or would have lost before, stays the same.
+  claim every day: Day {
+    if month_of(day) <= now {
+      @loss_on(day) == (old self).loss_on(day) and @refund_on(day) == (old self).refund_on(day)
+    }
+  }
 
   // Lots that were finished stay so, and no drag can hurry others into this month.
   claim every month in 0..=now {

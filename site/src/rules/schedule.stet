@@ -79,8 +79,12 @@ pub fn Schedule.stage_in(self, month: Month) -> Stage? {
 pub fn Schedule.total_cost(self) -> Int { @phases.sum(phase => phase.cost) }
 
 // What the work has cost by the time that this month begins.
+pub spec fn Schedule.due_before(self, month: Int) -> Int {
+  Stage.all.sum(stage => @phase(stage).due_after(month - @start_of(stage)))
+}
+
 pub fn Schedule.spent_before(self, month: Month) -> Int {
-  claim result == Stage.all.sum(stage => @phase(stage).due_after(month - @start_of(stage)))
+  claim result == @due_before(month)
 
   // Nothing is spent before the work starts, and in the end it costs just what was entered.
   claim 0 <= result <= @total_cost()
@@ -102,7 +106,7 @@ pub proof fn spending_only_grows(schedule: Schedule, earlier: EnteredMonth, late
 
 // Whether two schedules have spent the same, and finished the same stages, when a month begins.
 pub spec fn Schedule.has_same_past(self, other: Schedule, month: Month) -> Bool {
-  @spent_before(month) == other.spent_before(month)
+  @due_before(month) == other.due_before(month)
     and every stage: Stage { (@end_of(stage) <= month) == (other.end_of(stage) <= month) }
 }
 
