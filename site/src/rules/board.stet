@@ -1,9 +1,9 @@
 // All the towns and their parcels. This is the value that's saved.
 import json { Json }
-import ./calendar { Day, EnteredMonth, month_of }
+import ./calendar { Day, EnteredMonth, Month, month_of }
 import ./cash { totals }
 import ./parcel { Grip, Parcel }
-import ./supply { Town }
+import ./supply { Town, available_in, same_lots_sell_alike }
 
 // Each parcel is listed once and is in exactly one town, so no two towns can sell its lots.
 pub type Board { pub readonly towns: List<Town>, pub readonly parcels: List<Parcel> }
@@ -57,7 +57,17 @@ pub fn Board.parcel(self, id: Int) -> Parcel? {
 }
 
 pub fn Board.parcels_in(self, town_id: Int) -> List<Parcel> {
+  claim every parcel in @parcels { result.has(parcel) == (parcel.town_id == town_id) }
+
   @parcels.filter(parcel => parcel.town_id == town_id)
+}
+
+// Some views project a town from all the parcels, and some from just its own.
+pub proof fn other_towns_supply_nothing(board: Board, town: Town, month: Month) {
+  claim available_in(town, board.parcels_in(town.id), month)
+    == available_in(town, board.parcels, month)
+
+  same_lots_sell_alike(town, board.parcels_in(town.id), town, board.parcels, month)
 }
 
 // Adds a town, or replaces the one that has its id.

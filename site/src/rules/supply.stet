@@ -51,6 +51,47 @@ pub spec fn finished_by(town: Town, parcels: [Parcel], month: Int) -> Int {
   })
 }
 
+// The homes sold from the town's count until this month begins. Each month sells at its pace, out
+// of the lots that are finished and haven't been sold.
+pub spec fn sold_before(town: Town, parcels: [Parcel], month: Month) -> Int {
+  if month <= town.counted { return 0 }
+  earlier = sold_before(town, parcels, month - 1)
+  earlier + min(town.pace_in(month - 1), finished_by(town, parcels, month - 1) - earlier)
+}
+
+pub spec fn available_in(town: Town, parcels: [Parcel], month: Month) -> Int {
+  finished_by(town, parcels, month) - sold_before(town, parcels, month)
+}
+
+// A town's figures rest only on its pace and on the lots that have been finished in it.
+pub proof fn same_lots_sell_alike(
+  town: Town,
+  parcels: [Parcel],
+  other: Town,
+  others: [Parcel],
+  month: Month,
+) {
+  require town.counted == other.counted
+  require every past in town.counted..month {
+    town.pace_in(past) == other.pace_in(past)
+      and finished_by(town, parcels, past) == finished_by(other, others, past)
+  }
+
+  claim sold_before(town, parcels, month) == sold_before(other, others, month)
+
+  if month > town.counted {
+    same_lots_sell_alike(town, parcels, other, others, month - 1)
+  }
+}
+
+// Whether a month's four figures are right.
+spec fn Supply.is_true_of(self, town: Town, parcels: [Parcel]) -> Bool {
+  @new_lots == finished_by(town, parcels, @month) - finished_by(town, parcels, @month - 1)
+    and @available == available_in(town, parcels, @month)
+    and 0 <= @sold == min(town.pace_in(@month), @available)
+    and @short == town.pace_in(@month) - @sold
+}
+
 // Lots that were ready by the time of the count are in the stock already.
 fn Town.new_lots(self, parcels: [Parcel], month: Month) -> Int {
   claim 0 <= result == finished_by(self, parcels, month) - finished_by(self, parcels, month - 1)
@@ -75,6 +116,7 @@ fn Town.new_lots(self, parcels: [Parcel], month: Month) -> Int {
 fn project(town: Town, parcels: [Parcel], end: Month) -> List<Supply> {
   claim result.size == max(0, end - town.counted)
   claim every i, supply in result { supply.month == town.counted + i }
+  claim every supply in result { supply.is_true_of(town, parcels) }
 
   // The lots available are those whose site work has ended, less those that were sold earlier.
   claim every i, supply in result {
@@ -91,6 +133,7 @@ fn project(town: Town, parcels: [Parcel], end: Month) -> List<Supply> {
   var left: Int = town.stock
   for month in town.counted..end {
     invariant left == finished_by(town, parcels, month - 1) - months.sum(it => it.sold)
+    invariant months.sum(it => it.sold) == sold_before(town, parcels, month)
 
     new_lots = town.new_lots(parcels, month)
     available = left + new_lots
@@ -105,15 +148,36 @@ fn project(town: Town, parcels: [Parcel], end: Month) -> List<Supply> {
 
 // The part of the projection that's still to come.
 pub fn outlook(town: Town, parcels: [Parcel], now: Month, end: Month) -> List<Supply> {
-  project(town, parcels, end).filter(supply => supply.month >= now)
+  // Each month is there once, in order. If a device's date is before the count, they start there.
+  spec first = max(now, town.counted)
+  claim result.size == max(0, end - first)
+  claim every i, supply in result {
+    supply.month == first + i and supply.is_true_of(town, parcels)
+  }
+
+  // No lot is sold twice, or before its site work has ended.
+  claim every i, supply in result {
+    sold_before(town, parcels, first) + result[..i + 1].sum(it => it.sold)
+      <= finished_by(town, parcels, supply.month)
+  }
+
+  months = project(town, parcels, end)
+  months[(now - town.counted).clamp(0, months.size)..]
 }
 
 // The same parcels, with one of them as it was before a change.
 pub fn as_before(parcels: [Parcel], before: Parcel) -> List<Parcel> {
+  claim result.size == parcels.size
+  claim every i, parcel in parcels {
+    result[i] == if parcel.id == before.id { before } else { parcel }
+  }
+
   parcels.map(parcel => if parcel.id == before.id { before } else { parcel })
 }
 
 pub fn Town.lots_in(self, parcels: [Parcel], month: Month) -> Int {
+  claim 0 <= result == available_in(self, parcels, month)
+
   project(self, parcels, month + 1).last()?.available else @stock
 }
 

@@ -52,3 +52,11 @@ test "a new pace applies from this month, though the last was set on a later dat
   alder.set_pace(4, month("2027-09"))
   expect next_year(alder, [])[..4].map(it => it.available) == [24, 20, 16, 12]
 }
+
+test "on a device whose date is before the count, the projection starts at the count" {
+  alder = town(30, counted: "2027-11")
+  expect next_year(alder, [])[..2].map(it => (it.month, it.available))
+    == [(month("2027-11"), 30), (month("2027-12"), 24)]
+  expect alder.lots_in([], month("2027-09")) == 30
+  expect next_year(town(30, counted: "2030-01"), []).is_empty()
+}

@@ -1,7 +1,7 @@
 // A town as its form holds it.
 import ./calendar { EnteredMonth, Month }
 import ./parcel { Name, Parcel }
-import ./supply { Pace, Stock, Town, finished_by }
+import ./supply { Pace, Stock, Town, available_in, finished_by, same_lots_sell_alike }
 
 // `offered` is the number of lots that the form was filled in with. That comes from the projection,
 // so it rests on parcels whose dates may yet be corrected.
@@ -9,6 +9,8 @@ pub data TownEntry { name: Name, pace: Pace, stock: Stock, offered: Int? }
 
 // `before` is the town that's being edited, if it isn't a new one.
 pub fn TownEntry.town(self, id: Int, before: Town?, now: EnteredMonth) -> Town {
+  claim if before is none or before?.id == id { result.id == id }
+
   // Only a different number, or a new town's, is a count.
   claim if before is some(was) and @offered == @stock {
     result.stock == was.stock and result.counted == was.counted
@@ -46,4 +48,19 @@ pub proof fn keeps_every_lot(
   require entry.offered == entry.stock
   claim finished_by(entry.town(town.id, town, now), parcels, month)
     == finished_by(town, parcels, month)
+}
+
+// Nor does it change the lots available up to this month, or in any month if the pace is the same.
+pub proof fn keeps_the_projection(
+  entry: TownEntry,
+  town: Town,
+  now: EnteredMonth,
+  parcels: [Parcel],
+  month: Month,
+) {
+  require entry.offered == entry.stock and (month <= now or entry.pace == town.pace)
+  claim available_in(entry.town(town.id, town, now), parcels, month)
+    == available_in(town, parcels, month)
+
+  same_lots_sell_alike(entry.town(town.id, town, now), parcels, town, parcels, month)
 }
