@@ -184,11 +184,41 @@ pub fn Town.lots_in(self, parcels: [Parcel], month: Month) -> Int {
 // A run of months in which a town is short of lots, and the sales that it misses in them.
 pub data Gap { key first: Month, last: Month, homes: Int }
 
+spec fn are_consecutive(months: [Supply]) -> Bool {
+  every i, supply in months { supply.month == months[0].month + i }
+}
+
+// Whether these are just the gaps, given the sales that are missed in each month from `first` on.
+spec fn are_the_gaps(found: [Gap], first: Int, missed: [Int]) -> Bool {
+  // Each gap is a run of short months, and has their missed sales.
+  are_short = every gap in found {
+    first <= gap.first <= gap.last < first + missed.size
+      and gap.homes == missed[gap.first - first..gap.last - first + 1].sum()
+      and every i, homes in missed {
+        if gap.first <= first + i <= gap.last { homes > 0 }
+      }
+  }
+
+  // No short month is left out, and no gap is split in two or out of order.
+  are_all = every i, homes in missed {
+    if homes > 0 {
+      any gap in found { gap.first <= first + i <= gap.last }
+    }
+  }
+
+  are_short and are_all and every i in 1..found.size { found[i - 1].last + 1 < found[i].first }
+}
+
 pub fn gaps(months: [Supply]) -> List<Gap> {
+  spec first = months.first()?.month else 0
+  spec missed = months.map(supply => supply.short)
+  claim if are_consecutive(months) { are_the_gaps(result, first, missed) }
   claim result.sum(gap => gap.homes) == months.sum(supply => max(0, supply.short))
 
   var found = List<Gap>()
-  for supply in months {
+  for at, supply in months {
+    invariant if are_consecutive(months) { are_the_gaps(found, first, missed[..at]) }
+
     if supply.short <= 0 { continue }
     if edit found.last() is some(gap) and gap.last + 1 == supply.month {
       gap.last = supply.month
@@ -204,9 +234,61 @@ pub fn gaps(months: [Supply]) -> List<Gap> {
 // The sales that `after` misses and `before` didn't. Both have to cover the same months.
 pub fn gaps_opened(before: [Supply], after: [Supply]) -> List<Gap> {
   require before.size == after.size
+  spec first = after.first()?.month else 0
+  spec newly_missed = range_list(0, after.size).map(i => after[i].short - before[i].short)
+  claim if are_consecutive(after) { are_the_gaps(result, first, newly_missed) }
 
   gaps(List.filled_by(after.size, i => Supply {
     ..after[i],
     short: after[i].short - before[i].short,
   }))
+}
+
+// The sales that a month misses.
+spec fn missed_in(town: Town, parcels: [Parcel], month: Month) -> Int {
+  max(0, town.pace_in(month) - available_in(town, parcels, month))
+}
+
+spec fn is_in_a_gap(found: [Gap], month: Month) -> Bool {
+  any gap in found { gap.first <= month <= gap.last }
+}
+
+// Of the months on show, just those that miss a sale are in a gap, so no shortage is hidden.
+pub proof fn every_shortage_is_shown(
+  town: Town,
+  parcels: [Parcel],
+  now: EnteredMonth,
+  end: Month,
+  month: Month,
+) {
+  require max(now, town.counted) <= month < end
+  claim is_in_a_gap(gaps(outlook(town, parcels, now, end)), month)
+    == (missed_in(town, parcels, month) > 0)
+
+  spec (months, first) = (outlook(town, parcels, now, end), max(now, town.counted))
+  spec missed = months.map(supply => supply.short)
+  prove missed[month - first] == missed_in(town, parcels, month)
+  prove are_the_gaps(gaps(months), first, missed)
+}
+
+// And just those that a change makes worse are in a gap that it opens.
+pub proof fn every_new_shortage_is_shown(
+  town: Town,
+  before: [Parcel],
+  after: [Parcel],
+  now: EnteredMonth,
+  end: Month,
+  month: Month,
+) {
+  require max(now, town.counted) <= month < end
+
+  spec opened = gaps_opened(outlook(town, before, now, end), outlook(town, after, now, end))
+  claim is_in_a_gap(opened, month)
+    == (missed_in(town, after, month) > missed_in(town, before, month))
+
+  spec (was, will_be) = (outlook(town, before, now, end), outlook(town, after, now, end))
+  spec first = max(now, town.counted)
+  spec worse = range_list(0, will_be.size).map(i => will_be[i].short - was[i].short)
+  prove worse[month - first] == missed_in(town, after, month) - missed_in(town, before, month)
+  prove are_the_gaps(opened, first, worse)
 }

@@ -60,3 +60,11 @@ test "on a device whose date is before the count, the projection starts at the c
   expect alder.lots_in([], month("2027-09")) == 30
   expect next_year(town(30, counted: "2030-01"), []).is_empty()
 }
+
+test "a delay can open one gap and shrink another, and each counts only the difference" {
+  (before, after) = (next_year(town(10), [orchard()]), next_year(town(10), [orchard("2027-02")]))
+  expect gaps_opened(before, after)
+    == [Gap { first: month("2027-12"), last: month("2028-01"), homes: 12 }]
+  expect gaps_opened(after, before)
+    == [Gap { first: month("2028-06"), last: month("2028-08"), homes: 12 }]
+}
