@@ -13,6 +13,10 @@ pub fn open_board(board: Board = two_towns(), has_touch: Bool = false) -> Browse
   tab
 }
 
+pub fn stored_board(tab: BrowserTab) -> Board {
+  json.try_decode<Board>(tab.stored(:local, "board") else "") else panic("no board is saved")
+}
+
 pub fn read_all(tab: BrowserTab, selector: Str) -> List<Text> { tab.texts(css(selector)) }
 
 // A length in an element's style, such as its height, to the nearest tenth of a percent.

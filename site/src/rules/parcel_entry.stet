@@ -47,6 +47,26 @@ fn ParcelEntry.phase(self, stage: Stage, before: Parcel?) -> Phase {
 
 // `before` is the parcel that's being edited, if it isn't a new one.
 pub fn ParcelEntry.parcel(self, id: Int, before: Parcel?) -> Parcel {
+  // What was typed is what's saved, and saving neither abandons a parcel nor restores it.
+  claim result.contract == @contract
+  claim (result.id, result.town_id, result.lots) == (id, @town_id, @lots)
+  claim year_month(result.schedule.start) == @start
+  claim every i, phase in result.schedule.phases {
+    (phase.months, phase.cost) == (@stages[i].months, @stages[i].cost)
+  }
+
+  claim result.abandoned_on == before?.abandoned_on
+
+  // A stage's cost is spread anew only if its length was retyped.
+  claim every stage: Stage {
+    saved = result.schedule.phase(stage)
+    if before is some(was) and was.schedule.phase(stage).months == saved.months {
+      saved.planned == was.schedule.phase(stage).planned
+    } else {
+      saved.planned == saved.months
+    }
+  }
+
   phases = [
     @phase(:offer, before),
     @phase(:investigation, before),
@@ -64,6 +84,22 @@ pub fn ParcelEntry.parcel(self, id: Int, before: Parcel?) -> Parcel {
     contract: @contract,
     abandoned_on: before?.abandoned_on,
   }
+}
+
+// A delay that's typed into the form shifts no deadline either.
+pub proof fn retyping_the_schedule_keeps_the_contract(
+  parcel: Parcel,
+  start: Start,
+  stages: List<StageEntry>,
+) {
+  require stages.size == Stage.all.size
+  claim ParcelEntry { ..entry_for(parcel), start, stages }.parcel(parcel.id, parcel).contract
+    == parcel.contract
+}
+
+pub proof fn renaming_changes_only_the_name(parcel: Parcel, name: Name) {
+  spec saved = ParcelEntry { ..entry_for(parcel), name }.parcel(parcel.id, parcel)
+  claim saved == Parcel { ..parcel, name: saved.name }
 }
 
 test "saving a form that wasn't touched changes nothing" (parcel: Parcel) {

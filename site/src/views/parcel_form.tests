@@ -1,5 +1,6 @@
 import test_tabs { BrowserTab, css, open_tab }
-import ../visits { open_board, read_all, ready }
+import ../rules/examples { day, two_towns }
+import ../visits { open_board, read_all, ready, stored_board }
 
 with test_tabs
 
@@ -99,4 +100,41 @@ test "saving a form keeps a delay that another tab made meanwhile" {
   tab.click("Save")
   expect ready(other, "Orchard") == "Jan 2028"
   expect read_all(other, ".arrival") == ["+45", "+150"]
+}
+
+test "a new start or a new stage length leaves the contract's dates where they were" {
+  (field, text) = each(("Offer starts", "2027-02"), ("Permits months", "6"))
+  tab = open_board()
+  open_form(tab)
+  tab.type(field, text)
+  tab.click("Save")
+  expect ready(tab, "Orchard") == "Feb 2028" and tab.is_visible("Closes 1 month late")
+  expect stored_board(tab).parcels.map(it => it.contract)
+    == two_towns().parcels.map(it => it.contract)
+}
+
+test "saving a delay keeps an extension that another tab entered meanwhile" {
+  (tab, other) = (open_board(), open_tab("/"))
+  open_form(tab)
+  tab.type("Permits months", "6")
+  open_form(other)
+  other.type("Must close by", "2027-10-31")
+  other.click("Save")
+
+  // The first press stops to point out the other change.
+  tab.click("Save")
+  tab.click("Save")
+  expect ready(other, "Orchard") == "Feb 2028"
+  expect stored_board(tab).parcels[0].contract.close_by == day("2027-10-31")
+}
+
+test "renaming an abandoned parcel doesn't restore it, or change its loss" {
+  tab = open_board()
+  tab.click("Orchard")
+  tab.click("Abandon parcel")
+  tab.click("Edit")
+  tab.type("Name", "Old Orchard")
+  tab.click("Save")
+  expect read_all(tab, "#parcel-1 .lane-label > *") == ["Old Orchard", "40 lots · Abandoned"]
+  expect read_all(tab, ".overview .value")[3] == "$71k"
 }
