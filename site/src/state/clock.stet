@@ -9,9 +9,11 @@ fn local_day() -> Day {
   locale.local_date(Clock.now()) else panic("the device has no date")
 }
 
+pub fn read_again() { @today = local_day() }
+
 task keep_up {
   loop {
     await sleep(1m)
-    @today = local_day()
+    read_again()
   }
 }

@@ -25,9 +25,23 @@ fn forget_changes() {
   @trial = none
 }
 
+// A page that has been asleep may not yet have heard of a new day, or of another tab's save.
+fn catch_up() {
+  clock.read_again()
+  @slot.read_again()
+}
+
+// Otherwise a form could be filled in from an old board, and save its old contract.
+task catch_up_on_returning {
+  loop {
+    await Window.wait_for(["focus", "visibilitychange"])
+    catch_up()
+  }
+}
+
 // Makes a change as one step for Undo. One that changes nothing isn't a step.
 pub fn change(make_change: fn(edit Board)) {
-  @slot.read_again()
+  catch_up()
   var board = copy @saved
   make_change(edit board)
   if board == @saved { return }
@@ -46,7 +60,7 @@ pub fn baseline(id: Int) -> Parcel? {
 }
 
 fn try_out(id: Int, make_change: fn(edit Board)) {
-  @slot.read_again()
+  catch_up()
   before = baseline(id)
   change(make_change)
   @trial = if before == @saved.parcel(id) { none } else { before }
@@ -55,6 +69,7 @@ fn try_out(id: Int, make_change: fn(edit Board)) {
 pub fn keep_trial() { @trial = none }
 
 pub fn revert_trial() {
+  catch_up()
   before = @trial else return
   change(board => board.put_parcel(before))
 }

@@ -1,5 +1,7 @@
-import test_tabs { open_tab }
-import ../visits { open_board, ready }
+import json
+import test_tabs { BrowserTab, open_tab }
+import ../rules/examples { day }
+import ../visits { open_board, ready, stored_board }
 
 with test_tabs
 
@@ -27,4 +29,35 @@ test "two tabs keep each other's changes" {
   for tab in [first, second] {
     expect ready(tab, "Orchard") == "Jan 2028" and ready(tab, "Meadow") == "Jul 2028"
   }
+}
+
+// Extends Orchard's contract, as another tab might while this one is frozen.
+fn extend_unheard(tab: BrowserTab) {
+  var board = stored_board(tab), parcel = copy board.parcels[0]
+  parcel.contract.close_by = day("2027-10-31")
+  board.put_parcel(parcel)
+  tab.store(:local, "board", json.encode(board), is_heard: false)
+}
+
+test "a move, or putting one back, keeps an extension that this tab hasn't heard of" {
+  is_put_back = each(true, false)
+  tab = open_board()
+  tab.press_in("Move Orchard", "right")
+  extend_unheard(tab)
+  if is_put_back { tab.click("Put it back") } else { tab.press_in("Move Orchard", "right") }
+  expect stored_board(tab).parcels[0].contract.close_by == day("2027-10-31")
+  expect ready(tab, "Orchard") == if is_put_back { "Jan 2028" } else { "Feb 2028" }
+}
+
+test "a delay in the form keeps an extension that was entered while this tab was away" {
+  tab = open_board()
+  tab.hide()
+  extend_unheard(tab)
+  tab.show()
+  tab.click("Orchard")
+  tab.click("Edit")
+  tab.type("Permits months", "6")
+  tab.click("Save")
+  expect ready(tab, "Orchard") == "Feb 2028"
+  expect stored_board(tab).parcels[0].contract.close_by == day("2027-10-31")
 }

@@ -1,0 +1,48 @@
+// The page looks at the date once a minute, so it can be behind after midnight, or on waking.
+import clock { FakeClock }
+import test_tabs { BrowserTab, wait }
+import time
+import ../rules/examples { day, month, orchard, two_towns }
+import ../visits { open_board, read_all, stored_board }
+
+with Clock = FakeClock(), test_tabs
+
+// Orchard's investigation ends with February, and its second deposit turns on March 1.
+fn open_in_february() -> BrowserTab {
+  var board = two_towns(), parcel = orchard("2026-11")
+  parcel.contract.deposits[1].nonrefundable_from = day("2027-03-01")
+  board.put_parcel(parcel)
+  start = time.parse("2027-02-28T23:59:30Z") else panic("that isn't a time")
+  Clock.jump_after(0s, start - Clock.now())
+  tab = open_board(board: board)
+  expect read_all(tab, "#parcel-1 small") == ["40 lots · Investigation"]
+  tab
+}
+
+fn pass_midnight() { wait(45s) }
+
+test "a parcel that's abandoned just after midnight loses the deposit that turned meanwhile" {
+  tab = open_in_february()
+  tab.click("Orchard")
+  pass_midnight()
+  tab.click("Abandon parcel")
+  expect stored_board(tab).parcels[0].abandoned_on == day("2027-03-01")
+  expect read_all(tab, ".details .total dd") == ["$181,000"]
+}
+
+test "a move just after midnight leaves alone a stage that has ended meanwhile" {
+  tab = open_in_february()
+  pass_midnight()
+  tab.press_in("Move Orchard", "right")
+  expect stored_board(tab).parcels[0].schedule.phases.map(it => it.months) == [1, 3, 5, 1, 3]
+}
+
+test "a count that's saved just after midnight is the new month's" {
+  tab = open_in_february()
+  tab.click("Edit Alder")
+  pass_midnight()
+  tab.type("Finished lots", "48")
+  tab.click("Save")
+  alder = stored_board(tab).towns[0]
+  expect (alder.stock, alder.counted) == (48, month("2027-03"))
+}
