@@ -1,5 +1,7 @@
 import widgets/toasts
 import widgets/tooltips
+import ./rules/board { Board }
+import ./rules/sample { sample_board }
 import ./state/commands
 import ./state/drag
 import ./state/editor
@@ -11,6 +13,11 @@ import ./views/top_bar { TopBar }
 import ./views/town_form { TownForm }
 import ./views/workspace { Workspace }
 import ./state/plan
+
+// Of a Board's methods, only these two can rewrite a contract or a count, so few places may use
+// them.
+claim never uses Board.put_parcel except [ParcelForm, plan.revert_trial, sample_board]
+claim never uses Board.put_town except [TownForm, sample_board]
 
 view Page() {
   // A drag ends here and not on its bar, which another tab may have deleted meanwhile.
