@@ -1,7 +1,7 @@
 // The made-up builder that a first visit shows. Its dates are counted from this month, so it always
 // has a deposit about to become nonrefundable and a town about to run short.
 import ./board { Board }
-import ./calendar { Day, EnteredMonth, Month, last_day_of }
+import ./calendar { Day, EnteredMonth, Month, first_month, last_day_of, last_month }
 import ./contract { Contract, Deposit }
 import ./parcel { Lots, Parcel }
 import ./schedule { Length, Phase, Schedule }
@@ -60,8 +60,11 @@ pub fn sample_board(now: EnteredMonth) -> Board {
   board.put_town(Town { id: 1, name: "Cedar Falls", pace: 6, stock: 44, counted: now })
   board.put_town(Town { id: 2, name: "Fairhaven", pace: 5, stock: 30, counted: now })
   board.put_town(Town { id: 3, name: "Lake Marlow", pace: 4, stock: 58, counted: now })
+
+  // The deals' dates reach up to two years either way, and have to stay in this century.
+  base = now.clamp(first_month + 24, last_month - 24)
   for deal in Deal.all {
-    schedule = deal.schedule(now)
+    schedule = deal.schedule(base)
     board.put_parcel(Parcel {
       id: Int(deal) + 1,
       town_id: deal.town_id,
