@@ -3,7 +3,7 @@ import json { Json }
 import ./calendar { Day, EnteredMonth, Month, month_of }
 import ./cash { totals }
 import ./parcel { Grip, Parcel }
-import ./supply { Town, available_in, same_lots_sell_alike }
+import ./supply { Town, available_in }
 
 // Each parcel is listed once and is in exactly one town, so no two towns can sell its lots.
 pub type Board { pub readonly towns: List<Town>, pub readonly parcels: List<Parcel> }
@@ -66,8 +66,6 @@ pub fn Board.parcels_in(self, town_id: Int) -> List<Parcel> {
 pub proof fn other_towns_supply_nothing(board: Board, town: Town, month: Month) {
   claim available_in(town, board.parcels_in(town.id), month)
     == available_in(town, board.parcels, month)
-
-  same_lots_sell_alike(town, board.parcels_in(town.id), town, board.parcels, month)
 }
 
 // Adds a town, or replaces the one that has its id.

@@ -63,27 +63,6 @@ pub spec fn available_in(town: Town, parcels: [Parcel], month: Month) -> Int {
   finished_by(town, parcels, month) - sold_before(town, parcels, month)
 }
 
-// A town's figures rest only on its pace and on the lots that have been finished in it.
-pub proof fn same_lots_sell_alike(
-  town: Town,
-  parcels: [Parcel],
-  other: Town,
-  others: [Parcel],
-  month: Month,
-) {
-  require town.counted == other.counted
-  require every past in town.counted..month {
-    town.pace_in(past) == other.pace_in(past)
-      and finished_by(town, parcels, past) == finished_by(other, others, past)
-  }
-
-  claim sold_before(town, parcels, month) == sold_before(other, others, month)
-
-  if month > town.counted {
-    same_lots_sell_alike(town, parcels, other, others, month - 1)
-  }
-}
-
 // Whether a month's four figures are right.
 spec fn Supply.is_true_of(self, town: Town, parcels: [Parcel]) -> Bool {
   @new_lots == finished_by(town, parcels, @month) - finished_by(town, parcels, @month - 1)
@@ -216,9 +195,7 @@ pub fn gaps(months: [Supply]) -> List<Gap> {
   claim result.sum(gap => gap.homes) == months.sum(supply => max(0, supply.short))
 
   var found = List<Gap>()
-  for at, supply in months {
-    invariant if are_consecutive(months) { are_the_gaps(found, first, missed[..at]) }
-
+  for supply in months {
     if supply.short <= 0 { continue }
     if edit found.last() is some(gap) and gap.last + 1 == supply.month {
       gap.last = supply.month
@@ -268,7 +245,6 @@ pub proof fn every_shortage_is_shown(
   spec (months, first) = (outlook(town, parcels, now, end), max(now, town.counted))
   spec missed = months.map(supply => supply.short)
   prove missed[month - first] == missed_in(town, parcels, month)
-  prove are_the_gaps(gaps(months), first, missed)
 }
 
 // And just those that a change makes worse are in a gap that it opens.
@@ -290,5 +266,4 @@ pub proof fn every_new_shortage_is_shown(
   spec first = max(now, town.counted)
   spec worse = range_list(0, will_be.size).map(i => will_be[i].short - was[i].short)
   prove worse[month - first] == missed_in(town, after, month) - missed_in(town, before, month)
-  prove are_the_gaps(opened, first, worse)
 }

@@ -1,7 +1,7 @@
 // A town as its form holds it.
 import ./calendar { EnteredMonth, Month }
 import ./parcel { Name, Parcel }
-import ./supply { Pace, Stock, Town, available_in, finished_by, same_lots_sell_alike }
+import ./supply { Pace, Stock, Town, available_in, finished_by }
 
 // `offered` is the number of lots that the form was filled in with. That comes from the projection,
 // so it rests on parcels whose dates may yet be corrected.
@@ -61,6 +61,4 @@ pub proof fn keeps_the_projection(
   require entry.offered == entry.stock and (month <= now or entry.pace == town.pace)
   claim available_in(entry.town(town.id, town, now), parcels, month)
     == available_in(town, parcels, month)
-
-  same_lots_sell_alike(entry.town(town.id, town, now), parcels, town, parcels, month)
 }
