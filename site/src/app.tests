@@ -1,4 +1,6 @@
 import test_tabs { css, open_tab }
+import ./rules/examples { month, orchard, two_towns }
+import ./rules/supply { Town }
 import ./visits { open_board, percent, read_all }
 
 with test_tabs
@@ -12,6 +14,17 @@ test "each town says what it has, and when it runs out" {
   tab = open_board()
   expect read_all(tab, ".town-facts") == ["56 lots · sells 6 a month", "11 lots · sells 2 a month"]
   expect read_all(tab, ".town .badge") == ["Covered to Feb 2030", "Runs out Aug 2027"]
+}
+
+test "a town's lots include those finished since its count, and it runs out at its first gap" {
+  var board = two_towns()
+  board.put_town(Town { id: 2, name: "Birch", pace: 2, stock: 11, counted: month("2027-01") })
+  board.put_parcel(orchard("2026-02", lots: 3, id: 3, town_id: 2))
+  board.put_parcel(orchard(lots: 10, id: 4, town_id: 2))
+  tab = open_board(board: board)
+  expect read_all(tab, "[aria-label=Birch] .town-facts") == ["10 lots · sells 2 a month"]
+  expect read_all(tab, "[aria-label=Birch] .gap-label") == ["−8 sales", "−44 sales"]
+  expect read_all(tab, "[aria-label=Birch] .badge") == ["Runs out Aug 2027"]
 }
 
 test "the chart draws the lots, their arrivals and the gaps" {

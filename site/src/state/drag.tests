@@ -18,6 +18,7 @@ test "a drag opens a gap as it goes, leaves the contract's marks alone, and is s
 test "dragging the end of a stage changes only that stage" {
   tab = open_board()
   hold(tab, "#parcel-2 .stage-permits .handle", 4)
+  expect percent(tab, "#parcel-2 .stage-permits", "width") == "50.0"
   tab.pointer_up()
   expect percent(tab, "#parcel-2 .bar", "left") == "15.4"
   expect percent(tab, "#parcel-2 .stage-permits", "width") == "50.0"

@@ -61,3 +61,13 @@ test "a delay in the form keeps an extension that was entered while this tab was
   expect ready(tab, "Orchard") == "Feb 2028"
   expect stored_board(tab).parcels[0].contract.close_by == day("2027-10-31")
 }
+
+test "Undo and Redo keep an extension that this tab hasn't heard of" {
+  button = each("Undo", "Redo")
+  tab = open_board()
+  for _ in 0..2 { tab.press_in("Move Orchard", "right") }
+  tab.click("Undo")
+  extend_unheard(tab)
+  tab.click(button)
+  expect stored_board(tab).parcels[0].contract.close_by == day("2027-10-31")
+}

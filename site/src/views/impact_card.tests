@@ -22,6 +22,15 @@ test "several moves add up, and are put back together" {
   expect ready(tab, "Meadow") == "Jun 2028" and not tab.is_visible(css(".impact"))
 }
 
+test "a second parcel's move is shown and put back by itself" {
+  tab = open_board()
+  tab.press_in("Move Orchard", "right")
+  tab.press_in("Move Meadow", "left")
+  expect read_all(tab, ".impact h2") == ["Meadow, 1 month earlier"]
+  tab.click("Put it back")
+  expect ready(tab, "Orchard") == "Jan 2028" and ready(tab, "Meadow") == "Jun 2028"
+}
+
 test "once a move is kept, the next is compared with it" {
   tab = open_board()
   tab.press_in("Move Orchard", "right")

@@ -40,6 +40,8 @@ test "a deposit turns nonrefundable as time passes, unless the parcel was abando
   if is_abandoned { tab.click("Abandon parcel") }
   wait(16h)
   expect read_all(tab, ".details .total dd") == [if is_abandoned { "$71,000" } else { "$171,000" }]
+  expect tab.count(css("#parcel-1 .diamond.hard")) == if is_abandoned { 1 } else { 2 }
+  if is_abandoned { expect read_all(tab, ".impact .total dd") == ["$71,000"] }
 }
 
 test "a stage's buttons change its length, unless it's over" {

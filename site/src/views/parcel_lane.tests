@@ -1,4 +1,4 @@
-import test_tabs { wait }
+import test_tabs { css }
 import ../visits { open_board, percent, read_all }
 
 with test_tabs
@@ -13,4 +13,11 @@ test "a parcel's stages and dates are drawn where they fall among the board's 39
   expect percent(tab, "#parcel-2 .close-by", "left") == "41.0"
   expect read_all(tab, "#parcel-2 .deposit-mark") == ["$75k"]
   expect read_all(tab, ".parcel .diamond.hard").size == 1
+}
+
+test "a contract's marks name their days" {
+  tab = open_board()
+  expect tab.attribute(css("#parcel-2 .deposit-mark"), "data-tip")
+    == "$75,000 is nonrefundable from Feb 10, 2028"
+  expect tab.attribute(css("#parcel-2 .close-by"), "data-tip") == "Must close by Mar 31, 2028"
 }
