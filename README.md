@@ -37,16 +37,25 @@ A board from an earlier version of the page opens with the same figures, and eac
 
 ## The rules, and what's proved
 
-The claims are in site/src/rules, and hold for every call that returns.
+The claims are in site/src/rules. They hold for every call that returns, so they don't rule out a panic.
 
 | Rule | Proved | Only tested |
 |-|-|-|
-| Lots count only after site work ends, and each is sold once. | A month's available lots are exactly the town's counted stock, plus the lots finished since on parcels that aren't abandoned, less those sold earlier. The town sells at each month's pace while it has lots. Each parcel is listed once, in one town. | Picking out the months to show, dating the gaps, and comparing them before and after a change. |
-| Only you change a town's count. | Saving a town with the number that was offered keeps its count and that count's month, and so adds no lot and loses none, whatever becomes of its parcels. A new pace in that save applies from this month, and earlier months keep theirs. Any other number, or a new town's, is the count for this month. No change to a parcel changes a town. | Which number the form offers, that the saved town is put on the board, and that the order of edits leaves the month-by-month figures the same. |
-| Abandoning loses exactly the nonrefundable deposits, plus money spent. | Before closing, the loss is those deposits plus the work paid for. After it, the loss is the whole price plus that work. What's lost and what's refunded are never negative, and add up to what was paid. Abandoning twice changes nothing. | Which month the land closes in, when a deposit counts as paid, how a stage's cost is spread over its months, and that the loss stays fixed afterward. |
-| A delay never shifts a contractual deadline. | A move changes no contract and no other parcel. It doesn't change what the work has cost so far or which stages are over. The lots never move the wrong way, or further than asked. | That a move goes as far as it should, and that a late closing is flagged. |
+| Lots count only after site work ends, and each is sold once. | The projection has each month once, in order. A month's available lots are exactly the town's counted stock, plus the lots finished since on its parcels that aren't abandoned, less those sold earlier. The town sells at each month's pace while it has lots. Each parcel is listed once, in one town. No drag finishes lots in this month or earlier, or takes back finished ones. | That the chart, the table and the CSV show those figures. |
+| Every gap in supply is shown. | A projected month is in a gap just when it misses a sale. Each gap is a whole run of such months, with the sales that they miss, and the gaps are in order. The gaps that a change opens are just the months that it makes worse, with the extra sales missed. | Which town is named as first to run out, and which earlier board a change is compared with. |
+| Only you change a town's count. | Saving a town with the number that was offered keeps its count and that count's month. Whatever becomes of its parcels, that save adds no lot and loses none, and changes the lots available only after this month, and only if the pace is new. A new pace in that save applies from this month, and earlier months keep theirs. Any other number, or a new town's, is the count for this month. Putting a town on the board changes no other town and no parcel. No change to a parcel changes a town. | Which number the form offers, that the form saves what was typed, and that any order of edits gives the same figures. |
+| Abandoning loses exactly the nonrefundable deposits, plus money spent. | Until the purchase stage ends, the loss is those deposits plus the work paid for, and the other deposits that were paid are refunded. After that, the loss is the whole price plus that work. The work is paid for as the assumptions below say. What's lost and what's refunded are never negative, and add up to what was paid. Abandoning an unfinished parcel records the day, adds just that day's loss to the total and changes no other parcel. That loss doesn't change with time, with a move or by abandoning again. Restoring only clears the day. | That the day is the device's date, and that the page shows those figures. |
+| The money committed is shown. | The totals committed and refundable are what walking away today from every unfinished deal would lose and get back, and no move changes them. "Committed before permits" is the first three stages' cost, plus the deposits that are nonrefundable when permits end. "To pay in 12 months" is what will have been paid by then, less what has been. | Rounding them for display, as in $71k. |
+| A delay never shifts a contractual deadline. | A move changes no contract and no other parcel, and neither does abandoning or restoring. It goes as far as asked, within the limits below, and doesn't change what the work has cost so far or which stages are over. A new start or new stages in a parcel's form leave its contract as it was. A parcel that hasn't closed and isn't abandoned counts as late just when it's planned to close after its deadline's month. | Turning the pointer's travel into months, the number of months late, that the form's fields hold the contract, and that a delay keeps an extension that another tab entered. |
+| Every contract date ahead is listed. | **Coming up** is made from a list that has each deposit's two dates and each closing deadline once, with its amount, soonest first, and nothing else. It leaves out only abandoned parcels, bought land, and a deposit's dates that are past or after the planned closing month. A parcel's details are made from a list that leaves out nothing. | The warnings beside the dates, and picking the next deposit to turn nonrefundable. |
 
-All that the page draws, and its totals, forms, dragging, undo and saving, are only tested.
+**Where the proofs stop.**
+
+- They end at the figures that the rules work out. What the page passes to the rules, all that it draws, and its forms, dragging, undo and saving are only tested.
+- The compiler checks that only the two forms, **Put it back** and the sample put a whole parcel or town on the board (site/src/app.stet). Undo, redo and the ⋯ menu replace the whole board, which no claim about a change covers.
+- A parcel's form can correct an abandoned parcel's contract or stages, which changes its loss. Deleting it, or its town, takes its loss out of the total.
+
+**Checked as it runs.** A board that's read from the browser or a file is refused if an id is repeated, a parcel has no town, a number or a date is out of range, deposits come to more than the price, or one turns nonrefundable before it's due. The forms refuse such numbers, dates and deposits too.
 
 ## Late closings, abandoned land and missed sales
 
@@ -57,10 +66,12 @@ All that the page draws, and its totals, forms, dragging, undo and saving, are o
 ## Other things that it assumes
 
 - Stages are whole months, and follow one another with no break. Work is taken to happen as planned unless you move it, and a restored parcel is taken never to have stopped.
-- A stage's cost is paid in equal parts at the end of each month that was entered for it. A drag changes its length and not its cost. The form can correct anything, including the past.
+- A stage's cost is paid in equal parts at the end of each month that was entered for it. A drag changes its length and not its cost, and a stage that ends early pays the rest as it ends. The form can correct anything, including the past.
 - A deposit is paid on its due date, is nonrefundable from the start of its other date, and counts toward the price. The rest of the price is paid as the purchase stage ends.
 - Dragging a parcel that hasn't begun moves its start. Dragging one that's under way changes its current stage. A parcel whose lots are finished can't be dragged or abandoned.
+- A move can't start a parcel before this month or after 2099, change a stage that's over, end one before this month does, or take one outside 1 to 120 months.
 - A town sells a whole number of homes a month, which is steady until you change it.
+- Today is the device's date, which is read again for each change. If that's before a town's count, its projection starts at the count.
 - Gaps are looked for only as far ahead as you've chosen: 3, 5 or 8 years. Money is in whole dollars, and dates run from 2000 to 2099.
 
 ## The code
