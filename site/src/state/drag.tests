@@ -1,5 +1,6 @@
 import test_tabs { css }
-import ../visits { hold, open_board, percent, read_all, ready }
+import ../rules/examples { two_towns }
+import ../visits { hold, open_board, percent, read_all, ready, stored_board }
 
 with test_tabs
 
@@ -39,4 +40,13 @@ test "a touch that the browser takes over changes nothing" {
   expect ready(tab, "Orchard") != "Dec 2027"
   tab.cancel_touch()
   expect ready(tab, "Orchard") == "Dec 2027"
+}
+
+test "a tap opens a parcel, and doesn't press the button that rises under the finger" {
+  tab = open_board(has_touch: true)
+  tab.resize(390, 700)
+  tab.finger_down(css("#parcel-2 .bar"), 85.0, 10.0)
+  tab.finger_up()
+  expect read_all(tab, ".details h2") == ["Meadow"]
+  expect stored_board(tab) == two_towns()
 }
