@@ -1,4 +1,4 @@
-import test_tabs { css }
+import test_tabs { BoundingBox, css, wait }
 import ../rules/examples { two_towns }
 import ../visits { hold, open_board, percent, read_all, ready, stored_board }
 
@@ -49,4 +49,42 @@ test "a tap opens a parcel, and doesn't press the button that rises under the fi
   tab.finger_up()
   expect read_all(tab, ".details h2") == ["Meadow"]
   expect stored_board(tab) == two_towns()
+}
+
+type Press = tap | double_tap | double_click
+
+// On a narrow screen the details rise over the board, so the window's height decides which of
+// their buttons comes to be under the pointer.
+test "opening a parcel changes nothing, wherever and however it's pressed" {
+  set_time_limit(120s)
+  press = each(Press.tap, Press.double_tap, Press.double_click)
+  tab = open_board(has_touch: press != :double_click)
+  var buttons_met = 0
+  for height in [700, 1100] {
+    tab.resize(390, height)
+    for (part, x) in [(".name", 30.0), (".bar", 5.0), (".bar", 45.0), (".bar", 85.0)] {
+      target = css("#parcel-2 {part}")
+      box = tab.bounding_box(target)
+      if press == :double_click {
+        tab.point_at(target, x, 10.0)
+        tab.double_click(target)
+      } else {
+        for _ in 0..(if press == :tap { 1 } else { 2 }) {
+          tab.finger_down(css("body"), box.x + x, box.y + 10.0)
+          tab.finger_up()
+        }
+      }
+
+      expect read_all(tab, ".details h2") == ["Meadow"] and not tab.is_visible(css("dialog"))
+      expect stored_board(tab) == two_towns()
+      point = BoundingBox { x: box.x + x, y: box.y + 10.0, width: 1.0, height: 1.0 }
+      buttons_met += tab.bounding_boxes(css(".details button:enabled"))
+        .count(it => it.overlaps(point))
+      wait(1s)
+      tab.press("escape")
+    }
+  }
+
+  // If the layout changes, choose points that are still under a button.
+  expect buttons_met >= 2
 }
