@@ -18,6 +18,9 @@ pub data Drag {
 
 pub var held: Drag? = none
 
+// Whether the latest press on a bar was a drag, even one that was taken back.
+var was_dragged = false
+
 live moving: Drag? = if @held is some(drag)
     and drag.has_moved
     and plan.saved.parcel(drag.id)?.is_open(clock.now) == true {
@@ -45,6 +48,7 @@ fn previewed(take saved: Board, pending: Drag?, now: EnteredMonth) -> Board {
 pub fn begin(id: Int, grip: Grip, event: PointerEvent, month_pixels: F64) {
   if event.button != 0 or @held is not none { return }
   @held = Drag { id, grip, pointer: event.id, from_x: event.client_x, month_pixels }
+  @was_dragged = false
 }
 
 pub fn follow(event: PointerEvent) {
@@ -54,19 +58,24 @@ pub fn follow(event: PointerEvent) {
   @held = Drag { ..drag, months, has_moved: drag.has_moved or months != 0 }
 }
 
-// A press that never left its month is a click, which opens the parcel.
 pub fn drop(event: PointerEvent) {
   drag = @held else return
   if drag.pointer != event.id { return }
   @held = none
-  if drag.has_moved {
-    plan.delay(drag.id, drag.grip, drag.months)
-  } else {
-    selection.select(drag.id)
-  }
+  @was_dragged = drag.has_moved
+  if drag.has_moved { plan.delay(drag.id, drag.grip, drag.months) }
 }
 
-pub fn cancel() { @held = none }
+// A press that never left its month opens the parcel. That waits for the click, since a finger's
+// click goes to whatever is under it after it has lifted, and the details may rise there.
+pub fn click(id: Int) {
+  if not @was_dragged { selection.select(id) }
+}
+
+pub fn cancel() {
+  if @held is not none { @was_dragged = true }
+  @held = none
+}
 
 // A button that's let go in another window may never be reported.
 task cancel_on_leaving {

@@ -58,7 +58,7 @@ type Press = tap | double_tap | double_click
 test "opening a parcel changes nothing, wherever and however it's pressed" {
   set_time_limit(120s)
   press = each(Press.tap, Press.double_tap, Press.double_click)
-  tab = open_board(has_touch: press != :double_click)
+  tab = open_board(has_touch: true)
   var buttons_met = 0
   for height in [700, 1100] {
     tab.resize(390, height)
@@ -87,4 +87,14 @@ test "opening a parcel changes nothing, wherever and however it's pressed" {
 
   // If the layout changes, choose points that are still under a button.
   expect buttons_met >= 2
+}
+
+test "a drag doesn't open its parcel, even if it's taken back, but the next click does" {
+  tab = open_board()
+  hold(tab, "#parcel-1 .stage-permits", 3)
+  if each(true, false) { tab.press("escape") }
+  tab.pointer_up()
+  expect read_all(tab, ".details h2") == ["Coming up"]
+  tab.click("Move Orchard")
+  expect read_all(tab, ".details h2") == ["Orchard"]
 }

@@ -57,6 +57,7 @@ view Bar(parcel: Parcel, axis: Axis) {
     style.width="{axis.width(@length)}%"
     on.pointerdown={grab(:whole, event)}
     on.pointermove={drag.follow(event)}
+    on.click={drag.click(parcel.id)}
     on.keydown.left.prevent={plan.delay(parcel.id, :whole, -1)}
     on.keydown.right.prevent={plan.delay(parcel.id, :whole, 1)}
   >
