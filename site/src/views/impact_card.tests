@@ -58,3 +58,17 @@ test "the supply before a move is outlined until the move is kept" {
   tab.click("Keep it")
   expect tab.count(css(".outline")) == 0
 }
+
+test "putting back an abandonment keeps the delay that came before it" {
+  tab = open_board()
+  for _ in 0..2 { tab.press_in("Move Orchard", "right") }
+  tab.click(css("#parcel-1 .name"))
+  tab.click("Abandon parcel")
+
+  // The delay had already cost December's and January's 10 sales.
+  expect read_all(tab, ".impact h2, .impact li")
+    == ["Orchard abandoned", "Alder loses 24 sales, Feb to May 2028"]
+  tab.click("Put it back")
+  expect ready(tab, "Orchard") == "Feb 2028"
+  expect read_all(tab, "[aria-label=Alder] .badge") == ["Runs out Dec 2027"]
+}
