@@ -20,6 +20,13 @@ pub live saved = @slot.found else sample_board(clock.now)
 pub live can_undo = @history.can_undo()
 pub live can_redo = @history.can_redo()
 
+// The card names one change, so that has to be all that it counts and all that it puts back. It's
+// either a move, or abandoning or restoring.
+tested claim if @trial is some(before) and @saved.parcel(before.id) is some(after) {
+  after == Parcel { ..before, schedule: after.schedule }
+    or after == Parcel { ..before, abandoned_on: after.abandoned_on }
+}
+
 fn forget_changes() {
   @history.clear()
   @trial = none

@@ -71,3 +71,29 @@ test "Undo and Redo keep an extension that this tab hasn't heard of" {
   tab.click(button)
   expect stored_board(tab).parcels[0].contract.close_by == day("2027-10-31")
 }
+
+type Try = move | walk_away_or_back
+
+test "Put it back takes back the latest run of moves, or else the latest abandoning or restoring" {
+  set_time_limit(120s)
+  tab = open_board()
+  tab.click("Orchard")
+  var expected = stored_board(tab), previous: Try? = none
+  for _ in 0..3 {
+    step = each(Try.move, Try.walk_away_or_back)
+    before = stored_board(tab)
+    is_active = before.parcels[0].is_active()
+    match step {
+      :move => tab.press_in("Move Orchard", "right")
+      :walk_away_or_back => tab.click(if is_active { "Abandon parcel" } else { "Restore" })
+    }
+
+    // An abandoned parcel doesn't move.
+    if stored_board(tab) == before { continue }
+    if step != :move or previous != some(:move) { expected = before }
+    previous = step
+  }
+
+  tab.click("Put it back")
+  expect stored_board(tab) == expected
+}
