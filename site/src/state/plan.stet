@@ -8,7 +8,8 @@ import ./clock
 
 var history = History<Board>.new(max_steps: 200)
 
-// The parcel that's being tried out, as it was before its latest run of moves.
+// The parcel that's being tried out, as it was before its latest run of moves, or before it was
+// abandoned or restored.
 pub var trial: Parcel? = none
 
 // After another tab has saved, Undo would erase its work.
@@ -61,16 +62,24 @@ fn save(board: Board) {
   @trial = none
 }
 
-// What a change to this parcel is compared with. Three moves of a month show as one of three.
+// What a move of this parcel is compared with. Three moves of a month show as one of three.
 pub fn baseline(id: Int) -> Parcel? {
-  if @trial?.id == id { @trial } else { @saved.parcel(id) }
+  latest = try @saved.parcel(id)
+  is_being_moved = @trial?.id == id and @trial?.abandoned_on == latest.abandoned_on
+  if is_being_moved { @trial } else { latest }
 }
 
 fn try_out(id: Int, make_change: fn(edit Board)) {
   catch_up()
-  before = baseline(id)
+  latest = @saved.parcel(id) else return
+  before_moves = baseline(id)
   change(make_change)
-  @trial = if before == @saved.parcel(id) { none } else { before }
+  after = @saved.parcel(id) else return
+  if after == latest { return }
+
+  // Abandoning or restoring isn't added to the moves before it.
+  before = if after.abandoned_on == latest.abandoned_on { before_moves } else { some(latest) }
+  @trial = if before == after { none } else { before }
 }
 
 pub fn keep_trial() { @trial = none }
