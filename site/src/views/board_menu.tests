@@ -33,3 +33,11 @@ test "loading the sample can be undone" {
   tab.click("Undo")
   expect read_all(tab, ".town h2") == ["Alder", "Birch"]
 }
+
+test "choosing the sample and then leaving the page doesn't erase the board" {
+  tab = open_board()
+  tab.click("More")
+  tab.click("Load the sample")
+  tab.reload()
+  expect read_all(tab, ".town h2") == ["Alder", "Birch"]
+}
