@@ -1,5 +1,8 @@
-import test_tabs { css }
-import ../visits { open_board, read_all, ready }
+import json
+import test_tabs { BrowserTab, css, open_tab }
+import ../rules/board { Board }
+import ../rules/examples { two_towns }
+import ../visits { open_board, read_all, ready, stored_board }
 
 with test_tabs
 
@@ -40,4 +43,43 @@ test "choosing the sample and then leaving the page doesn't erase the board" {
   tab.click("Load the sample")
   tab.reload()
   expect read_all(tab, ".town h2") == ["Alder", "Birch"]
+}
+
+table Way | towns: Int {
+  empty   | 0
+  sample  | 3
+  file    | 1
+}
+
+fn choose(tab: BrowserTab, way: Way) {
+  if way == :file {
+    var board = two_towns()
+    board.remove_town(1)
+    tab.add_file("birch.json", "application/json", json.encode(board))
+    return tab.type(css("input[type=file]"), "birch.json")
+  }
+
+  tab.click("More")
+  tab.click(if way == :empty { "Start an empty board" } else { "Load the sample" })
+}
+
+test "someone's own board is replaced only once they agree, whatever replaces it" {
+  (way, answer) = (each(Way.empty, Way.sample, Way.file), each("Cancel", "Replace it"))
+  tab = open_board()
+  choose(tab, way)
+  expect stored_board(tab) == two_towns()
+  tab.click(answer)
+  if answer == "Replace it" {
+    expect stored_board(tab).towns.size == way.towns
+    tab.click("Undo")
+  }
+
+  expect stored_board(tab) == two_towns()
+}
+
+test "the untouched sample and an empty board are replaced without a question" {
+  way = each(Way.empty, Way.sample, Way.file)
+  tab = if each(true, false) { open_tab("/") } else { open_board(board: Board()) }
+  choose(tab, way)
+  expect not tab.is_visible(css("dialog")) and tab.count(css(".town")) == way.towns
 }
