@@ -1,3 +1,4 @@
+import widgets/dialog
 import widgets/toasts
 import widgets/tooltips
 import ./rules/board { Board }
@@ -47,6 +48,7 @@ view Page() {
       some(:parcel(id)) => <ParcelForm id={id}/>
       none => {}
     }
+    <dialog.ConfirmDialog/>
     <toasts.ToastList/>
     if drag.held is none { <tooltips.Tooltips/> }
   </div>

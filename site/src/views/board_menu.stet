@@ -3,6 +3,7 @@ import browser
 import icons { Icon }
 import json
 import uploads
+import widgets/dialog
 import widgets/menus { Menu, MenuItem }
 import widgets/toasts
 import ../rules/board { Board }
@@ -11,7 +12,21 @@ import ../state/clock
 import ../state/plan
 import ../state/selection
 
-fn replace_board(next: Board, message: Str) {
+// This browser may have the only copy of someone's deals, and Undo doesn't outlast the page.
+fn may_replace() -> Bool {
+  if plan.is_sample or plan.saved.towns.is_empty() { return true }
+  await dialog.confirm(
+    "Replace your board?",
+    detail: "Undo can't bring it back once this page is closed. To keep it, save it to a file first.",
+    accept: "Replace it",
+    is_destructive: true,
+  )
+}
+
+action replace_board(next: Board, message: Text) {
+  queue if running
+
+  if not await may_replace() { return }
   plan.change(board => board = next)
   selection.clear()
   toasts.show(message)

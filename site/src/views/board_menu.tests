@@ -13,6 +13,7 @@ test "a board is saved to a file, cleared, and opened again" {
   tab.click("Save to a file")
   tab.click("More")
   tab.click("Start an empty board")
+  tab.click("Replace it")
   tab.add_file("board.json", "application/json", tab.downloads()[0].body)
   tab.reload()
   expect tab.is_visible("Start with a town") and tab.is_disabled("Add parcel")
@@ -32,6 +33,7 @@ test "loading the sample can be undone" {
   tab = open_board()
   tab.click("More")
   tab.click("Load the sample")
+  tab.click("Replace it")
   expect read_all(tab, ".town h2").size == 3
   tab.click("Undo")
   expect read_all(tab, ".town h2") == ["Alder", "Birch"]
