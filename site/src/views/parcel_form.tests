@@ -138,3 +138,12 @@ test "renaming an abandoned parcel doesn't restore it, or change its loss" {
   expect read_all(tab, "#parcel-1 .lane-label > *") == ["Old Orchard", "40 lots · Abandoned"]
   expect read_all(tab, ".overview .value")[3] == "$71k"
 }
+
+test "Escape doesn't throw away a half-entered parcel" {
+  tab = open_board()
+  tab.click("Add parcel")
+  tab.type("Name", "Hilltop")
+  tab.type("Land price ($)", "900000")
+  tab.press("escape")
+  expect tab.is_visible(css(".parcel-form"))
+}
