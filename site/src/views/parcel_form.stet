@@ -51,8 +51,13 @@ pub view ParcelForm(id: Int) {
     toasts.show("The parcel was deleted. Undo brings it back.")
   }
 
-  <dialog.AlertDialog class="parcel-form" aria-label={@title} on.close={editor.close()}>
-    <form edits={edit @draft} key={id} on.submit={if @is_new { save(form) } else { update(form) }}>
+  <dialog.AlertDialog class="parcel-form" aria-label={@title} on.close={editor.dismiss()}>
+    <form
+      id={editor.form_id}
+      edits={edit @draft}
+      key={id}
+      on.submit={if @is_new { save(form) } else { update(form) }}
+    >
       <h2>{@title}</h2>
       <div class="fields basics">
         <label>"Name" <input value={edit @draft.name} autofocus/></label>

@@ -28,8 +28,8 @@ pub view TownForm(id: Int) {
     toasts.show("The town and its parcels were deleted. Undo brings them back.")
   }
 
-  <dialog.AlertDialog aria-label={@title} on.close={editor.close()}>
-    <form on.submit={save(form)}>
+  <dialog.AlertDialog aria-label={@title} on.close={editor.dismiss()}>
+    <form id={editor.form_id} on.submit={save(form)}>
       <h2>{@title}</h2>
       <label>"Name" <input name="name" value={@town?.name else ""} autofocus/></label>
       <label>
