@@ -78,3 +78,9 @@ test "the ruler names its months, and marks today" {
   expect percent(tab, ".tick:nth-child(5)", "left") == "33.3"
   expect percent(tab, ".today-line", "left") == "7.7"
 }
+
+test "a town that was counted on a device whose year was wrong isn't called covered" {
+  var board = two_towns()
+  board.put_town(Town { id: 2, name: "Birch", pace: 2, stock: 0, counted: month("2037-03") })
+  expect read_all(open_board(board: board), "[aria-label=Birch] .badge") == ["Not projected"]
+}
