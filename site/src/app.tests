@@ -84,3 +84,26 @@ test "a town that was counted on a device whose year was wrong isn't called cove
   board.put_town(Town { id: 2, name: "Birch", pace: 2, stock: 0, counted: month("2037-03") })
   expect read_all(open_board(board: board), "[aria-label=Birch] .badge") == ["Not projected"]
 }
+
+test "a town is called covered only if every month is projected, and any that aren't are named" {
+  ahead = each(-1, 0, 1, 35, 36, 120)
+  stock = each(0, 1000)
+  var board = two_towns()
+  board.put_town(Town { id: 2, name: "Birch", pace: 2, stock, counted: month("2027-03") + ahead })
+  tab = open_board(board: board)
+  is_whole = tab.count(css("[aria-label=Birch] .month")) == 36
+  is_called_covered = read_all(tab, "[aria-label=Birch] .badge") == ["Covered to Feb 2030"]
+  expect is_called_covered == (is_whole and stock > 0)
+  expect read_all(tab, ".alert").any(it => it.starts_with("Birch isn't projected")) == not is_whole
+}
+
+test "counting again mends a count that's in the future" {
+  var board = two_towns()
+  board.put_town(Town { id: 2, name: "Birch", pace: 2, stock: 11, counted: month("2037-03") })
+  tab = open_board(board: board)
+  tab.click("Edit Birch")
+  tab.type("Finished lots", "10")
+  tab.click("Save")
+  expect read_all(tab, "[aria-label=Birch] .badge") == ["Runs out Aug 2027"]
+  expect not tab.is_visible(css(".alert"))
+}
