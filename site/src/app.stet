@@ -2,7 +2,9 @@ import widgets/dialog
 import widgets/toasts
 import widgets/tooltips
 import ./rules/board { Board }
+import ./rules/calendar { month_text }
 import ./rules/sample { sample_board }
+import ./state/clock
 import ./state/commands
 import ./state/drag
 import ./state/editor
@@ -34,6 +36,14 @@ view Page() {
         <p class="alert warning" role="alert">
           "The board that was saved in this browser can't be read, so this is the sample."
         </p>
+      }
+      for town in drag.board.towns {
+        if town.counted > clock.now {
+          <p class="alert warning" role="alert">
+            "{town.name} isn't projected before {month_text(town.counted)}, the month of its count, so a gap may be hidden. "
+            "Check this device's date, or type a different number of finished lots."
+          </p>
+        }
       }
       if drag.board.towns.is_empty() {
         <Welcome/>

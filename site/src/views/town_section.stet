@@ -49,6 +49,8 @@ pub view TownSection(town: Town, parcels: List<Parcel>, axis: Axis) {
         </small>
         if @shortages.first() is some(gap) {
           <span class="badge danger">"Runs out {month_text(gap.first)}"</span>
+        } else if town.counted > clock.now {
+          <span class="badge warning">"Not projected"</span>
         } else {
           <span class="badge success">"Covered to {month_text(axis.end - 1)}"</span>
         }
