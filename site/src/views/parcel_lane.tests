@@ -1,5 +1,5 @@
 import test_tabs { css }
-import ../visits { open_board, percent, read_all }
+import ../visits { open_board, percent, read_all, ready }
 
 with test_tabs
 
@@ -20,4 +20,10 @@ test "a contract's marks name their days" {
   expect tab.attribute(css("#parcel-2 .deposit-mark"), "data-tip")
     == "$75,000 is nonrefundable from Feb 10, 2028"
   expect tab.attribute(css("#parcel-2 .close-by"), "data-tip") == "Must close by Mar 31, 2028"
+}
+
+test "the browser's shortcut for Back doesn't move the parcel that has the focus" {
+  tab = open_board()
+  tab.press_in("Move Meadow", "alt+left")
+  expect ready(tab, "Meadow") == "Jun 2028"
 }
