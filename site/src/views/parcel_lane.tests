@@ -27,3 +27,16 @@ test "the browser's shortcut for Back doesn't move the parcel that has the focus
   tab.press_in("Move Meadow", "alt+left")
   expect ready(tab, "Meadow") == "Jun 2028"
 }
+
+test "only a plain arrow moves a parcel" {
+  tab = open_board()
+  for modifier in ["alt", "ctrl", "meta", "shift"] {
+    for arrow in ["left", "right"] {
+      tab.press_in("Move Meadow", "{modifier}+{arrow}")
+      expect ready(tab, "Meadow") == "Jun 2028"
+    }
+  }
+
+  tab.press_in("Move Meadow", "right")
+  expect ready(tab, "Meadow") == "Jul 2028"
+}
