@@ -44,6 +44,13 @@ view Bar(parcel: Parcel, axis: Axis) {
     drag.begin(parcel.id, grip, event, track.width / F64(axis.end - axis.first))
   }
 
+  // With a modifier, an arrow is one of the browser's shortcuts, such as Back.
+  fn nudge(months: Int, event: KeyEvent) {
+    if event.alt or event.ctrl or event.meta { return }
+    event.prevent_default()
+    plan.delay(parcel.id, :whole, months)
+  }
+
   <div
     class="bar"
     class.held={drag.held?.id == parcel.id}
@@ -58,8 +65,8 @@ view Bar(parcel: Parcel, axis: Axis) {
     on.pointerdown={grab(:whole, event)}
     on.pointermove={drag.follow(event)}
     on.click={drag.click(parcel.id)}
-    on.keydown.left.prevent={plan.delay(parcel.id, :whole, -1)}
-    on.keydown.right.prevent={plan.delay(parcel.id, :whole, 1)}
+    on.keydown.left={nudge(-1, event)}
+    on.keydown.right={nudge(1, event)}
   >
     for stage in Stage.all {
       <div
