@@ -65,3 +65,10 @@ test "the chart of later losses jumps once the land is bought" {
   // That's $2,116,000 in September, out of November's $2,516,000.
   expect percent(tab, ".waiting div:nth-child(7) span", "height") == "84.1"
 }
+
+test "the loss from walking away in a later month can be read without a mouse" {
+  tab = open_board()
+  tab.press_in("Orchard", "enter")
+  tab.press_in("Month by month", "enter")
+  expect read_all(tab, ".later > :nth-child(6) > *") == ["Aug 31, 2027", "$461,000"]
+}
