@@ -72,3 +72,16 @@ test "the loss from walking away in a later month can be read without a mouse" {
   tab.press_in("Month by month", "enter")
   expect read_all(tab, ".later > :nth-child(6) > *") == ["Aug 31, 2027", "$461,000"]
 }
+
+test "every loss that the chart gives a mouse is also listed" {
+  (name, months) = each(("Orchard", 9), ("Meadow", 15))
+  tab = open_board()
+  tab.press_in(name, "enter")
+  tab.press_in("Month by month", "enter")
+  rows = read_all(tab, ".later > div > *").chunks(2).map(row => row.join(" loses "))
+  expect rows.size == months and tab.count(css(".waiting div")) == months
+  for i, row in rows {
+    expect tab.attribute(css(".waiting div:nth-child({i + 1})"), "data-tip")
+      == "Walking away on {row}"
+  }
+}
