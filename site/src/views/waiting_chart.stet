@@ -28,4 +28,15 @@ pub view WaitingChart(parcel: Parcel) {
     <span>{month_text(clock.now)}</span>
     <span>"{words.short_dollars(@most)} by {month_text(@last)}"</span>
   </small>
+  <details>
+    <summary>"Month by month"</summary>
+    <dl class="figures later">
+      for month in clock.now..=@last {
+        <div>
+          <dt>{day_text(last_day_of(month))}</dt>
+          <dd>{words.dollars(loss_in(parcel, month))}</dd>
+        </div>
+      }
+    </dl>
+  </details>
 }
