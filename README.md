@@ -8,16 +8,28 @@ A homebuilder's board of land deals. It shows when deposits stop being refundabl
 
 It's written in Stet, whose pages are experimental. It has only been tried in Chromium.
 
+## Questions for the owner
+
+The spec leaves these open. Each says what the page does today.
+
+1. **Should a delay that's typed into the form lower the money spent?** A retyped length is taken as a correction, and spreads that stage's cost anew. Three months into four of permits that cost $80,000, typing 8 months lowers the loss by $30,000. A drag keeps it. The form could keep it too, but a mistyped length would then go on being paid at the wrong rate.
+2. **Should an abandoned parcel's loss be locked?** Its form can change its dates and costs, and so its loss, with no warning. Deleting it, or its town, takes the loss out of the total. Locking it would mean that a typing mistake stays.
+3. **Should someone have to confirm a closing?** The land is taken to be bought once its planned closing month is over, even if nobody has looked at the board. Its deadline then leaves **Coming up**, and its whole price counts as committed. For the same reason, **Coming up** leaves out a deposit's dates after that month, until a delay brings them in.
+4. **Can a deposit still be got back on its own day?** It can't here, yet all that day it's shown as "Next to turn nonrefundable, today". The page could say "already nonrefundable", or count it from the next day.
+5. **Should the sample stay marked as made up?** Its badge goes at the first change, and **Load the sample** shows none. If a saved board can't be read, that first change also replaces it, and the page has no way to the copy that the browser keeps under "board.unread".
+
 ## Using it
 
 A first visit shows a made-up builder. For your own deals, choose **Start an empty board** from the ⋯ menu, add a town, and then add its parcels.
 
 - **Read a town.** The green columns are its finished lots in each month, and a red band is a gap in supply. Under them are its parcels. A diamond is the day that a deposit turns nonrefundable, and a flag is the closing deadline.
-- **Drag a parcel** either way, or focus it and press ← or →. Drag the end of a stage to change just that stage. A card shows the money committed, any gap that opens and any deadline that's missed. Escape cancels a drag.
-- **Click a parcel** to see what walking away would lose, to abandon or restore it, or to edit its contract.
+- **Drag a parcel** either way, or focus it and press ← or →. Drag the end of a stage to change just that stage. A card shows the money committed, any gap that opens and any deadline that's missed. **Put it back** takes back just what the card names: a run of moves, or abandoning or restoring. Escape cancels a drag.
+- **Click a parcel** to see what walking away would lose, today or in a later month, to abandon or restore it, or to edit its contract.
 - **By month** has the projection as a table and as CSV. The ⋯ menu saves the whole board to a file, and the folder button opens one.
 
-Each change is saved at once. Undo (Ctrl+Z) works until the page is reloaded or another tab saves.
+Each change is saved at once, and Undo (Ctrl+Z) works until the page is reloaded or another tab saves. The page asks before it replaces your whole board, and before Escape or a reload discards what you've typed in a form.
+
+Save to a file now and then. A browser that's killed can lose its last minute of changes, and if two tabs save at the same instant, one's change may be lost.
 
 ## Counting a town's lots
 
@@ -53,7 +65,7 @@ The claims are in site/src/rules. They hold for every call that returns, so they
 
 - They end at the figures that the rules work out. What the page passes to the rules, all that it draws, and its forms, dragging, undo and saving are only tested.
 - The compiler checks that only the two forms, **Put it back** and the sample put a whole parcel or town on the board (site/src/app.stet). Undo, redo and the ⋯ menu replace the whole board, which no claim about a change covers.
-- A parcel's form can correct an abandoned parcel's contract or stages, which changes its loss. Deleting it, or its town, takes its loss out of the total.
+- A parcel's form can correct the past, which changes what was spent or lost (questions 1 and 2).
 
 **Checked as it runs.** A board that's read from the browser or a file is refused if an id is repeated, a parcel has no town, a number or a date is out of range, deposits come to more than the price, or one turns nonrefundable before it's due. The forms refuse such numbers, dates and deposits too.
 
@@ -68,11 +80,11 @@ The claims are in site/src/rules. They hold for every call that returns, so they
 - Stages are whole months, and follow one another with no break. Work is taken to happen as planned unless you move it, and a restored parcel is taken never to have stopped.
 - A stage's cost is paid in equal parts at the end of each month that was entered for it. A drag changes its length and not its cost, and a stage that ends early pays the rest as it ends. The form can correct anything, including the past.
 - A deposit is paid on its due date, is nonrefundable from the start of its other date, and counts toward the price. The rest of the price is paid as the purchase stage ends.
-- Dragging a parcel that hasn't begun moves its start. Dragging one that's under way changes its current stage. A parcel whose lots are finished can't be dragged or abandoned.
+- Dragging a parcel that starts this month or later moves its start. Dragging one that started earlier changes its current stage. A parcel whose lots are finished can't be dragged or abandoned.
 - A move can't start a parcel before this month or after 2099, change a stage that's over, end one before this month does, or take one outside 1 to 120 months.
 - A town sells a whole number of homes a month, which is steady until you change it.
-- Today is the device's date, which is read again for each change. If that's before a town's count, its projection starts at the count.
-- Gaps are looked for only as far ahead as you've chosen: 3, 5 or 8 years. Money is in whole dollars, and dates run from 2000 to 2099.
+- Today is the device's date, which is read again for each change. If that's before a town's count, its projection starts at the count, and the page warns of that.
+- Gaps are looked for only as far ahead as you've chosen: 3, 5 or 8 years. Money is in whole dollars, and dates run from 2000 to 2099. A town's form takes up to a billion lots, even if it offered more.
 
 ## The code
 
