@@ -12,24 +12,38 @@ import ../state/clock
 import ../state/plan
 import ../state/selection
 
+data Replacement { board: Board, message: Text }
+
+var proposed: Replacement? = none
+
 // This browser may have the only copy of someone's deals, and Undo doesn't outlast the page.
-fn may_replace() -> Bool {
-  if plan.is_sample or plan.saved.towns.is_empty() { return true }
-  await dialog.confirm(
+fn replace_board(board: Board, message: Str) {
+  replacement = Replacement { board, message }
+  has_work = not plan.is_sample and not plan.saved.towns.is_empty()
+  if has_work { @proposed = replacement } else { carry_out(replacement) }
+}
+
+// This is a task since `confirm` declines a question that's asked from the file button's handler,
+// as if the page had moved on.
+task ask_before_replacing {
+  restart on @proposed
+
+  replacement = @proposed else return
+  is_agreed = await dialog.confirm(
     "Replace your board?",
     detail: "Undo can't bring it back once this page is closed. To keep it, save it to a file first.",
     accept: "Replace it",
     is_destructive: true,
   )
+
+  if is_agreed { carry_out(replacement) }
+  @proposed = none
 }
 
-action replace_board(next: Board, message: Text) {
-  queue if running
-
-  if not await may_replace() { return }
-  plan.change(board => board = next)
+fn carry_out(replacement: Replacement) {
+  plan.change(board => board = replacement.board)
   selection.clear()
-  toasts.show(message)
+  toasts.show(replacement.message)
 }
 
 fn save_file() {

@@ -85,3 +85,14 @@ test "the untouched sample and an empty board are replaced without a question" {
   choose(tab, way)
   expect not tab.is_visible(css("dialog")) and tab.count(css(".town")) == way.towns
 }
+
+test "the question is asked again if the same choice is made after declining" {
+  way = each(Way.empty, Way.sample, Way.file)
+  tab = open_board()
+  choose(tab, way)
+  tab.press("escape")
+  expect stored_board(tab) == two_towns()
+  choose(tab, way)
+  tab.click("Replace it")
+  expect stored_board(tab).towns.size == way.towns
+}
