@@ -1,8 +1,7 @@
 // What saving a town's form does to its count of lots, as the months pass and its parcels change.
 import clock { FakeClock }
 import test_tabs { BrowserTab, css, open_tab, wait }
-import time
-import ./visits { read_all }
+import ./visits { come_back_on, read_all, until }
 
 with Clock = FakeClock(), test_tabs
 
@@ -15,22 +14,11 @@ const november_board = `{"towns":[{"id":1,"name":"Alder","pace":5,"stock":20,"co
   + `{"planned":6,"months":6,"cost":0}]},`
   + `"contract":{"price":0,"close_by":"2026-06-30","deposits":[]}}]}`
 
-fn until(day: Str) -> Duration {
-  (time.parse("{day}T12:00:00Z") else panic("that isn't a date")) - Clock.now()
-}
-
 fn start_on(day: Str) -> BrowserTab {
   Clock.jump_after(0s, until(day))
   tab = open_tab("/")
   tab.store(:local, "board", november_board)
   tab
-}
-
-// An open page would wake once a minute, which is slow to run for a month.
-fn come_back_on(tab: BrowserTab, day: Str) -> BrowserTab {
-  tab.close()
-  wait(until(day))
-  open_tab("/")
 }
 
 fn save_alder(tab: BrowserTab, changes: [(Str, Str)] = []) {

@@ -1,6 +1,7 @@
 // Steps that the page tests share. A test's clock starts on March 1, 2027.
 import json
-import test_tabs { BrowserTab, css, open_blank_tab }
+import test_tabs { BrowserTab, css, open_blank_tab, open_tab, wait }
+import time
 import ./rules/board { Board }
 import ./rules/examples { two_towns }
 
@@ -11,6 +12,17 @@ pub fn open_board(board: Board = two_towns(), has_touch: Bool = false) -> Browse
   tab.resize(1440, 1000)
   tab.store(:local, "board", json.encode(board))
   tab
+}
+
+pub fn until(day: Str) -> Duration {
+  (time.parse("{day}T12:00:00Z") else panic("that isn't a date")) - Clock.now()
+}
+
+// An open page would wake once a minute, which is slow to run for a month.
+pub fn come_back_on(tab: BrowserTab, day: Str) -> BrowserTab {
+  tab.close()
+  wait(until(day))
+  open_tab("/")
 }
 
 pub fn stored_board(tab: BrowserTab) -> Board {
