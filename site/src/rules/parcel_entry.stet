@@ -1,6 +1,6 @@
 // A parcel as its form holds it.
 import time
-import ./calendar { Month, month_of, year_month }
+import ./calendar { EnteredMonth, month_of, year_month }
 import ./contract { Contract }
 import ./money { Dollars }
 import ./parcel { Lots, Name, Parcel }
@@ -95,6 +95,25 @@ pub proof fn retyping_the_schedule_keeps_the_contract(
   require stages.size == Stage.all.size
   claim ParcelEntry { ..entry_for(parcel), start, stages }.parcel(parcel.id, parcel).contract
     == parcel.contract
+}
+
+// A delay that's typed for the stage under way gives no money back, and costs none yet.
+pub proof fn a_typed_delay_keeps_what_was_spent(
+  parcel: Parcel,
+  entry: ParcelEntry,
+  stage: Stage,
+  now: EnteredMonth,
+) {
+  spec (shown, at) = (entry_for(parcel), Int(stage))
+
+  require parcel.schedule.stage_in(now) == some(stage)
+  require entry.start == shown.start and entry.stages.size == Stage.all.size
+  require entry.stages[at].months >= shown.stages[at].months
+  require entry.stages[at].cost == shown.stages[at].cost
+  require every i in 0..at { entry.stages[i] == shown.stages[i] }
+
+  spec saved = entry.parcel(parcel.id, parcel)
+  claim every month in 0..=now { saved.schedule.has_same_past(parcel.schedule, month) }
 }
 
 pub proof fn renaming_changes_only_the_name(parcel: Parcel, name: Name) {
