@@ -12,11 +12,10 @@ It's written in Stet, whose pages are experimental. It has only been tried in Ch
 
 The spec leaves these open. Each says what the page does today.
 
-1. **Should a delay that's typed into the form lower the money spent?** A retyped length is taken as a correction, and spreads that stage's cost anew. Three months into four of permits that cost $80,000, typing 8 months lowers the loss by $30,000. A drag keeps it. The form could keep it too, but a mistyped length would then go on being paid at the wrong rate.
-2. **Should an abandoned parcel's loss be locked?** Its form can change its dates and costs, and so its loss, with no warning. Deleting it, or its town, takes the loss out of the total. Locking it would mean that a typing mistake stays.
-3. **Should someone have to confirm a closing?** The land is taken to be bought once its planned closing month is over, even if nobody has looked at the board. Its deadline then leaves **Coming up**, and its whole price counts as committed. For the same reason, **Coming up** leaves out a deposit's dates after that month, until a delay brings them in.
-4. **Can a deposit still be got back on its own day?** It can't here, yet all that day it's shown as "Next to turn nonrefundable, today". The page could say "already nonrefundable", or count it from the next day.
-5. **Should the sample stay marked as made up?** Its badge goes at the first change, and **Load the sample** shows none. If a saved board can't be read, that first change also replaces it, and the page has no way to the copy that the browser keeps under "board.unread".
+1. **Should an abandoned parcel's loss be locked?** Its form can change its dates and costs, and so its loss, with no warning. Deleting it, or its town, takes the loss out of the total. Locking it would mean that a typing mistake stays.
+2. **Should someone have to confirm a closing?** The land is taken to be bought once its planned closing month is over, even if nobody has looked at the board. Its deadline then leaves **Coming up**, and its whole price counts as committed. For the same reason, **Coming up** leaves out a deposit's dates after that month, until a delay brings them in.
+3. **Can a deposit still be got back on its own day?** It can't here, yet all that day it's shown as "Next to turn nonrefundable, today". The page could say "already nonrefundable", or count it from the next day.
+4. **Should the sample stay marked as made up?** Its badge goes at the first change, and **Load the sample** shows none. If a saved board can't be read, that first change also replaces it, and the page has no way to the copy that the browser keeps under "board.unread".
 
 ## Using it
 
@@ -30,6 +29,12 @@ A first visit shows a made-up builder. For your own deals, choose **Start an emp
 Each change is saved at once, and Undo (Ctrl+Z) works until the page is reloaded or another tab saves. The page asks before it replaces your whole board, and before Escape or a reload discards what you've typed in a form.
 
 Save to a file now and then. A browser that's killed can lose its last minute of changes, and if two tabs save at the same instant, one's change may be lost.
+
+## Editing a parcel
+
+- **A new length for a stage that began before this month is a delay or a hurry.** Its cost stays spread over the months that it was, as with a drag. That goes for a stage that the board took to be over, too. Whether it began is judged by the parcel as it was before the save.
+- **For a mistyped length, tick "The old length was a mistake".** Every length that you retype in that save then spreads its stage's cost anew. So does a new length for a stage that begins this month or later, without the box.
+- **A new cost is the whole stage's cost, paid months included.** The form can't add a cost to just the months that are left, so a new cost for a stage that has begun changes the money spent.
 
 ## Counting a town's lots
 
@@ -57,6 +62,7 @@ The claims are in site/src/rules. They hold for every call that returns, so they
 | Every gap in supply is shown. | A projected month is in a gap just when it misses a sale. Each gap is a whole run of such months, with the sales that they miss, and the gaps are in order. The gaps that a change opens are just the months that it makes worse, with the extra sales missed. | Which town is named as first to run out, and which earlier board a change is compared with. |
 | Only you change a town's count. | Saving a town with the number that was offered keeps its count and that count's month. Whatever becomes of its parcels, that save adds no lot and loses none, and changes the lots available only after this month, and only if the pace is new. A new pace in that save applies from this month, and earlier months keep theirs. Any other number, or a new town's, is the count for this month. Putting a town on the board changes no other town and no parcel. No change to a parcel changes a town. | Which number the form offers, that the form saves what was typed, and that any order of edits gives the same figures. |
 | Abandoning loses exactly the nonrefundable deposits, plus money spent. | Until the purchase stage ends, the loss is those deposits plus the work paid for, and the other deposits that were paid are refunded. After that, the loss is the whole price plus that work. The work is paid for as the assumptions below say. What's lost and what's refunded are never negative, and add up to what was paid. Abandoning an unfinished parcel records the day, adds just that day's loss to the total and changes no other parcel. That loss doesn't change with time, with a move or by abandoning again. Restoring only clears the day. | That the day is the device's date, and that the page shows those figures. |
+| Lengthening the stage under way never changes what's been spent, unless you call it a mistake. | That holds for a drag, and for a form in which the start, the earlier stages and that stage's cost are left as they were. A form spreads a stage's cost anew just when its length is retyped, and either the box is ticked or the stage hadn't begun before this month. | That the form passes on the box and the device's date. |
 | The money committed is shown. | The totals committed and refundable are what walking away today from every unfinished deal would lose and get back, and no move changes them. "Committed before permits" is the first three stages' cost, plus the deposits that are nonrefundable when permits end. "To pay in 12 months" is what will have been paid by then, less what has been. | Rounding them for display, as in $71k. |
 | A delay never shifts a contractual deadline. | A move changes no contract and no other parcel, and neither does abandoning or restoring. It goes as far as asked, within the limits below, and doesn't change what the work has cost so far or which stages are over. A new start or new stages in a parcel's form leave its contract as it was. A parcel that hasn't closed and isn't abandoned counts as late just when it's planned to close after its deadline's month. | Turning the pointer's travel into months, the number of months late, that the form's fields hold the contract, and that a delay keeps an extension that another tab entered. |
 | Every contract date ahead is listed. | **Coming up** is made from a list that has each deposit's two dates and each closing deadline once, with its amount, soonest first, and nothing else. It leaves out only abandoned parcels, bought land, and a deposit's dates that are past or after the planned closing month. A parcel's details are made from a list that leaves out nothing. | The warnings beside the dates, and picking the next deposit to turn nonrefundable. |
@@ -65,7 +71,7 @@ The claims are in site/src/rules. They hold for every call that returns, so they
 
 - They end at the figures that the rules work out. What the page passes to the rules, all that it draws, and its forms, dragging, undo and saving are only tested.
 - The compiler checks that only the two forms, **Put it back** and the sample put a whole parcel or town on the board (site/src/app.stet). Undo, redo and the ⋯ menu replace the whole board, which no claim about a change covers.
-- A parcel's form can correct the past, which changes what was spent or lost (questions 1 and 2).
+- A parcel's form can correct the past, which changes what was spent or lost (question 1).
 
 **Checked as it runs.** A board that's read from the browser or a file is refused if an id is repeated, a parcel has no town, a number or a date is out of range, deposits come to more than the price, or one turns nonrefundable before it's due. The forms refuse such numbers, dates and deposits too.
 
@@ -78,7 +84,7 @@ The claims are in site/src/rules. They hold for every call that returns, so they
 ## Other things that it assumes
 
 - Stages are whole months, and follow one another with no break. Work is taken to happen as planned unless you move it, and a restored parcel is taken never to have stopped.
-- A stage's cost is paid in equal parts at the end of each month that was entered for it. A drag changes its length and not its cost, and a stage that ends early pays the rest as it ends. The form can correct anything, including the past.
+- A stage's cost is paid in equal parts at the end of each month that it's spread over. A delay or a hurry changes its length and not its cost, and a stage that ends early pays the rest as it ends. The form can correct anything, including the past.
 - A deposit is paid on its due date, is nonrefundable from the start of its other date, and counts toward the price. The rest of the price is paid as the purchase stage ends.
 - Dragging a parcel that starts this month or later moves its start. Dragging one that started earlier changes its current stage. A parcel whose lots are finished can't be dragged or abandoned.
 - A move can't start a parcel before this month or after 2099, change a stage that's over, end one before this month does, or take one outside 1 to 120 months.

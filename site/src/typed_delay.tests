@@ -1,8 +1,8 @@
 // What a new length in a parcel's form does to the money spent.
 import clock { FakeClock }
 import test_tabs { css }
-import ./oak { open_on, save_oak, show_oak, spent_and_lost }
-import ./visits { come_back_on, ready }
+import ./oak { edit_oak, open_on, save_oak, show_oak, spent_and_lost }
+import ./visits { come_back_on, read_all, ready, stored_board }
 
 with Clock = FakeClock(), test_tabs
 
@@ -21,4 +21,64 @@ test "a typed delay keeps the money spent, as the + button does" {
   tab = come_back_on(tab, "2027-02-08")
   show_oak(tab)
   expect spent_and_lost(tab) == ["$106,000", "$256,000"]
+}
+
+const mistake = "The old length was a mistake"
+
+test "a mistyped length spreads its cost anew, and the box is unticked the next time" {
+  tab = open_on("2027-01-08")
+  edit_oak(tab, [("Permits months", "8")])
+  expect not tab.is_checked(mistake)
+  tab.click(mistake)
+  tab.click("Save")
+  expect spent_and_lost(tab) == ["$56,000", "$106,000"]
+  tab.click("Edit")
+  expect not tab.is_checked(mistake)
+  tab.click(mistake)
+  tab.click("Cancel")
+  tab.click("Edit")
+  expect not tab.is_checked(mistake)
+}
+
+test "the box leaves alone a length that wasn't retyped" {
+  tab = open_on("2027-01-08")
+  save_oak(tab, [("Permits months", "8")])
+  edit_oak(tab, [("Site work months", "12")])
+  tab.click(mistake)
+  tab.click("Save")
+  expect stored_board(tab).parcels[0].schedule.phases.map(it => it.planned) == [1, 3, 4, 1, 12]
+}
+
+test "a stage that was taken to be over can still be delayed" {
+  tab = open_on("2027-03-08")
+  show_oak(tab)
+  expect spent_and_lost(tab)[1] == "$2,116,000"
+  save_oak(tab, [("Permits months", "8")])
+  expect spent_and_lost(tab) == ["$106,000", "$256,000"]
+  tab.click("Close details")
+  expect read_all(tab, ".coming-up .what small") == ["Closing deadline"]
+}
+
+test "a stage that hasn't begun has its cost spread over its new length" {
+  tab = open_on(each("2027-01-08", "2027-03-31"))
+  save_oak(tab, [("Site work months", "12")])
+  expect not tab.is_visible(css("dialog"))
+  tab.click("Month by month")
+  expect read_all(tab, ".later > div > *").chunks(2).any(it => it == ["Apr 30, 2027", "$2,216,000"])
+}
+
+test "a new cost is the whole stage's, including the months that were paid" {
+  tab = open_on("2027-01-08")
+  save_oak(tab, [("Site work months", "12")])
+  save_oak(tab, [("Permits months", "8"), ("Permits cost", "100000")])
+  expect spent_and_lost(tab) == ["$101,000", "$151,000"]
+}
+
+test "whether a stage has begun goes by the parcel as it was before the save" {
+  tab = open_on("2027-01-08")
+  save_oak(tab, [("Investigation months", "12"), ("Permits months", "8")])
+  expect stored_board(tab).parcels[0].schedule.phases.map(it => it.planned) == [1, 3, 4, 1, 6]
+  tab.click("Undo")
+  save_oak(tab, [("Offer starts", "2026-01"), ("Site work months", "12")])
+  expect stored_board(tab).parcels[0].schedule.phases.map(it => it.planned) == [1, 3, 4, 1, 12]
 }

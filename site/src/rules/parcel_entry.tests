@@ -17,5 +17,5 @@ test "typing a length for a stage that has begun is the same as dragging its end
   var by_drag = copy parcel, entry = entry_for(parcel)
   by_drag.delay(:end_of(stage), typed - dragged, now)
   entry.stages[Int(stage)].months = by_drag.schedule.phase(stage).months
-  expect entry.parcel(parcel.id, parcel) == by_drag
+  expect entry.parcel(parcel.id, parcel, now) == by_drag
 }

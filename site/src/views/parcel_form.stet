@@ -38,7 +38,7 @@ pub view ParcelForm(id: Int) {
   live title = if @is_new { "Add a parcel" } else { "Edit parcel" }
 
   fn save(entry: ParcelEntry) {
-    plan.change(board => board.put_parcel(entry.parcel(id, board.parcel(id))))
+    plan.change(board => board.put_parcel(entry.parcel(id, board.parcel(id), clock.now)))
     editor.close()
   }
 
@@ -73,6 +73,7 @@ pub view ParcelForm(id: Int) {
         </label>
       </div>
       <StageFields draft={edit @draft}/>
+      if not @is_new { <MistakeBox is_mistake={edit @draft.is_mistake}/> }
       <ContractFields contract={edit @draft.contract}/>
       <footer>
         if not @is_new {
@@ -112,6 +113,18 @@ view StageFields(edit draft: Draft<ParcelEntry?>) {
     }
   </div>
   <small class="muted">"A stage's cost is its fees and work, without the price of the land."</small>
+}
+
+view MistakeBox(edit is_mistake: Draft<Bool>) {
+  <div class="mistake">
+    <label>
+      <input type="checkbox" aria-describedby="mistake-hint" checked={edit @is_mistake}/>
+      "The old length was a mistake"
+    </label>
+    <small id="mistake-hint" class="muted">
+      "Tick this to spread a retyped stage's cost anew, even over the months that are past."
+    </small>
+  </div>
 }
 
 view ContractFields(edit contract: Draft<Contract>) {
