@@ -12,10 +12,9 @@ It's written in Stet, whose pages are experimental. It has only been tried in Ch
 
 The spec leaves these open. Each says what the page does today.
 
-1. **Should an abandoned parcel's loss be locked?** Its form can change its dates and costs, and so its loss, with no warning. Deleting it, or its town, takes the loss out of the total. Locking it would mean that a typing mistake stays.
-2. **Should someone have to confirm a closing?** The land is taken to be bought once its planned closing month is over, even if nobody has looked at the board. Its deadline then leaves **Coming up**, and its whole price counts as committed. For the same reason, **Coming up** leaves out a deposit's dates after that month, until a delay brings them in.
-3. **Can a deposit still be got back on its own day?** It can't here, yet all that day it's shown as "Next to turn nonrefundable, today". The page could say "already nonrefundable", or count it from the next day.
-4. **Should the sample stay marked as made up?** Its badge goes at the first change, and **Load the sample** shows none. If a saved board can't be read, that first change also replaces it, and the page has no way to the copy that the browser keeps under "board.unread".
+1. **Should someone have to confirm a closing?** The land is taken to be bought once its planned closing month is over, even if nobody has looked at the board. Its deadline then leaves **Coming up**, and its whole price counts as committed. For the same reason, **Coming up** leaves out a deposit's dates after that month, until a delay brings them in.
+2. **Can a deposit still be got back on its own day?** It can't here, yet all that day it's shown as "Next to turn nonrefundable, today". The page could say "already nonrefundable", or count it from the next day.
+3. **Should the sample stay marked as made up?** Its badge goes at the first change, and **Load the sample** shows none. If a saved board can't be read, that first change also replaces it, and the page has no way to the copy that the browser keeps under "board.unread".
 
 ## Using it
 
@@ -35,6 +34,9 @@ Save to a file now and then. A browser that's killed can lose its last minute of
 - **A new length for a stage that began before this month is a delay or a hurry.** Its cost stays spread over the months that it was, as with a drag. That goes for a stage that the board took to be over, too. Whether it began is judged by the parcel as it was before the save.
 - **For a mistyped length, tick "The old length was a mistake".** Every length that you retype in that save then spreads its stage's cost anew. So does a new length for a stage that begins this month or later, without the box.
 - **A new cost is the whole stage's cost, paid months included.** The form can't add a cost to just the months that are left, so a new cost for a stage that has begun changes the money spent.
+- **A save that would change the parcel's Lost figure asks first,** and gives both sums. That's its loss on the day that it was abandoned, or else today's. A no leaves the form as you typed it, and a yes is one step for Undo. Nothing is asked about a new parcel, or one that's finished and not abandoned, even if the save reopens it.
+- **A yes is for just those sums.** If a new day changes them while the question is open, the page asks again. If another tab changes the parcel or deletes its town meanwhile, nothing is saved, and the form says so.
+- **An abandoned parcel can be corrected** in the same way. Deleting it, or its town, takes its loss out of the total.
 
 ## Counting a town's lots
 
@@ -63,6 +65,7 @@ The claims are in site/src/rules. They hold for every call that returns, so they
 | Only you change a town's count. | Saving a town with the number that was offered keeps its count and that count's month. Whatever becomes of its parcels, that save adds no lot and loses none, and changes the lots available only after this month, and only if the pace is new. A new pace in that save applies from this month, and earlier months keep theirs. Any other number, or a new town's, is the count for this month. Putting a town on the board changes no other town and no parcel. No change to a parcel changes a town. | Which number the form offers, that the form saves what was typed, and that any order of edits gives the same figures. |
 | Abandoning loses exactly the nonrefundable deposits, plus money spent. | Until the purchase stage ends, the loss is those deposits plus the work paid for, and the other deposits that were paid are refunded. After that, the loss is the whole price plus that work. The work is paid for as the assumptions below say. What's lost and what's refunded are never negative, and add up to what was paid. Abandoning an unfinished parcel records the day, adds just that day's loss to the total and changes no other parcel. That loss doesn't change with time, with a move or by abandoning again. Restoring only clears the day. | That the day is the device's date, and that the page shows those figures. |
 | Lengthening the stage under way never changes what's been spent, unless you call it a mistake. | That holds for a drag, and for a form in which the start, the earlier stages and that stage's cost are left as they were. A form spreads a stage's cost anew just when its length is retyped, and either the box is ticked or the stage hadn't begun before this month. | That the form passes on the box and the device's date. |
+| No save changes an open or abandoned parcel's Lost figure until you've agreed. | A save leaves that figure as it was, unless it's given agreement to just the sums before and after. Without that it changes nothing, and gives the true sums to ask about. It asks at no other time, and otherwise saves what was typed, if the town is still there. No other parcel changes. | That the page shows both sums, and passes on agreement only after a yes. |
 | The money committed is shown. | The totals committed and refundable are what walking away today from every unfinished deal would lose and get back, and no move changes them. "Committed before permits" is the first three stages' cost, plus the deposits that are nonrefundable when permits end. "To pay in 12 months" is what will have been paid by then, less what has been. | Rounding them for display, as in $71k. |
 | A delay never shifts a contractual deadline. | A move changes no contract and no other parcel, and neither does abandoning or restoring. It goes as far as asked, within the limits below, and doesn't change what the work has cost so far or which stages are over. A new start or new stages in a parcel's form leave its contract as it was. A parcel that hasn't closed and isn't abandoned counts as late just when it's planned to close after its deadline's month. | Turning the pointer's travel into months, the number of months late, that the form's fields hold the contract, and that a delay keeps an extension that another tab entered. |
 | Every contract date ahead is listed. | **Coming up** is made from a list that has each deposit's two dates and each closing deadline once, with its amount, soonest first, and nothing else. It leaves out only abandoned parcels, bought land, and a deposit's dates that are past or after the planned closing month. A parcel's details are made from a list that leaves out nothing. | The warnings beside the dates, and picking the next deposit to turn nonrefundable. |
@@ -70,8 +73,7 @@ The claims are in site/src/rules. They hold for every call that returns, so they
 **Where the proofs stop.**
 
 - They end at the figures that the rules work out. What the page passes to the rules, all that it draws, and its forms, dragging, undo and saving are only tested.
-- The compiler checks that only the two forms, **Put it back** and the sample put a whole parcel or town on the board (site/src/app.stet). Undo, redo and the ⋯ menu replace the whole board, which no claim about a change covers.
-- A parcel's form can correct the past, which changes what was spent or lost (question 1).
+- The compiler checks that only the two forms, **Put it back** and the sample put a whole parcel or town on the board, and that a parcel's form does so through the rule that guards its loss (site/src/app.stet). Undo, redo and the ⋯ menu replace the whole board, which no claim about a change covers.
 
 **Checked as it runs.** A board that's read from the browser or a file is refused if an id is repeated, a parcel has no town, a number or a date is out of range, deposits come to more than the price, or one turns nonrefundable before it's due. The forms refuse such numbers, dates and deposits too.
 

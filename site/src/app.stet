@@ -4,6 +4,7 @@ import widgets/tooltips
 import ./rules/board { Board }
 import ./rules/calendar { month_text }
 import ./rules/sample { sample_board }
+import ./rules/saving { save_parcel }
 import ./state/clock
 import ./state/commands
 import ./state/drag
@@ -19,7 +20,8 @@ import ./state/plan
 
 // Of a Board's methods, only these two can rewrite a contract or a count, so few places may use
 // them.
-claim never uses Board.put_parcel except [ParcelForm, plan.revert_trial, sample_board]
+claim never uses Board.put_parcel except [save_parcel, plan.revert_trial, sample_board]
+claim never uses save_parcel except [ParcelForm]
 claim never uses Board.put_town except [TownForm, sample_board]
 
 view Page() {

@@ -1,18 +1,13 @@
 // The question that comes before a save that would change a parcel's Lost figure.
 import clock { FakeClock }
-import test_tabs { BrowserTab, css }
-import ./oak { oak_board, open_on, save_oak, show_oak, spent_and_lost }
+import test_tabs { css, open_tab, wait }
+import ./oak { edit_oak, oak_board, open_on, save_oak, show_oak, spent_and_lost, sums_asked }
 import ./rules/examples { day }
+import ./rules/supply { Town }
 import ./views/words { dollars }
 import ./visits { come_back_on, read_all, stored_board }
 
 with Clock = FakeClock(), test_tabs
-
-// The sums that the page is asking about, or none of them if it isn't asking.
-fn sums_asked(tab: BrowserTab) -> List<Text> {
-  question = read_all(tab, "dialog:not(.parcel-form) p").join(" ")
-  question.split(' ').list().filter(it => it.starts_with("$")).map(it => it.replace(".", ""))
-}
 
 test "a slip in an abandoned parcel's form doesn't change its loss unasked" {
   var tab = open_on("2027-01-08")
@@ -29,7 +24,7 @@ test "a slip in an abandoned parcel's form doesn't change its loss unasked" {
   expect read_all(tab, ".overview .value")[3] == "$136k"
 }
 
-// Each field of the form is here, and most of them change the loss on some days and not on others.
+// Most of these change the loss on some days and not on others.
 const edits: List<(Text, Text)> = [
   ("Name", "Old Oak"),
   ("Lots", "61"),
@@ -68,4 +63,92 @@ test "a save asks just when it changes an open or abandoned parcel's loss, and w
     tab.click("Undo")
     expect stored_board(tab) == board and tab.is_disabled("Undo")
   }
+}
+
+const mistake = "The old length was a mistake"
+
+test "a no leaves the form as it was typed, and a yes is one step for Undo" {
+  tab = open_on("2027-01-08")
+  edit_oak(tab, [("Permits months", "8")])
+  tab.click(mistake)
+  tab.click("Save")
+  expect sums_asked(tab) == ["$136,000", "$106,000"]
+  if each(true, false) { tab.click("Keep editing") } else { tab.press("escape") }
+  expect tab.value("Permits months") == "8" and tab.is_checked(mistake)
+  expect stored_board(tab) == oak_board()
+  tab.click("Save")
+  expect sums_asked(tab) == ["$136,000", "$106,000"]
+  tab.click("Save it")
+  expect spent_and_lost(tab) == ["$56,000", "$106,000"]
+  tab.click("Undo")
+  expect spent_and_lost(tab)[0] == "$86,000" and read_all(tab, ".stage-row b")[2] == "4 mo"
+  expect tab.is_disabled("Undo")
+}
+
+test "what was typed still counts as unsaved after a no" {
+  tab = open_on("2027-01-08")
+  save_oak(tab, [("Permits cost", "100000")])
+  tab.click("Keep editing")
+  tab.press("escape")
+  expect tab.is_visible("Discard what you typed?")
+}
+
+test "a second press of Save or Enter isn't a yes" {
+  tab = open_on("2027-01-08")
+  edit_oak(tab, [("Permits cost", "100000")])
+  if each(true, false) {
+    tab.double_click("Save")
+  } else {
+    for _ in 0..2 { tab.press("enter") }
+  }
+
+  expect stored_board(tab) == oak_board() and tab.is_visible(css(".parcel-form"))
+}
+
+test "nothing is asked about a finished parcel, even if the save reopens it" {
+  tab = open_on("2027-09-01")
+  save_oak(tab, [each(("Permits cost", "100000"), ("Permits months", "20"))])
+  expect not tab.is_visible(css("dialog")) and stored_board(tab) != oak_board()
+}
+
+test "if a deposit turns while the question is open, a yes brings the new sums" {
+  tab = open_on("2027-01-19")
+  save_oak(tab, [("Permits cost", "100000")])
+  expect sums_asked(tab) == ["$136,000", "$151,000"]
+  wait(13h)
+  tab.click("Save it")
+  expect sums_asked(tab) == ["$236,000", "$251,000"] and stored_board(tab) == oak_board()
+  tab.click("Save it")
+  expect spent_and_lost(tab)[1] == "$251,000"
+}
+
+test "an extension that another tab enters during the question, or after a no, is kept" {
+  (tab, other) = (open_on("2027-01-08"), open_tab("/"))
+  save_oak(tab, [("Permits cost", "100000")])
+  late_answer: Text? = each(some("Save it"), some("Keep editing"), none)
+  if late_answer is none { tab.click("Keep editing") }
+  save_oak(other, [("Must close by", "2027-10-31")])
+  extended = stored_board(other)
+  if late_answer is some(answer) { tab.click(answer) }
+  expect tab.has_text(css("dialog"), "nothing was saved") == (late_answer == "Save it")
+  expect stored_board(tab) == extended
+  expect tab.value("Permits cost") == "100000" and tab.value("Must close by") == "2027-10-31"
+
+  // The first press stops to point out the other change.
+  tab.click("Save")
+  tab.click("Save")
+  tab.click("Save it")
+  expect spent_and_lost(other)[1] == "$151,000"
+  expect stored_board(tab).parcels[0].contract.close_by == day("2027-10-31")
+}
+
+test "the form stays open if another tab deletes the chosen town during the question" {
+  var board = oak_board()
+  board.put_town(Town { ..board.towns[0], id: 2, name: "Birch" })
+  (tab, other) = (open_on("2027-01-08", board: board), open_tab("/"))
+  save_oak(tab, [("Town", "Birch"), ("Permits cost", "100000")])
+  other.click("Edit Birch")
+  other.click("Delete town")
+  tab.click("Save it")
+  expect tab.has_text(css("dialog"), "nothing was saved") and stored_board(tab) == oak_board()
 }

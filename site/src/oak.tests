@@ -42,4 +42,10 @@ pub fn save_oak(tab: BrowserTab, changes: [(Str, Str)]) {
   tab.click("Save")
 }
 
+// The sums that the page is asking about, which are none if it isn't asking.
+pub fn sums_asked(tab: BrowserTab) -> List<Text> {
+  question = read_all(tab, "dialog:not(.parcel-form) p").join(" ")
+  question.split(' ').list().filter(it => it.starts_with("$")).map(it => it.replace(".", ""))
+}
+
 pub fn spent_and_lost(tab: BrowserTab) -> List<Text> { read_all(tab, ".details .exit dd")[1..3] }

@@ -1,7 +1,7 @@
 // What a new length in a parcel's form does to the money spent.
 import clock { FakeClock }
 import test_tabs { css }
-import ./oak { edit_oak, open_on, save_oak, show_oak, spent_and_lost }
+import ./oak { edit_oak, open_on, save_oak, show_oak, spent_and_lost, sums_asked }
 import ./visits { come_back_on, read_all, ready, stored_board }
 
 with Clock = FakeClock(), test_tabs
@@ -31,6 +31,7 @@ test "a mistyped length spreads its cost anew, and the box is unticked the next 
   expect not tab.is_checked(mistake)
   tab.click(mistake)
   tab.click("Save")
+  tab.click("Save it")
   expect spent_and_lost(tab) == ["$56,000", "$106,000"]
   tab.click("Edit")
   expect not tab.is_checked(mistake)
@@ -54,6 +55,8 @@ test "a stage that was taken to be over can still be delayed" {
   show_oak(tab)
   expect spent_and_lost(tab)[1] == "$2,116,000"
   save_oak(tab, [("Permits months", "8")])
+  expect sums_asked(tab) == ["$2,116,000", "$256,000"]
+  tab.click("Save it")
   expect spent_and_lost(tab) == ["$106,000", "$256,000"]
   tab.click("Close details")
   expect read_all(tab, ".coming-up .what small") == ["Closing deadline"]
@@ -71,14 +74,18 @@ test "a new cost is the whole stage's, including the months that were paid" {
   tab = open_on("2027-01-08")
   save_oak(tab, [("Site work months", "12")])
   save_oak(tab, [("Permits months", "8"), ("Permits cost", "100000")])
+  expect sums_asked(tab) == ["$136,000", "$151,000"]
+  tab.click("Save it")
   expect spent_and_lost(tab) == ["$101,000", "$151,000"]
 }
 
 test "whether a stage has begun goes by the parcel as it was before the save" {
   tab = open_on("2027-01-08")
   save_oak(tab, [("Investigation months", "12"), ("Permits months", "8")])
+  tab.click("Save it")
   expect stored_board(tab).parcels[0].schedule.phases.map(it => it.planned) == [1, 3, 4, 1, 6]
   tab.click("Undo")
   save_oak(tab, [("Offer starts", "2026-01"), ("Site work months", "12")])
+  tab.click("Save it")
   expect stored_board(tab).parcels[0].schedule.phases.map(it => it.planned) == [1, 3, 4, 1, 12]
 }

@@ -34,7 +34,7 @@ fn forget_changes() {
 }
 
 // A page that has been asleep may not yet have heard of a new day, or of another tab's save.
-fn catch_up() {
+pub fn catch_up() {
   clock.read_again()
   @slot.read_again()
 }

@@ -9,10 +9,12 @@ import ../rules/board { Board }
 import ../rules/calendar { Month, year_month }
 import ../rules/contract { Contract }
 import ../rules/parcel_entry { ParcelEntry, StageEntry, entry_for }
+import ../rules/saving { LossChange, save_parcel }
 import ../rules/schedule { Length, Stage }
 import ../state/clock
 import ../state/editor
 import ../state/plan
+import ./words { dollars }
 
 const usual_months: List<Length> = [1, 3, 9, 1, 9]
 
@@ -20,6 +22,16 @@ fn suggest(edit draft: Draft<ParcelEntry?>, board: Board, now: Month) {
   if board.towns.first() is some(town) { draft.town_id.set(town.id) }
   draft.start.set(year_month(now))
   draft.stages.set(usual_months.map(months => StageEntry { months, cost: 0 }))
+}
+
+fn ask(change: LossChange) -> Bool {
+  await dialog.confirm(
+    "Change this parcel's loss?",
+    detail: "Saving changes its Lost figure from {dollars(change.before)} to {dollars(change.after)}.",
+    accept: "Save it",
+    decline: "Keep editing",
+    is_destructive: true,
+  )
 }
 
 pub view ParcelForm(id: Int) {
@@ -37,13 +49,30 @@ pub view ParcelForm(id: Int) {
     Draft.of(@latest).preset((edit new) => if @is_new { suggest(edit new, plan.saved, clock.now) })
   live title = if @is_new { "Add a parcel" } else { "Edit parcel" }
 
+  // The day can end while the question is open. If that changes the sums, it's asked again.
   fn save(entry: ParcelEntry) {
-    plan.change(board => board.put_parcel(entry.parcel(id, board.parcel(id), clock.now)))
-    editor.close()
+    var agreed: LossChange? = none
+    loop {
+      var to_ask: LossChange? = none
+      plan.change(board => to_ask = save_parcel(edit board, id, entry, clock.today, agreed))
+      change = to_ask else return editor.close()
+      asked_about = copy plan.saved.parcel(id)
+      if not await ask(change) { return }
+
+      // The entry is from before the question, so it would undo what another tab has saved since.
+      plan.catch_up()
+      if plan.saved.parcel(id) != asked_about or plan.saved.town(entry.town_id) is none {
+        fail calls.invalid(
+          "The board changed meanwhile, so nothing was saved. Check the form, and save again."
+        )
+      }
+
+      agreed = change
+    }
   }
 
   // Reading an Edit makes the form point out another tab's changes before it saves.
-  fn update(edited: calls.Edit<ParcelEntry>) { save(form_state.typed(edited)) }
+  fn update(edited: calls.Edit<ParcelEntry>) { await save(form_state.typed(edited)) }
 
   fn delete() {
     plan.change(board => board.remove_parcel(id))
@@ -56,7 +85,7 @@ pub view ParcelForm(id: Int) {
       id={editor.form_id}
       edits={edit @draft}
       key={id}
-      on.submit={if @is_new { save(form) } else { update(form) }}
+      on.submit={if @is_new { await save(form) } else { await update(form) }}
     >
       <h2>{@title}</h2>
       <div class="fields basics">

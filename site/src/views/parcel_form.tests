@@ -108,6 +108,9 @@ test "a new start or a new stage length leaves the contract's dates where they w
   open_form(tab)
   tab.type(field, text)
   tab.click("Save")
+
+  // A later start changes what has been spent.
+  if field == "Offer starts" { tab.click("Save it") }
   expect ready(tab, "Orchard") == "Feb 2028" and tab.is_visible("Closes 1 month late")
   expect stored_board(tab).parcels.map(it => it.contract)
     == two_towns().parcels.map(it => it.contract)
