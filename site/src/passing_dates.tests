@@ -1,7 +1,9 @@
 // What the page says of a contract's date as it comes and goes.
 import clock { FakeClock }
 import test_tabs { BrowserTab, css }
-import ./oak { edit_oak, open_on, show_oak, spent_and_lost }
+import ./oak { edit_oak, oak_board, open_on, show_oak, spent_and_lost }
+import ./rules/contract { Deposit }
+import ./rules/examples { day }
 import ./visits { come_back_on, read_all }
 
 with Clock = FakeClock(), test_tabs
@@ -36,4 +38,24 @@ test "on its own day, a deposit is already nonrefundable, and isn't the next to 
 
   tab = come_back_on(tab, "2027-01-21")
   expect turning(tab) == ["$25,000 Turns nonrefundable"]
+}
+
+test "wherever a deposit is shown, it's still ahead just while walking away would get it back" {
+  today = each("2026-12-31", "2027-01-01", "2027-01-20")
+  days_ahead = each(-1, 0, 1)
+  turns_on = day(today).plus_days(days_ahead) else panic("that isn't a date")
+  var board = oak_board(), oak = copy board.parcels[0]
+  oak.contract.deposits = [
+    Deposit { amount: 700, due: day("2026-06-15"), nonrefundable_from: turns_on },
+  ]
+  board.put_parcel(oak)
+  tab = open_on(today, board: board)
+  (next, listed) = (next_to_turn(tab)[0], turning(tab))
+  show_oak(tab)
+  is_refundable = read_all(tab, ".exit dd")[3] == "$700"
+  expect next == if is_refundable { "$700" } else { "None" }
+  expect listed.has("$700 Turns nonrefundable") == is_refundable
+  expect listed.has("$700 Already nonrefundable") == (days_ahead == 0)
+  expect read_all(tab, ".contract-date:not(.muted) b").has("$700") == is_refundable
+  expect tab.count(css("#parcel-1 .diamond.hard")) == if is_refundable { 0 } else { 1 }
 }
