@@ -13,8 +13,7 @@ It's written in Stet, whose pages are experimental. It has only been tried in Ch
 The spec leaves these open. Each says what the page does today.
 
 1. **Should someone have to confirm a closing?** The land is taken to be bought once its planned closing month is over, even if nobody has looked at the board. Its deadline then leaves **Coming up**, and its whole price counts as committed. For the same reason, **Coming up** leaves out a deposit's dates after that month, until a delay brings them in.
-2. **Can a deposit still be got back on its own day?** It can't here, yet all that day it's shown as "Next to turn nonrefundable, today". The page could say "already nonrefundable", or count it from the next day.
-3. **Should the sample stay marked as made up?** Its badge goes at the first change, and **Load the sample** shows none. If a saved board can't be read, that first change also replaces it, and the page has no way to the copy that the browser keeps under "board.unread".
+2. **Should the sample stay marked as made up?** Its badge goes at the first change, and **Load the sample** shows none. If a saved board can't be read, that first change also replaces it, and the page has no way to the copy that the browser keeps under "board.unread".
 
 ## Using it
 
@@ -68,7 +67,7 @@ The claims are in site/src/rules. They hold for every call that returns, so they
 | No save changes an open or abandoned parcel's Lost figure until you've agreed. | A save leaves that figure as it was, unless it's given agreement to just the sums before and after. Without that it changes nothing, and gives the true sums to ask about. It asks at no other time, and otherwise saves what was typed, if the town is still there. No other parcel changes. | That the page shows both sums, and passes on agreement only after a yes. |
 | The money committed is shown. | The totals committed and refundable are what walking away today from every unfinished deal would lose and get back, and no move changes them. "Committed before permits" is the first three stages' cost, plus the deposits that are nonrefundable when permits end. "To pay in 12 months" is what will have been paid by then, less what has been. | Rounding them for display, as in $71k. |
 | A delay never shifts a contractual deadline. | A move changes no contract and no other parcel, and neither does abandoning or restoring. It goes as far as asked, within the limits below, and doesn't change what the work has cost so far or which stages are over. A new start or new stages in a parcel's form leave its contract as it was. A parcel that hasn't closed and isn't abandoned counts as late just when it's planned to close after its deadline's month. | Turning the pointer's travel into months, the number of months late, that the form's fields hold the contract, and that a delay keeps an extension that another tab entered. |
-| Every contract date ahead is listed. | **Coming up** is made from a list that has each deposit's two dates and each closing deadline once, with its amount, soonest first, and nothing else. It leaves out only abandoned parcels, bought land, and a deposit's dates that are past or after the planned closing month. A parcel's details are made from a list that leaves out nothing. | The warnings beside the dates, and picking the next deposit to turn nonrefundable. |
+| Every contract date ahead is listed. | **Coming up** is made from a list that has each deposit's two dates and each closing deadline once, with its amount, soonest first, and nothing else. It leaves out only abandoned parcels, bought land, and a deposit's dates that are past or after the planned closing month. A parcel's details are made from a list that leaves out nothing. | The labels and warnings beside the dates, and picking the next deposit to turn nonrefundable. |
 
 **Where the proofs stop.**
 
@@ -77,8 +76,9 @@ The claims are in site/src/rules. They hold for every call that returns, so they
 
 **Checked as it runs.** A board that's read from the browser or a file is refused if an id is repeated, a parcel has no town, a number or a date is out of range, deposits come to more than the price, or one turns nonrefundable before it's due. The forms refuse such numbers, dates and deposits too.
 
-## Late closings, abandoned land and missed sales
+## Contract dates, abandoned land and missed sales
 
+- **A deposit turns nonrefundable as its day begins.** That day, **Coming up** has it as "Already nonrefundable", and the parcel's details gray it as a past date. The figure at the top gives the next deposit whose day is after today.
 - **A parcel that would close late is flagged, and still supplies lots.** It's red until you hurry it or enter the seller's extension. The deadline is compared by month, so a June closing meets a deadline of June 15.
 - **Abandoned land has no resale value.** If it has been bought, its whole price is lost.
 - **Missed sales are lost.** A sale that finds no lot isn't made up later.

@@ -1,4 +1,5 @@
 // The contracts' dates that are still ahead.
+import time
 import ../rules/board { Board }
 import ../rules/calendar { day_text, month_name, month_of }
 import ../rules/deadlines { Deadline, upcoming }
@@ -6,6 +7,11 @@ import ../rules/parcel { Parcel }
 import ../state/clock
 import ../state/selection
 import ./words
+
+fn label(deadline: Deadline, today: time.Date) -> Text {
+  has_turned = deadline.kind == :nonrefundable and deadline.has_passed(today)
+  if has_turned { "Already nonrefundable" } else { deadline.kind.label }
+}
 
 fn warning(deadline: Deadline, parcel: Parcel) -> Text? {
   match deadline.kind {
@@ -47,7 +53,7 @@ view Entry(deadline: Deadline, parcel: Parcel) {
     </time>
     <span class="what">
       <strong>{parcel.name}</strong>
-      <small class="muted">{deadline.kind.label}</small>
+      <small class="muted">{label(deadline, clock.today)}</small>
       if warning(deadline, parcel) is some(text) { <small class="caution">{text}</small> }
     </span>
     <span class="when">

@@ -42,7 +42,8 @@ view FirstGap(board: Board, end: Month) {
 
 view NextDeposit(board: Board) {
   label = "Next to turn nonrefundable"
-  deposits = upcoming(board.parcels, clock.today).filter(it => it.kind == :nonrefundable)
+  deposits = upcoming(board.parcels, clock.today)
+    .filter(it => it.kind == :nonrefundable and not it.has_passed(clock.today))
 
   if deposits.first() is some(next) and board.parcel(next.parcel_id) is some(parcel) {
     same_day = deposits.filter(it => it.day == next.day)

@@ -36,7 +36,7 @@ pub view ParcelDetails(parcel: Parcel) {
     <h3>"Contract dates"</h3>
     <ul>
       for i, deadline in deadlines_of(parcel) key i {
-        <li class="contract-date" class.muted={deadline.day < clock.today}>
+        <li class="contract-date" class.muted={deadline.has_passed(clock.today)}>
           <time>{day_text(deadline.day)}</time>
           <span class="grow">{deadline.kind.label}</span>
           <b>{words.dollars(deadline.amount)}</b>
