@@ -1,7 +1,7 @@
 // What the page says of a contract's date as it comes and goes.
 import clock { FakeClock }
 import test_tabs { BrowserTab, css }
-import ./oak { edit_oak, oak_board, open_on, show_oak, spent_and_lost }
+import ./oak { edit_oak, oak_board, open_on, save_oak, show_oak, spent_and_lost }
 import ./rules/contract { Deposit }
 import ./rules/examples { day }
 import ./visits { come_back_on, read_all }
@@ -58,4 +58,23 @@ test "wherever a deposit is shown, it's still ahead just while walking away woul
   expect listed.has("$700 Already nonrefundable") == (days_ahead == 0)
   expect read_all(tab, ".contract-date:not(.muted) b").has("$700") == is_refundable
   expect tab.count(css("#parcel-1 .diamond.hard")) == if is_refundable { 0 } else { 1 }
+}
+
+const check_it = "The deadline has passed. Check that it closed."
+
+fn closing_warnings(tab: BrowserTab) -> List<Text> { read_all(tab, ".kind-closing .caution") }
+
+test "a closing deadline that has gone by is warned of, until it's no longer listed" {
+  var tab = open_on("2027-01-08")
+  save_oak(tab, [("Must close by", "2027-02-01")])
+  tab = come_back_on(tab, "2027-02-01")
+  expect tab.count(css(".kind-closing")) == 1 and closing_warnings(tab).is_empty()
+  for today in ["2027-02-02", "2027-02-28"] {
+    tab = come_back_on(tab, today)
+    expect closing_warnings(tab) == [check_it]
+    expect tab.count(css(".close-by")) == 1 and tab.count(css(".close-by.late, .overrun")) == 0
+  }
+
+  tab = come_back_on(tab, "2027-03-01")
+  expect tab.count(css(".kind-closing")) == 0
 }
