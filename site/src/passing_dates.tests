@@ -78,3 +78,23 @@ test "a closing deadline that has gone by is warned of, until it's no longer lis
   tab = come_back_on(tab, "2027-03-01")
   expect tab.count(css(".kind-closing")) == 0
 }
+
+// Oak is planned to close in February.
+test "a listed closing deadline has no warning just when it's still ahead and the plan meets it" {
+  close_by = day(each("2027-01-31", "2027-02-01", "2027-02-15", "2027-02-28", "2027-03-01"))
+  today = each("2027-01-31", "2027-02-01", "2027-02-02", "2027-02-16", "2027-02-28")
+  var board = oak_board(), oak = copy board.parcels[0]
+  oak.contract.close_by = close_by
+  board.put_parcel(oak)
+  tab = open_on(today, board: board)
+  is_late = close_by.month == 1
+  expect tab.count(css(".kind-closing")) == 1 and tab.is_visible(css(".close-by.late")) == is_late
+  expect closing_warnings(tab)
+    == if is_late {
+      ["The plan is 1 month late"]
+    } else if close_by < day(today) {
+      [check_it]
+    } else {
+      []
+    }
+}
