@@ -80,6 +80,7 @@ The claims are in site/src/rules. They hold for every call that returns, so they
 
 - **A deposit turns nonrefundable as its day begins.** That day, **Coming up** has it as "Already nonrefundable", and the parcel's details gray it as a past date. The figure at the top gives the next deposit whose day is after today.
 - **A parcel that would close late is flagged, and still supplies lots.** It's red until you hurry it or enter the seller's extension. The deadline is compared by month, so a June closing meets a deadline of June 15.
+- **A closing deadline that has gone by has a warning** in **Coming up**, from the next day for as long as it's listed: "The deadline has passed. Check that it closed." A late plan keeps its own warning instead.
 - **Abandoned land has no resale value.** If it has been bought, its whole price is lost.
 - **Missed sales are lost.** A sale that finds no lot isn't made up later.
 

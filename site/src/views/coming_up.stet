@@ -13,11 +13,12 @@ fn label(deadline: Deadline, today: time.Date) -> Text {
   if has_turned { "Already nonrefundable" } else { deadline.kind.label }
 }
 
-fn warning(deadline: Deadline, parcel: Parcel) -> Text? {
+fn warning(deadline: Deadline, parcel: Parcel, today: time.Date) -> Text? {
   match deadline.kind {
     :nonrefundable if month_of(deadline.day) < parcel.schedule.end_of(:permits) =>
       "Before permits are in"
     :closing if parcel.months_late() > 0 => "The plan is {words.months(parcel.months_late())} late"
+    :closing if deadline.has_passed(today) => "The deadline has passed. Check that it closed."
     else => none
   }
 }
@@ -54,7 +55,7 @@ view Entry(deadline: Deadline, parcel: Parcel) {
     <span class="what">
       <strong>{parcel.name}</strong>
       <small class="muted">{label(deadline, clock.today)}</small>
-      if warning(deadline, parcel) is some(text) { <small class="caution">{text}</small> }
+      if warning(deadline, parcel, clock.today) is some(text) { <small class="caution">{text}</small> }
     </span>
     <span class="when">
       <b>{words.dollars(deadline.amount)}</b>
