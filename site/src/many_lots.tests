@@ -1,0 +1,35 @@
+// A town's form, when the projection offers more lots than anyone may type.
+import clock { FakeClock }
+import test_tabs { BrowserTab, css }
+import ./oak { oak_board, open_on }
+import ./rules/examples { month }
+import ./rules/supply { Stock, Town }
+import ./visits { stored_board }
+
+with Clock = FakeClock(), test_tabs
+
+// Alder sells nothing, and Oak's 60 lots have arrived since its count.
+fn edit_alder_with(stock: Stock) -> BrowserTab {
+  var board = oak_board(), oak = copy board.parcels[0]
+  oak.schedule.start = month("2025-10")
+  board.put_parcel(oak)
+  board.put_town(Town { id: 1, name: "Alder", pace: 0, stock, counted: month("2026-11") })
+  tab = open_on("2027-01-08", board: board)
+  tab.click("Edit Alder")
+  tab
+}
+
+test "a town that's offered over a billion lots can be renamed, but not given more" {
+  tab = edit_alder_with(1_000_000_000)
+  expect tab.value("Finished lots") == "1000000060"
+  tab.type("Name", "Alder Creek")
+  tab.click("Save")
+  alder = stored_board(tab).towns[0]
+  expect (alder.name, alder.stock, alder.counted)
+    == ("Alder Creek", 1_000_000_000, month("2026-11"))
+  tab.click("Edit Alder Creek")
+  tab.type("Finished lots", "1000000061")
+  tab.click("Save")
+  expect tab.has_text(css("dialog"), "Give a whole number of lots.")
+  expect stored_board(tab).towns == [alder]
+}
