@@ -4,7 +4,7 @@ import test_tabs { BrowserTab, css }
 import ./oak { oak_board, open_on }
 import ./rules/examples { month }
 import ./rules/supply { Stock, Town }
-import ./visits { stored_board }
+import ./visits { read_all, stored_board }
 
 with Clock = FakeClock(), test_tabs
 
@@ -32,4 +32,36 @@ test "a town that's offered over a billion lots can be renamed, but not given mo
   tab.click("Save")
   expect tab.has_text(css("dialog"), "Give a whole number of lots.")
   expect stored_board(tab).towns == [alder]
+}
+
+test "the form takes the number that it offered, and any other from 0 to a billion" {
+  stock = each(0, 999_999_940, 999_999_941, 1_000_000_000)
+  offered = stock + 60
+  typed = each(offered - 1, offered, offered + 1, -1, 0, 1_000_000_000, 1_000_000_001)
+  tab = edit_alder_with(stock)
+  tab.type("Name", "Alder Creek")
+  tab.type("Finished lots", "{typed}")
+  tab.click("Save")
+  is_taken = typed == offered or 0 <= typed <= 1_000_000_000
+  alder = stored_board(tab).towns[0]
+  expect (alder.name == "Alder Creek") == is_taken
+  expect read_all(tab, ".field-error")
+    == if is_taken { [] } else { ["Give a whole number of lots."] }
+
+  is_count = is_taken and typed != offered
+  expect (alder.stock, alder.counted)
+    == if is_count { (typed, month("2027-01")) } else { (stock, month("2026-11")) }
+}
+
+test "text that isn't a whole number is refused" {
+  (text, message) = each(
+    ("", "This is required."),
+    ("many", "Enter a whole number."),
+    ("1.5", "Enter a whole number."),
+  )
+
+  tab = edit_alder_with(20)
+  tab.type("Finished lots", text)
+  tab.click("Save")
+  expect read_all(tab, ".field-error") == [message]
 }
