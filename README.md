@@ -61,7 +61,7 @@ The claims are in site/src/rules. They hold for every call that returns, so they
 |-|-|-|
 | Lots count only after site work ends, and each is sold once. | The projection has each month once, in order. A month's available lots are exactly the town's counted stock, plus the lots finished since on its parcels that aren't abandoned, less those sold earlier. The town sells at each month's pace while it has lots. Each parcel is listed once, in one town. No drag finishes lots in this month or earlier, or takes back finished ones. | That the chart, the table and the CSV show those figures. |
 | Every gap in supply is shown. | A projected month is in a gap just when it misses a sale. Each gap is a whole run of such months, with the sales that they miss, and the gaps are in order. The gaps that a change opens are just the months that it makes worse, with the extra sales missed. | Which town is named as first to run out, and which earlier board a change is compared with. |
-| Only you change a town's count. | Saving a town with the number that was offered keeps its count and that count's month. Whatever becomes of its parcels, that save adds no lot and loses none, and changes the lots available only after this month, and only if the pace is new. A new pace in that save applies from this month, and earlier months keep theirs. Any other number, or a new town's, is the count for this month. Putting a town on the board changes no other town and no parcel. No change to a parcel changes a town. | Which number the form offers, that the form saves what was typed, and that any order of edits gives the same figures. |
+| Only you change a town's count. | Saving a town with the number that was offered is never refused for that number, and keeps its count and that count's month. Whatever becomes of its parcels, that save adds no lot and loses none, and changes the lots available only after this month, and only if the pace is new. A new pace in that save applies from this month, and earlier months keep theirs. Any other number, or a new town's, is the count for this month, and is refused just when it's over a billion. Putting a town on the board changes no other town and no parcel. No change to a parcel changes a town. | Which number the form offers, that the form saves what was typed, and that any order of edits gives the same figures. |
 | Abandoning loses exactly the nonrefundable deposits, plus money spent. | Until the purchase stage ends, the loss is those deposits plus the work paid for, and the other deposits that were paid are refunded. After that, the loss is the whole price plus that work. The work is paid for as the assumptions below say. What's lost and what's refunded are never negative, and add up to what was paid. Abandoning an unfinished parcel records the day, adds just that day's loss to the total and changes no other parcel. That loss doesn't change with time, with a move or by abandoning again. Restoring only clears the day. | That the day is the device's date, and that the page shows those figures. |
 | Lengthening the stage under way never changes what's been spent, unless you call it a mistake. | That holds for a drag, and for a form in which the start, the earlier stages and that stage's cost are left as they were. A form spreads a stage's cost anew just when its length is retyped, and either the box is ticked or the stage hadn't begun before this month. | That the form passes on the box and the device's date. |
 | No save changes an open or abandoned parcel's Lost figure until you've agreed. | A save leaves that figure as it was, unless it's given agreement to just the sums before and after. Without that it changes nothing, and gives the true sums to ask about. It asks at no other time, and otherwise saves what was typed, if the town is still there. No other parcel changes. | That the page shows both sums, and passes on agreement only after a yes. |
@@ -93,7 +93,7 @@ The claims are in site/src/rules. They hold for every call that returns, so they
 - A move can't start a parcel before this month or after 2099, change a stage that's over, end one before this month does, or take one outside 1 to 120 months.
 - A town sells a whole number of homes a month, which is steady until you change it.
 - Today is the device's date, which is read again for each change. If that's before a town's count, its projection starts at the count, and the page warns of that.
-- Gaps are looked for only as far ahead as you've chosen: 3, 5 or 8 years. Money is in whole dollars, and dates run from 2000 to 2099. A town's form takes up to a billion lots, even if it offered more.
+- Gaps are looked for only as far ahead as you've chosen: 3, 5 or 8 years. Money is in whole dollars, and dates run from 2000 to 2099. A town's form always takes the number of lots that it offered, and any other up to a billion.
 
 ## The code
 

@@ -52,9 +52,13 @@ fn parcel_ready_in(ready: Int, id: Int) -> Parcel {
 
 fn alder(board: Board) -> Town { board.town(1) else panic("the town has gone") }
 
+fn save(edit board: Board, entry: TownEntry, now: EnteredMonth) {
+  board.put_town(entry.town(1, board.town(1), now) else panic("the count was refused"))
+}
+
 test "the projection agrees with a plain model, whatever the order of edits" (steps: List<Step>) {
   var board = Board(), model = Model {}, now = month("2027-03")
-  board.put_town(TownEntry { name: "Alder", pace: 5, stock: 20, offered: none }.town(1, none, now))
+  save(edit board, TownEntry { name: "Alder", pace: 5, stock: 20, offered: none }, now)
   board.put_parcel(parcel_ready_in(1, 0))
   board.put_parcel(parcel_ready_in(3, 1))
   for step in steps {
@@ -70,7 +74,7 @@ test "the projection agrees with a plain model, whatever the order of edits" (st
           offered,
         }
 
-        board.put_town(entry.town(1, town, now))
+        save(edit board, entry, now)
       }
       :put_parcel(id, ready, is_abandoned) => {
         abandoned_on = if is_abandoned { some(day("2027-02-01")) } else { none }

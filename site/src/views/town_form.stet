@@ -1,8 +1,9 @@
+import calls
 import widgets/dialog
 import widgets/toasts
 import ../rules/parcel { Name }
-import ../rules/supply { Pace, Stock }
-import ../rules/town_entry { TownEntry }
+import ../rules/supply { Pace }
+import ../rules/town_entry { TownEntry, TypedLots }
 import ../state/clock
 import ../state/editor
 import ../state/plan
@@ -16,9 +17,18 @@ pub view TownForm(id: Int) {
   var held_offer: Int? = none
   live offered = @town.map(town => @held_offer else town.lots_in(plan.saved.parcels, clock.now))
 
-  fn save(name: Name, stock: Stock, pace: Pace) {
+  fn save(name: Name, stock: TypedLots, pace: Pace) {
     entry = TownEntry { name, pace, stock, offered: @offered }
-    plan.change(board => board.put_town(entry.town(id, board.town(id), clock.now)))
+    var is_too_many = false
+    plan.change(board => match entry.town(id, board.town(id), clock.now) {
+      some(saved) => board.put_town(saved)
+      none => is_too_many = true
+    })
+
+    if is_too_many {
+      fail calls.invalid("Give a whole number of lots.", field: "stock")
+    }
+
     editor.close()
   }
 
