@@ -8,16 +8,9 @@ A homebuilder's board of land deals. It shows when deposits stop being refundabl
 
 It's written in Stet, whose pages are experimental. It has only been tried in Chromium.
 
-## Questions for the owner
-
-The spec leaves these open. Each says what the page does today.
-
-1. **Should someone have to confirm a closing?** The land is taken to be bought once its planned closing month is over, even if nobody has looked at the board. Its deadline then leaves **Coming up**, and its whole price counts as committed. For the same reason, **Coming up** leaves out a deposit's dates after that month, until a delay brings them in.
-2. **Should the sample stay marked as made up?** Its badge goes at the first change, and **Load the sample** shows none. If a saved board can't be read, that first change also replaces it, and the page has no way to the copy that the browser keeps under "board.unread".
-
 ## Using it
 
-A first visit shows a made-up builder. For your own deals, choose **Start an empty board** from the ⋯ menu, add a town, and then add its parcels.
+A first visit shows a made-up builder. For your own deals, choose **Start an empty board** from the ⋯ menu, add a town, and then add its parcels. The sample's badge goes at the first change, and **Load the sample** shows none.
 
 - **Read a town.** The green columns are its finished lots in each month, and a red band is a gap in supply. Under them are its parcels. A diamond is the day that a deposit turns nonrefundable, and a flag is the closing deadline.
 - **Drag a parcel** either way, or focus it and press ← or →. Drag the end of a stage to change just that stage. A card shows the money committed, any gap that opens and any deadline that's missed. **Put it back** takes back just what the card names: a run of moves, or abandoning or restoring. Escape cancels a drag.
@@ -26,7 +19,9 @@ A first visit shows a made-up builder. For your own deals, choose **Start an emp
 
 Each change is saved at once, and Undo (Ctrl+Z) works until the page is reloaded or another tab saves. The page asks before it replaces your whole board, and before Escape or a reload discards what you've typed in a form.
 
-Save to a file now and then. A browser that's killed can lose its last minute of changes, and if two tabs save at the same instant, one's change may be lost.
+Save to a file now and then. A browser that's killed can lose its last minute of changes, and if two tabs save at the same instant, one's change may be lost. An open form that hasn't yet heard of another tab's save overwrites what that tab changed in the same parcel or town. Returning to a tab brings it up to date.
+
+If the saved board can't be read, the page says so and shows the sample. The first change then replaces that board. The browser keeps a copy under "board.unread", which the page has no way to open.
 
 ## Editing a parcel
 
@@ -79,6 +74,7 @@ The claims are in site/src/rules. They hold for every call that returns, so they
 ## Contract dates, abandoned land and missed sales
 
 - **A deposit turns nonrefundable as its day begins.** That day, **Coming up** has it as "Already nonrefundable", and the parcel's details gray it as a past date. The figure at the top gives the next deposit whose day is after today.
+- **Nobody confirms a closing.** The land is taken to be bought once its planned closing month is over, even if nobody has looked at the board. Its deadline then leaves **Coming up**, and its whole price counts as committed. **Coming up** also leaves out a deposit's dates after that month, until a delay brings them in.
 - **A parcel that would close late is flagged, and still supplies lots.** It's red until you hurry it or enter the seller's extension. The deadline is compared by month, so a June closing meets a deadline of June 15.
 - **A closing deadline that has gone by has a warning** in **Coming up**, from the next day for as long as it's listed: "The deadline has passed. Check that it closed." A late plan keeps its own warning instead.
 - **Abandoned land has no resale value.** If it has been bought, its whole price is lost.
