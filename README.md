@@ -58,8 +58,8 @@ The claims are in site/src/rules. They hold for every call that returns, so they
 | Every gap in supply is shown. | A projected month is in a gap just when it misses a sale. Each gap is a whole run of such months, with the sales that they miss, and the gaps are in order. The gaps that a change opens are just the months that it makes worse, with the extra sales missed. | Which town is named as first to run out, and which earlier board a change is compared with. |
 | Only you change a town's count. | Saving a town with the number that was offered is never refused for that number, and keeps its count and that count's month. Whatever becomes of its parcels, that save adds no lot and loses none, and changes the lots available only after this month, and only if the pace is new. A new pace in that save applies from this month, and earlier months keep theirs. Any other number, or a new town's, is the count for this month, and is refused just when it's over a billion. Putting a town on the board changes no other town and no parcel. No change to a parcel changes a town. | Which number the form offers, that the form saves what was typed, and that any order of edits gives the same figures. |
 | Abandoning loses exactly the nonrefundable deposits, plus money spent. | Until the purchase stage ends, the loss is those deposits plus the work paid for, and the other deposits that were paid are refunded. After that, the loss is the whole price plus that work. The work is paid for as the assumptions below say. What's lost and what's refunded are never negative, and add up to what was paid. Abandoning an unfinished parcel records the day, adds just that day's loss to the total and changes no other parcel. That loss doesn't change with time, with a move or by abandoning again. Restoring only clears the day. | That the day is the device's date, and that the page shows those figures. |
-| Lengthening the stage under way never changes what's been spent, unless you call it a mistake. | That holds for a drag, and for a form in which the start, the earlier stages and that stage's cost are left as they were. A form spreads a stage's cost anew just when its length is retyped, and either the box is ticked or the stage hadn't begun before this month. | That the form passes on the box and the device's date. |
-| No save changes an open or abandoned parcel's Lost figure until you've agreed. | A save leaves that figure as it was, unless it's given agreement to just the sums before and after. Without that it changes nothing, and gives the true sums to ask about. It asks at no other time, and otherwise saves what was typed, if the town is still there. No other parcel changes. | That the page shows both sums, and passes on agreement only after a yes. |
+| Lengthening the stage under way never changes what's been spent, unless you call it a mistake. | That holds for a drag, and for a form in which the start, the earlier stages and that stage's cost are left as they were. Editing a parcel spreads a stage's cost anew just when its length is retyped, and either the box is ticked or the stage hadn't begun before this month. | That the form passes on the box and the device's date. |
+| No save of an open or abandoned parcel's form changes its Lost figure until you've agreed. | A save leaves that figure as it was, unless it's given agreement to just the sums before and after. Without that it changes nothing, and gives the true sums to ask about. It asks at no other time, and otherwise saves what was typed, if the town is still there. No other parcel changes. | That the page shows both sums, and passes on agreement only after a yes. |
 | The money committed is shown. | The totals committed and refundable are what walking away today from every unfinished deal would lose and get back, and no move changes them. "Committed before permits" is the first three stages' cost, plus the deposits that are nonrefundable when permits end. "To pay in 12 months" is what will have been paid by then, less what has been. | Rounding them for display, as in $71k. |
 | A delay never shifts a contractual deadline. | A move changes no contract and no other parcel, and neither does abandoning or restoring. It goes as far as asked, within the limits below, and doesn't change what the work has cost so far or which stages are over. A new start or new stages in a parcel's form leave its contract as it was. A parcel that hasn't closed and isn't abandoned counts as late just when it's planned to close after its deadline's month. | Turning the pointer's travel into months, the number of months late, that the form's fields hold the contract, and that a delay keeps an extension that another tab entered. |
 | Every contract date ahead is listed. | **Coming up** is made from a list that has each deposit's two dates and each closing deadline once, with its amount, soonest first, and nothing else. It leaves out only abandoned parcels, bought land, and a deposit's dates that are past or after the planned closing month. A parcel's details are made from a list that leaves out nothing. | The labels and warnings beside the dates, and picking the next deposit to turn nonrefundable. |

@@ -1,7 +1,9 @@
 // The question that comes before a save that would change a parcel's Lost figure.
 import clock { FakeClock }
 import test_tabs { css, open_tab, wait }
-import ./oak { edit_oak, oak_board, open_on, save_oak, show_oak, spent_and_lost, sums_asked }
+import ./oak {
+  edit_oak, mistake, oak_board, open_on, save_oak, show_oak, spent_and_lost, sums_asked,
+}
 import ./rules/examples { day }
 import ./rules/supply { Town }
 import ./views/words { dollars }
@@ -64,8 +66,6 @@ test "a save asks just when it changes an open or abandoned parcel's loss, and w
     expect stored_board(tab) == board and tab.is_disabled("Undo")
   }
 }
-
-const mistake = "The old length was a mistake"
 
 test "a no leaves the form as it was typed, and a yes is one step for Undo" {
   tab = open_on("2027-01-08")

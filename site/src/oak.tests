@@ -19,6 +19,8 @@ const saved_board = `{"towns":[{"id":1,"name":"Alder","pace":5,"stock":20,"count
   + `{"amount":50000,"due":"2026-06-15","nonrefundable_from":"2026-10-01"},`
   + `{"amount":100000,"due":"2026-12-01","nonrefundable_from":"2027-01-20"}]}}]}`
 
+pub const mistake = "The old length was a mistake"
+
 pub fn oak_board() -> Board {
   json.try_decode<Board>(saved_board) else panic("the board can't be read")
 }

@@ -1,7 +1,7 @@
 // What a new length in a parcel's form does to the money spent.
 import clock { FakeClock }
 import test_tabs { css }
-import ./oak { edit_oak, open_on, save_oak, show_oak, spent_and_lost, sums_asked }
+import ./oak { edit_oak, mistake, open_on, save_oak, show_oak, spent_and_lost, sums_asked }
 import ./visits { come_back_on, read_all, ready, stored_board }
 
 with Clock = FakeClock(), test_tabs
@@ -22,8 +22,6 @@ test "a typed delay keeps the money spent, as the + button does" {
   show_oak(tab)
   expect spent_and_lost(tab) == ["$106,000", "$256,000"]
 }
-
-const mistake = "The old length was a mistake"
 
 test "a mistyped length spreads its cost anew, and the box is unticked the next time" {
   tab = open_on("2027-01-08")

@@ -12,7 +12,8 @@ pub table Kind  | label: Str {
 
 pub data Deadline { day: time.Date, kind: Kind, amount: Int, parcel_id: Int }
 
-// A deposit turns nonrefundable as its day begins, but there's the whole of a day to pay or to close.
+// A deposit turns nonrefundable as its day begins, but there's the whole of a day to pay or to
+// close.
 pub fn Deadline.has_passed(self, today: time.Date) -> Bool {
   if @kind == :nonrefundable { @day <= today } else { @day < today }
 }

@@ -55,7 +55,9 @@ view Entry(deadline: Deadline, parcel: Parcel) {
     <span class="what">
       <strong>{parcel.name}</strong>
       <small class="muted">{label(deadline, clock.today)}</small>
-      if warning(deadline, parcel, clock.today) is some(text) { <small class="caution">{text}</small> }
+      if warning(deadline, parcel, clock.today) is some(text) {
+        <small class="caution">{text}</small>
+      }
     </span>
     <span class="when">
       <b>{words.dollars(deadline.amount)}</b>
