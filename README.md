@@ -27,7 +27,7 @@ If the saved board can't be read, the page says so and shows the sample. The fir
 
 - **A new length for a stage that began before this month is a delay or a hurry.** Its cost stays spread over the months that it was, as with a drag. That goes for a stage that the board took to be over, too. Whether it began is judged by the parcel as it was before the save.
 - **For a mistyped length, tick "The old length was a mistake".** Every length that you retype in that save then spreads its stage's cost anew. So does a new length for a stage that begins this month or later, without the box.
-- **A new cost is the whole stage's cost, paid months included.** The form can't add a cost to just the months that are left, so a new cost for a stage that has begun changes the money spent.
+- **A new cost is the whole stage's cost, paid months included.** The form can't add a cost to just the months that are left, so a new cost for a stage that began before this month changes the money spent.
 - **A save that would change the parcel's Lost figure asks first,** and gives both sums. That's its loss on the day that it was abandoned, or else today's. A no leaves the form as you typed it, and a yes is one step for Undo. Nothing is asked about a new parcel, or one that's finished and not abandoned, even if the save reopens it.
 - **A yes is for just those sums.** If a new day changes them while the question is open, the page asks again. If another tab changes the parcel or deletes its town meanwhile, nothing is saved, and the form says so.
 - **An abandoned parcel can be corrected** in the same way. Deleting it, or its town, takes its loss out of the total.
