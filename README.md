@@ -23,8 +23,23 @@ Save to a file now and then. A browser that's killed can lose its last minute of
 
 If the saved board can't be read, the page says so and shows the sample. The first change then replaces that board. The browser keeps a copy under "board.unread", which the page has no way to open.
 
+## Building in phases
+
+A parcel is bought once, and its site work has 1 to 8 phases. Each has its own lots, months and cost, and the parcel's lots are their sum, up to 100,000. Each after the first has a wait of 0 to 120 months from the end of the one before, in which nothing is paid. What this page says of a stage's length and cost goes for each phase.
+
+- **A phase's lots are ready the month after its work ends.** The parcel is open until its last phase ends.
+- **The form adds a phase at the end, and removes any but the first.** Those left keep their waits and how their costs are spread. A typed wait can correct the past.
+- **Whatever moves, the later phases follow,** and keep their waits. A wait can move until a month of its phase's work is over, and no move starts a phase before this month.
+- **Once a phase is finished, dragging the parcel changes the next one's wait** while that can move. From the second month of that phase's work, it changes its length.
+- **The card's headline goes by the last phase.** Its "Lots ready" gives each phase that moved, or the last if none did.
+- **Abandoning gives up the unfinished phases.** Those that were ready in or before that month stay in the town's supply, going by their dates as you later correct them. The last phase never stays, so removing the phases after a kept one gives that one up too.
+- **Lost includes the finished phases.** A line under it says how much went into the lots that you keep. That's their phases' cost, plus their share by lots of the price and the first four stages' cost together, rounded down to a dollar.
+
+A board or a file from before there were phases opens with the same figures, and each parcel as one phase. Once this page has saved it, the earlier page can't read it, so reload any tab that still has that one open.
+
 ## Editing a parcel
 
+- **A money field takes a leading dollar sign,** as in $800,000.
 - **A new length for a stage that began before this month is a delay or a hurry.** Its cost stays spread over the months that it was, as with a drag. That goes for a stage that the board took to be over, too. Whether it began is judged by the parcel as it was before the save.
 - **For a mistyped length, tick "The old length was a mistake".** Every length that you retype in that save then spreads its stage's cost anew. So does a new length for a stage that begins this month or later, without the box.
 - **A new cost is the whole stage's cost, paid months included.** The form can't add a cost to just the months that are left, so a new cost for a stage that began before this month changes the money spent.
@@ -37,14 +52,14 @@ If the saved board can't be read, the page says so and shows the sample. The fir
 A town's projection starts from your last count of its finished lots. The town's form offers this month's projected number as **Finished lots**.
 
 - **Leave that number, and it isn't a new count.** Your last count stays, so it makes no difference whether you change a parcel before or after you save the town.
-- **A different number, or a new town's, is your count** of the lots that were unsold when this month began. It stands until you type another. Only parcels that are ready after that month add to it.
+- **A different number, or a new town's, is your count** of the lots that were unsold when this month began. It stands until you type another. Only phases that are ready after that month add to it.
 - **A new pace applies from this month on.** Earlier months keep the pace that they had.
 
-**The page can't know whose lots you counted.** It takes a count to include every parcel that's ready in or before the count's month, and no other. So correct the parcel first, and then count again, if:
+**The page can't know whose lots you counted.** It takes a count to include every phase that's ready in or before the count's month, and no other. So correct the parcel first, and then count again, if:
 
-- you counted a parcel's lots, and it's now ready after that month. They'd be sold twice.
-- you left a parcel's lots out, and it's now ready in or before that month, because you corrected, added or restored it. They'd never arrive.
-- you counted a parcel's lots, and have since changed their number, moved it to another town, or abandoned or deleted it. The count doesn't follow. After a move, count both towns.
+- you counted a phase's lots, and it's now ready after that month. They'd be sold twice.
+- you left a phase's lots out, and it's now ready in or before that month, because you corrected, added or restored it. They'd never arrive.
+- you counted a phase's lots, and have since changed their number, removed the phase or given it up, or moved its parcel to another town or deleted it. The count doesn't follow. After a move, count both towns.
 
 A board from an earlier version of the page opens with the same figures, and each town's last save in that version is its count. Count again if that number was wrong.
 
@@ -82,10 +97,10 @@ The claims are in site/src/rules. They hold for every call that returns, so they
 
 ## Other things that it assumes
 
-- Stages are whole months, and follow one another with no break. Work is taken to happen as planned unless you move it, and a restored parcel is taken never to have stopped.
+- Stages are whole months, and follow one another with no break but a phase's wait. Work is taken to happen as planned unless you move it, and a restored parcel is taken never to have stopped.
 - A stage's cost is paid in equal parts at the end of each month that it's spread over. A delay or a hurry changes its length and not its cost, and a stage that ends early pays the rest as it ends. The form can correct anything, including the past.
 - A deposit is paid on its due date, is nonrefundable from the start of its other date, and counts toward the price. The rest of the price is paid as the purchase stage ends.
-- Dragging a parcel that starts this month or later moves its start. Dragging one that started earlier changes its current stage. A parcel whose lots are finished can't be dragged or abandoned.
+- Dragging a parcel that starts this month or later moves its start. Dragging one that started earlier changes its current stage, until a phase is finished. A parcel whose lots are all finished can't be dragged or abandoned.
 - A move can't start a parcel before this month or after 2099, change a stage that's over, end one before this month does, or take one outside 1 to 120 months.
 - A town sells a whole number of homes a month, which is steady until you change it.
 - Today is the device's date, which is read again for each change. If that's before a town's count, its projection starts at the count, and the page warns of that.
