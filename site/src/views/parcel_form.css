@@ -1,6 +1,6 @@
 .parcel-form { width: 720px; max-width: calc(100vw - 20px); }
 h3 { margin: 0; padding-top: 14px; border-top: 1px solid var(--border); font-size: 15px; }
-input:not([type="checkbox"]), select { width: 100%; min-width: 0; }
+.fields :global(input), select { width: 100%; min-width: 0; }
 
 .fields { display: grid; grid-template-columns: 1fr 1fr; gap: 10px; align-items: start; }
 .basics { grid-template-columns: 3fr 2.5fr 1.2fr 3fr; }

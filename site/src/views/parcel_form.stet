@@ -14,6 +14,7 @@ import ../rules/schedule { Length, Stage }
 import ../state/clock
 import ../state/editor
 import ../state/plan
+import ./money_input { MoneyInput }
 import ./words { dollars }
 
 const usual_months: List<Length> = [1, 3, 9, 1, 9]
@@ -132,11 +133,7 @@ view StageFields(edit draft: Draft<ParcelEntry?>) {
         </label>
         <label>
           "Cost ($)"
-          <input
-            inputmode="numeric"
-            aria-label="{stage.label} cost"
-            value={edit @draft.stages[i].cost}
-          />
+          <MoneyInput aria-label="{stage.label} cost" amount={edit @draft.stages[i].cost}/>
         </label>
       </div>
     }
@@ -159,13 +156,13 @@ view MistakeBox(edit is_mistake: Draft<Bool>) {
 view ContractFields(edit contract: Draft<Contract>) {
   <h3>"Contract"</h3>
   <div class="fields">
-    <label>"Land price ($)" <input inputmode="numeric" value={edit @contract.price}/></label>
+    <label>"Land price ($)" <MoneyInput amount={edit @contract.price}/></label>
     <label>"Must close by" <input type="date" value={edit @contract.close_by}/></label>
   </div>
   for i, _ in @contract.deposits key i {
     <div class="fields deposit">
       <label>
-        "Deposit {i + 1} ($)" <input inputmode="numeric" value={edit @contract.deposits[i].amount}/>
+        "Deposit {i + 1} ($)" <MoneyInput amount={edit @contract.deposits[i].amount}/>
       </label>
       <label>
         "Due"
