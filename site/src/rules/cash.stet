@@ -42,9 +42,9 @@ pub fn committed_before_permits(parcel: Parcel) -> Int {
 
   claim result
     == nonrefundable.sum(deposit => deposit.amount)
-      + schedule.phase(:offer).cost
-      + schedule.phase(:investigation).cost
-      + schedule.phase(:permits).cost
+      + schedule.work(:offer).cost
+      + schedule.work(:investigation).cost
+      + schedule.work(:permits).cost
 
   end = parcel.schedule.end_of(:permits)
   for_land = parcel.contract.nonrefundable_on(last_day_of(end - 1))

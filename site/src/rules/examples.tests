@@ -1,7 +1,7 @@
 // Small values that the tests share, with round numbers that can be checked by hand.
 import time
 import ./calendar { Day, Month, month_of }
-import ./schedule { Length, Phase, Schedule }
+import ./schedule { Length, Schedule, Work }
 import ./money { Dollars }
 import ./board { Board }
 import ./supply { Town }
@@ -12,16 +12,14 @@ pub fn day(text: Str) -> Day { time.Date.parse(text) else panic("that isn't a da
 
 pub fn month(text: Str) -> Month { month_of(day("{text}-01")) }
 
-fn phase(months: Length, cost: Dollars) -> Phase { Phase { planned: months, months, cost } }
+fn work(months: Length, cost: Dollars) -> Work { Work { planned: months, months, cost } }
 
 // From December 2026, that's investigation in January to March, permits in April to July, purchase
 // in August and site work in September to November. The lots are ready in December 2027.
 pub fn year_long(start: Str = "2026-12") -> Schedule {
   Schedule {
     start: month(start),
-    phases: [
-      phase(1, 1_000), phase(3, 30_000), phase(4, 80_000), phase(1, 5_000), phase(3, 600_000),
-    ],
+    phases: [work(1, 1_000), work(3, 30_000), work(4, 80_000), work(1, 5_000), work(3, 600_000)],
   }
 }
 

@@ -4,7 +4,7 @@ import ./calendar { EnteredMonth, Month, month_of, year_month }
 import ./contract { Contract }
 import ./money { Dollars }
 import ./parcel { Lots, Name, Parcel }
-import ./schedule { Length, Phase, Schedule, Stage }
+import ./schedule { Length, Schedule, Stage, Work }
 
 pub type Start = time.YearMonth where 2000 <= it.year <= 2099, "Give a month from 2000 to 2099."
 
@@ -28,26 +28,23 @@ pub fn entry_for(parcel: Parcel) -> ParcelEntry {
     town_id: parcel.town_id,
     lots: parcel.lots,
     start: year_month(parcel.schedule.start),
-    stages: parcel.schedule.phases.map(phase => StageEntry {
-      months: phase.months,
-      cost: phase.cost,
-    }),
+    stages: parcel.schedule.phases.map(work => StageEntry { months: work.months, cost: work.cost }),
     contract: parcel.contract,
   }
 }
 
 // A stage that's delayed or hurried keeps the months that it was budgeted over, and so does one
 // whose length wasn't retyped. Spreading its cost anew would change what it had spent.
-fn ParcelEntry.phase(self, stage: Stage, before: Parcel?, now: Month) -> Phase {
+fn ParcelEntry.work(self, stage: Stage, before: Parcel?, now: Month) -> Work {
   entry = @stages[Int(stage)]
   if before?.schedule is some(schedule) {
-    was = schedule.phase(stage)
+    was = schedule.work(stage)
     if entry.months == was.months or (schedule.start_of(stage) < now and not @is_mistake) {
-      return Phase { ..was, months: entry.months, cost: entry.cost }
+      return Work { ..was, months: entry.months, cost: entry.cost }
     }
   }
 
-  Phase { planned: entry.months, months: entry.months, cost: entry.cost }
+  Work { planned: entry.months, months: entry.months, cost: entry.cost }
 }
 
 // `before` is the parcel that's being edited, if it isn't a new one.
@@ -56,8 +53,8 @@ pub fn ParcelEntry.parcel(self, id: Int, before: Parcel?, now: Month) -> Parcel 
   claim result.contract == @contract
   claim (result.id, result.town_id, result.lots) == (id, @town_id, @lots)
   claim year_month(result.schedule.start) == @start
-  claim every i, phase in result.schedule.phases {
-    (phase.months, phase.cost) == (@stages[i].months, @stages[i].cost)
+  claim every i, work in result.schedule.phases {
+    (work.months, work.cost) == (@stages[i].months, @stages[i].cost)
   }
 
   claim result.abandoned_on == before?.abandoned_on
@@ -65,22 +62,22 @@ pub fn ParcelEntry.parcel(self, id: Int, before: Parcel?, now: Month) -> Parcel 
   // A stage's cost is spread anew just when its length was retyped, and either the old one was a
   // mistake or the stage was to begin this month or later.
   claim every stage: Stage {
-    saved = result.schedule.phase(stage)
+    saved = result.schedule.work(stage)
     if before is some(was) {
-      is_retyped = was.schedule.phase(stage).months != saved.months
+      is_retyped = was.schedule.work(stage).months != saved.months
       is_spread_anew = is_retyped and (@is_mistake or now <= was.schedule.start_of(stage))
-      saved.planned == if is_spread_anew { saved.months } else { was.schedule.phase(stage).planned }
+      saved.planned == if is_spread_anew { saved.months } else { was.schedule.work(stage).planned }
     } else {
       saved.planned == saved.months
     }
   }
 
   phases = [
-    @phase(:offer, before, now),
-    @phase(:investigation, before, now),
-    @phase(:permits, before, now),
-    @phase(:purchase, before, now),
-    @phase(:site_work, before, now),
+    @work(:offer, before, now),
+    @work(:investigation, before, now),
+    @work(:permits, before, now),
+    @work(:purchase, before, now),
+    @work(:site_work, before, now),
   ]
 
   Parcel {

@@ -4,7 +4,7 @@ import ./board { Board }
 import ./calendar { Day, EnteredMonth, Month, first_month, last_day_of, last_month }
 import ./contract { Contract, Deposit }
 import ./parcel { Lots, Parcel }
-import ./schedule { Length, Phase, Schedule }
+import ./schedule { Length, Schedule, Work }
 import ./supply { Town }
 
 // `start` is in months from now, and `permits` and `site_work` are those stages' lengths.
@@ -19,17 +19,17 @@ table Deal | title: Str | town_id: Int | lots: Lots | lot_price: Int | start: In
   tanner | "Tanner's Field"  | 3 | 64  | 50_000 | 2   | 10 | 9
 }
 
-fn phase(months: Length, cost: Int) -> Phase { Phase { planned: months, months, cost } }
+fn work(months: Length, cost: Int) -> Work { Work { planned: months, months, cost } }
 
 fn Deal.schedule(self, now: Month) -> Schedule {
   Schedule {
     start: now + @start,
     phases: [
-      phase(1, 5_000),
-      phase(3, 60_000),
-      phase(@permits, @permits * 20_000),
-      phase(1, 25_000),
-      phase(@site_work, @lots * 36_000),
+      work(1, 5_000),
+      work(3, 60_000),
+      work(@permits, @permits * 20_000),
+      work(1, 25_000),
+      work(@site_work, @lots * 36_000),
     ],
   }
 }

@@ -15,17 +15,17 @@ pub const max_stage_months = 120
 
 pub type Length = Int where 1 <= it <= max_stage_months, "Give 1 to 120 months."
 
-// One stage of one parcel. It was budgeted over `planned` months, and now takes `months`.
-pub data Phase { planned: Length, months: Length, cost: Dollars }
+// One stage's work on one parcel. It was budgeted over `planned` months, and now takes `months`.
+pub data Work { planned: Length, months: Length, cost: Dollars }
 
 // The cost is paid in equal parts at the end of each planned month, so a delay adds nothing and
 // takes back nothing. A stage that finishes early pays the rest as it ends.
-spec fn Phase.due_after(self, elapsed: Int) -> Int {
+spec fn Work.due_after(self, elapsed: Int) -> Int {
   parts_paid = if elapsed >= @months { @planned } else { elapsed.clamp(0, @planned) }
   @cost * parts_paid / @planned
 }
 
-fn Phase.spent_after(self, elapsed: Int) -> Int {
+fn Work.spent_after(self, elapsed: Int) -> Int {
   claim result == @due_after(elapsed)
   claim 0 <= result <= @cost
   claim if elapsed <= 0 { result == 0 }
@@ -37,17 +37,17 @@ fn Phase.spent_after(self, elapsed: Int) -> Int {
 }
 
 // The stages follow one another without a break, and `phases` has one for each Stage.
-pub data Schedule { start: EnteredMonth, phases: [Phase; 5] }
+pub data Schedule { start: EnteredMonth, phases: [Work; 5] }
 
-pub fn Schedule.phase(self, stage: Stage) -> Phase { @phases[Int(stage)] }
+pub fn Schedule.work(self, stage: Stage) -> Work { @phases[Int(stage)] }
 
 // The stage's first month.
 pub fn Schedule.start_of(self, stage: Stage) -> Month {
-  @start + @phases[..Int(stage)].sum(phase => phase.months)
+  @start + @phases[..Int(stage)].sum(work => work.months)
 }
 
 // The first month after the stage.
-pub fn Schedule.end_of(self, stage: Stage) -> Month { @start_of(stage) + @phase(stage).months }
+pub fn Schedule.end_of(self, stage: Stage) -> Month { @start_of(stage) + @work(stage).months }
 
 pub proof fn stages_follow_one_another(schedule: Schedule) {
   claim schedule.start_of(:offer) == schedule.start
@@ -62,7 +62,7 @@ pub proof fn stages_follow_one_another(schedule: Schedule) {
 
 // The first month in which the lots can be built on.
 pub fn Schedule.ready(self) -> Month {
-  claim result == @start + @phases.sum(phase => phase.months)
+  claim result == @start + @phases.sum(work => work.months)
   claim every stage: Stage { @end_of(stage) <= result }
 
   @end_of(:site_work)
@@ -76,11 +76,11 @@ pub fn Schedule.stage_in(self, month: Month) -> Stage? {
   Stage.all.first_where(stage => @start_of(stage) <= month < @end_of(stage))
 }
 
-pub fn Schedule.total_cost(self) -> Int { @phases.sum(phase => phase.cost) }
+pub fn Schedule.total_cost(self) -> Int { @phases.sum(work => work.cost) }
 
 // What the work has cost by the time that this month begins.
 pub spec fn Schedule.due_before(self, month: Int) -> Int {
-  Stage.all.sum(stage => @phase(stage).due_after(month - @start_of(stage)))
+  Stage.all.sum(stage => @work(stage).due_after(month - @start_of(stage)))
 }
 
 pub fn Schedule.spent_before(self, month: Month) -> Int {
@@ -89,9 +89,9 @@ pub fn Schedule.spent_before(self, month: Month) -> Int {
   // Nothing is spent before the work starts, and in the end it costs just what was entered.
   claim 0 <= result <= @total_cost()
   claim if month <= @start { result == 0 }
-  claim if month >= @ready() { result == @phases.sum(phase => phase.cost) }
+  claim if month >= @ready() { result == @phases.sum(work => work.cost) }
 
-  Stage.all.sum(stage => @phase(stage).spent_after(month - @start_of(stage)))
+  Stage.all.sum(stage => @work(stage).spent_after(month - @start_of(stage)))
 }
 
 pub proof fn spending_only_grows(schedule: Schedule, earlier: EnteredMonth, later: EnteredMonth) {
@@ -99,8 +99,8 @@ pub proof fn spending_only_grows(schedule: Schedule, earlier: EnteredMonth, late
   claim schedule.spent_before(earlier) <= schedule.spent_before(later)
 
   prove every stage: Stage {
-    schedule.phase(stage).due_after(earlier - schedule.start_of(stage))
-      <= schedule.phase(stage).due_after(later - schedule.start_of(stage))
+    schedule.work(stage).due_after(earlier - schedule.start_of(stage))
+      <= schedule.work(stage).due_after(later - schedule.start_of(stage))
   }
 }
 
@@ -121,11 +121,11 @@ pub spec fn Schedule.is_stretched(
 ) -> Bool {
   if before.end_of(stage) <= now { return self == before }
   first = before.start_of(stage)
-  was = before.phase(stage)
+  was = before.work(stage)
   @start == before.start
     and @end_of(stage) == (before.end_of(stage) + months).clamp(max(first, now) + 1, first + 120)
-    and (@phase(stage).planned, @phase(stage).cost) == (was.planned, was.cost)
-    and every other: Stage { other == stage or @phase(other) == before.phase(other) }
+    and (@work(stage).planned, @work(stage).cost) == (was.planned, was.cost)
+    and every other: Stage { other == stage or @work(other) == before.work(other) }
 }
 
 // Whether this is `before` with all the work that's left moved. It can't start before this month.
@@ -145,17 +145,17 @@ pub spec fn Schedule.is_shifted(self, before: Schedule, months: Int, now: Month)
 pub fn Schedule.stretch(edit self, stage: Stage, months: Int, now: Month) {
   claim @is_stretched(old self, stage, months, now)
   claim every month in 0..=now { @has_same_past(old self, month) }
-  claim every other: Stage { other == stage or @phase(other) == (old self).phase(other) }
+  claim every other: Stage { other == stage or @work(other) == (old self).work(other) }
 
   if @end_of(stage) <= now { return }
   shortest = max(1, now - @start_of(stage) + 1)
-  @phases[Int(stage)].months = (@phase(stage).months + months).clamp(shortest, max_stage_months)
+  @phases[Int(stage)].months = (@work(stage).months + months).clamp(shortest, max_stage_months)
 
   // Each stage has spent what it had, so their sum has too.
   prove every month in 0..=now {
     every other: Stage {
-      @phase(other).due_after(month - @start_of(other))
-        == (old self).phase(other).due_after(month - (old self).start_of(other))
+      @work(other).due_after(month - @start_of(other))
+        == (old self).work(other).due_after(month - (old self).start_of(other))
     }
   }
 }

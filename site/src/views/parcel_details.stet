@@ -88,7 +88,7 @@ view StageRow(parcel: Parcel, stage: Stage) {
     >
       <Icon name={icons.minus}/>
     </button>
-    <b class="length">"{parcel.schedule.phase(stage).months} mo"</b>
+    <b class="length">"{parcel.schedule.work(stage).months} mo"</b>
     <button
       class="ghost icon small"
       aria-label="Lengthen {stage.label}"

@@ -71,7 +71,7 @@ view Bar(parcel: Parcel, axis: Axis) {
     for stage in Stage.all {
       <div
         class="stage stage-{stage.name}"
-        style.width="{share(parcel.schedule.phase(stage).months, @length)}%"
+        style.width="{share(parcel.schedule.work(stage).months, @length)}%"
         style.padding-left="{share(hidden_months(parcel, stage, axis), @length)}%"
         data-tip={describe(parcel, stage)}
       >
@@ -88,11 +88,11 @@ view Bar(parcel: Parcel, axis: Axis) {
 
 // The months of a stage that are off the left of the board. Its name is centered in the rest.
 fn hidden_months(parcel: Parcel, stage: Stage, axis: Axis) -> Int {
-  (axis.first - parcel.schedule.start_of(stage)).clamp(0, parcel.schedule.phase(stage).months)
+  (axis.first - parcel.schedule.start_of(stage)).clamp(0, parcel.schedule.work(stage).months)
 }
 
 fn describe(parcel: Parcel, stage: Stage) -> Text {
-  phase = parcel.schedule.phase(stage)
+  work = parcel.schedule.work(stage)
   from = month_text(parcel.schedule.start_of(stage))
-  "{stage.label}: {words.months(phase.months)} from {from}, {words.dollars(phase.cost)}"
+  "{stage.label}: {words.months(work.months)} from {from}, {words.dollars(work.cost)}"
 }
