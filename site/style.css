@@ -64,6 +64,7 @@ span.tick { color: var(--muted-foreground); }
 .stage-permits { background: light-dark(#4f77b0, #4a72ad); color: #fff; }
 .stage-purchase { background: light-dark(#232f55, #b4c1f0); color: light-dark(#fff, #1c2433); }
 .stage-site_work { background: light-dark(#d9bf97, #7a6240); color: light-dark(#3d2c10, #fff); }
+.stage-wait { background: repeating-linear-gradient(90deg, var(--muted-foreground) 0 3px, transparent 0 5px) center / 100% 2px no-repeat; }
 .swatch { flex: none; width: 12px; height: 12px; border-radius: 3px; }
 
 .diamond { flex: none; width: 10px; height: 10px; rotate: 45deg; border: 2px solid var(--warning-mark); background: var(--card); }

@@ -10,7 +10,7 @@ with Clock = FakeClock(), test_tabs
 // This is written out, so that it stays as an earlier version of the page saved it. Oak's offer is
 // in June 2026, its investigation in July to September, its permits in October to January, its
 // purchase in February 2027 and its site work in March to August.
-const saved_board = `{"towns":[{"id":1,"name":"Alder","pace":5,"stock":20,"counted":24324}],`
+pub const saved_board = `{"towns":[{"id":1,"name":"Alder","pace":5,"stock":20,"counted":24324}],`
   + `"parcels":[{"id":1,"town_id":1,"name":"Oak","lots":60,"schedule":{"start":24317,"phases":[`
   + `{"planned":1,"months":1,"cost":2000},{"planned":3,"months":3,"cost":24000},`
   + `{"planned":4,"months":4,"cost":80000},{"planned":1,"months":1,"cost":10000},`

@@ -2,6 +2,7 @@
 import clock { FakeClock }
 import test_tabs { css }
 import ./oak { edit_oak, mistake, open_on, save_oak, show_oak, spent_and_lost, sums_asked }
+import ./rules/examples { spreads }
 import ./visits { come_back_on, read_all, ready, stored_board }
 
 with Clock = FakeClock(), test_tabs
@@ -45,7 +46,7 @@ test "the box leaves alone a length that wasn't retyped" {
   edit_oak(tab, [("Site work months", "12")])
   tab.click(mistake)
   tab.click("Save")
-  expect stored_board(tab).parcels[0].schedule.phases.map(it => it.planned) == [1, 3, 4, 1, 12]
+  expect spreads(stored_board(tab).parcels[0].schedule) == [1, 3, 4, 1, 12]
 }
 
 test "a stage that was taken to be over can still be delayed" {
@@ -81,9 +82,9 @@ test "whether a stage has begun goes by the parcel as it was before the save" {
   tab = open_on("2027-01-08")
   save_oak(tab, [("Investigation months", "12"), ("Permits months", "8")])
   tab.click("Save it")
-  expect stored_board(tab).parcels[0].schedule.phases.map(it => it.planned) == [1, 3, 4, 1, 6]
+  expect spreads(stored_board(tab).parcels[0].schedule) == [1, 3, 4, 1, 6]
   tab.click("Undo")
   save_oak(tab, [("Offer starts", "2026-01"), ("Site work months", "12")])
   tab.click("Save it")
-  expect stored_board(tab).parcels[0].schedule.phases.map(it => it.planned) == [1, 3, 4, 1, 12]
+  expect spreads(stored_board(tab).parcels[0].schedule) == [1, 3, 4, 1, 12]
 }

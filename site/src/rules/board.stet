@@ -32,7 +32,7 @@ pub type Board { pub readonly towns: List<Town>, pub readonly parcels: List<Parc
     every i, before in old @parcels { before.abandoned_on is none or @parcels[i] == before }
   }
 
-pub Board is Json
+pub Board is Json { is_saved = true }
 
 pub fn Board.new() -> Board { Board { towns: [], parcels: [] } }
 

@@ -61,7 +61,7 @@ spec fn loss_of(parcel: Parcel) -> Int {
 }
 
 spec fn is_under_way(parcel: Parcel, today: time.Date) -> Bool {
-  parcel.abandoned_on is none and month_of(today) < parcel.schedule.end_of(:site_work)
+  parcel.abandoned_on is none and month_of(today) < parcel.schedule.ready()
 }
 
 pub fn totals(parcels: [Parcel], today: time.Date) -> Totals {

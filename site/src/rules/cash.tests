@@ -21,6 +21,6 @@ test "what's left to pay is never negative, or more than the whole deal" (
   parcel: Parcel,
   today: Day,
 ) {
-  whole = parcel.contract.price + parcel.schedule.phases.sum(phase => phase.cost)
+  whole = parcel.contract.price + parcel.schedule.total_cost()
   expect 0 <= to_pay_in_a_year(parcel, today) <= whole - parcel.paid_by(today)
 }

@@ -88,7 +88,7 @@ fn Deadline.is_ahead(self, parcel: Parcel, today: time.Date) -> Bool {
 
 // Whether a date can still cost anything.
 spec fn still_matters(parcel: Parcel, deadline: Deadline, today: time.Date) -> Bool {
-  site_work = parcel.schedule.start_of(:site_work)
+  site_work = parcel.schedule.phase_start(0)
   parcel.abandoned_on is none
     and month_of(today) < site_work
     and (deadline.kind == :closing

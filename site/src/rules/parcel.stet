@@ -1,20 +1,25 @@
 // One land deal, and what it would cost to walk away from it.
+import json { Json }
 import time
 import ./calendar { Day, EnteredMonth, Month, last_day_of, month_of }
 import ./contract { Contract }
-import ./schedule { Schedule, Stage, spending_only_grows }
+import ./parcel_v1 { ParcelV1 }
+import ./schedule { Schedule, Step, spending_only_grows }
 
 pub type Name = Text where not it.is_blank() and it.size <= 120, "Give a short name."
-pub type Lots = Int where 1 <= it <= 100_000, "Give 1 to 100,000 lots."
 
 pub data Parcel {
   key id: Int,
   town_id: Int,
   name: Name,
-  lots: Lots,
   schedule: Schedule,
   contract: Contract,
   abandoned_on: Day? = none,
+}
+
+pub Parcel is Json {
+  version = 2
+  fn upgrade(take saved: ParcelV1) -> Parcel { saved.as_one_phase() }
 }
 
 pub fn Parcel.is_active(self) -> Bool { @abandoned_on is none }
@@ -22,17 +27,36 @@ pub fn Parcel.is_active(self) -> Bool { @abandoned_on is none }
 // Whether there's work left, which could be delayed or abandoned.
 pub fn Parcel.is_open(self, now: Month) -> Bool { @is_active() and now < @schedule.ready() }
 
+// The lots that the parcel gives its town after one month, and in or before another.
+pub spec fn Parcel.lots_supplied(self, after: Int, month: Int) -> Int {
+  range_list(0, @schedule.phases.size).sum(at => {
+    is_supplied = @abandoned_on is none and after < @schedule.phase_ready(at) <= month
+    if is_supplied { @schedule.phases[at].lots } else { 0 }
+  })
+}
+
+pub fn Parcel.lots_arriving(self, month: Month) -> Int {
+  claim 0 <= result == @lots_supplied(month - 1, month)
+
+  var lots = 0
+  for at, phase in @schedule.phases {
+    if @schedule.phase_ready(at) == month and @is_active() { lots += phase.lots }
+  }
+
+  lots
+}
+
 // The purchase closes at the end of this month.
 pub fn Parcel.closing(self) -> Month {
-  claim @schedule.stage_in(result) == some(:purchase)
-  claim @schedule.stage_in(result + 1) == some(:site_work)
+  claim @schedule.step_in(result) == some(:stage(:purchase))
+  claim @schedule.step_in(result + 1) == some(:phase(0))
 
   @schedule.end_of(:purchase) - 1
 }
 
 pub fn Parcel.has_closed(self, day: time.Date) -> Bool {
   // The land is bought by the first day of site work, and not before.
-  claim result == (month_of(day) >= @schedule.start_of(:site_work))
+  claim result == (month_of(day) >= @schedule.phase_start(0))
 
   @closing() < month_of(day)
 }
@@ -108,15 +132,15 @@ pub proof fn waiting_never_lowers_the_loss(parcel: Parcel, earlier: Day, later: 
   spending_only_grows(parcel.schedule, month_of(earlier), month_of(later))
 }
 
-// What a drag does. It moves all the work that's left, or the end of one stage.
-pub type Grip = whole | end_of(Stage)
+// What a drag does. It moves all the work that's left, or the end of one step.
+pub type Grip = whole | end_of(Step)
 
 // Whether this is `before` after a drag. An abandoned parcel doesn't move.
 pub spec fn Parcel.is_delayed(self, before: Parcel, grip: Grip, months: Int, now: Month) -> Bool {
   if before.abandoned_on is not none { return self == before }
   self == Parcel { ..before, schedule: @schedule } and match grip {
     :whole => @schedule.is_shifted(before.schedule, months, now)
-    :end_of(stage) => @schedule.is_stretched(before.schedule, stage, months, now)
+    :end_of(step) => @schedule.is_stretched(before.schedule, step, months, now)
   }
 }
 
@@ -147,13 +171,13 @@ pub fn Parcel.delay(edit self, grip: Grip, months: Int, now: EnteredMonth) {
   if not @is_active() { return }
   match grip {
     :whole => @schedule.shift(months, now)
-    :end_of(stage) => @schedule.stretch(stage, months, now)
+    :end_of(step) => @schedule.stretch(step, months, now)
   }
 }
 
-// A parcel can be abandoned once, and only until its site work ends.
+// A parcel can be abandoned once, and only until its last phase ends.
 pub spec fn Parcel.as_abandoned(self, today: Day) -> Parcel {
-  has_work_left = month_of(today) < @schedule.end_of(:site_work)
+  has_work_left = month_of(today) < @schedule.ready()
   if @abandoned_on is none and has_work_left {
     Parcel { ..self, abandoned_on: today }
   } else {

@@ -27,7 +27,7 @@ test "a delay leaves the contract alone, so the closing can become late" {
   var parcel = orchard()
   parcel.delay(:whole, 1, month("2027-03"))
   expect parcel.months_late() == 0
-  parcel.delay(:end_of(:permits), 2, month("2027-03"))
+  parcel.delay(:end_of(:stage(:permits)), 2, month("2027-03"))
   expect parcel.months_late() == 2
   expect parcel.contract == orchard().contract
 }

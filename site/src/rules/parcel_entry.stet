@@ -3,58 +3,87 @@ import time
 import ./calendar { EnteredMonth, Month, month_of, year_month }
 import ./contract { Contract }
 import ./money { Dollars }
-import ./parcel { Lots, Name, Parcel }
-import ./schedule { Length, Schedule, Stage, Work }
+import ./parcel { Name, Parcel }
+import ./schedule { Length, Lots, Phase, Schedule, Stage, Wait, Work, max_lots, max_phases }
 
 pub type Start = time.YearMonth where 2000 <= it.year <= 2099, "Give a month from 2000 to 2099."
 
-pub data StageEntry { months: Length, cost: Dollars }
+pub data WorkEntry { months: Length, cost: Dollars }
+
+// A phase that the parcel doesn't have yet has a new id.
+pub data PhaseEntry { key id: Int, wait: Wait, lots: Lots, work: WorkEntry }
 
 // `stages` has one entry for each Stage. `is_mistake` says that a retyped length corrects the old
 // one, and isn't a delay or a hurry.
 pub data ParcelEntry {
   name: Name,
   town_id: Int,
-  lots: Lots,
   start: Start,
-  stages: List<StageEntry>,
+  stages: List<WorkEntry>,
+  phases: List<PhaseEntry>,
   contract: Contract,
   is_mistake: Bool = false,
 }
+  where 1 <= phases.size <= max_phases and phases[0].wait == 0, "Give 1 to 8 phases.",
+    phases.sum(phase => phase.lots) <= max_lots, "The phases come to more than 100,000 lots.",
+    every i, a in phases {
+      every j, b in phases { i == j or a.id != b.id }
+    }
+
+fn work_entry(work: Work) -> WorkEntry { WorkEntry { months: work.months, cost: work.cost } }
 
 pub fn entry_for(parcel: Parcel) -> ParcelEntry {
   ParcelEntry {
     name: parcel.name,
     town_id: parcel.town_id,
-    lots: parcel.lots,
     start: year_month(parcel.schedule.start),
-    stages: parcel.schedule.phases.map(work => StageEntry { months: work.months, cost: work.cost }),
+    stages: parcel.schedule.stages.map(work_entry),
+    phases: parcel.schedule.phases.map(phase => PhaseEntry {
+      id: phase.id,
+      wait: phase.wait,
+      lots: phase.lots,
+      work: work_entry(phase.work),
+    }),
     contract: parcel.contract,
   }
 }
 
-// A stage that's delayed or hurried keeps the months that it was budgeted over, and so does one
-// whose length wasn't retyped. Spreading its cost anew would change what it had spent.
-fn ParcelEntry.work(self, stage: Stage, before: Parcel?, now: Month) -> Work {
-  entry = @stages[Int(stage)]
-  if before?.schedule is some(schedule) {
-    was = schedule.work(stage)
-    if entry.months == was.months or (schedule.start_of(stage) < now and not @is_mistake) {
-      return Work { ..was, months: entry.months, cost: entry.cost }
-    }
-  }
+fn WorkEntry.spread_anew(self) -> Work { Work { planned: @months, months: @months, cost: @cost } }
 
-  Work { planned: entry.months, months: entry.months, cost: entry.cost }
+// Work that's delayed or hurried keeps the months that it was budgeted over, and so does work whose
+// length wasn't retyped. Spreading its cost anew would change what it had spent.
+fn WorkEntry.revise(self, was: Work, is_delay: Bool) -> Work {
+  if @months == was.months or is_delay { return Work { ..was, months: @months, cost: @cost } }
+  @spread_anew()
+}
+
+fn ParcelEntry.stage_work(self, stage: Stage, before: Parcel?, now: Month) -> Work {
+  entry = @stages[Int(stage)]
+  schedule = before?.schedule else return entry.spread_anew()
+  entry.revise(schedule.work(stage), schedule.start_of(stage) < now and not @is_mistake)
+}
+
+fn ParcelEntry.phase_work(self, entry: PhaseEntry, before: Parcel?, now: Month) -> Work {
+  schedule = before?.schedule else return entry.work.spread_anew()
+  at = schedule.phases.find_where(it => it.id == entry.id) else return entry.work.spread_anew()
+  entry.work.revise(schedule.phases[at].work, schedule.phase_start(at) < now and not @is_mistake)
 }
 
 // `before` is the parcel that's being edited, if it isn't a new one.
 pub fn ParcelEntry.parcel(self, id: Int, before: Parcel?, now: Month) -> Parcel {
   // What was typed is what's saved, and saving neither abandons a parcel nor restores it.
   claim result.contract == @contract
-  claim (result.id, result.town_id, result.lots) == (id, @town_id, @lots)
+  claim (result.id, result.town_id) == (id, @town_id)
   claim year_month(result.schedule.start) == @start
-  claim every i, work in result.schedule.phases {
+  claim every i, work in result.schedule.stages {
     (work.months, work.cost) == (@stages[i].months, @stages[i].cost)
+  }
+
+  claim result.schedule.phases.size == @phases.size
+  claim every i, phase in result.schedule.phases {
+    typed = @phases[i]
+    (phase.id, phase.wait, phase.lots) == (typed.id, typed.wait, typed.lots)
+      and (phase.work.months, phase.work.cost) == (typed.work.months, typed.work.cost)
   }
 
   claim result.abandoned_on == before?.abandoned_on
@@ -72,20 +101,41 @@ pub fn ParcelEntry.parcel(self, id: Int, before: Parcel?, now: Month) -> Parcel 
     }
   }
 
-  phases = [
-    @work(:offer, before, now),
-    @work(:investigation, before, now),
-    @work(:permits, before, now),
-    @work(:purchase, before, now),
-    @work(:site_work, before, now),
+  // So is a phase's, wherever it now comes among the others. A new phase's is spread over its
+  // months.
+  claim every saved in result.schedule.phases {
+    if before?.schedule is some(was) and was.phases.any(phase => phase.id == saved.id) {
+      every at, phase in was.phases {
+        is_retyped = phase.work.months != saved.work.months
+        is_spread_anew = is_retyped and (@is_mistake or now <= was.phase_start(at))
+        phase.id != saved.id
+          or saved.work.planned
+            == if is_spread_anew { saved.work.months } else { phase.work.planned }
+      }
+    } else {
+      saved.work.planned == saved.work.months
+    }
+  }
+
+  stages = [
+    @stage_work(:offer, before, now),
+    @stage_work(:investigation, before, now),
+    @stage_work(:permits, before, now),
+    @stage_work(:purchase, before, now),
   ]
+
+  phases = @phases.map(entry => Phase {
+    id: entry.id,
+    wait: entry.wait,
+    lots: entry.lots,
+    work: @phase_work(entry, before, now),
+  })
 
   Parcel {
     id,
     town_id: @town_id,
     name: @name.trim(),
-    lots: @lots,
-    schedule: Schedule { start: month_of(@start.first_day()), phases },
+    schedule: Schedule { start: month_of(@start.first_day()), stages, phases },
     contract: @contract,
     abandoned_on: before?.abandoned_on,
   }
@@ -94,15 +144,13 @@ pub fn ParcelEntry.parcel(self, id: Int, before: Parcel?, now: Month) -> Parcel 
 // A delay that's typed into the form shifts no deadline either.
 pub proof fn retyping_the_schedule_keeps_the_contract(
   parcel: Parcel,
-  start: Start,
-  stages: List<StageEntry>,
-  is_mistake: Bool,
+  typed: ParcelEntry,
   now: Month,
 ) {
-  require stages.size == Stage.all.size
-  claim ParcelEntry { ..entry_for(parcel), start, stages, is_mistake }.parcel(
-    parcel.id, parcel, now,
-  ).contract == parcel.contract
+  require typed.stages.size == Stage.all.size
+
+  spec entry = ParcelEntry { ..typed, contract: entry_for(parcel).contract }
+  claim entry.parcel(parcel.id, parcel, now).contract == parcel.contract
 }
 
 // A delay that's typed for the stage under way gives no money back, and costs none yet.
@@ -114,11 +162,34 @@ pub proof fn a_typed_delay_keeps_what_was_spent(
 ) {
   spec (shown, at) = (entry_for(parcel), Int(stage))
 
-  require parcel.schedule.stage_in(now) == some(stage) and not entry.is_mistake
+  require parcel.schedule.step_in(now) == some(:stage(stage)) and not entry.is_mistake
   require entry.start == shown.start and entry.stages.size == Stage.all.size
   require entry.stages[at].months >= shown.stages[at].months
   require entry.stages[at].cost == shown.stages[at].cost
   require every i in 0..at { entry.stages[i] == shown.stages[i] }
+
+  spec saved = entry.parcel(parcel.id, parcel, now)
+  claim every month in 0..=now { saved.schedule.has_same_past(parcel.schedule, month) }
+}
+
+// Nor does one for the phase under way, whatever becomes of the phases after it.
+pub proof fn a_phases_typed_delay_keeps_what_was_spent(
+  parcel: Parcel,
+  entry: ParcelEntry,
+  at: Int,
+  now: EnteredMonth,
+) {
+  spec shown = entry_for(parcel)
+
+  require parcel.schedule.step_in(now) == some(:phase(at)) and not entry.is_mistake
+  require entry.start == shown.start and entry.stages == shown.stages and at < entry.phases.size
+  require (entry.phases[at].id, entry.phases[at].wait)
+    == (shown.phases[at].id, shown.phases[at].wait)
+  require entry.phases[at].work.months >= shown.phases[at].work.months
+  require entry.phases[at].work.cost == shown.phases[at].work.cost
+  require every i in 0..at {
+    entry.phases[i] == PhaseEntry { ..shown.phases[i], lots: entry.phases[i].lots }
+  }
 
   spec saved = entry.parcel(parcel.id, parcel, now)
   claim every month in 0..=now { saved.schedule.has_same_past(parcel.schedule, month) }

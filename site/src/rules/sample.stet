@@ -3,8 +3,8 @@
 import ./board { Board }
 import ./calendar { Day, EnteredMonth, Month, first_month, last_day_of, last_month }
 import ./contract { Contract, Deposit }
-import ./parcel { Lots, Parcel }
-import ./schedule { Length, Schedule, Work }
+import ./parcel { Parcel }
+import ./schedule { Length, Lots, Phase, Schedule, Work }
 import ./supply { Town }
 
 // `start` is in months from now, and `permits` and `site_work` are those stages' lengths.
@@ -24,13 +24,8 @@ fn work(months: Length, cost: Int) -> Work { Work { planned: months, months, cos
 fn Deal.schedule(self, now: Month) -> Schedule {
   Schedule {
     start: now + @start,
-    phases: [
-      work(1, 5_000),
-      work(3, 60_000),
-      work(@permits, @permits * 20_000),
-      work(1, 25_000),
-      work(@site_work, @lots * 36_000),
-    ],
+    stages: [work(1, 5_000), work(3, 60_000), work(@permits, @permits * 20_000), work(1, 25_000)],
+    phases: [Phase { id: 0, wait: 0, lots: @lots, work: work(@site_work, @lots * 36_000) }],
   }
 }
 
@@ -69,7 +64,6 @@ pub fn sample_board(now: EnteredMonth) -> Board {
       id: Int(deal) + 1,
       town_id: deal.town_id,
       name: deal.title,
-      lots: deal.lots,
       contract: deal.contract(schedule),
       schedule,
     })

@@ -12,7 +12,7 @@ spec fn lost_figure(parcel: Parcel, today: Day) -> Int {
 }
 
 spec fn is_open_or_abandoned(parcel: Parcel, today: Day) -> Bool {
-  parcel.abandoned_on is not none or month_of(today) < parcel.schedule.end_of(:site_work)
+  parcel.abandoned_on is not none or month_of(today) < parcel.schedule.ready()
 }
 
 // Whether these are a parcel's Lost figures before and after a save.

@@ -1,21 +1,25 @@
-// When a parcel's stages happen, and what their work costs. A schedule knows nothing of the
-// contract, so nothing here can move a contractual date.
+// When a parcel's stages and phases happen, and what their work costs. A schedule knows nothing of
+// the contract, so nothing here can move a contractual date.
 import ./calendar { EnteredMonth, Month, last_month }
 import ./money { Dollars }
 
+// The stages that come before site work.
 pub table Stage | label: Str {
   offer         | "Offer"
   investigation | "Investigation"
   permits       | "Permits"
   purchase      | "Purchase"
-  site_work     | "Site work"
 }
 
 pub const max_stage_months = 120
+pub const max_phases = 8
+pub const max_lots = 100_000
 
 pub type Length = Int where 1 <= it <= max_stage_months, "Give 1 to 120 months."
+pub type Wait = Int where 0 <= it <= max_stage_months, "Give 0 to 120 months."
+pub type Lots = Int where 1 <= it <= max_lots, "Give 1 to 100,000 lots."
 
-// One stage's work on one parcel. It was budgeted over `planned` months, and now takes `months`.
+// The work of a stage or a phase. It was budgeted over `planned` months, and now takes `months`.
 pub data Work { planned: Length, months: Length, cost: Dollars }
 
 // The cost is paid in equal parts at the end of each planned month, so a delay adds nothing and
@@ -36,51 +40,135 @@ fn Work.spent_after(self, elapsed: Int) -> Int {
   @cost * elapsed / @planned
 }
 
-// The stages follow one another without a break, and `phases` has one for each Stage.
-pub data Schedule { start: EnteredMonth, phases: [Work; 5] }
+// One section of the site work, which starts `wait` months after the one before it ends. Its id
+// lets a form tell which phase is which, once another has been removed.
+pub data Phase { key id: Int, wait: Wait, lots: Lots, work: Work }
 
-pub fn Schedule.work(self, stage: Stage) -> Work { @phases[Int(stage)] }
+// `stages` has one for each Stage. They follow one another without a break, and so does the first
+// phase.
+pub data Schedule { start: EnteredMonth, stages: [Work; 4], phases: List<Phase> }
+  where 1 <= phases.size <= max_phases and phases[0].wait == 0,
+    phases.sum(phase => phase.lots) <= max_lots,
+    every i, a in phases {
+      every j, b in phases { i == j or a.id != b.id }
+    }
+
+pub fn Schedule.lots(self) -> Int { @phases.sum(phase => phase.lots) }
+
+pub fn Schedule.work(self, stage: Stage) -> Work { @stages[Int(stage)] }
 
 // The stage's first month.
 pub fn Schedule.start_of(self, stage: Stage) -> Month {
-  @start + @phases[..Int(stage)].sum(work => work.months)
+  @start + @stages[..Int(stage)].sum(work => work.months)
 }
 
 // The first month after the stage.
 pub fn Schedule.end_of(self, stage: Stage) -> Month { @start_of(stage) + @work(stage).months }
+
+// The first month of a phase's work. Here and below, `at` counts the phases from 0.
+pub fn Schedule.phase_start(self, at: Int) -> Month {
+  @end_of(:purchase) + @phases[..at].sum(phase => phase.wait + phase.work.months) + @phases[at].wait
+}
+
+// The first month in which a phase's lots can be built on.
+pub fn Schedule.phase_ready(self, at: Int) -> Month { @phase_start(at) + @phases[at].work.months }
 
 pub proof fn stages_follow_one_another(schedule: Schedule) {
   claim schedule.start_of(:offer) == schedule.start
   claim schedule.start_of(:investigation) == schedule.end_of(:offer)
   claim schedule.start_of(:permits) == schedule.end_of(:investigation)
   claim schedule.start_of(:purchase) == schedule.end_of(:permits)
-  claim schedule.start_of(:site_work) == schedule.end_of(:purchase)
   claim every stage: Stage {
-    schedule.end_of(stage) - schedule.start_of(stage) == schedule.phases[Int(stage)].months
+    schedule.end_of(stage) - schedule.start_of(stage) == schedule.stages[Int(stage)].months
+  }
+
+  claim schedule.phase_start(0) == schedule.end_of(:purchase)
+  claim every at in 1..schedule.phases.size {
+    schedule.phase_start(at) == schedule.phase_ready(at - 1) + schedule.phases[at].wait
+  }
+
+  claim every at, phase in schedule.phases {
+    schedule.phase_ready(at) - schedule.phase_start(at) == phase.work.months
   }
 }
 
-// The first month in which the lots can be built on.
+// The first month after the last phase.
 pub fn Schedule.ready(self) -> Month {
-  claim result == @start + @phases.sum(work => work.months)
-  claim every stage: Stage { @end_of(stage) <= result }
+  claim result
+    == @start
+      + @stages.sum(work => work.months)
+      + @phases.sum(phase => phase.wait + phase.work.months)
+  claim every stage: Stage { @end_of(stage) < result }
+  claim every at in 0..@phases.size {
+    @end_of(:purchase) <= @phase_start(at) and @phase_ready(at) <= result
+  }
 
-  @end_of(:site_work)
+  @phase_ready(@phases.size - 1)
 }
 
-// This is none before the offer and after site work.
-pub fn Schedule.stage_in(self, month: Month) -> Stage? {
+// A piece of a schedule: a stage, the wait before a phase, or a phase's work.
+pub type Step = stage(Stage) | wait(at: Int) | phase(at: Int)
+
+// The months from `first` up to, but not including, `end`.
+pub data Span { first: Month, end: Month }
+
+pub fn Span.months(self) -> Int { @end - @first }
+
+pub fn Schedule.has(self, step: Step) -> Bool {
+  match step {
+    :stage(_) => true
+    :wait(at) => 1 <= at < @phases.size
+    :phase(at) => 0 <= at < @phases.size
+  }
+}
+
+// All the steps, in order.
+pub fn Schedule.steps(self) -> List<Step> {
+  var steps = Stage.all.map(stage => Step.stage(stage))
+  for at in 0..@phases.size {
+    if at > 0 { steps.push(:wait(at)) }
+    steps.push(:phase(at))
+  }
+
+  steps
+}
+
+pub fn Schedule.span(self, step: Step) -> Span {
+  match step {
+    :stage(stage) => Span { first: @start_of(stage), end: @end_of(stage) }
+    :wait(at) => Span { first: @phase_start(at) - @phases[at].wait, end: @phase_start(at) }
+    :phase(at) => Span { first: @phase_start(at), end: @phase_ready(at) }
+  }
+}
+
+// This is none before the offer and after the last phase.
+pub fn Schedule.step_in(self, month: Month) -> Step? {
   claim (result is none) == (month < @start or @ready() <= month)
-  claim if result is some(stage) { @start_of(stage) <= month < @end_of(stage) }
+  claim if result is some(step) { @has(step) and @span(step).first <= month < @span(step).end }
 
-  Stage.all.first_where(stage => @start_of(stage) <= month < @end_of(stage))
+  if month < @start { return none }
+  if Stage.all.first_where(stage => month < @end_of(stage)) is some(stage) { return :stage(stage) }
+  for at in 0..@phases.size {
+    if month < @phase_start(at) { return :wait(at) }
+    if month < @phase_ready(at) { return :phase(at) }
+  }
+
+  none
 }
 
-pub fn Schedule.total_cost(self) -> Int { @phases.sum(work => work.cost) }
+pub fn Schedule.total_cost(self) -> Int {
+  @stages.sum(work => work.cost) + @phases.sum(phase => phase.work.cost)
+}
 
-// What the work has cost by the time that this month begins.
+// What a phase has cost by the time that this month begins. Its wait costs nothing.
+pub spec fn Schedule.phase_due_before(self, at: Int, month: Int) -> Int {
+  @phases[at].work.due_after(month - @phase_start(at))
+}
+
+// What all the work has cost by then.
 pub spec fn Schedule.due_before(self, month: Int) -> Int {
   Stage.all.sum(stage => @work(stage).due_after(month - @start_of(stage)))
+    + range_list(0, @phases.size).sum(at => @phase_due_before(at, month))
 }
 
 pub fn Schedule.spent_before(self, month: Month) -> Int {
@@ -89,9 +177,13 @@ pub fn Schedule.spent_before(self, month: Month) -> Int {
   // Nothing is spent before the work starts, and in the end it costs just what was entered.
   claim 0 <= result <= @total_cost()
   claim if month <= @start { result == 0 }
-  claim if month >= @ready() { result == @phases.sum(work => work.cost) }
+  claim if month >= @ready() {
+    result == @stages.sum(work => work.cost) + @phases.sum(phase => phase.work.cost)
+  }
 
-  Stage.all.sum(stage => @work(stage).spent_after(month - @start_of(stage)))
+  var spent = Stage.all.sum(stage => @work(stage).spent_after(month - @start_of(stage)))
+  for at, phase in @phases { spent += phase.work.spent_after(month - @phase_start(at)) }
+  spent
 }
 
 pub proof fn spending_only_grows(schedule: Schedule, earlier: EnteredMonth, later: EnteredMonth) {
@@ -104,64 +196,99 @@ pub proof fn spending_only_grows(schedule: Schedule, earlier: EnteredMonth, late
   }
 }
 
-// Whether two schedules have spent the same, and finished the same stages, when a month begins.
-pub spec fn Schedule.has_same_past(self, other: Schedule, month: Month) -> Bool {
-  @due_before(month) == other.due_before(month)
-    and every stage: Stage { (@end_of(stage) <= month) == (other.end_of(stage) <= month) }
+// Whether this schedule has a phase in that place, and it's finished when the month begins.
+pub spec fn Schedule.has_finished(self, at: Int, month: Month) -> Bool {
+  at < @phases.size and @phase_ready(at) <= month
 }
 
-// Whether this is `before` with one stage's end moved as near as it may go to where it was asked.
-// It has to end after this month and last 1 to 120 months, and a stage that's over stays.
+// Whether two schedules have spent the same, and finished the same stages and phases, when a month
+// begins.
+pub spec fn Schedule.has_same_past(self, other: Schedule, month: Month) -> Bool {
+  has_same_stages = every stage: Stage {
+    (@end_of(stage) <= month) == (other.end_of(stage) <= month)
+  }
+
+  has_same_phases = every at in 0..max_phases {
+    @has_finished(at, month) == other.has_finished(at, month)
+  }
+
+  @due_before(month) == other.due_before(month) and has_same_stages and has_same_phases
+}
+
+// Whether this is `before` in everything but one step's length.
+pub spec fn Schedule.differs_only_in(self, before: Schedule, step: Step) -> Bool {
+  has_same_stages = every stage: Stage {
+    (work, was) = (@work(stage), before.work(stage))
+    (work.planned, work.cost) == (was.planned, was.cost)
+      and (work.months == was.months or step == :stage(stage))
+  }
+
+  has_same_phases = @phases.size == before.phases.size and every at, was in before.phases {
+    phase = @phases[at]
+    (phase.id, phase.lots) == (was.id, was.lots)
+      and (phase.work.planned, phase.work.cost) == (was.work.planned, was.work.cost)
+      and (phase.work.months == was.work.months or step == :phase(at))
+      and (phase.wait == was.wait or step == :wait(at))
+  }
+
+  @start == before.start and has_same_stages and has_same_phases
+}
+
+// Whether this is `before` with one step's end moved as near as it may go to where it was asked.
+// Work has to end after this month and last 1 to 120 months, and work that's over stays.
 pub spec fn Schedule.is_stretched(
   self,
   before: Schedule,
-  stage: Stage,
+  step: Step,
   months: Int,
   now: Int,
 ) -> Bool {
-  if before.end_of(stage) <= now { return self == before }
-  first = before.start_of(stage)
-  was = before.work(stage)
-  @start == before.start
-    and @end_of(stage) == (before.end_of(stage) + months).clamp(max(first, now) + 1, first + 120)
-    and (@work(stage).planned, @work(stage).cost) == (was.planned, was.cost)
-    and every other: Stage { other == stage or @work(other) == before.work(other) }
+  if not before.has(step) { return self == before }
+  was = before.span(step)
+  if was.end <= now or step is :wait(_) { return self == before }
+  @differs_only_in(before, step)
+    and @span(step).end == (was.end + months).clamp(max(was.first, now) + 1, was.first + 120)
 }
 
 // Whether this is `before` with all the work that's left moved. It can't start before this month.
 pub spec fn Schedule.is_shifted(self, before: Schedule, months: Int, now: Month) -> Bool {
   if now <= before.start {
-    return @phases == before.phases and @start == (before.start + months).clamp(now, last_month)
+    return (@stages, @phases) == (before.stages, before.phases)
+      and @start == (before.start + months).clamp(now, last_month)
   }
 
-  match before.stage_in(now) {
-    some(stage) => @is_stretched(before, stage, months, now)
+  match before.step_in(now) {
+    some(step) => @is_stretched(before, step, months, now)
     none => self == before
   }
 }
 
-// Makes a stage longer, or shorter if `months` is negative, as far as it can go. The past stays as
-// it was: a stage that's over is left alone, and no stage is made to end before this month does.
-pub fn Schedule.stretch(edit self, stage: Stage, months: Int, now: Month) {
-  claim @is_stretched(old self, stage, months, now)
+// Another tab may have removed a phase that's being dragged, so the step may be gone.
+pub fn Schedule.can_stretch(self, step: Step, now: Month) -> Bool {
+  @has(step) and step is not :wait(_) and now < @span(step).end
+}
+
+// Makes a step longer, or shorter if `months` is negative, as far as it can go. The past stays as
+// it was: work that's over is left alone, and none is made to end before this month does.
+pub fn Schedule.stretch(edit self, step: Step, months: Int, now: Month) {
+  claim @is_stretched(old self, step, months, now)
   claim every month in 0..=now { @has_same_past(old self, month) }
-  claim every other: Stage { other == stage or @work(other) == (old self).work(other) }
+  claim @differs_only_in(old self, step)
 
-  if @end_of(stage) <= now { return }
-  shortest = max(1, now - @start_of(stage) + 1)
-  @phases[Int(stage)].months = (@work(stage).months + months).clamp(shortest, max_stage_months)
+  if not @can_stretch(step, now) { return }
+  span = @span(step)
+  length = (span.months() + months).clamp(max(0, now - span.first) + 1, max_stage_months)
 
-  // Each stage has spent what it had, so their sum has too.
-  prove every month in 0..=now {
-    every other: Stage {
-      @work(other).due_after(month - @start_of(other))
-        == (old self).work(other).due_after(month - (old self).start_of(other))
-    }
+  // allow(slow-guard): There are 8 phases at most.
+  match step {
+    :stage(stage) => @stages[Int(stage)].months = length
+    :wait(at) => @phases[at].wait = length
+    :phase(at) => @phases[at].work.months = length
   }
 }
 
 // Moves all the work that's left. That changes the start if no month of work is over yet, and
-// otherwise the length of the stage that's under way.
+// otherwise the length of the step that's under way.
 pub fn Schedule.shift(edit self, months: Int, now: EnteredMonth) {
   claim @is_shifted(old self, months, now)
   claim every month in 0..=now { @has_same_past(old self, month) }
@@ -169,7 +296,7 @@ pub fn Schedule.shift(edit self, months: Int, now: EnteredMonth) {
 
   if @start >= now {
     @start = (@start + months).clamp(now, last_month)
-  } else if @stage_in(now) is some(stage) {
-    @stretch(stage, months, now)
+  } else if @step_in(now) is some(step) {
+    @stretch(step, months, now)
   }
 }

@@ -1,12 +1,12 @@
-import ./examples { month, year_long }
+import ./examples { lengths, month, phased_oak, year_long }
 
 test "the stages follow one another, and the lots are ready after the last" {
   schedule = year_long()
-  expect schedule.stage_in(month("2026-11")) is none
-  expect schedule.stage_in(month("2027-03")) == some(:investigation)
-  expect schedule.stage_in(month("2027-04")) == some(:permits)
-  expect schedule.stage_in(month("2027-11")) == some(:site_work)
-  expect schedule.stage_in(month("2027-12")) is none
+  expect schedule.step_in(month("2026-11")) is none
+  expect schedule.step_in(month("2027-03")) == some(:stage(:investigation))
+  expect schedule.step_in(month("2027-04")) == some(:stage(:permits))
+  expect schedule.step_in(month("2027-11")) == some(:phase(0))
+  expect schedule.step_in(month("2027-12")) is none
   expect schedule.ready() == month("2027-12")
 }
 
@@ -28,7 +28,7 @@ test "a parcel that hasn't begun moves whole, but not into the past" {
 test "a delay lengthens the stage that's under way, and costs no more" {
   var schedule = year_long()
   schedule.shift(4, month("2027-03"))
-  expect schedule.phases.map(phase => phase.months) == [1, 7, 4, 1, 3]
+  expect lengths(schedule) == [1, 7, 4, 1, 3]
   expect schedule.spent_before(month("2027-03")) == 21_000
   expect schedule.spent_before(month("2027-08")) == 31_000
 }
@@ -42,16 +42,32 @@ test "a stage can be hurried to end with this month, and then pays the rest of i
 
 test "what's over can't be moved" {
   var schedule = year_long()
-  schedule.stretch(:investigation, 2, month("2027-04"))
+  schedule.stretch(:stage(:investigation), 2, month("2027-04"))
   schedule.shift(2, month("2027-12"))
   expect schedule == year_long()
 }
 
 test "a stage lasts from 1 to 120 months, and nothing starts after 2099" {
   var schedule = year_long("2027-06")
-  schedule.stretch(:permits, 500, month("2027-03"))
-  schedule.stretch(:site_work, -500, month("2027-03"))
+  schedule.stretch(:stage(:permits), 500, month("2027-03"))
+  schedule.stretch(:phase(0), -500, month("2027-03"))
   schedule.shift(5_000, month("2027-03"))
-  expect schedule.phases.map(phase => phase.months) == [1, 3, 120, 1, 1]
+  expect lengths(schedule) == [1, 3, 120, 1, 1]
   expect schedule.start == month("2099-12")
+}
+
+test "each phase follows its wait, in which nothing is paid" {
+  (text, step, spent) = each(
+    ("2027-08", some(Step.phase(0)), 1_116_000),
+    ("2027-09", some(Step.wait(1)), 1_316_000),
+    ("2027-11", some(Step.wait(1)), 1_316_000),
+    ("2027-12", some(Step.phase(1)), 1_316_000),
+    ("2028-01", some(Step.phase(1)), 1_516_000),
+    ("2028-04", some(Step.wait(2)), 2_116_000),
+    ("2028-10", some(Step.phase(2)), 2_516_000),
+    ("2028-11", none, 2_616_000),
+  )
+
+  schedule = phased_oak().schedule
+  expect (schedule.step_in(month(text)), schedule.spent_before(month(text))) == (step, spent)
 }

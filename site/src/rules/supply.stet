@@ -42,12 +42,7 @@ pub data Supply { key month: Month, new_lots: Int, available: Int, sold: Int, sh
 // Every lot that the town has had by this month, sold or not.
 pub spec fn finished_by(town: Town, parcels: [Parcel], month: Int) -> Int {
   town.stock + parcels.sum(parcel => {
-    is_ours = parcel.town_id == town.id and parcel.abandoned_on is none
-    if is_ours and town.counted < parcel.schedule.end_of(:site_work) <= month {
-      parcel.lots
-    } else {
-      0
-    }
+    if parcel.town_id == town.id { parcel.lots_supplied(town.counted, month) } else { 0 }
   })
 }
 
@@ -81,11 +76,7 @@ fn Town.new_lots(self, parcels: [Parcel], month: Month) -> Int {
       <= lots
       == finished_by(self, parcels[..at], month) - finished_by(self, parcels[..at], month - 1)
 
-    if parcel.town_id == @id
-        and parcel.is_active()
-        and @counted < parcel.schedule.ready() == month {
-      lots += parcel.lots
-    }
+    if parcel.town_id == @id and @counted < month { lots += parcel.lots_arriving(month) }
   }
 
   lots

@@ -1,4 +1,4 @@
-import ./examples { day, month, orchard }
+import ./examples { day, month, orchard, phased_oak }
 
 fn town(stock: Stock, counted: Str = "2027-09") -> Town {
   Town { id: 1, name: "Alder", pace: 6, stock, counted: month(counted) }
@@ -67,4 +67,11 @@ test "a delay can open one gap and shrink another, and each counts only the diff
     == [Gap { first: month("2027-12"), last: month("2028-01"), homes: 12 }]
   expect gaps_opened(after, before)
     == [Gap { first: month("2028-06"), last: month("2028-08"), homes: 12 }]
+}
+
+test "each phase's lots arrive after its own work, unless the count has them" {
+  (counted, arrivals) = each(("2027-08", [40, 30, 20]), ("2027-09", [0, 30, 20]))
+  months = outlook(town(0, counted: counted), [phased_oak()], month("2027-09"), month("2030-01"))
+  expect [0, 7, 14].map(ahead => months[ahead].new_lots) == arrivals
+  expect months.sum(it => it.sold) == arrivals.sum()
 }

@@ -2,7 +2,7 @@
 import clock { FakeClock }
 import test_tabs { BrowserTab, wait }
 import time
-import ../rules/examples { day, month, orchard, two_towns }
+import ../rules/examples { day, lengths, month, orchard, two_towns }
 import ../rules/parcel { Parcel }
 import ../visits { open_board, read_all, stored_board }
 
@@ -40,7 +40,7 @@ test "a move just after midnight leaves alone a stage that has ended meanwhile" 
   tab = open_in_february()
   pass_midnight()
   tab.press_in("Move Orchard", "right")
-  expect stored_board(tab).parcels[0].schedule.phases.map(it => it.months) == [1, 3, 5, 1, 3]
+  expect lengths(stored_board(tab).parcels[0].schedule) == [1, 3, 5, 1, 3]
 }
 
 test "a count that's saved just after midnight is the new month's" {

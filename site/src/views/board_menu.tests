@@ -1,5 +1,6 @@
 import json
 import test_tabs { BrowserTab, css, open_tab }
+import ../oak { saved_board }
 import ../rules/board { Board }
 import ../rules/examples { two_towns }
 import ../visits { open_board, read_all, ready, stored_board }
@@ -19,6 +20,17 @@ test "a board is saved to a file, cleared, and opened again" {
   expect tab.is_visible("Start with a town") and tab.is_disabled("Add parcel")
   tab.type(css("input[type=file]"), "board.json")
   expect ready(tab, "Orchard") == "Jan 2028"
+}
+
+test "a file from before there were phases opens, with each parcel as one phase" {
+  tab = open_tab("/")
+  tab.add_file("old.json", "application/json", saved_board)
+  tab.type(css("input[type=file]"), "old.json")
+  tab.reload()
+  tab.click(css("#parcel-1 .name"))
+  expect ready(tab, "Oak") == "Sep 2027" and read_all(tab, ".arrival") == ["+60"]
+  expect read_all(tab, ".stage-row b") == ["1 mo", "3 mo", "4 mo", "1 mo", "6 mo"]
+  expect read_all(tab, ".total dd") == ["$2,116,000"]
 }
 
 test "a file that isn't a board changes nothing" {

@@ -1,10 +1,10 @@
 import icons { Icon }
-import ../rules/schedule { Stage }
+import ./shades { Shade }
 
 pub view Legend() {
   <ul class="legend" aria-label="Legend">
-    for stage in Stage.all {
-      <li><span class="swatch stage-{stage.name}"></span>{stage.label}</li>
+    for shade in Shade.all {
+      <li><span class="swatch stage-{shade.name}"></span>{shade.label}</li>
     }
     <li><span class="swatch lots"></span>"Finished lots"</li>
     <li><span class="swatch missed"></span>"Missed sales"</li>

@@ -3,12 +3,13 @@ import icons { Icon }
 import ../rules/calendar { day_text, month_text }
 import ../rules/deadlines { deadlines_of }
 import ../rules/parcel { Parcel }
-import ../rules/schedule { Stage }
+import ../rules/schedule { Step }
 import ../state/clock
 import ../state/editor
 import ../state/plan
 import ../state/selection
 import ./exit_figures { ExitFigures }
+import ./shades { shade_of }
 import ./waiting_chart { WaitingChart }
 import ./words
 
@@ -17,7 +18,7 @@ pub view ParcelDetails(parcel: Parcel) {
     <div>
       <h2>{parcel.name}</h2>
       <p class="muted summary">
-        "{words.lots(parcel.lots)} for {words.dollars(parcel.contract.price)} · {words.status(parcel, clock.now)}"
+        "{words.lots(parcel.schedule.lots())} for {words.dollars(parcel.contract.price)} · {words.status(parcel, clock.now)}"
       </p>
     </div>
     <button class="small" on.click={editor.edit_parcel(parcel.id)}>"Edit"</button>
@@ -29,7 +30,7 @@ pub view ParcelDetails(parcel: Parcel) {
   <section>
     <h3>"Stages"</h3>
     <ul>
-      for stage in Stage.all { <StageRow parcel={parcel} stage={stage}/> }
+      for i, step in parcel.schedule.steps() key i { <StepRow parcel={parcel} step={step}/> }
     </ul>
   </section>
   <section>
@@ -69,31 +70,34 @@ view Leaving(parcel: Parcel) {
   }
 }
 
-fn can_stretch(parcel: Parcel, stage: Stage, months: Int) -> Bool {
+fn can_stretch(parcel: Parcel, step: Step, months: Int) -> Bool {
   var moved = copy parcel
-  moved.delay(:end_of(stage), months, clock.now)
+  moved.delay(:end_of(step), months, clock.now)
   moved != parcel
 }
 
-view StageRow(parcel: Parcel, stage: Stage) {
+view StepRow(parcel: Parcel, step: Step) {
+  name = words.step_name(parcel.schedule, step)
+  span = parcel.schedule.span(step)
+
   <li class="stage-row">
-    <span class="swatch stage-{stage.name}"></span>
-    <span class="grow">{stage.label}</span>
-    <small class="muted">"to {month_text(parcel.schedule.end_of(stage) - 1)}"</small>
+    <span class="swatch stage-{shade_of(step).name}"></span>
+    <span class="grow">{name}</span>
+    <small class="muted">"to {month_text(span.end - 1)}"</small>
     <button
       class="ghost icon small"
-      aria-label="Shorten {stage.label}"
-      disabled={not can_stretch(parcel, stage, -1)}
-      on.click={plan.delay(parcel.id, :end_of(stage), -1)}
+      aria-label="Shorten {name}"
+      disabled={not can_stretch(parcel, step, -1)}
+      on.click={plan.delay(parcel.id, :end_of(step), -1)}
     >
       <Icon name={icons.minus}/>
     </button>
-    <b class="length">"{parcel.schedule.work(stage).months} mo"</b>
+    <b class="length">"{span.months()} mo"</b>
     <button
       class="ghost icon small"
-      aria-label="Lengthen {stage.label}"
-      disabled={not can_stretch(parcel, stage, 1)}
-      on.click={plan.delay(parcel.id, :end_of(stage), 1)}
+      aria-label="Lengthen {name}"
+      disabled={not can_stretch(parcel, step, 1)}
+      on.click={plan.delay(parcel.id, :end_of(step), 1)}
     >
       <Icon name={icons.plus}/>
     </button>

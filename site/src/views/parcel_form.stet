@@ -8,7 +8,7 @@ import widgets/toasts
 import ../rules/board { Board }
 import ../rules/calendar { Month, year_month }
 import ../rules/contract { Contract }
-import ../rules/parcel_entry { ParcelEntry, StageEntry, entry_for }
+import ../rules/parcel_entry { ParcelEntry, PhaseEntry, WorkEntry, entry_for }
 import ../rules/saving { LossChange, save_parcel }
 import ../rules/schedule { Length, Stage }
 import ../state/clock
@@ -17,12 +17,21 @@ import ../state/plan
 import ./money_input { MoneyInput }
 import ./words { dollars }
 
-const usual_months: List<Length> = [1, 3, 9, 1, 9]
+const usual_months: List<Length> = [1, 3, 9, 1]
+const usual_site_work = WorkEntry { months: 9, cost: 0 }
 
 fn suggest(edit draft: Draft<ParcelEntry?>, board: Board, now: Month) {
   if board.towns.first() is some(town) { draft.town_id.set(town.id) }
   draft.start.set(year_month(now))
-  draft.stages.set(usual_months.map(months => StageEntry { months, cost: 0 }))
+  draft.stages.set(usual_months.map(months => WorkEntry { months, cost: 0 }))
+  add_phase(edit draft.phases, 0)
+}
+
+fn add_phase(edit phases: Draft<List<PhaseEntry>>, id: Int) {
+  edit phase = phases.add()
+  phase.id.set(id)
+  phase.wait.set(0)
+  phase.work.set(usual_site_work)
 }
 
 fn ask(change: LossChange) -> Bool {
@@ -97,7 +106,7 @@ pub view ParcelForm(id: Int) {
             for town in plan.saved.towns { <option value={town.id}>{town.name}</option> }
           </select>
         </label>
-        <label>"Lots" <input inputmode="numeric" value={edit @draft.lots}/></label>
+        <label>"Lots" <input inputmode="numeric" value={edit @draft.phases[0].lots}/></label>
         <label>
           "Offer starts" <input type="month" placeholder="2027-03" value={edit @draft.start}/>
         </label>
@@ -123,22 +132,22 @@ view StageFields(edit draft: Draft<ParcelEntry?>) {
     for i, stage in Stage.all key i {
       <div class="stage">
         <b class="stage-{stage.name}">{stage.label}</b>
-        <label>
-          "Months"
-          <input
-            inputmode="numeric"
-            aria-label="{stage.label} months"
-            value={edit @draft.stages[i].months}
-          />
-        </label>
-        <label>
-          "Cost ($)"
-          <MoneyInput aria-label="{stage.label} cost" amount={edit @draft.stages[i].cost}/>
-        </label>
+        <WorkFields name={stage.label} work={edit @draft.stages[i]}/>
       </div>
     }
+    <div class="stage">
+      <b class="stage-site_work">"Site work"</b>
+      <WorkFields name="Site work" work={edit @draft.phases[0].work}/>
+    </div>
   </div>
   <small class="muted">"A stage's cost is its fees and work, without the price of the land."</small>
+}
+
+view WorkFields(name: Str, edit work: Draft<WorkEntry>) {
+  <label>
+    "Months" <input inputmode="numeric" aria-label="{name} months" value={edit @work.months}/>
+  </label>
+  <label>"Cost ($)" <MoneyInput aria-label="{name} cost" amount={edit @work.cost}/></label>
 }
 
 view MistakeBox(edit is_mistake: Draft<Bool>) {

@@ -2,13 +2,14 @@
 import page
 import ../rules/calendar { month_text }
 import ../rules/parcel { Grip, Parcel }
-import ../rules/schedule { Stage }
+import ../rules/schedule { Schedule, Span, Step }
 import ../state/clock
 import ../state/drag
 import ../state/plan
 import ../state/selection
 import ./axis { Axis, share }
 import ./contract_marks { ContractMarks }
+import ./shades { shade_of }
 import ./words
 
 pub view ParcelLane(parcel: Parcel, axis: Axis) {
@@ -20,7 +21,7 @@ pub view ParcelLane(parcel: Parcel, axis: Axis) {
   >
     <div class="lane-label">
       <button class="plain name" on.click={selection.select(parcel.id)}>{parcel.name}</button>
-      <small>"{words.lots(parcel.lots)} · {words.status(parcel, clock.now)}"</small>
+      <small>"{words.lots(parcel.schedule.lots())} · {words.status(parcel, clock.now)}"</small>
     </div>
     <div class="track">
       if drag.compared is some(before) and before.id == parcel.id {
@@ -68,31 +69,38 @@ view Bar(parcel: Parcel, axis: Axis) {
     on.keydown.left={nudge(-1, event)}
     on.keydown.right={nudge(1, event)}
   >
-    for stage in Stage.all {
+    for i, step in parcel.schedule.steps() key i {
+      span = parcel.schedule.span(step)
       <div
-        class="stage stage-{stage.name}"
-        style.width="{share(parcel.schedule.work(stage).months, @length)}%"
-        style.padding-left="{share(hidden_months(parcel, stage, axis), @length)}%"
-        data-tip={describe(parcel, stage)}
+        class="stage stage-{shade_of(step).name}"
+        style.width="{share(span.months(), @length)}%"
+        style.padding-left="{share(hidden_months(span, axis), @length)}%"
+        data-tip={describe(parcel.schedule, step)}
       >
-        <span class="stage-name">{stage.label}</span>
-        if parcel.is_active() and parcel.schedule.end_of(stage) > clock.now {
+        <span class="stage-name">{words.step_name(parcel.schedule, step)}</span>
+        if parcel.is_active() and parcel.schedule.can_stretch(step, clock.now) {
           // This hears the press before the bar does, so its grip is the one that's held.
-          <span class="handle" on.pointerdown={grab(:end_of(stage), event)}></span>
+          <span class="handle" on.pointerdown={grab(:end_of(step), event)}></span>
         }
       </div>
     }
-    <span class="lots-ready">{words.lots(parcel.lots)}</span>
+    <span class="lots-ready">{words.lots(parcel.schedule.lots())}</span>
   </div>
 }
 
-// The months of a stage that are off the left of the board. Its name is centered in the rest.
-fn hidden_months(parcel: Parcel, stage: Stage, axis: Axis) -> Int {
-  (axis.first - parcel.schedule.start_of(stage)).clamp(0, parcel.schedule.work(stage).months)
+// The months of a step that are off the left of the board. Its name is centered in the rest.
+fn hidden_months(span: Span, axis: Axis) -> Int {
+  (axis.first - span.first).clamp(0, span.months())
 }
 
-fn describe(parcel: Parcel, stage: Stage) -> Text {
-  work = parcel.schedule.work(stage)
-  from = month_text(parcel.schedule.start_of(stage))
-  "{stage.label}: {words.months(work.months)} from {from}, {words.dollars(work.cost)}"
+fn describe(schedule: Schedule, step: Step) -> Text {
+  span = schedule.span(step)
+  cost = match step {
+    :stage(stage) => words.dollars(schedule.work(stage).cost)
+    :wait(_) => "with nothing to pay"
+    :phase(at) => words.dollars(schedule.phases[at].work.cost)
+  }
+
+  name = words.step_name(schedule, step)
+  "{name}: {words.months(span.months())} from {month_text(span.first)}, {cost}"
 }

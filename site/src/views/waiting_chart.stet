@@ -3,6 +3,7 @@ import ../rules/calendar { Month, day_text, last_day_of, month_text }
 import ../rules/parcel { Parcel }
 import ../state/clock
 import ./axis { share }
+import ./shades { shade_of }
 import ./words
 
 fn loss_in(parcel: Parcel, month: Month) -> Int { parcel.exit_on(last_day_of(month)).lost() }
@@ -18,9 +19,9 @@ pub view WaitingChart(parcel: Parcel) {
   >
     for month in clock.now..=@last {
       loss = loss_in(parcel, month)
-      stage = parcel.schedule.stage_in(month) else :offer
+      shade = shade_of(parcel.schedule.step_in(month) else :stage(:offer))
       <div data-tip="Walking away on {day_text(last_day_of(month))} loses {words.dollars(loss)}">
-        <span class="stage-{stage.name}" style.height="{share(loss, @most)}%"></span>
+        <span class="stage-{shade.name}" style.height="{share(loss, @most)}%"></span>
       </div>
     }
   </div>

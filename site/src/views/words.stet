@@ -2,6 +2,7 @@
 import time
 import ../rules/parcel { Parcel }
 import ../rules/calendar { Month, month_name, month_text, year_of }
+import ../rules/schedule { Schedule, Step }
 import ../rules/supply { Gap }
 
 pub fn months(count: Int) -> Text { count.with_noun("month", "months") }
@@ -30,10 +31,19 @@ pub fn short_dollars(amount: Int) -> Text {
 expect [999, 1_500, 999_499, 999_500, 2_345_000].map(short_dollars)
   == ["$999", "$2k", "$999k", "$1.00M", "$2.35M"]
 
+pub fn step_name(schedule: Schedule, step: Step) -> Text {
+  match step {
+    :stage(stage) => stage.label
+    :wait(at) => "Wait for phase {at + 1}"
+    :phase(at) => if schedule.phases.size == 1 { "Site work" } else { "Phase {at + 1}" }
+  }
+}
+
 pub fn status(parcel: Parcel, now: Month) -> Text {
   if not parcel.is_active() { return "Abandoned" }
   if now < parcel.schedule.start { return "Not started" }
-  parcel.schedule.stage_in(now)?.label else "Finished"
+  step = parcel.schedule.step_in(now) else return "Finished"
+  step_name(parcel.schedule, step)
 }
 
 pub fn countdown(day: time.Date, today: time.Date) -> Text {
