@@ -168,6 +168,17 @@ pub fn Parcel.delay(edit self, grip: Grip, months: Int, now: EnteredMonth) {
     (@schedule.ready() <= month) == ((old @schedule).ready() <= month)
   }
 
+  // That goes for each phase, and one that's finished keeps its dates and its cost.
+  claim every month in 0..=now {
+    @lots_supplied(0, month) == (old self).lots_supplied(0, month)
+  }
+
+  claim every at, phase in old @schedule.phases {
+    if (old @schedule).phase_ready(at) <= now {
+      @schedule.phases[at] == phase and @schedule.phase_ready(at) == (old @schedule).phase_ready(at)
+    }
+  }
+
   if not @is_active() { return }
   match grip {
     :whole => @schedule.shift(months, now)

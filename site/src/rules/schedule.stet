@@ -109,6 +109,10 @@ pub fn Schedule.ready(self) -> Month {
 // A piece of a schedule: a stage, the wait before a phase, or a phase's work.
 pub type Step = stage(Stage) | wait(at: Int) | phase(at: Int)
 
+fn Step.fewest_months(self) -> Int {
+  if self is :wait(_) { 0 } else { 1 }
+}
+
 // The months from `first` up to, but not including, `end`.
 pub data Span { first: Month, end: Month }
 
@@ -235,7 +239,8 @@ pub spec fn Schedule.differs_only_in(self, before: Schedule, step: Step) -> Bool
 }
 
 // Whether this is `before` with one step's end moved as near as it may go to where it was asked.
-// Work has to end after this month and last 1 to 120 months, and work that's over stays.
+// Work has to end after this month and last 1 to 120 months, and work that's over stays. A wait
+// lasts 0 to 120 months, and moves only while its phase starts this month or later.
 pub spec fn Schedule.is_stretched(
   self,
   before: Schedule,
@@ -245,9 +250,10 @@ pub spec fn Schedule.is_stretched(
 ) -> Bool {
   if not before.has(step) { return self == before }
   was = before.span(step)
-  if was.end <= now or step is :wait(_) { return self == before }
+  earliest = if step is :wait(_) { max(was.first, now) } else { max(was.first, now) + 1 }
+  if was.end < earliest { return self == before }
   @differs_only_in(before, step)
-    and @span(step).end == (was.end + months).clamp(max(was.first, now) + 1, was.first + 120)
+    and @span(step).end == (was.end + months).clamp(earliest, was.first + 120)
 }
 
 // Whether this is `before` with all the work that's left moved. It can't start before this month.
@@ -257,7 +263,10 @@ pub spec fn Schedule.is_shifted(self, before: Schedule, months: Int, now: Month)
       and @start == (before.start + months).clamp(now, last_month)
   }
 
+  // Once a phase is finished, the next one's wait moves until a month of its work is over.
   match before.step_in(now) {
+    some(:phase(at)) if before.phase_start(at) == now and at > 0 =>
+      @is_stretched(before, :wait(at), months, now)
     some(step) => @is_stretched(before, step, months, now)
     none => self == before
   }
@@ -265,19 +274,25 @@ pub spec fn Schedule.is_shifted(self, before: Schedule, months: Int, now: Month)
 
 // Another tab may have removed a phase that's being dragged, so the step may be gone.
 pub fn Schedule.can_stretch(self, step: Step, now: Month) -> Bool {
-  @has(step) and step is not :wait(_) and now < @span(step).end
+  @has(step) and now + step.fewest_months() <= @span(step).end
 }
 
 // Makes a step longer, or shorter if `months` is negative, as far as it can go. The past stays as
-// it was: work that's over is left alone, and none is made to end before this month does.
+// it was: work that's over is left alone, none is made to end before this month does, and no phase
+// is made to start before this month.
 pub fn Schedule.stretch(edit self, step: Step, months: Int, now: Month) {
   claim @is_stretched(old self, step, months, now)
   claim every month in 0..=now { @has_same_past(old self, month) }
   claim @differs_only_in(old self, step)
+  claim every at in 0..@phases.size {
+    @phase_start(at) == (old self).phase_start(at)
+      or now <= min(@phase_start(at), (old self).phase_start(at))
+  }
 
   if not @can_stretch(step, now) { return }
   span = @span(step)
-  length = (span.months() + months).clamp(max(0, now - span.first) + 1, max_stage_months)
+  shortest = max(0, now - span.first) + step.fewest_months()
+  length = (span.months() + months).clamp(shortest, max_stage_months)
 
   // allow(slow-guard): There are 8 phases at most.
   match step {
@@ -288,7 +303,8 @@ pub fn Schedule.stretch(edit self, step: Step, months: Int, now: Month) {
 }
 
 // Moves all the work that's left. That changes the start if no month of work is over yet, and
-// otherwise the length of the step that's under way.
+// otherwise the length of the step that's under way. A later phase that starts this month is still
+// held back by its wait.
 pub fn Schedule.shift(edit self, months: Int, now: EnteredMonth) {
   claim @is_shifted(old self, months, now)
   claim every month in 0..=now { @has_same_past(old self, month) }
@@ -297,6 +313,9 @@ pub fn Schedule.shift(edit self, months: Int, now: EnteredMonth) {
   if @start >= now {
     @start = (@start + months).clamp(now, last_month)
   } else if @step_in(now) is some(step) {
-    @stretch(step, months, now)
+    match step {
+      :phase(at) if @can_stretch(:wait(at), now) => @stretch(:wait(at), months, now)
+      else => @stretch(step, months, now)
+    }
   }
 }

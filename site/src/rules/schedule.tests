@@ -71,3 +71,41 @@ test "each phase follows its wait, in which nothing is paid" {
   schedule = phased_oak().schedule
   expect (schedule.step_in(month(text)), schedule.spent_before(month(text))) == (step, spent)
 }
+
+test "a drag changes the first phase's length, and a later one's wait and then its length" {
+  (now, expected) = each(
+    ("2027-03", [8, 3, 4, 2, 5]),
+    ("2027-08", [8, 3, 4, 2, 5]),
+    ("2027-09", [6, 5, 4, 2, 5]),
+    ("2027-12", [6, 5, 4, 2, 5]),
+    ("2028-01", [6, 3, 6, 2, 5]),
+    ("2028-04", [6, 3, 4, 4, 5]),
+    ("2028-10", [6, 3, 4, 2, 7]),
+    ("2028-11", [6, 3, 4, 2, 5]),
+  )
+
+  var schedule = phased_oak().schedule
+  schedule.shift(2, month(now))
+  expect lengths(schedule)[4..] == expected
+}
+
+test "a wait lasts from 0 to 120 months, and moves until a month of its phase is over" {
+  (now, months, wait) = each(
+    ("2027-01", -500, 0),
+    ("2027-01", 500, 120),
+    ("2027-10", -500, 1),
+    ("2027-12", -1, 3),
+    ("2027-12", 1, 4),
+    ("2028-01", 1, 3),
+  )
+
+  var schedule = phased_oak().schedule
+  schedule.stretch(:wait(1), months, month(now))
+  expect lengths(schedule)[4..] == [6, wait, 4, 2, 5]
+}
+
+test "a step that the schedule doesn't have isn't moved" {
+  var schedule = phased_oak().schedule
+  schedule.stretch(each(Step.wait(0), Step.wait(3), Step.phase(3)), 1, month("2027-01"))
+  expect schedule == phased_oak().schedule
+}
