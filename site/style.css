@@ -74,8 +74,9 @@ span.tick { color: var(--muted-foreground); }
 .figures > div { display: flex; justify-content: space-between; gap: 8px; }
 .figures dt { color: var(--muted-foreground); font-weight: 400; }
 .figures dd { margin: 0; font-weight: 600; white-space: nowrap; }
-.figures .total { padding-top: 4px; border-top: 1px solid var(--input); }
+.figures .total { flex-wrap: wrap; row-gap: 2px; padding-top: 4px; border-top: 1px solid var(--input); }
 .figures .total > * { color: var(--foreground); font-size: 16px; font-weight: 700; }
+.figures .total > .kept { width: 100%; font-size: 13px; font-weight: 400; white-space: normal; }
 
 dialog h2 { font: 700 22px var(--serif); }
 footer .delete { margin-right: auto; }

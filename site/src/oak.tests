@@ -3,7 +3,7 @@ import clock { FakeClock }
 import json
 import test_tabs { BrowserTab, css }
 import ./rules/board { Board }
-import ./visits { open_board, read_all, until }
+import ./visits { open_board, read_all, ready, until }
 
 with Clock = FakeClock(), test_tabs
 
@@ -51,3 +51,13 @@ pub fn sums_asked(tab: BrowserTab) -> List<Text> {
 }
 
 pub fn spent_and_lost(tab: BrowserTab) -> List<Text> { read_all(tab, ".details .exit dd")[1..3] }
+
+pub fn ready_months(tab: BrowserTab) -> List<Text> {
+  ready(tab, "Oak").split(',').list().map(it => Text(it.trim()))
+}
+
+// The lots that the chart gives Alder in a month such as "Apr 2028".
+pub fn available_in(tab: BrowserTab, month: Str) -> Int? {
+  tip = try tab.attribute(css(".month[data-tip^='{month}']"), "data-tip")
+  tip.words().list()[2].to_int()
+}

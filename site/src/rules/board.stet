@@ -153,6 +153,13 @@ pub fn Board.restore(edit self, id: Int) {
     @parcels[i] == if before.id == id { Parcel { ..before, abandoned_on: none } } else { before }
   }
 
+  // No phase's lots are taken from its town.
+  claim every i, before in old @parcels {
+    every at in 0..before.schedule.phases.size {
+      before.is_given_up(at) or not @parcels[i].is_given_up(at)
+    }
+  }
+
   at = @parcels.find_where(parcel => parcel.id == id) else return
   @parcels[at].abandoned_on = none
 }

@@ -27,12 +27,48 @@ pub fn Parcel.is_active(self) -> Bool { @abandoned_on is none }
 // Whether there's work left, which could be delayed or abandoned.
 pub fn Parcel.is_open(self, now: Month) -> Bool { @is_active() and now < @schedule.ready() }
 
+// Abandoning keeps the phases that were ready in or before that month, but never the last.
+pub spec fn Parcel.is_given_up(self, at: Int) -> Bool {
+  @abandoned_on is some(day)
+    and (at == @schedule.phases.size - 1 or month_of(day) < @schedule.phase_ready(at))
+}
+
+// How many phases walking away on this day keeps. They're the first ones.
+pub fn Parcel.phases_kept_on(self, day: time.Date) -> Int {
+  claim 0 <= result < @schedule.phases.size
+  claim every at in 0..@schedule.phases.size - 1 {
+    (at < result) == (@schedule.phase_ready(at) <= month_of(day))
+  }
+
+  var kept = 0
+  while kept < @schedule.phases.size - 1 and @schedule.phase_ready(kept) <= month_of(day) {
+    kept += 1
+  }
+
+  kept
+}
+
+// Whether a phase's lots go to the town.
+pub fn Parcel.supplies(self, at: Int) -> Bool {
+  require 0 <= at < @schedule.phases.size
+  claim result == not @is_given_up(at)
+
+  day = @abandoned_on else return true
+  at < @phases_kept_on(day)
+}
+
 // The lots that the parcel gives its town after one month, and in or before another.
 pub spec fn Parcel.lots_supplied(self, after: Int, month: Int) -> Int {
   range_list(0, @schedule.phases.size).sum(at => {
-    is_supplied = @abandoned_on is none and after < @schedule.phase_ready(at) <= month
+    is_supplied = not @is_given_up(at) and after < @schedule.phase_ready(at) <= month
     if is_supplied { @schedule.phases[at].lots } else { 0 }
   })
+}
+
+// However long a town waits, it gets no lot twice, and none before the first phase's work ends.
+pub proof fn no_lot_arrives_twice(parcel: Parcel, after: Month, month: Month) {
+  claim 0 <= parcel.lots_supplied(after, month) <= parcel.schedule.lots()
+  claim if month < parcel.schedule.phase_ready(0) { parcel.lots_supplied(after, month) == 0 }
 }
 
 pub fn Parcel.lots_arriving(self, month: Month) -> Int {
@@ -40,7 +76,7 @@ pub fn Parcel.lots_arriving(self, month: Month) -> Int {
 
   var lots = 0
   for at, phase in @schedule.phases {
-    if @schedule.phase_ready(at) == month and @is_active() { lots += phase.lots }
+    if @schedule.phase_ready(at) == month and @supplies(at) { lots += phase.lots }
   }
 
   lots
@@ -124,6 +160,34 @@ pub fn Parcel.exit_on(self, day: time.Date) -> Exit {
   Exit { forfeited, spent, refunded: @contract.paid_on(day) - forfeited }
 }
 
+// The finished lots that walking away keeps, and how much of the loss went into them.
+pub data Kept { lots: Int, cost: Int }
+
+pub fn Parcel.kept_on(self, day: time.Date) -> Kept? {
+  // That's their phases' cost, and their share by lots of all that came before site work.
+  spec finished = @schedule.phases[..@phases_kept_on(day)]
+  spec shared = @contract.price + @schedule.stages.sum(work => work.cost)
+  claim (result is none) == finished.is_empty()
+  claim if result is some(kept) {
+    kept.lots == finished.sum(phase => phase.lots)
+      and kept.cost
+        == finished.sum(phase => phase.work.cost) + shared * kept.lots / @schedule.lots()
+  }
+
+  // They're the lots that the town keeps, and no more went into them than was lost.
+  claim if @abandoned_on == day {
+    (result?.lots else 0) == @lots_supplied(0, @schedule.ready())
+  }
+
+  claim if result is some(kept) { 0 <= kept.cost <= @loss_on(day) }
+
+  phases = @schedule.phases[..@phases_kept_on(day)]
+  if phases.is_empty() { return none }
+  lots = phases.sum(phase => phase.lots)
+  for_land = @contract.price + @schedule.spent_before(@schedule.end_of(:purchase))
+  Kept { lots, cost: phases.sum(phase => phase.work.cost) + for_land * lots / @schedule.lots() }
+}
+
 // Money that's lost on one day is never won back by waiting.
 pub proof fn waiting_never_lowers_the_loss(parcel: Parcel, earlier: Day, later: Day) {
   require earlier <= later
@@ -202,6 +266,15 @@ pub fn Parcel.abandon(edit self, today: Day) {
 
   // Abandoning it again can't move the day, and so can't add to the loss.
   claim (old self).is_active() or identical(self, old self)
+
+  // The town keeps every lot that's finished, and gets no more.
+  claim every month in 0..=month_of(today) {
+    @lots_supplied(0, month) == (old self).lots_supplied(0, month)
+  }
+
+  claim if (old self).is_open(month_of(today)) {
+    @lots_supplied(month_of(today), @schedule.ready()) == 0
+  }
 
   if @is_open(month_of(today)) { @abandoned_on = today }
 }

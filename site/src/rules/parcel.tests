@@ -1,4 +1,4 @@
-import ./examples { day, month, orchard }
+import ./examples { day, month, orchard, phased_oak }
 
 test "a deposit is refunded until the day that it becomes nonrefundable" {
   expect orchard().exit_on(day("2027-03-20"))
@@ -56,4 +56,17 @@ test "a late closing is flagged until the parcel closes or is abandoned" {
   expect not parcel.will_close_late(day("2027-12-01"))
   parcel.abandon(day("2027-04-01"))
   expect not parcel.will_close_late(day("2027-04-01"))
+}
+
+test "the last phase is never kept, even if it was ready before the day of abandoning" {
+  expect orchard().kept_on(day("2030-01-01")) is none
+  expect phased_oak().kept_on(day("2030-01-01")) == Kept { lots: 70, cost: 3_645_777 }
+}
+
+test "the share of the largest sums is exact" {
+  var oak = phased_oak()
+  oak.contract.price = 10_000_000_000
+  for edit work in oak.schedule.stages { work.cost = 10_000_000_000 }
+  oak.schedule.phases[0].lots = 99_949
+  expect oak.kept_on(day("2027-09-01")) == Kept { lots: 99_949, cost: 49_976_199_749 }
 }

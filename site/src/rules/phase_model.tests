@@ -1,4 +1,5 @@
 // Phases, compared with a slow model that writes out what's done in each month.
+import ./calendar { last_day_of }
 import ./examples { lengths, month, orchard }
 import ./parcel { Parcel }
 import ./schedule { Phase, Work }
@@ -10,13 +11,13 @@ type Position = Int where 0 <= it <= 18
 data Section { wait: Few, extra_months: Few, extra_lots: Few }
 type Sections = List<Section> where 1 <= it.size <= 8
 
-type Action = pass_months(Few) | drag(Travel) | drag_end(Position, Travel)
+type Action = pass_months(Few) | drag(Travel) | drag_end(Position, Travel) | abandon | restore
 
 // A stage, a wait or a phase. Only a phase has lots, and only a wait has no cost.
 data Piece { months: Int, planned: Int, cost: Int = 0, lots: Int = 0 }
 
 // Months are numbered from the offer's.
-type Model { pieces: List<Piece>, now: Int }
+type Model { pieces: List<Piece>, now: Int, abandoned: Int? = none }
 
 // Which piece each month goes to.
 fn Model.calendar(self) -> List<Int> {
@@ -44,7 +45,7 @@ fn Model.spent(self) -> Int {
 fn Model.lots_by(self, until: Int) -> Int {
   var lots = 0
   for i, piece in @pieces {
-    if @is_over(i, until) { lots += piece.lots }
+    if @is_over(i, min(until, @abandoned else until)) { lots += piece.lots }
   }
 
   lots
@@ -65,6 +66,7 @@ fn Model.changed(self, i: Int, months: Int) -> Model? {
 }
 
 fn Model.drag_end(edit self, i: Int, months: Int) {
+  if @abandoned is not none { return }
   for _ in 0..months.abs() { self = @changed(i, months / months.abs()) else break }
 }
 
@@ -129,10 +131,23 @@ test "phases agree with a plain model, whatever is done to them" (
         parcel.delay(:end_of(parcel.schedule.steps()[i]), months, start + model.now)
         model.drag_end(i, months)
       }
+      :abandon => {
+        parcel.abandon(last_day_of(start + model.now))
+        if model.abandoned is none and model.now < model.calendar().size {
+          model.abandoned = model.now
+        }
+      }
+      :restore => {
+        parcel.abandoned_on = none
+        model.abandoned = none
+      }
     }
 
     expect lengths(parcel.schedule) == model.pieces.map(it => it.months)
     expect parcel.schedule.spent_before(start + model.now) == model.spent()
+    if parcel.abandoned_on is some(day) {
+      expect (parcel.kept_on(day)?.lots else 0) == model.lots_by(model.now)
+    }
   }
 
   for i in 1..model.calendar().size + 2 {

@@ -40,7 +40,7 @@ pub view ImpactCard(before: Parcel, board: Board, end: Month) {
       }
     </ul>
     if after.abandoned_on is some(day) {
-      <ExitFigures exit={after.exit_on(day)}/>
+      <ExitFigures parcel={after} day={day}/>
     } else {
       <MoveFigures before={before} after={after}/>
     }

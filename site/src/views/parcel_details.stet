@@ -56,12 +56,12 @@ pub view ParcelDetails(parcel: Parcel) {
 view Leaving(parcel: Parcel) {
   if parcel.abandoned_on is some(day) {
     <h3>"Abandoned on {day_text(day)}"</h3>
-    <ExitFigures exit={parcel.exit_on(day)}/>
+    <ExitFigures parcel={parcel} day={day}/>
     // This is away from where Abandon was, so that a double click doesn't press both.
     <button class="small restore" on.click={plan.restore(parcel.id)}>"Restore"</button>
   } else if parcel.is_open(clock.now) {
     <h3>"If you walk away today"</h3>
-    <ExitFigures exit={parcel.exit_on(clock.today)}/>
+    <ExitFigures parcel={parcel} day={clock.today}/>
     <button class="small danger" on.click={plan.abandon(parcel.id)}>"Abandon parcel"</button>
   } else {
     <p>

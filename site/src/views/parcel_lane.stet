@@ -59,7 +59,7 @@ view Bar(parcel: Parcel, axis: Axis) {
     tabindex="0"
     aria-label="Move {parcel.name}"
     aria-valuenow={max(0, parcel.schedule.ready() - clock.now)}
-    aria-valuetext="Lots ready {month_text(parcel.schedule.ready())}"
+    aria-valuetext="Lots ready {ready_months(parcel.schedule)}"
     aria-readonly={not parcel.is_open(clock.now)}
     style.left="{axis.at(parcel.schedule.start)}%"
     style.width="{axis.width(@length)}%"
@@ -86,6 +86,10 @@ view Bar(parcel: Parcel, axis: Axis) {
     }
     <span class="lots-ready">{words.lots(parcel.schedule.lots())}</span>
   </div>
+}
+
+fn ready_months(schedule: Schedule) -> Text {
+  List.filled_by(schedule.phases.size, at => month_text(schedule.phase_ready(at))).join(", ")
 }
 
 // The months of a step that are off the left of the board. Its name is centered in the rest.
