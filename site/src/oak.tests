@@ -2,8 +2,10 @@
 import clock { FakeClock }
 import json
 import test_tabs { BrowserTab, css }
+import time
 import ./rules/board { Board }
-import ./visits { open_board, read_all, ready, until }
+import ./rules/calendar { month_of, month_text }
+import ./visits { open_board, percent, read_all, ready, until }
 
 with Clock = FakeClock(), test_tabs
 
@@ -60,4 +62,20 @@ pub fn ready_months(tab: BrowserTab) -> List<Text> {
 pub fn available_in(tab: BrowserTab, month: Str) -> Int? {
   tip = try tab.attribute(css(".month[data-tip^='{month}']"), "data-tip")
   tip.words().list()[2].to_int()
+}
+
+// Each gap's missed sales and months, going by where its band lies among the board's 39 months.
+pub fn gaps_shown(tab: BrowserTab) -> List<Text> {
+  labels = read_all(tab, ".gap-label b")
+  List.filled_by(labels.size, i => {
+    band = ".gap-band:nth-child({i + 1})"
+    first = month_of(time.date(Clock.now())) - 3 + months_along(tab, band, "left")
+    last = first + months_along(tab, band, "width") - 1
+    "{labels[i].replace("−", "")} from {month_text(first)} to {month_text(last)}"
+  })
+}
+
+fn months_along(tab: BrowserTab, selector: Str, property: Str) -> Int {
+  share = percent(tab, selector, property).to_float() else panic("that isn't a number")
+  (share * 0.39).round().to_int() else panic("that isn't finite")
 }

@@ -13,7 +13,7 @@ pub const form_id = "editor"
 
 live has_typing = form_state.is_dirty(form_id)
 
-fn new_id() -> Int { Random.below(1 << 50) }
+pub fn new_id() -> Int { Random.below(1 << 50) }
 
 pub fn add_town() { @open = :town(new_id()) }
 

@@ -10,7 +10,7 @@ import ../rules/calendar { Month, year_month }
 import ../rules/contract { Contract }
 import ../rules/parcel_entry { ParcelEntry, PhaseEntry, WorkEntry, entry_for }
 import ../rules/saving { LossChange, save_parcel }
-import ../rules/schedule { Length, Stage }
+import ../rules/schedule { Length, Stage, max_phases }
 import ../state/clock
 import ../state/editor
 import ../state/plan
@@ -106,12 +106,12 @@ pub view ParcelForm(id: Int) {
             for town in plan.saved.towns { <option value={town.id}>{town.name}</option> }
           </select>
         </label>
-        <label>"Lots" <input inputmode="numeric" value={edit @draft.phases[0].lots}/></label>
         <label>
           "Offer starts" <input type="month" placeholder="2027-03" value={edit @draft.start}/>
         </label>
       </div>
       <StageFields draft={edit @draft}/>
+      <PhaseFields phases={edit @draft.phases}/>
       if not @is_new { <MistakeBox is_mistake={edit @draft.is_mistake}/> }
       <ContractFields contract={edit @draft.contract}/>
       <footer>
@@ -135,12 +135,67 @@ view StageFields(edit draft: Draft<ParcelEntry?>) {
         <WorkFields name={stage.label} work={edit @draft.stages[i]}/>
       </div>
     }
-    <div class="stage">
-      <b class="stage-site_work">"Site work"</b>
-      <WorkFields name="Site work" work={edit @draft.phases[0].work}/>
-    </div>
   </div>
   <small class="muted">"A stage's cost is its fees and work, without the price of the land."</small>
+}
+
+// A parcel's only phase is just its site work, and is labeled so.
+view PhaseFields(edit phases: Draft<List<PhaseEntry>>) {
+  // The phase that was added last, whose first field gets the focus.
+  var added: Int? = none
+
+  fn add() {
+    id = editor.new_id()
+    add_phase(edit @phases, id)
+    @added = id
+  }
+
+  <div class="phases" tabindex="-1" form-part={edit @phases}>
+    for i, phase in @phases {
+      name = if @phases.size == 1 { "Site work" } else { "Phase {i + 1}" }
+      <div class="fields phase">
+        <b class="stage-site_work">{name}</b>
+        if i > 0 {
+          <label>
+            "Wait (months)"
+            <input
+              inputmode="numeric"
+              aria-label="{name} wait"
+              autofocus={phase.id.value() == @added}
+              value={edit @phases[i].wait}
+            />
+          </label>
+        }
+        <label class="lots">
+          "Lots"
+          <input
+            inputmode="numeric"
+            aria-label={if @phases.size == 1 { "Lots" } else { "{name} lots" }}
+            value={edit @phases[i].lots}
+          />
+        </label>
+        <WorkFields name={name} work={edit @phases[i].work}/>
+        if i > 0 {
+          <button
+            type="button"
+            class="ghost icon"
+            aria-label="Remove phase {i + 1}"
+            on.click={if event.click_count < 2 { _ = @phases.remove(i) }}
+          >
+            <Icon name={icons.trash}/>
+          </button>
+        }
+      </div>
+    }
+    <div class="row">
+      <button type="button" class="small" disabled={@phases.size >= max_phases} on.click={add()}>
+        "Add a phase"
+      </button>
+      <small class="muted">
+        "Up to {max_phases} phases. Each one's wait runs from the end of the one before."
+      </small>
+    </div>
+  </div>
 }
 
 view WorkFields(name: Str, edit work: Draft<WorkEntry>) {
@@ -157,7 +212,7 @@ view MistakeBox(edit is_mistake: Draft<Bool>) {
       "The old length was a mistake"
     </label>
     <small id="mistake-hint" class="muted">
-      "Tick this to spread a retyped stage's cost anew, even over the months that are past."
+      "Tick this to spread a retyped stage's or phase's cost anew, even over the months that are past."
     </small>
   </div>
 }

@@ -53,7 +53,7 @@ pub view TownForm(id: Int) {
           on.input={@held_offer = @offered}
         />
         <small id="stock-hint">
-          "Those unsold when this month began, including any from finished parcels."
+          "Those unsold when this month began, including any from finished parcels and phases."
         </small>
       </label>
       <label>
