@@ -61,6 +61,11 @@ test "a correction can keep another phase, but never the last" {
   expect sums_asked(tab) == ["$3,716,000", "$4,616,000"]
   tab.click("Save it")
   expect ready_months(tab) == ["Sep 2026", "Apr 2027", "Nov 2027"]
+  expect read_all(tab, ".phase-lots") == [
+    "40 lots, ready Sep 2026",
+    "30 lots, ready Apr 2027",
+    "20 lots given up, planned for Nov 2027",
+  ]
   expect loss(tab) == ["$4,616,000", kept_70] and available_in(tab, "Feb 2028") == 0
 
   // January 2027's count has phase 1, and only phase 2 arrives after it.

@@ -4,6 +4,7 @@ import ../rules/board { Board }
 import ../rules/calendar { Month, day_text, month_text }
 import ../rules/cash { committed_before_permits, to_pay_in_a_year }
 import ../rules/parcel { Parcel }
+import ../rules/schedule { Schedule }
 import ../rules/supply { as_before, gaps_opened, outlook }
 import ../state/clock
 import ../state/drag
@@ -74,13 +75,25 @@ view SupplyEffects(before: Parcel, board: Board, end: Month) {
   }
 }
 
+// The phases that moved. If none did, it's the last, which the headline goes by.
+fn phases_to_list(before: Schedule, after: Schedule) -> List<Int> {
+  moved = List
+    .filled_by(after.phases.size, at => at)
+    .filter(at => before.phase_ready(at) != after.phase_ready(at))
+  if moved.is_empty() { [after.phases.size - 1] } else { moved }
+}
+
 view MoveFigures(before: Parcel, after: Parcel) {
   <dl class="figures">
-    <Change
-      label="Lots ready"
-      from={month_text(before.schedule.ready())}
-      to={month_text(after.schedule.ready())}
-    />
+    for at in phases_to_list(before.schedule, after.schedule) {
+      <Change
+        label={
+          if after.schedule.phases.size == 1 { "Lots ready" } else { "Lots ready, phase {at + 1}" }
+        }
+        from={month_text(before.schedule.phase_ready(at))}
+        to={month_text(after.schedule.phase_ready(at))}
+      />
+    }
     <div>
       <dt>"Committed so far"</dt><dd>{words.short_dollars(after.exit_on(clock.today).lost())}</dd>
     </div>

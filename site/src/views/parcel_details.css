@@ -13,3 +13,5 @@ li { display: flex; align-items: center; gap: 4px; min-height: 24px; margin: 0; 
 time { width: 88px; }
 .swatch { margin-right: 3px; }
 .length { min-width: 40px; text-align: center; }
+.phase-lots { min-height: 0; padding: 0 0 4px 19px; font-size: 12px; }
+.phase-lots:not(.muted) { color: var(--lots); font-weight: 600; }

@@ -30,7 +30,10 @@ pub view ParcelDetails(parcel: Parcel) {
   <section>
     <h3>"Stages"</h3>
     <ul>
-      for i, step in parcel.schedule.steps() key i { <StepRow parcel={parcel} step={step}/> }
+      for i, step in parcel.schedule.steps() key i {
+        <StepRow parcel={parcel} step={step}/>
+        if step is :phase(at) { <PhaseLots parcel={parcel} at={at}/> }
+      }
     </ul>
   </section>
   <section>
@@ -83,7 +86,7 @@ view StepRow(parcel: Parcel, step: Step) {
   <li class="stage-row">
     <span class="swatch stage-{shade_of(step).name}"></span>
     <span class="grow">{name}</span>
-    <small class="muted">"to {month_text(span.end - 1)}"</small>
+    if span.months() > 0 { <small class="muted">"to {month_text(span.end - 1)}"</small> }
     <button
       class="ghost icon small"
       aria-label="Shorten {name}"
@@ -101,5 +104,18 @@ view StepRow(parcel: Parcel, step: Step) {
     >
       <Icon name={icons.plus}/>
     </button>
+  </li>
+}
+
+view PhaseLots(parcel: Parcel, at: Int) {
+  lots = words.lots(parcel.schedule.phases[at].lots)
+  ready = month_text(parcel.schedule.phase_ready(at))
+
+  <li class="phase-lots" class.muted={not parcel.supplies(at)}>
+    if parcel.supplies(at) {
+      "{lots}, ready {ready}"
+    } else {
+      "{lots} given up, planned for {ready}"
+    }
   </li>
 }

@@ -43,7 +43,12 @@ pub fn status(parcel: Parcel, now: Month) -> Text {
   if not parcel.is_active() { return "Abandoned" }
   if now < parcel.schedule.start { return "Not started" }
   step = parcel.schedule.step_in(now) else return "Finished"
-  step_name(parcel.schedule, step)
+  count = parcel.schedule.phases.size
+  match step {
+    :wait(at) => "Waiting for phase {at + 1}"
+    :phase(at) if count > 1 => "Phase {at + 1} of {count}"
+    else => step_name(parcel.schedule, step)
+  }
 }
 
 pub fn countdown(day: time.Date, today: time.Date) -> Text {
