@@ -103,6 +103,21 @@ test "the headline goes by the last phase, and the card gives just those that mo
   expect stored_board(tab) == phased_board()
 }
 
+test "the end of a phase or of a wait can be dragged, and the later phases follow" {
+  (position, months, expected) = each(
+    (5, 2, [8, 3, 4, 2, 5]),
+    (6, 2, [6, 5, 4, 2, 5]),
+    (6, -5, [6, 0, 4, 2, 5]),
+    (7, -1, [6, 3, 3, 2, 5]),
+    (8, 1, [6, 3, 4, 3, 5]),
+    (9, 3, [6, 3, 4, 2, 8]),
+  )
+
+  tab = open_oak("2027-01-08")
+  drag(tab, ".stage:nth-child({position}) .handle", months)
+  expect site_work(tab) == expected
+}
+
 test "a phase that another tab removes in the middle of its drag is let go" {
   (tab, other) = (open_oak("2027-01-08"), open_tab("/"))
   hold(tab, "#parcel-1 .stage:nth-child(9) .handle", 2)

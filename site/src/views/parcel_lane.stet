@@ -1,4 +1,5 @@
-// One parcel on the board: its stages as a bar, with its contract's dates pinned above them.
+// One parcel on the board: its stages as a bar, with its contract's dates pinned above them. Each
+// later phase is a row further down, so that there's room for its lots however short it is.
 import page
 import ../rules/calendar { month_text }
 import ../rules/parcel { Grip, Parcel }
@@ -18,6 +19,7 @@ pub view ParcelLane(parcel: Parcel, axis: Axis) {
     id="parcel-{parcel.id}"
     class.selected={selection.parcel_id == parcel.id}
     class.abandoned={not parcel.is_active()}
+    style.--rows={row_of(parcel.schedule, parcel.schedule.phases.size - 1, axis) + 1}
   >
     <div class="lane-label">
       <button class="plain name" on.click={selection.select(parcel.id)}>{parcel.name}</button>
@@ -54,6 +56,7 @@ view Bar(parcel: Parcel, axis: Axis) {
 
   <div
     class="bar"
+    class.phased={parcel.schedule.phases.size > 1}
     class.held={drag.held?.id == parcel.id}
     role="slider"
     tabindex="0"
@@ -71,21 +74,58 @@ view Bar(parcel: Parcel, axis: Axis) {
   >
     for i, step in parcel.schedule.steps() key i {
       span = parcel.schedule.span(step)
+      row = match step {
+        :stage(_) => 0
+        :wait(at) | :phase(at) => row_of(parcel.schedule, at, axis)
+      }
+
       <div
         class="stage stage-{shade_of(step).name}"
+        class.supplied={step is :phase(at) and parcel.supplies(at)}
+        style.--row={row}
         style.width="{share(span.months(), @length)}%"
         style.padding-left="{share(hidden_months(span, axis), @length)}%"
         data-tip={describe(parcel.schedule, step)}
       >
-        <span class="stage-name">{words.step_name(parcel.schedule, step)}</span>
+        <span class="stage-name">
+          if step is :wait(_) { "Wait" } else { {words.step_name(parcel.schedule, step)} }
+        </span>
+        if step is :phase(at) and parcel.schedule.phases.size > 1 {
+          <span class="phase-number">"{at + 1}"</span>
+        }
         if parcel.is_active() and parcel.schedule.can_stretch(step, clock.now) {
           // This hears the press before the bar does, so its grip is the one that's held.
           <span class="handle" on.pointerdown={grab(:end_of(step), event)}></span>
         }
       </div>
     }
-    <span class="lots-ready">{words.lots(parcel.schedule.lots())}</span>
+    for at, phase in parcel.schedule.phases {
+      if is_bygone(parcel.schedule, at, axis) { continue }
+      ready = parcel.schedule.phase_ready(at)
+      <span
+        class="lots-ready"
+        class.supplied={parcel.supplies(at)}
+        style.--row={row_of(parcel.schedule, at, axis)}
+        style.left="{share(ready - parcel.schedule.start, @length)}%"
+      >
+        {words.lots(phase.lots)}
+      </span>
+    }
   </div>
+}
+
+// Whether a phase ended off the left of the board, and leaves its row to the next one.
+fn is_bygone(schedule: Schedule, at: Int, axis: Axis) -> Bool {
+  at < schedule.phases.size - 1 and schedule.phase_ready(at) < axis.first
+}
+
+fn row_of(schedule: Schedule, at: Int, axis: Axis) -> Int {
+  var row = 0
+  for earlier in 0..at {
+    if not is_bygone(schedule, earlier, axis) { row += 1 }
+  }
+
+  row
 }
 
 fn ready_months(schedule: Schedule) -> Text {

@@ -1,4 +1,6 @@
-import test_tabs { css }
+import test_tabs { BoundingBox, css }
+import ../rules/examples { day, month, phased_board, phased_oak }
+import ../rules/schedule { Phase, Work }
 import ../visits { open_board, percent, read_all, ready }
 
 with test_tabs
@@ -39,4 +41,50 @@ test "only a plain arrow moves a parcel" {
 
   tab.press_in("Move Meadow", "right")
   expect ready(tab, "Meadow") == "Jul 2028"
+}
+
+test "each phase is drawn with its lots, and each wait as a line" {
+  tab = open_board(board: phased_board())
+  expect read_all(tab, ".lots-ready") == ["40 lots", "30 lots", "20 lots"]
+
+  // Oak's bar has 29 months. Phase 2 is ready after 22 of them, and waits for 3.
+  expect percent(tab, ".lots-ready:nth-child(11)", "left") == "75.9"
+  expect percent(tab, ".bar .stage-wait:nth-child(6)", "width") == "10.3"
+  expect tab.attribute(css(".bar .stage-wait:nth-child(6)"), "data-tip")
+    == "Wait for phase 2: 3 months from Sep 2027, with nothing to pay"
+  expect tab.attribute(css(".bar .stage-site_work:nth-child(7)"), "data-tip")
+    == "Phase 2: 4 months from Dec 2027, $800,000"
+}
+
+test "eight short phases hide none of one another's lots, even on a phone" {
+  var oak = phased_oak()
+  work = Work { planned: 1, months: 1, cost: 0 }
+  oak.schedule.phases = List.filled_by(8, id => Phase { id, wait: id % 2, lots: 12_500, work })
+  tab = open_board(board: phased_board(oak: oak))
+  tab.click("8 years")
+  tab.resize(each(390, 1440), 1000)
+  lane = tab.bounding_box(css("#parcel-1"))
+  parts = tab.bounding_boxes(css(".lots-ready, .bar .stage-site_work"))
+  flags = tab.bounding_boxes(css(".lots-ready"))
+  expect flags.size == 8 and not tab.overflows_horizontally(css("html"))
+  for flag in flags {
+    middle = BoundingBox { ..flag, x: flag.x + 1.0, width: flag.width - 2.0 }
+    expect parts.count(it => it.overlaps(middle)) == 1
+    expect flag.y + flag.height <= lane.y + lane.height
+  }
+}
+
+test "a phase that ended before the board begins takes no row" {
+  var oak = phased_oak()
+  oak.schedule.start = month("2025-06")
+  tab = open_board(board: phased_board(oak: oak))
+  expect read_all(tab, ".lots-ready") == ["30 lots", "20 lots"]
+  expect tab.bounding_box(css("#parcel-1")).height == 75.0
+}
+
+test "an abandoned parcel's finished phases aren't grayed" {
+  var oak = phased_oak()
+  oak.schedule.start = month("2025-10")
+  oak.abandon(day("2027-03-01"))
+  expect read_all(open_board(board: phased_board(oak: oak)), ".lots-ready.supplied") == ["40 lots"]
 }
