@@ -1,5 +1,5 @@
 import test_tabs { css, open_tab }
-import ./rules/examples { month, orchard, two_towns }
+import ./rules/examples { month, oak_in_eight, orchard, phased_board, two_towns }
 import ./rules/supply { Town }
 import ./visits { open_board, percent, read_all }
 
@@ -42,6 +42,14 @@ test "the chart draws the lots, their arrivals and the gaps" {
   expect percent(tab, ".gap-band", "left") == "20.5"
   expect percent(tab, ".gap-band", "width") == "79.5"
   expect percent(tab, "[aria-label=Birch] .month:nth-child(6) .short", "height") == "50.0"
+}
+
+test "lots that arrive in neighboring months are written clear of one another" {
+  tab = open_board(board: phased_board(oak: oak_in_eight(12)))
+  tab.resize(390, 800)
+  tab.click(each("3 years", "5 years"))
+  labels = tab.bounding_boxes(css(".arrival"))
+  expect labels.size == 8 and labels.all(label => labels.count(it => it.overlaps(label)) == 1)
 }
 
 test "looking further ahead finds a later shortage" {

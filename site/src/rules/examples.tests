@@ -94,6 +94,13 @@ pub fn phased_oak() -> Parcel {
   }
 }
 
+// Oak with eight phases of a month each, and a month's wait before every other one.
+pub fn oak_in_eight(lots: Lots) -> Parcel {
+  var oak = phased_oak()
+  oak.schedule.phases = List.filled_by(8, id => Phase { id, wait: id % 2, lots, work: work(1, 0) })
+  oak
+}
+
 pub fn phased_board(oak: Parcel = phased_oak()) -> Board {
   var board = Board()
   board.put_town(Town { id: 1, name: "Alder", pace: 5, stock: 20, counted: month("2027-01") })

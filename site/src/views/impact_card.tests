@@ -1,4 +1,5 @@
 import test_tabs { css }
+import ../rules/examples { oak_in_eight, phased_board }
 import ../visits { hold, open_board, percent, read_all, ready }
 
 with test_tabs
@@ -71,4 +72,14 @@ test "putting back an abandonment keeps the delay that came before it" {
   tab.click("Put it back")
   expect ready(tab, "Orchard") == "Feb 2028"
   expect read_all(tab, "[aria-label=Alder] .badge") == ["Runs out Dec 2027"]
+}
+
+test "on a phone, a card for eight phases keeps its buttons in sight, and leaves room for the details" {
+  tab = open_board(board: phased_board(oak: oak_in_eight(3)))
+  tab.resize(390, 700)
+  tab.click(css("#parcel-1 .name"))
+  tab.click("Lengthen Phase 1")
+  expect read_all(tab, ".impact dt").count(it => it.starts_with("Lots ready")) == 8
+  button = tab.bounding_box("Put it back")
+  expect button.y + button.height <= 700.0 and tab.bounding_box(css(".details")).height > 100.0
 }

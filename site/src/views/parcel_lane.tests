@@ -1,6 +1,5 @@
 import test_tabs { BoundingBox, css }
-import ../rules/examples { day, month, phased_board, phased_oak }
-import ../rules/schedule { Phase, Work }
+import ../rules/examples { day, month, oak_in_eight, phased_board, phased_oak }
 import ../visits { open_board, percent, read_all, ready }
 
 with test_tabs
@@ -57,10 +56,7 @@ test "each phase is drawn with its lots, and each wait as a line" {
 }
 
 test "eight short phases hide none of one another's lots, even on a phone" {
-  var oak = phased_oak()
-  work = Work { planned: 1, months: 1, cost: 0 }
-  oak.schedule.phases = List.filled_by(8, id => Phase { id, wait: id % 2, lots: 12_500, work })
-  tab = open_board(board: phased_board(oak: oak))
+  tab = open_board(board: phased_board(oak: oak_in_eight(12_500)))
   tab.click("8 years")
   tab.resize(each(390, 1440), 1000)
   lane = tab.bounding_box(css("#parcel-1"))

@@ -14,6 +14,8 @@
   font-size: 11px; font-weight: 700; color: var(--success);
 }
 
+.arrival.crowded { margin-bottom: 1px; writing-mode: vertical-rl; font-size: 10px; line-height: 1; }
+
 .gap-label {
   position: absolute; top: 4px; display: flex; flex-wrap: wrap; justify-content: center; gap: 0 3px;
   font-size: 11px; line-height: 1.2; color: var(--destructive); pointer-events: none;

@@ -9,6 +9,15 @@ fn describe(supply: Supply) -> Text {
   "{month_text(supply.month)}: {words.lots(supply.available)} available, {supply.sold} sold{missed}"
 }
 
+// About how much of the board's width a digit takes, as a percentage.
+const digit_room = 0.9
+
+// Whether a month's new lots have to be written downward, to clear those of another month.
+fn is_crowded(supply: Supply, months: [Supply], axis: Axis) -> Bool {
+  room = digit_room * F64("+{supply.new_lots}".size)
+  months.count(it => it.new_lots > 0 and axis.width((it.month - supply.month).abs()) < room) > 1
+}
+
 // `earlier` has the same months as they were before the latest change, which are drawn in outline.
 pub view SupplyChart(months: List<Supply>, earlier: List<Supply>, axis: Axis) {
   live peak = (months + earlier).map(it => it.available).max() else 0
@@ -27,7 +36,7 @@ pub view SupplyChart(months: List<Supply>, earlier: List<Supply>, axis: Axis) {
             class.fresh={supply.new_lots > 0}
             style.height="{share(supply.available, @peak)}%"
           >
-            if supply.new_lots > 0 { <span class="arrival">"+{supply.new_lots}"</span> }
+            if supply.new_lots > 0 { <span class="arrival" class.crowded={is_crowded(supply, months, axis)}>"+{supply.new_lots}"</span> }
           </div>
           if earlier.get(i) is some(was) and was.available != supply.available {
             <div class="outline" style.height="{share(was.available, @peak)}%"></div>
