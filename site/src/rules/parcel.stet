@@ -74,9 +74,10 @@ pub proof fn no_lot_arrives_twice(parcel: Parcel, after: Month, month: Month) {
 pub fn Parcel.lots_arriving(self, month: Month) -> Int {
   claim 0 <= result == @lots_supplied(month - 1, month)
 
-  var lots = 0
+  var lots = 0, ready = @schedule.end_of(:purchase)
   for at, phase in @schedule.phases {
-    if @schedule.phase_ready(at) == month and @supplies(at) { lots += phase.lots }
+    ready += phase.wait + phase.work.months
+    if ready == month and @supplies(at) { lots += phase.lots }
   }
 
   lots
