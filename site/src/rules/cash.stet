@@ -29,6 +29,7 @@ pub fn to_pay_in_a_year(parcel: Parcel, today: time.Date) -> Int {
     contract.paid_on(last_day_of(last))
   }
 
+  prove for_land == land
   for_land + parcel.schedule.spent_before(last + 1) - parcel.paid_by(today)
 }
 
@@ -49,6 +50,8 @@ pub fn committed_before_permits(parcel: Parcel) -> Int {
   end = parcel.schedule.end_of(:permits)
   for_land = parcel.contract.nonrefundable_on(last_day_of(end - 1))
   prove for_land == nonrefundable.sum(deposit => deposit.amount)
+  prove every at in 0..schedule.phases.size { schedule.phase_due_before(at, end) == 0 }
+  prove range_list(0, schedule.phases.size).sum(at => schedule.phase_due_before(at, end)) == 0
   for_land + parcel.schedule.spent_before(end)
 }
 

@@ -4,7 +4,9 @@ import time
 import ./calendar { Day, EnteredMonth, Month, last_day_of, month_of }
 import ./contract { Contract }
 import ./parcel_v1 { ParcelV1 }
-import ./schedule { Schedule, Step, spending_only_grows }
+import ./schedule { Schedule, Step, finished_phases_are_paid_for, spending_only_grows }
+
+part proofs/parcel
 
 pub type Name = Text where not it.is_blank() and it.size <= 120, "Give a short name."
 
@@ -40,6 +42,9 @@ pub fn Parcel.phases_kept_on(self, day: time.Date) -> Int {
     (at < result) == (@schedule.phase_ready(at) <= month_of(day))
   }
 
+  claim never panics
+  claim terminates
+
   var kept = 0
   while kept < @schedule.phases.size - 1 and @schedule.phase_ready(kept) <= month_of(day) {
     kept += 1
@@ -57,12 +62,14 @@ pub fn Parcel.supplies(self, at: Int) -> Bool {
   at < @phases_kept_on(day)
 }
 
-// The lots that the parcel gives its town after one month, and in or before another.
+// The lots that a phase gives its town after one month, and in or before another.
+pub spec fn Parcel.lots_from_phase(self, at: Int, after: Int, month: Int) -> Int {
+  is_supplied = not @is_given_up(at) and after < @schedule.phase_ready(at) <= month
+  if is_supplied { @schedule.phases[at].lots } else { 0 }
+}
+
 pub spec fn Parcel.lots_supplied(self, after: Int, month: Int) -> Int {
-  range_list(0, @schedule.phases.size).sum(at => {
-    is_supplied = not @is_given_up(at) and after < @schedule.phase_ready(at) <= month
-    if is_supplied { @schedule.phases[at].lots } else { 0 }
-  })
+  range_list(0, @schedule.phases.size).sum(at => @lots_from_phase(at, after, month))
 }
 
 // However long a town waits, it gets no lot twice, and none before the first phase's work ends.
@@ -76,6 +83,10 @@ pub fn Parcel.lots_arriving(self, month: Month) -> Int {
 
   var lots = 0, ready = @schedule.end_of(:purchase)
   for at, phase in @schedule.phases {
+    invariant ready
+      == @schedule.end_of(:purchase) + @schedule.phases[..at].sum(it => it.wait + it.work.months)
+    invariant 0 <= lots == range_list(0, at).sum(i => @lots_from_phase(i, month - 1, month))
+
     ready += phase.wait + phase.work.months
     if ready == month and @supplies(at) { lots += phase.lots }
   }
@@ -183,9 +194,14 @@ pub fn Parcel.kept_on(self, day: time.Date) -> Kept? {
   claim if result is some(kept) { 0 <= kept.cost <= @loss_on(day) }
 
   phases = @schedule.phases[..@phases_kept_on(day)]
+  proof kept_phases_add_up(self, day, @schedule.phases.size)
   if phases.is_empty() { return none }
   lots = phases.sum(phase => phase.lots)
-  for_land = @contract.price + @schedule.spent_before(@schedule.end_of(:purchase))
+  for_land = @contract.price + @schedule.stages.sum(work => work.cost)
+  prove 0 < lots <= @schedule.lots()
+  prove 0 <= for_land * lots / @schedule.lots() <= for_land
+  prove @has_closed(day)
+  proof finished_phases_are_paid_for(@schedule, phases.size, month_of(day))
   Kept { lots, cost: phases.sum(phase => phase.work.cost) + for_land * lots / @schedule.lots() }
 }
 
@@ -238,16 +254,18 @@ pub fn Parcel.delay(edit self, grip: Grip, months: Int, now: EnteredMonth) {
     @lots_supplied(0, month) == (old self).lots_supplied(0, month)
   }
 
-  claim every at, phase in old @schedule.phases {
-    if (old @schedule).phase_ready(at) <= now {
-      @schedule.phases[at] == phase and @schedule.phase_ready(at) == (old @schedule).phase_ready(at)
-    }
-  }
+  claim @schedule.keeps_finished_phases(old @schedule, now)
 
   if not @is_active() { return }
   match grip {
     :whole => @schedule.shift(months, now)
     :end_of(step) => @schedule.stretch(step, months, now)
+  }
+
+  prove every month in 0..=now {
+    @lots_supplied(0, month) == (old self).lots_supplied(0, month)
+  } by {
+    finished_phases_supply_the_same(self, old self, now, month)
   }
 }
 

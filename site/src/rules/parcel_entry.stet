@@ -4,7 +4,10 @@ import ./calendar { EnteredMonth, Month, month_of, year_month }
 import ./contract { Contract }
 import ./money { Dollars }
 import ./parcel { Name, Parcel }
-import ./schedule { Length, Lots, Phase, Schedule, Stage, Wait, Work, max_lots, max_phases }
+import ./schedule {
+  Length, Lots, Phase, Schedule, Stage, Wait, Work, a_longer_phase_looks_the_same,
+  alike_schedules_share_a_past, max_lots, max_phases,
+}
 
 pub type Start = time.YearMonth where 2000 <= it.year <= 2099, "Give a month from 2000 to 2099."
 
@@ -33,6 +36,13 @@ pub data ParcelEntry {
 fn work_entry(work: Work) -> WorkEntry { WorkEntry { months: work.months, cost: work.cost } }
 
 pub fn entry_for(parcel: Parcel) -> ParcelEntry {
+  claim result.stages.size == Stage.all.size and result.phases.size == parcel.schedule.phases.size
+  claim every i, phase in parcel.schedule.phases {
+    shown = result.phases[i]
+    (shown.id, shown.wait, shown.lots) == (phase.id, phase.wait, phase.lots)
+      and (shown.work.months, shown.work.cost) == (phase.work.months, phase.work.cost)
+  }
+
   ParcelEntry {
     name: parcel.name,
     town_id: parcel.town_id,
@@ -170,6 +180,9 @@ pub proof fn a_typed_delay_keeps_what_was_spent(
 
   spec saved = entry.parcel(parcel.id, parcel, now)
   claim every month in 0..=now { saved.schedule.has_same_past(parcel.schedule, month) }
+
+  prove saved.schedule.start == parcel.schedule.start
+  alike_schedules_share_a_past(saved.schedule, parcel.schedule, now)
 }
 
 // Nor does one for the phase under way, whatever becomes of the phases after it.
@@ -193,6 +206,25 @@ pub proof fn a_phases_typed_delay_keeps_what_was_spent(
 
   spec saved = entry.parcel(parcel.id, parcel, now)
   claim every month in 0..=now { saved.schedule.has_same_past(parcel.schedule, month) }
+
+  spec (after, before) = (saved.schedule, parcel.schedule)
+  prove entry.stages.size == Stage.all.size
+  prove after.start == before.start
+  prove after.phases.size == entry.phases.size
+  prove every stage: Stage { after.work(stage) == before.work(stage) }
+  prove every i in 0..=at {
+    after.phases[i].id == before.phases[i].id and after.phases[i].wait == before.phases[i].wait
+  }
+
+  prove every i in 0..at { after.phases[i].work == before.phases[i].work }
+  prove before.phase_start(at) < now
+    or after.phases[at].work.months >= before.phases[at].work.months
+  prove if before.phase_start(at) < now {
+    after.phases[at].work.planned == before.phases[at].work.planned
+  }
+
+  a_longer_phase_looks_the_same(after, before, at, now)
+  alike_schedules_share_a_past(after, before, now)
 }
 
 pub proof fn renaming_changes_only_the_name(parcel: Parcel, name: Name, now: Month) {

@@ -3,6 +3,8 @@
 import ./calendar { EnteredMonth, Month, last_month }
 import ./money { Dollars }
 
+part proofs/schedule
+
 // The stages that come before site work.
 pub table Stage | label: Str {
   offer         | "Offer"
@@ -24,7 +26,7 @@ pub data Work { planned: Length, months: Length, cost: Dollars }
 
 // The cost is paid in equal parts at the end of each planned month, so a delay adds nothing and
 // takes back nothing. A stage that finishes early pays the rest as it ends.
-spec fn Work.due_after(self, elapsed: Int) -> Int {
+pub spec fn Work.due_after(self, elapsed: Int) -> Int {
   parts_paid = if elapsed >= @months { @planned } else { elapsed.clamp(0, @planned) }
   @cost * parts_paid / @planned
 }
@@ -67,11 +69,20 @@ pub fn Schedule.end_of(self, stage: Stage) -> Month { @start_of(stage) + @work(s
 
 // The first month of a phase's work. Here and below, `at` counts the phases from 0.
 pub fn Schedule.phase_start(self, at: Int) -> Month {
+  require 0 <= at < @phases.size
+  claim @end_of(:purchase) <= result <= @end_of(:purchase) + (2 * at + 1) * max_stage_months
+  claim never panics
+
   @end_of(:purchase) + @phases[..at].sum(phase => phase.wait + phase.work.months) + @phases[at].wait
 }
 
 // The first month in which a phase's lots can be built on.
-pub fn Schedule.phase_ready(self, at: Int) -> Month { @phase_start(at) + @phases[at].work.months }
+pub fn Schedule.phase_ready(self, at: Int) -> Month {
+  require 0 <= at < @phases.size
+  claim never panics
+
+  @phase_start(at) + @phases[at].work.months
+}
 
 pub proof fn stages_follow_one_another(schedule: Schedule) {
   claim schedule.start_of(:offer) == schedule.start
@@ -102,6 +113,8 @@ pub fn Schedule.ready(self) -> Month {
   claim every at in 0..@phases.size {
     @end_of(:purchase) <= @phase_start(at) and @phase_ready(at) <= result
   }
+
+  claim never panics
 
   @phase_ready(@phases.size - 1)
 }
@@ -149,6 +162,7 @@ pub fn Schedule.span(self, step: Step) -> Span {
 pub fn Schedule.step_in(self, month: Month) -> Step? {
   claim (result is none) == (month < @start or @ready() <= month)
   claim if result is some(step) { @has(step) and @span(step).first <= month < @span(step).end }
+  claim never panics
 
   if month < @start { return none }
   if Stage.all.first_where(stage => month < @end_of(stage)) is some(stage) { return :stage(stage) }
@@ -171,6 +185,8 @@ pub spec fn Schedule.phase_due_before(self, at: Int, month: Int) -> Int {
 
 // What all the work has cost by then.
 pub spec fn Schedule.due_before(self, month: Int) -> Int {
+  opaque
+
   Stage.all.sum(stage => @work(stage).due_after(month - @start_of(stage)))
     + range_list(0, @phases.size).sum(at => @phase_due_before(at, month))
 }
@@ -186,7 +202,19 @@ pub fn Schedule.spent_before(self, month: Month) -> Int {
   }
 
   var spent = Stage.all.sum(stage => @work(stage).spent_after(month - @start_of(stage)))
-  for at, phase in @phases { spent += phase.work.spent_after(month - @phase_start(at)) }
+  spec for_stages = spent
+  prove 0 <= for_stages <= @stages.sum(work => work.cost)
+  prove if month <= @start { for_stages == 0 }
+  prove if month >= @ready() { for_stages == @stages.sum(work => work.cost) }
+  for at, phase in @phases {
+    invariant spent - for_stages == range_list(0, at).sum(i => @phase_due_before(i, month))
+    invariant 0 <= spent - for_stages <= @phases[..at].sum(it => it.work.cost)
+    invariant if month <= @start { spent == 0 }
+    invariant if month >= @ready() { spent - for_stages == @phases[..at].sum(it => it.work.cost) }
+
+    spent += phase.work.spent_after(month - @phase_start(at))
+  }
+
   spent
 }
 
@@ -198,6 +226,16 @@ pub proof fn spending_only_grows(schedule: Schedule, earlier: EnteredMonth, late
     schedule.work(stage).due_after(earlier - schedule.start_of(stage))
       <= schedule.work(stage).due_after(later - schedule.start_of(stage))
   }
+
+  prove every at in 0..schedule.phases.size {
+    schedule.phase_due_before(at, earlier) <= schedule.phase_due_before(at, later)
+  }
+
+  sum_le(
+    range_list(0, schedule.phases.size),
+    at => schedule.phase_due_before(at, earlier),
+    at => schedule.phase_due_before(at, later),
+  )
 }
 
 // Whether this schedule has a phase in that place, and it's finished when the month begins.
@@ -219,6 +257,17 @@ pub spec fn Schedule.has_same_past(self, other: Schedule, month: Month) -> Bool 
   @due_before(month) == other.due_before(month) and has_same_stages and has_same_phases
 }
 
+// Whether every phase that's finished is as it was before, and no other has been finished.
+pub spec fn Schedule.keeps_finished_phases(self, before: Schedule, now: Month) -> Bool {
+  @phases.size == before.phases.size and every at, phase in before.phases {
+    if before.phase_ready(at) <= now {
+      @phases[at] == phase and @phase_ready(at) == before.phase_ready(at)
+    } else {
+      now < @phase_ready(at)
+    }
+  }
+}
+
 // Whether this is `before` in everything but one step's length.
 pub spec fn Schedule.differs_only_in(self, before: Schedule, step: Step) -> Bool {
   has_same_stages = every stage: Stage {
@@ -236,6 +285,25 @@ pub spec fn Schedule.differs_only_in(self, before: Schedule, step: Step) -> Bool
   }
 
   @start == before.start and has_same_stages and has_same_phases
+}
+
+// Whether a step comes before a phase's work.
+spec fn Step.is_before(self, phase: Int) -> Bool {
+  match self {
+    :stage(_) => true
+    :wait(at) => at <= phase
+    :phase(at) => at < phase
+  }
+}
+
+// Whatever moves, the later phases follow it by just as much, and the earlier ones stay.
+pub proof fn later_phases_follow(after: Schedule, before: Schedule, step: Step, at: Int) {
+  require before.has(step) and after.differs_only_in(before, step) and 0 <= at < before.phases.size
+
+  spec moved = after.span(step).months() - before.span(step).months()
+  claim after.phase_start(at) == before.phase_start(at) + if step.is_before(at) { moved } else { 0 }
+
+  if at > 0 { later_phases_follow(after, before, step, at - 1) }
 }
 
 // Whether this is `before` with one step's end moved as near as it may go to where it was asked.
@@ -284,6 +352,8 @@ pub fn Schedule.stretch(edit self, step: Step, months: Int, now: Month) {
   claim @is_stretched(old self, step, months, now)
   claim every month in 0..=now { @has_same_past(old self, month) }
   claim @differs_only_in(old self, step)
+  claim @keeps_finished_phases(old self, now)
+  claim min(0, months) <= @ready() - (old self).ready() <= max(0, months)
   claim every at in 0..@phases.size {
     @phase_start(at) == (old self).phase_start(at)
       or now <= min(@phase_start(at), (old self).phase_start(at))
@@ -300,18 +370,25 @@ pub fn Schedule.stretch(edit self, step: Step, months: Int, now: Month) {
     :wait(at) => @phases[at].wait = length
     :phase(at) => @phases[at].work.months = length
   }
+
+  prove @differs_only_in(old self, step)
+  prove @span(step).months() == length
+  proof a_stretch_leaves_the_past(self, old self, step, now)
+  proof alike_schedules_share_a_past(self, old self, now)
 }
 
 // Moves all the work that's left. That changes the start if no month of work is over yet, and
 // otherwise the length of the step that's under way. A later phase that starts this month is still
 // held back by its wait.
 pub fn Schedule.shift(edit self, months: Int, now: EnteredMonth) {
+  claim @keeps_finished_phases(old self, now)
   claim @is_shifted(old self, months, now)
   claim every month in 0..=now { @has_same_past(old self, month) }
   claim min(0, months) <= @ready() - (old self).ready() <= max(0, months)
 
   if @start >= now {
     @start = (@start + months).clamp(now, last_month)
+    proof alike_schedules_share_a_past(self, old self, now)
   } else if @step_in(now) is some(step) {
     match step {
       :phase(at) if @can_stretch(:wait(at), now) => @stretch(:wait(at), months, now)

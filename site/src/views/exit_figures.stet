@@ -13,7 +13,9 @@ pub view ExitFigures(parcel: Parcel, day: time.Date) {
       <dt>"Lost"</dt>
       <dd>{dollars(exit.lost())}</dd>
       if parcel.kept_on(day) is some(kept) {
-        <dd class="kept">"Of this, {dollars(kept.cost)} went into the {lots(kept.lots)} you keep."</dd>
+        <dd class="kept">
+          "Of this, {dollars(kept.cost)} went into the {lots(kept.lots)} you keep."
+        </dd>
       }
     </div>
     <div><dt>"Deposits refunded"</dt><dd>{dollars(exit.refunded)}</dd></div>

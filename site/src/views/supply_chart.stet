@@ -36,7 +36,11 @@ pub view SupplyChart(months: List<Supply>, earlier: List<Supply>, axis: Axis) {
             class.fresh={supply.new_lots > 0}
             style.height="{share(supply.available, @peak)}%"
           >
-            if supply.new_lots > 0 { <span class="arrival" class.crowded={is_crowded(supply, months, axis)}>"+{supply.new_lots}"</span> }
+            if supply.new_lots > 0 {
+              <span class="arrival" class.crowded={is_crowded(supply, months, axis)}>
+                "+{supply.new_lots}"
+              </span>
+            }
           </div>
           if earlier.get(i) is some(was) and was.available != supply.available {
             <div class="outline" style.height="{share(was.available, @peak)}%"></div>
