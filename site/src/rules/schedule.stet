@@ -371,7 +371,6 @@ pub fn Schedule.stretch(edit self, step: Step, months: Int, now: Month) {
     :phase(at) => @phases[at].work.months = length
   }
 
-  prove @differs_only_in(old self, step)
   prove @span(step).months() == length
   proof a_stretch_leaves_the_past(self, old self, step, now)
   proof alike_schedules_share_a_past(self, old self, now)

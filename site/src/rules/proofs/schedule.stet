@@ -83,9 +83,6 @@ proof fn alike_in_one_month(a: Schedule, b: Schedule, now: Month, month: Month) 
   }
 
   spec shared = min(a.phases.size, b.phases.size)
-  prove every at in 0..shared {
-    a.phase_due_before(at, month) == b.phase_due_before(at, month)
-  }
 
   sum_same(
     range_list(0, shared),
@@ -121,10 +118,6 @@ pub proof fn a_longer_phase_looks_the_same(after: Schedule, before: Schedule, at
   claim after.looks_like(before, now)
 
   prove every i in 0..=at { after.phase_start(i) == before.phase_start(i) }
-  phases_are_in_order(after)
-  phases_are_in_order(before)
-  prove every i in at + 1..after.phases.size { now < after.phase_start(i) }
-  prove every i in at + 1..before.phases.size { now < before.phase_start(i) }
 }
 
 proof fn a_stretch_leaves_the_past(after: Schedule, before: Schedule, step: Step, now: Month) {
