@@ -77,7 +77,7 @@ test "a phone shows the board and the dates without scrolling the page sideways"
 
 test "random use doesn't break the page" {
   set_time_limit(120s)
-  open_board().run_random_steps(100)
+  open_board(board: each(two_towns(), phased_board())).run_random_steps(100)
 }
 
 test "the ruler names its months, and marks today" {
