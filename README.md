@@ -12,8 +12,8 @@ It's written in Stet, whose pages are experimental. It has only been tried in Ch
 
 A first visit shows a made-up builder. For your own deals, choose **Start an empty board** from the ⋯ menu, add a town, and then add its parcels. The sample's badge goes at the first change, and **Load the sample** shows none.
 
-- **Read a town.** The green columns are its finished lots in each month, and a red band is a gap in supply. Under them are its parcels. A diamond is the day that a deposit turns nonrefundable, and a flag is the closing deadline.
-- **Drag a parcel** either way, or focus it and press ← or →. Drag the end of a stage to change just that stage. A card shows the money committed, any gap that opens and any deadline that's missed. **Put it back** takes back just what the card names: a run of moves, or abandoning or restoring. Escape cancels a drag.
+- **Read a town.** The green columns are its finished lots in each month, and a red band is a gap in supply. Under them are its parcels. A diamond is the day that a deposit turns nonrefundable, and a flag is the closing deadline. Each phase has a row with its lots, and a dashed line is a wait.
+- **Drag a parcel** either way, or focus it and press ← or →. Drag the end of a stage, a phase or a wait to change just its length. A card shows the money committed, any gap that opens and any deadline that's missed. **Put it back** takes back just what the card names: a run of moves, or abandoning or restoring. Escape cancels a drag.
 - **Click a parcel** to see what walking away would lose, today or in a later month, to abandon or restore it, or to edit its contract.
 - **By month** has the projection as a table and as CSV. The ⋯ menu saves the whole board to a file, and the folder button opens one.
 
@@ -25,7 +25,7 @@ If the saved board can't be read, the page says so and shows the sample. The fir
 
 ## Building in phases
 
-A parcel is bought once, and its site work has 1 to 8 phases. Each has its own lots, months and cost, and the parcel's lots are their sum, up to 100,000. Each after the first has a wait of 0 to 120 months from the end of the one before, in which nothing is paid. What this page says of a stage's length and cost goes for each phase.
+A parcel is bought once, and its site work has 1 to 8 phases. Each has its own lots, months and cost, and the parcel's lots are their sum, up to 100,000. Each after the first has a wait of 0 to 120 months from the end of the one before, in which nothing is paid. What's said below of a stage's length and cost goes for each phase.
 
 - **A phase's lots are ready the month after its work ends.** The parcel is open until its last phase ends.
 - **The form adds a phase at the end, and removes any but the first.** Those left keep their waits and how their costs are spread. A typed wait can correct the past.
@@ -65,18 +65,20 @@ A board from an earlier version of the page opens with the same figures, and eac
 
 ## The rules, and what's proved
 
-The claims are in site/src/rules. They hold for every call that returns, so they don't rule out a panic.
+The claims are in site/src/rules, with their lemmas in its proofs/. They hold for every call that returns, so they don't rule out a panic.
 
 | Rule | Proved | Only tested |
 |-|-|-|
-| Lots count only after site work ends, and each is sold once. | The projection has each month once, in order. A month's available lots are exactly the town's counted stock, plus the lots finished since on its parcels that aren't abandoned, less those sold earlier. The town sells at each month's pace while it has lots. Each parcel is listed once, in one town. No drag finishes lots in this month or earlier, or takes back finished ones. | That the chart, the table and the CSV show those figures. |
+| Each phase's lots arrive at most once, only after its own work ends, and each is sold once. | The projection has each month once, in order. A month's available lots are exactly the town's counted stock, plus the lots of the phases that have been finished since and weren't given up, less those sold earlier. Each phase starts its wait after the one before ends. A parcel never supplies more than its lots. The town sells at each month's pace while it has lots. Each parcel is listed once, in one town. No drag finishes lots in this month or earlier, or takes back finished ones. | That the chart, the table and the CSV show those figures. |
+| No move, abandoning or restoring takes a finished phase's lots from its town, or changes what that phase cost. | A move leaves each finished phase's dates, lots and cost as they were. Abandoning and restoring change only the day of abandoning. Abandoning keeps all the lots that are ready by that month, and no later ones. Restoring gives up no phase. An abandoned parcel supplies just the phases that are ready in or before that month, except the last. | That the page shows which phases are kept. |
+| A parcel with one phase gives the same figures as before. | Converting an old parcel keeps its contract, its day of abandoning, its stages' dates, what its work has cost by every month, and the lots that it supplies and when. | That an old board or file is read and converted, and that such a parcel moves and is shown as it was. |
 | Every gap in supply is shown. | A projected month is in a gap just when it misses a sale. Each gap is a whole run of such months, with the sales that they miss, and the gaps are in order. The gaps that a change opens are just the months that it makes worse, with the extra sales missed. | Which town is named as first to run out, and which earlier board a change is compared with. |
 | Only you change a town's count. | Saving a town with the number that was offered is never refused for that number, and keeps its count and that count's month. Whatever becomes of its parcels, that save adds no lot and loses none, and changes the lots available only after this month, and only if the pace is new. A new pace in that save applies from this month, and earlier months keep theirs. Any other number, or a new town's, is the count for this month, and is refused just when it's over a billion. Putting a town on the board changes no other town and no parcel. No change to a parcel changes a town. | Which number the form offers, that the form saves what was typed, and that any order of edits gives the same figures. |
-| Abandoning loses exactly the nonrefundable deposits, plus money spent. | Until the purchase stage ends, the loss is those deposits plus the work paid for, and the other deposits that were paid are refunded. After that, the loss is the whole price plus that work. The work is paid for as the assumptions below say. What's lost and what's refunded are never negative, and add up to what was paid. Abandoning an unfinished parcel records the day, adds just that day's loss to the total and changes no other parcel. That loss doesn't change with time, with a move or by abandoning again. Restoring only clears the day. | That the day is the device's date, and that the page shows those figures. |
-| Lengthening the stage under way never changes what's been spent, unless you call it a mistake. | That holds for a drag, and for a form in which the start, the earlier stages and that stage's cost are left as they were. Editing a parcel spreads a stage's cost anew just when its length is retyped, and either the box is ticked or the stage hadn't begun before this month. | That the form passes on the box and the device's date. |
+| Abandoning loses exactly the nonrefundable deposits, plus money spent. | Until the purchase stage ends, the loss is those deposits plus the work paid for, and the other deposits that were paid are refunded. After that, the loss is the whole price plus that work. The work is paid for as the assumptions below say. What's lost and what's refunded are never negative, and add up to what was paid. Abandoning an unfinished parcel records the day, adds just that day's loss to the total and changes no other parcel. That loss doesn't change with time, with a move or by abandoning again. Restoring only clears the day. What went into the lots that you keep is the sum given above, and is never more than the loss. | That the day is the device's date, and that the page shows those figures. |
+| Lengthening the stage or phase under way never changes what's been spent, unless you call it a mistake. | That holds for a drag, and for a form in which the start, the earlier stages, phases and waits, and its own cost are left as they were. Editing a parcel spreads a stage's or a phase's cost anew just when its length is retyped, and either the box is ticked or it hadn't begun before this month. Removing another phase makes no difference to that. | That the form passes on the box and the device's date, and keeps track of which phase is which. |
 | No save of an open or abandoned parcel's form changes its Lost figure until you've agreed. | A save leaves that figure as it was, unless it's given agreement to just the sums before and after. Without that it changes nothing, and gives the true sums to ask about. It asks at no other time, and otherwise saves what was typed, if the town is still there. No other parcel changes. | That the page shows both sums, and passes on agreement only after a yes. |
 | The money committed is shown. | The totals committed and refundable are what walking away today from every unfinished deal would lose and get back, and no move changes them. "Committed before permits" is the first three stages' cost, plus the deposits that are nonrefundable when permits end. "To pay in 12 months" is what will have been paid by then, less what has been. | Rounding them for display, as in $71k. |
-| A delay never shifts a contractual deadline. | A move changes no contract and no other parcel, and neither does abandoning or restoring. It goes as far as asked, within the limits below, and doesn't change what the work has cost so far or which stages are over. A new start or new stages in a parcel's form leave its contract as it was. A parcel that hasn't closed and isn't abandoned counts as late just when it's planned to close after its deadline's month. | Turning the pointer's travel into months, the number of months late, that the form's fields hold the contract, and that a delay keeps an extension that another tab entered. |
+| A delay never shifts a contractual deadline. | A move changes no contract and no other parcel, and neither does abandoning or restoring. It goes as far as asked, within the limits below, and doesn't change what the work has cost so far or which stages are over. Later phases follow it and keep their waits, and none is made to start before this month. A new start or new stages or phases in a parcel's form leave its contract as it was. A parcel that hasn't closed and isn't abandoned counts as late just when it's planned to close after its deadline's month. | Turning the pointer's travel into months, which phases the card lists, the number of months late, that the form's fields hold the contract, and that a delay keeps an extension that another tab entered. |
 | Every contract date ahead is listed. | **Coming up** is made from a list that has each deposit's two dates and each closing deadline once, with its amount, soonest first, and nothing else. It leaves out only abandoned parcels, bought land, and a deposit's dates that are past or after the planned closing month. A parcel's details are made from a list that leaves out nothing. | The labels and warnings beside the dates, and picking the next deposit to turn nonrefundable. |
 
 **Where the proofs stop.**
@@ -84,7 +86,7 @@ The claims are in site/src/rules. They hold for every call that returns, so they
 - They end at the figures that the rules work out. What the page passes to the rules, all that it draws, and its forms, dragging, undo and saving are only tested.
 - The compiler checks that only the two forms, **Put it back** and the sample put a whole parcel or town on the board, and that a parcel's form does so through the rule that guards its loss (site/src/app.stet). Undo, redo and the ⋯ menu replace the whole board, which no claim about a change covers.
 
-**Checked as it runs.** A board that's read from the browser or a file is refused if an id is repeated, a parcel has no town, a number or a date is out of range, deposits come to more than the price, or one turns nonrefundable before it's due. The forms refuse such numbers, dates and deposits too.
+**Checked as it runs.** A board that's read from the browser or a file is refused if an id is repeated, a parcel has no town, a number or a date is out of range, a parcel's phases are outside their limits or its first has a wait, deposits come to more than the price, or one turns nonrefundable before it's due. The forms refuse such numbers, dates, phases and deposits too.
 
 ## Contract dates, abandoned land and missed sales
 
@@ -108,6 +110,6 @@ The claims are in site/src/rules. They hold for every call that returns, so they
 
 ## The code
 
-In site/src, rules/ has the types and plain functions, state/ has what the page remembers, and views/ has what it draws. Tests sit beside what they test. saved/ records the layout of a saved board.
+In site/src, rules/ has the types and plain functions, state/ has what the page remembers, and views/ has what it draws. Tests sit beside what they test, and rules/phase_model.tests compares phases with a slow model. saved/ records the layout of a saved board, and rules/parcel_v1.stet reads a parcel from before there were phases.
 
 The page uses Stet's look, icons, dialog, menus, tabs, toasts, tooltips, shortcuts, the file button from uploads, extra/data_table and extra/undo. It leaves out extra/sortable, since a parcel is dragged through time and not into an order; extra/zoomable, since panning would compete with that drag; and extra/panes, since the side column moves under the board on a narrow screen. Stet has no part for charts, so those are drawn here.
