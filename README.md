@@ -8,13 +8,17 @@ A homebuilder's board of land deals. It shows when deposits stop being refundabl
 
 It's written in Stet, whose pages are experimental. It has only been tried in Chromium.
 
+## An open question
+
+**Should a parcel be abandoned as of a day before one of its phases was finished?** That would take the phase's lots from its town, and no abandoning may do that. So the page refuses such a day, and gives the earliest that it can take. If the phase was never really finished, correct the parcel first.
+
 ## Using it
 
 A first visit shows a made-up builder. For your own deals, choose **Start an empty board** from the ⋯ menu, add a town, and then add its parcels. The sample's badge goes at the first change, and **Load the sample** shows none.
 
 - **Read a town.** The green columns are its finished lots in each month, and a red band is a gap in supply. Under them are its parcels. A diamond is the day that a deposit turns nonrefundable, and a flag is the closing deadline. Each phase has a row with its lots, and a dashed line is a wait.
 - **Drag a parcel** either way, or focus it and press ← or →. Drag the end of a stage, a phase or a wait to change just its length. A card shows the money committed, any gap that opens and any deadline that's missed. **Put it back** takes back just what the card names: a run of moves, or abandoning or restoring. Escape cancels a drag.
-- **Click a parcel** to see what walking away would lose, today or in a later month, to abandon or restore it, or to edit its contract.
+- **Click a parcel** to see what walking away would lose, today, on an earlier day or in a later month, to abandon or restore it, or to edit its contract.
 - **By month** has the projection as a table and as CSV. The ⋯ menu saves the whole board to a file, and the folder button opens one.
 
 Each change is saved at once, and Undo (Ctrl+Z) works until the page is reloaded or another tab saves. The page asks before it replaces your whole board, and before Escape or a reload discards what you've typed in a form.
@@ -36,6 +40,16 @@ A parcel is bought once, and its site work has 1 to 8 phases. Each has its own l
 - **Lost includes the finished phases.** A line under it says how much went into the lots that you keep. That's their phases' cost, plus their share by lots of the price and the first four stages' cost together, rounded down to a dollar.
 
 A board or a file from before there were phases opens with the same figures, and each parcel as one phase. Once this page has saved it, the earlier page can't read it, so reload any tab that still has that one open.
+
+## The day that you walked away
+
+**Abandon parcel** records the day in **Walked away on**, and the parcel loses exactly what walking away on that day would have lost. The details, the card and "Lost by walking away" go by that day. The card's lost sales are still those from this month on.
+
+- **Left alone, the field means the day on which you press the button,** even just after midnight. A day that you've entered stays as it is. The field goes back to today when the details close or show another parcel, and after abandoning.
+- **Entering a day changes only the figures above the button.** Nothing on the board changes until you press it, and Enter in the field doesn't press it.
+- **A day that can't be taken is refused,** with the reason under the field, and meanwhile the figures are today's. That's an empty or half-typed date, one before 2000, and one after today.
+- **So is a day before a finished phase's lots were ready,** since abandoning never takes those from the town. The earliest day is the first of the month in which the latest finished phase was ready.
+- **To change an abandoned parcel's day, restore it and abandon it again.** Restoring takes its work never to have stopped, so a phase that was planned to end meanwhile is then finished, and limits the day. If that's the last phase, the parcel can't be abandoned. **Put it back** or Undo brings back the old day.
 
 ## Editing a parcel
 
