@@ -48,7 +48,7 @@ test "a save asks just when it changes an open or abandoned parcel's loss, and w
   set_time_limit(120s)
   (today, is_abandoned) = each(("2027-01-08", false), ("2027-04-08", false), ("2027-10-08", true))
   var board = oak_board()
-  if is_abandoned { board.abandon(1, day("2027-01-08")) }
+  if is_abandoned { board.abandon(1, day("2027-01-08"), day("2027-01-08")) }
   counted_on = day(if is_abandoned { "2027-01-08" } else { today })
   tab = open_on(today, board: board)
   for (field, text) in edits {

@@ -134,18 +134,19 @@ pub fn Board.delay(edit self, id: Int, grip: Grip, months: Int, now: EnteredMont
   @parcels[at].delay(grip, months, now)
 }
 
-pub fn Board.abandon(edit self, id: Int, today: Day) {
+pub fn Board.abandon(edit self, id: Int, day: Day, today: Day) {
   claim every i, before in old @parcels {
-    @parcels[i] == if before.id == id { before.as_abandoned(today) } else { before }
+    @parcels[i] == if before.id == id { before.as_abandoned(day, today) } else { before }
   }
 
-  // Just what was committed to the parcel is lost, so no dollar is counted twice or dropped.
-  claim if (old self).parcel(id) is some(parcel) and parcel.is_open(month_of(today)) {
-    totals(@parcels, today).lost == totals(old @parcels, today).lost + parcel.loss_on(today)
+  // Just what was committed to the parcel that day is lost, so no dollar is counted twice or
+  // dropped.
+  claim if (old self).parcel(id) is some(parcel) and parcel.can_be_abandoned(day, today) {
+    totals(@parcels, today).lost == totals(old @parcels, today).lost + parcel.loss_on(day)
   }
 
   at = @parcels.find_where(parcel => parcel.id == id) else return
-  @parcels[at].abandon(today)
+  @parcels[at].abandon(day, today)
 }
 
 pub fn Board.restore(edit self, id: Int) {

@@ -269,31 +269,64 @@ pub fn Parcel.delay(edit self, grip: Grip, months: Int, now: EnteredMonth) {
   }
 }
 
-// A parcel can be abandoned once, and only until its last phase ends.
-pub spec fn Parcel.as_abandoned(self, today: Day) -> Parcel {
-  has_work_left = month_of(today) < @schedule.ready()
-  if @abandoned_on is none and has_work_left {
-    Parcel { ..self, abandoned_on: today }
-  } else {
-    self
+// Why a day can't be the one on which a parcel was abandoned. `at` is the latest finished phase.
+pub type Refusal = after_today | before_finished_phase(at: Int)
+
+// Whether a phase is finished today, and wasn't yet on the earlier day.
+spec fn Parcel.has_finished_a_phase(self, since: Day, today: Day) -> Bool {
+  any at in 0..@schedule.phases.size {
+    month_of(since) < @schedule.phase_ready(at) <= month_of(today)
   }
 }
 
-pub fn Parcel.abandon(edit self, today: Day) {
-  claim self == (old self).as_abandoned(today)
+pub fn Parcel.refusal_of(self, day: Day, today: Day) -> Refusal? {
+  claim (result == some(:after_today)) == (today < day)
+  claim if @is_open(month_of(today)) {
+    (result is none) == (day <= today and not @has_finished_a_phase(day, today))
+  }
+
+  // The month in which that phase was ready is the earliest that's taken.
+  claim if @is_open(month_of(today)) and result is some(:before_finished_phase(at)) {
+    0 <= at < @schedule.phases.size - 1
+      and month_of(day) < @schedule.phase_ready(at) <= month_of(today)
+      and month_of(today) < @schedule.phase_ready(at + 1)
+  }
+
+  if today < day { return :after_today }
+  finished = @phases_kept_on(today)
+  if @phases_kept_on(day) < finished { return :before_finished_phase(finished - 1) }
+  none
+}
+
+// A parcel can be abandoned once, and only until its last phase ends. The day may be an earlier
+// one, unless that would give up a phase that has been finished since.
+pub spec fn Parcel.can_be_abandoned(self, day: Day, today: Day) -> Bool {
+  has_work_left = month_of(today) < @schedule.ready()
+  @abandoned_on is none and has_work_left and day <= today and not @has_finished_a_phase(day, today)
+}
+
+pub spec fn Parcel.as_abandoned(self, day: Day, today: Day) -> Parcel {
+  if @can_be_abandoned(day, today) { Parcel { ..self, abandoned_on: day } } else { self }
+}
+
+pub fn Parcel.abandon(edit self, day: Day, today: Day) {
+  claim self == (old self).as_abandoned(day, today)
   claim identical(self, Parcel { ..old self, abandoned_on: @abandoned_on })
+
+  // Today is never refused.
+  claim if day == today and (old self).is_open(month_of(today)) { @abandoned_on == today }
 
   // Abandoning it again can't move the day, and so can't add to the loss.
   claim (old self).is_active() or identical(self, old self)
 
-  // The town keeps every lot that's finished, and gets no more.
+  // The town keeps every lot that's finished today, whatever the day, and gets no more.
   claim every month in 0..=month_of(today) {
     @lots_supplied(0, month) == (old self).lots_supplied(0, month)
   }
 
-  claim if (old self).is_open(month_of(today)) {
+  claim if (old self).can_be_abandoned(day, today) {
     @lots_supplied(month_of(today), @schedule.ready()) == 0
   }
 
-  if @is_open(month_of(today)) { @abandoned_on = today }
+  if @is_open(month_of(today)) and @refusal_of(day, today) is none { @abandoned_on = day }
 }

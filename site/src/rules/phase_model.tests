@@ -11,7 +11,13 @@ type Position = Int where 0 <= it <= 18
 data Section { wait: Few, extra_months: Few, extra_lots: Few }
 type Sections = List<Section> where 1 <= it.size <= 8
 
-type Action = pass_months(Few) | drag(Travel) | drag_end(Position, Travel) | abandon | restore
+type Action =
+  | pass_months(Few)
+  | drag(Travel)
+  | drag_end(Position, Travel)
+  | abandon
+  | abandon_as_of(Travel)
+  | restore
 
 // A stage, a wait or a phase. Only a phase has lots, and only a wait has no cost.
 data Piece { months: Int, planned: Int, cost: Int = 0, lots: Int = 0 }
@@ -77,6 +83,12 @@ fn Model.drag(edit self, months: Int) {
   @drag_end(if is_held { current - 1 } else { current }, months)
 }
 
+// It has to be open still. The month can't be ahead, or one that takes lots from the town.
+fn Model.abandon(edit self, month: Int) {
+  if @abandoned is not none or @now >= @calendar().size or month > @now { return }
+  if @lots_by(month) == @lots_by(@now) { @abandoned = month }
+}
+
 fn parcel_with(sections: Sections) -> Parcel {
   var parcel = orchard()
   parcel.schedule.phases = List.filled_by(sections.size, id => {
@@ -120,6 +132,7 @@ test "phases agree with a plain model, whatever is done to them" (
   start = month("2026-12")
   var parcel = parcel_with(sections), model = model_of(parcel, each(7, 12))
   for action in actions {
+    today = last_day_of(start + model.now)
     match action {
       :pass_months(count) => model.now += count
       :drag(months) => {
@@ -132,10 +145,12 @@ test "phases agree with a plain model, whatever is done to them" (
         model.drag_end(i, months)
       }
       :abandon => {
-        parcel.abandon(last_day_of(start + model.now))
-        if model.abandoned is none and model.now < model.calendar().size {
-          model.abandoned = model.now
-        }
+        parcel.abandon(today, today)
+        model.abandon(model.now)
+      }
+      :abandon_as_of(months) => {
+        parcel.abandon(last_day_of(start + model.now + months), today)
+        model.abandon(model.now + months)
       }
       :restore => {
         parcel.abandoned_on = none
@@ -145,6 +160,7 @@ test "phases agree with a plain model, whatever is done to them" (
 
     expect lengths(parcel.schedule) == model.pieces.map(it => it.months)
     expect parcel.schedule.spent_before(start + model.now) == model.spent()
+    expect parcel.abandoned_on == model.abandoned.map(it => last_day_of(start + it))
     if parcel.abandoned_on is some(day) {
       expect (parcel.kept_on(day)?.lots else 0) == model.lots_by(model.now)
     }

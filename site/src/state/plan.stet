@@ -94,7 +94,7 @@ pub fn delay(id: Int, grip: Grip, months: Int) {
   try_out(id, board => board.delay(id, grip, months, clock.now))
 }
 
-pub fn abandon(id: Int) { try_out(id, board => board.abandon(id, clock.today)) }
+pub fn abandon(id: Int) { try_out(id, board => board.abandon(id, clock.today, clock.today)) }
 
 pub fn restore(id: Int) { try_out(id, board => board.restore(id)) }
 

@@ -81,6 +81,6 @@ test "a phase that ended before the board begins takes no row" {
 test "an abandoned parcel's finished phases aren't grayed" {
   var oak = phased_oak()
   oak.schedule.start = month("2025-10")
-  oak.abandon(day("2027-03-01"))
+  oak.abandon(day("2027-03-01"), day("2027-03-01"))
   expect read_all(open_board(board: phased_board(oak: oak)), ".lots-ready.supplied") == ["40 lots"]
 }
