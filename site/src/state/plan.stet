@@ -2,6 +2,7 @@
 import storage
 import extra/undo { History }
 import ../rules/board { Board }
+import ../rules/calendar { Day }
 import ../rules/parcel { Grip, Parcel }
 import ../rules/sample { sample_board }
 import ./clock
@@ -94,7 +95,10 @@ pub fn delay(id: Int, grip: Grip, months: Int) {
   try_out(id, board => board.delay(id, grip, months, clock.now))
 }
 
-pub fn abandon(id: Int) { try_out(id, board => board.abandon(id, clock.today, clock.today)) }
+// With no day, it's the day on which this is called.
+pub fn abandon(id: Int, day: Day? = none) {
+  try_out(id, board => board.abandon(id, day else clock.today, clock.today))
+}
 
 pub fn restore(id: Int) { try_out(id, board => board.restore(id)) }
 

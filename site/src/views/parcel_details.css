@@ -5,7 +5,6 @@ h3 { margin: 0; font-size: 14px; }
 p { margin: 2px 0 0; font-size: 13px; }
 
 section { display: grid; gap: 8px; margin-top: 14px; padding-top: 12px; border-top: 1px solid var(--border); }
-section > button { justify-self: start; }
 section > .restore { justify-self: end; }
 
 ul { margin: 0; padding: 0; font-size: 13px; }

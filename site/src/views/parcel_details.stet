@@ -8,6 +8,7 @@ import ../state/clock
 import ../state/editor
 import ../state/plan
 import ../state/selection
+import ./abandon_controls { AbandonControls }
 import ./exit_figures { ExitFigures }
 import ./shades { shade_of }
 import ./waiting_chart { WaitingChart }
@@ -63,9 +64,7 @@ view Leaving(parcel: Parcel) {
     // This is away from where Abandon was, so that a double click doesn't press both.
     <button class="small restore" on.click={plan.restore(parcel.id)}>"Restore"</button>
   } else if parcel.is_open(clock.now) {
-    <h3>"If you walk away today"</h3>
-    <ExitFigures parcel={parcel} day={clock.today}/>
-    <button class="small danger" on.click={plan.abandon(parcel.id)}>"Abandon parcel"</button>
+    <AbandonControls parcel={parcel}/>
   } else {
     <p>
       "Its lots have been ready since {month_text(parcel.schedule.ready())}, so they're part of the town's finished lots."

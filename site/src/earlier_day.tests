@@ -1,0 +1,164 @@
+// Abandoning a parcel as of the day on which it was really given up.
+import clock { FakeClock }
+import test_tabs { BrowserTab, css, wait }
+import ./oak { available_in, open_on, show_oak }
+import ./rules/examples { day, orchard, phased_board }
+import ./visits { come_back_on, open_board, read_all, stored_board, until }
+
+with Clock = FakeClock(), test_tabs
+
+const field = "Walked away on"
+const january_19: List<Text> = ["$50,000", "$86,000", "$136,000", "$100,000"]
+const january_20: List<Text> = ["$150,000", "$86,000", "$236,000", "$0"]
+
+fn open_oak_on(today: Str) -> BrowserTab {
+  tab = open_on(today, board: phased_board())
+  show_oak(tab)
+  tab
+}
+
+fn abandon_as_of(tab: BrowserTab, entered: Str) {
+  tab.type(field, entered)
+  tab.click("Abandon parcel")
+}
+
+fn heading(tab: BrowserTab) -> Text { read_all(tab, ".details h3")[0] }
+
+fn figures(tab: BrowserTab) -> List<Text> { read_all(tab, ".details .exit dd") }
+
+fn committed_and_lost(tab: BrowserTab) -> List<Text> { read_all(tab, ".overview .value")[2..] }
+
+fn reason(tab: BrowserTab) -> Text { read_all(tab, ".walked-away small").join("") }
+
+fn is_untouched(tab: BrowserTab) -> Bool {
+  stored_board(tab) == phased_board() and tab.is_disabled("Undo")
+}
+
+test "a deposit that was got back isn't lost, then or later" {
+  var tab = open_oak_on("2027-01-22")
+  expect tab.value(field) == "2027-01-22" and heading(tab) == "If you walk away today"
+  expect figures(tab) == january_20
+  tab.type(field, "2027-01-19")
+  expect heading(tab) == "If you walked away on Jan 19, 2027" and figures(tab) == january_19
+  expect committed_and_lost(tab) == ["$236k", "$0"] and is_untouched(tab)
+  tab.click("Abandon parcel")
+  expect heading(tab) == "Abandoned on Jan 19, 2027" and figures(tab) == january_19
+  expect committed_and_lost(tab) == ["$0", "$136k"] and read_all(tab, ".impact dd") == january_19
+  expect read_all(tab, ".impact li") == ["Alder loses 90 sales, Sep 2027 to Feb 2029"]
+  tab = come_back_on(tab, "2027-03-08")
+  show_oak(tab)
+  expect heading(tab) == "Abandoned on Jan 19, 2027" and figures(tab) == january_19
+}
+
+test "entering a day changes nothing, and closing the details forgets it" {
+  tab = open_oak_on("2027-01-22")
+  tab.type(field, "2027-01-20")
+  expect heading(tab) == "If you walked away on Jan 20, 2027" and figures(tab) == january_20
+  tab.type(field, "2026-05-31")
+  expect figures(tab) == ["$0", "$0", "$0", "$0"]
+  tab.press_in(field, "enter")
+  tab.click("Close details")
+  show_oak(tab)
+  expect tab.value(field) == "2027-01-22" and figures(tab) == january_20 and is_untouched(tab)
+}
+
+test "the day goes back to today when the details show another parcel" {
+  var board = phased_board()
+  board.put_parcel(orchard(id: 2))
+  tab = open_on("2027-01-22", board: board)
+  show_oak(tab)
+  tab.type(field, each("2027-01-19", ""))
+  tab.click("Orchard")
+  expect tab.value(field) == "2027-01-22" and reason(tab) == ""
+  show_oak(tab)
+  expect tab.value(field) == "2027-01-22"
+}
+
+test "land that was never bought isn't lost" {
+  tab = open_oak_on("2027-03-03")
+  expect figures(tab)[2] == "$2,116,000"
+  tab.type(field, "2027-03-01")
+  expect heading(tab) == "If you walked away on Mar 1, 2027" and figures(tab)[2] == "$2,116,000"
+  abandon_as_of(tab, "2027-02-28")
+  expect heading(tab) == "Abandoned on Feb 28, 2027"
+  expect figures(tab) == ["$150,000", "$106,000", "$256,000", "$0"]
+}
+
+test "a day that can't be taken is refused with a reason, until it's mended" {
+  (entered, why) = each(
+    ("2027-01-23", "That's after today. Give Jan 22, 2027 or earlier."),
+    ("1999-12-31", "Give a whole date, from 2000 up to today."),
+    ("2100-01-01", "Give a whole date, from 2000 up to today."),
+    ("", "Give a whole date, from 2000 up to today."),
+  )
+
+  tab = open_oak_on("2027-01-22")
+  tab.type(field, "2027-01-19")
+  abandon_as_of(tab, entered)
+  expect reason(tab) == why and tab.attribute(field, "aria-invalid") == "true"
+  expect tab.value(field) == entered and is_untouched(tab)
+  expect heading(tab) == "If you walk away today" and figures(tab) == january_20
+  tab.type(field, "2000-01-01")
+  expect reason(tab) == "" and tab.attribute(field, "aria-invalid") == "false"
+  tab.click("Abandon parcel")
+  expect heading(tab) == "Abandoned on Jan 1, 2000"
+}
+
+test "a half-typed date is refused, and can be finished" {
+  tab = open_oak_on("2027-01-22")
+  tab.press_in(field, "backspace")
+  for _ in 0..2 { tab.click("Abandon parcel") }
+  expect reason(tab) == "Give a whole date, from 2000 up to today." and is_untouched(tab)
+  tab.focus(field)
+  for key in ["0", "1", "1", "9"] { tab.press(key) }
+  tab.click("Abandon parcel")
+  expect heading(tab) == "Abandoned on Jan 19, 2027"
+}
+
+test "Put it back, Restore and Undo reopen the parcel, with today in the field" {
+  tab = open_oak_on("2027-01-22")
+  abandon_as_of(tab, "2027-01-19")
+  tab.click("Put it back")
+  expect stored_board(tab) == phased_board() and tab.value(field) == "2027-01-22"
+  tab.click("Abandon parcel")
+  expect heading(tab) == "Abandoned on Jan 22, 2027" and figures(tab) == january_20
+  tab.click("Restore")
+  abandon_as_of(tab, "2027-01-19")
+  expect heading(tab) == "Abandoned on Jan 19, 2027" and figures(tab) == january_19
+  tab.click("Undo")
+  expect stored_board(tab) == phased_board() and tab.value(field) == "2027-01-22"
+}
+
+fn open_oak_late_on(today: Str) -> BrowserTab {
+  Clock.jump_after(0s, until(today) + 12h - 30s)
+  tab = open_board(board: phased_board())
+  show_oak(tab)
+  tab
+}
+
+// The page looks at the date once a minute, so after 45 seconds it hasn't yet seen the new day.
+test "left alone, the field means the day on which the button is pressed" {
+  tab = open_oak_late_on("2027-01-19")
+  (pause, shown) = each((45s, "2027-01-19"), (2m, "2027-01-20"))
+  wait(pause)
+  expect tab.value(field) == shown
+  tab.click("Abandon parcel")
+  expect heading(tab) == "Abandoned on Jan 20, 2027" and figures(tab) == january_20
+}
+
+test "a day that was entered stays after midnight, even if it was today" {
+  tab = open_oak_late_on("2027-01-19")
+  for entered in ["2027-01-18", "2027-01-19"] { tab.type(field, entered) }
+  wait(each(45s, 2m))
+  tab.click("Abandon parcel")
+  expect heading(tab) == "Abandoned on Jan 19, 2027" and figures(tab) == january_19
+}
+
+test "an earlier day keeps the phase that was finished by then" {
+  tab = open_oak_on("2028-02-08")
+  expect figures(tab)[2] == "$3,716,000"
+  abandon_as_of(tab, "2027-12-20")
+  expect figures(tab)[2..4] == ["$3,316,000", "Of this, $2,140,444 went into the 40 lots you keep."]
+  expect available_in(tab, "Feb 2028") == 15
+  expect read_all(tab, ".impact li") == ["Alder loses 50 sales, May 2028 to Feb 2029"]
+}
