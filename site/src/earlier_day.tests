@@ -1,8 +1,10 @@
 // Abandoning a parcel as of the day on which it was really given up.
 import clock { FakeClock }
-import test_tabs { BrowserTab, css, wait }
+import json
+import test_tabs { BrowserTab, css, open_tab, wait }
 import ./oak { available_in, open_on, show_oak }
-import ./rules/examples { day, orchard, phased_board }
+import ./rules/calendar { day_text, month_of, month_text }
+import ./rules/examples { day, month, orchard, phased_board, phased_oak }
 import ./visits { come_back_on, open_board, read_all, stored_board, until }
 
 with Clock = FakeClock(), test_tabs
@@ -161,4 +163,91 @@ test "an earlier day keeps the phase that was finished by then" {
   expect figures(tab)[2..4] == ["$3,316,000", "Of this, $2,140,444 went into the 40 lots you keep."]
   expect available_in(tab, "Feb 2028") == 15
   expect read_all(tab, ".impact li") == ["Alder loses 50 sales, May 2028 to Feb 2029"]
+}
+
+fn finished_since(phase: Int, earliest: Str) -> Text {
+  "Phase {phase} has been finished since then, and its lots stay in the town. Give {earliest} or later."
+}
+
+test "a day that would take a finished phase's lots is refused, and the day offered is taken" {
+  (today, too_early, phase, earliest, lots) = each(
+    ("2028-02-08", "2027-08-31", 1, "2027-09-01", 15),
+    ("2028-04-01", "2027-01-19", 2, "2028-04-01", 35),
+  )
+
+  tab = open_oak_on(today)
+  abandon_as_of(tab, too_early)
+  expect reason(tab) == finished_since(phase, day_text(day(earliest))) and is_untouched(tab)
+  abandon_as_of(tab, earliest)
+  expect stored_board(tab).parcels[0].abandoned_on == day(earliest)
+  expect available_in(tab, month_text(month_of(day(today)))) == lots
+}
+
+test "a phase that's finished at midnight isn't given up by a day that was entered before" {
+  tab = open_oak_late_on("2027-08-31")
+  tab.type(field, "2027-08-20")
+  wait(45s)
+  expect reason(tab) == ""
+  tab.click("Abandon parcel")
+  expect reason(tab) == finished_since(1, "Sep 1, 2027") and is_untouched(tab)
+}
+
+test "nor is a parcel whose last phase is finished at midnight" {
+  tab = open_oak_late_on("2028-10-31")
+  tab.type(field, "2028-10-20")
+  wait(45s)
+  tab.click("Abandon parcel")
+  expect tab.has_text(css(".details"), "ready since Nov 2028") and is_untouched(tab)
+}
+
+test "the day is judged by a correction that this tab hasn't heard of" {
+  tab = open_oak_on("2027-08-10")
+  tab.type(field, "2027-07-20")
+  var oak = phased_oak()
+  oak.schedule.start = month("2026-05")
+  tab.store(:local, "board", json.encode(phased_board(oak: oak)), is_heard: false)
+  tab.click("Abandon parcel")
+  expect reason(tab) == finished_since(1, "Aug 1, 2027") and stored_board(tab).parcels == [oak]
+}
+
+test "each tab has its own day, and the first to abandon the parcel sets it" {
+  (first, second) = (open_oak_on("2027-01-22"), open_tab("/"))
+  first.type(field, "2027-01-20")
+  show_oak(second)
+  expect second.value(field) == "2027-01-22"
+  abandon_as_of(second, "2027-01-19")
+  expect heading(first) == "Abandoned on Jan 19, 2027" and figures(first) == january_19
+  second.click("Restore")
+  expect first.value(field) == "2027-01-22"
+}
+
+test "if a restored parcel's old day is now refused, Put it back still brings it back" {
+  var tab = open_oak_on("2027-01-22")
+  abandon_as_of(tab, "2027-01-19")
+  tab = come_back_on(tab, "2027-10-08")
+  show_oak(tab)
+  tab.click("Restore")
+  abandon_as_of(tab, "2027-01-18")
+  expect reason(tab) == finished_since(1, "Sep 1, 2027")
+  tab.click("Put it back")
+  expect heading(tab) == "Abandoned on Jan 19, 2027" and figures(tab) == january_19
+}
+
+test "keys in the field leave the board alone" {
+  tab = open_oak_on("2027-01-22")
+  tab.click("Lengthen Permits")
+  before = stored_board(tab)
+  for key in ["right", "down", "left", "enter", "ctrl+z"] { tab.press_in(field, key) }
+  expect tab.value(field) == "2027-01-21" and stored_board(tab) == before
+}
+
+test "the field and its longest reason fit on a phone" {
+  tab = open_oak_on("2028-02-08")
+  width = each(320, 390)
+  tab.resize(width, 800)
+  tab.type(field, "2027-08-31")
+  boxes = tab.bounding_boxes(css(".walked-away > *")) + [tab.bounding_box("Abandon parcel")]
+  expect boxes.size == 4 and boxes.all(box => boxes.count(it => it.overlaps(box)) == 1)
+  expect boxes.all(box => 0.0 <= box.x and box.x + box.width <= F64(width))
+  expect not tab.overflows_horizontally(css(".details"))
 }
