@@ -36,7 +36,7 @@ A parcel is bought once, and its site work has 1 to 8 phases. Each has its own l
 - **Whatever moves, the later phases follow,** and keep their waits. A wait can move until a month of its phase's work is over, and no move starts a phase before this month.
 - **Once a phase is finished, dragging the parcel changes the next one's wait** while that can move. From the second month of that phase's work, it changes its length.
 - **The card's headline goes by the last phase.** Its "Lots ready" gives each phase that moved, or the last if none did.
-- **Abandoning gives up the unfinished phases.** Those that were ready in or before that month stay in the town's supply, going by their dates as you later correct them. The last phase never stays, so removing the phases after a kept one gives that one up too.
+- **Abandoning gives up the unfinished phases.** Those that were ready in or before the month of the day that it records stay in the town's supply, going by their dates as you later correct them. The last phase never stays, so removing the phases after a kept one gives that one up too.
 - **Lost includes the finished phases.** A line under it says how much went into the lots that you keep. That's their phases' cost, plus their share by lots of the price and the first four stages' cost together, rounded down to a dollar.
 
 A board or a file from before there were phases opens with the same figures, and each parcel as one phase. Once this page has saved it, the earlier page can't read it, so reload any tab that still has that one open.
@@ -84,11 +84,13 @@ The claims are in site/src/rules, with their lemmas in its proofs/. They hold fo
 | Rule | Proved | Only tested |
 |-|-|-|
 | Each phase's lots arrive at most once, only after its own work ends, and each is sold once. | The projection has each month once, in order. A month's available lots are exactly the town's counted stock, plus the lots of the phases that have been finished since and weren't given up, less those sold earlier. Each phase starts its wait after the one before ends. A parcel never supplies more than its lots. The town sells at each month's pace while it has lots. Each parcel is listed once, in one town. No drag finishes lots in this month or earlier, or takes back finished ones. | That the chart, the table and the CSV show those figures. |
-| No move, abandoning or restoring takes a finished phase's lots from its town, or changes what that phase cost. | A move leaves each finished phase's dates, lots and cost as they were. Abandoning and restoring change only the day of abandoning. Abandoning keeps all the lots that are ready by that month, and no later ones. Restoring gives up no phase. An abandoned parcel supplies just the phases that are ready in or before that month, except the last. | That the page shows which phases are kept. |
+| No move, abandoning or restoring takes a finished phase's lots from its town, or changes what that phase cost. | A move leaves each finished phase's dates, lots and cost as they were. Abandoning and restoring change only the day of abandoning. Whichever day it records, abandoning keeps all the lots that are ready by this month, and no later ones, and their phases were paid for in full by that day. Restoring gives up no phase. An abandoned parcel supplies just the phases that are ready in or before that day's month, except the last. | That the page shows which phases are kept. |
 | A parcel with one phase gives the same figures as before. | Converting an old parcel keeps its contract, its day of abandoning, its stages' dates, what its work has cost by every month, and the lots that it supplies and when. | That an old board or file is read and converted, and that such a parcel moves and is shown as it was. |
 | Every gap in supply is shown. | A projected month is in a gap just when it misses a sale. Each gap is a whole run of such months, with the sales that they miss, and the gaps are in order. The gaps that a change opens are just the months that it makes worse, with the extra sales missed. | Which town is named as first to run out, and which earlier board a change is compared with. |
 | Only you change a town's count. | Saving a town with the number that was offered is never refused for that number, and keeps its count and that count's month. Whatever becomes of its parcels, that save adds no lot and loses none, and changes the lots available only after this month, and only if the pace is new. A new pace in that save applies from this month, and earlier months keep theirs. Any other number, or a new town's, is the count for this month, and is refused just when it's over a billion. Putting a town on the board changes no other town and no parcel. No change to a parcel changes a town. | Which number the form offers, that the form saves what was typed, and that any order of edits gives the same figures. |
-| Abandoning loses exactly the nonrefundable deposits, plus money spent. | Until the purchase stage ends, the loss is those deposits plus the work paid for, and the other deposits that were paid are refunded. After that, the loss is the whole price plus that work. The work is paid for as the assumptions below say. What's lost and what's refunded are never negative, and add up to what was paid. Abandoning an unfinished parcel records the day, adds just that day's loss to the total and changes no other parcel. That loss doesn't change with time, with a move or by abandoning again. Restoring only clears the day. What went into the lots that you keep is the sum given above, and is never more than the loss. | That the day is the device's date, and that the page shows those figures. |
+| Abandoning loses exactly the nonrefundable deposits, plus money spent. | Until the purchase stage ends, the loss is those deposits plus the work paid for, and the other deposits that were paid are refunded. After that, the loss is the whole price plus that work. The work is paid for as the assumptions below say. What's lost and what's refunded are never negative, and add up to what was paid. Abandoning an unfinished parcel on a day that's taken records that day, adds just that day's loss to the total and changes no other parcel. That loss doesn't change with time, with a move or by abandoning again. Restoring only clears the day. What went into the lots that you keep is the sum given above, and is never more than the loss. | That the page shows those figures. |
+| A parcel abandoned on an earlier day loses exactly what walking away on that day would have lost. | It's left just as abandoning it on that day would have left it, going by its dates and costs as they are now, with that day's loss and refund. A day is taken just when the parcel is open today, the day isn't after today, and no phase has been finished since. Any other day changes nothing. | That today is the device's date, reading the field, refusing one that's empty, half typed or before 2000, the wording of the reasons, and when the field goes back to today. |
+| Entering a day changes nothing on the board until you press the button. | Nothing. | All of it. |
 | Lengthening the stage or phase under way never changes what's been spent, unless you call it a mistake. | That holds for a drag, and for a form in which the start, the earlier stages, phases and waits, and its own cost are left as they were. Editing a parcel spreads a stage's or a phase's cost anew just when its length is retyped, and either the box is ticked or it hadn't begun before this month. Removing another phase makes no difference to that. | That the form passes on the box and the device's date, and keeps track of which phase is which. |
 | No save of an open or abandoned parcel's form changes its Lost figure until you've agreed. | A save leaves that figure as it was, unless it's given agreement to just the sums before and after. Without that it changes nothing, and gives the true sums to ask about. It asks at no other time, and otherwise saves what was typed, if the town is still there. No other parcel changes. | That the page shows both sums, and passes on agreement only after a yes. |
 | The money committed is shown. | The totals committed and refundable are what walking away today from every unfinished deal would lose and get back, and no move changes them. "Committed before permits" is the first three stages' cost, plus the deposits that are nonrefundable when permits end. "To pay in 12 months" is what will have been paid by then, less what has been. | Rounding them for display, as in $71k. |

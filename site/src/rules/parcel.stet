@@ -319,14 +319,36 @@ pub fn Parcel.abandon(edit self, day: Day, today: Day) {
   // Abandoning it again can't move the day, and so can't add to the loss.
   claim (old self).is_active() or identical(self, old self)
 
-  // The town keeps every lot that's finished today, whatever the day, and gets no more.
+  // The town keeps every lot that's finished today, whatever the day.
   claim every month in 0..=month_of(today) {
     @lots_supplied(0, month) == (old self).lots_supplied(0, month)
   }
 
+  // No day gives up a phase that's finished today, or leaves any of its cost out of the loss.
+  claim if (old self).is_active() and @abandoned_on is some(recorded) {
+    recorded <= today and every at, phase in @schedule.phases {
+      if @schedule.phase_ready(at) <= month_of(today) {
+        not @is_given_up(at)
+          and @schedule.phase_due_before(at, month_of(recorded)) == phase.work.cost
+      }
+    }
+  }
+
+  // The town gets no more lots.
   claim if (old self).can_be_abandoned(day, today) {
     @lots_supplied(month_of(today), @schedule.ready()) == 0
   }
 
   if @is_open(month_of(today)) and @refusal_of(day, today) is none { @abandoned_on = day }
+}
+
+// Telling the board late leaves a parcel just as telling it on the day would have, with that day's
+// loss and refund.
+pub proof fn telling_late_changes_nothing(parcel: Parcel, day: Day, today: Day) {
+  require parcel.can_be_abandoned(day, today)
+
+  spec abandoned = parcel.as_abandoned(day, today)
+  claim abandoned.abandoned_on == day and abandoned == parcel.as_abandoned(day, day)
+  claim abandoned.loss_on(day) == parcel.loss_on(day)
+  claim abandoned.refund_on(day) == parcel.refund_on(day)
 }
