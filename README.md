@@ -79,28 +79,102 @@ A board from an earlier version of the page opens with the same figures, and eac
 
 ## The rules, and what's proved
 
-The claims are in site/src/rules, with their lemmas in its proofs/. They hold for every call that returns, so they don't rule out a panic.
+Each rule below is followed by the part of it that's proved. The claims are in site/src/rules.
 
-| Rule | Proved | Only tested |
-|-|-|-|
-| Each phase's lots arrive at most once, only after its own work ends, and each is sold once. | The projection has each month once, in order. A month's available lots are exactly the town's counted stock, plus the lots of the phases that have been finished since and weren't given up, less those sold earlier. Each phase starts its wait after the one before ends. A parcel never supplies more than its lots. The town sells at each month's pace while it has lots. Each parcel is listed once, in one town. No drag finishes lots in this month or earlier, or takes back finished ones. | That the chart, the table and the CSV show those figures. |
-| No move, abandoning or restoring takes a finished phase's lots from its town, or changes what that phase cost. | A move leaves each finished phase's dates, lots and cost as they were. Abandoning and restoring change only the day of abandoning. Whichever day it records, abandoning keeps all the lots that are ready by this month, and no later ones, and their phases were paid for in full by that day. Restoring gives up no phase. An abandoned parcel supplies just the phases that are ready in or before that day's month, except the last. | That the page shows which phases are kept. |
-| A parcel with one phase gives the same figures as before. | Converting an old parcel keeps its contract, its day of abandoning, its stages' dates, what its work has cost by every month, and the lots that it supplies and when. | That an old board or file is read and converted, and that such a parcel moves and is shown as it was. |
-| Every gap in supply is shown. | A projected month is in a gap just when it misses a sale. Each gap is a whole run of such months, with the sales that they miss, and the gaps are in order. The gaps that a change opens are just the months that it makes worse, with the extra sales missed. | Which town is named as first to run out, and which earlier board a change is compared with. |
-| Only you change a town's count. | Saving a town with the number that was offered is never refused for that number, and keeps its count and that count's month. Whatever becomes of its parcels, that save adds no lot and loses none, and changes the lots available only after this month, and only if the pace is new. A new pace in that save applies from this month, and earlier months keep theirs. Any other number, or a new town's, is the count for this month, and is refused just when it's over a billion. Putting a town on the board changes no other town and no parcel. No change to a parcel changes a town. | Which number the form offers, that the form saves what was typed, and that any order of edits gives the same figures. |
-| Abandoning loses exactly the nonrefundable deposits, plus money spent. | Until the purchase stage ends, the loss is those deposits plus the work paid for, and the other deposits that were paid are refunded. After that, the loss is the whole price plus that work. The work is paid for as the assumptions below say. What's lost and what's refunded are never negative, and add up to what was paid. Abandoning an unfinished parcel on a day that's taken records that day, adds just that day's loss to the total and changes no other parcel. That loss doesn't change with time, with a move or by abandoning again. Restoring only clears the day. What went into the lots that you keep is the sum given above, and is never more than the loss. | That the page shows those figures. |
-| A parcel abandoned on an earlier day loses exactly what walking away on that day would have lost. | It's left just as abandoning it on that day would have left it, going by its dates and costs as they are now, with that day's loss and refund. A day is taken just when the parcel is open today, the day isn't after today, and no phase has been finished since. Any other day changes nothing. | That today is the device's date, reading the field, refusing one that's empty, half typed or before 2000, the wording of the reasons, and when the field goes back to today. |
-| Entering a day changes nothing on the board until you press the button. | Nothing. | All of it. |
-| Lengthening the stage or phase under way never changes what's been spent, unless you call it a mistake. | That holds for a drag, and for a form in which the start, the earlier stages, phases and waits, and its own cost are left as they were. Editing a parcel spreads a stage's or a phase's cost anew just when its length is retyped, and either the box is ticked or it hadn't begun before this month. Removing another phase makes no difference to that. | That the form passes on the box and the device's date, and keeps track of which phase is which. |
-| No save of an open or abandoned parcel's form changes its Lost figure until you've agreed. | A save leaves that figure as it was, unless it's given agreement to just the sums before and after. Without that it changes nothing, and gives the true sums to ask about. It asks at no other time, and otherwise saves what was typed, if the town is still there. No other parcel changes. | That the page shows both sums, and passes on agreement only after a yes. |
-| The money committed is shown. | The totals committed and refundable are what walking away today from every unfinished deal would lose and get back, and no move changes them. "Committed before permits" is the first three stages' cost, plus the deposits that are nonrefundable when permits end. "To pay in 12 months" is what will have been paid by then, less what has been. | Rounding them for display, as in $71k. |
-| A delay never shifts a contractual deadline. | A move changes no contract and no other parcel, and neither does abandoning or restoring. It goes as far as asked, within the limits below, and doesn't change what the work has cost so far or which stages are over. Later phases follow it and keep their waits, and none is made to start before this month. A new start or new stages or phases in a parcel's form leave its contract as it was. A parcel that hasn't closed and isn't abandoned counts as late just when it's planned to close after its deadline's month. | Turning the pointer's travel into months, which phases the card lists, the number of months late, that the form's fields hold the contract, and that a delay keeps an extension that another tab entered. |
-| Every contract date ahead is listed. | **Coming up** is made from a list that has each deposit's two dates and each closing deadline once, with its amount, soonest first, and nothing else. It leaves out only abandoned parcels, bought land, and a deposit's dates that are past or after the planned closing month. A parcel's details are made from a list that leaves out nothing. | The labels and warnings beside the dates, and picking the next deposit to turn nonrefundable. |
+**Where the proofs stop.** These gaps are shared by all the rules.
 
-**Where the proofs stop.**
+- **They cover the sums and the changes to the board, and not the page around them.** What it draws, the CSV, reading its forms and the device's date, turning a drag into months, and saving are only tested.
+- **Taking a change back, or replacing the board, is only tested.** That's **Put it back**, Undo, Redo, opening a file and the ⋯ menu. They can take away finished lots, or change a loss.
+- **They take your counts and dates to be right.** A lot that you counted can still be sold twice if its phase is then moved past the count (see "Counting a town's lots").
+- **They don't rule out a panic,** which is a step that stops with an error.
 
-- They end at the figures that the rules work out. What the page passes to the rules, all that it draws, and its forms, dragging, undo and saving are only tested.
-- The compiler checks that only the two forms, **Put it back** and the sample put a whole parcel or town on the board, and that a parcel's form does so through the rule that guards its loss (site/src/app.stet). Undo, redo and the ⋯ menu replace the whole board, which no claim about a change covers.
+### Lots
+
+**Each phase's lots arrive at most once, only after its own work ends, and each is sold once.**
+
+- A month's available lots are exactly the town's last count, plus the phases finished since and not given up, less the lots already sold.
+- The town sells at each month's pace while it has lots. The projection has each month once, in order.
+- Each phase starts when the one before has ended and its own wait is over.
+- Each parcel is in just one town, and never supplies more lots than it has.
+
+**No move, abandoning or restoring takes a finished phase's lots from its town, or changes what that phase cost.**
+
+- A move leaves a finished phase's dates, lots and cost as they were. It can't make another phase ready in this month or earlier.
+- Abandoning and restoring change only the day of abandoning, and restoring gives up no phase.
+- Whichever day it records, abandoning keeps all the lots that are ready by this month, and no later ones. The loss includes their phases' whole cost.
+- An abandoned parcel supplies just the phases that were ready by that day's month, and never its last phase. So a save of its form can take finished lots away.
+
+**Every gap in supply is shown, as far ahead as you're looking.**
+
+- A projected month is in a gap just when it misses a sale. Each gap is a whole run of such months, with the sales that they miss.
+- The gaps that a change opens are just the months that it makes worse, with the extra sales missed.
+- *Only tested:* which town is named as first to run out, and which earlier board a change is compared with.
+
+**Only you change a town's count.**
+
+- No change to a parcel changes a town, and saving a town changes no other town and no parcel.
+- Saving a town with the number of lots that its form offered keeps your last count, and adds or loses no lot. That number is never refused.
+- A new pace in that save applies from this month, and earlier months keep theirs.
+- Any other number, or a new town's, is this month's count. It's refused just when it's over a billion.
+- *Only tested:* which number the form offers, and that the order of your edits makes no difference.
+
+### Money
+
+**Abandoning loses exactly the nonrefundable deposits, plus money spent.**
+
+- Until the purchase stage ends, the loss is those deposits plus the work paid for, and the other deposits that were paid are refunded. After that, it's the whole price plus that work. "Other things that it assumes" says when work is paid for.
+- The loss and the refund are never negative, and add up to what was paid.
+- Abandoning adds just that loss to the total, and changes no other parcel. The loss doesn't change with time, with a move or by abandoning again.
+- What went into the lots that you keep is the sum given in "Building in phases", and is never more than the loss.
+
+**A parcel abandoned on an earlier day loses exactly what walking away on that day would have lost.**
+
+- It gets that day, and that day's loss and refund, going by its dates and costs as they are now.
+- A day is accepted just when the parcel is open today, the day isn't after today, and no phase has been finished since. Any other day changes nothing.
+- *Only tested:* that entering a day changes nothing until you press the button, when the field goes back to today, and refusing a date that's empty, half typed or before 2000. One half-typed date gets through (REVIEWS.md, bug 2).
+
+**Lengthening the stage or phase under way never changes what's been spent, unless you call it a mistake.**
+
+- That holds for a drag. It holds for the form too, if you leave that work's cost, and all that comes before it, as they were.
+- The form spreads a cost anew just when you retype that work's length, and either you tick the box or the work hadn't begun before this month.
+- *Only tested:* that the form keeps track of which phase is which when one is removed.
+
+**No save of an open or abandoned parcel's form changes its Lost figure until you've agreed.**
+
+- A save that would change the figure saves nothing, unless you've agreed to the true sums before and after.
+- Any other save asks nothing and stores what was typed, if the town is still there. No other parcel changes.
+- *Only tested:* that it takes a yes to agree.
+- *Not covered, by this rule or the one before:* a parcel that another tab deletes while its form is open. Saving then adds it as a new, open parcel, and its loss can change unasked (REVIEWS.md, bug 1).
+
+**The money committed is shown.**
+
+- The totals committed and refundable are what you'd lose and get back by walking away from every open deal today. No move changes them.
+- "Committed before permits" is the first three stages' cost, plus the deposits that are nonrefundable when permits end.
+- "To pay in 12 months" is what's still to be paid after today, in this month and the next eleven.
+- *Only tested:* rounding, as in $71k.
+
+### Contract dates
+
+**A delay never shifts a contractual deadline.**
+
+- No move, abandoning or restoring changes a contract or another parcel. A new start, stage or phase in a parcel's form leaves its contract as it was.
+- A move goes as far as you asked, within the limits in "Other things that it assumes". It doesn't change what has been spent, or which stages are over.
+- Later phases follow a move and keep their waits, and none is made to start before this month.
+- A parcel that's neither bought nor abandoned is late just when it's planned to close after its deadline's month.
+- *Only tested:* the number of months late, which phases the card lists, and that a delay keeps an extension that another tab entered.
+
+**Every contract date that can still cost you is listed.**
+
+- The list behind **Coming up** has each deposit's two dates and each closing deadline once, with its amount, soonest first, and nothing else.
+- It leaves out only abandoned parcels, bought land, and a deposit's dates that are past or after the planned closing month. The list in a parcel's details leaves out nothing.
+- *Only tested:* the labels and warnings beside the dates, and picking the next deposit to turn nonrefundable.
+
+### Saved boards
+
+**A parcel from before there were phases gives the same figures as it did.**
+
+- It keeps its contract, its day of abandoning, its stages' dates, what its work has cost by each month, and which lots it supplies and when.
+- *Only tested:* reading the old board or file, and that such a parcel moves as it did.
 
 **Checked as it runs.** A board that's read from the browser or a file is refused if an id is repeated, a parcel has no town, a number or a date is out of range, a parcel's phases are outside their limits or its first has a wait, deposits come to more than the price, or one turns nonrefundable before it's due. The forms refuse such numbers, dates, phases and deposits too.
 
@@ -127,5 +201,7 @@ The claims are in site/src/rules, with their lemmas in its proofs/. They hold fo
 ## The code
 
 In site/src, rules/ has the types and plain functions, state/ has what the page remembers, and views/ has what it draws. Tests sit beside what they test, and rules/phase_model.tests compares phases with a slow model. saved/ records the layout of a saved board, and rules/parcel_v1.stet reads a parcel from before there were phases.
+
+The compiler checks that only the two forms, **Put it back** and the sample put a single parcel or town on the board, and that a parcel's form does so through the rule that guards its loss (site/src/app.stet).
 
 The page uses Stet's look, icons, dialog, menus, tabs, toasts, tooltips, shortcuts, the file button from uploads, extra/data_table and extra/undo. It leaves out extra/sortable, since a parcel is dragged through time and not into an order; extra/zoomable, since panning would compete with that drag; and extra/panes, since the side column moves under the board on a narrow screen. Stet has no part for charts, so those are drawn here.
