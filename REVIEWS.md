@@ -1,5 +1,52 @@
 # Reviews
 
+## January 8, 2027, second review, at 32f1fc1
+
+This review looked where the one below didn't, and found three small bugs. None makes a loss, a total or a projection wrong for the board as it's stored. The code hasn't changed since that review, so its two bugs are still open. The cases start from the same Oak in Alder, on January 22, 2027 unless they give a day.
+
+### Bugs
+
+**3. Undo silently stops after 200 changes, so a deleted parcel can be gone for good.**
+
+- **Input.** Add a parcel, Elm, whose offer starts in June 2027. Delete Oak, and the page says "Undo brings it back". Focus Elm's bar, hold → for 100 repeats, and hold ← for 100 to bring it home. That's about seven seconds at a usual repeat rate. Then Undo until the button is gray.
+- **Right answer.** Oak is back. README.md says that Undo works until the page is reloaded or another tab saves, and neither happened. Deleting asks no question, so Undo is its only safeguard.
+- **What it did.** Undo took back the 200 moves and stopped. Oak and its contract were gone, and nothing on the page or in README.md gives a limit.
+
+**4. A half-typed date in a parcel's form is saved as a contract date that nobody typed.** This is like bug 2, but in the form, and it doesn't matter where the button is hit.
+
+- **Input.** On January 10, 2027, open Oak's form in Chromium. Click the month in **Must close by**, and type just `0`, so that it reads 00/30/2027. Click **Save**.
+- **Right answer.** It's refused, and the deadline stays September 30. The form does refuse it if you press Enter in place of clicking, and README.md says that the forms refuse a date that's out of range.
+- **What it did.** The form closed with no question, the deadline became January 30, 2027, and Oak was flagged "Closes 1 month late". A lone `0` in the day saved September 1. In deposit 2's **Nonrefundable from**, on January 22, it saved January 1 in place of January 20.
+
+**5. When two of a parcel's deposits turn nonrefundable on one day, the timeline gives only the last one's amount.**
+
+- **Input.** Give Oak a deposit of $300,000 and then one of $5,000, both nonrefundable from February 10, 2027. Point at the diamond.
+- **Right answer.** It gives $305,000, or both deposits. The figure at the top does say "$305k, 2 deposits", and **Coming up** lists both.
+- **What it did.** There's one diamond to be seen, with no amount beside it, and its tip says "$5,000 is nonrefundable from Feb 10, 2027". No point on or around it gives the $300,000.
+
+### For the owner to decide
+
+These aren't counted as bugs, since README.md names the gap or the page gives some warning. Each was tried, and could hurt a user.
+
+8. **Nothing in Coming up warns of a planned closing.** Make Oak's second deposit nonrefundable from August 10, 2027. On February 28 the page says "$100k more is still refundable" and "No deposit has a date ahead", and lists just a deadline "in 7 months". On March 1 nothing is refundable, and the money committed has gone from $156k to $2.12M. That deposit's diamond is still hollow, and still says August 10. Should the planned closing be listed?
+9. **Put it back, after a month has ended, can buy the land.** On February 26, lengthen Purchase twice and leave the card open. On March 1, lengthen it once more, and press Put it back. All three moves go, so the closing is now in the past, and Lost goes from $266,000 to $2,116,000, unasked. Should a new month end a run of moves?
+10. **Keep mine drops another tab's change to a different deposit or stage.** In one tab, change deposit 1's due date. In another, extend deposit 2 to February 20, and save. The first tab's Save says only "Contract deposits: This changed while you were editing", and doesn't show the extension. Keep mine and Save put deposit 2 back to January 20. A new Purchase cost undoes another tab's delay to Permits in the same way. Phases are merged field by field. Should these be?
+11. **A browser that can't save says so only once.** With storage full, abandon Oak, dismiss "Your changes couldn't be saved", and then rename Alder. The rename looks saved and brings no new notice. A reload asks nothing, and loses it. Should a warning stay until a save works?
+12. **Moving a parcel to another town after a count puts its lots in both.** Add Birch, with 30 lots counted in January and 2 sold a month. On September 10, count 42 lots in Alder, and then move Oak to Birch. Alder keeps 42, and Birch goes from 14 to 54, with no warning. This goes with item 2 below.
+13. **The same delay gives different losses by button and by form.** Take phase 1, which hasn't begun, from 6 months to 18. Walking away on September 30, 2027 loses $3,316,000 if you used its + button, and $2,516,000 if you typed 18. Should work that hasn't begun be spread the same way by both?
+
+### What was tried
+
+All of it was on the built page in Chromium, with real key, mouse and touch events, and the device's date set for each case.
+
+- **The parcel's form:** 980 random steps in 70 forms, adding, removing and retyping phases and deposits, with bad values and refused saves among them. Each then saved just what was typed.
+- **The drawing:** 150 random boards, at four widths and each look-ahead. About 10,000 stages, waits and phases, and every diamond, were within 2 pixels of their dates. **Coming up** agreed with a separate model on its dates, its amounts and which had warnings.
+- **Two tabs:** about 20 pairs of edits to one parcel or town. A parcel's form merged them or stopped to ask. A town's form merged different fields, and for the same field the later save won, with no question.
+- **Drags:** let go outside the window, with an arrow key or the right button in the middle, and across the end of a month.
+- **Keys and clicks:** Undo with a form open and with nothing focused, Escape many times, and double clicks on **Coming up**, where Abandon parcel appears under the pointer. None changed the board by mistake. On a phone or in a small window, the card can cover a stage's + or − after the first press, so four quick presses gave one month.
+- **By month:** sorting, filtering and paging, a shorter look-ahead on the last page, and the CSV after sorting and filtering.
+- **Other input:** money in six browser languages, 13 ways of writing a pace, invisible and control characters in names, files with a byte-order mark or in UTF-16, and storage that's blocked.
+
 ## January 8, 2027, at e837c2b
 
 The review found two bugs. Both need an unusual step, and Undo takes back either.
