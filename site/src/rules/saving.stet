@@ -2,7 +2,7 @@
 import ./board { Board }
 import ./calendar { Day, month_of }
 import ./parcel { Parcel }
-import ./parcel_entry { ParcelEntry }
+import ./parcel_entry { ParcelEntry, entry_for }
 
 // A parcel's Lost figure, as it is and as a save would make it.
 pub data LossChange { before: Int, after: Int }
@@ -22,6 +22,24 @@ spec fn are_the_sums(sums: LossChange?, before: Parcel, after: Parcel, today: Da
     and it.after == lost_figure(after, today)
 }
 
+// Whether a form has a parcel's start, its stages and its first phases just as they were.
+spec fn leaves_alone(entry: ParcelEntry, parcel: Parcel, phases: Int) -> Bool {
+  shown = entry_for(parcel)
+  entry.start == shown.start
+    and entry.stages == shown.stages
+    and phases <= entry.phases.size
+    and every at in 0..phases { entry.phases[at] == shown.phases[at] }
+}
+
+// Whether a parcel gives its town the lots of its first phases, as many and as soon as it did.
+spec fn still_supplies(after: Parcel, before: Parcel, phases: Int) -> Bool {
+  phases <= after.schedule.phases.size and every at in 0..phases {
+    not after.is_given_up(at)
+      and after.schedule.phases[at].lots == before.schedule.phases[at].lots
+      and after.schedule.phase_ready(at) == before.schedule.phase_ready(at)
+  }
+}
+
 // If the save would change the Lost figure in any way but the one that's `agreed`, this saves
 // nothing, and returns the change to ask about.
 pub fn save_parcel(
@@ -39,6 +57,13 @@ pub fn save_parcel(
     board.parcel(id) is some(saved)
       and (lost_figure(saved, today) == lost_figure(was, today)
         or are_the_sums(agreed, was, saved, today))
+  }
+
+  // Whatever is done to the phases that were given up, the town has those that were kept.
+  claim if stored is some(was) and was.abandoned_on is some(day) {
+    kept = was.phases_kept_on(day)
+    board.parcel(id) is some(saved)
+      and (still_supplies(saved, was, kept) or not leaves_alone(entry, was, kept))
   }
 
   // It asks about the true sums, and only when it has to.
