@@ -36,7 +36,8 @@ A parcel is bought once, and its site work has 1 to 8 phases. Each has its own l
 - **Whatever moves, the later phases follow,** and keep their waits. A wait can move until a month of its phase's work is over, and no move starts a phase before this month.
 - **Once a phase is finished, dragging the parcel changes the next one's wait** while that can move. From the second month of that phase's work, it changes its length.
 - **The card's headline goes by the last phase.** Its "Lots ready" gives each phase that moved, or the last if none did.
-- **Abandoning gives up the unfinished phases.** Those that were ready in or before the month of the day that it records stay in the town's supply, going by their dates as you later correct them. The last phase never stays, so removing the phases after a kept one gives that one up too.
+- **Abandoning gives up the unfinished phases.** Those that were ready in or before the month of the day that it records stay in the town's supply, going by their dates as you later correct them. The last phase never stays.
+- **So a save that would make a kept phase the last is refused.** Nothing is asked or saved, and the form says which lots would go. A given-up phase has to stay after the kept ones.
 - **Lost includes the finished phases.** A line under it says how much went into the lots that you keep. That's their phases' cost, plus their share by lots of the price and the first four stages' cost together, rounded down to a dollar.
 
 A board or a file from before there were phases opens with the same figures, and each parcel as one phase. Once this page has saved it, the earlier page can't read it, so reload any tab that still has that one open.
@@ -102,7 +103,13 @@ Each rule below is followed by the part of it that's proved. The claims are in s
 - A move leaves a finished phase's dates, lots and cost as they were. It can't make another phase ready in this month or earlier.
 - Abandoning and restoring change only the day of abandoning, and restoring gives up no phase.
 - Whichever day it records, abandoning keeps all the lots that are ready by this month, and no later ones. The loss includes their phases' whole cost.
-- An abandoned parcel supplies just the phases that were ready by that day's month, and never its last phase. So a save of its form can take finished lots away.
+- An abandoned parcel supplies just the phases that were ready by that day's month, and never its last phase.
+
+**Removing phases that were given up never takes a kept phase's lots from the town.**
+
+- If a save leaves an abandoned parcel's start, stages and kept phases alone, it still supplies those phases, with the same lots in the same months. That holds whatever the save does to the phases after them.
+- A save is refused on this ground just when a phase that's now kept would be last. The board is then unchanged, and nothing is asked.
+- *Not covered:* retyping or removing a kept phase, retyping the dates before it, or choosing another town. Those are corrections, and can still take its lots away.
 
 **Every gap in supply is shown, as far ahead as you're looking.**
 
@@ -142,7 +149,7 @@ Each rule below is followed by the part of it that's proved. The claims are in s
 **No save of an open or abandoned parcel's form changes its Lost figure until you've agreed.**
 
 - A save that would change the figure saves nothing, unless you've agreed to the true sums before and after.
-- Any other save asks nothing and stores what was typed, if the town is still there. No other parcel changes.
+- Any other save asks nothing. It stores what was typed, unless the town has gone or a kept phase would be last. No other parcel changes.
 - *Only tested:* that it takes a yes to agree.
 - *Not covered, by this rule or the one before:* a parcel that another tab deletes while its form is open. Saving then adds it as a new, open parcel, and its loss can change unasked (REVIEWS.md, bug 1).
 

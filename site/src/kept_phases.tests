@@ -1,8 +1,9 @@
 // Removing phases in an abandoned parcel's form.
 import clock { FakeClock }
+import json
 import test_tabs { BrowserTab, css }
 import ./oak { edit_oak, open_on, show_oak }
-import ./rules/examples { phased_board }
+import ./rules/examples { day, phased_board }
 import ./visits { read_all, stored_board }
 
 with Clock = FakeClock(), test_tabs
@@ -64,4 +65,25 @@ test "a parcel that keeps nothing can lose all its later phases" {
   save_without(tab, [2, 3])
   expect not tab.is_visible(css("dialog")) and read_all(tab, ".details .total dd") == ["$236,000"]
   expect stored_board(tab).parcels[0].schedule.phases.size == 1
+}
+
+test "a refused form can be saved once it has a phase to give up" {
+  tab = abandon_on("2027-10-08")
+  save_without(tab, [2, 3])
+  tab.click("Add a phase")
+  tab.type("Phase 2 lots", "1")
+  tab.type("Phase 2 wait", "3")
+  tab.click("Save")
+  expect not tab.is_visible(css("dialog")) and alder(tab)[0] == "35 lots · sells 5 a month"
+}
+
+test "the save is refused if another tab has abandoned the parcel, even unheard" {
+  tab = open_on("2027-10-08", board: phased_board())
+  edit_oak(tab, [])
+  for number in [3, 2] { tab.press_in("Remove phase {number}", "enter") }
+  var board = phased_board()
+  board.abandon(1, day("2027-10-08"), day("2027-10-08"))
+  tab.store(:local, "board", json.encode(board), is_heard: each(true, false))
+  tab.click("Save")
+  expect read_all(tab, ".form-error") == refusal(1, 40) and stored_board(tab) == board
 }

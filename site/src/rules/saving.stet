@@ -1,4 +1,5 @@
-// Saving a parcel's form, which can't change what the parcel has lost without someone's say.
+// Saving a parcel's form, which can't change what the parcel has lost without someone's say, or
+// give up the lots that it kept.
 import ./board { Board }
 import ./calendar { Day, month_of }
 import ./parcel { Parcel }
@@ -6,6 +7,10 @@ import ./parcel_entry { ParcelEntry, entry_for }
 
 // A parcel's Lost figure, as it is and as a save would make it.
 pub data LossChange { before: Int, after: Int }
+
+// What stops a save. An abandoned parcel never supplies its last phase, so one that it keeps can't
+// become that. `at` is that phase's place before the save.
+pub type Obstacle = loss_change(LossChange) | kept_phase_last(at: Int, lots: Int)
 
 spec fn lost_figure(parcel: Parcel, today: Day) -> Int {
   if parcel.abandoned_on is some(day) { parcel.loss_on(day) } else { parcel.loss_on(today) }
@@ -40,15 +45,23 @@ spec fn still_supplies(after: Parcel, before: Parcel, phases: Int) -> Bool {
   }
 }
 
-// If the save would change the Lost figure in any way but the one that's `agreed`, this saves
-// nothing, and returns the change to ask about.
+// Whether a form's last phase is one that an abandoned parcel keeps.
+spec fn ends_on_kept_phase(entry: ParcelEntry, parcel: Parcel, at: Int) -> Bool {
+  parcel.abandoned_on is not none
+    and 0 <= at < parcel.schedule.phases.size
+    and not parcel.is_given_up(at)
+    and parcel.schedule.phases[at].id == entry.phases[entry.phases.size - 1].id
+}
+
+// This saves nothing if it returns an obstacle. A change to the Lost figure is one, unless it's
+// just the change that's `agreed`.
 pub fn save_parcel(
   edit board: Board,
   id: Int,
   entry: ParcelEntry,
   today: Day,
   agreed: LossChange?,
-) -> LossChange? {
+) -> Obstacle? {
   spec stored = (old board).parcel(id)
   spec typed = entry.parcel(id, stored, month_of(today))
 
@@ -66,14 +79,25 @@ pub fn save_parcel(
       and (still_supplies(saved, was, kept) or not leaves_alone(entry, was, kept))
   }
 
+  claim if result is not none { identical(board, old board) }
+
+  // It's refused just when a kept phase would be last, and the reason has that phase's lots.
+  claim (result is some(:kept_phase_last(_, _)))
+    == (stored is some(was)
+      and any at in 0..was.schedule.phases.size { ends_on_kept_phase(entry, was, at) })
+  claim if result is some(:kept_phase_last(at, lots)) {
+    stored is some(was)
+      and ends_on_kept_phase(entry, was, at)
+      and lots == was.schedule.phases[at].lots
+  }
+
   // It asks about the true sums, and only when it has to.
-  claim if result is not none {
-    identical(board, old board)
-      and result != agreed
+  claim if result is some(:loss_change(sums)) {
+    agreed != sums
       and stored is some(was)
       and is_open_or_abandoned(was, today)
       and lost_figure(was, today) != lost_figure(typed, today)
-      and are_the_sums(result, was, typed, today)
+      and are_the_sums(sums, was, typed, today)
   }
 
   // Otherwise what was typed is saved, if its town is still there. No other parcel changes.
@@ -85,11 +109,22 @@ pub fn save_parcel(
   now = month_of(today)
   after = entry.parcel(id, board.parcel(id), now)
   if board.parcel(id) is some(before) and (before.is_open(now) or not before.is_active()) {
+    if kept_phase_left_last(entry, before) is some(at) {
+      return :kept_phase_last(at, before.schedule.phases[at].lots)
+    }
+
     day = before.abandoned_on else today
     change = LossChange { before: before.exit_on(day).lost(), after: after.exit_on(day).lost() }
-    if change.before != change.after and agreed != change { return change }
+    if change.before != change.after and agreed != change { return :loss_change(change) }
   }
 
   board.put_parcel(after)
   none
+}
+
+fn kept_phase_left_last(entry: ParcelEntry, before: Parcel) -> Int? {
+  if before.is_active() { return none }
+  last = entry.phases[entry.phases.size - 1]
+  at = try before.schedule.phases.find_where(phase => phase.id == last.id)
+  if before.supplies(at) { at } else { none }
 }

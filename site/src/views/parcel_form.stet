@@ -9,13 +9,13 @@ import ../rules/board { Board }
 import ../rules/calendar { Month, year_month }
 import ../rules/contract { Contract }
 import ../rules/parcel_entry { ParcelEntry, PhaseEntry, WorkEntry, entry_for }
-import ../rules/saving { LossChange, save_parcel }
+import ../rules/saving { LossChange, Obstacle, save_parcel }
 import ../rules/schedule { Length, Stage, max_phases }
 import ../state/clock
 import ../state/editor
 import ../state/plan
 import ./money_input { MoneyInput }
-import ./words { dollars }
+import ./words { dollars, lots }
 
 const usual_months: List<Length> = [1, 3, 9, 1]
 const usual_site_work = WorkEntry { months: 9, cost: 0 }
@@ -44,6 +44,11 @@ fn ask(change: LossChange) -> Bool {
   )
 }
 
+fn kept_phase_reason(at: Int, count: Int) -> Text {
+  "Saving would take phase {at + 1}'s {lots(count)} from the town, since an abandoned parcel never keeps its last phase. "
+    + "A given-up phase has to stay after it."
+}
+
 pub view ParcelForm(id: Int) {
   var original = plan.saved.parcel(id).map(entry_for)
   live is_new = @original is none
@@ -63,9 +68,14 @@ pub view ParcelForm(id: Int) {
   fn save(entry: ParcelEntry) {
     var agreed: LossChange? = none
     loop {
-      var to_ask: LossChange? = none
-      plan.change(board => to_ask = save_parcel(edit board, id, entry, clock.today, agreed))
-      change = to_ask else return editor.close()
+      var obstacle: Obstacle? = none
+      plan.change(board => obstacle = save_parcel(edit board, id, entry, clock.today, agreed))
+      change = match obstacle {
+        none => return editor.close()
+        some(:kept_phase_last(at, count)) => fail calls.invalid(kept_phase_reason(at, count))
+        some(:loss_change(sums)) => sums
+      }
+
       asked_about = copy plan.saved.parcel(id)
       if not await ask(change) { return }
 
