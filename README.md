@@ -62,6 +62,12 @@ A board or a file from before there were phases opens with the same figures, and
 - **A yes is for just those sums.** If a new day changes them while the question is open, the page asks again. If another tab changes the parcel or deletes its town meanwhile, nothing is saved, and the form says so.
 - **An abandoned parcel can be corrected** in the same way. Deleting it, or its town, takes its loss out of the total.
 
+## Half-typed dates
+
+**A date that's half typed as you press Save or Abandon parcel is refused,** with a reason, however and wherever you press the button. It stays refused until you enter it again. If the browser would have filled it in, as it makes 01 of a lone 0, the field is emptied.
+
+If you had already left the field, or that part of it, and the browser filled it in, the date is taken as it's shown. So is a lone 1 for a day that you meant to be 19, since that's a whole date.
+
 ## Counting a town's lots
 
 A town's projection starts from your last count of its finished lots. The town's form offers this month's projected number as **Finished lots**.
@@ -84,7 +90,7 @@ Each rule below is followed by the part of it that's proved. The claims are in s
 
 **Where the proofs stop.** These gaps are shared by all the rules.
 
-- **They cover the sums and the changes to the board, and not the page around them.** What it draws, the CSV, reading its forms and the device's date, turning a drag into months, and saving are only tested.
+- **They cover the sums and the changes to the board, and not the page around them.** What it draws, the CSV, reading its forms and the device's date, refusing a half-typed date, turning a drag into months, and saving are only tested.
 - **Taking a change back, or replacing the board, is only tested.** That's **Put it back**, Undo, Redo, opening a file and the ⋯ menu. They can take away finished lots, or change a loss.
 - **They take your counts and dates to be right.** A lot that you counted can still be sold twice if its phase is then moved past the count (see "Counting a town's lots").
 - **They don't rule out a panic,** which is a step that stops with an error.
@@ -138,7 +144,7 @@ Each rule below is followed by the part of it that's proved. The claims are in s
 
 - It gets that day, and that day's loss and refund, going by its dates and costs as they are now.
 - A day is accepted just when the parcel is open today, the day isn't after today, and no phase has been finished since. Any other day changes nothing.
-- *Only tested:* that entering a day changes nothing until you press the button, when the field goes back to today, and refusing a date that's empty, half typed or before 2000. One half-typed date gets through (REVIEWS.md, bug 2).
+- *Only tested:* that entering a day changes nothing until you press the button, when the field goes back to today, and refusing a date that's empty, half typed or before 2000.
 
 **Lengthening the stage or phase under way never changes what's been spent, unless you call it a mistake.**
 

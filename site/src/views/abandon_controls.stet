@@ -3,6 +3,7 @@ import time
 import ../rules/calendar { Day, day_text, year_month }
 import ../rules/parcel { Parcel }
 import ../state/clock
+import ../state/half_typed
 import ../state/plan
 import ./exit_figures { ExitFigures }
 
@@ -43,6 +44,7 @@ pub view AbandonControls(parcel: Parcel) {
   <ExitFigures parcel={parcel} day={@shown}/>
 
   // This isn't a form, since Enter in the field would then abandon the parcel.
+  // A half-typed date's text is empty, and the field goes back to that if its entry is ignored.
   <div class="walked-away">
     <label for="walked-away">"Walked away on"</label>
     <input
@@ -53,9 +55,12 @@ pub view AbandonControls(parcel: Parcel) {
       aria-invalid={@reason is not none}
       aria-describedby="walked-away-reason"
       value={@text}
-      on.input={@typed = value}
+      on.input={if not half_typed.is_leaving { @typed = value }}
+      on.blur={half_typed.note_left()}
     />
     <small id="walked-away-reason" class="danger" aria-live="polite">{@reason else ""}</small>
   </div>
-  <button class="small danger" on.click={abandon()}>"Abandon parcel"</button>
+  <button class="small danger" on.mousedown={half_typed.note_press()} on.click={abandon()}>
+    "Abandon parcel"
+  </button>
 }

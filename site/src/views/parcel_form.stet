@@ -13,7 +13,9 @@ import ../rules/saving { LossChange, Obstacle, save_parcel }
 import ../rules/schedule { Length, Stage, max_phases }
 import ../state/clock
 import ../state/editor
+import ../state/half_typed
 import ../state/plan
+import ./date_inputs { DayInput, MonthInput }
 import ./money_input { MoneyInput }
 import ./words { dollars, lots }
 
@@ -116,9 +118,7 @@ pub view ParcelForm(id: Int) {
             for town in plan.saved.towns { <option value={town.id}>{town.name}</option> }
           </select>
         </label>
-        <label>
-          "Offer starts" <input type="month" placeholder="2027-03" value={edit @draft.start}/>
-        </label>
+        <label>"Offer starts" <MonthInput month={edit @draft.start}/></label>
       </div>
       <StageFields draft={edit @draft}/>
       <PhaseFields phases={edit @draft.phases}/>
@@ -131,7 +131,14 @@ pub view ParcelForm(id: Int) {
           </button>
         }
         <button type="button" on.click={editor.close()}>"Cancel"</button>
-        <button class="primary">"Save"</button>
+        <button
+          id="save-parcel"
+          class="primary"
+          on.mousedown={half_typed.note_press()}
+          on.click={half_typed.note_click("save-parcel")}
+        >
+          "Save"
+        </button>
       </footer>
     </form>
   </dialog.AlertDialog>
@@ -231,7 +238,7 @@ view ContractFields(edit contract: Draft<Contract>) {
   <h3>"Contract"</h3>
   <div class="fields">
     <label>"Land price ($)" <MoneyInput amount={edit @contract.price}/></label>
-    <label>"Must close by" <input type="date" value={edit @contract.close_by}/></label>
+    <label>"Must close by" <DayInput day={edit @contract.close_by}/></label>
   </div>
   for i, _ in @contract.deposits key i {
     <div class="fields deposit">
@@ -240,14 +247,13 @@ view ContractFields(edit contract: Draft<Contract>) {
       </label>
       <label>
         "Due"
-        <input type="date" aria-label="Deposit {i + 1} due" value={edit @contract.deposits[i].due}/>
+        <DayInput aria-label="Deposit {i + 1} due" day={edit @contract.deposits[i].due}/>
       </label>
       <label>
         "Nonrefundable from"
-        <input
-          type="date"
+        <DayInput
           aria-label="Deposit {i + 1} nonrefundable from"
-          value={edit @contract.deposits[i].nonrefundable_from}
+          day={edit @contract.deposits[i].nonrefundable_from}
         />
       </label>
       // The next row moves up under the pointer, so the second half of a double click is ignored.
