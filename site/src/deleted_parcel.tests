@@ -1,8 +1,11 @@
 // Saving the form of a parcel that another tab has deleted.
 import clock { FakeClock }
+import json
 import test_tabs { BrowserTab, css, open_tab }
-import ./oak { edit_oak, open_on, show_oak, spent_and_lost }
+import ./oak { edit_oak, open_on, save_oak, show_oak, spent_and_lost }
+import ./rules/board { Board }
 import ./rules/examples { phased_board }
+import ./rules/supply { Town }
 import ./visits { read_all, stored_board }
 
 with Clock = FakeClock(), test_tabs
@@ -49,4 +52,59 @@ test "an untouched form doesn't bring back a delayed parcel, or one whose town w
   if each(true, false) { delete_oak(other) } else { delete_alder(other) }
   tab.click("Save")
   expect stored_board(tab).parcels.is_empty() and says_deleted(tab)
+}
+
+fn store(tab: BrowserTab, board: Board, is_heard: Bool) {
+  tab.store(:local, "board", json.encode(board), is_heard: is_heard)
+}
+
+type Deletion = parcel | town | everything
+
+// Birch is there so that the form has another town to offer.
+test "however the parcel went, the save changes nothing, and works once it's back" {
+  set_time_limit(120s)
+  deletion = each(Deletion.parcel, Deletion.town, Deletion.everything)
+  (is_deletion_heard, is_return_heard) = (each(true, false), each(true, false))
+  var board = phased_board()
+  board.put_town(Town { ..board.towns[0], id: 2, name: "Birch" })
+  var without = copy board
+  match deletion {
+    :parcel => without.remove_parcel(1)
+    :town => without.remove_town(1)
+    :everything => without = Board()
+  }
+
+  tab = open_on("2027-01-22", board: board)
+  edit_oak(tab, [("Name", "Old Oak")])
+  town = tab.value("Town")
+  store(tab, without, is_deletion_heard)
+  for _ in 0..2 {
+    tab.click("Save")
+    expect stored_board(tab) == without and tab.is_disabled("Undo") and says_deleted(tab)
+    expect tab.value("Name") == "Old Oak" and tab.value("Town") == town
+  }
+
+  store(tab, board, is_return_heard)
+  tab.click("Save")
+  var renamed = copy board.parcels[0]
+  renamed.name = "Old Oak"
+  expect not tab.is_visible(css("dialog")) and stored_board(tab).parcels == [renamed]
+}
+
+test "the form keeps what it had from the other tab, and its first press says that the parcel went" {
+  (tab, other) = (open_on("2027-01-22", board: phased_board()), open_tab("/"))
+  edit_oak(tab, [("Name", "Old Oak")])
+  save_oak(other, [("Phase 3 lots", "25")])
+  delete_oak(other)
+  tab.click("Save")
+  expect says_deleted(tab) and tab.value("Phase 3 lots") == "25"
+}
+
+test "a yes to the question doesn't bring back a parcel that was deleted meanwhile" {
+  (tab, other) = (open_on("2027-01-22", board: phased_board()), open_tab("/"))
+  save_oak(tab, [("Permits cost", "100000")])
+  if each(true, false) { delete_oak(other) } else { delete_alder(other) }
+  tab.click("Save it")
+  expect stored_board(tab).parcels.is_empty() and says_deleted(tab)
+  expect tab.value("Permits cost") == "100000"
 }

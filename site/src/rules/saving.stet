@@ -58,12 +58,18 @@ spec fn ends_on_kept_phase(entry: ParcelEntry, parcel: Parcel, at: Int) -> Bool 
 pub fn save_parcel(
   edit board: Board,
   id: Int,
+  is_new: Bool,
   entry: ParcelEntry,
   today: Day,
   agreed: LossChange?,
 ) -> Obstacle? {
   spec stored = (old board).parcel(id)
   spec typed = entry.parcel(id, stored, month_of(today))
+
+  // Only a form that was opened to add a parcel can put one on the board.
+  claim is_new or every any_id: Int {
+    (board.parcel(any_id) is none) == ((old board).parcel(any_id) is none)
+  }
 
   // The figure stays as it was, unless just those two sums were agreed to.
   claim if stored is some(was) and is_open_or_abandoned(was, today) {

@@ -71,7 +71,9 @@ pub view ParcelForm(id: Int) {
     var agreed: LossChange? = none
     loop {
       var obstacle: Obstacle? = none
-      plan.change(board => obstacle = save_parcel(edit board, id, entry, clock.today, agreed))
+      plan.change(
+        board => obstacle = save_parcel(edit board, id, @is_new, entry, clock.today, agreed)
+      )
       change = match obstacle {
         none => return editor.close()
         some(:kept_phase_last(at, count)) => fail calls.invalid(kept_phase_reason(at, count))
