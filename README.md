@@ -60,6 +60,7 @@ A board or a file from before there were phases opens with the same figures, and
 - **A new cost is the whole stage's cost, paid months included.** The form can't add a cost to just the months that are left, so a new cost for a stage that began before this month changes the money spent.
 - **A save that would change the parcel's Lost figure asks first,** and gives both sums. That's its loss on the day that it was abandoned, or else today's. A no leaves the form as you typed it, and a yes is one step for Undo. Nothing is asked about a new parcel, or one that's finished and not abandoned, even if the save reopens it.
 - **A yes is for just those sums.** If a new day changes them while the question is open, the page asks again. If another tab changes the parcel or deletes its town meanwhile, nothing is saved, and the form says so.
+- **Saving never brings back a deleted parcel.** If another tab has deleted it, or its town, the save changes nothing, and the form says so and stays as you typed it. If that tab brings the parcel back, saving works again.
 - **An abandoned parcel can be corrected** in the same way. Deleting it, or its town, takes its loss out of the total.
 
 ## Half-typed dates
@@ -155,9 +156,13 @@ Each rule below is followed by the part of it that's proved. The claims are in s
 **No save of an open or abandoned parcel's form changes its Lost figure until you've agreed.**
 
 - A save that would change the figure saves nothing, unless you've agreed to the true sums before and after.
-- Any other save asks nothing. It stores what was typed, unless the town has gone or a kept phase would be last. No other parcel changes.
+- Any other save asks nothing. It stores what was typed, unless the parcel or the town has gone, or a kept phase would be last. No other parcel changes.
 - *Only tested:* that it takes a yes to agree.
-- *Not covered, by this rule or the one before:* a parcel that another tab deletes while its form is open. Saving then adds it as a new, open parcel, and its loss can change unasked (REVIEWS.md, bug 1).
+
+**Saving a form never brings back a deleted parcel.**
+
+- Only a form that was opened to add a parcel can put one on the board. Any other is refused as deleted just when its parcel has gone, and then changes nothing.
+- *Only tested:* that the form knows which kind it is, reads another tab's latest save first, and stays as you typed it.
 
 **The money committed is shown.**
 

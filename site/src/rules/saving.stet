@@ -1,5 +1,5 @@
-// Saving a parcel's form, which can't change what the parcel has lost without someone's say, or
-// give up the lots that it kept.
+// Saving a parcel's form, which can't change what the parcel has lost without someone's say,
+// give up the lots that it kept, or bring it back once it's deleted.
 import ./board { Board }
 import ./calendar { Day, month_of }
 import ./parcel { Parcel }
@@ -10,7 +10,7 @@ pub data LossChange { before: Int, after: Int }
 
 // What stops a save. An abandoned parcel never supplies its last phase, so one that it keeps can't
 // become that. `at` is that phase's place before the save.
-pub type Obstacle = loss_change(LossChange) | kept_phase_last(at: Int, lots: Int)
+pub type Obstacle = deleted | loss_change(LossChange) | kept_phase_last(at: Int, lots: Int)
 
 spec fn lost_figure(parcel: Parcel, today: Day) -> Int {
   if parcel.abandoned_on is some(day) { parcel.loss_on(day) } else { parcel.loss_on(today) }
@@ -87,6 +87,8 @@ pub fn save_parcel(
 
   claim if result is not none { identical(board, old board) }
 
+  claim (result == some(:deleted)) == (not is_new and stored is none)
+
   // It's refused just when a kept phase would be last, and the reason has that phase's lots.
   claim (result is some(:kept_phase_last(_, _)))
     == (stored is some(was)
@@ -112,6 +114,7 @@ pub fn save_parcel(
     other == id or board.parcel(other) == (old board).parcel(other)
   }
 
+  if not is_new and board.parcel(id) is none { return :deleted }
   now = month_of(today)
   after = entry.parcel(id, board.parcel(id), now)
   if board.parcel(id) is some(before) and (before.is_open(now) or not before.is_active()) {

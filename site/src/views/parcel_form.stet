@@ -21,6 +21,8 @@ import ./words { dollars, lots }
 
 const usual_months: List<Length> = [1, 3, 9, 1]
 const usual_site_work = WorkEntry { months: 9, cost: 0 }
+const save_id = "save-parcel"
+const deleted_reason = "This parcel was deleted in another tab, so nothing was saved."
 
 fn suggest(edit draft: Draft<ParcelEntry?>, board: Board, now: Month) {
   if board.towns.first() is some(town) { draft.town_id.set(town.id) }
@@ -52,14 +54,18 @@ fn kept_phase_reason(at: Int, count: Int) -> Text {
 }
 
 pub view ParcelForm(id: Int) {
-  var original = plan.saved.parcel(id).map(entry_for)
-  live is_new = @original is none
+  var is_new = plan.saved.parcel(id) is none
+  live is_deleted = not @is_new and plan.saved.parcel(id) is none
 
-  // The draft follows another tab's changes to the parcel, but outlasts its deletion.
-  live latest = if plan.saved.parcel(id) is some(parcel) {
-    some(entry_for(parcel))
-  } else {
-    @original
+  // The form follows another tab's changes, but stays as it was while its parcel is deleted.
+  var last_followed = plan.saved
+  live followed = if @is_deleted { @last_followed } else { plan.saved }
+  live latest = @followed.parcel(id).map(entry_for)
+
+  task remember_board {
+    restart on @followed
+
+    @last_followed = @followed
   }
 
   var draft =
@@ -76,6 +82,7 @@ pub view ParcelForm(id: Int) {
       )
       change = match obstacle {
         none => return editor.close()
+        some(:deleted) => fail calls.invalid(deleted_reason)
         some(:kept_phase_last(at, count)) => fail calls.invalid(kept_phase_reason(at, count))
         some(:loss_change(sums)) => sums
       }
@@ -85,6 +92,7 @@ pub view ParcelForm(id: Int) {
 
       // The entry is from before the question, so it would undo what another tab has saved since.
       plan.catch_up()
+      if @is_deleted { fail calls.invalid(deleted_reason) }
       if plan.saved.parcel(id) != asked_about or plan.saved.town(entry.town_id) is none {
         fail calls.invalid(
           "The board changed meanwhile, so nothing was saved. Check the form, and save again."
@@ -98,6 +106,13 @@ pub view ParcelForm(id: Int) {
   // Reading an Edit makes the form point out another tab's changes before it saves.
   fn update(edited: calls.Edit<ParcelEntry>) { await save(form_state.typed(edited)) }
 
+  // The parcel may be back, unheard. If on.submit did this before it read the form, the browser's
+  // messages for the fields would replace the form's.
+  fn press_save() {
+    half_typed.note_click(save_id)
+    if @is_deleted { plan.catch_up() }
+  }
+
   fn delete() {
     plan.change(board => board.remove_parcel(id))
     editor.close()
@@ -109,7 +124,15 @@ pub view ParcelForm(id: Int) {
       id={editor.form_id}
       edits={edit @draft}
       key={id}
-      on.submit={if @is_new { await save(form) } else { await update(form) }}
+      on.submit={
+        if @is_deleted {
+          fail calls.invalid(deleted_reason)
+        } else if @is_new {
+          await save(form)
+        } else {
+          await update(form)
+        }
+      }
     >
       <h2>{@title}</h2>
       <div class="fields basics">
@@ -117,7 +140,7 @@ pub view ParcelForm(id: Int) {
         <label>
           "Town"
           <select value={edit @draft.town_id}>
-            for town in plan.saved.towns { <option value={town.id}>{town.name}</option> }
+            for town in @followed.towns { <option value={town.id}>{town.name}</option> }
           </select>
         </label>
         <label>"Offer starts" <MonthInput month={edit @draft.start}/></label>
@@ -134,10 +157,10 @@ pub view ParcelForm(id: Int) {
         }
         <button type="button" on.click={editor.close()}>"Cancel"</button>
         <button
-          id="save-parcel"
+          id={save_id}
           class="primary"
           on.mousedown={half_typed.note_press()}
-          on.click={half_typed.note_click("save-parcel")}
+          on.click={press_save()}
         >
           "Save"
         </button>

@@ -78,7 +78,7 @@ test "a deleted parcel loses nothing, unlike an abandoned one" {
   expect read_all(tab, ".overview .value")[3] == "$0"
 }
 
-test "the form stays open if another tab has deleted its town" {
+test "the form stays open if another tab has deleted its town, and saves to no other" {
   (tab, other) = (open_board(), open_tab("/"))
   open_form(tab)
   other.click("Edit Alder")
@@ -86,7 +86,25 @@ test "the form stays open if another tab has deleted its town" {
   tab.click("Save")
   tab.type("Town", "Birch")
   tab.click("Save")
-  expect read_all(other, ".town h2, .parcel .name") == ["Birch", "Orchard"]
+  expect read_all(other, ".town h2, .parcel .name") == ["Birch"]
+  expect tab.has_text(css("dialog"), "This parcel was deleted")
+}
+
+test "a new parcel can go to another town if its own is deleted" {
+  (tab, other) = (open_board(), open_tab("/"))
+  tab.click("Add parcel")
+  for (field, text) in [
+    ("Name", "Elm"), ("Lots", "7"), ("Land price ($)", "0"), ("Must close by", "2028-12-31"),
+  ] {
+    tab.type(field, text)
+  }
+
+  other.click("Edit Alder")
+  other.click("Delete town")
+  tab.click("Save")
+  tab.type("Town", "Birch")
+  tab.click("Save")
+  expect read_all(other, ".town h2, .parcel .name") == ["Birch", "Elm"]
 }
 
 test "saving a form keeps a delay that another tab made meanwhile" {
