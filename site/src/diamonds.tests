@@ -1,8 +1,11 @@
 // The diamonds that mark the days on which a parcel's deposits turn nonrefundable.
 import clock { FakeClock }
+import json
 import test_tabs { BrowserTab, css }
 import ./oak { open_on, save_oak }
-import ./rules/examples { phased_board }
+import ./rules/calendar { day_text }
+import ./rules/contract { Deposit }
+import ./rules/examples { day, phased_board, phased_oak }
 import ./visits { read_all }
 
 with Clock = FakeClock(), test_tabs
@@ -33,4 +36,36 @@ test "deposits that turn on one day share a diamond, and are still listed apart"
     ("$300,000 is nonrefundable from Feb 10, 2027", "$300k"),
     ("$5,000 is nonrefundable from Aug 10, 2027", "$5k"),
   ]
+}
+
+// The first day is off the board, and the third is too near the second to have its amount beside
+// it.
+const days: List<Text> = ["2026-09-30", "2027-02-10", "2027-02-11", "2027-08-10"]
+const amounts = [100, 20, 3]
+
+test "however deposits fall, each day on the board has one diamond, with all that turns then" {
+  set_time_limit(120s)
+  tab = open_on("2027-01-22", board: phased_board())
+  for number in 0..64 {
+    picks = [number % 4, number / 4 % 4, number / 16]
+    var oak = phased_oak()
+    oak.contract.deposits = List.filled_by(3, i => Deposit {
+      amount: amounts[i],
+      due: day("2026-06-15"),
+      nonrefundable_from: day(days[picks[i]]),
+    })
+
+    var expected = List<(Text, Text)>()
+    for pick in 1..days.size {
+      turning = [0, 1, 2].filter(i => picks[i] == pick)
+      if turning.is_empty() { continue }
+      sum = "${turning.sum(i => amounts[i])}"
+      what = if turning.size == 1 { sum } else { "{sum} in {turning.size} deposits" }
+      beside = if pick == 2 and picks.has(1) { "" } else { sum }
+      expected.push(("{what} is nonrefundable from {day_text(day(days[pick]))}", beside))
+    }
+
+    tab.store(:local, "board", json.encode(phased_board(oak: oak)))
+    expect diamonds(tab).sorted() == expected.sorted()
+  }
 }
