@@ -17,6 +17,7 @@ It's written in Stet, whose pages are experimental. It has only been tried in Ch
 A first visit shows a made-up builder. For your own deals, choose **Start an empty board** from the ⋯ menu, add a town, and then add its parcels. The sample's badge goes at the first change, and **Load the sample** shows none.
 
 - **Read a town.** The green columns are its finished lots in each month, and a red band is a gap in supply. Under them are its parcels. A diamond is the day that a deposit turns nonrefundable, and a flag is the closing deadline. Each phase has a row with its lots, and a dashed line is a wait.
+- **A parcel's deposits that turn on one day share a diamond.** Its tip gives their sum and how many they are, and the sum is beside it if there's room. **Coming up** and the details list each.
 - **Drag a parcel** either way, or focus it and press ← or →. Drag the end of a stage, a phase or a wait to change just its length. A card shows the money committed, any gap that opens and any deadline that's missed. **Put it back** takes back just what the card names: a run of moves, or abandoning or restoring. Escape cancels a drag.
 - **Click a parcel** to see what walking away would lose, today, on an earlier day or in a later month, to abandon or restore it, or to edit its contract.
 - **By month** has the projection as a table and as CSV. The ⋯ menu saves the whole board to a file, and the folder button opens one.
@@ -186,6 +187,11 @@ Each rule below is followed by the part of it that's proved. The claims are in s
 - The list behind **Coming up** has each deposit's two dates and each closing deadline once, with its amount, soonest first, and nothing else.
 - It leaves out only abandoned parcels, bought land, and a deposit's dates that are past or after the planned closing month. The list in a parcel's details leaves out nothing.
 - *Only tested:* the labels and warnings beside the dates, and picking the next deposit to turn nonrefundable.
+
+**A diamond's sum leaves out no deposit.**
+
+- Each day on which any of a parcel's deposits turn nonrefundable has just their sum and their number, and no other day has one.
+- *Only tested:* drawing those days as diamonds, and their tips and amounts.
 
 ### Saved boards
 

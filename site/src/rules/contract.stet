@@ -29,3 +29,41 @@ pub fn Contract.paid_on(self, day: time.Date) -> Int {
 
   @deposits.sum(deposit => if deposit.is_paid(day) { deposit.amount } else { 0 })
 }
+
+// The deposits that turn nonrefundable on one day.
+pub data Turning { amount: Int = 0, count: Int = 0 }
+
+spec fn turning_on(deposits: [Deposit], day: Day) -> (Int, Int) {
+  (
+    deposits.sum(it => if it.nonrefundable_from == day { it.amount } else { 0 }),
+    deposits.count(it => it.nonrefundable_from == day),
+  )
+}
+
+pub fn Contract.turnings(self) -> Map<Day, Turning> {
+  // It has just the days on which a deposit turns, each with all that does.
+  claim every day: Day {
+    if result.get(day) is some(it) {
+      it.count > 0 and (it.amount, it.count) == turning_on(@deposits, day)
+    } else {
+      turning_on(@deposits, day) == (0, 0)
+    }
+  }
+
+  var by_day = Map<Day, Turning>()
+  for at, deposit in @deposits {
+    invariant every day: Day {
+      if by_day.get(day) is some(it) {
+        it.count > 0 and (it.amount, it.count) == turning_on(@deposits[..at], day)
+      } else {
+        turning_on(@deposits[..at], day) == (0, 0)
+      }
+    }
+
+    edit turning = by_day.get_or_insert(deposit.nonrefundable_from, Turning {})
+    turning.amount += deposit.amount
+    turning.count += 1
+  }
+
+  by_day
+}

@@ -1,7 +1,7 @@
 // A contract's dates, which are drawn apart from the bar because they don't move with it.
 import icons { Icon }
-import ../rules/calendar { day_text, month_of }
-import ../rules/contract { Deposit }
+import ../rules/calendar { Day, day_text, month_of }
+import ../rules/contract { Turning }
 import ../rules/parcel { Parcel }
 import ../state/clock
 import ./axis { Axis }
@@ -11,15 +11,20 @@ import ./words
 const label_room = 5.5
 
 // An amount is written to the left of its mark, unless another mark or the edge is in the way.
-fn has_room(deposit: Deposit, deposits: [Deposit], axis: Axis) -> Bool {
-  x = axis.at_day(deposit.nonrefundable_from)
-  x > label_room
-    and deposits.count(it => x - label_room < axis.at_day(it.nonrefundable_from) <= x) == 1
+fn has_room(day: Day, turnings: Map<Day, Turning>, axis: Axis) -> Bool {
+  x = axis.at_day(day)
+  x > label_room and turnings.count((other, _) => x - label_room < axis.at_day(other) <= x) == 1
+}
+
+fn describe(day: Day, turning: Turning) -> Text {
+  how_many = if turning.count > 1 { " in {turning.count.with_commas()} deposits" } else { "" }
+  "{words.dollars(turning.amount)}{how_many} is nonrefundable from {day_text(day)}"
 }
 
 pub view ContractMarks(parcel: Parcel, axis: Axis) {
   live deadline = axis.at_day(parcel.contract.close_by)
   live is_late = parcel.will_close_late(clock.today)
+  live turnings = parcel.contract.turnings()
 
   if @is_late {
     <span
@@ -40,20 +45,11 @@ pub view ContractMarks(parcel: Parcel, axis: Axis) {
       <Icon name={icons.flag_triangle_right}/>
     </span>
   }
-  for i, deposit in parcel.contract.deposits key i {
-    if not axis.has(month_of(deposit.nonrefundable_from)) { continue }
-    <span
-      class="deposit-mark"
-      style.left="{axis.at_day(deposit.nonrefundable_from)}%"
-      data-tip="{words.dollars(deposit.amount)} is nonrefundable from {day_text(deposit.nonrefundable_from)}"
-    >
-      if has_room(deposit, parcel.contract.deposits, axis) {
-        <b>{words.short_dollars(deposit.amount)}</b>
-      }
-      <span
-        class="diamond"
-        class.hard={deposit.is_nonrefundable(parcel.abandoned_on else clock.today)}
-      ></span>
+  for day, turning in @turnings {
+    if not axis.has(month_of(day)) { continue }
+    <span class="deposit-mark" style.left="{axis.at_day(day)}%" data-tip={describe(day, turning)}>
+      if has_room(day, @turnings, axis) { <b>{words.short_dollars(turning.amount)}</b> }
+      <span class="diamond" class.hard={day <= (parcel.abandoned_on else clock.today)}></span>
     </span>
   }
 }
