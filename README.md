@@ -22,7 +22,9 @@ A first visit shows a made-up builder. For your own deals, choose **Start an emp
 - **Click a parcel** to see what walking away would lose, today, on an earlier day or in a later month, to abandon or restore it, or to edit its contract.
 - **By month** has the projection as a table and as CSV. The ⋯ menu saves the whole board to a file, and the folder button opens one.
 
-Each change is saved at once, and Undo (Ctrl+Z) works until the page is reloaded or another tab saves. The page asks before it replaces your whole board, and before Escape or a reload discards what you've typed in a form.
+Each change is saved at once, and Undo (Ctrl+Z) works until the page is reloaded or another tab saves. It keeps just the last 200 steps, so an older change, even a deletion, can't be taken back. A drag is one step for Undo and Redo, and so is one hold of an arrow key, unless it moves nothing. Separate presses are separate steps.
+
+The page asks before it replaces your whole board, and before Escape or a reload discards what you've typed in a form.
 
 Save to a file now and then. A browser that's killed can lose its last minute of changes, and if two tabs save at the same instant, one's change may be lost. An open form that hasn't yet heard of another tab's save overwrites what that tab changed in the same parcel or town. Returning to a tab brings it up to date.
 

@@ -9,6 +9,9 @@ import ./clock
 
 var history = History<Board>.new(max_steps: 200)
 
+// Whether the latest step was made by the arrow key that's held, so that its repeats belong to it.
+var is_hold_under_way = false
+
 // The parcel that's being tried out, as it was before its latest run of moves, or before it was
 // abandoned or restored.
 pub var trial: Parcel? = none
@@ -32,6 +35,7 @@ tested claim if @trial is some(before) and @saved.parcel(before.id) is some(afte
 fn forget_changes() {
   @history.clear()
   @trial = none
+  end_hold()
 }
 
 // A page that has been asleep may not yet have heard of a new day, or of another tab's save.
@@ -48,19 +52,24 @@ task catch_up_on_returning {
   }
 }
 
-// Makes a change as one step for Undo. One that changes nothing isn't a step.
-pub fn change(make_change: fn(edit Board)) {
+// Makes a change as one step for Undo. One that changes nothing isn't a step. Those that one
+// hold of a key makes are a single step.
+pub fn change(make_change: fn(edit Board), is_held: Bool = false) {
   catch_up()
   var board = copy @saved
   make_change(edit board)
   if board == @saved { return }
-  @history.record(@saved)
+  if not (is_held and @is_hold_under_way) { @history.record(@saved) }
   save(board)
+  @is_hold_under_way = is_held
 }
+
+pub fn end_hold() { @is_hold_under_way = false }
 
 fn save(board: Board) {
   @slot.set(board)
   @trial = none
+  end_hold()
 }
 
 // What a move of this parcel is compared with. Three moves of a month show as one of three.
@@ -70,11 +79,11 @@ pub fn baseline(id: Int) -> Parcel? {
   if is_being_moved { @trial } else { latest }
 }
 
-fn try_out(id: Int, make_change: fn(edit Board)) {
+fn try_out(id: Int, make_change: fn(edit Board), is_held: Bool = false) {
   catch_up()
   latest = @saved.parcel(id) else return
   before_moves = baseline(id)
-  change(make_change)
+  change(make_change, is_held: is_held)
   after = @saved.parcel(id) else return
   if after == latest { return }
 
@@ -91,8 +100,8 @@ pub fn revert_trial() {
   change(board => board.put_parcel(before))
 }
 
-pub fn delay(id: Int, grip: Grip, months: Int) {
-  try_out(id, board => board.delay(id, grip, months, clock.now))
+pub fn delay(id: Int, grip: Grip, months: Int, is_held: Bool = false) {
+  try_out(id, board => board.delay(id, grip, months, clock.now), is_held: is_held)
 }
 
 // With no day, it's the day on which this is called.

@@ -47,11 +47,19 @@ view Bar(parcel: Parcel, axis: Axis) {
     drag.begin(parcel.id, grip, event, track.width / F64(axis.end - axis.first))
   }
 
-  // With a modifier, an arrow is one of the browser's shortcuts, such as Back.
-  fn nudge(months: Int, event: KeyEvent) {
-    if event.alt or event.ctrl or event.meta { return }
+  fn nudge(event: KeyEvent) {
+    months = match event.key {
+      "ArrowLeft" => -1
+      "ArrowRight" => 1
+      else => return
+    }
+
+    if not event.repeat { plan.end_hold() }
+
+    // With a modifier, an arrow is one of the browser's shortcuts, such as Back.
+    if event.alt or event.ctrl or event.meta or event.shift { return }
     event.prevent_default()
-    plan.delay(parcel.id, :whole, months)
+    plan.delay(parcel.id, :whole, months, is_held: true)
   }
 
   <div
@@ -69,8 +77,8 @@ view Bar(parcel: Parcel, axis: Axis) {
     on.pointerdown={grab(:whole, event)}
     on.pointermove={drag.follow(event)}
     on.click={drag.click(parcel.id)}
-    on.keydown.left={nudge(-1, event)}
-    on.keydown.right={nudge(1, event)}
+    on.keydown={nudge(event)}
+    on.blur={plan.end_hold()}
   >
     for i, step in parcel.schedule.steps() key i {
       span = parcel.schedule.span(step)
