@@ -8,17 +8,13 @@ A homebuilder's board of land deals. It shows when deposits stop being refundabl
 
 It's written in Stet, whose pages are experimental. It has only been tried in Chromium.
 
-## An open question
-
-**Should a parcel be abandoned as of a day before one of its phases was finished?** That would take the phase's lots from its town, and no abandoning may do that. So the page refuses such a day, and gives the earliest that it can take. If the phase was never really finished, correct the parcel first.
-
 ## Using it
 
 A first visit shows a made-up builder. For your own deals, choose **Start an empty board** from the ⋯ menu, add a town, and then add its parcels. The sample's badge goes at the first change, and **Load the sample** shows none.
 
 - **Read a town.** The green columns are its finished lots in each month, and a red band is a gap in supply. Under them are its parcels. A diamond is the day that a deposit turns nonrefundable, and a flag is the closing deadline. Each phase has a row with its lots, and a dashed line is a wait.
 - **A parcel's deposits that turn on one day share a diamond.** Its tip gives their sum and how many they are, and the sum is beside it if there's room. **Coming up** and the details list each.
-- **Drag a parcel** either way, or focus it and press ← or →. Drag the end of a stage, a phase or a wait to change just its length. A card shows the money committed, any gap that opens and any deadline that's missed. **Put it back** takes back just what the card names: a run of moves, or abandoning or restoring. Escape cancels a drag.
+- **Drag a parcel** either way, or focus it and press ← or →. Drag the end of a stage, a phase or a wait to change just its length. A card shows the money committed, any gap that opens and any deadline that's missed. **Put it back** takes back just what the card names: a run of moves, or abandoning or restoring. A run of moves goes on past the end of a month, so putting it back can put the closing in the past and change the loss, unasked. Escape cancels a drag.
 - **Click a parcel** to see what walking away would lose, today, on an earlier day or in a later month, to abandon or restore it, or to edit its contract.
 - **By month** has the projection as a table and as CSV. The ⋯ menu saves the whole board to a file, and the folder button opens one.
 
@@ -26,9 +22,11 @@ Each change is saved at once, and Undo (Ctrl+Z) works until the page is reloaded
 
 The page asks before it replaces your whole board, and before Escape or a reload discards what you've typed in a form.
 
-Save to a file now and then. A browser that's killed can lose its last minute of changes, and if two tabs save at the same instant, one's change may be lost. An open form that hasn't yet heard of another tab's save overwrites what that tab changed in the same parcel or town. Returning to a tab brings it up to date.
+Save to a file now and then. A browser that's killed can lose its last minute of changes, and if two tabs save at the same instant, one's change may be lost. An open form that hasn't yet heard of another tab's save overwrites what that tab changed in the same parcel or town. Returning to a tab brings it up to date. When two tabs' edits to a parcel clash, its deposits count as one field, and so do its first four stages. So **Keep mine** drops the other tab's change to a different deposit or stage, without showing it.
 
-If the saved board can't be read, the page says so and shows the sample. The first change then replaces that board. The browser keeps a copy under "board.unread", which the page has no way to open.
+If the browser can't save, as when its storage is full, the page says so only once. Later changes look saved, and a reload loses them without asking.
+
+If the saved board can't be read, the page says so and shows the sample. The first change, even one arrow key, then replaces that board unasked. The browser keeps a copy under "board.unread", which the page has no way to open.
 
 ## Building in phases
 
@@ -52,14 +50,14 @@ A board or a file from before there were phases opens with the same figures, and
 - **Left alone, the field means the day on which you press the button,** even just after midnight. A day that you've entered stays as it is. The field goes back to today when the details close or show another parcel, and after abandoning.
 - **Entering a day changes only the figures above the button.** Nothing on the board changes until you press it, and Enter in the field doesn't press it.
 - **A day that can't be taken is refused,** with the reason under the field, and meanwhile the figures are today's. That's an empty or half-typed date, one before 2000, and one after today.
-- **So is a day before a finished phase's lots were ready,** since abandoning never takes those from the town. The earliest day is the first of the month in which the latest finished phase was ready.
+- **So is a day before a finished phase's lots were ready,** since abandoning never takes those from the town. The earliest day is the first of the month in which the latest finished phase was ready. So a board that's updated very late may not take the true day. If the phase was never really finished, correct the parcel first.
 - **To change an abandoned parcel's day, restore it and abandon it again.** Restoring takes its work never to have stopped, so a phase that was planned to end meanwhile is then finished, and limits the day. If that's the last phase, the parcel can't be abandoned. **Put it back** or Undo brings back the old day.
 
 ## Editing a parcel
 
 - **A money field takes a leading dollar sign,** as in $800,000.
 - **A new length for a stage that began before this month is a delay or a hurry.** Its cost stays spread over the months that it was, as with a drag. That goes for a stage that the board took to be over, too. Whether it began is judged by the parcel as it was before the save.
-- **For a mistyped length, tick "The old length was a mistake".** Every length that you retype in that save then spreads its stage's cost anew. So does a new length for a stage that begins this month or later, without the box.
+- **For a mistyped length, tick "The old length was a mistake".** Every length that you retype in that save then spreads its stage's cost anew. So does a new length for a stage that begins this month or later, without the box. A drag or a + or − button never spreads a cost anew, so for work that hasn't begun, the same delay can give a different later loss by button and by form.
 - **A new cost is the whole stage's cost, paid months included.** The form can't add a cost to just the months that are left, so a new cost for a stage that began before this month changes the money spent.
 - **A save that would change the parcel's Lost figure asks first,** and gives both sums. That's its loss on the day that it was abandoned, or else today's. A no leaves the form as you typed it, and a yes is one step for Undo. Nothing is asked about a new parcel, or one that's finished and not abandoned, even if the save reopens it.
 - **A yes is for just those sums.** If a new day changes them while the question is open, the page asks again. If another tab changes the parcel or deletes its town meanwhile, nothing is saved, and the form says so.
@@ -80,11 +78,11 @@ A town's projection starts from your last count of its finished lots. The town's
 - **A different number, or a new town's, is your count** of the lots that were unsold when this month began. It stands until you type another. Only phases that are ready after that month add to it.
 - **A new pace applies from this month on.** Earlier months keep the pace that they had.
 
-**The page can't know whose lots you counted.** It takes a count to include every phase that's ready in or before the count's month, and no other. So correct the parcel first, and then count again, if:
+**The page can't know whose lots you counted.** It takes a count to include every phase that's ready in or before the count's month, and no other, and gives no warning when a later change makes that wrong. So correct the parcel first, and then count again, if:
 
 - you counted a phase's lots, and it's now ready after that month. They'd be sold twice.
 - you left a phase's lots out, and it's now ready in or before that month, because you corrected, added or restored it. They'd never arrive.
-- you counted a phase's lots, and have since changed their number, removed the phase or given it up, or moved its parcel to another town or deleted it. The count doesn't follow. After a move, count both towns.
+- you counted a phase's lots, and have since changed their number, removed the phase or given it up, or moved its parcel to another town or deleted it. The count doesn't follow. After a move, both towns can have those lots, so count both.
 
 A board from an earlier version of the page opens with the same figures, and each town's last save in that version is its count. Count again if that number was wrong.
 
@@ -208,7 +206,8 @@ Each rule below is followed by the part of it that's proved. The claims are in s
 
 - **A deposit turns nonrefundable as its day begins.** That day, **Coming up** has it as "Already nonrefundable", and the parcel's details gray it as a past date. The figure at the top gives the next deposit whose day is after today.
 - **Nobody confirms a closing.** The land is taken to be bought once its planned closing month is over, even if nobody has looked at the board. Its deadline then leaves **Coming up**, and its whole price counts as committed. **Coming up** also leaves out a deposit's dates after that month, until a delay brings them in.
-- **A parcel that would close late is flagged, and still supplies lots.** It's red until you hurry it or enter the seller's extension. The deadline is compared by month, so a June closing meets a deadline of June 15.
+- **Coming up doesn't list the planned closing.** So the money committed can rise to the whole price overnight, with no date listed for it. A deposit that would have turned later is then no longer refundable, though its diamond stays hollow until its day.
+- **A parcel that would close late is flagged, and still supplies lots.** It's red until you hurry it or enter the seller's extension, or until its planned closing month is over. It's then taken to be bought, and no warning stays. The deadline is compared by month, so a June closing meets a deadline of June 15.
 - **A closing deadline that has gone by has a warning** in **Coming up**, from the next day for as long as it's listed: "The deadline has passed. Check that it closed." A late plan keeps its own warning instead.
 - **Abandoned land has no resale value.** If it has been bought, its whole price is lost.
 - **Missed sales are lost.** A sale that finds no lot isn't made up later.

@@ -1,5 +1,7 @@
 # Reviews
 
+Bugs 1 to 5 below have been fixed, and so has the owner's item 1. The owner has left the other items as the page has them, and README.md gives each as a limit.
+
 ## January 8, 2027, second review, at 32f1fc1
 
 This review looked where the one below didn't, and found three small bugs. None makes a loss, a total or a projection wrong for the board as it's stored. The code hasn't changed since that review, so its two bugs are still open. The cases start from the same Oak in Alder, on January 22, 2027 unless they give a day.
