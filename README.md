@@ -22,7 +22,7 @@ Each change is saved at once, and Undo (Ctrl+Z) works until the page is reloaded
 
 The page asks before it replaces your whole board, and before Escape or a reload discards what you've typed in a form.
 
-Save to a file now and then. A browser that's killed can lose its last minute of changes, and if two tabs save at the same instant, one's change may be lost. An open form that hasn't yet heard of another tab's save overwrites what that tab changed in the same parcel or town. Returning to a tab brings it up to date. When two tabs' edits to a parcel clash, its deposits count as one field, and so do its first four stages. So **Keep mine** drops the other tab's change to a different deposit or stage, without showing it.
+Save to a file now and then. A browser that's killed can lose its last minute of changes, and if two tabs save at the same instant, one's change may be lost. An open form that hasn't yet heard of another tab's save overwrites what that tab changed in the same parcel or town. Returning to a tab brings it up to date. When two tabs' edits to a parcel clash, its deposits count as one field, and so do its first four stages. So **Keep mine** drops the other tab's change to a different deposit or stage, without showing it. In a town's form the later save of a field wins, and saving a town that another tab has deleted adds it again, without its parcels.
 
 If the browser can't save, as when its storage is full, the page says so only once. Later changes look saved, and a reload loses them without asking.
 

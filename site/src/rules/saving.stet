@@ -87,9 +87,9 @@ pub fn save_parcel(
 
   claim if result is not none { identical(board, old board) }
 
+  // It's refused just when the parcel has gone, or a kept phase would be last. The reason then has
+  // that phase's lots.
   claim (result == some(:deleted)) == (not is_new and stored is none)
-
-  // It's refused just when a kept phase would be last, and the reason has that phase's lots.
   claim (result is some(:kept_phase_last(_, _)))
     == (stored is some(was)
       and any at in 0..was.schedule.phases.size { ends_on_kept_phase(entry, was, at) })
