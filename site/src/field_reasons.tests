@@ -1,0 +1,113 @@
+// Where a parcel's form puts the reason for refusing a field, and what that does to the others.
+import clock { FakeClock }
+import test_tabs { BoundingBox, BrowserTab, css, wait }
+import ./oak { edit_oak, open_on }
+import ./rules/examples { phased_board }
+import ./visits { read_all, ready, stored_board }
+
+with Clock = FakeClock(), test_tabs
+
+const required = "This is required."
+const desktop = (1400, 900)
+
+fn open_at(window: (Int, Int)) -> BrowserTab {
+  tab = open_on("2027-01-22", board: phased_board())
+  tab.resize(window.0, window.1)
+  tab
+}
+
+// The fields and the remove buttons, once the dialog has finished opening.
+fn controls(tab: BrowserTab) -> List<BoundingBox> {
+  wait(1s)
+  tab.bounding_boxes(css("dialog input, dialog select, dialog [aria-label^=Remove]"))
+}
+
+fn is_near(a: F64, b: F64) -> Bool { (a - b).abs() < 0.5 }
+
+// Whether each control has the column and the size that it had, and the same others in its row.
+fn keeps_layout(tab: BrowserTab, before: [BoundingBox]) -> Bool {
+  after = controls(tab)
+  if after.size != before.size { return false }
+  for i, was in before {
+    now = after[i]
+    if not (is_near(now.x, was.x) and is_near(now.width, was.width)) { return false }
+    for j, other in before {
+      is_beside = (other.y - was.y).abs() < was.height / 2.0
+      if is_beside and not is_near(after[j].y - now.y, other.y - was.y) { return false }
+    }
+  }
+
+  true
+}
+
+// The reason that starts at a field's left edge, just below it, and is no wider.
+fn reason_under(tab: BrowserTab, field: Str) -> Text? {
+  box = tab.bounding_box(field)
+  at = try tab.bounding_boxes(css(".field-error")).find_where(
+    it => is_near(it.x, box.x)
+      and 0.0 <= it.y - (box.y + box.height) <= 8.0
+      and it.width < box.width + 0.5
+  )
+
+  read_all(tab, ".field-error")[at]
+}
+
+test "a new parcel's missing lots and deadline are blamed, and not its price" {
+  tab = open_at(desktop)
+  tab.click("Add parcel")
+  tab.type("Name", "Elm")
+  tab.type("Site work cost", "1200000")
+  tab.type("Land price ($)", "900000")
+  before = controls(tab)
+  tab.click("Save")
+  expect reason_under(tab, "Lots") == required and reason_under(tab, "Must close by") == required
+  expect tab.count(css(".field-error")) == 2 and tab.is_focused("Lots")
+  expect keeps_layout(tab, before) and not tab.overflows_horizontally("Site work cost")
+  tab.type("Lots", "30")
+  tab.type("Must close by", "2028-12-31")
+  tab.click("Save")
+  expect ready(tab, "Elm") == "Dec 2028"
+}
+
+test "a deposit's dates stay whole and in their row while they're out of order" {
+  tab = open_at(desktop)
+  edit_oak(tab, [("Deposit 2 due", "2027-02-01")])
+  before = controls(tab)
+  tab.click("Save")
+  expect reason_under(tab, "Deposit 2 nonrefundable from")
+    == "A deposit can't become nonrefundable before it's paid."
+  expect keeps_layout(tab, before) and tab.is_focused("Deposit 2 nonrefundable from")
+}
+
+test "a stage, a phase and a deposit each get their own reason" {
+  tab = open_at(desktop)
+  edit_oak(tab, [("Permits months", "0"), ("Phase 2 wait", "121"), ("Deposit 1 ($)", "abc")])
+  before = controls(tab)
+  tab.click("Save")
+  expect reason_under(tab, "Permits months") == "Give 1 to 120 months."
+  expect reason_under(tab, "Phase 2 wait") == "Give 0 to 120 months."
+  expect reason_under(tab, "Deposit 1 ($)") == "Enter a whole number."
+  expect keeps_layout(tab, before) and tab.is_focused("Permits months")
+  tab.type("Permits months", "4")
+  tab.type("Phase 2 wait", "3")
+  tab.type("Deposit 1 ($)", "50000")
+  tab.click("Save")
+  expect not tab.is_visible(css("dialog")) and tab.is_disabled("Undo")
+  expect stored_board(tab) == phased_board()
+}
+
+test "a reason about several fields can be seen without scrolling" {
+  (field, text, reason) = each(
+    ("Land price ($)", "100000", "Contract deposits: The deposits come to more than the price."),
+    ("Phase 2 lots", "99999", "The phases come to more than 100,000 lots."),
+  )
+
+  tab = open_at(desktop)
+  edit_oak(tab, [(field, text)])
+  before = controls(tab)
+  tab.click("Save")
+  expect read_all(tab, ".field-error, .form-error") == [reason] and keeps_layout(tab, before)
+  shown = tab.bounding_box(css(".field-error, .form-error"))
+  frame = tab.bounding_box(css("dialog"))
+  expect frame.y <= shown.y and shown.y + shown.height <= frame.y + frame.height
+}
