@@ -1,14 +1,20 @@
 // Where a parcel's form puts the reason for refusing a field, and what that does to the others.
 import clock { FakeClock }
+import json
 import test_tabs { BoundingBox, BrowserTab, css, wait }
 import ./oak { edit_oak, open_on }
-import ./rules/examples { phased_board }
+import ./rules/examples { day, phased_board, phased_oak }
+import ./rules/schedule { Stage }
 import ./visits { read_all, ready, stored_board }
 
 with Clock = FakeClock(), test_tabs
 
 const required = "This is required."
 const desktop = (1400, 900)
+const phone = (390, 800)
+
+// The narrowest window in which a phase is one row, where its fields have the least room.
+const narrow = (641, 800)
 
 fn open_at(window: (Int, Int)) -> BrowserTab {
   tab = open_on("2027-01-22", board: phased_board())
@@ -110,4 +116,90 @@ test "a reason about several fields can be seen without scrolling" {
   shown = tab.bounding_box(css(".field-error, .form-error"))
   frame = tab.bounding_box(css("dialog"))
   expect frame.y <= shown.y and shown.y + shown.height <= frame.y + frame.height
+}
+
+// The labels of all the fields that are typed in.
+fn typed_fields(phases: Int, deposits: Int) -> List<Text> {
+  var fields: List<Text> = ["Name", "Offer starts", "Land price ($)", "Must close by"]
+  for stage in Stage.all { fields += ["{stage.label} months", "{stage.label} cost"] }
+  for n in 1..=phases {
+    if n > 1 { fields.push("Phase {n} wait") }
+    fields += ["Phase {n} lots", "Phase {n} months", "Phase {n} cost"]
+  }
+
+  for n in 1..=deposits {
+    fields += ["Deposit {n} ($)", "Deposit {n} due", "Deposit {n} nonrefundable from"]
+  }
+
+  fields
+}
+
+// Whether every reason is whole and covers nothing, and the form doesn't scroll sideways.
+fn is_all_readable(tab: BrowserTab) -> Bool {
+  reasons = tab.bounding_boxes(css(".field-error"))
+  others = tab.bounding_boxes(css("dialog :is(label, b, small, h3, button):not(.field-error *)"))
+
+  // Each reason is among the others, and overlaps itself.
+  reasons.all(reason => others.count(other => other.overlaps(reason)) == 1)
+    and not tab.overflows_horizontally(css("dialog, .field-error"))
+}
+
+test "whichever field is emptied, the one reason is under it and nothing moves sideways" {
+  set_time_limit(180s)
+  tab = open_at(each(desktop, phone))
+  edit_oak(tab, [])
+  fields = typed_fields(3, 2)
+  expect fields.size == 29 and tab.count(css("dialog input:not([type=checkbox])")) == 29
+  before = controls(tab)
+  for field in fields {
+    good = tab.value(field)
+    tab.type(field, "")
+    tab.click("Save")
+    expect tab.count(css(".field-error, .form-error")) == 1 and tab.is_focused(field)
+    expect reason_under(tab, field) is not none
+    expect keeps_layout(tab, before) and is_all_readable(tab)
+    tab.type(field, good)
+  }
+}
+
+test "a new parcel's form can have a reason under every field at once" {
+  set_time_limit(120s)
+  tab = open_at(each(desktop, narrow, phone))
+  tab.click("Add parcel")
+  for button in ["Add a phase", "Add a deposit"] { tab.click(button) }
+  fields = typed_fields(2, 1)
+  expect tab.count(css("dialog input:not([type=checkbox])")) == fields.size
+  before = controls(tab)
+  for field in fields { tab.type(field, "") }
+  tab.click("Save")
+  expect tab.count(css(".field-error")) == fields.size
+  for field in fields { expect reason_under(tab, field) is not none }
+  expect keeps_layout(tab, before) and is_all_readable(tab)
+}
+
+// These reasons are the longest. They quote the other tab's text, and have buttons of their own.
+test "a clash with another tab's save is pointed out under each field too" {
+  set_time_limit(120s)
+  tab = open_at(each(desktop, narrow, phone))
+  mine: List<(Str, Str)> = [
+    ("Name", "Old Oak"), ("Phase 1 lots", "41"), ("Phase 2 wait", "4"),
+    ("Must close by", "2027-10-31"),
+  ]
+
+  edit_oak(tab, mine)
+  before = controls(tab)
+  headings = tab.bounding_boxes(css("dialog b")).map(it => it.width)
+  var oak = phased_oak()
+  oak.name = "W".repeat(40)
+  oak.schedule.phases[0].lots = 42
+  oak.schedule.phases[1].wait = 5
+  oak.contract.close_by = day("2027-11-30")
+  tab.store(:local, "board", json.encode(phased_board(oak: oak)))
+  tab.click("Save")
+  for (field, _) in mine {
+    expect (reason_under(tab, field) else "").contains("Keep mine")
+  }
+
+  expect keeps_layout(tab, before) and is_all_readable(tab)
+  expect tab.bounding_boxes(css("dialog b")).map(it => it.width) == headings
 }
