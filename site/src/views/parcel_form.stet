@@ -136,14 +136,13 @@ pub view ParcelForm(id: Int) {
     >
       <h2>{@title}</h2>
       <div class="fields basics">
-        <label>"Name" <input value={edit @draft.name} autofocus/></label>
-        <label>
-          "Town"
+        <Field label="Name"><input value={edit @draft.name} autofocus/></Field>
+        <Field label="Town">
           <select value={edit @draft.town_id}>
             for town in @followed.towns { <option value={town.id}>{town.name}</option> }
           </select>
-        </label>
-        <label>"Offer starts" <MonthInput month={edit @draft.start}/></label>
+        </Field>
+        <Field label="Offer starts"><MonthInput month={edit @draft.start}/></Field>
       </div>
       <StageFields draft={edit @draft}/>
       <PhaseFields phases={edit @draft.phases}/>
@@ -167,6 +166,11 @@ pub view ParcelForm(id: Int) {
       </footer>
     </form>
   </dialog.AlertDialog>
+}
+
+// The form puts a field's reason just after its label, so the two share one cell of the grid.
+view Field(label: Str, children: view(), ...div) {
+  <div class="cell" ...><label>{label} children()</label></div>
 }
 
 view StageFields(edit draft: Draft<ParcelEntry?>) {
@@ -198,24 +202,22 @@ view PhaseFields(edit phases: Draft<List<PhaseEntry>>) {
       <div class="fields phase">
         <b class="stage-site_work">{name}</b>
         if i > 0 {
-          <label>
-            "Wait (months)"
+          <Field label="Wait (months)">
             <input
               inputmode="numeric"
               aria-label="{name} wait"
               autofocus={phase.id.value() == @added}
               value={edit @phases[i].wait}
             />
-          </label>
+          </Field>
         }
-        <label class="lots">
-          "Lots"
+        <Field class="lots" label="Lots">
           <input
             inputmode="numeric"
             aria-label={if @phases.size == 1 { "Lots" } else { "{name} lots" }}
             value={edit @phases[i].lots}
           />
-        </label>
+        </Field>
         <WorkFields name={name} work={edit @phases[i].work}/>
         if i > 0 {
           <button
@@ -241,10 +243,10 @@ view PhaseFields(edit phases: Draft<List<PhaseEntry>>) {
 }
 
 view WorkFields(name: Str, edit work: Draft<WorkEntry>) {
-  <label>
-    "Months" <input inputmode="numeric" aria-label="{name} months" value={edit @work.months}/>
-  </label>
-  <label>"Cost ($)" <MoneyInput aria-label="{name} cost" amount={edit @work.cost}/></label>
+  <Field label="Months">
+    <input inputmode="numeric" aria-label="{name} months" value={edit @work.months}/>
+  </Field>
+  <Field label="Cost ($)"><MoneyInput aria-label="{name} cost" amount={edit @work.cost}/></Field>
 }
 
 view MistakeBox(edit is_mistake: Draft<Bool>) {
@@ -262,25 +264,23 @@ view MistakeBox(edit is_mistake: Draft<Bool>) {
 view ContractFields(edit contract: Draft<Contract>) {
   <h3>"Contract"</h3>
   <div class="fields">
-    <label>"Land price ($)" <MoneyInput amount={edit @contract.price}/></label>
-    <label>"Must close by" <DayInput day={edit @contract.close_by}/></label>
+    <Field label="Land price ($)"><MoneyInput amount={edit @contract.price}/></Field>
+    <Field label="Must close by"><DayInput day={edit @contract.close_by}/></Field>
   </div>
   for i, _ in @contract.deposits key i {
     <div class="fields deposit">
-      <label>
-        "Deposit {i + 1} ($)" <MoneyInput amount={edit @contract.deposits[i].amount}/>
-      </label>
-      <label>
-        "Due"
+      <Field label="Deposit {i + 1} ($)">
+        <MoneyInput amount={edit @contract.deposits[i].amount}/>
+      </Field>
+      <Field label="Due">
         <DayInput aria-label="Deposit {i + 1} due" day={edit @contract.deposits[i].due}/>
-      </label>
-      <label>
-        "Nonrefundable from"
+      </Field>
+      <Field label="Nonrefundable from">
         <DayInput
           aria-label="Deposit {i + 1} nonrefundable from"
           day={edit @contract.deposits[i].nonrefundable_from}
         />
-      </label>
+      </Field>
       // The next row moves up under the pointer, so the second half of a double click is ignored.
       <button
         type="button"
