@@ -1,4 +1,11 @@
-.parcel-form { width: 720px; max-width: calc(100vw - 20px); }
+.parcel-form { --width: min(720px, 100vw - 20px); width: var(--width); max-width: none; }
+
+/* If reasons bring a scroll bar, it takes its room from the padding and not from the fields. */
+.parcel-form:has(:global(.field-error), :global(.form-error)) {
+  padding-right: 0;
+  form { width: calc(var(--width) - var(--frame-width)); }
+}
+
 h3 { margin: 0; padding-top: 14px; border-top: 1px solid var(--border); font-size: 15px; }
 .fields :global(input), select { width: 100%; min-width: 0; }
 

@@ -3,6 +3,7 @@ import calls
 import editing { Draft }
 import form_state
 import icons { Icon }
+import page
 import widgets/dialog
 import widgets/toasts
 import ../rules/board { Board }
@@ -106,9 +107,20 @@ pub view ParcelForm(id: Int) {
   // Reading an Edit makes the form point out another tab's changes before it saves.
   fn update(edited: calls.Edit<ParcelEntry>) { await save(form_state.typed(edited)) }
 
+  // How much wider than the form its dialog was, with any scroll bar, before reasons were shown.
+  var frame_width = 0.0
+
+  fn measure_frame() {
+    if page.exists(".field-error, .form-error") { return }
+    dialog_box = page.rect(".parcel-form") else return
+    form_box = page.rect(".parcel-form form") else return
+    @frame_width = dialog_box.width - form_box.width
+  }
+
   // The parcel may be back, unheard. If on.submit did this before it read the form, the browser's
   // messages for the fields would replace the form's.
   fn press_save() {
+    measure_frame()
     half_typed.note_click(save_id)
     if @is_deleted { plan.catch_up() }
   }
@@ -124,6 +136,7 @@ pub view ParcelForm(id: Int) {
       id={editor.form_id}
       edits={edit @draft}
       key={id}
+      style.--frame-width="{@frame_width}px"
       on.submit={
         if @is_deleted {
           fail calls.invalid(deleted_reason)
