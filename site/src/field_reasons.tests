@@ -47,7 +47,7 @@ fn keeps_layout(tab: BrowserTab, before: [BoundingBox]) -> Bool {
 }
 
 // The reason that starts at a field's left edge, just below it, and is no wider.
-fn reason_under(tab: BrowserTab, field: Str) -> Text? {
+pub fn reason_under(tab: BrowserTab, field: Str) -> Text? {
   box = tab.bounding_box(field)
   at = try tab.bounding_boxes(css(".field-error")).find_where(
     it => is_near(it.x, box.x)

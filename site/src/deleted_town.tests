@@ -1,0 +1,58 @@
+// Saving a parcel's form when another tab has deleted the town that's chosen in it.
+import clock { FakeClock }
+import json
+import test_tabs { BrowserTab, css }
+import ./field_reasons { reason_under }
+import ./oak { edit_oak, open_on, spent_and_lost }
+import ./rules/board { Board }
+import ./rules/examples { month, phased_board }
+import ./rules/supply { Town }
+import ./visits { read_all, ready, stored_board }
+
+with Clock = FakeClock(), test_tabs
+
+const town_deleted = "That town was deleted in another tab. Choose another."
+
+const elm: List<(Str, Str)> = [
+  ("Name", "Elm"), ("Site work cost", "1200000"), ("Land price ($)", "900000"), ("Lots", "30"),
+  ("Must close by", "2028-12-31"),
+]
+
+fn with_birch(take board: Board) -> Board {
+  board.put_town(Town { id: 2, name: "Birch", pace: 2, stock: 30, counted: month("2027-01") })
+  board
+}
+
+fn add_elm(tab: BrowserTab) {
+  tab.click("Add parcel")
+  for (field, text) in elm { tab.type(field, text) }
+}
+
+test "a new parcel isn't lost when its town was deleted unheard, and can go to another" {
+  tab = open_on("2027-01-22", board: with_birch(phased_board()))
+  add_elm(tab)
+  tab.type("Town", "Birch")
+  tab.store(:local, "board", json.encode(phased_board()), is_heard: false)
+  tab.click("Save")
+  expect tab.is_visible(css("dialog")) and reason_under(tab, "Town") == town_deleted
+  for (field, text) in elm { expect tab.value(field) == text }
+  expect stored_board(tab) == phased_board()
+  tab.type("Town", "Alder")
+  tab.click("Save")
+  expect read_all(tab, ".town h2, .parcel .name") == ["Alder", "Oak", "Elm"]
+  expect ready(tab, "Elm") == "Dec 2028" and stored_board(tab).parcels[1].schedule.lots() == 30
+}
+
+test "nor is a change to a parcel that was being moved there" {
+  tab = open_on("2027-01-22", board: with_birch(phased_board()))
+  edit_oak(tab, [("Name", "Old Oak"), ("Town", "Birch")])
+  tab.store(:local, "board", json.encode(phased_board()), is_heard: false)
+  tab.click("Save")
+  expect tab.is_visible(css("dialog")) and reason_under(tab, "Town") == town_deleted
+  expect tab.value("Name") == "Old Oak" and stored_board(tab) == phased_board()
+  tab.type("Town", "Alder")
+  tab.click("Save")
+  expect not tab.is_visible(css("dialog"))
+  expect read_all(tab, ".town h2, .parcel .name") == ["Alder", "Old Oak"]
+  expect spent_and_lost(tab)[1] == "$236,000"
+}
