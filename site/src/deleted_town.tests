@@ -5,7 +5,7 @@ import test_tabs { BrowserTab, css }
 import ./field_reasons { reason_under }
 import ./oak { edit_oak, open_on, spent_and_lost }
 import ./rules/board { Board }
-import ./rules/examples { month, phased_board }
+import ./rules/examples { day, month, phased_board }
 import ./rules/supply { Town }
 import ./visits { read_all, ready, stored_board }
 
@@ -55,4 +55,44 @@ test "nor is a change to a parcel that was being moved there" {
   expect not tab.is_visible(css("dialog"))
   expect read_all(tab, ".town h2, .parcel .name") == ["Alder", "Old Oak"]
   expect spent_and_lost(tab)[1] == "$236,000"
+}
+
+// The last two would otherwise be asked about, or refused for another reason.
+type Change = add | rename | change_loss | leave_kept_phase_last
+
+test "whatever the form holds, a deleted town is refused under Town, at every press" {
+  set_time_limit(120s)
+  change = each(Change.add, Change.rename, Change.change_loss, Change.leave_kept_phase_last)
+  is_heard = each(true, false)
+  var board = phased_board()
+  if change == :leave_kept_phase_last { board.abandon(1, day("2027-10-08"), day("2027-10-08")) }
+  tab = open_on("2027-10-08", board: with_birch(board))
+  if change == :add { add_elm(tab) } else { edit_oak(tab, []) }
+  if change == :change_loss { tab.type("Permits cost", "100000") }
+  if change == :leave_kept_phase_last {
+    for number in [3, 2] { tab.press_in("Remove phase {number}", "enter") }
+  }
+
+  tab.type("Name", "Ash")
+  tab.type("Town", "Birch")
+  tab.store(:local, "board", json.encode(board), is_heard: is_heard)
+  for _ in 0..2 {
+    tab.click("Save")
+    expect tab.count(css("dialog")) == 1 and tab.value("Name") == "Ash"
+    expect tab.count(css(".field-error, .form-error")) == 1 and tab.is_focused("Town")
+    expect reason_under(tab, "Town") is not none
+    expect stored_board(tab) == board and tab.is_disabled("Undo")
+  }
+}
+
+test "a parcel that has gone as well as the chosen town is said to be deleted" {
+  tab = open_on("2027-01-22", board: with_birch(phased_board()))
+  edit_oak(tab, [("Town", "Birch")])
+  var board = phased_board()
+  board.remove_parcel(1)
+  tab.store(:local, "board", json.encode(board), is_heard: each(true, false))
+  tab.click("Save")
+  expect read_all(tab, ".field-error, .form-error")
+    == ["This parcel was deleted in another tab, so nothing was saved."]
+  expect stored_board(tab) == board
 }

@@ -108,8 +108,8 @@ pub fn save_parcel(
       and are_the_sums(sums, was, typed, today)
   }
 
-  // Otherwise what was typed is saved, if its town is still there. No other parcel changes.
-  claim if result is none and board.town(entry.town_id) is not none { board.parcel(id) == typed }
+  // Otherwise what was typed is saved. No other parcel changes.
+  claim if result is none { board.parcel(id) == typed }
   claim every other: Int {
     other == id or board.parcel(other) == (old board).parcel(other)
   }
