@@ -1,11 +1,12 @@
 // Saving a parcel's form when another tab has deleted the town that's chosen in it.
 import clock { FakeClock }
 import json
-import test_tabs { BrowserTab, css }
+import test_tabs { BrowserTab, css, wait }
 import ./field_reasons { reason_under }
-import ./oak { edit_oak, open_on, spent_and_lost }
+import ./oak { edit_oak, open_on, save_oak, spent_and_lost }
 import ./rules/board { Board }
-import ./rules/examples { day, month, phased_board }
+import ./rules/examples { day, month, phased_board, phased_oak }
+import ./rules/parcel { Parcel }
 import ./rules/supply { Town }
 import ./visits { read_all, ready, stored_board }
 
@@ -95,4 +96,49 @@ test "a parcel that has gone as well as the chosen town is said to be deleted" {
   expect read_all(tab, ".field-error, .form-error")
     == ["This parcel was deleted in another tab, so nothing was saved."]
   expect stored_board(tab) == board
+}
+
+test "the reason stays when the other tab has changed the parcel too, and its change is kept" {
+  tab = open_on("2027-01-22", board: with_birch(phased_board()))
+  edit_oak(tab, [("Town", "Birch"), ("Phase 3 lots", "25")])
+  board = phased_board(oak: Parcel { ..phased_oak(), name: "Old Oak" })
+  tab.store(:local, "board", json.encode(board), is_heard: false)
+  tab.click("Save")
+  wait(1s)
+  expect reason_under(tab, "Town") == town_deleted and stored_board(tab) == board
+  tab.type("Town", "Alder")
+  expect read_all(tab, "dialog option") == ["Alder"]
+
+  // The first press stops to point out the other change.
+  tab.click("Save")
+  tab.click("Save")
+  expect stored_board(tab).parcels.map(it => (it.name, it.schedule.lots())) == [("Old Oak", 95)]
+}
+
+test "a refused form saves to a town that has been added, or to its own once that's back" {
+  tab = open_on("2027-01-22", board: phased_board())
+  add_elm(tab)
+  tab.store(:local, "board", json.encode(with_birch(Board())), is_heard: false)
+  tab.click("Save")
+  expect read_all(tab, ".field-error, .form-error") == [town_deleted]
+  town_id = each(1, 2)
+  if town_id == 1 {
+    tab.store(:local, "board", json.encode(phased_board()), is_heard: each(true, false))
+  } else {
+    tab.type("Town", "Birch")
+  }
+
+  tab.click("Save")
+  expect not tab.is_visible(css("dialog"))
+  expect stored_board(tab).parcels.any(it => it.name == "Elm" and it.town_id == town_id)
+}
+
+test "a yes to the question says that nothing was saved if the town went unheard meanwhile" {
+  tab = open_on("2027-01-22", board: with_birch(phased_board()))
+  save_oak(tab, [("Town", "Birch"), ("Permits cost", "100000")])
+  tab.store(:local, "board", json.encode(phased_board()), is_heard: false)
+  tab.click("Save it")
+  expect read_all(tab, ".field-error, .form-error")
+    == ["The board changed meanwhile, so nothing was saved. Check the form, and save again."]
+  expect tab.value("Permits cost") == "100000" and stored_board(tab) == phased_board()
 }

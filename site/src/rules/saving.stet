@@ -1,5 +1,5 @@
 // Saving a parcel's form, which can't change what the parcel has lost without someone's say,
-// give up the lots that it kept, or bring it back once it's deleted.
+// give up the lots that it kept, bring it back once it's deleted, or drop what was typed silently.
 import ./board { Board }
 import ./calendar { Day, month_of }
 import ./parcel { Parcel }
@@ -10,7 +10,11 @@ pub data LossChange { before: Int, after: Int }
 
 // What stops a save. An abandoned parcel never supplies its last phase, so one that it keeps can't
 // become that. `at` is that phase's place before the save.
-pub type Obstacle = deleted | loss_change(LossChange) | kept_phase_last(at: Int, lots: Int)
+pub type Obstacle =
+  | deleted
+  | town_deleted
+  | loss_change(LossChange)
+  | kept_phase_last(at: Int, lots: Int)
 
 spec fn lost_figure(parcel: Parcel, today: Day) -> Int {
   if parcel.abandoned_on is some(day) { parcel.loss_on(day) } else { parcel.loss_on(today) }
@@ -65,6 +69,7 @@ pub fn save_parcel(
 ) -> Obstacle? {
   spec stored = (old board).parcel(id)
   spec typed = entry.parcel(id, stored, month_of(today))
+  spec has_town = (old board).town(entry.town_id) is not none
 
   // Only a form that was opened to add a parcel can put one on the board.
   claim is_new or every any_id: Int {
@@ -87,11 +92,13 @@ pub fn save_parcel(
 
   claim if result is not none { identical(board, old board) }
 
-  // It's refused just when the parcel has gone, or a kept phase would be last. The reason then has
-  // that phase's lots.
+  // It's refused just when the parcel has gone, or else the chosen town has, or else a kept phase
+  // would be last. The reason then has that phase's lots.
   claim (result == some(:deleted)) == (not is_new and stored is none)
+  claim (result == some(:town_deleted)) == ((is_new or stored is not none) and not has_town)
   claim (result is some(:kept_phase_last(_, _)))
-    == (stored is some(was)
+    == (has_town
+      and stored is some(was)
       and any at in 0..was.schedule.phases.size { ends_on_kept_phase(entry, was, at) })
   claim if result is some(:kept_phase_last(at, lots)) {
     stored is some(was)
@@ -115,6 +122,7 @@ pub fn save_parcel(
   }
 
   if not is_new and board.parcel(id) is none { return :deleted }
+  if board.town(entry.town_id) is none { return :town_deleted }
   now = month_of(today)
   after = entry.parcel(id, board.parcel(id), now)
   if board.parcel(id) is some(before) and (before.is_open(now) or not before.is_active()) {

@@ -24,6 +24,7 @@ const usual_months: List<Length> = [1, 3, 9, 1]
 const usual_site_work = WorkEntry { months: 9, cost: 0 }
 const save_id = "save-parcel"
 const deleted_reason = "This parcel was deleted in another tab, so nothing was saved."
+const town_deleted_reason = "That town was deleted in another tab. Choose another."
 
 fn suggest(edit draft: Draft<ParcelEntry?>, board: Board, now: Month) {
   if board.towns.first() is some(town) { draft.town_id.set(town.id) }
@@ -58,9 +59,15 @@ pub view ParcelForm(id: Int) {
   var is_new = plan.saved.parcel(id) is none
   live is_deleted = not @is_new and plan.saved.parcel(id) is none
 
-  // The form follows another tab's changes, but stays as it was while its parcel is deleted.
+  // The town that a save found to be deleted, until another is chosen.
+  var refused_town: Int? = none
+  live is_town_deleted = @refused_town is some(town_id) and plan.saved.town(town_id) is none
+
+  // The form follows another tab's changes, but stays as it was while its parcel or that town is
+  // deleted. Following would clear the reason under Town. It still offers any town that's new.
   var last_followed = plan.saved
-  live followed = if @is_deleted { @last_followed } else { plan.saved }
+  live followed = if @is_deleted or @is_town_deleted { @last_followed } else { plan.saved }
+  live towns = @followed.towns + plan.saved.towns.filter(town => @followed.town(town.id) is none)
   live latest = @followed.parcel(id).map(entry_for)
 
   task remember_board {
@@ -84,6 +91,10 @@ pub view ParcelForm(id: Int) {
       change = match obstacle {
         none => return editor.close()
         some(:deleted) => fail calls.invalid(deleted_reason)
+        some(:town_deleted) => {
+          @refused_town = entry.town_id
+          fail calls.invalid(town_deleted_reason, field: "town_id")
+        }
         some(:kept_phase_last(at, count)) => fail calls.invalid(kept_phase_reason(at, count))
         some(:loss_change(sums)) => sums
       }
@@ -117,12 +128,12 @@ pub view ParcelForm(id: Int) {
     @frame_width = dialog_box.width - form_box.width
   }
 
-  // The parcel may be back, unheard. If on.submit did this before it read the form, the browser's
-  // messages for the fields would replace the form's.
+  // The parcel or the town may be back, unheard. If on.submit did this before it read the form, the
+  // browser's messages for the fields would replace the form's.
   fn press_save() {
     measure_frame()
     half_typed.note_click(save_id)
-    if @is_deleted { plan.catch_up() }
+    if @is_deleted or @is_town_deleted { plan.catch_up() }
   }
 
   fn delete() {
@@ -151,8 +162,8 @@ pub view ParcelForm(id: Int) {
       <div class="fields basics">
         <Field label="Name"><input value={edit @draft.name} autofocus/></Field>
         <Field label="Town">
-          <select value={edit @draft.town_id}>
-            for town in @followed.towns { <option value={town.id}>{town.name}</option> }
+          <select value={edit @draft.town_id} on.change={@refused_town = none}>
+            for town in @towns { <option value={town.id}>{town.name}</option> }
           </select>
         </Field>
         <Field label="Offer starts"><MonthInput month={edit @draft.start}/></Field>
