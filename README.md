@@ -55,6 +55,7 @@ A board or a file from before there were phases opens with the same figures, and
 
 ## Editing a parcel
 
+- **A field's reason is directly under that field,** and wraps to its width. Reasons push things down, but every field and remove button keeps its row, its column and its width. A reason about all the phases is under them, and one about all the deposits or the whole form is at its end. On a phone, you may have to scroll to the one about the phases.
 - **A money field takes a leading dollar sign,** as in $800,000.
 - **A new length for a stage that began before this month is a delay or a hurry.** Its cost stays spread over the months that it was, as with a drag. That goes for a stage that the board took to be over, too. Whether it began is judged by the parcel as it was before the save.
 - **For a mistyped length, tick "The old length was a mistake".** Every length that you retype in that save then spreads its stage's cost anew. So does a new length for a stage that begins this month or later, without the box. A drag or a + or − button never spreads a cost anew, so for work that hasn't begun, the same delay can give a different later loss by button and by form.
@@ -62,6 +63,7 @@ A board or a file from before there were phases opens with the same figures, and
 - **A save that would change the parcel's Lost figure asks first,** and gives both sums. That's its loss on the day that it was abandoned, or else today's. A no leaves the form as you typed it, and a yes is one step for Undo. Nothing is asked about a new parcel, or one that's finished and not abandoned, even if the save reopens it.
 - **A yes is for just those sums.** If a new day changes them while the question is open, the page asks again. If another tab changes the parcel or deletes its town meanwhile, nothing is saved, and the form says so.
 - **Saving never brings back a deleted parcel.** If another tab has deleted it, or its town, the save changes nothing, and the form says so and stays as you typed it. If that tab brings the parcel back, saving works again.
+- **Save closes the form only when the board has what you typed.** If another tab has deleted the town that you chose, the save changes nothing, and the form stays as you typed it, with a reason under **Town**. Choose another town, and it saves. If the parcel has gone too, the form says that instead.
 - **An abandoned parcel can be corrected** in the same way. Deleting it, or its town, takes its loss out of the total.
 
 ## Half-typed dates
@@ -116,7 +118,7 @@ Each rule below is followed by the part of it that's proved. The claims are in s
 **Removing phases that were given up never takes a kept phase's lots from the town.**
 
 - If a save leaves an abandoned parcel's start, stages and kept phases alone, it still supplies those phases, with the same lots in the same months. That holds whatever the save does to the phases after them.
-- A save is refused on this ground just when a phase that's now kept would be last. The board is then unchanged, and nothing is asked.
+- A save is refused on this ground just when a phase that's now kept would be last, and the chosen town is still there. The board is then unchanged, and nothing is asked.
 - *Not covered:* retyping or removing a kept phase, retyping the dates before it, or choosing another town. Those are corrections, and can still take its lots away.
 
 **Every gap in supply is shown, as far ahead as you're looking.**
@@ -164,6 +166,13 @@ Each rule below is followed by the part of it that's proved. The claims are in s
 
 - Only a form that was opened to add a parcel can put one on the board. Any other is refused as deleted just when its parcel has gone, and then changes nothing.
 - *Only tested:* that the form knows which kind it is, reads another tab's latest save first, and stays as you typed it.
+
+**Save never closes a parcel's form unless the board then has what you typed.**
+
+- A save that isn't refused or asked about leaves the parcel on the board as it was entered.
+- It's refused for its town just when that has gone and the parcel hasn't been deleted, and then changes nothing.
+- *Only tested:* that the form closes only after a save that stored the parcel, stays as you typed it otherwise, and puts each reason under its field. That the fields keep their widths when reasons bring a scroll bar was only checked by hand, since the tests' browser hides scroll bars.
+- *Not covered:* the browser keeping the board, as when its storage is full (see "Using it").
 
 **The money committed is shown.**
 
