@@ -3,7 +3,7 @@ import clock { FakeClock }
 import json
 import test_tabs { BrowserTab, css, wait }
 import ./field_reasons { reason_under }
-import ./oak { edit_oak, open_on, save_oak, spent_and_lost }
+import ./oak { add_birch, edit_oak, open_on, save_oak, spent_and_lost }
 import ./rules/board { Board }
 import ./rules/examples { day, month, phased_board, phased_oak }
 import ./rules/parcel { Parcel }
@@ -56,6 +56,20 @@ test "nor is a change to a parcel that was being moved there" {
   expect not tab.is_visible(css("dialog"))
   expect read_all(tab, ".town h2, .parcel .name") == ["Alder", "Old Oak"]
   expect spent_and_lost(tab)[1] == "$236,000"
+}
+
+test "Enter in a field is refused for a deleted town as Save is, and then saves to another" {
+  tab = open_on("2027-01-22", board: phased_board())
+  add_birch(tab)
+  edit_oak(tab, [("Town", "Birch"), ("Name", "Old Oak")])
+  tab.store(:local, "board", json.encode(phased_board()), is_heard: false)
+  tab.press_in("Name", "enter")
+  expect tab.is_visible(css("dialog")) and reason_under(tab, "Town") == town_deleted
+  expect tab.value("Name") == "Old Oak" and stored_board(tab) == phased_board()
+  tab.type("Town", "Alder")
+  tab.press_in("Name", "enter")
+  expect not tab.is_visible(css("dialog"))
+  expect read_all(tab, ".town h2, .parcel .name") == ["Alder", "Old Oak"]
 }
 
 // The last two would otherwise be asked about, or refused for another reason.

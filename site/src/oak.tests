@@ -46,6 +46,14 @@ pub fn save_oak(tab: BrowserTab, changes: [(Str, Str)]) {
   tab.click("Save")
 }
 
+pub fn add_birch(tab: BrowserTab) {
+  tab.click("Add town")
+  tab.type("Name", "Birch")
+  tab.type("Finished lots", "30")
+  tab.type("Homes sold a month", "2")
+  tab.click("Save")
+}
+
 // The sums that the page is asking about, which are none if it isn't asking.
 pub fn sums_asked(tab: BrowserTab) -> List<Text> {
   question = read_all(tab, "dialog:not(.parcel-form) p").join(" ")

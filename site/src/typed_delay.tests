@@ -1,8 +1,10 @@
 // What a new length in a parcel's form does to the money spent.
 import clock { FakeClock }
 import test_tabs { css }
-import ./oak { edit_oak, mistake, open_on, save_oak, show_oak, spent_and_lost, sums_asked }
-import ./rules/examples { spreads }
+import ./oak {
+  edit_oak, mistake, open_on, ready_months, save_oak, show_oak, spent_and_lost, sums_asked,
+}
+import ./rules/examples { phased_board, spreads }
 import ./visits { come_back_on, read_all, ready, stored_board }
 
 with Clock = FakeClock(), test_tabs
@@ -87,4 +89,21 @@ test "whether a stage has begun goes by the parcel as it was before the save" {
   save_oak(tab, [("Offer starts", "2026-01"), ("Site work months", "12")])
   tab.click("Save it")
   expect spreads(stored_board(tab).parcels[0].schedule) == [1, 3, 4, 1, 12]
+}
+
+test "for work that hasn't begun, the + button and the form give different later losses" {
+  (is_typed, lost_in_september) = each((false, "$3,316,000"), (true, "$2,516,000"))
+  var tab = open_on("2027-01-22", board: phased_board())
+  if is_typed {
+    save_oak(tab, [("Phase 1 months", "18")])
+  } else {
+    show_oak(tab)
+    for _ in 0..12 { tab.click("Lengthen Phase 1") }
+  }
+
+  expect not tab.is_visible(css("dialog")) and spent_and_lost(tab)[1] == "$236,000"
+  expect ready_months(tab) == ["Sep 2028", "Apr 2029", "Nov 2029"]
+  tab = come_back_on(tab, "2027-09-30")
+  show_oak(tab)
+  expect spent_and_lost(tab)[1] == lost_in_september
 }

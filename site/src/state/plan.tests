@@ -1,9 +1,11 @@
+import clock as device_clock { FakeClock }
 import json
 import test_tabs { BrowserTab, open_tab }
-import ../rules/examples { day }
+import ../oak { open_on, ready_months }
+import ../rules/examples { day, phased_board }
 import ../visits { open_board, ready, stored_board }
 
-with test_tabs
+with Clock = FakeClock(), test_tabs
 
 test "the arrow keys move a parcel, and each step can be undone and redone" {
   tab = open_board()
@@ -96,4 +98,14 @@ test "Put it back takes back the latest run of moves, or else the latest abandon
 
   tab.click("Put it back")
   expect stored_board(tab) == expected
+}
+
+test "a change that the browser can't save is reported, and lasts until a reload" {
+  tab = open_on("2027-01-22", board: phased_board())
+  tab.set_storage_full(true)
+  tab.press_in("Move Oak", "right")
+  expect tab.is_visible("Your changes couldn't be saved on this device.")
+  expect ready_months(tab) == ["Oct 2027", "May 2028", "Dec 2028"]
+  tab.reload()
+  expect ready_months(tab) == ["Sep 2027", "Apr 2028", "Nov 2028"]
 }

@@ -1,8 +1,10 @@
-import test_tabs { css }
+import clock as device_clock { FakeClock }
+import test_tabs { css, wait }
+import ../oak { open_on, ready_months, show_oak, spent_and_lost }
 import ../rules/examples { oak_in_eight, phased_board }
 import ../visits { hold, open_board, percent, read_all, ready }
 
-with test_tabs
+with Clock = FakeClock(), test_tabs
 
 test "a drag shows its gap, its missed deadline and its money before it's dropped" {
   tab = open_board()
@@ -82,4 +84,40 @@ test "on a phone, a card for eight phases keeps its buttons in sight, and leaves
   expect read_all(tab, ".impact dt").count(it => it.starts_with("Lots ready")) == 8
   button = tab.bounding_box("Put it back")
   expect button.y + button.height <= 700.0 and tab.bounding_box(css(".details")).height > 100.0
+}
+
+test "a hold of an arrow key is put back whole, and that's a step of its own for Undo" {
+  as_planned: List<Text> = ["Sep 2027", "Apr 2028", "Nov 2028"]
+  tab = open_on("2027-01-22", board: phased_board())
+  tab.focus("Move Oak")
+  tab.key_down("right")
+  for _ in 1..8 { tab.key_repeat("right") }
+  tab.key_up("right")
+  expect read_all(tab, ".impact li") == [
+    "Alder loses 40 sales, Sep 2027 to Apr 2028",
+    "Alder gains 40 sales, Mar to Oct 2029",
+    "Misses the closing deadline of Sep 30, 2027",
+  ]
+  tab.click("Put it back")
+  expect ready_months(tab) == as_planned
+  tab.click("Undo")
+  expect ready_months(tab) == ["May 2028", "Dec 2028", "Jul 2029"]
+  expect not tab.is_visible(css(".impact"))
+  tab.click("Undo")
+  expect ready_months(tab) == as_planned and tab.is_disabled("Undo")
+}
+
+test "putting moves back after the month has ended can buy the land, unasked" {
+  tab = open_on("2027-02-28", board: phased_board())
+  show_oak(tab)
+  for _ in 0..2 { tab.press_in("Move Oak", "right") }
+  expect spent_and_lost(tab)[1] == "$256,000"
+  wait(13h)
+  expect read_all(tab, ".parcel small") == ["90 lots · Purchase"]
+  expect spent_and_lost(tab)[1] == "$266,000"
+  tab.click("Put it back")
+  expect not tab.is_visible(css("dialog")) and spent_and_lost(tab)[1] == "$2,116,000"
+  expect read_all(tab, ".parcel small") == ["90 lots · Phase 1 of 3"]
+  tab.click("Undo")
+  expect spent_and_lost(tab)[1] == "$266,000"
 }

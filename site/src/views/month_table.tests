@@ -1,7 +1,10 @@
-import test_tabs
+import clock as device_clock { FakeClock }
+import test_tabs { css }
+import ../oak { add_birch, open_on }
+import ../rules/examples { phased_board }
 import ../visits { open_board, read_all }
 
-with test_tabs
+with Clock = FakeClock(), test_tabs
 
 test "the table and its download give the projection after a delay" {
   tab = open_board()
@@ -14,4 +17,19 @@ test "the table and its download give the projection after a delay" {
   text = tab.downloads()[0].text().replace(`"`, "")
   expect text.lines().size == 1 + 2 * 36
   expect text.contains("Alder,2027-12,0,2,2,4\r\nAlder,2028-01,40,40,6,0\r\n")
+}
+
+test "the download has just the towns that the filter chooses" {
+  tab = open_on("2027-01-22", board: phased_board())
+  add_birch(tab)
+  tab.click("By month")
+  tab.click("Filter by Town")
+  tab.click(css("label", showing: "Birch"))
+  tab.press("escape")
+  tab.click("Download CSV")
+  text = tab.downloads()[0].text().replace(`"`, "")
+  lines = text.lines()
+  expect lines[0] == "Town,Month,New lots,Lots available,Homes sold,Sales missed"
+  expect lines.size == 1 + 36 and lines[1..].all(line => line.starts_with("Birch,"))
+  expect text.contains("Birch,2028-03,0,2,2,0\r\nBirch,2028-04,0,0,0,2\r\n")
 }

@@ -1,8 +1,10 @@
+import clock as device_clock { FakeClock }
 import test_tabs { BrowserTab, css, open_tab }
-import ../rules/examples { day, two_towns }
+import ../oak { add_birch, open_on, save_oak, spent_and_lost }
+import ../rules/examples { day, phased_board, two_towns }
 import ../visits { open_board, read_all, ready, stored_board }
 
-with test_tabs
+with Clock = FakeClock(), test_tabs
 
 fn open_form(tab: BrowserTab) {
   tab.click(css("#parcel-1 .name"))
@@ -167,4 +169,24 @@ test "Escape doesn't throw away a half-entered parcel" {
   tab.type("Land price ($)", "900000")
   tab.press("escape")
   expect tab.is_visible(css(".parcel-form"))
+}
+
+test "a parcel that's moved to another town takes its lots there, unasked, in one step" {
+  tab = open_on("2027-01-22", board: phased_board())
+  add_birch(tab)
+  with_birch = stored_board(tab)
+  expect read_all(tab, "[aria-label=Birch] .badge") == ["Runs out Apr 2028"]
+  save_oak(tab, [("Town", "Birch")])
+  expect not tab.is_visible(css("dialog")) and spent_and_lost(tab)[1] == "$236,000"
+  expect read_all(tab, ".town .badge") == ["Runs out May 2027", "Covered to Dec 2029"]
+  for (name, count) in [("Sep 2027", 54), ("Apr 2028", 70), ("Nov 2028", 76)] {
+    expect tab.attribute(css("[aria-label=Birch] .month[data-tip^='{name}']"), "data-tip")
+      == "{name}: {count} lots available, 2 sold"
+  }
+
+  // That's every month from May 2027 to December 2029.
+  expect tab.count(css("[aria-label=Alder] .month[data-tip$=', 5 sales missed']")) == 32
+  tab.click("Undo")
+  expect read_all(tab, ".town h2, .parcel .name") == ["Alder", "Oak", "Birch"]
+  expect stored_board(tab) == with_birch
 }

@@ -1,0 +1,11 @@
+import test_tabs
+import ../visits { open_board, read_all }
+
+with test_tabs
+
+test "the legend names each shade and mark, in order" {
+  expect read_all(open_board(), ".legend li") == [
+    "Offer", "Investigation", "Permits", "Purchase", "Site work", "Wait", "Finished lots",
+    "Missed sales", "Deposit turns nonrefundable", "Closing deadline",
+  ]
+}
