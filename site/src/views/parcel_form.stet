@@ -5,10 +5,11 @@ import form_state
 import page
 import widgets/dialog
 import widgets/toasts
-import ../rules/parcel_entry { ParcelEntry, entry_for }
+import ../rules/parcel_entry { ParcelEntry }
 import ../rules/saving { LossChange, Obstacle, save_parcel }
 import ../state/clock
 import ../state/editor
+import ../state/followed_parcel { followed_parcel }
 import ../state/half_typed
 import ../state/plan
 import ./parcel_fields { ParcelFields, suggest }
@@ -34,29 +35,12 @@ fn kept_phase_reason(at: Int, count: Int) -> Text {
 }
 
 pub view ParcelForm(id: Int) {
-  var is_new = plan.saved.parcel(id) is none
-  live is_deleted = not @is_new and plan.saved.parcel(id) is none
+  live parcel = followed_parcel(id)
+  live title = if @parcel.is_new { "Add a parcel" } else { "Edit parcel" }
 
-  // The town that a save found to be deleted, until another is chosen.
-  var refused_town: Int? = none
-  live is_town_deleted = @refused_town is some(town_id) and plan.saved.town(town_id) is none
-
-  // The form follows another tab's changes, but stays as it was while its parcel or that town is
-  // deleted. Following would clear the reason under Town. It still offers any town that's new.
-  var last_followed = plan.saved
-  live followed = if @is_deleted or @is_town_deleted { @last_followed } else { plan.saved }
-  live towns = @followed.towns + plan.saved.towns.filter(town => @followed.town(town.id) is none)
-  live latest = @followed.parcel(id).map(entry_for)
-
-  task remember_board {
-    restart on @followed
-
-    @last_followed = @followed
-  }
-
-  var draft =
-    Draft.of(@latest).preset((edit new) => if @is_new { suggest(edit new, plan.saved, clock.now) })
-  live title = if @is_new { "Add a parcel" } else { "Edit parcel" }
+  var draft = Draft.of(@parcel.entry).preset((edit new) => {
+    if @parcel.is_new { suggest(edit new, plan.saved, clock.now) }
+  })
 
   // The day can end while the question is open. If that changes the sums, it's asked again.
   fn save(entry: ParcelEntry) {
@@ -64,13 +48,13 @@ pub view ParcelForm(id: Int) {
     loop {
       var obstacle: Obstacle? = none
       plan.change(
-        board => obstacle = save_parcel(edit board, id, @is_new, entry, clock.today, agreed)
+        board => obstacle = save_parcel(edit board, id, @parcel.is_new, entry, clock.today, agreed)
       )
       change = match obstacle {
         none => return editor.close()
         some(:deleted) => fail calls.invalid(deleted_reason)
         some(:town_deleted) => {
-          @refused_town = entry.town_id
+          @parcel.hold_for_town(entry.town_id)
           fail calls.invalid(town_deleted_reason, field: "town_id")
         }
         some(:kept_phase_last(at, count)) => fail calls.invalid(kept_phase_reason(at, count))
@@ -82,7 +66,7 @@ pub view ParcelForm(id: Int) {
 
       // The entry is from before the question, so it would undo what another tab has saved since.
       plan.catch_up()
-      if @is_deleted { fail calls.invalid(deleted_reason) }
+      if @parcel.is_deleted { fail calls.invalid(deleted_reason) }
       if plan.saved.parcel(id) != asked_about or plan.saved.town(entry.town_id) is none {
         fail calls.invalid(
           "The board changed meanwhile, so nothing was saved. Check the form, and save again."
@@ -111,7 +95,7 @@ pub view ParcelForm(id: Int) {
   fn press_save() {
     measure_frame()
     half_typed.note_click(save_id)
-    if @is_deleted or @is_town_deleted { plan.catch_up() }
+    @parcel.catch_up_if_held()
   }
 
   fn delete() {
@@ -127,9 +111,9 @@ pub view ParcelForm(id: Int) {
       key={id}
       style.--frame-width="{@frame_width}px"
       on.submit={
-        if @is_deleted {
+        if @parcel.is_deleted {
           fail calls.invalid(deleted_reason)
-        } else if @is_new {
+        } else if @parcel.is_new {
           await save(form)
         } else {
           await update(form)
@@ -139,12 +123,12 @@ pub view ParcelForm(id: Int) {
       <h2>{@title}</h2>
       <ParcelFields
         draft={edit @draft}
-        towns={@towns}
-        is_new={@is_new}
-        on.choose_town={@refused_town = none}
+        towns={@parcel.towns}
+        is_new={@parcel.is_new}
+        on.choose_town={@parcel.stop_holding_for_town()}
       />
       <footer>
-        if not @is_new {
+        if not @parcel.is_new {
           <button type="button" class="ghost danger delete" on.click={delete()}>
             "Delete parcel"
           </button>
