@@ -6,9 +6,10 @@ import ./plan
 // the board that it last showed:
 // - Its parcel has been deleted. Following would empty the fields.
 // - A save was refused because the chosen town has been deleted. Following would clear that reason.
-pub helper followed_parcel(id: Int) {
-  pub var is_new = plan.saved.parcel(id) is none
-  pub live is_deleted = not @is_new and plan.saved.parcel(id) is none
+pub helper followed_parcel(parcel_id: Int) {
+  pub live id = parcel_id
+  pub var is_new = plan.saved.parcel(@id) is none
+  pub live is_deleted = not @is_new and plan.saved.parcel(@id) is none
 
   var refused_town: Int? = none
   live is_held = @is_deleted or (@refused_town is some(town) and plan.saved.town(town) is none)
@@ -22,7 +23,7 @@ pub helper followed_parcel(id: Int) {
     @last_shown = @shown
   }
 
-  pub live entry = @shown.parcel(id).map(entry_for)
+  pub live entry = @shown.parcel(@id).map(entry_for)
 
   // A form that's held still offers any town that's new.
   pub live towns = @shown.towns + plan.saved.towns.filter(town => @shown.town(town.id) is none)

@@ -1,38 +1,17 @@
 // The form for a parcel. It's the only place where a contract's dates can be changed.
-import calls
 import editing { Draft }
-import form_state
 import page
 import widgets/dialog
 import widgets/toasts
-import ../rules/parcel_entry { ParcelEntry }
-import ../rules/saving { LossChange, Obstacle, save_parcel }
 import ../state/clock
 import ../state/editor
 import ../state/followed_parcel { followed_parcel }
 import ../state/half_typed
 import ../state/plan
 import ./parcel_fields { ParcelFields, suggest }
-import ./words { dollars, lots }
+import ./parcel_saving { refuse_as_deleted, save, save_edit }
 
 const save_id = "save-parcel"
-const deleted_reason = "This parcel was deleted in another tab, so nothing was saved."
-const town_deleted_reason = "That town was deleted in another tab. Choose another."
-
-fn ask(change: LossChange) -> Bool {
-  await dialog.confirm(
-    "Change this parcel's loss?",
-    detail: "Saving changes its Lost figure from {dollars(change.before)} to {dollars(change.after)}.",
-    accept: "Save it",
-    decline: "Keep editing",
-    is_destructive: true,
-  )
-}
-
-fn kept_phase_reason(at: Int, count: Int) -> Text {
-  "Saving would take phase {at + 1}'s {lots(count)} from the town, since an abandoned parcel never keeps its last phase. "
-    + "A given-up phase has to stay after it."
-}
 
 pub view ParcelForm(id: Int) {
   live parcel = followed_parcel(id)
@@ -41,44 +20,6 @@ pub view ParcelForm(id: Int) {
   var draft = Draft.of(@parcel.entry).preset((edit new) => {
     if @parcel.is_new { suggest(edit new, plan.saved, clock.now) }
   })
-
-  // The day can end while the question is open. If that changes the sums, it's asked again.
-  fn save(entry: ParcelEntry) {
-    var agreed: LossChange? = none
-    loop {
-      var obstacle: Obstacle? = none
-      plan.change(
-        board => obstacle = save_parcel(edit board, id, @parcel.is_new, entry, clock.today, agreed)
-      )
-      change = match obstacle {
-        none => return editor.close()
-        some(:deleted) => fail calls.invalid(deleted_reason)
-        some(:town_deleted) => {
-          @parcel.hold_for_town(entry.town_id)
-          fail calls.invalid(town_deleted_reason, field: "town_id")
-        }
-        some(:kept_phase_last(at, count)) => fail calls.invalid(kept_phase_reason(at, count))
-        some(:loss_change(sums)) => sums
-      }
-
-      asked_about = copy plan.saved.parcel(id)
-      if not await ask(change) { return }
-
-      // The entry is from before the question, so it would undo what another tab has saved since.
-      plan.catch_up()
-      if @parcel.is_deleted { fail calls.invalid(deleted_reason) }
-      if plan.saved.parcel(id) != asked_about or plan.saved.town(entry.town_id) is none {
-        fail calls.invalid(
-          "The board changed meanwhile, so nothing was saved. Check the form, and save again."
-        )
-      }
-
-      agreed = change
-    }
-  }
-
-  // Reading an Edit makes the form point out another tab's changes before it saves.
-  fn update(edited: calls.Edit<ParcelEntry>) { await save(form_state.typed(edited)) }
 
   // How much wider than the form its dialog was, with any scroll bar, before reasons were shown.
   var frame_width = 0.0
@@ -111,12 +52,13 @@ pub view ParcelForm(id: Int) {
       key={id}
       style.--frame-width="{@frame_width}px"
       on.submit={
+        // Reading the form can stop the press for a field's sake, which is no use without a parcel.
         if @parcel.is_deleted {
-          fail calls.invalid(deleted_reason)
+          refuse_as_deleted()
         } else if @parcel.is_new {
-          await save(form)
+          await save(@parcel, form)
         } else {
-          await update(form)
+          await save_edit(@parcel, form)
         }
       }
     >
