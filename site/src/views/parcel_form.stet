@@ -1,7 +1,5 @@
 // The form for a parcel. It's the only place where a contract's dates can be changed.
 import editing { Draft }
-import page
-import widgets/dialog
 import widgets/toasts
 import ../state/clock
 import ../state/editor
@@ -10,6 +8,7 @@ import ../state/half_typed
 import ../state/plan
 import ./parcel_fields { ParcelFields, suggest }
 import ./parcel_saving { refuse_as_deleted, save, save_edit }
+import ./steady_dialog { SteadyDialog }
 
 const save_id = "save-parcel"
 
@@ -21,20 +20,9 @@ pub view ParcelForm(id: Int) {
     if @parcel.is_new { suggest(edit new, plan.saved, clock.now) }
   })
 
-  // How much wider than the form its dialog was, with any scroll bar, before reasons were shown.
-  var frame_width = 0.0
-
-  fn measure_frame() {
-    if page.exists(".field-error, .form-error") { return }
-    dialog_box = page.rect(".parcel-form") else return
-    form_box = page.rect(".parcel-form form") else return
-    @frame_width = dialog_box.width - form_box.width
-  }
-
   // The parcel or the town may be back, unheard. If on.submit did this before it read the form, the
   // browser's messages for the fields would replace the form's.
   fn press_save() {
-    measure_frame()
     half_typed.note_click(save_id)
     @parcel.catch_up_if_held()
   }
@@ -45,12 +33,11 @@ pub view ParcelForm(id: Int) {
     toasts.show("The parcel was deleted. Undo brings it back.")
   }
 
-  <dialog.AlertDialog class="parcel-form" aria-label={@title} on.close={editor.dismiss()}>
+  <SteadyDialog class="parcel-form" aria-label={@title} on.close={editor.dismiss()}>
     <form
       id={editor.form_id}
       edits={edit @draft}
       key={id}
-      style.--frame-width="{@frame_width}px"
       on.submit={
         // Reading the form can stop the press for a field's sake, which is no use without a parcel.
         if @parcel.is_deleted {
@@ -86,5 +73,5 @@ pub view ParcelForm(id: Int) {
         </button>
       </footer>
     </form>
-  </dialog.AlertDialog>
+  </SteadyDialog>
 }

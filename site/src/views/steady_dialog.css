@@ -1,0 +1,6 @@
+.steady { --width: min(720px, 100vw - 20px); width: var(--width); max-width: none; }
+
+.steady:has(:global(.field-error), :global(.form-error)) {
+  padding-right: 0;
+  :global(form) { width: calc(var(--width) - var(--frame-width)); }
+}
