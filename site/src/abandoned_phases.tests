@@ -1,10 +1,10 @@
 // What walking away from a parcel with several phases loses, and what it keeps.
 import clock { FakeClock }
 import test_tabs { BrowserTab }
-import ./oak { available_in, open_on, ready_months, save_oak, show_oak, sums_asked }
-import ./rules/examples { month, phased_board }
+import ./rules/examples { month }
 import ./rules/supply { outlook }
-import ./visits { come_back_on, read_all, stored_board }
+import ./testing/oak { available_in, ready_months, save_oak, show_oak, sums_asked }
+import ./testing/visits { abandon_oak_on, come_back_on, open_oak, read_all, stored_board }
 
 with Clock = FakeClock(), test_tabs
 
@@ -12,13 +12,6 @@ const kept_40 = "Of this, $2,140,444 went into the 40 lots you keep."
 const kept_70 = "Of this, $3,645,777 went into the 70 lots you keep."
 
 fn loss(tab: BrowserTab) -> List<Text> { read_all(tab, ".details .total dd") }
-
-fn abandon_in_february() -> BrowserTab {
-  tab = open_on("2028-02-08", board: phased_board())
-  show_oak(tab)
-  tab.click("Abandon parcel")
-  tab
-}
 
 test "the loss and the lots kept follow the phases" {
   (today, lost, kept, committed) = each(
@@ -29,22 +22,20 @@ test "the loss and the lots kept follow the phases" {
     ("2028-04-01", "$4,116,000", some(kept_70), "$4.12M"),
   )
 
-  tab = open_on(today, board: phased_board())
-  show_oak(tab)
+  tab = open_oak(today)
   expect loss(tab) == if kept is some(line) { [lost, line] } else { [lost] }
   expect read_all(tab, ".overview .value")[2] == committed
 }
 
 test "a parcel is open until its last phase ends" {
   (today, committed) = each(("2028-10-31", "$4.52M"), ("2028-11-01", "$0"))
-  tab = open_on(today, board: phased_board())
-  show_oak(tab)
+  tab = open_oak(today)
   expect tab.is_visible("Abandon parcel") == (today == "2028-10-31")
   expect read_all(tab, ".overview .value")[2] == committed
 }
 
 test "abandoning keeps the finished phase, and restoring takes the work never to have stopped" {
-  var tab = abandon_in_february()
+  var tab = abandon_oak_on("2028-02-08")
   expect loss(tab) == ["$3,716,000", kept_40] and read_all(tab, ".impact .total dd") == loss(tab)
   expect available_in(tab, "Feb 2028") == 15
   expect read_all(tab, ".impact li") == ["Alder loses 50 sales, May 2028 to Feb 2029"]
@@ -56,7 +47,7 @@ test "abandoning keeps the finished phase, and restoring takes the work never to
 }
 
 test "a correction can keep another phase, but never the last" {
-  tab = abandon_in_february()
+  tab = abandon_oak_on("2028-02-08")
   save_oak(tab, [("Offer starts", "2025-06")])
   expect sums_asked(tab) == ["$3,716,000", "$4,616,000"]
   tab.click("Save it")

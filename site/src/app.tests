@@ -1,7 +1,7 @@
 import test_tabs { css, open_tab }
 import ./rules/examples { month, oak_in_eight, orchard, phased_board, two_towns }
 import ./rules/supply { Town }
-import ./visits { open_board, percent, read_all }
+import ./testing/visits { open_board, percent, read_all }
 
 with test_tabs
 

@@ -1,18 +1,17 @@
 // The question that comes before a save that would change a parcel's Lost figure.
 import clock { FakeClock }
 import test_tabs { css, open_tab, wait }
-import ./oak {
-  edit_oak, mistake, oak_board, open_on, save_oak, show_oak, spent_and_lost, sums_asked,
-}
 import ./rules/examples { day }
 import ./rules/supply { Town }
+import ./testing/oak { edit_oak, mistake, save_oak, show_oak, spent_and_lost, sums_asked }
+import ./testing/old_saves { one_phase_board }
+import ./testing/visits { come_back_on, open_on, read_all, stored_board }
 import ./views/words { dollars }
-import ./visits { come_back_on, read_all, stored_board }
 
 with Clock = FakeClock(), test_tabs
 
 test "a slip in an abandoned parcel's form doesn't change its loss unasked" {
-  var tab = open_on("2027-01-08")
+  var tab = open_on("2027-01-08", one_phase_board())
   show_oak(tab)
   tab.click("Abandon parcel")
   tab = come_back_on(tab, "2027-02-08")
@@ -47,10 +46,10 @@ const edits: List<(Text, Text)> = [
 test "a save asks just when it changes an open or abandoned parcel's loss, and waits for a yes" {
   set_time_limit(120s)
   (today, is_abandoned) = each(("2027-01-08", false), ("2027-04-08", false), ("2027-10-08", true))
-  var board = oak_board()
+  var board = one_phase_board()
   if is_abandoned { board.abandon(1, day("2027-01-08"), day("2027-01-08")) }
   counted_on = day(if is_abandoned { "2027-01-08" } else { today })
-  tab = open_on(today, board: board)
+  tab = open_on(today, board)
   for (field, text) in edits {
     save_oak(tab, [(field, text)])
     asked = sums_asked(tab)
@@ -68,14 +67,14 @@ test "a save asks just when it changes an open or abandoned parcel's loss, and w
 }
 
 test "a no leaves the form as it was typed, and a yes is one step for Undo" {
-  tab = open_on("2027-01-08")
+  tab = open_on("2027-01-08", one_phase_board())
   edit_oak(tab, [("Permits months", "8")])
   tab.click(mistake)
   tab.click("Save")
   expect sums_asked(tab) == ["$136,000", "$106,000"]
   if each(true, false) { tab.click("Keep editing") } else { tab.press("escape") }
   expect tab.value("Permits months") == "8" and tab.is_checked(mistake)
-  expect stored_board(tab) == oak_board()
+  expect stored_board(tab) == one_phase_board()
   tab.click("Save")
   expect sums_asked(tab) == ["$136,000", "$106,000"]
   tab.click("Save it")
@@ -86,7 +85,7 @@ test "a no leaves the form as it was typed, and a yes is one step for Undo" {
 }
 
 test "what was typed still counts as unsaved after a no" {
-  tab = open_on("2027-01-08")
+  tab = open_on("2027-01-08", one_phase_board())
   save_oak(tab, [("Permits cost", "100000")])
   tab.click("Keep editing")
   tab.press("escape")
@@ -94,7 +93,7 @@ test "what was typed still counts as unsaved after a no" {
 }
 
 test "a second press of Save or Enter isn't a yes" {
-  tab = open_on("2027-01-08")
+  tab = open_on("2027-01-08", one_phase_board())
   edit_oak(tab, [("Permits cost", "100000")])
   if each(true, false) {
     tab.double_click("Save")
@@ -102,28 +101,28 @@ test "a second press of Save or Enter isn't a yes" {
     for _ in 0..2 { tab.press("enter") }
   }
 
-  expect stored_board(tab) == oak_board() and tab.is_visible(css(".parcel-form"))
+  expect stored_board(tab) == one_phase_board() and tab.is_visible(css(".parcel-form"))
 }
 
 test "nothing is asked about a finished parcel, even if the save reopens it" {
-  tab = open_on("2027-09-01")
+  tab = open_on("2027-09-01", one_phase_board())
   save_oak(tab, [each(("Permits cost", "100000"), ("Permits months", "20"))])
-  expect not tab.is_visible(css("dialog")) and stored_board(tab) != oak_board()
+  expect not tab.is_visible(css("dialog")) and stored_board(tab) != one_phase_board()
 }
 
 test "if a deposit turns while the question is open, a yes brings the new sums" {
-  tab = open_on("2027-01-19")
+  tab = open_on("2027-01-19", one_phase_board())
   save_oak(tab, [("Permits cost", "100000")])
   expect sums_asked(tab) == ["$136,000", "$151,000"]
   wait(13h)
   tab.click("Save it")
-  expect sums_asked(tab) == ["$236,000", "$251,000"] and stored_board(tab) == oak_board()
+  expect sums_asked(tab) == ["$236,000", "$251,000"] and stored_board(tab) == one_phase_board()
   tab.click("Save it")
   expect spent_and_lost(tab)[1] == "$251,000"
 }
 
 test "an extension that another tab enters during the question, or after a no, is kept" {
-  (tab, other) = (open_on("2027-01-08"), open_tab("/"))
+  (tab, other) = (open_on("2027-01-08", one_phase_board()), open_tab("/"))
   save_oak(tab, [("Permits cost", "100000")])
   late_answer: Text? = each(some("Save it"), some("Keep editing"), none)
   if late_answer is none { tab.click("Keep editing") }
@@ -143,12 +142,12 @@ test "an extension that another tab enters during the question, or after a no, i
 }
 
 test "the form stays open if another tab deletes the chosen town during the question" {
-  var board = oak_board()
+  var board = one_phase_board()
   board.put_town(Town { ..board.towns[0], id: 2, name: "Birch" })
-  (tab, other) = (open_on("2027-01-08", board: board), open_tab("/"))
+  (tab, other) = (open_on("2027-01-08", board), open_tab("/"))
   save_oak(tab, [("Town", "Birch"), ("Permits cost", "100000")])
   other.click("Edit Birch")
   other.click("Delete town")
   tab.click("Save it")
-  expect tab.has_text(css("dialog"), "nothing was saved") and stored_board(tab) == oak_board()
+  expect tab.has_text(css("dialog"), "nothing was saved") and stored_board(tab) == one_phase_board()
 }

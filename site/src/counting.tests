@@ -1,25 +1,12 @@
 // What saving a town's form does to its count of lots, as the months pass and its parcels change.
 import clock { FakeClock }
 import test_tabs { BrowserTab, css, open_tab, wait }
-import ./visits { come_back_on, read_all, until }
+import ./rules/board { Board }
+import ./testing/oak { show_oak }
+import ./testing/old_saves { november_board, read_board }
+import ./testing/visits { come_back_on, open_on, read_all }
 
 with Clock = FakeClock(), test_tabs
-
-// This is written out, so that it stays as the first version of the page saved it. Alder had 20
-// lots in November 2026, and sells 5 a month. Oak's 60 lots are ready in January 2027.
-const november_board = `{"towns":[{"id":1,"name":"Alder","pace":5,"stock":20,"counted":24322}],`
-  + `"parcels":[{"id":1,"town_id":1,"name":"Oak","lots":60,"schedule":{"start":24308,"phases":[`
-  + `{"planned":1,"months":1,"cost":0},{"planned":3,"months":3,"cost":0},`
-  + `{"planned":5,"months":5,"cost":0},{"planned":1,"months":1,"cost":0},`
-  + `{"planned":6,"months":6,"cost":0}]},`
-  + `"contract":{"price":0,"close_by":"2026-06-30","deposits":[]}}]}`
-
-fn start_on(day: Str) -> BrowserTab {
-  Clock.jump_after(0s, until(day))
-  tab = open_tab("/")
-  tab.store(:local, "board", november_board)
-  tab
-}
 
 fn save_alder(tab: BrowserTab, changes: [(Str, Str)] = []) {
   tab.click("Edit Alder")
@@ -29,10 +16,8 @@ fn save_alder(tab: BrowserTab, changes: [(Str, Str)] = []) {
 
 fn set_pace(tab: BrowserTab, pace: Int) { save_alder(tab, [("Homes sold a month", "{pace}")]) }
 
-fn open_oak(tab: BrowserTab) { tab.click(css("#parcel-1 .name")) }
-
 fn set_site_work(tab: BrowserTab, months: Int) {
-  open_oak(tab)
+  show_oak(tab)
   tab.click("Edit")
   tab.type("Site work months", "{months}")
   tab.click("Save")
@@ -56,7 +41,7 @@ fn available(tab: BrowserTab) -> List<Int> { by_month(tab, :available)[..5] }
 fn runs_out(tab: BrowserTab) -> Text { read_all(tab, ".overview .value")[0] }
 
 test "a late parcel's lots are sold once, though its town was renamed" {
-  tab = start_on("2027-01-08")
+  tab = open_on("2027-01-08", read_board(november_board))
   save_alder(tab, [("Name", "Alder Creek")])
   set_site_work(tab, 10)
   expect read_all(tab, ".town h2") == ["Alder Creek"]
@@ -66,7 +51,7 @@ test "a late parcel's lots are sold once, though its town was renamed" {
 
 test "a new pace and a late parcel give the same projection in either order" {
   is_pace_first = each(true, false)
-  tab = start_on("2027-01-08")
+  tab = open_on("2027-01-08", read_board(november_board))
   if is_pace_first { set_pace(tab, 4) }
   set_site_work(tab, 10)
   if not is_pace_first { set_pace(tab, 4) }
@@ -75,7 +60,7 @@ test "a new pace and a late parcel give the same projection in either order" {
 }
 
 test "each month keeps the pace that it had, after a reload and in a file" {
-  var tab = start_on("2026-12-10")
+  var tab = open_on("2026-12-10", read_board(november_board))
   set_pace(tab, 3)
   tab = come_back_on(tab, "2027-01-08")
   set_pace(tab, 4)
@@ -100,7 +85,7 @@ fn open_elsewhere(file: [u8]) -> BrowserTab {
 }
 
 test "an early parcel's lots arrive, though its town was saved" {
-  tab = start_on("2027-01-08")
+  tab = open_on("2027-01-08", read_board(november_board))
   set_site_work(tab, 10)
   save_alder(tab)
   set_site_work(tab, 5)
@@ -108,18 +93,18 @@ test "an early parcel's lots arrive, though its town was saved" {
 }
 
 test "a restored parcel's lots arrive, though its town was saved" {
-  var tab = start_on("2026-12-10")
-  open_oak(tab)
+  var tab = open_on("2026-12-10", read_board(november_board))
+  show_oak(tab)
   tab.click("Abandon parcel")
   tab = come_back_on(tab, "2027-01-08")
   save_alder(tab)
-  open_oak(tab)
+  show_oak(tab)
   tab.click("Restore")
   expect available(tab) == [70, 65, 60, 55, 50]
 }
 
 test "a different number is this month's count, and stands" {
-  tab = start_on("2027-01-08")
+  tab = open_on("2027-01-08", read_board(november_board))
   tab.click("Edit Alder")
   expect tab.value("Finished lots") == "70"
   tab.type("Finished lots", "8")
@@ -130,7 +115,9 @@ test "a different number is this month's count, and stands" {
 }
 
 test "a board that the first version saved has the same figures, from the browser or a file" {
-  for tab in [start_on("2027-01-08"), open_elsewhere(november_board)] {
+  in_browser = open_on("2027-01-08", Board())
+  in_browser.store(:local, "board", november_board)
+  for tab in [in_browser, open_elsewhere(november_board)] {
     expect available(tab) == [70, 65, 60, 55, 50]
     expect by_month(tab, :new_lots)[..5] == [60, 0, 0, 0, 0]
   }
@@ -138,7 +125,7 @@ test "a board that the first version saved has the same figures, from the browse
 
 test "an open form's own number isn't a count, though another tab changes the projection" {
   is_retyped = each(false, true)
-  (tab, other) = (start_on("2027-01-08"), open_tab("/"))
+  (tab, other) = (open_on("2027-01-08", read_board(november_board)), open_tab("/"))
   tab.click("Edit Alder")
   if is_retyped {
     tab.type("Finished lots", "7")
@@ -154,7 +141,7 @@ test "an open form's own number isn't a count, though another tab changes the pr
 }
 
 test "a typed number is a count, though another tab makes the projection agree with it" {
-  (tab, other) = (start_on("2027-01-08"), open_tab("/"))
+  (tab, other) = (open_on("2027-01-08", read_board(november_board)), open_tab("/"))
   tab.click("Edit Alder")
   tab.type("Finished lots", "10")
   set_site_work(other, 10)
@@ -164,7 +151,7 @@ test "a typed number is a count, though another tab makes the projection agree w
 }
 
 test "a form that's left open into the next month makes no count" {
-  tab = start_on("2027-01-31")
+  tab = open_on("2027-01-31", read_board(november_board))
   tab.click("Edit Alder")
   tab.type("Finished lots", "70")
   tab.type("Homes sold a month", "2")

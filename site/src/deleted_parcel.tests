@@ -2,11 +2,11 @@
 import clock { FakeClock }
 import json
 import test_tabs { BrowserTab, css, open_tab }
-import ./oak { edit_oak, open_on, save_oak, show_oak, spent_and_lost }
 import ./rules/board { Board }
 import ./rules/examples { phased_board }
 import ./rules/supply { Town }
-import ./visits { read_all, stored_board }
+import ./testing/oak { edit_oak, save_oak, show_oak, spent_and_lost }
+import ./testing/visits { open_on, read_all, stored_board }
 
 with Clock = FakeClock(), test_tabs
 
@@ -26,7 +26,7 @@ fn says_deleted(tab: BrowserTab) -> Bool {
 }
 
 test "a deleted parcel's form doesn't reopen the deal, and saves once the parcel is back" {
-  (tab, other) = (open_on("2027-01-22", board: phased_board()), open_tab("/"))
+  (tab, other) = (open_on("2027-01-22", phased_board()), open_tab("/"))
   show_oak(tab)
   tab.type("Walked away on", "2027-01-19")
   tab.click("Abandon parcel")
@@ -45,7 +45,7 @@ test "a deleted parcel's form doesn't reopen the deal, and saves once the parcel
 }
 
 test "an untouched form doesn't bring back a delayed parcel, or one whose town was deleted" {
-  (tab, other) = (open_on("2027-01-22", board: phased_board()), open_tab("/"))
+  (tab, other) = (open_on("2027-01-22", phased_board()), open_tab("/"))
   show_oak(tab)
   for _ in 0..4 { tab.click("Lengthen Permits") }
   tab.click("Edit")
@@ -74,7 +74,7 @@ test "however the parcel went, the save changes nothing, and works once it's bac
     :everything => without = Board()
   }
 
-  tab = open_on("2027-01-22", board: board)
+  tab = open_on("2027-01-22", board)
   edit_oak(tab, [("Name", "Old Oak")])
   town = tab.value("Town")
   store(tab, without, is_deletion_heard)
@@ -92,7 +92,7 @@ test "however the parcel went, the save changes nothing, and works once it's bac
 }
 
 test "the form keeps what it had from the other tab, and its first press says that the parcel went" {
-  (tab, other) = (open_on("2027-01-22", board: phased_board()), open_tab("/"))
+  (tab, other) = (open_on("2027-01-22", phased_board()), open_tab("/"))
   edit_oak(tab, [("Name", "Old Oak")])
   save_oak(other, [("Phase 3 lots", "25")])
   delete_oak(other)
@@ -101,7 +101,7 @@ test "the form keeps what it had from the other tab, and its first press says th
 }
 
 test "a yes to the question doesn't bring back a parcel that was deleted meanwhile" {
-  (tab, other) = (open_on("2027-01-22", board: phased_board()), open_tab("/"))
+  (tab, other) = (open_on("2027-01-22", phased_board()), open_tab("/"))
   save_oak(tab, [("Permits cost", "100000")])
   if each(true, false) { delete_oak(other) } else { delete_alder(other) }
   tab.click("Save it")

@@ -3,12 +3,12 @@ import clock { FakeClock }
 import json
 import test_tabs { BrowserTab, css, wait }
 import ./field_reasons { reason_under }
-import ./oak { add_birch, edit_oak, open_on, save_oak, spent_and_lost }
 import ./rules/board { Board }
 import ./rules/examples { day, month, phased_board, phased_oak }
 import ./rules/parcel { Parcel }
 import ./rules/supply { Town }
-import ./visits { read_all, ready, stored_board }
+import ./testing/oak { add_birch, edit_oak, save_oak, spent_and_lost }
+import ./testing/visits { open_on, read_all, ready, stored_board }
 
 with Clock = FakeClock(), test_tabs
 
@@ -30,7 +30,7 @@ fn add_elm(tab: BrowserTab) {
 }
 
 test "a new parcel isn't lost when its town was deleted unheard, and can go to another" {
-  tab = open_on("2027-01-22", board: with_birch(phased_board()))
+  tab = open_on("2027-01-22", with_birch(phased_board()))
   add_elm(tab)
   tab.type("Town", "Birch")
   tab.store(:local, "board", json.encode(phased_board()), is_heard: false)
@@ -45,7 +45,7 @@ test "a new parcel isn't lost when its town was deleted unheard, and can go to a
 }
 
 test "nor is a change to a parcel that was being moved there" {
-  tab = open_on("2027-01-22", board: with_birch(phased_board()))
+  tab = open_on("2027-01-22", with_birch(phased_board()))
   edit_oak(tab, [("Name", "Old Oak"), ("Town", "Birch")])
   tab.store(:local, "board", json.encode(phased_board()), is_heard: false)
   tab.click("Save")
@@ -59,7 +59,7 @@ test "nor is a change to a parcel that was being moved there" {
 }
 
 test "Enter in a field is refused for a deleted town as Save is, and then saves to another" {
-  tab = open_on("2027-01-22", board: phased_board())
+  tab = open_on("2027-01-22", phased_board())
   add_birch(tab)
   edit_oak(tab, [("Town", "Birch"), ("Name", "Old Oak")])
   tab.store(:local, "board", json.encode(phased_board()), is_heard: false)
@@ -81,7 +81,7 @@ test "whatever the form holds, a deleted town is refused under Town, at every pr
   is_heard = each(true, false)
   var board = phased_board()
   if change == :leave_kept_phase_last { board.abandon(1, day("2027-10-08"), day("2027-10-08")) }
-  tab = open_on("2027-10-08", board: with_birch(board))
+  tab = open_on("2027-10-08", with_birch(board))
   if change == :add { add_elm(tab) } else { edit_oak(tab, []) }
   if change == :change_loss { tab.type("Permits cost", "100000") }
   if change == :leave_kept_phase_last {
@@ -101,7 +101,7 @@ test "whatever the form holds, a deleted town is refused under Town, at every pr
 }
 
 test "a parcel that has gone as well as the chosen town is said to be deleted" {
-  tab = open_on("2027-01-22", board: with_birch(phased_board()))
+  tab = open_on("2027-01-22", with_birch(phased_board()))
   edit_oak(tab, [("Town", "Birch")])
   var board = phased_board()
   board.remove_parcel(1)
@@ -113,7 +113,7 @@ test "a parcel that has gone as well as the chosen town is said to be deleted" {
 }
 
 test "the reason stays when the other tab has changed the parcel too, and its change is kept" {
-  tab = open_on("2027-01-22", board: with_birch(phased_board()))
+  tab = open_on("2027-01-22", with_birch(phased_board()))
   edit_oak(tab, [("Town", "Birch"), ("Phase 3 lots", "25")])
   board = phased_board(oak: Parcel { ..phased_oak(), name: "Old Oak" })
   tab.store(:local, "board", json.encode(board), is_heard: false)
@@ -130,7 +130,7 @@ test "the reason stays when the other tab has changed the parcel too, and its ch
 }
 
 test "a refused form saves to a town that has been added, or to its own once that's back" {
-  tab = open_on("2027-01-22", board: phased_board())
+  tab = open_on("2027-01-22", phased_board())
   add_elm(tab)
   tab.store(:local, "board", json.encode(with_birch(Board())), is_heard: false)
   tab.click("Save")
@@ -148,7 +148,7 @@ test "a refused form saves to a town that has been added, or to its own once tha
 }
 
 test "a yes to the question says that nothing was saved if the town went unheard meanwhile" {
-  tab = open_on("2027-01-22", board: with_birch(phased_board()))
+  tab = open_on("2027-01-22", with_birch(phased_board()))
   save_oak(tab, [("Town", "Birch"), ("Permits cost", "100000")])
   tab.store(:local, "board", json.encode(phased_board()), is_heard: false)
   tab.click("Save it")

@@ -2,11 +2,11 @@
 import clock { FakeClock }
 import json
 import test_tabs { BrowserTab, css }
-import ./oak { open_on, save_oak }
 import ./rules/calendar { day_text }
 import ./rules/contract { Deposit }
 import ./rules/examples { day, phased_board, phased_oak }
-import ./visits { read_all }
+import ./testing/oak { save_oak }
+import ./testing/visits { open_on, read_all }
 
 with Clock = FakeClock(), test_tabs
 
@@ -19,7 +19,7 @@ fn diamonds(tab: BrowserTab) -> List<(Text, Text)> {
 }
 
 test "deposits that turn on one day share a diamond, and are still listed apart" {
-  tab = open_on("2027-01-22", board: phased_board())
+  tab = open_on("2027-01-22", phased_board())
   save_oak(tab, [
     ("Deposit 1 ($)", "300000"),
     ("Deposit 1 nonrefundable from", "2027-02-10"),
@@ -45,7 +45,7 @@ const amounts = [100, 20, 3]
 
 test "however deposits fall, each day on the board has one diamond, with all that turns then" {
   set_time_limit(120s)
-  tab = open_on("2027-01-22", board: phased_board())
+  tab = open_on("2027-01-22", phased_board())
   for number in 0..64 {
     picks = [number % 4, number / 4 % 4, number / 16]
     var oak = phased_oak()

@@ -2,22 +2,18 @@
 import clock { FakeClock }
 import json
 import test_tabs { BrowserTab, css, open_tab, wait }
-import ./oak { available_in, open_on, show_oak }
 import ./rules/calendar { day_text, month_of, month_text }
 import ./rules/examples { day, month, orchard, phased_board, phased_oak }
-import ./visits { come_back_on, open_board, read_all, stored_board, until }
+import ./testing/oak { available_in, show_oak }
+import ./testing/visits {
+  come_back_on, open_before_midnight, open_oak, open_on, read_all, stored_board,
+}
 
 with Clock = FakeClock(), test_tabs
 
 const field = "Walked away on"
 const january_19: List<Text> = ["$50,000", "$86,000", "$136,000", "$100,000"]
 const january_20: List<Text> = ["$150,000", "$86,000", "$236,000", "$0"]
-
-fn open_oak_on(today: Str) -> BrowserTab {
-  tab = open_on(today, board: phased_board())
-  show_oak(tab)
-  tab
-}
 
 fn abandon_as_of(tab: BrowserTab, entered: Str) {
   tab.type(field, entered)
@@ -37,7 +33,7 @@ fn is_untouched(tab: BrowserTab) -> Bool {
 }
 
 test "a deposit that was got back isn't lost, then or later" {
-  var tab = open_oak_on("2027-01-22")
+  var tab = open_oak("2027-01-22")
   expect tab.value(field) == "2027-01-22" and heading(tab) == "If you walk away today"
   expect figures(tab) == january_20
   tab.type(field, "2027-01-19")
@@ -53,7 +49,7 @@ test "a deposit that was got back isn't lost, then or later" {
 }
 
 test "entering a day changes nothing, and closing the details forgets it" {
-  tab = open_oak_on("2027-01-22")
+  tab = open_oak("2027-01-22")
   tab.type(field, "2027-01-20")
   expect heading(tab) == "If you walked away on Jan 20, 2027" and figures(tab) == january_20
   tab.type(field, "2026-05-31")
@@ -67,7 +63,7 @@ test "entering a day changes nothing, and closing the details forgets it" {
 test "the day goes back to today when the details show another parcel" {
   var board = phased_board()
   board.put_parcel(orchard(id: 2))
-  tab = open_on("2027-01-22", board: board)
+  tab = open_on("2027-01-22", board)
   show_oak(tab)
   tab.type(field, each("2027-01-19", ""))
   tab.click("Orchard")
@@ -77,7 +73,7 @@ test "the day goes back to today when the details show another parcel" {
 }
 
 test "land that was never bought isn't lost" {
-  tab = open_oak_on("2027-03-03")
+  tab = open_oak("2027-03-03")
   expect figures(tab)[2] == "$2,116,000"
   tab.type(field, "2027-03-01")
   expect heading(tab) == "If you walked away on Mar 1, 2027" and figures(tab)[2] == "$2,116,000"
@@ -94,7 +90,7 @@ test "a day that can't be taken is refused with a reason, until it's mended" {
     ("", "Give a whole date, from 2000 up to today."),
   )
 
-  tab = open_oak_on("2027-01-22")
+  tab = open_oak("2027-01-22")
   tab.type(field, "2027-01-19")
   abandon_as_of(tab, entered)
   expect reason(tab) == why and tab.attribute(field, "aria-invalid") == "true"
@@ -107,7 +103,7 @@ test "a day that can't be taken is refused with a reason, until it's mended" {
 }
 
 test "a half-typed date is refused, and can be finished" {
-  tab = open_oak_on("2027-01-22")
+  tab = open_oak("2027-01-22")
   tab.press_in(field, "backspace")
   for _ in 0..2 { tab.click("Abandon parcel") }
   expect reason(tab) == "Give a whole date, from 2000 up to today." and is_untouched(tab)
@@ -118,7 +114,7 @@ test "a half-typed date is refused, and can be finished" {
 }
 
 test "Put it back, Restore and Undo reopen the parcel, with today in the field" {
-  tab = open_oak_on("2027-01-22")
+  tab = open_oak("2027-01-22")
   abandon_as_of(tab, "2027-01-19")
   tab.click("Put it back")
   expect stored_board(tab) == phased_board() and tab.value(field) == "2027-01-22"
@@ -131,16 +127,9 @@ test "Put it back, Restore and Undo reopen the parcel, with today in the field" 
   expect stored_board(tab) == phased_board() and tab.value(field) == "2027-01-22"
 }
 
-fn open_oak_late_on(today: Str) -> BrowserTab {
-  Clock.jump_after(0s, until(today) + 12h - 30s)
-  tab = open_board(board: phased_board())
-  show_oak(tab)
-  tab
-}
-
-// The page looks at the date once a minute, so after 45 seconds it hasn't yet seen the new day.
 test "left alone, the field means the day on which the button is pressed" {
-  tab = open_oak_late_on("2027-01-19")
+  tab = open_before_midnight("2027-01-19", phased_board())
+  show_oak(tab)
   (pause, shown) = each((45s, "2027-01-19"), (2m, "2027-01-20"))
   wait(pause)
   expect tab.value(field) == shown
@@ -149,7 +138,8 @@ test "left alone, the field means the day on which the button is pressed" {
 }
 
 test "a day that was entered stays after midnight, even if it was today" {
-  tab = open_oak_late_on("2027-01-19")
+  tab = open_before_midnight("2027-01-19", phased_board())
+  show_oak(tab)
   for entered in ["2027-01-18", "2027-01-19"] { tab.type(field, entered) }
   wait(each(45s, 2m))
   tab.click("Abandon parcel")
@@ -157,7 +147,7 @@ test "a day that was entered stays after midnight, even if it was today" {
 }
 
 test "an earlier day keeps the phase that was finished by then" {
-  tab = open_oak_on("2028-02-08")
+  tab = open_oak("2028-02-08")
   expect figures(tab)[2] == "$3,716,000"
   abandon_as_of(tab, "2027-12-20")
   expect figures(tab)[2..4] == ["$3,316,000", "Of this, $2,140,444 went into the 40 lots you keep."]
@@ -175,7 +165,7 @@ test "a day that would take a finished phase's lots is refused, and the day offe
     ("2028-04-01", "2027-01-19", 2, "2028-04-01", 35),
   )
 
-  tab = open_oak_on(today)
+  tab = open_oak(today)
   abandon_as_of(tab, too_early)
   expect reason(tab) == finished_since(phase, day_text(day(earliest))) and is_untouched(tab)
   abandon_as_of(tab, earliest)
@@ -184,7 +174,8 @@ test "a day that would take a finished phase's lots is refused, and the day offe
 }
 
 test "a phase that's finished at midnight isn't given up by a day that was entered before" {
-  tab = open_oak_late_on("2027-08-31")
+  tab = open_before_midnight("2027-08-31", phased_board())
+  show_oak(tab)
   tab.type(field, "2027-08-20")
   wait(45s)
   expect reason(tab) == ""
@@ -193,7 +184,8 @@ test "a phase that's finished at midnight isn't given up by a day that was enter
 }
 
 test "nor is a parcel whose last phase is finished at midnight" {
-  tab = open_oak_late_on("2028-10-31")
+  tab = open_before_midnight("2028-10-31", phased_board())
+  show_oak(tab)
   tab.type(field, "2028-10-20")
   wait(45s)
   tab.click("Abandon parcel")
@@ -201,7 +193,7 @@ test "nor is a parcel whose last phase is finished at midnight" {
 }
 
 test "the day is judged by a correction that this tab hasn't heard of" {
-  tab = open_oak_on("2027-08-10")
+  tab = open_oak("2027-08-10")
   tab.type(field, "2027-07-20")
   var oak = phased_oak()
   oak.schedule.start = month("2026-05")
@@ -211,7 +203,7 @@ test "the day is judged by a correction that this tab hasn't heard of" {
 }
 
 test "each tab has its own day, and the first to abandon the parcel sets it" {
-  (first, second) = (open_oak_on("2027-01-22"), open_tab("/"))
+  (first, second) = (open_oak("2027-01-22"), open_tab("/"))
   first.type(field, "2027-01-20")
   show_oak(second)
   expect second.value(field) == "2027-01-22"
@@ -222,7 +214,7 @@ test "each tab has its own day, and the first to abandon the parcel sets it" {
 }
 
 test "if a restored parcel's old day is now refused, Put it back still brings it back" {
-  var tab = open_oak_on("2027-01-22")
+  var tab = open_oak("2027-01-22")
   abandon_as_of(tab, "2027-01-19")
   tab = come_back_on(tab, "2027-10-08")
   show_oak(tab)
@@ -234,7 +226,7 @@ test "if a restored parcel's old day is now refused, Put it back still brings it
 }
 
 test "keys in the field leave the board alone" {
-  tab = open_oak_on("2027-01-22")
+  tab = open_oak("2027-01-22")
   tab.click("Lengthen Permits")
   before = stored_board(tab)
   for key in ["right", "down", "left", "enter", "ctrl+z"] { tab.press_in(field, key) }
@@ -242,7 +234,7 @@ test "keys in the field leave the board alone" {
 }
 
 test "the field and its longest reason fit on a phone" {
-  tab = open_oak_on("2028-02-08")
+  tab = open_oak("2028-02-08")
   width = each(320, 390)
   tab.resize(width, 800)
   tab.type(field, "2027-08-31")

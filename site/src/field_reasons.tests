@@ -2,25 +2,17 @@
 import clock { FakeClock }
 import json
 import test_tabs { BoundingBox, BrowserTab, css, wait }
-import ./oak { edit_oak, open_on }
 import ./rules/examples { day, phased_board, phased_oak }
 import ./rules/schedule { Stage }
-import ./visits { read_all, ready, stored_board }
+import ./testing/oak { edit_oak }
+import ./testing/visits { desktop, open_on, phone, read_all, ready, stored_board }
 
 with Clock = FakeClock(), test_tabs
 
 const required = "This is required."
-const desktop = (1400, 900)
-const phone = (390, 800)
 
 // The narrowest window in which a phase is one row, where its fields have the least room.
 const narrow = (641, 800)
-
-fn open_at(window: (Int, Int)) -> BrowserTab {
-  tab = open_on("2027-01-22", board: phased_board())
-  tab.resize(window.0, window.1)
-  tab
-}
 
 // The fields and the remove buttons, once the dialog has finished opening.
 fn controls(tab: BrowserTab) -> List<BoundingBox> {
@@ -59,7 +51,7 @@ pub fn reason_under(tab: BrowserTab, field: Str) -> Text? {
 }
 
 test "a new parcel's missing lots and deadline are blamed, and not its price" {
-  tab = open_at(desktop)
+  tab = open_on("2027-01-22", phased_board(), window: desktop)
   tab.click("Add parcel")
   tab.type("Name", "Elm")
   tab.type("Site work cost", "1200000")
@@ -76,7 +68,7 @@ test "a new parcel's missing lots and deadline are blamed, and not its price" {
 }
 
 test "a deposit's dates stay whole and in their row while they're out of order" {
-  tab = open_at(desktop)
+  tab = open_on("2027-01-22", phased_board(), window: desktop)
   edit_oak(tab, [("Deposit 2 due", "2027-02-01")])
   before = controls(tab)
   tab.click("Save")
@@ -86,7 +78,7 @@ test "a deposit's dates stay whole and in their row while they're out of order" 
 }
 
 test "a stage, a phase and a deposit each get their own reason" {
-  tab = open_at(desktop)
+  tab = open_on("2027-01-22", phased_board(), window: desktop)
   edit_oak(tab, [("Permits months", "0"), ("Phase 2 wait", "121"), ("Deposit 1 ($)", "abc")])
   before = controls(tab)
   tab.click("Save")
@@ -108,7 +100,7 @@ test "a reason about several fields can be seen without scrolling" {
     ("Phase 2 lots", "99999", "The phases come to more than 100,000 lots."),
   )
 
-  tab = open_at(desktop)
+  tab = open_on("2027-01-22", phased_board(), window: desktop)
   edit_oak(tab, [(field, text)])
   before = controls(tab)
   tab.click("Save")
@@ -146,7 +138,7 @@ fn is_all_readable(tab: BrowserTab) -> Bool {
 
 test "whichever field is emptied, the one reason is under it and nothing moves sideways" {
   set_time_limit(180s)
-  tab = open_at(each(desktop, phone))
+  tab = open_on("2027-01-22", phased_board(), window: each(desktop, phone))
   edit_oak(tab, [])
   fields = typed_fields(3, 2)
   expect fields.size == 29 and tab.count(css("dialog input:not([type=checkbox])")) == 29
@@ -164,7 +156,7 @@ test "whichever field is emptied, the one reason is under it and nothing moves s
 
 test "a new parcel's form can have a reason under every field at once" {
   set_time_limit(120s)
-  tab = open_at(each(desktop, narrow, phone))
+  tab = open_on("2027-01-22", phased_board(), window: each(desktop, narrow, phone))
   tab.click("Add parcel")
   for button in ["Add a phase", "Add a deposit"] { tab.click(button) }
   fields = typed_fields(2, 1)
@@ -180,7 +172,7 @@ test "a new parcel's form can have a reason under every field at once" {
 // These reasons are the longest. They quote the other tab's text, and have buttons of their own.
 test "a clash with another tab's save is pointed out under each field too" {
   set_time_limit(120s)
-  tab = open_at(each(desktop, narrow, phone))
+  tab = open_on("2027-01-22", phased_board(), window: each(desktop, narrow, phone))
   mine: List<(Str, Str)> = [
     ("Name", "Old Oak"), ("Phase 1 lots", "41"), ("Phase 2 wait", "4"),
     ("Must close by", "2027-10-31"),

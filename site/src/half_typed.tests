@@ -2,23 +2,15 @@
 // soon as the focus leaves it.
 import clock { FakeClock }
 import test_tabs { BrowserTab, css, wait }
-import ./oak { edit_oak, show_oak }
 import ./rules/examples { day, phased_board }
-import ./visits { open_board, read_all, stored_board, until }
+import ./testing/oak { edit_oak }
+import ./testing/visits { desktop, open_oak, read_all, stored_board }
 
 with Clock = FakeClock(), test_tabs
 
 const walked_away = "Walked away on"
 
 type Part = month | day | year
-
-fn open_oak() -> BrowserTab {
-  Clock.jump_after(0s, until("2027-01-22"))
-  tab = open_board(board: phased_board(), has_touch: true)
-  tab.resize(1400, 900)
-  show_oak(tab)
-  tab
-}
 
 fn type_in_part(tab: BrowserTab, field: Str, part: Part, digits: Str) {
   tab.focus(field)
@@ -33,7 +25,7 @@ fn is_refused(tab: BrowserTab) -> Bool {
 }
 
 test "a half-typed deadline isn't saved by a click, or by a second one" {
-  tab = open_oak()
+  tab = open_oak("2027-01-22", window: desktop, has_touch: true)
   tab.click("Edit")
   type_in_part(tab, "Must close by", :month, "0")
   for _ in 0..2 {
@@ -47,7 +39,7 @@ test "a half-typed deadline isn't saved by a click, or by a second one" {
 }
 
 test "nor is a deposit's half-typed day" {
-  tab = open_oak()
+  tab = open_oak("2027-01-22", window: desktop, has_touch: true)
   tab.click("Edit")
   type_in_part(tab, "Deposit 2 nonrefundable from", :day, "0")
   tab.click("Save")
@@ -55,7 +47,7 @@ test "nor is a deposit's half-typed day" {
 }
 
 test "a half-typed day of walking away isn't recorded by a click near the button's top" {
-  tab = open_oak()
+  tab = open_oak("2027-01-22", window: desktop, has_touch: true)
   type_in_part(tab, walked_away, :day, "0")
   tab.point_at("Abandon parcel", 20.0, 3.0)
   tab.pointer_down()
@@ -113,8 +105,7 @@ const form_dates: List<(Text, Text)> = [
 test "no way of pressing Save records a half-typed part of any date" {
   set_time_limit(120s)
   press = each(Press.enter, Press.click_top, Press.click_bottom, Press.double_click, Press.tap)
-  tab = open_oak()
-  tab.resize(1400, 1300)
+  tab = open_oak("2027-01-22", window: (1400, 1300), has_touch: true)
   tab.click("Edit")
   expect tab.count(css("dialog [type=date], dialog [type=month]")) == form_dates.size
   for i, (field, date) in form_dates {
@@ -132,7 +123,7 @@ test "no way of pressing Save records a half-typed part of any date" {
 test "no way of pressing Abandon parcel records a half-typed part of the day" {
   set_time_limit(120s)
   press = each(Press.click_top, Press.click_bottom, Press.double_click, Press.tap)
-  tab = open_oak()
+  tab = open_oak("2027-01-22", window: desktop, has_touch: true)
   for part in Part.all {
     type_in_part(tab, walked_away, part, "0")
     expect stays_refused(tab, walked_away, "Abandon parcel", press)
@@ -144,7 +135,7 @@ test "no way of pressing Abandon parcel records a half-typed part of the day" {
 }
 
 test "a date stays refused when the form points to another field first" {
-  tab = open_oak()
+  tab = open_oak("2027-01-22", window: desktop, has_touch: true)
   edit_oak(tab, [("Name", "")])
   type_in_part(tab, "Must close by", :day, "0")
   press_button(tab, "Save", each(Press.enter, Press.click_top))
@@ -154,7 +145,7 @@ test "a date stays refused when the form points to another field first" {
 }
 
 test "a date that was refused for a missing part can be finished" {
-  tab = open_oak()
+  tab = open_oak("2027-01-22", window: desktop, has_touch: true)
   tab.click("Edit")
   tab.press_in("Must close by", "backspace")
   press_button(tab, "Save", each(Press.enter, Press.click_top))
@@ -165,7 +156,7 @@ test "a date that was refused for a missing part can be finished" {
 }
 
 test "a date that the browser filled in before the press is taken as it's shown" {
-  tab = open_oak()
+  tab = open_oak("2027-01-22", window: desktop, has_touch: true)
   tab.click("Edit")
 
   // An earlier refusal makes no difference.

@@ -2,19 +2,19 @@
 import clock { FakeClock }
 import json
 import test_tabs { BrowserTab }
-import ./oak { edit_oak, open_on }
 import ./rules/board { Board }
 import ./rules/calendar { month_text }
 import ./rules/examples { orchard, phased_board }
 import ./rules/parcel { Parcel }
-import ./visits { stored_board }
+import ./testing/oak { edit_oak }
+import ./testing/visits { open_on, stored_board }
 
 with Clock = FakeClock(), test_tabs
 
 fn open_with_elm() -> BrowserTab {
   var board = phased_board()
   board.put_parcel(Parcel { ..orchard("2027-06", id: 2), name: "Elm" })
-  open_on("2027-01-22", board: board)
+  open_on("2027-01-22", board)
 }
 
 fn hold_on_elm(tab: BrowserTab, key: Str, presses: Int) {

@@ -2,18 +2,11 @@
 import clock { FakeClock }
 import json
 import test_tabs { BrowserTab, css }
-import ./oak { edit_oak, open_on, show_oak }
 import ./rules/examples { day, phased_board }
-import ./visits { read_all, stored_board }
+import ./testing/oak { edit_oak }
+import ./testing/visits { abandon_oak_on, open_on, read_all, stored_board }
 
 with Clock = FakeClock(), test_tabs
-
-fn abandon_on(today: Str) -> BrowserTab {
-  tab = open_on(today, board: phased_board())
-  show_oak(tab)
-  tab.click("Abandon parcel")
-  tab
-}
 
 fn save_without(tab: BrowserTab, phases: [Int]) {
   edit_oak(tab, [])
@@ -31,7 +24,7 @@ fn refusal(phase: Int, lots: Int) -> List<Text> {
 }
 
 test "the phases after a kept one can't all be removed, but some can" {
-  tab = abandon_on("2027-10-08")
+  tab = abandon_oak_on("2027-10-08")
   abandoned = stored_board(tab)
   supply: List<Text> = ["35 lots · sells 5 a month", "Runs out May 2028"]
   expect alder(tab) == supply
@@ -50,7 +43,7 @@ test "the phases after a kept one can't all be removed, but some can" {
 
 // Removing phase 2 as well would change the loss, but there's no question.
 test "the reason names the kept phase that would be last" {
-  tab = abandon_on("2028-04-08")
+  tab = abandon_oak_on("2028-04-08")
   abandoned = stored_board(tab)
   is_second_removed = each(false, true)
   save_without(tab, if is_second_removed { [2, 3][..] } else { [3][..] })
@@ -61,14 +54,14 @@ test "the reason names the kept phase that would be last" {
 }
 
 test "a parcel that keeps nothing can lose all its later phases" {
-  tab = abandon_on("2027-01-22")
+  tab = abandon_oak_on("2027-01-22")
   save_without(tab, [2, 3])
   expect not tab.is_visible(css("dialog")) and read_all(tab, ".details .total dd") == ["$236,000"]
   expect stored_board(tab).parcels[0].schedule.phases.size == 1
 }
 
 test "a refused form can be saved once it has a phase to give up" {
-  tab = abandon_on("2027-10-08")
+  tab = abandon_oak_on("2027-10-08")
   save_without(tab, [2, 3])
   tab.click("Add a phase")
   tab.type("Phase 2 lots", "1")
@@ -78,7 +71,7 @@ test "a refused form can be saved once it has a phase to give up" {
 }
 
 test "the save is refused if another tab has abandoned the parcel, even unheard" {
-  tab = open_on("2027-10-08", board: phased_board())
+  tab = open_on("2027-10-08", phased_board())
   edit_oak(tab, [])
   for number in [3, 2] { tab.press_in("Remove phase {number}", "enter") }
   var board = phased_board()

@@ -1,20 +1,20 @@
 // A town's form, when the projection offers more lots than anyone may type.
 import clock { FakeClock }
 import test_tabs { BrowserTab, css }
-import ./oak { oak_board, open_on }
 import ./rules/examples { month }
 import ./rules/supply { Stock, Town }
-import ./visits { read_all, stored_board }
+import ./testing/old_saves { one_phase_board }
+import ./testing/visits { open_on, read_all, stored_board }
 
 with Clock = FakeClock(), test_tabs
 
 // Alder sells nothing, and Oak's 60 lots have arrived since its count.
 fn edit_alder_with(stock: Stock) -> BrowserTab {
-  var board = oak_board(), oak = copy board.parcels[0]
+  var board = one_phase_board(), oak = copy board.parcels[0]
   oak.schedule.start = month("2025-10")
   board.put_parcel(oak)
   board.put_town(Town { id: 1, name: "Alder", pace: 0, stock, counted: month("2026-11") })
-  tab = open_on("2027-01-08", board: board)
+  tab = open_on("2027-01-08", board)
   tab.click("Edit Alder")
   tab
 }

@@ -1,18 +1,14 @@
 // Most page tests run on the first of a month, where a figure that ignored the day would look
 // right. These run on March 25, four days after Orchard's second deposit turned nonrefundable.
 import clock { FakeClock }
-import test_tabs { BrowserTab, open_tab, wait }
-import ./visits { open_board, read_all }
+import test_tabs { open_tab, wait }
+import ./rules/examples { two_towns }
+import ./testing/visits { open_on, read_all }
 
 with Clock = FakeClock(), test_tabs
 
-fn open_on_march_25() -> BrowserTab {
-  Clock.jump_after(0s, 24h * 24)
-  open_board()
-}
-
 test "a deposit that turned earlier this month is committed, and is no longer ahead" {
-  tab = open_on_march_25()
+  tab = open_on("2027-03-25", two_towns())
   expect read_all(tab, ".overview .value") == ["Aug 2027", "$200k", "$171k", "$0"]
   expect read_all(tab, ".overview .value + dd")[2] == "$0 more is still refundable"
   expect read_all(tab, ".coming-up time")[..2] == ["Jun 1", "Jun 20"]
@@ -22,7 +18,7 @@ test "a deposit that turned earlier this month is committed, and is no longer ah
 }
 
 test "abandoning loses that day's deposits, and no more once the land would have been bought" {
-  tab = open_on_march_25()
+  tab = open_on("2027-03-25", two_towns())
   tab.click("Orchard")
   tab.click("Abandon parcel")
   tab.close()

@@ -1,17 +1,12 @@
 // Moving a parcel that has several phases, and what its details and the card then say.
 import clock { FakeClock }
-import test_tabs { BrowserTab, css, open_tab, wait }
-import ./oak { edit_oak, open_on, ready_months, show_oak, spent_and_lost }
+import test_tabs { BrowserTab, css, open_tab }
 import ./rules/examples { lengths, phased_board }
-import ./visits { hold, read_all, stored_board }
+import ./testing/oak { edit_oak, ready_months, spent_and_lost }
+import ./testing/old_saves { one_phase_board }
+import ./testing/visits { hold, open_oak, open_on, read_all, stored_board }
 
 with Clock = FakeClock(), test_tabs
-
-fn open_oak(day: Str) -> BrowserTab {
-  tab = open_on(day, board: phased_board())
-  show_oak(tab)
-  tab
-}
 
 fn drag(tab: BrowserTab, part: Str, months: Int) {
   hold(tab, "#parcel-1 {part}", months)
@@ -40,7 +35,8 @@ test "the status names the phase from site work on" {
 }
 
 test "the status of a parcel's only phase is still site work" {
-  expect read_all(open_on("2027-08-31"), ".parcel small") == ["60 lots · Site work"]
+  expect read_all(open_on("2027-08-31", one_phase_board()), ".parcel small")
+    == ["60 lots · Site work"]
 }
 
 test "the details give each phase's lots and month, and buttons for it and its wait" {

@@ -1,10 +1,11 @@
 // What the page says of a contract's date as it comes and goes.
 import clock { FakeClock }
 import test_tabs { BrowserTab, css }
-import ./oak { edit_oak, oak_board, open_on, save_oak, show_oak, spent_and_lost }
 import ./rules/contract { Deposit }
 import ./rules/examples { day }
-import ./visits { come_back_on, read_all }
+import ./testing/oak { edit_oak, save_oak, show_oak, spent_and_lost }
+import ./testing/old_saves { one_phase_board }
+import ./testing/visits { come_back_on, open_on, read_all }
 
 with Clock = FakeClock(), test_tabs
 
@@ -18,7 +19,7 @@ fn turning(tab: BrowserTab) -> List<Text> {
 }
 
 test "on its own day, a deposit is already nonrefundable, and isn't the next to turn" {
-  var tab = open_on("2027-01-08")
+  var tab = open_on("2027-01-08", one_phase_board())
   edit_oak(tab, [])
   tab.click("Add a deposit")
   tab.type("Deposit 3 ($)", "25000")
@@ -44,12 +45,12 @@ test "wherever a deposit is shown, it's still ahead just while walking away woul
   today = each("2026-12-31", "2027-01-01", "2027-01-20")
   days_ahead = each(-1, 0, 1)
   turns_on = day(today).plus_days(days_ahead) else panic("that isn't a date")
-  var board = oak_board(), oak = copy board.parcels[0]
+  var board = one_phase_board(), oak = copy board.parcels[0]
   oak.contract.deposits = [
     Deposit { amount: 700, due: day("2026-06-15"), nonrefundable_from: turns_on },
   ]
   board.put_parcel(oak)
-  tab = open_on(today, board: board)
+  tab = open_on(today, board)
   (next, listed) = (next_to_turn(tab)[0], turning(tab))
   show_oak(tab)
   is_refundable = read_all(tab, ".exit dd")[3] == "$700"
@@ -65,7 +66,7 @@ const check_it = "The deadline has passed. Check that it closed."
 fn closing_warnings(tab: BrowserTab) -> List<Text> { read_all(tab, ".kind-closing .caution") }
 
 test "a closing deadline that has gone by is warned of, until it's no longer listed" {
-  var tab = open_on("2027-01-08")
+  var tab = open_on("2027-01-08", one_phase_board())
   save_oak(tab, [("Must close by", "2027-02-01")])
   tab = come_back_on(tab, "2027-02-01")
   expect tab.count(css(".kind-closing")) == 1 and closing_warnings(tab).is_empty()
@@ -83,10 +84,10 @@ test "a closing deadline that has gone by is warned of, until it's no longer lis
 test "a listed closing deadline has no warning just when it's still ahead and the plan meets it" {
   close_by = day(each("2027-01-31", "2027-02-01", "2027-02-15", "2027-02-28", "2027-03-01"))
   today = each("2027-01-31", "2027-02-01", "2027-02-02", "2027-02-16", "2027-02-28")
-  var board = oak_board(), oak = copy board.parcels[0]
+  var board = one_phase_board(), oak = copy board.parcels[0]
   oak.contract.close_by = close_by
   board.put_parcel(oak)
-  tab = open_on(today, board: board)
+  tab = open_on(today, board)
   is_late = close_by.month == 1
   expect tab.count(css(".kind-closing")) == 1 and tab.is_visible(css(".close-by.late")) == is_late
   expect closing_warnings(tab)

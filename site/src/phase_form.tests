@@ -1,13 +1,13 @@
 // Adding, retyping and removing phases in a parcel's form.
 import clock { FakeClock }
-import test_tabs { BrowserTab, css, open_tab, wait }
-import ./oak {
-  available_in, edit_oak, gaps_shown, mistake, open_on, ready_months, save_oak, saved_board,
-  show_oak, spent_and_lost, sums_asked,
-}
+import test_tabs { BrowserTab, css, open_tab }
 import ./rules/examples { lengths, month, phased_board, spreads }
 import ./rules/schedule { Schedule }
-import ./visits { read_all, stored_board }
+import ./testing/oak {
+  available_in, edit_oak, gaps_shown, mistake, ready_months, save_oak, spent_and_lost, sums_asked,
+}
+import ./testing/old_saves { one_phase_board, saved_board }
+import ./testing/visits { open_on, read_all, stored_board }
 
 with Clock = FakeClock(), test_tabs
 
@@ -21,7 +21,7 @@ fn add_phase(tab: BrowserTab, number: Int, values: [Str]) {
 fn stored_schedule(tab: BrowserTab) -> Schedule { stored_board(tab).parcels[0].schedule }
 
 test "one save gives an old board's parcel three phases, and one Undo takes them back" {
-  tab = open_on("2027-01-08")
+  tab = open_on("2027-01-08", one_phase_board())
   tab.store(
     :local,
     "board",
@@ -58,7 +58,7 @@ test "one save gives an old board's parcel three phases, and one Undo takes them
 }
 
 test "a new parcel can have phases" {
-  tab = open_on("2027-01-08")
+  tab = open_on("2027-01-08", one_phase_board())
   tab.click("Add parcel")
   for (field, text) in [
     ("Name", "Elm"), ("Lots", "7"), ("Land price ($)", "0"), ("Must close by", "2028-12-31"),
@@ -75,7 +75,7 @@ test "a new parcel can have phases" {
 }
 
 test "the form takes eight phases but not a ninth, and keeps the first" {
-  tab = open_on("2027-01-08", board: phased_board())
+  tab = open_on("2027-01-08", phased_board())
   edit_oak(tab, [])
   for number in 4..=8 { add_phase(tab, number, ["120", "1", "120", "0"]) }
   expect tab.is_disabled("Add a phase")
@@ -93,7 +93,7 @@ test "a phase outside the limits is explained, and isn't saved" {
     ("Phase 2 lots", "40,001", "The phases come to more than 100,000 lots."),
   )
 
-  tab = open_on("2027-01-08")
+  tab = open_on("2027-01-08", one_phase_board())
   edit_oak(tab, [("Lots", "60,000")])
   add_phase(tab, 2, ["0", "40,000", "1", "0"])
   good = tab.value(field)
@@ -106,7 +106,7 @@ test "a phase outside the limits is explained, and isn't saved" {
 }
 
 test "a new length for a phase that has begun is a delay, unless it's called a mistake" {
-  tab = open_on("2028-02-08", board: phased_board())
+  tab = open_on("2028-02-08", phased_board())
   edit_oak(tab, [("Phase 2 months", "8")])
   expect spent_and_lost(tab)[1] == "$3,716,000"
   if each(true, false) {
@@ -125,7 +125,7 @@ test "a new length for a phase that has begun is a delay, unless it's called a m
 }
 
 test "removing a phase asks about the loss, and the next keeps its wait" {
-  tab = open_on("2028-02-08", board: phased_board())
+  tab = open_on("2028-02-08", phased_board())
   edit_oak(tab, [])
   tab.double_click("Remove phase 2")
   tab.click("Save")
@@ -139,7 +139,7 @@ test "a phase that moves up keeps its own spread, and has begun only if it had b
   var board = phased_board()
   board.delay(1, :end_of(:phase(2)), 2, month("2027-01"))
   (months, planned) = each(("7", 5), ("4", 4), ("9", 9))
-  tab = open_on("2028-02-08", board: board)
+  tab = open_on("2028-02-08", board)
   edit_oak(tab, [("Phase 3 months", months)])
   tab.click("Remove phase 2")
   tab.click("Save")
@@ -148,7 +148,7 @@ test "a phase that moves up keeps its own spread, and has begun only if it had b
 }
 
 test "a phase that's added in place of one that had begun is spread over its own months" {
-  tab = open_on("2028-08-08", board: phased_board())
+  tab = open_on("2028-08-08", phased_board())
   edit_oak(tab, [])
   tab.click("Remove phase 3")
   add_phase(tab, 3, ["2", "20", "10", "500000"])
@@ -157,7 +157,7 @@ test "a phase that's added in place of one that had begun is spread over its own
 }
 
 test "a typed wait can correct the past" {
-  tab = open_on("2028-02-08", board: phased_board())
+  tab = open_on("2028-02-08", phased_board())
   save_oak(tab, [("Phase 2 wait", "0")])
   expect sums_asked(tab) == ["$3,716,000", "$4,116,000"]
   tab.click("Save it")
@@ -165,7 +165,7 @@ test "a typed wait can correct the past" {
 }
 
 test "what's typed for a phase stays with it when another tab removes the one before" {
-  (tab, other) = (open_on("2027-01-08", board: phased_board()), open_tab("/"))
+  (tab, other) = (open_on("2027-01-08", phased_board()), open_tab("/"))
   edit_oak(tab, [("Phase 3 lots", "25")])
   edit_oak(other, [])
   other.click("Remove phase 2")
@@ -178,7 +178,7 @@ test "what's typed for a phase stays with it when another tab removes the one be
 }
 
 test "a count includes the phases that are ready, and the others still arrive" {
-  tab = open_on("2027-10-08", board: phased_board())
+  tab = open_on("2027-10-08", phased_board())
   tab.click("Edit Alder")
   expect tab.value("Finished lots") == "35"
   tab.type("Finished lots", "28")

@@ -1,16 +1,17 @@
 // What a new length in a parcel's form does to the money spent.
 import clock { FakeClock }
 import test_tabs { css }
-import ./oak {
-  edit_oak, mistake, open_on, ready_months, save_oak, show_oak, spent_and_lost, sums_asked,
-}
 import ./rules/examples { phased_board, spreads }
-import ./visits { come_back_on, read_all, ready, stored_board }
+import ./testing/oak {
+  edit_oak, mistake, ready_months, save_oak, show_oak, spent_and_lost, sums_asked,
+}
+import ./testing/old_saves { one_phase_board }
+import ./testing/visits { come_back_on, open_on, read_all, ready, stored_board }
 
 with Clock = FakeClock(), test_tabs
 
 test "a typed delay keeps the money spent, as the + button does" {
-  var tab = open_on("2027-01-08")
+  var tab = open_on("2027-01-08", one_phase_board())
   show_oak(tab)
   expect spent_and_lost(tab) == ["$86,000", "$136,000"]
   if each(true, false) {
@@ -27,7 +28,7 @@ test "a typed delay keeps the money spent, as the + button does" {
 }
 
 test "a mistyped length spreads its cost anew, and the box is unticked the next time" {
-  tab = open_on("2027-01-08")
+  tab = open_on("2027-01-08", one_phase_board())
   edit_oak(tab, [("Permits months", "8")])
   expect not tab.is_checked(mistake)
   tab.click(mistake)
@@ -43,7 +44,7 @@ test "a mistyped length spreads its cost anew, and the box is unticked the next 
 }
 
 test "the box leaves alone a length that wasn't retyped" {
-  tab = open_on("2027-01-08")
+  tab = open_on("2027-01-08", one_phase_board())
   save_oak(tab, [("Permits months", "8")])
   edit_oak(tab, [("Site work months", "12")])
   tab.click(mistake)
@@ -52,7 +53,7 @@ test "the box leaves alone a length that wasn't retyped" {
 }
 
 test "a stage that was taken to be over can still be delayed" {
-  tab = open_on("2027-03-08")
+  tab = open_on("2027-03-08", one_phase_board())
   show_oak(tab)
   expect spent_and_lost(tab)[1] == "$2,116,000"
   save_oak(tab, [("Permits months", "8")])
@@ -64,7 +65,7 @@ test "a stage that was taken to be over can still be delayed" {
 }
 
 test "a stage that hasn't begun has its cost spread over its new length" {
-  tab = open_on(each("2027-01-08", "2027-03-31"))
+  tab = open_on(each("2027-01-08", "2027-03-31"), one_phase_board())
   save_oak(tab, [("Site work months", "12")])
   expect not tab.is_visible(css("dialog"))
   tab.click("Month by month")
@@ -72,7 +73,7 @@ test "a stage that hasn't begun has its cost spread over its new length" {
 }
 
 test "a new cost is the whole stage's, including the months that were paid" {
-  tab = open_on("2027-01-08")
+  tab = open_on("2027-01-08", one_phase_board())
   save_oak(tab, [("Site work months", "12")])
   save_oak(tab, [("Permits months", "8"), ("Permits cost", "100000")])
   expect sums_asked(tab) == ["$136,000", "$151,000"]
@@ -81,7 +82,7 @@ test "a new cost is the whole stage's, including the months that were paid" {
 }
 
 test "whether a stage has begun goes by the parcel as it was before the save" {
-  tab = open_on("2027-01-08")
+  tab = open_on("2027-01-08", one_phase_board())
   save_oak(tab, [("Investigation months", "12"), ("Permits months", "8")])
   tab.click("Save it")
   expect spreads(stored_board(tab).parcels[0].schedule) == [1, 3, 4, 1, 6]
@@ -93,7 +94,7 @@ test "whether a stage has begun goes by the parcel as it was before the save" {
 
 test "for work that hasn't begun, the + button and the form give different later losses" {
   (is_typed, lost_in_september) = each((false, "$3,316,000"), (true, "$2,516,000"))
-  var tab = open_on("2027-01-22", board: phased_board())
+  var tab = open_on("2027-01-22", phased_board())
   if is_typed {
     save_oak(tab, [("Phase 1 months", "18")])
   } else {

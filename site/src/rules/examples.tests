@@ -44,11 +44,11 @@ pub fn orchard(start: Str = "2026-12", lots: Lots = 40, id: Int = 1, town_id: In
 
 // From March 2027, Alder's stock lasts until Orchard's lots arrive in December, and those last
 // until Meadow's arrive in June 2028. Birch has no parcels, and runs out in August 2027.
-pub fn two_towns() -> Board {
+pub fn two_towns(first: Parcel = orchard()) -> Board {
   var board = Board()
   board.put_town(Town { id: 1, name: "Alder", pace: 6, stock: 56, counted: month("2027-03") })
   board.put_town(Town { id: 2, name: "Birch", pace: 2, stock: 11, counted: month("2027-03") })
-  board.put_parcel(orchard())
+  board.put_parcel(first)
   board.put_parcel(meadow())
   board
 }

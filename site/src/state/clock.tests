@@ -1,26 +1,16 @@
 // The page looks at the date once a minute, so it can be behind after midnight, or on waking.
 import clock { FakeClock }
 import test_tabs { BrowserTab, wait }
-import time
 import ../rules/examples { day, lengths, month, orchard, two_towns }
-import ../rules/parcel { Parcel }
-import ../visits { open_board, read_all, stored_board }
+import ../testing/visits { open_before_midnight, read_all, stored_board }
 
 with Clock = FakeClock(), test_tabs
-
-fn open_before_midnight(parcel: Parcel) -> BrowserTab {
-  var board = two_towns()
-  board.put_parcel(parcel)
-  start = time.parse("2027-02-28T23:59:30Z") else panic("that isn't a time")
-  Clock.jump_after(0s, start - Clock.now())
-  open_board(board: board)
-}
 
 // Orchard's investigation ends with February, and its second deposit turns on March 1.
 fn open_in_february() -> BrowserTab {
   var parcel = orchard("2026-11")
   parcel.contract.deposits[1].nonrefundable_from = day("2027-03-01")
-  tab = open_before_midnight(parcel)
+  tab = open_before_midnight("2027-02-28", two_towns(first: parcel))
   expect read_all(tab, "#parcel-1 small") == ["40 lots · Investigation"]
   tab
 }
@@ -54,7 +44,7 @@ test "a count that's saved just after midnight is the new month's" {
 }
 
 test "a length that's saved just after midnight is a delay to a stage that has begun meanwhile" {
-  tab = open_before_midnight(orchard("2026-10"))
+  tab = open_before_midnight("2027-02-28", two_towns(first: orchard("2026-10")))
   tab.click("Orchard")
   tab.click("Edit")
   tab.type("Permits months", "8")

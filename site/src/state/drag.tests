@@ -1,6 +1,6 @@
 import test_tabs { BoundingBox, css, wait }
 import ../rules/examples { two_towns }
-import ../visits { hold, open_board, percent, read_all, ready, stored_board }
+import ../testing/visits { hold, open_board, percent, read_all, ready, stored_board }
 
 with test_tabs
 

@@ -1,7 +1,7 @@
 // Every way out of a form but its own buttons.
 import test_tabs { BrowserTab, css }
 import ../rules/examples { two_towns }
-import ../visits { open_board, stored_board }
+import ../testing/visits { open_board, stored_board }
 
 with test_tabs
 

@@ -1,9 +1,9 @@
 import clock as device_clock { FakeClock }
 import json
 import test_tabs { BrowserTab, open_tab }
-import ../oak { open_on, ready_months }
 import ../rules/examples { day, phased_board }
-import ../visits { open_board, ready, stored_board }
+import ../testing/oak { ready_months }
+import ../testing/visits { open_board, open_on, ready, stored_board }
 
 with Clock = FakeClock(), test_tabs
 
@@ -101,7 +101,7 @@ test "Put it back takes back the latest run of moves, or else the latest abandon
 }
 
 test "a change that the browser can't save is reported, and lasts until a reload" {
-  tab = open_on("2027-01-22", board: phased_board())
+  tab = open_on("2027-01-22", phased_board())
   tab.set_storage_full(true)
   tab.press_in("Move Oak", "right")
   expect tab.is_visible("Your changes couldn't be saved on this device.")

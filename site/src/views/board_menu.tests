@@ -1,9 +1,9 @@
 import json
 import test_tabs { BrowserTab, css, open_tab }
-import ../oak { saved_board }
 import ../rules/board { Board }
 import ../rules/examples { two_towns }
-import ../visits { open_board, read_all, ready, stored_board }
+import ../testing/old_saves { saved_board }
+import ../testing/visits { open_board, read_all, ready, stored_board }
 
 with test_tabs
 

@@ -1,8 +1,8 @@
 import clock as device_clock { FakeClock }
 import test_tabs { css, wait }
-import ../oak { open_on, ready_months, show_oak, spent_and_lost }
 import ../rules/examples { oak_in_eight, phased_board }
-import ../visits { hold, open_board, percent, read_all, ready }
+import ../testing/oak { ready_months, spent_and_lost }
+import ../testing/visits { hold, open_board, open_oak, open_on, percent, read_all, ready }
 
 with Clock = FakeClock(), test_tabs
 
@@ -88,7 +88,7 @@ test "on a phone, a card for eight phases keeps its buttons in sight, and leaves
 
 test "a hold of an arrow key is put back whole, and that's a step of its own for Undo" {
   as_planned: List<Text> = ["Sep 2027", "Apr 2028", "Nov 2028"]
-  tab = open_on("2027-01-22", board: phased_board())
+  tab = open_on("2027-01-22", phased_board())
   tab.focus("Move Oak")
   tab.key_down("right")
   for _ in 1..8 { tab.key_repeat("right") }
@@ -108,8 +108,7 @@ test "a hold of an arrow key is put back whole, and that's a step of its own for
 }
 
 test "putting moves back after the month has ended can buy the land, unasked" {
-  tab = open_on("2027-02-28", board: phased_board())
-  show_oak(tab)
+  tab = open_oak("2027-02-28")
   for _ in 0..2 { tab.press_in("Move Oak", "right") }
   expect spent_and_lost(tab)[1] == "$256,000"
   wait(13h)

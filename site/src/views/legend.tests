@@ -1,5 +1,5 @@
 import test_tabs
-import ../visits { open_board, read_all }
+import ../testing/visits { open_board, read_all }
 
 with test_tabs
 

@@ -1,5 +1,5 @@
 import test_tabs { BrowserTab, css }
-import ../visits { open_board, read_all, stored_board }
+import ../testing/visits { open_board, read_all, stored_board }
 
 with test_tabs
 

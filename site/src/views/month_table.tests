@@ -1,8 +1,8 @@
 import clock as device_clock { FakeClock }
 import test_tabs { css }
-import ../oak { add_birch, open_on }
 import ../rules/examples { phased_board }
-import ../visits { open_board, read_all }
+import ../testing/oak { add_birch }
+import ../testing/visits { open_board, open_on, read_all }
 
 with Clock = FakeClock(), test_tabs
 
@@ -20,7 +20,7 @@ test "the table and its download give the projection after a delay" {
 }
 
 test "the download has just the towns that the filter chooses" {
-  tab = open_on("2027-01-22", board: phased_board())
+  tab = open_on("2027-01-22", phased_board())
   add_birch(tab)
   tab.click("By month")
   tab.click("Filter by Town")

@@ -1,7 +1,7 @@
 import test_tabs
 import ../rules/examples { day, month, orchard, two_towns }
 import ../rules/supply { Town }
-import ../visits { open_board, read_all }
+import ../testing/visits { open_board, read_all }
 
 with test_tabs
 

@@ -1,6 +1,6 @@
 import test_tabs { css, wait }
 import ../rules/examples { day, orchard, two_towns }
-import ../visits { open_board, percent, read_all, ready }
+import ../testing/visits { open_board, percent, read_all, ready }
 
 with test_tabs
 

@@ -1,8 +1,8 @@
 import clock as device_clock { FakeClock }
 import test_tabs { BrowserTab, css, open_tab }
-import ../oak { add_birch, open_on, save_oak, spent_and_lost }
 import ../rules/examples { day, phased_board, two_towns }
-import ../visits { open_board, read_all, ready, stored_board }
+import ../testing/oak { add_birch, save_oak, spent_and_lost }
+import ../testing/visits { open_board, open_on, read_all, ready, stored_board }
 
 with Clock = FakeClock(), test_tabs
 
@@ -172,7 +172,7 @@ test "Escape doesn't throw away a half-entered parcel" {
 }
 
 test "a parcel that's moved to another town takes its lots there, unasked, in one step" {
-  tab = open_on("2027-01-22", board: phased_board())
+  tab = open_on("2027-01-22", phased_board())
   add_birch(tab)
   with_birch = stored_board(tab)
   expect read_all(tab, "[aria-label=Birch] .badge") == ["Runs out Apr 2028"]

@@ -1,36 +1,13 @@
-// A board with one deal under way, and the steps that its tests share. They need a FakeClock.
+// The steps that the tests of Oak share.
 import clock { FakeClock }
-import json
 import test_tabs { BrowserTab, css }
 import time
-import ./rules/board { Board }
-import ./rules/calendar { month_of, month_text }
-import ./visits { open_board, percent, read_all, ready, until }
+import ../rules/calendar { month_of, month_text }
+import ./visits { percent, read_all, ready }
 
 with Clock = FakeClock(), test_tabs
 
-// This is written out, so that it stays as an earlier version of the page saved it. Oak's offer is
-// in June 2026, its investigation in July to September, its permits in October to January, its
-// purchase in February 2027 and its site work in March to August.
-pub const saved_board = `{"towns":[{"id":1,"name":"Alder","pace":5,"stock":20,"counted":24324}],`
-  + `"parcels":[{"id":1,"town_id":1,"name":"Oak","lots":60,"schedule":{"start":24317,"phases":[`
-  + `{"planned":1,"months":1,"cost":2000},{"planned":3,"months":3,"cost":24000},`
-  + `{"planned":4,"months":4,"cost":80000},{"planned":1,"months":1,"cost":10000},`
-  + `{"planned":6,"months":6,"cost":1200000}]},`
-  + `"contract":{"price":2000000,"close_by":"2027-09-30","deposits":[`
-  + `{"amount":50000,"due":"2026-06-15","nonrefundable_from":"2026-10-01"},`
-  + `{"amount":100000,"due":"2026-12-01","nonrefundable_from":"2027-01-20"}]}}]}`
-
 pub const mistake = "The old length was a mistake"
-
-pub fn oak_board() -> Board {
-  json.try_decode<Board>(saved_board) else panic("the board can't be read")
-}
-
-pub fn open_on(day: Str, board: Board = oak_board()) -> BrowserTab {
-  Clock.jump_after(0s, until(day))
-  open_board(board: board)
-}
 
 pub fn show_oak(tab: BrowserTab) { tab.click(css("#parcel-1 .name")) }
 

@@ -1,0 +1,95 @@
+// The ways that a page test opens the page. A test's clock starts on March 1, 2027, and to open the
+// page on another day, its file needs `with Clock = FakeClock()`.
+import clock { FakeClock }
+import json
+import test_tabs { BrowserTab, css, open_blank_tab, open_tab, wait }
+import time
+import ../rules/board { Board }
+import ../rules/examples { phased_board, two_towns }
+import ./oak { show_oak }
+import ./old_saves { read_board }
+
+with Clock = FakeClock(), test_tabs
+
+// Sizes of window.
+const roomy = (1440, 1000)
+pub const desktop = (1400, 900)
+pub const phone = (390, 800)
+
+pub fn open_board(
+  board: Board = two_towns(),
+  window: (Int, Int) = roomy,
+  has_touch: Bool = false,
+) -> BrowserTab {
+  tab = open_blank_tab()
+  if has_touch { tab.add_touch_screen() }
+  tab.visit("/")
+  tab.resize(window.0, window.1)
+  tab.store(:local, "board", json.encode(board))
+  tab
+}
+
+fn until_noon_on(day: Str) -> Duration {
+  (time.parse("{day}T12:00:00Z") else panic("that isn't a date")) - Clock.now()
+}
+
+pub fn open_on(
+  day: Str,
+  board: Board,
+  window: (Int, Int) = roomy,
+  has_touch: Bool = false,
+) -> BrowserTab {
+  Clock.jump_after(0s, until_noon_on(day))
+  open_board(board: board, window: window, has_touch: has_touch)
+}
+
+// The day has 30 seconds left. The page looks at the date once a minute, so after 45 seconds it
+// hasn't yet seen the new day.
+pub fn open_before_midnight(day: Str, board: Board) -> BrowserTab {
+  Clock.jump_after(0s, until_noon_on(day) + 12h - 30s)
+  open_board(board: board)
+}
+
+// Opens the page with the details of Oak, in its three phases.
+pub fn open_oak(day: Str, window: (Int, Int) = roomy, has_touch: Bool = false) -> BrowserTab {
+  tab = open_on(day, phased_board(), window: window, has_touch: has_touch)
+  show_oak(tab)
+  tab
+}
+
+pub fn abandon_oak_on(day: Str) -> BrowserTab {
+  tab = open_oak(day)
+  tab.click("Abandon parcel")
+  tab
+}
+
+// An open page would wake once a minute, which is slow to run for a month.
+pub fn come_back_on(tab: BrowserTab, day: Str) -> BrowserTab {
+  tab.close()
+  wait(until_noon_on(day))
+  open_tab("/")
+}
+
+pub fn stored_board(tab: BrowserTab) -> Board { read_board(tab.stored(:local, "board") else "") }
+
+pub fn read_all(tab: BrowserTab, selector: Str) -> List<Text> { tab.texts(css(selector)) }
+
+// A length in an element's style, such as its height, to the nearest tenth of a percent.
+pub fn percent(tab: BrowserTab, selector: Str, property: Str) -> Text {
+  style = tab.attribute(css(selector), "style") else ""
+  (_, some(rest)) = style.cut_text("{property}:") else panic("the style has no such property")
+  (rest.cut('%').0.trim().to_float() else panic("that isn't a percentage")).to_fixed(1)
+}
+
+// Presses on something and moves it by some of the board's 39 months, without letting go.
+pub fn hold(tab: BrowserTab, selector: Str, months: Int) {
+  (part, track) = (tab.bounding_box(css(selector)), tab.bounding_box(css(".ruler .track")))
+  tab.point_at(css(selector), part.width / 2.0, part.height / 2.0)
+  tab.pointer_down()
+  x = part.x + part.width / 2.0 - track.x + F64(months) * track.width / 39.0
+  tab.point_at(css(".ruler .track"), x, 5.0)
+}
+
+pub fn ready(tab: BrowserTab, name: Str) -> Text {
+  (tab.attribute("Move {name}", "aria-valuetext") else "").replace("Lots ready ", "")
+}
