@@ -3,8 +3,9 @@ import clock { FakeClock }
 import test_tabs { BrowserTab }
 import ./rules/examples { month }
 import ./rules/supply { outlook }
-import ./testing/oak { available_in, ready_months, save_oak, show_oak, sums_asked }
-import ./testing/visits { abandon_oak_on, come_back_on, open_oak, read_all, stored_board }
+import ./testing/figures { available_in, read_all, ready_months, sums_asked }
+import ./testing/steps { change_parcel, show_parcel }
+import ./testing/visits { abandon_oak_on, come_back_on, open_oak, stored_board }
 
 with Clock = FakeClock(), test_tabs
 
@@ -40,7 +41,7 @@ test "abandoning keeps the finished phase, and restoring takes the work never to
   expect available_in(tab, "Feb 2028") == 15
   expect read_all(tab, ".impact li") == ["Alder loses 50 sales, May 2028 to Feb 2029"]
   tab = come_back_on(tab, "2028-04-08")
-  show_oak(tab)
+  show_parcel(tab, "Oak")
   expect loss(tab) == ["$3,716,000", kept_40] and available_in(tab, "Apr 2028") == 5
   tab.click("Restore")
   expect available_in(tab, "Apr 2028") == 35
@@ -48,7 +49,7 @@ test "abandoning keeps the finished phase, and restoring takes the work never to
 
 test "a correction can keep another phase, but never the last" {
   tab = abandon_oak_on("2028-02-08")
-  save_oak(tab, [("Offer starts", "2025-06")])
+  change_parcel(tab, "Oak", [("Offer starts", "2025-06")])
   expect sums_asked(tab) == ["$3,716,000", "$4,616,000"]
   tab.click("Save it")
   expect ready_months(tab) == ["Sep 2026", "Apr 2027", "Nov 2027"]

@@ -1,7 +1,9 @@
 import test_tabs { css, open_tab }
 import ./rules/examples { month, oak_in_eight, orchard, phased_board, two_towns }
 import ./rules/supply { Town }
-import ./testing/visits { open_board, percent, read_all }
+import ./testing/figures { percent, read_all }
+import ./testing/steps { edit_parcel }
+import ./testing/visits { open_board }
 
 with test_tabs
 
@@ -70,8 +72,7 @@ test "a phone shows the board and the dates without scrolling the page sideways"
   tab = open_board()
   tab.resize(390, 800)
   expect tab.is_visible("Coming up") and not tab.overflows_horizontally(css("html"))
-  tab.click(css("#parcel-1 .name"))
-  tab.click("Edit")
+  edit_parcel(tab, "Orchard")
   expect not tab.overflows_horizontally(css("dialog"))
 }
 

@@ -3,21 +3,22 @@ import clock { FakeClock }
 import test_tabs { css, open_tab, wait }
 import ./rules/examples { day }
 import ./rules/supply { Town }
-import ./testing/oak { edit_oak, mistake, save_oak, show_oak, spent_and_lost, sums_asked }
+import ./testing/figures { read_all, spent_and_lost, sums_asked }
 import ./testing/old_saves { one_phase_board }
-import ./testing/visits { come_back_on, open_on, read_all, stored_board }
+import ./testing/steps { change_parcel, delete_town, edit_parcel, mistake, show_parcel }
+import ./testing/visits { come_back_on, open_on, stored_board }
 import ./views/words { dollars }
 
 with Clock = FakeClock(), test_tabs
 
 test "a slip in an abandoned parcel's form doesn't change its loss unasked" {
   var tab = open_on("2027-01-08", one_phase_board())
-  show_oak(tab)
+  show_parcel(tab, "Oak")
   tab.click("Abandon parcel")
   tab = come_back_on(tab, "2027-02-08")
-  save_oak(tab, [("Name", "Old Oak")])
+  change_parcel(tab, "Oak", [("Name", "Old Oak")])
   expect not tab.is_visible(css("dialog")) and spent_and_lost(tab)[1] == "$136,000"
-  save_oak(tab, [("Offer starts", "2026-01")])
+  change_parcel(tab, "Old Oak", [("Offer starts", "2026-01")])
   expect spent_and_lost(tab)[1] == "$136,000"
   expect sums_asked(tab) == ["$136,000", "$2,716,000"]
   tab.click("Keep editing")
@@ -51,7 +52,7 @@ test "a save asks just when it changes an open or abandoned parcel's loss, and w
   counted_on = day(if is_abandoned { "2027-01-08" } else { today })
   tab = open_on(today, board)
   for (field, text) in edits {
-    save_oak(tab, [(field, text)])
+    change_parcel(tab, "Oak", [(field, text)])
     asked = sums_asked(tab)
     if not asked.is_empty() {
       expect stored_board(tab) == board
@@ -68,7 +69,7 @@ test "a save asks just when it changes an open or abandoned parcel's loss, and w
 
 test "a no leaves the form as it was typed, and a yes is one step for Undo" {
   tab = open_on("2027-01-08", one_phase_board())
-  edit_oak(tab, [("Permits months", "8")])
+  edit_parcel(tab, "Oak", [("Permits months", "8")])
   tab.click(mistake)
   tab.click("Save")
   expect sums_asked(tab) == ["$136,000", "$106,000"]
@@ -86,7 +87,7 @@ test "a no leaves the form as it was typed, and a yes is one step for Undo" {
 
 test "what was typed still counts as unsaved after a no" {
   tab = open_on("2027-01-08", one_phase_board())
-  save_oak(tab, [("Permits cost", "100000")])
+  change_parcel(tab, "Oak", [("Permits cost", "100000")])
   tab.click("Keep editing")
   tab.press("escape")
   expect tab.is_visible("Discard what you typed?")
@@ -94,7 +95,7 @@ test "what was typed still counts as unsaved after a no" {
 
 test "a second press of Save or Enter isn't a yes" {
   tab = open_on("2027-01-08", one_phase_board())
-  edit_oak(tab, [("Permits cost", "100000")])
+  edit_parcel(tab, "Oak", [("Permits cost", "100000")])
   if each(true, false) {
     tab.double_click("Save")
   } else {
@@ -106,13 +107,13 @@ test "a second press of Save or Enter isn't a yes" {
 
 test "nothing is asked about a finished parcel, even if the save reopens it" {
   tab = open_on("2027-09-01", one_phase_board())
-  save_oak(tab, [each(("Permits cost", "100000"), ("Permits months", "20"))])
+  change_parcel(tab, "Oak", [each(("Permits cost", "100000"), ("Permits months", "20"))])
   expect not tab.is_visible(css("dialog")) and stored_board(tab) != one_phase_board()
 }
 
 test "if a deposit turns while the question is open, a yes brings the new sums" {
   tab = open_on("2027-01-19", one_phase_board())
-  save_oak(tab, [("Permits cost", "100000")])
+  change_parcel(tab, "Oak", [("Permits cost", "100000")])
   expect sums_asked(tab) == ["$136,000", "$151,000"]
   wait(13h)
   tab.click("Save it")
@@ -123,10 +124,10 @@ test "if a deposit turns while the question is open, a yes brings the new sums" 
 
 test "an extension that another tab enters during the question, or after a no, is kept" {
   (tab, other) = (open_on("2027-01-08", one_phase_board()), open_tab("/"))
-  save_oak(tab, [("Permits cost", "100000")])
+  change_parcel(tab, "Oak", [("Permits cost", "100000")])
   late_answer: Text? = each(some("Save it"), some("Keep editing"), none)
   if late_answer is none { tab.click("Keep editing") }
-  save_oak(other, [("Must close by", "2027-10-31")])
+  change_parcel(other, "Oak", [("Must close by", "2027-10-31")])
   extended = stored_board(other)
   if late_answer is some(answer) { tab.click(answer) }
   expect tab.has_text(css("dialog"), "nothing was saved") == (late_answer == "Save it")
@@ -145,9 +146,8 @@ test "the form stays open if another tab deletes the chosen town during the ques
   var board = one_phase_board()
   board.put_town(Town { ..board.towns[0], id: 2, name: "Birch" })
   (tab, other) = (open_on("2027-01-08", board), open_tab("/"))
-  save_oak(tab, [("Town", "Birch"), ("Permits cost", "100000")])
-  other.click("Edit Birch")
-  other.click("Delete town")
+  change_parcel(tab, "Oak", [("Town", "Birch"), ("Permits cost", "100000")])
+  delete_town(other, "Birch")
   tab.click("Save it")
   expect tab.has_text(css("dialog"), "nothing was saved") and stored_board(tab) == one_phase_board()
 }

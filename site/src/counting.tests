@@ -2,25 +2,23 @@
 import clock { FakeClock }
 import test_tabs { BrowserTab, css, open_tab, wait }
 import ./rules/board { Board }
-import ./testing/oak { show_oak }
+import ./testing/figures { read_all }
 import ./testing/old_saves { november_board, read_board }
-import ./testing/visits { come_back_on, open_on, read_all }
+import ./testing/steps { change_parcel, show_parcel, type_all }
+import ./testing/visits { come_back_on, open_on }
 
 with Clock = FakeClock(), test_tabs
 
 fn save_alder(tab: BrowserTab, changes: [(Str, Str)] = []) {
   tab.click("Edit Alder")
-  for (field, text) in changes { tab.type(field, text) }
+  type_all(tab, changes)
   tab.click("Save")
 }
 
 fn set_pace(tab: BrowserTab, pace: Int) { save_alder(tab, [("Homes sold a month", "{pace}")]) }
 
 fn set_site_work(tab: BrowserTab, months: Int) {
-  show_oak(tab)
-  tab.click("Edit")
-  tab.type("Site work months", "{months}")
-  tab.click("Save")
+  change_parcel(tab, "Oak", [("Site work months", "{months}")])
 }
 
 table Figure | column: Int {
@@ -94,11 +92,11 @@ test "an early parcel's lots arrive, though its town was saved" {
 
 test "a restored parcel's lots arrive, though its town was saved" {
   var tab = open_on("2026-12-10", read_board(november_board))
-  show_oak(tab)
+  show_parcel(tab, "Oak")
   tab.click("Abandon parcel")
   tab = come_back_on(tab, "2027-01-08")
   save_alder(tab)
-  show_oak(tab)
+  show_parcel(tab, "Oak")
   tab.click("Restore")
   expect available(tab) == [70, 65, 60, 55, 50]
 }

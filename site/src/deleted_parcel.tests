@@ -1,24 +1,16 @@
 // Saving the form of a parcel that another tab has deleted.
 import clock { FakeClock }
-import json
 import test_tabs { BrowserTab, css, open_tab }
 import ./rules/board { Board }
 import ./rules/examples { phased_board }
 import ./rules/supply { Town }
-import ./testing/oak { edit_oak, save_oak, show_oak, spent_and_lost }
-import ./testing/visits { open_on, read_all, stored_board }
+import ./testing/figures { read_all, spent_and_lost }
+import ./testing/steps {
+  another_tab_saves, change_parcel, delete_parcel, delete_town, edit_parcel, show_parcel,
+}
+import ./testing/visits { open_on, stored_board }
 
 with Clock = FakeClock(), test_tabs
-
-fn delete_oak(tab: BrowserTab) {
-  edit_oak(tab, [])
-  tab.click("Delete parcel")
-}
-
-fn delete_alder(tab: BrowserTab) {
-  tab.click("Edit Alder")
-  tab.click("Delete town")
-}
 
 fn says_deleted(tab: BrowserTab) -> Bool {
   read_all(tab, "dialog .form-error, dialog .field-error")
@@ -27,11 +19,11 @@ fn says_deleted(tab: BrowserTab) -> Bool {
 
 test "a deleted parcel's form doesn't reopen the deal, and saves once the parcel is back" {
   (tab, other) = (open_on("2027-01-22", phased_board()), open_tab("/"))
-  show_oak(tab)
+  show_parcel(tab, "Oak")
   tab.type("Walked away on", "2027-01-19")
   tab.click("Abandon parcel")
   tab.click("Edit")
-  delete_oak(other)
+  delete_parcel(other, "Oak")
   tab.type("Name", "Old Oak")
   tab.click("Save")
   expect stored_board(tab).parcels.is_empty()
@@ -46,16 +38,12 @@ test "a deleted parcel's form doesn't reopen the deal, and saves once the parcel
 
 test "an untouched form doesn't bring back a delayed parcel, or one whose town was deleted" {
   (tab, other) = (open_on("2027-01-22", phased_board()), open_tab("/"))
-  show_oak(tab)
+  show_parcel(tab, "Oak")
   for _ in 0..4 { tab.click("Lengthen Permits") }
   tab.click("Edit")
-  if each(true, false) { delete_oak(other) } else { delete_alder(other) }
+  if each(true, false) { delete_parcel(other, "Oak") } else { delete_town(other, "Alder") }
   tab.click("Save")
   expect stored_board(tab).parcels.is_empty() and says_deleted(tab)
-}
-
-fn store(tab: BrowserTab, board: Board, is_heard: Bool) {
-  tab.store(:local, "board", json.encode(board), is_heard: is_heard)
 }
 
 type Deletion = parcel | town | everything
@@ -75,16 +63,16 @@ test "however the parcel went, the save changes nothing, and works once it's bac
   }
 
   tab = open_on("2027-01-22", board)
-  edit_oak(tab, [("Name", "Old Oak")])
+  edit_parcel(tab, "Oak", [("Name", "Old Oak")])
   town = tab.value("Town")
-  store(tab, without, is_deletion_heard)
+  another_tab_saves(tab, without, is_heard: is_deletion_heard)
   for _ in 0..2 {
     tab.click("Save")
     expect stored_board(tab) == without and tab.is_disabled("Undo") and says_deleted(tab)
     expect tab.value("Name") == "Old Oak" and tab.value("Town") == town
   }
 
-  store(tab, board, is_return_heard)
+  another_tab_saves(tab, board, is_heard: is_return_heard)
   tab.click("Save")
   var renamed = copy board.parcels[0]
   renamed.name = "Old Oak"
@@ -93,17 +81,17 @@ test "however the parcel went, the save changes nothing, and works once it's bac
 
 test "the form keeps what it had from the other tab, and its first press says that the parcel went" {
   (tab, other) = (open_on("2027-01-22", phased_board()), open_tab("/"))
-  edit_oak(tab, [("Name", "Old Oak")])
-  save_oak(other, [("Phase 3 lots", "25")])
-  delete_oak(other)
+  edit_parcel(tab, "Oak", [("Name", "Old Oak")])
+  change_parcel(other, "Oak", [("Phase 3 lots", "25")])
+  delete_parcel(other, "Oak")
   tab.click("Save")
   expect says_deleted(tab) and tab.value("Phase 3 lots") == "25"
 }
 
 test "a yes to the question doesn't bring back a parcel that was deleted meanwhile" {
   (tab, other) = (open_on("2027-01-22", phased_board()), open_tab("/"))
-  save_oak(tab, [("Permits cost", "100000")])
-  if each(true, false) { delete_oak(other) } else { delete_alder(other) }
+  change_parcel(tab, "Oak", [("Permits cost", "100000")])
+  if each(true, false) { delete_parcel(other, "Oak") } else { delete_town(other, "Alder") }
   tab.click("Save it")
   expect stored_board(tab).parcels.is_empty() and says_deleted(tab)
   expect tab.value("Permits cost") == "100000"

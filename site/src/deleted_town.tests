@@ -1,14 +1,14 @@
 // Saving a parcel's form when another tab has deleted the town that's chosen in it.
 import clock { FakeClock }
-import json
 import test_tabs { BrowserTab, css, wait }
 import ./field_reasons { reason_under }
 import ./rules/board { Board }
 import ./rules/examples { day, month, phased_board, phased_oak }
 import ./rules/parcel { Parcel }
 import ./rules/supply { Town }
-import ./testing/oak { add_birch, edit_oak, save_oak, spent_and_lost }
-import ./testing/visits { open_on, read_all, ready, stored_board }
+import ./testing/figures { read_all, ready, spent_and_lost }
+import ./testing/steps { add_birch, another_tab_saves, change_parcel, edit_parcel, type_all }
+import ./testing/visits { open_on, stored_board }
 
 with Clock = FakeClock(), test_tabs
 
@@ -26,14 +26,14 @@ fn with_birch(take board: Board) -> Board {
 
 fn add_elm(tab: BrowserTab) {
   tab.click("Add parcel")
-  for (field, text) in elm { tab.type(field, text) }
+  type_all(tab, elm)
 }
 
 test "a new parcel isn't lost when its town was deleted unheard, and can go to another" {
   tab = open_on("2027-01-22", with_birch(phased_board()))
   add_elm(tab)
   tab.type("Town", "Birch")
-  tab.store(:local, "board", json.encode(phased_board()), is_heard: false)
+  another_tab_saves(tab, phased_board(), is_heard: false)
   tab.click("Save")
   expect tab.is_visible(css("dialog")) and reason_under(tab, "Town") == town_deleted
   for (field, text) in elm { expect tab.value(field) == text }
@@ -46,8 +46,8 @@ test "a new parcel isn't lost when its town was deleted unheard, and can go to a
 
 test "nor is a change to a parcel that was being moved there" {
   tab = open_on("2027-01-22", with_birch(phased_board()))
-  edit_oak(tab, [("Name", "Old Oak"), ("Town", "Birch")])
-  tab.store(:local, "board", json.encode(phased_board()), is_heard: false)
+  edit_parcel(tab, "Oak", [("Name", "Old Oak"), ("Town", "Birch")])
+  another_tab_saves(tab, phased_board(), is_heard: false)
   tab.click("Save")
   expect tab.is_visible(css("dialog")) and reason_under(tab, "Town") == town_deleted
   expect tab.value("Name") == "Old Oak" and stored_board(tab) == phased_board()
@@ -61,8 +61,8 @@ test "nor is a change to a parcel that was being moved there" {
 test "Enter in a field is refused for a deleted town as Save is, and then saves to another" {
   tab = open_on("2027-01-22", phased_board())
   add_birch(tab)
-  edit_oak(tab, [("Town", "Birch"), ("Name", "Old Oak")])
-  tab.store(:local, "board", json.encode(phased_board()), is_heard: false)
+  edit_parcel(tab, "Oak", [("Town", "Birch"), ("Name", "Old Oak")])
+  another_tab_saves(tab, phased_board(), is_heard: false)
   tab.press_in("Name", "enter")
   expect tab.is_visible(css("dialog")) and reason_under(tab, "Town") == town_deleted
   expect tab.value("Name") == "Old Oak" and stored_board(tab) == phased_board()
@@ -82,7 +82,7 @@ test "whatever the form holds, a deleted town is refused under Town, at every pr
   var board = phased_board()
   if change == :leave_kept_phase_last { board.abandon(1, day("2027-10-08"), day("2027-10-08")) }
   tab = open_on("2027-10-08", with_birch(board))
-  if change == :add { add_elm(tab) } else { edit_oak(tab, []) }
+  if change == :add { add_elm(tab) } else { edit_parcel(tab, "Oak") }
   if change == :change_loss { tab.type("Permits cost", "100000") }
   if change == :leave_kept_phase_last {
     for number in [3, 2] { tab.press_in("Remove phase {number}", "enter") }
@@ -90,7 +90,7 @@ test "whatever the form holds, a deleted town is refused under Town, at every pr
 
   tab.type("Name", "Ash")
   tab.type("Town", "Birch")
-  tab.store(:local, "board", json.encode(board), is_heard: is_heard)
+  another_tab_saves(tab, board, is_heard: is_heard)
   for _ in 0..2 {
     tab.click("Save")
     expect tab.count(css("dialog")) == 1 and tab.value("Name") == "Ash"
@@ -102,10 +102,10 @@ test "whatever the form holds, a deleted town is refused under Town, at every pr
 
 test "a parcel that has gone as well as the chosen town is said to be deleted" {
   tab = open_on("2027-01-22", with_birch(phased_board()))
-  edit_oak(tab, [("Town", "Birch")])
+  edit_parcel(tab, "Oak", [("Town", "Birch")])
   var board = phased_board()
   board.remove_parcel(1)
-  tab.store(:local, "board", json.encode(board), is_heard: each(true, false))
+  another_tab_saves(tab, board, is_heard: each(true, false))
   tab.click("Save")
   expect read_all(tab, ".field-error, .form-error")
     == ["This parcel was deleted in another tab, so nothing was saved."]
@@ -114,9 +114,9 @@ test "a parcel that has gone as well as the chosen town is said to be deleted" {
 
 test "the reason stays when the other tab has changed the parcel too, and its change is kept" {
   tab = open_on("2027-01-22", with_birch(phased_board()))
-  edit_oak(tab, [("Town", "Birch"), ("Phase 3 lots", "25")])
+  edit_parcel(tab, "Oak", [("Town", "Birch"), ("Phase 3 lots", "25")])
   board = phased_board(oak: Parcel { ..phased_oak(), name: "Old Oak" })
-  tab.store(:local, "board", json.encode(board), is_heard: false)
+  another_tab_saves(tab, board, is_heard: false)
   tab.click("Save")
   wait(1s)
   expect reason_under(tab, "Town") == town_deleted and stored_board(tab) == board
@@ -132,12 +132,12 @@ test "the reason stays when the other tab has changed the parcel too, and its ch
 test "a refused form saves to a town that has been added, or to its own once that's back" {
   tab = open_on("2027-01-22", phased_board())
   add_elm(tab)
-  tab.store(:local, "board", json.encode(with_birch(Board())), is_heard: false)
+  another_tab_saves(tab, with_birch(Board()), is_heard: false)
   tab.click("Save")
   expect read_all(tab, ".field-error, .form-error") == [town_deleted]
   town_id = each(1, 2)
   if town_id == 1 {
-    tab.store(:local, "board", json.encode(phased_board()), is_heard: each(true, false))
+    another_tab_saves(tab, phased_board(), is_heard: each(true, false))
   } else {
     tab.type("Town", "Birch")
   }
@@ -149,8 +149,8 @@ test "a refused form saves to a town that has been added, or to its own once tha
 
 test "a yes to the question says that nothing was saved if the town went unheard meanwhile" {
   tab = open_on("2027-01-22", with_birch(phased_board()))
-  save_oak(tab, [("Town", "Birch"), ("Permits cost", "100000")])
-  tab.store(:local, "board", json.encode(phased_board()), is_heard: false)
+  change_parcel(tab, "Oak", [("Town", "Birch"), ("Permits cost", "100000")])
+  another_tab_saves(tab, phased_board(), is_heard: false)
   tab.click("Save it")
   expect read_all(tab, ".field-error, .form-error")
     == ["The board changed meanwhile, so nothing was saved. Check the form, and save again."]

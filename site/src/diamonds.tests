@@ -1,12 +1,12 @@
 // The diamonds that mark the days on which a parcel's deposits turn nonrefundable.
 import clock { FakeClock }
-import json
 import test_tabs { BrowserTab, css }
 import ./rules/calendar { day_text }
 import ./rules/contract { Deposit }
 import ./rules/examples { day, phased_board, phased_oak }
-import ./testing/oak { save_oak }
-import ./testing/visits { open_on, read_all }
+import ./testing/figures { read_all }
+import ./testing/steps { another_tab_saves, change_parcel }
+import ./testing/visits { open_on }
 
 with Clock = FakeClock(), test_tabs
 
@@ -20,7 +20,7 @@ fn diamonds(tab: BrowserTab) -> List<(Text, Text)> {
 
 test "deposits that turn on one day share a diamond, and are still listed apart" {
   tab = open_on("2027-01-22", phased_board())
-  save_oak(tab, [
+  change_parcel(tab, "Oak", [
     ("Deposit 1 ($)", "300000"),
     ("Deposit 1 nonrefundable from", "2027-02-10"),
     ("Deposit 2 ($)", "5000"),
@@ -31,7 +31,7 @@ test "deposits that turn on one day share a diamond, and are still listed apart"
   expect read_all(tab, ".contract-date b")[2..4] == ["$300,000", "$5,000"]
   tab.click("Close details")
   expect read_all(tab, ".kind-nonrefundable b") == ["$300,000", "$5,000"]
-  save_oak(tab, [("Deposit 2 nonrefundable from", "2027-08-10")])
+  change_parcel(tab, "Oak", [("Deposit 2 nonrefundable from", "2027-08-10")])
   expect diamonds(tab) == [
     ("$300,000 is nonrefundable from Feb 10, 2027", "$300k"),
     ("$5,000 is nonrefundable from Aug 10, 2027", "$5k"),
@@ -65,7 +65,7 @@ test "however deposits fall, each day on the board has one diamond, with all tha
       expected.push(("{what} is nonrefundable from {day_text(day(days[pick]))}", beside))
     }
 
-    tab.store(:local, "board", json.encode(phased_board(oak: oak)))
+    another_tab_saves(tab, phased_board(oak: oak))
     expect diamonds(tab).sorted() == expected.sorted()
   }
 }

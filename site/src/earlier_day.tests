@@ -1,13 +1,11 @@
 // Abandoning a parcel as of the day on which it was really given up.
 import clock { FakeClock }
-import json
 import test_tabs { BrowserTab, css, open_tab, wait }
 import ./rules/calendar { day_text, month_of, month_text }
 import ./rules/examples { day, month, orchard, phased_board, phased_oak }
-import ./testing/oak { available_in, show_oak }
-import ./testing/visits {
-  come_back_on, open_before_midnight, open_oak, open_on, read_all, stored_board,
-}
+import ./testing/figures { available_in, read_all }
+import ./testing/steps { another_tab_saves, show_parcel }
+import ./testing/visits { come_back_on, open_before_midnight, open_oak, open_on, stored_board }
 
 with Clock = FakeClock(), test_tabs
 
@@ -44,7 +42,7 @@ test "a deposit that was got back isn't lost, then or later" {
   expect committed_and_lost(tab) == ["$0", "$136k"] and read_all(tab, ".impact dd") == january_19
   expect read_all(tab, ".impact li") == ["Alder loses 90 sales, Sep 2027 to Feb 2029"]
   tab = come_back_on(tab, "2027-03-08")
-  show_oak(tab)
+  show_parcel(tab, "Oak")
   expect heading(tab) == "Abandoned on Jan 19, 2027" and figures(tab) == january_19
 }
 
@@ -56,7 +54,7 @@ test "entering a day changes nothing, and closing the details forgets it" {
   expect figures(tab) == ["$0", "$0", "$0", "$0"]
   tab.press_in(field, "enter")
   tab.click("Close details")
-  show_oak(tab)
+  show_parcel(tab, "Oak")
   expect tab.value(field) == "2027-01-22" and figures(tab) == january_20 and is_untouched(tab)
 }
 
@@ -64,11 +62,11 @@ test "the day goes back to today when the details show another parcel" {
   var board = phased_board()
   board.put_parcel(orchard(id: 2))
   tab = open_on("2027-01-22", board)
-  show_oak(tab)
+  show_parcel(tab, "Oak")
   tab.type(field, each("2027-01-19", ""))
   tab.click("Orchard")
   expect tab.value(field) == "2027-01-22" and reason(tab) == ""
-  show_oak(tab)
+  show_parcel(tab, "Oak")
   expect tab.value(field) == "2027-01-22"
 }
 
@@ -129,7 +127,7 @@ test "Put it back, Restore and Undo reopen the parcel, with today in the field" 
 
 test "left alone, the field means the day on which the button is pressed" {
   tab = open_before_midnight("2027-01-19", phased_board())
-  show_oak(tab)
+  show_parcel(tab, "Oak")
   (pause, shown) = each((45s, "2027-01-19"), (2m, "2027-01-20"))
   wait(pause)
   expect tab.value(field) == shown
@@ -139,7 +137,7 @@ test "left alone, the field means the day on which the button is pressed" {
 
 test "a day that was entered stays after midnight, even if it was today" {
   tab = open_before_midnight("2027-01-19", phased_board())
-  show_oak(tab)
+  show_parcel(tab, "Oak")
   for entered in ["2027-01-18", "2027-01-19"] { tab.type(field, entered) }
   wait(each(45s, 2m))
   tab.click("Abandon parcel")
@@ -175,7 +173,7 @@ test "a day that would take a finished phase's lots is refused, and the day offe
 
 test "a phase that's finished at midnight isn't given up by a day that was entered before" {
   tab = open_before_midnight("2027-08-31", phased_board())
-  show_oak(tab)
+  show_parcel(tab, "Oak")
   tab.type(field, "2027-08-20")
   wait(45s)
   expect reason(tab) == ""
@@ -185,7 +183,7 @@ test "a phase that's finished at midnight isn't given up by a day that was enter
 
 test "nor is a parcel whose last phase is finished at midnight" {
   tab = open_before_midnight("2028-10-31", phased_board())
-  show_oak(tab)
+  show_parcel(tab, "Oak")
   tab.type(field, "2028-10-20")
   wait(45s)
   tab.click("Abandon parcel")
@@ -197,7 +195,7 @@ test "the day is judged by a correction that this tab hasn't heard of" {
   tab.type(field, "2027-07-20")
   var oak = phased_oak()
   oak.schedule.start = month("2026-05")
-  tab.store(:local, "board", json.encode(phased_board(oak: oak)), is_heard: false)
+  another_tab_saves(tab, phased_board(oak: oak), is_heard: false)
   tab.click("Abandon parcel")
   expect reason(tab) == finished_since(1, "Aug 1, 2027") and stored_board(tab).parcels == [oak]
 }
@@ -205,7 +203,7 @@ test "the day is judged by a correction that this tab hasn't heard of" {
 test "each tab has its own day, and the first to abandon the parcel sets it" {
   (first, second) = (open_oak("2027-01-22"), open_tab("/"))
   first.type(field, "2027-01-20")
-  show_oak(second)
+  show_parcel(second, "Oak")
   expect second.value(field) == "2027-01-22"
   abandon_as_of(second, "2027-01-19")
   expect heading(first) == "Abandoned on Jan 19, 2027" and figures(first) == january_19
@@ -217,7 +215,7 @@ test "if a restored parcel's old day is now refused, Put it back still brings it
   var tab = open_oak("2027-01-22")
   abandon_as_of(tab, "2027-01-19")
   tab = come_back_on(tab, "2027-10-08")
-  show_oak(tab)
+  show_parcel(tab, "Oak")
   tab.click("Restore")
   abandon_as_of(tab, "2027-01-18")
   expect reason(tab) == finished_since(1, "Sep 1, 2027")

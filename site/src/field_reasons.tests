@@ -1,11 +1,11 @@
 // Where a parcel's form puts the reason for refusing a field, and what that does to the others.
 import clock { FakeClock }
-import json
 import test_tabs { BoundingBox, BrowserTab, css, wait }
 import ./rules/examples { day, phased_board, phased_oak }
 import ./rules/schedule { Stage }
-import ./testing/oak { edit_oak }
-import ./testing/visits { desktop, open_on, phone, read_all, ready, stored_board }
+import ./testing/figures { read_all, ready }
+import ./testing/steps { another_tab_saves, edit_parcel }
+import ./testing/visits { desktop, open_on, phone, stored_board }
 
 with Clock = FakeClock(), test_tabs
 
@@ -69,7 +69,7 @@ test "a new parcel's missing lots and deadline are blamed, and not its price" {
 
 test "a deposit's dates stay whole and in their row while they're out of order" {
   tab = open_on("2027-01-22", phased_board(), window: desktop)
-  edit_oak(tab, [("Deposit 2 due", "2027-02-01")])
+  edit_parcel(tab, "Oak", [("Deposit 2 due", "2027-02-01")])
   before = controls(tab)
   tab.click("Save")
   expect reason_under(tab, "Deposit 2 nonrefundable from")
@@ -79,7 +79,9 @@ test "a deposit's dates stay whole and in their row while they're out of order" 
 
 test "a stage, a phase and a deposit each get their own reason" {
   tab = open_on("2027-01-22", phased_board(), window: desktop)
-  edit_oak(tab, [("Permits months", "0"), ("Phase 2 wait", "121"), ("Deposit 1 ($)", "abc")])
+  edit_parcel(tab, "Oak", [
+    ("Permits months", "0"), ("Phase 2 wait", "121"), ("Deposit 1 ($)", "abc"),
+  ])
   before = controls(tab)
   tab.click("Save")
   expect reason_under(tab, "Permits months") == "Give 1 to 120 months."
@@ -101,7 +103,7 @@ test "a reason about several fields can be seen without scrolling" {
   )
 
   tab = open_on("2027-01-22", phased_board(), window: desktop)
-  edit_oak(tab, [(field, text)])
+  edit_parcel(tab, "Oak", [(field, text)])
   before = controls(tab)
   tab.click("Save")
   expect read_all(tab, ".field-error, .form-error") == [reason] and keeps_layout(tab, before)
@@ -139,7 +141,7 @@ fn is_all_readable(tab: BrowserTab) -> Bool {
 test "whichever field is emptied, the one reason is under it and nothing moves sideways" {
   set_time_limit(180s)
   tab = open_on("2027-01-22", phased_board(), window: each(desktop, phone))
-  edit_oak(tab, [])
+  edit_parcel(tab, "Oak")
   fields = typed_fields(3, 2)
   expect fields.size == 29 and tab.count(css("dialog input:not([type=checkbox])")) == 29
   before = controls(tab)
@@ -178,7 +180,7 @@ test "a clash with another tab's save is pointed out under each field too" {
     ("Must close by", "2027-10-31"),
   ]
 
-  edit_oak(tab, mine)
+  edit_parcel(tab, "Oak", mine)
   before = controls(tab)
   headings = tab.bounding_boxes(css("dialog b")).map(it => it.width)
   var oak = phased_oak()
@@ -186,7 +188,7 @@ test "a clash with another tab's save is pointed out under each field too" {
   oak.schedule.phases[0].lots = 42
   oak.schedule.phases[1].wait = 5
   oak.contract.close_by = day("2027-11-30")
-  tab.store(:local, "board", json.encode(phased_board(oak: oak)))
+  another_tab_saves(tab, phased_board(oak: oak))
   tab.click("Save")
   for (field, _) in mine {
     expect (reason_under(tab, field) else "").contains("Keep mine")

@@ -3,8 +3,9 @@
 import clock { FakeClock }
 import test_tabs { BrowserTab, css, wait }
 import ./rules/examples { day, phased_board }
-import ./testing/oak { edit_oak }
-import ./testing/visits { desktop, open_oak, read_all, stored_board }
+import ./testing/figures { read_all }
+import ./testing/steps { edit_parcel }
+import ./testing/visits { desktop, open_oak, stored_board }
 
 with Clock = FakeClock(), test_tabs
 
@@ -136,7 +137,7 @@ test "no way of pressing Abandon parcel records a half-typed part of the day" {
 
 test "a date stays refused when the form points to another field first" {
   tab = open_oak("2027-01-22", window: desktop, has_touch: true)
-  edit_oak(tab, [("Name", "")])
+  edit_parcel(tab, "Oak", [("Name", "")])
   type_in_part(tab, "Must close by", :day, "0")
   press_button(tab, "Save", each(Press.enter, Press.click_top))
   tab.type("Name", "Oak")

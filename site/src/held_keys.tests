@@ -1,12 +1,11 @@
 // What Undo and Redo make of an arrow key that's held on a parcel's bar.
 import clock { FakeClock }
-import json
 import test_tabs { BrowserTab }
 import ./rules/board { Board }
 import ./rules/calendar { month_text }
 import ./rules/examples { orchard, phased_board }
 import ./rules/parcel { Parcel }
-import ./testing/oak { edit_oak }
+import ./testing/steps { another_tab_saves, delete_parcel }
 import ./testing/visits { open_on, stored_board }
 
 with Clock = FakeClock(), test_tabs
@@ -40,8 +39,7 @@ test "a deleted parcel can be brought back after two long holds" {
   set_time_limit(120s)
   tab = open_with_elm()
   with_oak = stored_board(tab)
-  edit_oak(tab, [])
-  tab.click("Delete parcel")
+  delete_parcel(tab, "Oak")
   without_oak = stored_board(tab)
   hold_on_elm(tab, "right", 100)
   hold_on_elm(tab, "left", 100)
@@ -109,7 +107,7 @@ test "what a hold moves after an Undo, or after another tab's save, is a step of
   if each(true, false) {
     tab.press("ctrl+z")
   } else {
-    tab.store(:local, "board", json.encode(before), is_heard: each(true, false))
+    another_tab_saves(tab, before, is_heard: each(true, false))
   }
 
   for _ in 0..3 { tab.key_repeat("right") }

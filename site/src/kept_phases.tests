@@ -1,15 +1,15 @@
 // Removing phases in an abandoned parcel's form.
 import clock { FakeClock }
-import json
 import test_tabs { BrowserTab, css }
 import ./rules/examples { day, phased_board }
-import ./testing/oak { edit_oak }
-import ./testing/visits { abandon_oak_on, open_on, read_all, stored_board }
+import ./testing/figures { read_all }
+import ./testing/steps { another_tab_saves, edit_parcel }
+import ./testing/visits { abandon_oak_on, open_on, stored_board }
 
 with Clock = FakeClock(), test_tabs
 
 fn save_without(tab: BrowserTab, phases: [Int]) {
-  edit_oak(tab, [])
+  edit_parcel(tab, "Oak")
   for number in reverse phases { tab.press_in("Remove phase {number}", "enter") }
   tab.click("Save")
 }
@@ -72,11 +72,11 @@ test "a refused form can be saved once it has a phase to give up" {
 
 test "the save is refused if another tab has abandoned the parcel, even unheard" {
   tab = open_on("2027-10-08", phased_board())
-  edit_oak(tab, [])
+  edit_parcel(tab, "Oak")
   for number in [3, 2] { tab.press_in("Remove phase {number}", "enter") }
   var board = phased_board()
   board.abandon(1, day("2027-10-08"), day("2027-10-08"))
-  tab.store(:local, "board", json.encode(board), is_heard: each(true, false))
+  another_tab_saves(tab, board, is_heard: each(true, false))
   tab.click("Save")
   expect read_all(tab, ".form-error") == refusal(1, 40) and stored_board(tab) == board
 }

@@ -3,8 +3,9 @@ import clock { FakeClock }
 import test_tabs { BrowserTab, css }
 import ./rules/examples { month }
 import ./rules/supply { Stock, Town }
+import ./testing/figures { read_all }
 import ./testing/old_saves { one_phase_board }
-import ./testing/visits { open_on, read_all, stored_board }
+import ./testing/visits { open_on, stored_board }
 
 with Clock = FakeClock(), test_tabs
 

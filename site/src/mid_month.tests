@@ -3,7 +3,8 @@
 import clock { FakeClock }
 import test_tabs { open_tab, wait }
 import ./rules/examples { two_towns }
-import ./testing/visits { open_on, read_all }
+import ./testing/figures { read_all }
+import ./testing/visits { open_on }
 
 with Clock = FakeClock(), test_tabs
 

@@ -2,9 +2,10 @@
 import clock { FakeClock }
 import test_tabs { BrowserTab, css, open_tab }
 import ./rules/examples { lengths, phased_board }
-import ./testing/oak { edit_oak, ready_months, spent_and_lost }
+import ./testing/figures { read_all, ready_months, spent_and_lost }
 import ./testing/old_saves { one_phase_board }
-import ./testing/visits { hold, open_oak, open_on, read_all, stored_board }
+import ./testing/steps { edit_parcel, hold }
+import ./testing/visits { open_oak, open_on, stored_board }
 
 with Clock = FakeClock(), test_tabs
 
@@ -117,7 +118,7 @@ test "the end of a phase or of a wait can be dragged, and the later phases follo
 test "a phase that another tab removes in the middle of its drag is let go" {
   (tab, other) = (open_oak("2027-01-08"), open_tab("/"))
   hold(tab, "#parcel-1 .stage:nth-child(9) .handle", 2)
-  edit_oak(other, [])
+  edit_parcel(other, "Oak")
   other.click("Remove phase 3")
   other.click("Save")
   tab.pointer_up()
@@ -127,7 +128,7 @@ test "a phase that another tab removes in the middle of its drag is let go" {
 test "the card goes when another tab gives its parcel a new phase" {
   (tab, other) = (open_oak("2027-01-08"), open_tab("/"))
   tab.click("Lengthen Phase 1")
-  edit_oak(other, [])
+  edit_parcel(other, "Oak")
   other.click("Add a phase")
   other.type("Phase 4 lots", "5")
   other.click("Save")

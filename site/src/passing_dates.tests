@@ -3,9 +3,10 @@ import clock { FakeClock }
 import test_tabs { BrowserTab, css }
 import ./rules/contract { Deposit }
 import ./rules/examples { day }
-import ./testing/oak { edit_oak, save_oak, show_oak, spent_and_lost }
+import ./testing/figures { read_all, spent_and_lost }
 import ./testing/old_saves { one_phase_board }
-import ./testing/visits { come_back_on, open_on, read_all }
+import ./testing/steps { change_parcel, edit_parcel, show_parcel }
+import ./testing/visits { come_back_on, open_on }
 
 with Clock = FakeClock(), test_tabs
 
@@ -20,7 +21,7 @@ fn turning(tab: BrowserTab) -> List<Text> {
 
 test "on its own day, a deposit is already nonrefundable, and isn't the next to turn" {
   var tab = open_on("2027-01-08", one_phase_board())
-  edit_oak(tab, [])
+  edit_parcel(tab, "Oak")
   tab.click("Add a deposit")
   tab.type("Deposit 3 ($)", "25000")
   tab.type("Deposit 3 due", "2027-02-10")
@@ -34,7 +35,7 @@ test "on its own day, a deposit is already nonrefundable, and isn't the next to 
   tab = come_back_on(tab, "2027-01-20")
   expect next_to_turn(tab) == ["$25k", "Oak, in 21 days"]
   expect turning(tab) == ["$100,000 Already nonrefundable", "$25,000 Turns nonrefundable"]
-  show_oak(tab)
+  show_parcel(tab, "Oak")
   expect spent_and_lost(tab)[1] == "$236,000"
 
   tab = come_back_on(tab, "2027-01-21")
@@ -52,7 +53,7 @@ test "wherever a deposit is shown, it's still ahead just while walking away woul
   board.put_parcel(oak)
   tab = open_on(today, board)
   (next, listed) = (next_to_turn(tab)[0], turning(tab))
-  show_oak(tab)
+  show_parcel(tab, "Oak")
   is_refundable = read_all(tab, ".exit dd")[3] == "$700"
   expect next == if is_refundable { "$700" } else { "None" }
   expect listed.has("$700 Turns nonrefundable") == is_refundable
@@ -67,7 +68,7 @@ fn closing_warnings(tab: BrowserTab) -> List<Text> { read_all(tab, ".kind-closin
 
 test "a closing deadline that has gone by is warned of, until it's no longer listed" {
   var tab = open_on("2027-01-08", one_phase_board())
-  save_oak(tab, [("Must close by", "2027-02-01")])
+  change_parcel(tab, "Oak", [("Must close by", "2027-02-01")])
   tab = come_back_on(tab, "2027-02-01")
   expect tab.count(css(".kind-closing")) == 1 and closing_warnings(tab).is_empty()
   for today in ["2027-02-02", "2027-02-28"] {

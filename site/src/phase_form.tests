@@ -3,11 +3,12 @@ import clock { FakeClock }
 import test_tabs { BrowserTab, css, open_tab }
 import ./rules/examples { lengths, month, phased_board, spreads }
 import ./rules/schedule { Schedule }
-import ./testing/oak {
-  available_in, edit_oak, gaps_shown, mistake, ready_months, save_oak, spent_and_lost, sums_asked,
+import ./testing/figures {
+  available_in, gaps_shown, read_all, ready_months, spent_and_lost, sums_asked,
 }
 import ./testing/old_saves { one_phase_board, saved_board }
-import ./testing/visits { open_on, read_all, stored_board }
+import ./testing/steps { change_parcel, edit_parcel, mistake, type_all }
+import ./testing/visits { open_on, stored_board }
 
 with Clock = FakeClock(), test_tabs
 
@@ -32,7 +33,9 @@ test "one save gives an old board's parcel three phases, and one Undo takes them
   as_one_phase: List<Text> = ["65 from May 2027 to May 2028", "5 from Dec 2029 to Dec 2029"]
   expect gaps_shown(tab) == as_one_phase
 
-  edit_oak(tab, [("Lots", "40"), ("Site work months", "6"), ("Site work cost", "1200000")])
+  edit_parcel(tab, "Oak", [
+    ("Lots", "40"), ("Site work months", "6"), ("Site work cost", "1200000"),
+  ])
   add_phase(tab, 2, ["3", "30", "4", "$800,000"])
   add_phase(tab, 3, ["2", "20", "5", "500000"])
   tab.click("Save")
@@ -60,11 +63,9 @@ test "one save gives an old board's parcel three phases, and one Undo takes them
 test "a new parcel can have phases" {
   tab = open_on("2027-01-08", one_phase_board())
   tab.click("Add parcel")
-  for (field, text) in [
+  type_all(tab, [
     ("Name", "Elm"), ("Lots", "7"), ("Land price ($)", "0"), ("Must close by", "2028-12-31"),
-  ] {
-    tab.type(field, text)
-  }
+  ])
 
   tab.click("Add a phase")
   expect tab.is_focused("Phase 2 wait") and tab.value("Phase 1 lots") == "7"
@@ -76,7 +77,7 @@ test "a new parcel can have phases" {
 
 test "the form takes eight phases but not a ninth, and keeps the first" {
   tab = open_on("2027-01-08", phased_board())
-  edit_oak(tab, [])
+  edit_parcel(tab, "Oak")
   for number in 4..=8 { add_phase(tab, number, ["120", "1", "120", "0"]) }
   expect tab.is_disabled("Add a phase")
   expect tab.is_visible("Remove phase 2") and not tab.is_visible("Remove phase 1")
@@ -94,7 +95,7 @@ test "a phase outside the limits is explained, and isn't saved" {
   )
 
   tab = open_on("2027-01-08", one_phase_board())
-  edit_oak(tab, [("Lots", "60,000")])
+  edit_parcel(tab, "Oak", [("Lots", "60,000")])
   add_phase(tab, 2, ["0", "40,000", "1", "0"])
   good = tab.value(field)
   tab.type(field, text)
@@ -107,7 +108,7 @@ test "a phase outside the limits is explained, and isn't saved" {
 
 test "a new length for a phase that has begun is a delay, unless it's called a mistake" {
   tab = open_on("2028-02-08", phased_board())
-  edit_oak(tab, [("Phase 2 months", "8")])
+  edit_parcel(tab, "Oak", [("Phase 2 months", "8")])
   expect spent_and_lost(tab)[1] == "$3,716,000"
   if each(true, false) {
     tab.click(mistake)
@@ -126,7 +127,7 @@ test "a new length for a phase that has begun is a delay, unless it's called a m
 
 test "removing a phase asks about the loss, and the next keeps its wait" {
   tab = open_on("2028-02-08", phased_board())
-  edit_oak(tab, [])
+  edit_parcel(tab, "Oak")
   tab.double_click("Remove phase 2")
   tab.click("Save")
   expect sums_asked(tab) == ["$3,716,000", "$3,616,000"]
@@ -140,7 +141,7 @@ test "a phase that moves up keeps its own spread, and has begun only if it had b
   board.delay(1, :end_of(:phase(2)), 2, month("2027-01"))
   (months, planned) = each(("7", 5), ("4", 4), ("9", 9))
   tab = open_on("2028-02-08", board)
-  edit_oak(tab, [("Phase 3 months", months)])
+  edit_parcel(tab, "Oak", [("Phase 3 months", months)])
   tab.click("Remove phase 2")
   tab.click("Save")
   tab.click("Save it")
@@ -149,7 +150,7 @@ test "a phase that moves up keeps its own spread, and has begun only if it had b
 
 test "a phase that's added in place of one that had begun is spread over its own months" {
   tab = open_on("2028-08-08", phased_board())
-  edit_oak(tab, [])
+  edit_parcel(tab, "Oak")
   tab.click("Remove phase 3")
   add_phase(tab, 3, ["2", "20", "10", "500000"])
   tab.click("Save")
@@ -158,7 +159,7 @@ test "a phase that's added in place of one that had begun is spread over its own
 
 test "a typed wait can correct the past" {
   tab = open_on("2028-02-08", phased_board())
-  save_oak(tab, [("Phase 2 wait", "0")])
+  change_parcel(tab, "Oak", [("Phase 2 wait", "0")])
   expect sums_asked(tab) == ["$3,716,000", "$4,116,000"]
   tab.click("Save it")
   expect ready_months(tab) == ["Sep 2027", "Jan 2028", "Aug 2028"]
@@ -166,8 +167,8 @@ test "a typed wait can correct the past" {
 
 test "what's typed for a phase stays with it when another tab removes the one before" {
   (tab, other) = (open_on("2027-01-08", phased_board()), open_tab("/"))
-  edit_oak(tab, [("Phase 3 lots", "25")])
-  edit_oak(other, [])
+  edit_parcel(tab, "Oak", [("Phase 3 lots", "25")])
+  edit_parcel(other, "Oak")
   other.click("Remove phase 2")
   other.click("Save")
 

@@ -2,7 +2,9 @@
 import clock { FakeClock }
 import test_tabs { BrowserTab, wait }
 import ../rules/examples { day, lengths, month, orchard, two_towns }
-import ../testing/visits { open_before_midnight, read_all, stored_board }
+import ../testing/figures { read_all }
+import ../testing/steps { edit_parcel }
+import ../testing/visits { open_before_midnight, stored_board }
 
 with Clock = FakeClock(), test_tabs
 
@@ -45,8 +47,7 @@ test "a count that's saved just after midnight is the new month's" {
 
 test "a length that's saved just after midnight is a delay to a stage that has begun meanwhile" {
   tab = open_before_midnight("2027-02-28", two_towns(first: orchard("2026-10")))
-  tab.click("Orchard")
-  tab.click("Edit")
+  edit_parcel(tab, "Orchard")
   tab.type("Permits months", "8")
   pass_midnight()
   tab.click("Save")

@@ -1,6 +1,8 @@
 import test_tabs { BoundingBox, css, wait }
 import ../rules/examples { two_towns }
-import ../testing/visits { hold, open_board, percent, read_all, ready, stored_board }
+import ../testing/figures { percent, read_all, ready }
+import ../testing/steps { hold }
+import ../testing/visits { open_board, stored_board }
 
 with test_tabs
 

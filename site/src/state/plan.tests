@@ -1,9 +1,9 @@
 import clock as device_clock { FakeClock }
-import json
 import test_tabs { BrowserTab, open_tab }
 import ../rules/examples { day, phased_board }
-import ../testing/oak { ready_months }
-import ../testing/visits { open_board, open_on, ready, stored_board }
+import ../testing/figures { ready, ready_months }
+import ../testing/steps { another_tab_saves, edit_parcel }
+import ../testing/visits { open_board, open_on, stored_board }
 
 with Clock = FakeClock(), test_tabs
 
@@ -38,7 +38,7 @@ fn extend_unheard(tab: BrowserTab) {
   var board = stored_board(tab), parcel = copy board.parcels[0]
   parcel.contract.close_by = day("2027-10-31")
   board.put_parcel(parcel)
-  tab.store(:local, "board", json.encode(board), is_heard: false)
+  another_tab_saves(tab, board, is_heard: false)
 }
 
 test "a move, or putting one back, keeps an extension that this tab hasn't heard of" {
@@ -56,8 +56,7 @@ test "a delay in the form keeps an extension that was entered while this tab was
   tab.hide()
   extend_unheard(tab)
   tab.show()
-  tab.click("Orchard")
-  tab.click("Edit")
+  edit_parcel(tab, "Orchard")
   tab.type("Permits months", "6")
   tab.click("Save")
   expect ready(tab, "Orchard") == "Feb 2028"

@@ -2,12 +2,12 @@
 // page on another day, its file needs `with Clock = FakeClock()`.
 import clock { FakeClock }
 import json
-import test_tabs { BrowserTab, css, open_blank_tab, open_tab, wait }
+import test_tabs { BrowserTab, open_blank_tab, open_tab, wait }
 import time
 import ../rules/board { Board }
 import ../rules/examples { phased_board, two_towns }
-import ./oak { show_oak }
 import ./old_saves { read_board }
+import ./steps { show_parcel }
 
 with Clock = FakeClock(), test_tabs
 
@@ -53,7 +53,7 @@ pub fn open_before_midnight(day: Str, board: Board) -> BrowserTab {
 // Opens the page with the details of Oak, in its three phases.
 pub fn open_oak(day: Str, window: (Int, Int) = roomy, has_touch: Bool = false) -> BrowserTab {
   tab = open_on(day, phased_board(), window: window, has_touch: has_touch)
-  show_oak(tab)
+  show_parcel(tab, "Oak")
   tab
 }
 
@@ -71,25 +71,3 @@ pub fn come_back_on(tab: BrowserTab, day: Str) -> BrowserTab {
 }
 
 pub fn stored_board(tab: BrowserTab) -> Board { read_board(tab.stored(:local, "board") else "") }
-
-pub fn read_all(tab: BrowserTab, selector: Str) -> List<Text> { tab.texts(css(selector)) }
-
-// A length in an element's style, such as its height, to the nearest tenth of a percent.
-pub fn percent(tab: BrowserTab, selector: Str, property: Str) -> Text {
-  style = tab.attribute(css(selector), "style") else ""
-  (_, some(rest)) = style.cut_text("{property}:") else panic("the style has no such property")
-  (rest.cut('%').0.trim().to_float() else panic("that isn't a percentage")).to_fixed(1)
-}
-
-// Presses on something and moves it by some of the board's 39 months, without letting go.
-pub fn hold(tab: BrowserTab, selector: Str, months: Int) {
-  (part, track) = (tab.bounding_box(css(selector)), tab.bounding_box(css(".ruler .track")))
-  tab.point_at(css(selector), part.width / 2.0, part.height / 2.0)
-  tab.pointer_down()
-  x = part.x + part.width / 2.0 - track.x + F64(months) * track.width / 39.0
-  tab.point_at(css(".ruler .track"), x, 5.0)
-}
-
-pub fn ready(tab: BrowserTab, name: Str) -> Text {
-  (tab.attribute("Move {name}", "aria-valuetext") else "").replace("Lots ready ", "")
-}

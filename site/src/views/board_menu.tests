@@ -2,8 +2,10 @@ import json
 import test_tabs { BrowserTab, css, open_tab }
 import ../rules/board { Board }
 import ../rules/examples { two_towns }
+import ../testing/figures { read_all, ready }
 import ../testing/old_saves { saved_board }
-import ../testing/visits { open_board, read_all, ready, stored_board }
+import ../testing/steps { show_parcel }
+import ../testing/visits { open_board, stored_board }
 
 with test_tabs
 
@@ -27,7 +29,7 @@ test "a file from before there were phases opens, with each parcel as one phase"
   tab.add_file("old.json", "application/json", saved_board)
   tab.type(css("input[type=file]"), "old.json")
   tab.reload()
-  tab.click(css("#parcel-1 .name"))
+  show_parcel(tab, "Oak")
   expect ready(tab, "Oak") == "Sep 2027" and read_all(tab, ".arrival") == ["+60"]
   expect read_all(tab, ".stage-row b") == ["1 mo", "3 mo", "4 mo", "1 mo", "6 mo"]
   expect read_all(tab, ".total dd") == ["$2,116,000"]

@@ -1,8 +1,9 @@
 import clock as device_clock { FakeClock }
 import test_tabs { css, wait }
 import ../rules/examples { oak_in_eight, phased_board }
-import ../testing/oak { ready_months, spent_and_lost }
-import ../testing/visits { hold, open_board, open_oak, open_on, percent, read_all, ready }
+import ../testing/figures { percent, read_all, ready, ready_months, spent_and_lost }
+import ../testing/steps { hold, show_parcel }
+import ../testing/visits { open_board, open_oak, open_on }
 
 with Clock = FakeClock(), test_tabs
 
@@ -65,7 +66,7 @@ test "the supply before a move is outlined until the move is kept" {
 test "putting back an abandonment keeps the delay that came before it" {
   tab = open_board()
   for _ in 0..2 { tab.press_in("Move Orchard", "right") }
-  tab.click(css("#parcel-1 .name"))
+  show_parcel(tab, "Orchard")
   tab.click("Abandon parcel")
 
   // The delay had already cost December's and January's 10 sales.
@@ -79,7 +80,7 @@ test "putting back an abandonment keeps the delay that came before it" {
 test "on a phone, a card for eight phases keeps its buttons in sight, and leaves room for the details" {
   tab = open_board(board: phased_board(oak: oak_in_eight(3)))
   tab.resize(390, 700)
-  tab.click(css("#parcel-1 .name"))
+  show_parcel(tab, "Oak")
   tab.click("Lengthen Phase 1")
   expect read_all(tab, ".impact dt").count(it => it.starts_with("Lots ready")) == 8
   button = tab.bounding_box("Put it back")

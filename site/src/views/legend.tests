@@ -1,5 +1,6 @@
 import test_tabs
-import ../testing/visits { open_board, read_all }
+import ../testing/figures { read_all }
+import ../testing/visits { open_board }
 
 with test_tabs
 

@@ -1,18 +1,14 @@
-import test_tabs { BrowserTab, css }
-import ../testing/visits { open_board, read_all, stored_board }
+import test_tabs
+import ../testing/figures { read_all }
+import ../testing/steps { edit_parcel }
+import ../testing/visits { open_board, stored_board }
 
 with test_tabs
 
-fn edit_meadow() -> BrowserTab {
-  tab = open_board()
-  tab.click(css("#parcel-2 .name"))
-  tab.click("Edit")
-  tab
-}
-
 test "every money field takes a leading dollar sign" {
   text = each("$800,000", "$800000", " $ 800,000 ", "800,000")
-  tab = edit_meadow()
+  tab = open_board()
+  edit_parcel(tab, "Meadow")
   for field in ["Permits cost", "Site work cost", "Land price ($)", "Deposit 1 ($)"] {
     tab.type(field, text)
     expect tab.value(field) == text
@@ -36,14 +32,16 @@ test "a dollar sign lets nothing else through" {
     ("Permits months", "$5", "Enter a whole number."),
   )
 
-  tab = edit_meadow()
+  tab = open_board()
+  edit_parcel(tab, "Meadow")
   tab.type(field, text)
   tab.click("Save")
   expect read_all(tab, ".field-error") == [message] and tab.is_disabled("Undo")
 }
 
 test "an amount can be typed a key at a time" {
-  tab = edit_meadow()
+  tab = open_board()
+  edit_parcel(tab, "Meadow")
   tab.type("Permits cost", "")
   for key in "$1,250".chars { tab.press("{key}") }
   expect tab.value("Permits cost") == "$1,250"

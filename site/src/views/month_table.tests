@@ -1,8 +1,9 @@
 import clock as device_clock { FakeClock }
 import test_tabs { css }
 import ../rules/examples { phased_board }
-import ../testing/oak { add_birch }
-import ../testing/visits { open_board, open_on, read_all }
+import ../testing/figures { read_all }
+import ../testing/steps { add_birch }
+import ../testing/visits { open_board, open_on }
 
 with Clock = FakeClock(), test_tabs
 

@@ -1,7 +1,8 @@
 import test_tabs
 import ../rules/examples { day, month, orchard, two_towns }
 import ../rules/supply { Town }
-import ../testing/visits { open_board, read_all }
+import ../testing/figures { read_all }
+import ../testing/visits { open_board }
 
 with test_tabs
 

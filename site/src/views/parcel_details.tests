@@ -1,6 +1,7 @@
 import test_tabs { css, wait }
 import ../rules/examples { day, orchard, two_towns }
-import ../testing/visits { open_board, percent, read_all, ready }
+import ../testing/figures { percent, read_all, ready }
+import ../testing/visits { open_board }
 
 with test_tabs
 

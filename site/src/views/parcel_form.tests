@@ -1,15 +1,13 @@
 import clock as device_clock { FakeClock }
-import test_tabs { BrowserTab, css, open_tab }
+import test_tabs { css, open_tab }
 import ../rules/examples { day, phased_board, two_towns }
-import ../testing/oak { add_birch, save_oak, spent_and_lost }
-import ../testing/visits { open_board, open_on, read_all, ready, stored_board }
+import ../testing/figures { read_all, ready, spent_and_lost }
+import ../testing/steps {
+  add_birch, change_parcel, delete_parcel, delete_town, edit_parcel, type_all,
+}
+import ../testing/visits { open_board, open_on, stored_board }
 
 with Clock = FakeClock(), test_tabs
-
-fn open_form(tab: BrowserTab) {
-  tab.click(css("#parcel-1 .name"))
-  tab.click("Edit")
-}
 
 test "a new parcel supplies its town, and its deposit is counted" {
   tab = open_board()
@@ -44,7 +42,7 @@ test "a mistake is explained, and isn't saved" {
   )
 
   tab = open_board()
-  open_form(tab)
+  edit_parcel(tab, "Orchard")
   tab.type(field, text)
   tab.click("Save")
   expect tab.has_text(css("dialog"), message)
@@ -58,7 +56,7 @@ test "an extension from the seller cures a late closing" {
   tab = open_board()
   for _ in 0..2 { tab.press_in("Move Orchard", "right") }
   expect tab.is_visible("Closes 1 month late")
-  open_form(tab)
+  edit_parcel(tab, "Orchard")
   tab.type("Must close by", "2027-10-31")
   tab.click("Save")
   expect not tab.is_visible("Closes 1 month late")
@@ -67,24 +65,22 @@ test "an extension from the seller cures a late closing" {
 
 test "a double click removes one deposit" {
   tab = open_board()
-  open_form(tab)
+  edit_parcel(tab, "Orchard")
   tab.double_click("Remove deposit 1")
   expect tab.value("Deposit 1 ($)") == "100000"
 }
 
 test "a deleted parcel loses nothing, unlike an abandoned one" {
   tab = open_board()
-  open_form(tab)
-  tab.click("Delete parcel")
+  delete_parcel(tab, "Orchard")
   expect read_all(tab, ".parcel .name") == ["Meadow"]
   expect read_all(tab, ".overview .value")[3] == "$0"
 }
 
 test "the form stays open if another tab has deleted its town, and saves to no other" {
   (tab, other) = (open_board(), open_tab("/"))
-  open_form(tab)
-  other.click("Edit Alder")
-  other.click("Delete town")
+  edit_parcel(tab, "Orchard")
+  delete_town(other, "Alder")
   tab.click("Save")
   tab.type("Town", "Birch")
   tab.click("Save")
@@ -95,14 +91,11 @@ test "the form stays open if another tab has deleted its town, and saves to no o
 test "a new parcel can go to another town if its own is deleted" {
   (tab, other) = (open_board(), open_tab("/"))
   tab.click("Add parcel")
-  for (field, text) in [
+  type_all(tab, [
     ("Name", "Elm"), ("Lots", "7"), ("Land price ($)", "0"), ("Must close by", "2028-12-31"),
-  ] {
-    tab.type(field, text)
-  }
+  ])
 
-  other.click("Edit Alder")
-  other.click("Delete town")
+  delete_town(other, "Alder")
   tab.click("Save")
   tab.type("Town", "Birch")
   tab.click("Save")
@@ -111,7 +104,7 @@ test "a new parcel can go to another town if its own is deleted" {
 
 test "saving a form keeps a delay that another tab made meanwhile" {
   (tab, other) = (open_board(), open_tab("/"))
-  open_form(tab)
+  edit_parcel(tab, "Orchard")
   tab.type("Lots", "45")
   other.press_in("Move Orchard", "right")
 
@@ -125,7 +118,7 @@ test "saving a form keeps a delay that another tab made meanwhile" {
 test "a new start or a new stage length leaves the contract's dates where they were" {
   (field, text) = each(("Offer starts", "2027-02"), ("Permits months", "6"))
   tab = open_board()
-  open_form(tab)
+  edit_parcel(tab, "Orchard")
   tab.type(field, text)
   tab.click("Save")
 
@@ -138,9 +131,9 @@ test "a new start or a new stage length leaves the contract's dates where they w
 
 test "saving a delay keeps an extension that another tab entered meanwhile" {
   (tab, other) = (open_board(), open_tab("/"))
-  open_form(tab)
+  edit_parcel(tab, "Orchard")
   tab.type("Permits months", "6")
-  open_form(other)
+  edit_parcel(other, "Orchard")
   other.type("Must close by", "2027-10-31")
   other.click("Save")
 
@@ -176,7 +169,7 @@ test "a parcel that's moved to another town takes its lots there, unasked, in on
   add_birch(tab)
   with_birch = stored_board(tab)
   expect read_all(tab, "[aria-label=Birch] .badge") == ["Runs out Apr 2028"]
-  save_oak(tab, [("Town", "Birch")])
+  change_parcel(tab, "Oak", [("Town", "Birch")])
   expect not tab.is_visible(css("dialog")) and spent_and_lost(tab)[1] == "$236,000"
   expect read_all(tab, ".town .badge") == ["Runs out May 2027", "Covered to Dec 2029"]
   for (name, count) in [("Sep 2027", 54), ("Apr 2028", 70), ("Nov 2028", 76)] {

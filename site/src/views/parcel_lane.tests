@@ -1,6 +1,7 @@
 import test_tabs { BoundingBox, css }
 import ../rules/examples { day, month, oak_in_eight, phased_board, phased_oak }
-import ../testing/visits { open_board, percent, read_all, ready }
+import ../testing/figures { percent, read_all, ready }
+import ../testing/visits { open_board }
 
 with test_tabs
 

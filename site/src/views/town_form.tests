@@ -1,7 +1,9 @@
 import test_tabs
 import ../rules/examples { month, two_towns }
 import ../rules/supply { Town }
-import ../testing/visits { open_board, read_all }
+import ../testing/figures { read_all }
+import ../testing/steps { delete_town }
+import ../testing/visits { open_board }
 
 with test_tabs
 
@@ -33,8 +35,7 @@ test "a new pace applies from this month, and not from an old count" {
 
 test "a deleted town comes back with its parcels at Undo" {
   tab = open_board()
-  tab.click("Edit Alder")
-  tab.click("Delete town")
+  delete_town(tab, "Alder")
   expect read_all(tab, ".town h2, .parcel .name") == ["Birch"]
   tab.click("Undo")
   expect read_all(tab, ".town h2, .parcel .name") == ["Alder", "Orchard", "Meadow", "Birch"]

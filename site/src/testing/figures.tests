@@ -1,34 +1,22 @@
-// The steps that the tests of Oak share.
+// What the page tests read back from the page.
 import clock { FakeClock }
 import test_tabs { BrowserTab, css }
 import time
 import ../rules/calendar { month_of, month_text }
-import ./visits { percent, read_all, ready }
 
 with Clock = FakeClock(), test_tabs
 
-pub const mistake = "The old length was a mistake"
+pub fn read_all(tab: BrowserTab, selector: Str) -> List<Text> { tab.texts(css(selector)) }
 
-pub fn show_oak(tab: BrowserTab) { tab.click(css("#parcel-1 .name")) }
-
-// Opens Oak's form and types in it, without saving.
-pub fn edit_oak(tab: BrowserTab, changes: [(Str, Str)]) {
-  show_oak(tab)
-  tab.click("Edit")
-  for (field, text) in changes { tab.type(field, text) }
+// A length in an element's style, such as its height, to the nearest tenth of a percent.
+pub fn percent(tab: BrowserTab, selector: Str, property: Str) -> Text {
+  style = tab.attribute(css(selector), "style") else ""
+  (_, some(rest)) = style.cut_text("{property}:") else panic("the style has no such property")
+  (rest.cut('%').0.trim().to_float() else panic("that isn't a percentage")).to_fixed(1)
 }
 
-pub fn save_oak(tab: BrowserTab, changes: [(Str, Str)]) {
-  edit_oak(tab, changes)
-  tab.click("Save")
-}
-
-pub fn add_birch(tab: BrowserTab) {
-  tab.click("Add town")
-  tab.type("Name", "Birch")
-  tab.type("Finished lots", "30")
-  tab.type("Homes sold a month", "2")
-  tab.click("Save")
+pub fn ready(tab: BrowserTab, name: Str) -> Text {
+  (tab.attribute("Move {name}", "aria-valuetext") else "").replace("Lots ready ", "")
 }
 
 // The sums that the page is asking about, which are none if it isn't asking.
