@@ -3,7 +3,7 @@ import clock { FakeClock }
 import test_tabs { BrowserTab }
 import ./rules/examples { month }
 import ./rules/supply { outlook }
-import ./testing/figures { available_in, read_all, ready_months, sums_asked }
+import ./testing/figures { available_in, overview, read_all, ready_months, sums_asked }
 import ./testing/steps { change_parcel, show_parcel }
 import ./testing/visits { abandon_oak_on, come_back_on, open_oak, stored_board }
 
@@ -25,14 +25,14 @@ test "the loss and the lots kept follow the phases" {
 
   tab = open_oak(today)
   expect loss(tab) == if kept is some(line) { [lost, line] } else { [lost] }
-  expect read_all(tab, ".overview .value")[2] == committed
+  expect overview(tab).committed == committed
 }
 
 test "a parcel is open until its last phase ends" {
   (today, committed) = each(("2028-10-31", "$4.52M"), ("2028-11-01", "$0"))
   tab = open_oak(today)
   expect tab.is_visible("Abandon parcel") == (today == "2028-10-31")
-  expect read_all(tab, ".overview .value")[2] == committed
+  expect overview(tab).committed == committed
 }
 
 test "abandoning keeps the finished phase, and restoring takes the work never to have stopped" {

@@ -3,7 +3,9 @@ import clock { FakeClock }
 import test_tabs { css, open_tab, wait }
 import ./rules/examples { day }
 import ./rules/supply { Town }
-import ./testing/figures { read_all, spent_and_lost, sums_asked }
+import ./testing/figures {
+  exit_shown, length_shown, lost_shown, overview, spent_and_lost, sums_asked,
+}
 import ./testing/old_saves { one_phase_board }
 import ./testing/steps { change_parcel, delete_town, edit_parcel, mistake, show_parcel }
 import ./testing/visits { come_back_on, open_on, stored_board }
@@ -17,13 +19,13 @@ test "a slip in an abandoned parcel's form doesn't change its loss unasked" {
   tab.click("Abandon parcel")
   tab = come_back_on(tab, "2027-02-08")
   change_parcel(tab, "Oak", [("Name", "Old Oak")])
-  expect not tab.is_visible(css("dialog")) and spent_and_lost(tab)[1] == "$136,000"
+  expect not tab.is_visible(css("dialog")) and lost_shown(tab) == "$136,000"
   change_parcel(tab, "Old Oak", [("Offer starts", "2026-01")])
-  expect spent_and_lost(tab)[1] == "$136,000"
+  expect lost_shown(tab) == "$136,000"
   expect sums_asked(tab) == ["$136,000", "$2,716,000"]
   tab.click("Keep editing")
   tab.click("Cancel")
-  expect read_all(tab, ".overview .value")[3] == "$136k"
+  expect overview(tab).lost == "$136k"
 }
 
 // Most of these change the loss on some days and not on others.
@@ -79,9 +81,9 @@ test "a no leaves the form as it was typed, and a yes is one step for Undo" {
   tab.click("Save")
   expect sums_asked(tab) == ["$136,000", "$106,000"]
   tab.click("Save it")
-  expect spent_and_lost(tab) == ["$56,000", "$106,000"]
+  expect spent_and_lost(tab) == ("$56,000", "$106,000")
   tab.click("Undo")
-  expect spent_and_lost(tab)[0] == "$86,000" and read_all(tab, ".stage-row b")[2] == "4 mo"
+  expect exit_shown(tab).spent == "$86,000" and length_shown(tab, "Permits") == "4 mo"
   expect tab.is_disabled("Undo")
 }
 
@@ -119,7 +121,7 @@ test "if a deposit turns while the question is open, a yes brings the new sums" 
   tab.click("Save it")
   expect sums_asked(tab) == ["$236,000", "$251,000"] and stored_board(tab) == one_phase_board()
   tab.click("Save it")
-  expect spent_and_lost(tab)[1] == "$251,000"
+  expect lost_shown(tab) == "$251,000"
 }
 
 test "an extension that another tab enters during the question, or after a no, is kept" {
@@ -138,7 +140,7 @@ test "an extension that another tab enters during the question, or after a no, i
   tab.click("Save")
   tab.click("Save")
   tab.click("Save it")
-  expect spent_and_lost(other)[1] == "$151,000"
+  expect lost_shown(other) == "$151,000"
   expect stored_board(tab).parcels[0].contract.close_by == day("2027-10-31")
 }
 

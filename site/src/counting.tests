@@ -2,7 +2,7 @@
 import clock { FakeClock }
 import test_tabs { BrowserTab, css, open_tab, wait }
 import ./rules/board { Board }
-import ./testing/figures { read_all }
+import ./testing/figures { overview, read_all }
 import ./testing/old_saves { november_board, read_board }
 import ./testing/steps { change_parcel, show_parcel, type_all }
 import ./testing/visits { come_back_on, open_on }
@@ -36,14 +36,12 @@ fn by_month(tab: BrowserTab, figure: Figure) -> List<Int> {
 
 fn available(tab: BrowserTab) -> List<Int> { by_month(tab, :available)[..5] }
 
-fn runs_out(tab: BrowserTab) -> Text { read_all(tab, ".overview .value")[0] }
-
 test "a late parcel's lots are sold once, though its town was renamed" {
   tab = open_on("2027-01-08", read_board(november_board))
   save_alder(tab, [("Name", "Alder Creek")])
   set_site_work(tab, 10)
   expect read_all(tab, ".town h2") == ["Alder Creek"]
-  expect available(tab) == [10, 5, 0, 0, 60] and runs_out(tab) == "Mar 2027"
+  expect available(tab) == [10, 5, 0, 0, 60] and overview(tab).runs_out == "Mar 2027"
   expect by_month(tab, :sold).sum() == 70
 }
 
@@ -54,7 +52,7 @@ test "a new pace and a late parcel give the same projection in either order" {
   set_site_work(tab, 10)
   if not is_pace_first { set_pace(tab, 4) }
   expect read_all(tab, ".town-facts") == ["10 lots · sells 4 a month"]
-  expect available(tab) == [10, 6, 2, 0, 60] and runs_out(tab) == "Mar 2027"
+  expect available(tab) == [10, 6, 2, 0, 60] and overview(tab).runs_out == "Mar 2027"
 }
 
 test "each month keeps the pace that it had, after a reload and in a file" {
@@ -64,14 +62,14 @@ test "each month keeps the pace that it had, after a reload and in a file" {
   set_pace(tab, 4)
   tab = come_back_on(tab, "2027-02-08")
   set_site_work(tab, 10)
-  expect available(tab) == [8, 4, 0, 60, 56] and runs_out(tab) == "Apr 2027"
+  expect available(tab) == [8, 4, 0, 60, 56] and overview(tab).runs_out == "Apr 2027"
   tab.reload()
-  expect available(tab) == [8, 4, 0, 60, 56] and runs_out(tab) == "Apr 2027"
+  expect available(tab) == [8, 4, 0, 60, 56] and overview(tab).runs_out == "Apr 2027"
 
   tab.click("More")
   tab.click("Save to a file")
   other = open_elsewhere(tab.downloads()[0].body)
-  expect available(other) == [8, 4, 0, 60, 56] and runs_out(other) == "Apr 2027"
+  expect available(other) == [8, 4, 0, 60, 56] and overview(other).runs_out == "Apr 2027"
 }
 
 // Opens a file in a browser that has no board.
@@ -87,7 +85,7 @@ test "an early parcel's lots arrive, though its town was saved" {
   set_site_work(tab, 10)
   save_alder(tab)
   set_site_work(tab, 5)
-  expect available(tab) == [70, 65, 60, 55, 50] and runs_out(tab) == "Mar 2028"
+  expect available(tab) == [70, 65, 60, 55, 50] and overview(tab).runs_out == "Mar 2028"
 }
 
 test "a restored parcel's lots arrive, though its town was saved" {
@@ -109,7 +107,7 @@ test "a different number is this month's count, and stands" {
   tab.click("Save")
   expect available(tab) == [8, 3, 0, 0, 0]
   set_site_work(tab, 10)
-  expect available(tab) == [8, 3, 0, 0, 60] and runs_out(tab) == "Feb 2027"
+  expect available(tab) == [8, 3, 0, 0, 60] and overview(tab).runs_out == "Feb 2027"
 }
 
 test "a board that the first version saved has the same figures, from the browser or a file" {

@@ -4,7 +4,7 @@ import test_tabs { BrowserTab, css, open_tab }
 import ./rules/board { Board }
 import ./rules/examples { phased_board }
 import ./rules/supply { Town }
-import ./testing/figures { read_all, spent_and_lost }
+import ./testing/figures { exit_heading, lost_shown, read_all }
 import ./testing/steps {
   another_tab_saves, change_parcel, delete_parcel, delete_town, edit_parcel, show_parcel,
 }
@@ -32,8 +32,8 @@ test "a deleted parcel's form doesn't reopen the deal, and saves once the parcel
   other.click("Undo")
   tab.click("Save")
   expect not tab.is_visible(css("dialog")) and read_all(tab, ".details h2") == ["Old Oak"]
-  expect read_all(tab, ".details h3")[0] == "Abandoned on Jan 19, 2027"
-  expect spent_and_lost(tab)[1] == "$136,000"
+  expect exit_heading(tab) == "Abandoned on Jan 19, 2027"
+  expect lost_shown(tab) == "$136,000"
 }
 
 test "an untouched form doesn't bring back a delayed parcel, or one whose town was deleted" {

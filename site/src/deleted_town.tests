@@ -1,12 +1,11 @@
 // Saving a parcel's form when another tab has deleted the town that's chosen in it.
 import clock { FakeClock }
 import test_tabs { BrowserTab, css, wait }
-import ./field_reasons { reason_under }
 import ./rules/board { Board }
 import ./rules/examples { day, month, phased_board, phased_oak }
 import ./rules/parcel { Parcel }
 import ./rules/supply { Town }
-import ./testing/figures { read_all, ready, spent_and_lost }
+import ./testing/figures { lost_shown, read_all, ready, reason_under }
 import ./testing/steps { add_birch, another_tab_saves, change_parcel, edit_parcel, type_all }
 import ./testing/visits { open_on, stored_board }
 
@@ -55,7 +54,7 @@ test "nor is a change to a parcel that was being moved there" {
   tab.click("Save")
   expect not tab.is_visible(css("dialog"))
   expect read_all(tab, ".town h2, .parcel .name") == ["Alder", "Old Oak"]
-  expect spent_and_lost(tab)[1] == "$236,000"
+  expect lost_shown(tab) == "$236,000"
 }
 
 test "Enter in a field is refused for a deleted town as Save is, and then saves to another" {

@@ -3,26 +3,34 @@ import clock { FakeClock }
 import test_tabs { BrowserTab, css, open_tab, wait }
 import ./rules/calendar { day_text, month_of, month_text }
 import ./rules/examples { day, month, orchard, phased_board, phased_oak }
-import ./testing/figures { available_in, read_all }
+import ./testing/figures {
+  ExitShown, available_in, exit_heading, exit_shown, lost_shown, overview, read_all,
+}
 import ./testing/steps { another_tab_saves, show_parcel }
 import ./testing/visits { come_back_on, open_before_midnight, open_oak, open_on, stored_board }
 
 with Clock = FakeClock(), test_tabs
 
 const field = "Walked away on"
-const january_19: List<Text> = ["$50,000", "$86,000", "$136,000", "$100,000"]
-const january_20: List<Text> = ["$150,000", "$86,000", "$236,000", "$0"]
+
+const january_19 = ExitShown {
+  deposits: "$50,000",
+  spent: "$86,000",
+  lost: "$136,000",
+  refunded: "$100,000",
+}
+
+const january_20 = ExitShown {
+  deposits: "$150,000",
+  spent: "$86,000",
+  lost: "$236,000",
+  refunded: "$0",
+}
 
 fn abandon_as_of(tab: BrowserTab, entered: Str) {
   tab.type(field, entered)
   tab.click("Abandon parcel")
 }
-
-fn heading(tab: BrowserTab) -> Text { read_all(tab, ".details h3")[0] }
-
-fn figures(tab: BrowserTab) -> List<Text> { read_all(tab, ".details .exit dd") }
-
-fn committed_and_lost(tab: BrowserTab) -> List<Text> { read_all(tab, ".overview .value")[2..] }
 
 fn reason(tab: BrowserTab) -> Text { read_all(tab, ".walked-away small").join("") }
 
@@ -32,30 +40,31 @@ fn is_untouched(tab: BrowserTab) -> Bool {
 
 test "a deposit that was got back isn't lost, then or later" {
   var tab = open_oak("2027-01-22")
-  expect tab.value(field) == "2027-01-22" and heading(tab) == "If you walk away today"
-  expect figures(tab) == january_20
+  expect tab.value(field) == "2027-01-22" and exit_heading(tab) == "If you walk away today"
+  expect exit_shown(tab) == january_20
   tab.type(field, "2027-01-19")
-  expect heading(tab) == "If you walked away on Jan 19, 2027" and figures(tab) == january_19
-  expect committed_and_lost(tab) == ["$236k", "$0"] and is_untouched(tab)
+  expect exit_heading(tab) == "If you walked away on Jan 19, 2027" and exit_shown(tab) == january_19
+  expect overview(tab).committed == "$236k" and overview(tab).lost == "$0" and is_untouched(tab)
   tab.click("Abandon parcel")
-  expect heading(tab) == "Abandoned on Jan 19, 2027" and figures(tab) == january_19
-  expect committed_and_lost(tab) == ["$0", "$136k"] and read_all(tab, ".impact dd") == january_19
+  expect exit_heading(tab) == "Abandoned on Jan 19, 2027" and exit_shown(tab) == january_19
+  expect overview(tab).committed == "$0" and overview(tab).lost == "$136k"
+  expect exit_shown(tab, within: ".impact") == january_19
   expect read_all(tab, ".impact li") == ["Alder loses 90 sales, Sep 2027 to Feb 2029"]
   tab = come_back_on(tab, "2027-03-08")
   show_parcel(tab, "Oak")
-  expect heading(tab) == "Abandoned on Jan 19, 2027" and figures(tab) == january_19
+  expect exit_heading(tab) == "Abandoned on Jan 19, 2027" and exit_shown(tab) == january_19
 }
 
 test "entering a day changes nothing, and closing the details forgets it" {
   tab = open_oak("2027-01-22")
   tab.type(field, "2027-01-20")
-  expect heading(tab) == "If you walked away on Jan 20, 2027" and figures(tab) == january_20
+  expect exit_heading(tab) == "If you walked away on Jan 20, 2027" and exit_shown(tab) == january_20
   tab.type(field, "2026-05-31")
-  expect figures(tab) == ["$0", "$0", "$0", "$0"]
+  expect exit_shown(tab) == ExitShown { deposits: "$0", spent: "$0", lost: "$0", refunded: "$0" }
   tab.press_in(field, "enter")
   tab.click("Close details")
   show_parcel(tab, "Oak")
-  expect tab.value(field) == "2027-01-22" and figures(tab) == january_20 and is_untouched(tab)
+  expect tab.value(field) == "2027-01-22" and exit_shown(tab) == january_20 and is_untouched(tab)
 }
 
 test "the day goes back to today when the details show another parcel" {
@@ -72,12 +81,14 @@ test "the day goes back to today when the details show another parcel" {
 
 test "land that was never bought isn't lost" {
   tab = open_oak("2027-03-03")
-  expect figures(tab)[2] == "$2,116,000"
+  expect lost_shown(tab) == "$2,116,000"
   tab.type(field, "2027-03-01")
-  expect heading(tab) == "If you walked away on Mar 1, 2027" and figures(tab)[2] == "$2,116,000"
+  expect exit_heading(tab) == "If you walked away on Mar 1, 2027"
+    and lost_shown(tab) == "$2,116,000"
   abandon_as_of(tab, "2027-02-28")
-  expect heading(tab) == "Abandoned on Feb 28, 2027"
-  expect figures(tab) == ["$150,000", "$106,000", "$256,000", "$0"]
+  expect exit_heading(tab) == "Abandoned on Feb 28, 2027"
+  expect exit_shown(tab)
+    == ExitShown { deposits: "$150,000", spent: "$106,000", lost: "$256,000", refunded: "$0" }
 }
 
 test "a day that can't be taken is refused with a reason, until it's mended" {
@@ -93,11 +104,11 @@ test "a day that can't be taken is refused with a reason, until it's mended" {
   abandon_as_of(tab, entered)
   expect reason(tab) == why and tab.attribute(field, "aria-invalid") == "true"
   expect tab.value(field) == entered and is_untouched(tab)
-  expect heading(tab) == "If you walk away today" and figures(tab) == january_20
+  expect exit_heading(tab) == "If you walk away today" and exit_shown(tab) == january_20
   tab.type(field, "2000-01-01")
   expect reason(tab) == "" and tab.attribute(field, "aria-invalid") == "false"
   tab.click("Abandon parcel")
-  expect heading(tab) == "Abandoned on Jan 1, 2000"
+  expect exit_heading(tab) == "Abandoned on Jan 1, 2000"
 }
 
 test "a half-typed date is refused, and can be finished" {
@@ -108,7 +119,7 @@ test "a half-typed date is refused, and can be finished" {
   tab.focus(field)
   for key in ["0", "1", "1", "9"] { tab.press(key) }
   tab.click("Abandon parcel")
-  expect heading(tab) == "Abandoned on Jan 19, 2027"
+  expect exit_heading(tab) == "Abandoned on Jan 19, 2027"
 }
 
 test "Put it back, Restore and Undo reopen the parcel, with today in the field" {
@@ -117,10 +128,10 @@ test "Put it back, Restore and Undo reopen the parcel, with today in the field" 
   tab.click("Put it back")
   expect stored_board(tab) == phased_board() and tab.value(field) == "2027-01-22"
   tab.click("Abandon parcel")
-  expect heading(tab) == "Abandoned on Jan 22, 2027" and figures(tab) == january_20
+  expect exit_heading(tab) == "Abandoned on Jan 22, 2027" and exit_shown(tab) == january_20
   tab.click("Restore")
   abandon_as_of(tab, "2027-01-19")
-  expect heading(tab) == "Abandoned on Jan 19, 2027" and figures(tab) == january_19
+  expect exit_heading(tab) == "Abandoned on Jan 19, 2027" and exit_shown(tab) == january_19
   tab.click("Undo")
   expect stored_board(tab) == phased_board() and tab.value(field) == "2027-01-22"
 }
@@ -132,7 +143,7 @@ test "left alone, the field means the day on which the button is pressed" {
   wait(pause)
   expect tab.value(field) == shown
   tab.click("Abandon parcel")
-  expect heading(tab) == "Abandoned on Jan 20, 2027" and figures(tab) == january_20
+  expect exit_heading(tab) == "Abandoned on Jan 20, 2027" and exit_shown(tab) == january_20
 }
 
 test "a day that was entered stays after midnight, even if it was today" {
@@ -141,14 +152,15 @@ test "a day that was entered stays after midnight, even if it was today" {
   for entered in ["2027-01-18", "2027-01-19"] { tab.type(field, entered) }
   wait(each(45s, 2m))
   tab.click("Abandon parcel")
-  expect heading(tab) == "Abandoned on Jan 19, 2027" and figures(tab) == january_19
+  expect exit_heading(tab) == "Abandoned on Jan 19, 2027" and exit_shown(tab) == january_19
 }
 
 test "an earlier day keeps the phase that was finished by then" {
   tab = open_oak("2028-02-08")
-  expect figures(tab)[2] == "$3,716,000"
+  expect lost_shown(tab) == "$3,716,000"
   abandon_as_of(tab, "2027-12-20")
-  expect figures(tab)[2..4] == ["$3,316,000", "Of this, $2,140,444 went into the 40 lots you keep."]
+  expect lost_shown(tab) == "$3,316,000"
+  expect exit_shown(tab).kept == "Of this, $2,140,444 went into the 40 lots you keep."
   expect available_in(tab, "Feb 2028") == 15
   expect read_all(tab, ".impact li") == ["Alder loses 50 sales, May 2028 to Feb 2029"]
 }
@@ -206,7 +218,7 @@ test "each tab has its own day, and the first to abandon the parcel sets it" {
   show_parcel(second, "Oak")
   expect second.value(field) == "2027-01-22"
   abandon_as_of(second, "2027-01-19")
-  expect heading(first) == "Abandoned on Jan 19, 2027" and figures(first) == january_19
+  expect exit_heading(first) == "Abandoned on Jan 19, 2027" and exit_shown(first) == january_19
   second.click("Restore")
   expect first.value(field) == "2027-01-22"
 }
@@ -220,7 +232,7 @@ test "if a restored parcel's old day is now refused, Put it back still brings it
   abandon_as_of(tab, "2027-01-18")
   expect reason(tab) == finished_since(1, "Sep 1, 2027")
   tab.click("Put it back")
-  expect heading(tab) == "Abandoned on Jan 19, 2027" and figures(tab) == january_19
+  expect exit_heading(tab) == "Abandoned on Jan 19, 2027" and exit_shown(tab) == january_19
 }
 
 test "keys in the field leave the board alone" {

@@ -3,7 +3,7 @@ import clock { FakeClock }
 import test_tabs { BoundingBox, BrowserTab, css, wait }
 import ./rules/examples { day, phased_board, phased_oak }
 import ./rules/schedule { Stage }
-import ./testing/figures { read_all, ready }
+import ./testing/figures { is_near, read_all, ready, reason_under }
 import ./testing/steps { another_tab_saves, edit_parcel }
 import ./testing/visits { desktop, open_on, phone, stored_board }
 
@@ -20,8 +20,6 @@ fn controls(tab: BrowserTab) -> List<BoundingBox> {
   tab.bounding_boxes(css("dialog input, dialog select, dialog [aria-label^=Remove]"))
 }
 
-fn is_near(a: F64, b: F64) -> Bool { (a - b).abs() < 0.5 }
-
 // Whether each control has the column and the size that it had, and the same others in its row.
 fn keeps_layout(tab: BrowserTab, before: [BoundingBox]) -> Bool {
   after = controls(tab)
@@ -36,18 +34,6 @@ fn keeps_layout(tab: BrowserTab, before: [BoundingBox]) -> Bool {
   }
 
   true
-}
-
-// The reason that starts at a field's left edge, just below it, and is no wider.
-pub fn reason_under(tab: BrowserTab, field: Str) -> Text? {
-  box = tab.bounding_box(field)
-  at = try tab.bounding_boxes(css(".field-error")).find_where(
-    it => is_near(it.x, box.x)
-      and 0.0 <= it.y - (box.y + box.height) <= 8.0
-      and it.width < box.width + 0.5
-  )
-
-  read_all(tab, ".field-error")[at]
 }
 
 test "a new parcel's missing lots and deadline are blamed, and not its price" {

@@ -67,7 +67,8 @@ test "a refused form can be saved once it has a phase to give up" {
   tab.type("Phase 2 lots", "1")
   tab.type("Phase 2 wait", "3")
   tab.click("Save")
-  expect not tab.is_visible(css("dialog")) and alder(tab)[0] == "35 lots · sells 5 a month"
+  expect not tab.is_visible(css("dialog"))
+    and read_all(tab, ".town-facts") == ["35 lots · sells 5 a month"]
 }
 
 test "the save is refused if another tab has abandoned the parcel, even unheard" {

@@ -2,7 +2,7 @@
 import clock { FakeClock }
 import test_tabs { BrowserTab, css, open_tab }
 import ./rules/examples { lengths, phased_board }
-import ./testing/figures { read_all, ready_months, spent_and_lost }
+import ./testing/figures { card_rows, lost_shown, read_all, ready_months }
 import ./testing/old_saves { one_phase_board }
 import ./testing/steps { edit_parcel, hold }
 import ./testing/visits { open_oak, open_on, stored_board }
@@ -16,10 +16,6 @@ fn drag(tab: BrowserTab, part: Str, months: Int) {
 
 // Each phase's months, with the waits between them.
 fn site_work(tab: BrowserTab) -> List<Int> { lengths(stored_board(tab).parcels[0].schedule)[4..] }
-
-fn card_rows(tab: BrowserTab) -> List<Text> {
-  read_all(tab, ".impact dl > div > *").chunks(2).map(row => row.join(": "))
-}
 
 test "the status names the phase from site work on" {
   (today, status) = each(
@@ -62,7 +58,7 @@ test "a delay before site work moves every phase, and no deadline" {
     "Lots ready, phase 3: Nov 2028 → Jul 2029",
   ]
   expect read_all(tab, ".impact li").has("Misses the closing deadline of Sep 30, 2027")
-  expect spent_and_lost(tab)[1] == "$136,000"
+  expect lost_shown(tab) == "$136,000"
 }
 
 test "once a phase is finished, a drag changes the next one's wait" {
@@ -81,7 +77,7 @@ test "once a phase is finished, a drag changes the next one's wait" {
     "Committed so far: $3.32M",
     "To pay in 12 months: $1.20M → $1.00M",
   ]
-  expect spent_and_lost(tab)[1] == "$3,316,000"
+  expect lost_shown(tab) == "$3,316,000"
   drag(tab, ".bar", -6)
   expect site_work(tab) == [6, 1, 4, 2, 5]
     and read_all(tab, ".parcel small") == ["90 lots · Phase 2 of 3"]

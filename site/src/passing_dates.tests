@@ -3,14 +3,12 @@ import clock { FakeClock }
 import test_tabs { BrowserTab, css }
 import ./rules/contract { Deposit }
 import ./rules/examples { day }
-import ./testing/figures { read_all, spent_and_lost }
+import ./testing/figures { exit_shown, lost_shown, overview, overview_notes, read_all }
 import ./testing/old_saves { one_phase_board }
 import ./testing/steps { change_parcel, edit_parcel, show_parcel }
 import ./testing/visits { come_back_on, open_on }
 
 with Clock = FakeClock(), test_tabs
-
-fn next_to_turn(tab: BrowserTab) -> List<Text> { read_all(tab, ".overview > :nth-child(2) dd") }
 
 // The amount and the label of each deposit that Coming up lists by its nonrefundable date.
 fn turning(tab: BrowserTab) -> List<Text> {
@@ -30,13 +28,15 @@ test "on its own day, a deposit is already nonrefundable, and isn't the next to 
   expect not tab.is_visible(css("dialog"))
 
   tab = come_back_on(tab, "2027-01-19")
-  expect next_to_turn(tab) == ["$100k", "Oak, tomorrow"]
+  expect overview(tab).next_to_turn == "$100k"
+  expect overview_notes(tab).next_to_turn == "Oak, tomorrow"
 
   tab = come_back_on(tab, "2027-01-20")
-  expect next_to_turn(tab) == ["$25k", "Oak, in 21 days"]
+  expect overview(tab).next_to_turn == "$25k"
+  expect overview_notes(tab).next_to_turn == "Oak, in 21 days"
   expect turning(tab) == ["$100,000 Already nonrefundable", "$25,000 Turns nonrefundable"]
   show_parcel(tab, "Oak")
-  expect spent_and_lost(tab)[1] == "$236,000"
+  expect lost_shown(tab) == "$236,000"
 
   tab = come_back_on(tab, "2027-01-21")
   expect turning(tab) == ["$25,000 Turns nonrefundable"]
@@ -52,9 +52,9 @@ test "wherever a deposit is shown, it's still ahead just while walking away woul
   ]
   board.put_parcel(oak)
   tab = open_on(today, board)
-  (next, listed) = (next_to_turn(tab)[0], turning(tab))
+  (next, listed) = (overview(tab).next_to_turn, turning(tab))
   show_parcel(tab, "Oak")
-  is_refundable = read_all(tab, ".exit dd")[3] == "$700"
+  is_refundable = exit_shown(tab).refunded == "$700"
   expect next == if is_refundable { "$700" } else { "None" }
   expect listed.has("$700 Turns nonrefundable") == is_refundable
   expect listed.has("$700 Already nonrefundable") == (days_ahead == 0)

@@ -4,7 +4,7 @@ import test_tabs { BrowserTab, css, open_tab }
 import ./rules/examples { lengths, month, phased_board, spreads }
 import ./rules/schedule { Schedule }
 import ./testing/figures {
-  available_in, gaps_shown, read_all, ready_months, spent_and_lost, sums_asked,
+  available_in, gaps_shown, lost_shown, read_all, ready_months, sums_asked,
 }
 import ./testing/old_saves { one_phase_board, saved_board }
 import ./testing/steps { change_parcel, edit_parcel, mistake, type_all }
@@ -109,14 +109,14 @@ test "a phase outside the limits is explained, and isn't saved" {
 test "a new length for a phase that has begun is a delay, unless it's called a mistake" {
   tab = open_on("2028-02-08", phased_board())
   edit_parcel(tab, "Oak", [("Phase 2 months", "8")])
-  expect spent_and_lost(tab)[1] == "$3,716,000"
+  expect lost_shown(tab) == "$3,716,000"
   if each(true, false) {
     tab.click(mistake)
     tab.click("Save")
     expect sums_asked(tab) == ["$3,716,000", "$3,516,000"]
   } else {
     tab.click("Save")
-    expect not tab.is_visible(css("dialog")) and spent_and_lost(tab)[1] == "$3,716,000"
+    expect not tab.is_visible(css("dialog")) and lost_shown(tab) == "$3,716,000"
     expect ready_months(tab) == ["Sep 2027", "Aug 2028", "Mar 2029"]
     typed = stored_board(tab)
     tab.click("Undo")

@@ -2,7 +2,7 @@
 import clock { FakeClock }
 import test_tabs { css }
 import ./rules/examples { phased_board, spreads }
-import ./testing/figures { read_all, ready, ready_months, spent_and_lost, sums_asked }
+import ./testing/figures { lost_shown, read_all, ready, ready_months, spent_and_lost, sums_asked }
 import ./testing/old_saves { one_phase_board }
 import ./testing/steps { change_parcel, edit_parcel, mistake, show_parcel }
 import ./testing/visits { come_back_on, open_on, stored_board }
@@ -12,7 +12,7 @@ with Clock = FakeClock(), test_tabs
 test "a typed delay keeps the money spent, as the + button does" {
   var tab = open_on("2027-01-08", one_phase_board())
   show_parcel(tab, "Oak")
-  expect spent_and_lost(tab) == ["$86,000", "$136,000"]
+  expect spent_and_lost(tab) == ("$86,000", "$136,000")
   if each(true, false) {
     for _ in 0..4 { tab.click("Lengthen Permits") }
   } else {
@@ -20,10 +20,10 @@ test "a typed delay keeps the money spent, as the + button does" {
   }
 
   expect not tab.is_visible(css("dialog"))
-  expect spent_and_lost(tab) == ["$86,000", "$136,000"] and ready(tab, "Oak") == "Jan 2028"
+  expect spent_and_lost(tab) == ("$86,000", "$136,000") and ready(tab, "Oak") == "Jan 2028"
   tab = come_back_on(tab, "2027-02-08")
   show_parcel(tab, "Oak")
-  expect spent_and_lost(tab) == ["$106,000", "$256,000"]
+  expect spent_and_lost(tab) == ("$106,000", "$256,000")
 }
 
 test "a mistyped length spreads its cost anew, and the box is unticked the next time" {
@@ -33,7 +33,7 @@ test "a mistyped length spreads its cost anew, and the box is unticked the next 
   tab.click(mistake)
   tab.click("Save")
   tab.click("Save it")
-  expect spent_and_lost(tab) == ["$56,000", "$106,000"]
+  expect spent_and_lost(tab) == ("$56,000", "$106,000")
   tab.click("Edit")
   expect not tab.is_checked(mistake)
   tab.click(mistake)
@@ -54,11 +54,11 @@ test "the box leaves alone a length that wasn't retyped" {
 test "a stage that was taken to be over can still be delayed" {
   tab = open_on("2027-03-08", one_phase_board())
   show_parcel(tab, "Oak")
-  expect spent_and_lost(tab)[1] == "$2,116,000"
+  expect lost_shown(tab) == "$2,116,000"
   change_parcel(tab, "Oak", [("Permits months", "8")])
   expect sums_asked(tab) == ["$2,116,000", "$256,000"]
   tab.click("Save it")
-  expect spent_and_lost(tab) == ["$106,000", "$256,000"]
+  expect spent_and_lost(tab) == ("$106,000", "$256,000")
   tab.click("Close details")
   expect read_all(tab, ".coming-up .what small") == ["Closing deadline"]
 }
@@ -77,7 +77,7 @@ test "a new cost is the whole stage's, including the months that were paid" {
   change_parcel(tab, "Oak", [("Permits months", "8"), ("Permits cost", "100000")])
   expect sums_asked(tab) == ["$136,000", "$151,000"]
   tab.click("Save it")
-  expect spent_and_lost(tab) == ["$101,000", "$151,000"]
+  expect spent_and_lost(tab) == ("$101,000", "$151,000")
 }
 
 test "whether a stage has begun goes by the parcel as it was before the save" {
@@ -101,9 +101,9 @@ test "for work that hasn't begun, the + button and the form give different later
     for _ in 0..12 { tab.click("Lengthen Phase 1") }
   }
 
-  expect not tab.is_visible(css("dialog")) and spent_and_lost(tab)[1] == "$236,000"
+  expect not tab.is_visible(css("dialog")) and lost_shown(tab) == "$236,000"
   expect ready_months(tab) == ["Sep 2028", "Apr 2029", "Nov 2029"]
   tab = come_back_on(tab, "2027-09-30")
   show_parcel(tab, "Oak")
-  expect spent_and_lost(tab)[1] == lost_in_september
+  expect lost_shown(tab) == lost_in_september
 }

@@ -2,7 +2,7 @@
 import clock { FakeClock }
 import test_tabs { BrowserTab, wait }
 import ../rules/examples { day, lengths, month, orchard, two_towns }
-import ../testing/figures { read_all }
+import ../testing/figures { exit_shown, read_all }
 import ../testing/steps { edit_parcel }
 import ../testing/visits { open_before_midnight, stored_board }
 
@@ -51,5 +51,5 @@ test "a length that's saved just after midnight is a delay to a stage that has b
   tab.type("Permits months", "8")
   pass_midnight()
   tab.click("Save")
-  expect read_all(tab, ".details .exit dd")[1] == "$51,000"
+  expect exit_shown(tab).spent == "$51,000"
 }

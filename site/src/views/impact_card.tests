@@ -1,7 +1,7 @@
 import clock as device_clock { FakeClock }
 import test_tabs { css, wait }
 import ../rules/examples { oak_in_eight, phased_board }
-import ../testing/figures { percent, read_all, ready, ready_months, spent_and_lost }
+import ../testing/figures { card_rows, lost_shown, percent, read_all, ready, ready_months }
 import ../testing/steps { hold, show_parcel }
 import ../testing/visits { open_board, open_oak, open_on }
 
@@ -13,8 +13,12 @@ test "a drag shows its gap, its missed deadline and its money before it's droppe
   expect read_all(tab, ".impact h2") == ["Orchard, 4 months later"]
   expect read_all(tab, ".impact li")
     == ["Alder loses 22 sales, Dec 2027 to Mar 2028", "Misses the closing deadline of Sep 15, 2027"]
-  expect read_all(tab, ".impact dd")
-    == ["Dec 2027 → Apr 2028", "$71k", "$261k → $461k", "$2.55M → $2.35M"]
+  expect card_rows(tab) == [
+    "Lots ready: Dec 2027 → Apr 2028",
+    "Committed so far: $71k",
+    "Committed before permits: $261k → $461k",
+    "To pay in 12 months: $2.55M → $2.35M",
+  ]
 }
 
 test "several moves add up, and are put back together" {
@@ -111,13 +115,13 @@ test "a hold of an arrow key is put back whole, and that's a step of its own for
 test "putting moves back after the month has ended can buy the land, unasked" {
   tab = open_oak("2027-02-28")
   for _ in 0..2 { tab.press_in("Move Oak", "right") }
-  expect spent_and_lost(tab)[1] == "$256,000"
+  expect lost_shown(tab) == "$256,000"
   wait(13h)
   expect read_all(tab, ".parcel small") == ["90 lots · Purchase"]
-  expect spent_and_lost(tab)[1] == "$266,000"
+  expect lost_shown(tab) == "$266,000"
   tab.click("Put it back")
-  expect not tab.is_visible(css("dialog")) and spent_and_lost(tab)[1] == "$2,116,000"
+  expect not tab.is_visible(css("dialog")) and lost_shown(tab) == "$2,116,000"
   expect read_all(tab, ".parcel small") == ["90 lots · Phase 1 of 3"]
   tab.click("Undo")
-  expect spent_and_lost(tab)[1] == "$266,000"
+  expect lost_shown(tab) == "$266,000"
 }

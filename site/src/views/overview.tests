@@ -1,19 +1,26 @@
 import test_tabs
 import ../rules/examples { day, month, orchard, two_towns }
 import ../rules/supply { Town }
-import ../testing/figures { read_all }
+import ../testing/figures { OverviewShown, overview, overview_notes, read_all }
 import ../testing/visits { open_board }
 
 with test_tabs
 
 test "the figures follow a parcel from open to abandoned" {
   tab = open_board()
-  expect read_all(tab, ".overview .value") == ["Aug 2027", "$100k", "$71k", "$0"]
-  expect read_all(tab, ".overview .value + dd")
-    == ["Birch", "Orchard, in 20 days", "$100k more is still refundable", "0 parcels abandoned"]
+  expect overview(tab)
+    == OverviewShown { runs_out: "Aug 2027", next_to_turn: "$100k", committed: "$71k", lost: "$0" }
+  expect overview_notes(tab) == OverviewShown {
+    runs_out: "Birch",
+    next_to_turn: "Orchard, in 20 days",
+    committed: "$100k more is still refundable",
+    lost: "0 parcels abandoned",
+  }
+
   tab.click("Orchard")
   tab.click("Abandon parcel")
-  expect read_all(tab, ".overview .value") == ["Aug 2027", "$75k", "$0", "$71k"]
+  expect overview(tab)
+    == OverviewShown { runs_out: "Aug 2027", next_to_turn: "$75k", committed: "$0", lost: "$71k" }
 }
 
 test "the dates ahead are in order, and a delay changes only their warnings" {
@@ -39,13 +46,14 @@ test "a closing deadline that has been missed stays at the top" {
 test "deposits that turn nonrefundable on the same day are added up" {
   var board = two_towns()
   board.put_parcel(orchard(id: 3, town_id: 2))
-  expect read_all(open_board(board: board), ".overview > :nth-child(2) dd")
-    == ["$200k", "2 deposits, in 20 days"]
+  tab = open_board(board: board)
+  expect overview(tab).next_to_turn == "$200k"
+  expect overview_notes(tab).next_to_turn == "2 deposits, in 20 days"
 }
 
 test "towns that run out in the same month are all named" {
   var board = two_towns()
   board.put_town(Town { id: 3, name: "Cedar", pace: 1, stock: 5, counted: month("2027-03") })
-  expect read_all(open_board(board: board), ".overview > :first-child dd")
-    == ["Aug 2027", "Birch, Cedar"]
+  tab = open_board(board: board)
+  expect overview(tab).runs_out == "Aug 2027" and overview_notes(tab).runs_out == "Birch, Cedar"
 }

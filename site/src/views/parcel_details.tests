@@ -1,6 +1,6 @@
 import test_tabs { css, wait }
 import ../rules/examples { day, orchard, two_towns }
-import ../testing/figures { percent, read_all, ready }
+import ../testing/figures { ExitShown, exit_shown, percent, read_all, ready }
 import ../testing/visits { open_board }
 
 with test_tabs
@@ -8,7 +8,8 @@ with test_tabs
 test "a click on a bar shows the parcel's dates, and what walking away would lose" {
   tab = open_board()
   tab.click("Move Orchard")
-  expect read_all(tab, ".exit dd") == ["$50,000", "$21,000", "$71,000", "$100,000"]
+  expect exit_shown(tab)
+    == ExitShown { deposits: "$50,000", spent: "$21,000", lost: "$71,000", refunded: "$100,000" }
   tab.click("Meadow")
   expect read_all(tab, ".contract-date > *").chunks(3).map(row => row.join(" ")) == [
     "Jun 20, 2027 Deposit due $75,000",
@@ -23,7 +24,8 @@ test "abandoning shows the loss and the gap, and restoring closes the gap" {
   tab = open_board()
   tab.click("Orchard")
   tab.double_click("Abandon parcel")
-  expect read_all(tab, ".impact dd") == ["$50,000", "$21,000", "$71,000", "$100,000"]
+  expect exit_shown(tab, within: ".impact")
+    == ExitShown { deposits: "$50,000", spent: "$21,000", lost: "$71,000", refunded: "$100,000" }
   expect read_all(tab, ".impact li") == ["Alder loses 34 sales, Dec 2027 to May 2028"]
   expect read_all(tab, ".arrival") == ["+150"]
   tab.click("Keep it")
@@ -52,7 +54,7 @@ test "a stage's buttons change its length, unless it's over" {
   tab.double_click("Lengthen Permits")
   tab.click("Shorten Site work")
   expect read_all(tab, ".stage-row b") == ["1 mo", "3 mo", "6 mo", "1 mo", "2 mo"]
-  expect read_all(tab, ".stage-row small")[2] == "to Sep 2027"
+  expect read_all(tab, ".stage-row:has([aria-label='Lengthen Permits']) small") == ["to Sep 2027"]
   expect ready(tab, "Orchard") == "Jan 2028"
 }
 

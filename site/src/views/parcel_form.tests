@@ -1,7 +1,7 @@
 import clock as device_clock { FakeClock }
 import test_tabs { css, open_tab }
 import ../rules/examples { day, phased_board, two_towns }
-import ../testing/figures { read_all, ready, spent_and_lost }
+import ../testing/figures { ExitShown, exit_shown, lost_shown, overview, read_all, ready }
 import ../testing/steps {
   add_birch, change_parcel, delete_parcel, delete_town, edit_parcel, type_all,
 }
@@ -28,7 +28,8 @@ test "a new parcel supplies its town, and its deposit is counted" {
   expect ready(tab, "Hilltop") == "Jun 2028"
   expect read_all(tab, "[aria-label=Birch] .arrival") == ["+30"]
   tab.click("Hilltop")
-  expect read_all(tab, ".exit dd") == ["$9,000", "$700", "$9,700", "$0"]
+  expect exit_shown(tab)
+    == ExitShown { deposits: "$9,000", spent: "$700", lost: "$9,700", refunded: "$0" }
 }
 
 test "a mistake is explained, and isn't saved" {
@@ -74,7 +75,7 @@ test "a deleted parcel loses nothing, unlike an abandoned one" {
   tab = open_board()
   delete_parcel(tab, "Orchard")
   expect read_all(tab, ".parcel .name") == ["Meadow"]
-  expect read_all(tab, ".overview .value")[3] == "$0"
+  expect overview(tab).lost == "$0"
 }
 
 test "the form stays open if another tab has deleted its town, and saves to no other" {
@@ -152,7 +153,7 @@ test "renaming an abandoned parcel doesn't restore it, or change its loss" {
   tab.type("Name", "Old Orchard")
   tab.click("Save")
   expect read_all(tab, "#parcel-1 .lane-label > *") == ["Old Orchard", "40 lots · Abandoned"]
-  expect read_all(tab, ".overview .value")[3] == "$71k"
+  expect overview(tab).lost == "$71k"
 }
 
 test "Escape doesn't throw away a half-entered parcel" {
@@ -170,7 +171,7 @@ test "a parcel that's moved to another town takes its lots there, unasked, in on
   with_birch = stored_board(tab)
   expect read_all(tab, "[aria-label=Birch] .badge") == ["Runs out Apr 2028"]
   change_parcel(tab, "Oak", [("Town", "Birch")])
-  expect not tab.is_visible(css("dialog")) and spent_and_lost(tab)[1] == "$236,000"
+  expect not tab.is_visible(css("dialog")) and lost_shown(tab) == "$236,000"
   expect read_all(tab, ".town .badge") == ["Runs out May 2027", "Covered to Dec 2029"]
   for (name, count) in [("Sep 2027", 54), ("Apr 2028", 70), ("Nov 2028", 76)] {
     expect tab.attribute(css("[aria-label=Birch] .month[data-tip^='{name}']"), "data-tip")
