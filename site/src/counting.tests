@@ -2,7 +2,8 @@
 import clock { FakeClock }
 import test_tabs { BrowserTab, css, open_tab, wait }
 import ./rules/board { Board }
-import ./testing/figures { overview, read_all }
+import ./rules/examples { phased_board }
+import ./testing/figures { available_in, gaps_shown, overview, read_all }
 import ./testing/old_saves { november_board, read_board }
 import ./testing/steps { change_parcel, show_parcel, type_all }
 import ./testing/visits { come_back_on, open_on }
@@ -155,4 +156,18 @@ test "a form that's left open into the next month makes no count" {
   tab.click("Save")
   set_site_work(tab, 10)
   expect available(tab) == [5, 3, 1, 60, 58]
+}
+
+test "a count includes the phases that are ready, and the others still arrive" {
+  tab = open_on("2027-10-08", phased_board())
+  tab.click("Edit Alder")
+  expect tab.value("Finished lots") == "35"
+  tab.type("Finished lots", "28")
+  tab.click("Save")
+  expect available_in(tab, "Oct 2027") == 28 and read_all(tab, ".arrival") == ["+30", "+20"]
+  expect gaps_shown(tab) == [
+    "2 from Mar 2028 to Mar 2028",
+    "5 from Oct 2028 to Oct 2028",
+    "95 from Mar 2029 to Sep 2030",
+  ]
 }

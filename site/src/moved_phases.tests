@@ -5,7 +5,7 @@ import ./rules/examples { lengths, phased_board }
 import ./testing/figures { card_rows, lost_shown, read_all, ready_months }
 import ./testing/old_saves { one_phase_board }
 import ./testing/steps { edit_parcel, hold }
-import ./testing/visits { open_oak, open_on, stored_board }
+import ./testing/visits { open_oak, open_on, stored_board, stored_schedule }
 
 with Clock = FakeClock(), test_tabs
 
@@ -15,7 +15,7 @@ fn drag(tab: BrowserTab, part: Str, months: Int) {
 }
 
 // Each phase's months, with the waits between them.
-fn site_work(tab: BrowserTab) -> List<Int> { lengths(stored_board(tab).parcels[0].schedule)[4..] }
+fn site_work(tab: BrowserTab) -> List<Int> { lengths(stored_schedule(tab))[4..] }
 
 test "the status names the phase from site work on" {
   (today, status) = each(

@@ -4,7 +4,7 @@ import test_tabs { BrowserTab, wait }
 import ../rules/examples { day, lengths, month, orchard, two_towns }
 import ../testing/figures { exit_shown, read_all }
 import ../testing/steps { edit_parcel }
-import ../testing/visits { open_before_midnight, stored_board }
+import ../testing/visits { open_before_midnight, stored_board, stored_schedule }
 
 with Clock = FakeClock(), test_tabs
 
@@ -32,7 +32,7 @@ test "a move just after midnight leaves alone a stage that has ended meanwhile" 
   tab = open_in_february()
   pass_midnight()
   tab.press_in("Move Orchard", "right")
-  expect lengths(stored_board(tab).parcels[0].schedule) == [1, 3, 5, 1, 3]
+  expect lengths(stored_schedule(tab)) == [1, 3, 5, 1, 3]
 }
 
 test "a count that's saved just after midnight is the new month's" {

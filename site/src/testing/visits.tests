@@ -6,6 +6,7 @@ import test_tabs { BrowserTab, open_blank_tab, open_tab, wait }
 import time
 import ../rules/board { Board }
 import ../rules/examples { phased_board, two_towns }
+import ../rules/schedule { Schedule }
 import ./old_saves { read_board }
 import ./steps { show_parcel }
 
@@ -71,3 +72,6 @@ pub fn come_back_on(tab: BrowserTab, day: Str) -> BrowserTab {
 }
 
 pub fn stored_board(tab: BrowserTab) -> Board { read_board(tab.stored(:local, "board") else "") }
+
+// The first parcel's.
+pub fn stored_schedule(tab: BrowserTab) -> Schedule { stored_board(tab).parcels[0].schedule }

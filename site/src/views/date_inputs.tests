@@ -2,10 +2,10 @@
 // soon as the focus leaves it.
 import clock { FakeClock }
 import test_tabs { BrowserTab, css, wait }
-import ./rules/examples { day, phased_board }
-import ./testing/figures { read_all }
-import ./testing/steps { edit_parcel }
-import ./testing/visits { desktop, open_oak, stored_board }
+import ../rules/examples { day, phased_board }
+import ../testing/figures { read_all }
+import ../testing/steps { edit_parcel }
+import ../testing/visits { desktop, open_oak, stored_board }
 
 with Clock = FakeClock(), test_tabs
 
