@@ -17,13 +17,6 @@ test "a parcel's stages and dates are drawn where they fall among the board's 39
   expect read_all(tab, ".parcel .diamond.hard").size == 1
 }
 
-test "a contract's marks name their days" {
-  tab = open_board()
-  expect tab.attribute(css("#parcel-2 .deposit-mark"), "data-tip")
-    == "$75,000 is nonrefundable from Feb 10, 2028"
-  expect tab.attribute(css("#parcel-2 .close-by"), "data-tip") == "Must close by Mar 31, 2028"
-}
-
 test "the browser's shortcut for Back doesn't move the parcel that has the focus" {
   tab = open_board()
   tab.press_in("Move Meadow", "alt+left")

@@ -1,11 +1,11 @@
 // What walking away from a parcel with several phases loses, and what it keeps.
 import clock { FakeClock }
 import test_tabs { BrowserTab }
-import ./rules/examples { month }
-import ./rules/supply { outlook }
-import ./testing/figures { available_in, overview, read_all, ready_months, sums_asked }
-import ./testing/steps { change_parcel, show_parcel }
-import ./testing/visits { abandon_oak_on, come_back_on, open_oak, stored_board }
+import ../rules/examples { month }
+import ../rules/supply { outlook }
+import ../testing/figures { available_in, overview, read_all, ready_months, sums_asked }
+import ../testing/steps { change_parcel, show_parcel }
+import ../testing/visits { abandon_oak_on, come_back_on, open_oak, stored_board }
 
 with Clock = FakeClock(), test_tabs
 

@@ -1,12 +1,12 @@
-// The diamonds that mark the days on which a parcel's deposits turn nonrefundable.
-import clock { FakeClock }
+// The flag for a parcel's closing deadline, and the diamonds for its deposits.
+import clock as device_clock { FakeClock }
 import test_tabs { BrowserTab, css }
-import ./rules/calendar { day_text }
-import ./rules/contract { Deposit }
-import ./rules/examples { day, phased_board, phased_oak }
-import ./testing/figures { read_all }
-import ./testing/steps { another_tab_saves, change_parcel }
-import ./testing/visits { open_on }
+import ../rules/calendar { day_text }
+import ../rules/contract { Deposit }
+import ../rules/examples { day, phased_board, phased_oak }
+import ../testing/figures { read_all }
+import ../testing/steps { another_tab_saves, change_parcel }
+import ../testing/visits { open_board, open_on }
 
 with Clock = FakeClock(), test_tabs
 
@@ -68,4 +68,11 @@ test "however deposits fall, each day on the board has one diamond, with all tha
     another_tab_saves(tab, phased_board(oak: oak))
     expect diamonds(tab).sorted() == expected.sorted()
   }
+}
+
+test "a contract's marks name their days" {
+  tab = open_board()
+  expect tab.attribute(css("#parcel-2 .deposit-mark"), "data-tip")
+    == "$75,000 is nonrefundable from Feb 10, 2028"
+  expect tab.attribute(css("#parcel-2 .close-by"), "data-tip") == "Must close by Mar 31, 2028"
 }

@@ -1,13 +1,13 @@
 // Abandoning a parcel as of the day on which it was really given up.
-import clock { FakeClock }
+import clock as device_clock { FakeClock }
 import test_tabs { BrowserTab, css, open_tab, wait }
-import ./rules/calendar { day_text, month_of, month_text }
-import ./rules/examples { day, month, orchard, phased_board, phased_oak }
-import ./testing/figures {
+import ../rules/calendar { day_text, month_of, month_text }
+import ../rules/examples { day, month, orchard, phased_board, phased_oak }
+import ../testing/figures {
   ExitShown, available_in, exit_heading, exit_shown, lost_shown, overview, read_all,
 }
-import ./testing/steps { another_tab_saves, show_parcel }
-import ./testing/visits { come_back_on, open_before_midnight, open_oak, open_on, stored_board }
+import ../testing/steps { another_tab_saves, show_parcel }
+import ../testing/visits { come_back_on, open_before_midnight, open_oak, open_on, stored_board }
 
 with Clock = FakeClock(), test_tabs
 
@@ -193,7 +193,7 @@ test "a phase that's finished at midnight isn't given up by a day that was enter
   expect reason(tab) == finished_since(1, "Sep 1, 2027") and is_untouched(tab)
 }
 
-test "nor is a parcel whose last phase is finished at midnight" {
+test "a parcel whose last phase is finished at midnight isn't abandoned by a day that was entered before" {
   tab = open_before_midnight("2028-10-31", phased_board())
   show_parcel(tab, "Oak")
   tab.type(field, "2028-10-20")

@@ -1,12 +1,12 @@
 // What the page says of a contract's date as it comes and goes.
-import clock { FakeClock }
+import clock as device_clock { FakeClock }
 import test_tabs { BrowserTab, css }
-import ./rules/contract { Deposit }
-import ./rules/examples { day }
-import ./testing/figures { exit_shown, lost_shown, overview, overview_notes, read_all }
-import ./testing/old_saves { one_phase_board }
-import ./testing/steps { change_parcel, edit_parcel, show_parcel }
-import ./testing/visits { come_back_on, open_on }
+import ../rules/contract { Deposit }
+import ../rules/examples { day, orchard, two_towns }
+import ../testing/figures { exit_shown, lost_shown, overview, overview_notes, read_all }
+import ../testing/old_saves { one_phase_board }
+import ../testing/steps { change_parcel, edit_parcel, show_parcel }
+import ../testing/visits { come_back_on, open_board, open_on }
 
 with Clock = FakeClock(), test_tabs
 
@@ -99,4 +99,24 @@ test "a listed closing deadline has no warning just when it's still ahead and th
     } else {
       []
     }
+}
+
+test "the dates ahead are in order, and a delay changes only their warnings" {
+  tab = open_board()
+  dates: List<Text> = ["Mar 21", "Jun 1", "Jun 20", "Aug 5", "Sep 15", "Feb 10", "Mar 31"]
+  expect read_all(tab, ".coming-up time") == dates
+  expect read_all(tab, ".coming-up b")
+    == ["$100,000", "$200,000", "$75,000", "$200,000", "$1,650,000", "$75,000", "$2,925,000"]
+  expect read_all(tab, ".caution") == ["Before permits are in"]
+  for _ in 0..2 { tab.press_in("Move Orchard", "right") }
+  expect read_all(tab, ".coming-up time") == dates
+  expect read_all(tab, ".caution")
+    == ["Before permits are in", "Before permits are in", "The plan is 1 month late"]
+}
+
+test "a closing deadline that has been missed stays at the top" {
+  var board = two_towns(), parcel = orchard()
+  parcel.contract.close_by = day("2027-02-26")
+  board.put_parcel(parcel)
+  expect read_all(open_board(board: board), ".when small")[0] == "3 days ago"
 }
