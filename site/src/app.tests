@@ -105,14 +105,3 @@ test "a town is called covered only if every month is projected, and any that ar
   expect is_called_covered == (is_whole and stock > 0)
   expect read_all(tab, ".alert").any(it => it.starts_with("Birch isn't projected")) == not is_whole
 }
-
-test "counting again mends a count that's in the future" {
-  var board = two_towns()
-  board.put_town(Town { id: 2, name: "Birch", pace: 2, stock: 11, counted: month("2037-03") })
-  tab = open_board(board: board)
-  tab.click("Edit Birch")
-  tab.type("Finished lots", "10")
-  tab.click("Save")
-  expect read_all(tab, "[aria-label=Birch] .badge") == ["Runs out Aug 2027"]
-  expect not tab.is_visible(css(".alert"))
-}

@@ -1,10 +1,11 @@
-import test_tabs { BoundingBox, css, wait }
+import clock as device_clock { FakeClock }
+import test_tabs { BoundingBox, css, open_tab, wait }
 import ../rules/examples { two_towns }
-import ../testing/figures { percent, read_all, ready }
-import ../testing/steps { hold }
-import ../testing/visits { open_board, stored_board }
+import ../testing/figures { card_rows, lost_shown, percent, read_all, ready, ready_months }
+import ../testing/steps { drag_by, edit_parcel, hold }
+import ../testing/visits { open_board, open_oak, stored_board, stored_site_work }
 
-with test_tabs
+with Clock = FakeClock(), test_tabs
 
 test "a drag opens a gap as it goes, leaves the contract's marks alone, and is saved at the drop" {
   tab = open_board()
@@ -99,4 +100,53 @@ test "a drag doesn't open its parcel, even if it's taken back, but the next clic
   expect read_all(tab, ".details h2") == ["Coming up"]
   tab.click("Move Orchard")
   expect read_all(tab, ".details h2") == ["Orchard"]
+}
+
+test "once a phase is finished, a drag changes the next one's wait" {
+  tab = open_oak("2027-10-08")
+  drag_by(tab, "#parcel-1 .bar", 2)
+  expect stored_site_work(tab) == [6, 5, 4, 2, 5]
+    and ready_months(tab) == ["Sep 2027", "Jun 2028", "Jan 2029"]
+  expect read_all(tab, ".impact li") == [
+    "Alder loses 5 sales, May 2028",
+    "Alder loses 5 sales, Dec 2028",
+    "Alder gains 10 sales, Mar to Apr 2029",
+  ]
+  expect card_rows(tab) == [
+    "Lots ready, phase 2: Apr 2028 → Jun 2028",
+    "Lots ready, phase 3: Nov 2028 → Jan 2029",
+    "Committed so far: $3.32M",
+    "To pay in 12 months: $1.20M → $1.00M",
+  ]
+  expect lost_shown(tab) == "$3,316,000"
+  drag_by(tab, "#parcel-1 .bar", -6)
+  expect stored_site_work(tab) == [6, 1, 4, 2, 5]
+    and read_all(tab, ".parcel small") == ["90 lots · Phase 2 of 3"]
+  drag_by(tab, "#parcel-1 .bar", 1)
+  expect stored_site_work(tab) == [6, 2, 4, 2, 5]
+}
+
+test "the end of a phase or of a wait can be dragged, and the later phases follow" {
+  (position, months, expected) = each(
+    (5, 2, [8, 3, 4, 2, 5]),
+    (6, 2, [6, 5, 4, 2, 5]),
+    (6, -5, [6, 0, 4, 2, 5]),
+    (7, -1, [6, 3, 3, 2, 5]),
+    (8, 1, [6, 3, 4, 3, 5]),
+    (9, 3, [6, 3, 4, 2, 8]),
+  )
+
+  tab = open_oak("2027-01-08")
+  drag_by(tab, "#parcel-1 .stage:nth-child({position}) .handle", months)
+  expect stored_site_work(tab) == expected
+}
+
+test "a phase that another tab removes in the middle of its drag is let go" {
+  (tab, other) = (open_oak("2027-01-08"), open_tab("/"))
+  hold(tab, "#parcel-1 .stage:nth-child(9) .handle", 2)
+  edit_parcel(other, "Oak")
+  other.click("Remove phase 3")
+  other.click("Save")
+  tab.pointer_up()
+  expect stored_site_work(tab) == [6, 3, 4] and ready_months(tab) == ["Sep 2027", "Apr 2028"]
 }

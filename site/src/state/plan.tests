@@ -1,8 +1,11 @@
 import clock as device_clock { FakeClock }
 import test_tabs { BrowserTab, open_tab }
-import ../rules/examples { day, phased_board }
+import ../rules/board { Board }
+import ../rules/calendar { month_text }
+import ../rules/examples { day, orchard, phased_board }
+import ../rules/parcel { Parcel }
 import ../testing/figures { ready, ready_months }
-import ../testing/steps { another_tab_saves, edit_parcel }
+import ../testing/steps { another_tab_saves, delete_parcel, edit_parcel }
 import ../testing/visits { open_board, open_on, stored_board }
 
 with Clock = FakeClock(), test_tabs
@@ -107,4 +110,119 @@ test "a change that the browser can't save is reported, and lasts until a reload
   expect ready_months(tab) == ["Oct 2027", "May 2028", "Dec 2028"]
   tab.reload()
   expect ready_months(tab) == ["Sep 2027", "Apr 2028", "Nov 2028"]
+}
+
+fn open_with_elm() -> BrowserTab {
+  var board = phased_board()
+  board.put_parcel(Parcel { ..orchard("2027-06", id: 2), name: "Elm" })
+  open_on("2027-01-22", board)
+}
+
+fn hold_on_elm(tab: BrowserTab, key: Str, presses: Int) {
+  tab.focus("Move Elm")
+  tab.key_down(key)
+  for _ in 1..presses { tab.key_repeat(key) }
+  tab.key_up(key)
+}
+
+fn elm_start(tab: BrowserTab) -> Text {
+  month_text(stored_board(tab).parcel(2)?.schedule.start else panic("Elm has gone"))
+}
+
+// Where Elm starts after each of some clicks on a button.
+fn starts_after(tab: BrowserTab, button: Str, clicks: Int) -> List<Text> {
+  List.filled_by(clicks, _ => {
+    tab.click(button)
+    elm_start(tab)
+  })
+}
+
+test "a deleted parcel can be brought back after two long holds" {
+  set_time_limit(120s)
+  tab = open_with_elm()
+  with_oak = stored_board(tab)
+  delete_parcel(tab, "Oak")
+  without_oak = stored_board(tab)
+  hold_on_elm(tab, "right", 100)
+  hold_on_elm(tab, "left", 100)
+  expect starts_after(tab, "Undo", 3) == ["Oct 2035", "Jun 2027", "Jun 2027"]
+  expect stored_board(tab) == with_oak and tab.is_disabled("Undo")
+  expect starts_after(tab, "Redo", 3) == ["Jun 2027", "Oct 2035", "Jun 2027"]
+  expect stored_board(tab) == without_oak and tab.is_disabled("Redo")
+  for _ in 0..3 { tab.press_in("Move Elm", "right") }
+  expect starts_after(tab, "Undo", 3) == ["Aug 2027", "Jul 2027", "Jun 2027"]
+}
+
+type Gesture = press | hold_right | hold_left | hold_past_limit | hold_from_shift | hold_from_oak
+
+// The last two reach Elm only with their repeats. Oak can't move left.
+fn make(tab: BrowserTab, gesture: Gesture) {
+  match gesture {
+    :press => hold_on_elm(tab, "right", 1)
+    :hold_right => hold_on_elm(tab, "right", 3)
+    :hold_left => hold_on_elm(tab, "left", 3)
+    :hold_past_limit => hold_on_elm(tab, "left", 9)
+    :hold_from_shift => {
+      tab.focus("Move Elm")
+      for key in ["shift", "right"] { tab.key_down(key) }
+      tab.key_up("shift")
+      for _ in 0..2 { tab.key_repeat("right") }
+      tab.key_up("right")
+    }
+    :hold_from_oak => {
+      tab.focus("Move Oak")
+      tab.key_down("left")
+      tab.focus("Move Elm")
+      for _ in 0..2 { tab.key_repeat("left") }
+      tab.key_up("left")
+    }
+  }
+}
+
+test "whichever holds follow one another, each that moves anything is one step" {
+  set_time_limit(120s)
+  first = Gesture.all[each(0..Gesture.all.size)]
+  tab = open_with_elm()
+  for second in Gesture.all {
+    var boards: List<Board> = [stored_board(tab)]
+    for gesture in [first, second] {
+      make(tab, gesture)
+      if boards.last() != stored_board(tab) { boards.push(stored_board(tab)) }
+    }
+
+    expect boards.size > 1
+    for board in reverse boards[..boards.size - 1] {
+      tab.click("Undo")
+      expect stored_board(tab) == board
+    }
+
+    expect tab.is_disabled("Undo")
+  }
+}
+
+test "what a hold moves after an Undo, or after another tab's save, is a step of its own" {
+  tab = open_with_elm()
+  before = stored_board(tab)
+  tab.focus("Move Elm")
+  tab.key_down("right")
+  tab.key_repeat("right")
+  if each(true, false) {
+    tab.press("ctrl+z")
+  } else {
+    another_tab_saves(tab, before, is_heard: each(true, false))
+  }
+
+  for _ in 0..3 { tab.key_repeat("right") }
+  tab.key_up("right")
+  expect elm_start(tab) == "Sep 2027"
+  tab.click("Undo")
+  expect stored_board(tab) == before and tab.is_disabled("Undo")
+}
+
+test "Undo keeps the last 200 steps" {
+  set_time_limit(120s)
+  tab = open_with_elm()
+  for _ in 0..201 { tab.press_in("Move Elm", "right") }
+  for _ in 0..200 { tab.press("ctrl+z") }
+  expect elm_start(tab) == "Jul 2027" and tab.is_disabled("Undo")
 }

@@ -56,3 +56,8 @@ pub fn hold(tab: BrowserTab, selector: Str, months: Int) {
   x = part.x + part.width / 2.0 - track.x + F64(months) * track.width / 39.0
   tab.point_at(css(".ruler .track"), x, 5.0)
 }
+
+pub fn drag_by(tab: BrowserTab, selector: Str, months: Int) {
+  hold(tab, selector, months)
+  tab.pointer_up()
+}

@@ -5,7 +5,7 @@ import json
 import test_tabs { BrowserTab, open_blank_tab, open_tab, wait }
 import time
 import ../rules/board { Board }
-import ../rules/examples { phased_board, two_towns }
+import ../rules/examples { lengths, phased_board, two_towns }
 import ../rules/schedule { Schedule }
 import ./old_saves { read_board }
 import ./steps { show_parcel }
@@ -75,3 +75,6 @@ pub fn stored_board(tab: BrowserTab) -> Board { read_board(tab.stored(:local, "b
 
 // The first parcel's.
 pub fn stored_schedule(tab: BrowserTab) -> Schedule { stored_board(tab).parcels[0].schedule }
+
+// Each of its phases' months, with the waits between them.
+pub fn stored_site_work(tab: BrowserTab) -> List<Int> { lengths(stored_schedule(tab))[4..] }

@@ -1,9 +1,9 @@
 import clock as device_clock { FakeClock }
-import test_tabs { css, wait }
+import test_tabs { css, open_tab, wait }
 import ../rules/examples { oak_in_eight, phased_board }
 import ../testing/figures { card_rows, lost_shown, percent, read_all, ready, ready_months }
-import ../testing/steps { hold, show_parcel }
-import ../testing/visits { open_board, open_oak, open_on }
+import ../testing/steps { drag_by, edit_parcel, hold, show_parcel }
+import ../testing/visits { open_board, open_oak, open_on, stored_board }
 
 with Clock = FakeClock(), test_tabs
 
@@ -124,4 +124,38 @@ test "putting moves back after the month has ended can buy the land, unasked" {
   expect read_all(tab, ".parcel small") == ["90 lots · Phase 1 of 3"]
   tab.click("Undo")
   expect lost_shown(tab) == "$266,000"
+}
+
+test "a delay before site work moves every phase, and no deadline" {
+  tab = open_oak("2027-01-08")
+  drag_by(tab, "#parcel-1 .stage-permits", 8)
+  expect read_all(tab, ".impact h2") == ["Oak, 8 months later"]
+  expect card_rows(tab)[..3] == [
+    "Lots ready, phase 1: Sep 2027 → May 2028",
+    "Lots ready, phase 2: Apr 2028 → Dec 2028",
+    "Lots ready, phase 3: Nov 2028 → Jul 2029",
+  ]
+  expect read_all(tab, ".impact li").has("Misses the closing deadline of Sep 30, 2027")
+  expect lost_shown(tab) == "$136,000"
+}
+
+test "the headline goes by the last phase, and the card gives just those that moved" {
+  tab = open_oak("2027-01-08")
+  tab.click("Lengthen Phase 1")
+  tab.click("Shorten Wait for phase 2")
+  expect read_all(tab, ".impact h2") == ["Oak, no earlier or later"]
+  expect card_rows(tab).filter(row => row.starts_with("Lots"))
+    == ["Lots ready, phase 1: Sep 2027 → Oct 2027"]
+  tab.click("Put it back")
+  expect stored_board(tab) == phased_board()
+}
+
+test "the card goes when another tab gives its parcel a new phase" {
+  (tab, other) = (open_oak("2027-01-08"), open_tab("/"))
+  tab.click("Lengthen Phase 1")
+  edit_parcel(other, "Oak")
+  other.click("Add a phase")
+  other.type("Phase 4 lots", "5")
+  other.click("Save")
+  expect not tab.is_visible(css(".impact")) and tab.count(css(".phase-lots")) == 4
 }

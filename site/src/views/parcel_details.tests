@@ -1,9 +1,10 @@
+import clock as device_clock { FakeClock }
 import test_tabs { css, wait }
 import ../rules/examples { day, orchard, two_towns }
 import ../testing/figures { ExitShown, exit_shown, percent, read_all, ready }
-import ../testing/visits { open_board }
+import ../testing/visits { open_board, open_oak, stored_site_work }
 
-with test_tabs
+with Clock = FakeClock(), test_tabs
 
 test "a click on a bar shows the parcel's dates, and what walking away would lose" {
   tab = open_board()
@@ -87,4 +88,16 @@ test "every loss that the chart gives a mouse is also listed" {
     expect tab.attribute(css(".waiting div:nth-child({i + 1})"), "data-tip")
       == "Walking away on {row}"
   }
+}
+
+test "the details give each phase's lots and month, and buttons for it and its wait" {
+  tab = open_oak("2027-12-08")
+  expect read_all(tab, ".phase-lots")
+    == ["40 lots, ready Sep 2027", "30 lots, ready Apr 2028", "20 lots, ready Nov 2028"]
+  expect tab.is_disabled("Lengthen Phase 1") and tab.is_disabled("Shorten Wait for phase 2")
+  for _ in 0..2 { tab.click("Shorten Wait for phase 3") }
+  expect tab.is_disabled("Shorten Wait for phase 3") and stored_site_work(tab) == [6, 3, 4, 0, 5]
+  for step in ["Wait for phase 2", "Phase 2", "Wait for phase 3"] { tab.click("Lengthen {step}") }
+  tab.click("Shorten Phase 3")
+  expect read_all(tab, ".stage-row b")[4..] == ["6 mo", "4 mo", "5 mo", "1 mo", "4 mo"]
 }

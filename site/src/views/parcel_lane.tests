@@ -1,9 +1,11 @@
+import clock as device_clock { FakeClock }
 import test_tabs { BoundingBox, css }
 import ../rules/examples { day, month, oak_in_eight, phased_board, phased_oak }
 import ../testing/figures { percent, read_all, ready }
-import ../testing/visits { open_board }
+import ../testing/old_saves { one_phase_board }
+import ../testing/visits { open_board, open_oak, open_on }
 
-with test_tabs
+with Clock = FakeClock(), test_tabs
 
 test "a parcel's stages and dates are drawn where they fall among the board's 39 months" {
   tab = open_board()
@@ -77,4 +79,23 @@ test "an abandoned parcel's finished phases aren't grayed" {
   oak.schedule.start = month("2025-10")
   oak.abandon(day("2027-03-01"), day("2027-03-01"))
   expect read_all(open_board(board: phased_board(oak: oak)), ".lots-ready.supplied") == ["40 lots"]
+}
+
+test "the status names the phase from site work on" {
+  (today, status) = each(
+    ("2027-02-28", "Purchase"),
+    ("2027-08-31", "Phase 1 of 3"),
+    ("2027-09-01", "Waiting for phase 2"),
+    ("2027-12-31", "Phase 2 of 3"),
+    ("2028-04-01", "Waiting for phase 3"),
+    ("2028-11-01", "Finished"),
+  )
+
+  expect read_all(open_oak(today), ".parcel small, .summary")
+    == ["90 lots · {status}", "90 lots for $2,000,000 · {status}"]
+}
+
+test "the status of a parcel's only phase is still site work" {
+  expect read_all(open_on("2027-08-31", one_phase_board()), ".parcel small")
+    == ["60 lots · Site work"]
 }
