@@ -3,8 +3,8 @@ import time
 import ../rules/calendar { Day, day_text, year_month }
 import ../rules/parcel { Parcel }
 import ../state/clock
-import ../state/half_typed
 import ../state/plan
+import ./date_inputs { DayTextInput, RecordButton }
 import ./exit_figures { ExitFigures }
 
 fn read_day(text: Str) -> Day? { Day.of(try time.Date.parse(text)) }
@@ -44,23 +44,18 @@ pub view AbandonControls(parcel: Parcel) {
   <ExitFigures parcel={parcel} day={@shown}/>
 
   // This isn't a form, since Enter in the field would then abandon the parcel.
-  // A half-typed date's text is empty, and the field goes back to that if its entry is ignored.
   <div class="walked-away">
     <label for="walked-away">"Walked away on"</label>
-    <input
+    <DayTextInput
       id="walked-away"
-      type="date"
       min="2000-01-01"
       max="{clock.today}"
       aria-invalid={@reason is not none}
       aria-describedby="walked-away-reason"
-      value={@text}
-      on.input={if not half_typed.is_leaving { @typed = value }}
-      on.blur={half_typed.note_left()}
+      text={@text}
+      on.enter={@typed = value}
     />
     <small id="walked-away-reason" class="danger" aria-live="polite">{@reason else ""}</small>
   </div>
-  <button class="small danger" on.mousedown={half_typed.note_press()} on.click={abandon()}>
-    "Abandon parcel"
-  </button>
+  <RecordButton class="small danger" on.click={abandon()}>"Abandon parcel"</RecordButton>
 }

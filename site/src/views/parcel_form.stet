@@ -4,13 +4,11 @@ import widgets/toasts
 import ../state/clock
 import ../state/editor
 import ../state/followed_parcel { followed_parcel }
-import ../state/half_typed
 import ../state/plan
+import ./date_inputs { SubmitButton }
 import ./parcel_fields { ParcelFields, suggest }
 import ./parcel_saving { refuse_as_deleted, save, save_edit }
 import ./steady_dialog { SteadyDialog }
-
-const save_id = "save-parcel"
 
 pub view ParcelForm(id: Int) {
   live parcel = followed_parcel(id)
@@ -19,13 +17,6 @@ pub view ParcelForm(id: Int) {
   var draft = Draft.of(@parcel.entry).preset((edit new) => {
     if @parcel.is_new { suggest(edit new, plan.saved, clock.now) }
   })
-
-  // The parcel or the town may be back, unheard. If on.submit did this before it read the form, the
-  // browser's messages for the fields would replace the form's.
-  fn press_save() {
-    half_typed.note_click(save_id)
-    @parcel.catch_up_if_held()
-  }
 
   fn delete() {
     plan.change(board => board.remove_parcel(id))
@@ -63,14 +54,11 @@ pub view ParcelForm(id: Int) {
           </button>
         }
         <button type="button" on.click={editor.close()}>"Cancel"</button>
-        <button
-          id={save_id}
-          class="primary"
-          on.mousedown={half_typed.note_press()}
-          on.click={press_save()}
-        >
+        // If on.submit caught up before it read the form, the browser's messages for the fields
+        // would replace the form's.
+        <SubmitButton id="save-parcel" class="primary" on.click={@parcel.catch_up_if_held()}>
           "Save"
-        </button>
+        </SubmitButton>
       </footer>
     </form>
   </SteadyDialog>
