@@ -1,16 +1,13 @@
 // The board as it's saved in this browser, and the changes that can be undone.
 import storage
-import extra/undo { History }
 import ../rules/board { Board }
 import ../rules/calendar { Day }
 import ../rules/parcel { Grip, Parcel }
 import ../rules/sample { sample_board }
+import ../rules/undo_steps { UndoSteps }
 import ./clock
 
-var history = History<Board>.new(max_steps: 200)
-
-// Whether the latest step was made by the arrow key that's held, so that its repeats belong to it.
-var is_hold_under_way = false
+var steps = UndoSteps()
 
 // The parcel that's being tried out, as it was before its latest run of moves, or before it was
 // abandoned or restored.
@@ -22,8 +19,8 @@ live slot = storage.slot("board", Board(), on.outside_change: forget_changes())
 pub live is_sample = @slot.found is none
 pub live is_unreadable = @slot.is_unreadable
 pub live saved = @slot.found else sample_board(clock.now)
-pub live can_undo = @history.can_undo()
-pub live can_redo = @history.can_redo()
+pub live can_undo = @steps.can_undo()
+pub live can_redo = @steps.can_redo()
 
 // The card names one change, so that has to be all that it counts and all that it puts back. It's
 // either a move, or abandoning or restoring.
@@ -33,9 +30,8 @@ tested claim if @trial is some(before) and @saved.parcel(before.id) is some(afte
 }
 
 fn forget_changes() {
-  @history.clear()
+  @steps = UndoSteps()
   @trial = none
-  end_hold()
 }
 
 // A page that has been asleep may not yet have heard of a new day, or of another tab's save.
@@ -52,24 +48,25 @@ task catch_up_on_returning {
   }
 }
 
-// Makes a change as one step for Undo. One that changes nothing isn't a step. Those that one
-// hold of a key makes are a single step.
-pub fn change(make_change: fn(edit Board), is_held: Bool = false) {
+// The latest board after a change, which isn't saved yet. It's none if nothing changes, since that
+// isn't a step for Undo.
+fn changed_by(make_change: fn(edit Board)) -> Board? {
   catch_up()
   var board = copy @saved
   make_change(edit board)
-  if board == @saved { return }
-  if not (is_held and @is_hold_under_way) { @history.record(@saved) }
-  save(board)
-  @is_hold_under_way = is_held
+  if board == @saved { none } else { board }
 }
-
-pub fn end_hold() { @is_hold_under_way = false }
 
 fn save(board: Board) {
   @slot.set(board)
   @trial = none
-  end_hold()
+}
+
+// Makes a change as one step for Undo.
+pub fn change(make_change: fn(edit Board)) {
+  board = changed_by(make_change) else return
+  @steps.add(@saved)
+  save(board)
 }
 
 // What a move of this parcel is compared with. Three moves of a month show as one of three.
@@ -79,17 +76,21 @@ pub fn baseline(id: Int) -> Parcel? {
   if is_being_moved { @trial } else { latest }
 }
 
-fn try_out(id: Int, make_change: fn(edit Board), is_held: Bool = false) {
-  catch_up()
-  latest = @saved.parcel(id) else return
-  before_moves = baseline(id)
-  change(make_change, is_held: is_held)
-  after = @saved.parcel(id) else return
-  if after == latest { return }
+// Saves a change to one parcel, and has the card show it.
+fn save_as_trial(id: Int, board: Board) {
+  after = board.parcel(id)
 
   // Abandoning or restoring isn't added to the moves before it.
-  before = if after.abandoned_on == latest.abandoned_on { before_moves } else { some(latest) }
+  is_move = after?.abandoned_on == @saved.parcel(id)?.abandoned_on
+  before = if is_move { baseline(id) } else { @saved.parcel(id) }
+  save(board)
   @trial = if before == after { none } else { before }
+}
+
+fn try_out(id: Int, make_change: fn(edit Board)) {
+  board = changed_by(make_change) else return
+  @steps.add(@saved)
+  save_as_trial(id, board)
 }
 
 pub fn keep_trial() { @trial = none }
@@ -100,9 +101,18 @@ pub fn revert_trial() {
   change(board => board.put_parcel(before))
 }
 
-pub fn delay(id: Int, grip: Grip, months: Int, is_held: Bool = false) {
-  try_out(id, board => board.delay(id, grip, months, clock.now), is_held: is_held)
+pub fn delay(id: Int, grip: Grip, months: Int) {
+  try_out(id, board => board.delay(id, grip, months, clock.now))
 }
+
+// A move by an arrow key. All of them up to `end_hold` are one step for Undo.
+pub fn nudge(id: Int, months: Int) {
+  moved = changed_by(board => board.delay(id, :whole, months, clock.now)) else return
+  @steps.add_to_hold(@saved)
+  save_as_trial(id, moved)
+}
+
+pub fn end_hold() { @steps.end_hold() }
 
 // With no day, it's the day on which this is called.
 pub fn abandon(id: Int, day: Day? = none) {
@@ -114,11 +124,11 @@ pub fn restore(id: Int) { try_out(id, board => board.restore(id)) }
 pub fn undo() {
   @slot.read_again()
   var board = copy @saved
-  if @history.undo(edit board) { save(board) }
+  if @steps.undo(edit board) { save(board) }
 }
 
 pub fn redo() {
   @slot.read_again()
   var board = copy @saved
-  if @history.redo(edit board) { save(board) }
+  if @steps.redo(edit board) { save(board) }
 }

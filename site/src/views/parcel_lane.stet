@@ -59,7 +59,7 @@ view Bar(parcel: Parcel, axis: Axis) {
     // With a modifier, an arrow is one of the browser's shortcuts, such as Back.
     if event.alt or event.ctrl or event.meta or event.shift { return }
     event.prevent_default()
-    plan.delay(parcel.id, :whole, months, is_held: true)
+    plan.nudge(parcel.id, months)
   }
 
   <div
