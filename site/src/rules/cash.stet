@@ -20,7 +20,7 @@ pub fn to_pay_in_a_year(parcel: Parcel, today: time.Date) -> Int {
     result == 0
   }
 
-  if not parcel.is_active() { return 0 }
+  if parcel.is_abandoned() { return 0 }
   last = month_of(today) + 11
   contract = parcel.contract
   for_land = if parcel.closing() <= last {

@@ -116,7 +116,7 @@ pub fn upcoming(parcels: [Parcel], today: time.Date) -> List<Deadline> {
       found.count_of(deadline) == times_ahead(parcels[..at], deadline, today)
     }
 
-    if not parcel.is_active() or parcel.has_closed(today) { continue }
+    if parcel.is_abandoned() or parcel.has_closed(today) { continue }
     found.append(deadlines_of(parcel).filter(it => it.is_ahead(parcel, today)))
   }
 
@@ -132,7 +132,9 @@ pub proof fn no_deposit_is_forfeited_unannounced(
 ) {
   spec day = deposit.nonrefundable_from
 
-  require parcels.has(parcel) and parcel.is_active() and parcel.contract.deposits.has(deposit)
+  require parcels.has(parcel)
+    and not parcel.is_abandoned()
+    and parcel.contract.deposits.has(deposit)
   require today <= day and not parcel.has_closed(day)
 
   claim upcoming(parcels, today)

@@ -28,10 +28,10 @@ pub Parcel is Json {
   fn upgrade(take saved: ParcelV1) -> Parcel { saved.as_one_phase() }
 }
 
-pub fn Parcel.is_active(self) -> Bool { @abandoned_on is none }
+pub fn Parcel.is_abandoned(self) -> Bool { @abandoned_on is not none }
 
 // Whether there's work left, which could be delayed or abandoned.
-pub fn Parcel.is_open(self, now: Month) -> Bool { @is_active() and now < @schedule.ready() }
+pub fn Parcel.is_open(self, now: Month) -> Bool { not @is_abandoned() and now < @schedule.ready() }
 
 // The purchase closes at the end of this month.
 pub fn Parcel.closing(self) -> Month {

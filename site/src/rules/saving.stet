@@ -125,7 +125,7 @@ pub fn save_parcel(
   if board.town(entry.town_id) is none { return :town_deleted }
   now = month_of(today)
   after = entry.parcel(id, board.parcel(id), now)
-  if board.parcel(id) is some(before) and (before.is_open(now) or not before.is_active()) {
+  if board.parcel(id) is some(before) and (before.is_open(now) or before.is_abandoned()) {
     if kept_phase_left_last(entry, before) is some(at) {
       return :kept_phase_last(at, before.schedule.phases[at].lots)
     }
@@ -140,7 +140,7 @@ pub fn save_parcel(
 }
 
 fn kept_phase_left_last(entry: ParcelEntry, before: Parcel) -> Int? {
-  if before.is_active() { return none }
+  if not before.is_abandoned() { return none }
   last = entry.phases[entry.phases.size - 1]
   at = try before.schedule.phases.find_where(phase => phase.id == last.id)
   if before.supplies(at) { at } else { none }

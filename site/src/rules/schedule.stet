@@ -13,12 +13,13 @@ pub table Stage | label: Str {
   purchase      | "Purchase"
 }
 
-pub const max_stage_months = 120
+// The longest that a stage, a phase or a wait can be.
+pub const max_step_months = 120
 pub const max_phases = 8
 pub const max_lots = 100_000
 
-pub type Length = Int where 1 <= it <= max_stage_months, "Give 1 to 120 months."
-pub type Wait = Int where 0 <= it <= max_stage_months, "Give 0 to 120 months."
+pub type Length = Int where 1 <= it <= max_step_months, "Give 1 to 120 months."
+pub type Wait = Int where 0 <= it <= max_step_months, "Give 0 to 120 months."
 pub type Lots = Int where 1 <= it <= max_lots, "Give 1 to 100,000 lots."
 
 // The work of a stage or a phase. It was budgeted over `planned` months, and now takes `months`.
@@ -70,7 +71,7 @@ pub fn Schedule.end_of(self, stage: Stage) -> Month { @start_of(stage) + @work(s
 // The first month of a phase's work. Here and below, `at` counts the phases from 0.
 pub fn Schedule.phase_start(self, at: Int) -> Month {
   require 0 <= at < @phases.size
-  claim @end_of(:purchase) <= result <= @end_of(:purchase) + (2 * at + 1) * max_stage_months
+  claim @end_of(:purchase) <= result <= @end_of(:purchase) + (2 * at + 1) * max_step_months
   claim never panics
 
   @end_of(:purchase) + @phases[..at].sum(phase => phase.wait + phase.work.months) + @phases[at].wait
@@ -340,8 +341,9 @@ pub spec fn Schedule.is_shifted(self, before: Schedule, months: Int, now: Month)
   }
 }
 
-// Another tab may have removed a phase that's being dragged, so the step may be gone.
-pub fn Schedule.can_stretch(self, step: Step, now: Month) -> Bool {
+// Whether a step's end is still ahead, so that it can be dragged one way or the other. Another tab
+// may have removed a phase that's being dragged, so the step may be gone.
+pub fn Schedule.can_move_end(self, step: Step, now: Month) -> Bool {
   @has(step) and now + step.fewest_months() <= @span(step).end
 }
 
@@ -359,10 +361,10 @@ pub fn Schedule.stretch(edit self, step: Step, months: Int, now: Month) {
       or now <= min(@phase_start(at), (old self).phase_start(at))
   }
 
-  if not @can_stretch(step, now) { return }
+  if not @can_move_end(step, now) { return }
   span = @span(step)
   shortest = max(0, now - span.first) + step.fewest_months()
-  length = (span.months() + months).clamp(shortest, max_stage_months)
+  length = (span.months() + months).clamp(shortest, max_step_months)
 
   // allow(slow-guard): There are 8 phases at most.
   match step {
@@ -390,7 +392,7 @@ pub fn Schedule.shift(edit self, months: Int, now: EnteredMonth) {
     proof alike_schedules_share_a_past(self, old self, now)
   } else if @step_in(now) is some(step) {
     match step {
-      :phase(at) if @can_stretch(:wait(at), now) => @stretch(:wait(at), months, now)
+      :phase(at) if @can_move_end(:wait(at), now) => @stretch(:wait(at), months, now)
       else => @stretch(step, months, now)
     }
   }

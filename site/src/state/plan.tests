@@ -86,10 +86,10 @@ test "Put it back takes back the latest run of moves, or else the latest abandon
   for _ in 0..3 {
     step = each(Try.move, Try.walk_away_or_back)
     before = stored_board(tab)
-    is_active = before.parcels[0].is_active()
+    is_abandoned = before.parcels[0].is_abandoned()
     match step {
       :move => tab.press_in("Move Orchard", "right")
-      :walk_away_or_back => tab.click(if is_active { "Abandon parcel" } else { "Restore" })
+      :walk_away_or_back => tab.click(if is_abandoned { "Restore" } else { "Abandon parcel" })
     }
 
     // An abandoned parcel doesn't move.

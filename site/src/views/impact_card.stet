@@ -13,8 +13,8 @@ import ./exit_figures { ExitFigures }
 import ./words
 
 fn headline(before: Parcel, after: Parcel) -> Text {
-  if not after.is_active() { return "{after.name} abandoned" }
-  if not before.is_active() { return "{after.name} restored" }
+  if after.is_abandoned() { return "{after.name} abandoned" }
+  if before.is_abandoned() { return "{after.name} restored" }
   delay = after.schedule.ready() - before.schedule.ready()
   if delay == 0 { return "{after.name}, no earlier or later" }
   "{after.name}, {words.months(delay.abs())} {if delay > 0 { "later" } else { "earlier" }}"

@@ -21,7 +21,7 @@ pub view Overview(board: Board, end: Month) {
     <Figure
       label="Lost by walking away"
       value={short_dollars(@money.lost)}
-      note="{board.parcels.count(it => not it.is_active()).with_noun("parcel", "parcels")} abandoned"
+      note="{board.parcels.count(it => it.is_abandoned()).with_noun("parcel", "parcels")} abandoned"
     />
   </dl>
 }

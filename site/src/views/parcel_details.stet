@@ -72,7 +72,8 @@ view Leaving(parcel: Parcel) {
   }
 }
 
-fn can_stretch(parcel: Parcel, step: Step, months: Int) -> Bool {
+// Whether a press of − or + would change anything.
+fn would_move(parcel: Parcel, step: Step, months: Int) -> Bool {
   var moved = copy parcel
   moved.delay(:end_of(step), months, clock.now)
   moved != parcel
@@ -89,7 +90,7 @@ view StepRow(parcel: Parcel, step: Step) {
     <button
       class="ghost icon small"
       aria-label="Shorten {name}"
-      disabled={not can_stretch(parcel, step, -1)}
+      disabled={not would_move(parcel, step, -1)}
       on.click={plan.delay(parcel.id, :end_of(step), -1)}
     >
       <Icon name={icons.minus}/>
@@ -98,7 +99,7 @@ view StepRow(parcel: Parcel, step: Step) {
     <button
       class="ghost icon small"
       aria-label="Lengthen {name}"
-      disabled={not can_stretch(parcel, step, 1)}
+      disabled={not would_move(parcel, step, 1)}
       on.click={plan.delay(parcel.id, :end_of(step), 1)}
     >
       <Icon name={icons.plus}/>

@@ -18,7 +18,7 @@ pub view ParcelLane(parcel: Parcel, axis: Axis) {
     class="lane parcel"
     id="parcel-{parcel.id}"
     class.selected={selection.parcel_id == parcel.id}
-    class.abandoned={not parcel.is_active()}
+    class.abandoned={parcel.is_abandoned()}
     style.--rows={row_of(parcel.schedule, parcel.schedule.phases.size - 1, axis) + 1}
   >
     <div class="lane-label">
@@ -101,7 +101,7 @@ view Bar(parcel: Parcel, axis: Axis) {
         if step is :phase(at) and parcel.schedule.phases.size > 1 {
           <span class="phase-number">"{at + 1}"</span>
         }
-        if parcel.is_active() and parcel.schedule.can_stretch(step, clock.now) {
+        if not parcel.is_abandoned() and parcel.schedule.can_move_end(step, clock.now) {
           // This hears the press before the bar does, so its grip is the one that's held.
           <span class="handle" on.pointerdown={grab(:end_of(step), event)}></span>
         }

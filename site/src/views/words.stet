@@ -40,7 +40,7 @@ pub fn step_name(schedule: Schedule, step: Step) -> Text {
 }
 
 pub fn status(parcel: Parcel, now: Month) -> Text {
-  if not parcel.is_active() { return "Abandoned" }
+  if parcel.is_abandoned() { return "Abandoned" }
   if now < parcel.schedule.start { return "Not started" }
   step = parcel.schedule.step_in(now) else return "Finished"
   count = parcel.schedule.phases.size

@@ -50,7 +50,7 @@ pub fn Parcel.abandon(edit self, day: Day, today: Day) {
   claim if day == today and (old self).is_open(month_of(today)) { @abandoned_on == today }
 
   // Abandoning it again can't move the day, and so can't add to the loss.
-  claim (old self).is_active() or identical(self, old self)
+  claim if (old self).is_abandoned() { identical(self, old self) }
 
   // The town keeps every lot that's finished today, whatever the day.
   claim every month in 0..=month_of(today) {
@@ -58,7 +58,7 @@ pub fn Parcel.abandon(edit self, day: Day, today: Day) {
   }
 
   // No day gives up a phase that's finished today, or leaves any of its cost out of the loss.
-  claim if (old self).is_active() and @abandoned_on is some(recorded) {
+  claim if not (old self).is_abandoned() and @abandoned_on is some(recorded) {
     recorded <= today and every at, phase in @schedule.phases {
       if @schedule.phase_ready(at) <= month_of(today) {
         not @is_given_up(at)

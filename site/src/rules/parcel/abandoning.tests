@@ -11,7 +11,7 @@ test "an abandoned parcel stays as it was left" {
 test "finished lots can't be abandoned" {
   var parcel = orchard()
   parcel.abandon(day("2027-12-01"), day("2027-12-01"))
-  expect parcel.is_active()
+  expect not parcel.is_abandoned()
 }
 
 test "an earlier day is recorded, unless a phase has been finished since" {
@@ -36,7 +36,7 @@ test "an earlier day is recorded, unless a phase has been finished since" {
 test "a finished parcel can't be abandoned as of a day when it was open" {
   var parcel = orchard()
   parcel.abandon(day("2027-11-30"), day("2027-12-01"))
-  expect parcel.is_active()
+  expect not parcel.is_abandoned()
 }
 
 test "the last phase is never kept, even if it was ready before the day of abandoning" {

@@ -44,7 +44,7 @@ pub fn Parcel.delay(edit self, grip: Grip, months: Int, now: EnteredMonth) {
 
   claim @schedule.keeps_finished_phases(old @schedule, now)
 
-  if not @is_active() { return }
+  if @is_abandoned() { return }
   match grip {
     :whole => @schedule.shift(months, now)
     :end_of(step) => @schedule.stretch(step, months, now)
@@ -65,5 +65,5 @@ pub fn Parcel.will_close_late(self, today: time.Date) -> Bool {
   spec last_allowed = last_day_of(month_of(@contract.close_by))
   claim result == (@abandoned_on is none and today <= closing_day and last_allowed < closing_day)
 
-  @is_active() and not @has_closed(today) and @months_late() > 0
+  not @is_abandoned() and not @has_closed(today) and @months_late() > 0
 }
