@@ -1,11 +1,14 @@
 import icons { Icon }
-import ./shades { Shade }
+import ../rules/schedule { Stage }
+import ./words
 
 pub view Legend() {
   <ul class="legend" aria-label="Legend">
-    for shade in Shade.all {
-      <li><span class="swatch stage-{shade.name}"></span>{shade.label}</li>
+    for stage in Stage.all {
+      <li><span class="swatch stage-{stage.name}"></span>{stage.label}</li>
     }
+    <li><span class="swatch stage-site_work"></span>{words.site_work}</li>
+    <li><span class="swatch stage-wait"></span>{words.waiting}</li>
     <li><span class="swatch lots"></span>"Finished lots"</li>
     <li><span class="swatch missed"></span>"Missed sales"</li>
     <li>

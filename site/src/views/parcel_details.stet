@@ -84,7 +84,7 @@ view StepRow(parcel: Parcel, step: Step) {
   span = parcel.schedule.span(step)
 
   <li class="stage-row">
-    <span class="swatch stage-{shade_of(step).name}"></span>
+    <span class="swatch stage-{shade_of(step)}"></span>
     <span class="grow">{name}</span>
     if span.months() > 0 { <small class="muted">"to {month_text(span.end - 1)}"</small> }
     <button

@@ -10,6 +10,7 @@ import ../rules/supply { Town }
 import ../state/editor
 import ./date_inputs { DayInput, MonthInput }
 import ./money_input { MoneyInput }
+import ./words
 
 const usual_months: List<Length> = [1, 3, 9, 1]
 const usual_site_work = WorkEntry { months: 9, cost: 0 }
@@ -66,7 +67,6 @@ view StageFields(edit draft: Draft<ParcelEntry?>) {
   <small class="muted">"A stage's cost is its fees and work, without the price of the land."</small>
 }
 
-// A parcel's only phase is just its site work, and is labeled so.
 view PhaseFields(edit phases: Draft<List<PhaseEntry>>) {
   // The phase that was added last, whose first field gets the focus.
   var added: Int? = none
@@ -79,7 +79,7 @@ view PhaseFields(edit phases: Draft<List<PhaseEntry>>) {
 
   <div class="phases" tabindex="-1" form-part={edit @phases}>
     for i, phase in @phases {
-      name = if @phases.size == 1 { "Site work" } else { "Phase {i + 1}" }
+      name = words.phase_name(i, @phases.size)
       <div class="fields phase">
         <b class="stage-site_work">{name}</b>
         if i > 0 {

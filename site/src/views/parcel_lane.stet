@@ -88,7 +88,7 @@ view Bar(parcel: Parcel, axis: Axis) {
       }
 
       <div
-        class="stage stage-{shade_of(step).name}"
+        class="stage stage-{shade_of(step)}"
         class.supplied={step is :phase(at) and parcel.supplies(at)}
         style.--row={row}
         style.width="{share(span.months(), @length)}%"
@@ -96,7 +96,7 @@ view Bar(parcel: Parcel, axis: Axis) {
         data-tip={describe(parcel.schedule, step)}
       >
         <span class="stage-name">
-          if step is :wait(_) { "Wait" } else { {words.step_name(parcel.schedule, step)} }
+          if step is :wait(_) { {words.waiting} } else { {words.step_name(parcel.schedule, step)} }
         </span>
         if step is :phase(at) and parcel.schedule.phases.size > 1 {
           <span class="phase-number">"{at + 1}"</span>

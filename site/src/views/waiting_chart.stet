@@ -21,7 +21,7 @@ pub view WaitingChart(parcel: Parcel) {
       loss = loss_in(parcel, month)
       shade = shade_of(parcel.schedule.step_in(month) else :stage(:offer))
       <div data-tip="Walking away on {day_text(last_day_of(month))} loses {words.dollars(loss)}">
-        <span class="stage-{shade.name}" style.height="{share(loss, @most)}%"></span>
+        <span class="stage-{shade}" style.height="{share(loss, @most)}%"></span>
       </div>
     }
   </div>

@@ -31,11 +31,19 @@ pub fn short_dollars(amount: Int) -> Text {
 expect [999, 1_500, 999_499, 999_500, 2_345_000].map(short_dollars)
   == ["$999", "$2k", "$999k", "$1.00M", "$2.35M"]
 
+pub const site_work = "Site work"
+pub const waiting = "Wait"
+
+// A parcel's only phase is just its site work, and is named so.
+pub fn phase_name(at: Int, phase_count: Int) -> Text {
+  if phase_count == 1 { site_work } else { "Phase {at + 1}" }
+}
+
 pub fn step_name(schedule: Schedule, step: Step) -> Text {
   match step {
     :stage(stage) => stage.label
     :wait(at) => "Wait for phase {at + 1}"
-    :phase(at) => if schedule.phases.size == 1 { "Site work" } else { "Phase {at + 1}" }
+    :phase(at) => phase_name(at, schedule.phases.size)
   }
 }
 
