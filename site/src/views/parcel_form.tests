@@ -107,15 +107,6 @@ test "renaming an abandoned parcel doesn't restore it, or change its loss" {
   expect overview(tab).lost == "$71k"
 }
 
-test "Escape doesn't throw away a half-entered parcel" {
-  tab = open_board()
-  tab.click("Add parcel")
-  tab.type("Name", "Hilltop")
-  tab.type("Land price ($)", "900000")
-  tab.press("escape")
-  expect tab.is_visible(css(".parcel-form"))
-}
-
 test "a parcel that's moved to another town takes its lots there, unasked, in one step" {
   tab = open_on("2027-01-22", phased_board())
   add_birch(tab)

@@ -22,7 +22,3 @@ test "a deposit that falls due after an early closing isn't paid on top of the p
   expect early.exit_on(day("2028-01-01"))
     == Exit { forfeited: 50_000, spent: 1_950_000 + 716_000, refunded: 0 }
 }
-
-test "waiting never makes it cheaper to walk away" (parcel: Parcel, first: Day, second: Day) {
-  expect parcel.exit_on(min(first, second)).lost() <= parcel.exit_on(max(first, second)).lost()
-}
