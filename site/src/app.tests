@@ -1,11 +1,13 @@
+import clock as device_clock { FakeClock }
 import test_tabs { css, open_tab }
-import ./rules/examples { month, oak_in_eight, orchard, phased_board, two_towns }
+import ./rules/calendar { month_of, month_text, year_month }
+import ./rules/examples { day, month, oak_in_eight, orchard, phased_board, two_towns }
 import ./rules/supply { Town }
-import ./testing/figures { percent, read_all }
-import ./testing/steps { edit_parcel }
-import ./testing/visits { open_board }
+import ./testing/figures { ExitShown, exit_heading, exit_shown, overview, percent, read_all, ready }
+import ./testing/steps { edit_parcel, type_all }
+import ./testing/visits { open_board, set_today }
 
-with test_tabs
+with Clock = FakeClock(), test_tabs
 
 test "a first visit shows a sample in which one town runs out" {
   expect read_all(open_tab("/"), ".town .badge")
@@ -104,4 +106,56 @@ test "a town is called covered only if every month is projected, and any that ar
   is_called_covered = read_all(tab, "[aria-label=Birch] .badge") == ["Covered to Feb 2030"]
   expect is_called_covered == (is_whole and stock > 0)
   expect read_all(tab, ".alert").any(it => it.starts_with("Birch isn't projected")) == not is_whole
+}
+
+test "README.md's example runs as shown, on any day" {
+  set_time_limit(120s)
+  today = day(each("2027-01-08", "2027-12-31", "2028-02-29", "2031-07-01"))
+  now = month_of(today)
+  set_today("{today}")
+  tab = open_tab("/")
+  tab.click("More")
+  tab.click("Start an empty board")
+  tab.click("Add your first town")
+  type_all(tab, [("Name", "Alder"), ("Finished lots", "100"), ("Homes sold a month", "5")])
+  tab.click("Save")
+  expect read_all(tab, ".town .badge") == ["Runs out {month_text(now + 20)}"]
+
+  tab.click("Add parcel")
+  for _ in 0..2 { tab.click("Add a deposit") }
+  type_all(tab, [
+    ("Name", "Oak"),
+    ("Offer starts", "{year_month(now - 1)}"),
+    ("Offer cost", "2000"),
+    ("Lots", "90"),
+    ("Land price ($)", "2000000"),
+    ("Must close by", "{today.year + 2}-12-31"),
+    ("Deposit 1 ($)", "50000"),
+    ("Deposit 1 due", "{today}"),
+    ("Deposit 1 nonrefundable from", "{today}"),
+    ("Deposit 2 ($)", "100000"),
+    ("Deposit 2 due", "{today}"),
+    ("Deposit 2 nonrefundable from", "{today.year + 1}-01-15"),
+  ])
+  tab.click("Save")
+  expect ready(tab, "Oak") == month_text(now + 22) and read_all(tab, ".gap-label b") == ["−10"]
+  expect read_all(tab, ".town .badge") == ["Runs out {month_text(now + 20)}"]
+
+  marks = tab.bounding_boxes(css(".deposit-mark, .close-by"))
+  tab.click("Move Oak")
+  for _ in 0..3 { tab.press("right") }
+  expect read_all(tab, ".impact h2") == ["Oak, 3 months later"]
+  expect read_all(tab, ".impact li").map(it => Text(it.cut(',').0)) == ["Alder loses 15 sales"]
+  expect read_all(tab, ".gap-label b") == ["−25"]
+  expect marks.size == 3 and tab.bounding_boxes(css(".deposit-mark, .close-by")) == marks
+  tab.click("Put it back")
+
+  expect exit_heading(tab) == "If you walk away today"
+  expect exit_shown(tab)
+    == ExitShown { deposits: "$50,000", spent: "$2,000", lost: "$52,000", refunded: "$100,000" }
+  tab.click("Abandon parcel")
+  expect read_all(tab, ".impact li").map(it => Text(it.cut(',').0)) == ["Alder loses 70 sales"]
+  expect overview(tab).lost == "$52k"
+  tab.click("Undo")
+  expect tab.is_visible("Abandon parcel") and overview(tab).lost == "$0"
 }

@@ -34,13 +34,16 @@ fn until_noon_on(day: Str) -> Duration {
   (time.parse("{day}T12:00:00Z") else panic("that isn't a date")) - Clock.now()
 }
 
+// Sets the device's date, before any tab is open.
+pub fn set_today(day: Str) { Clock.jump_after(0s, until_noon_on(day)) }
+
 pub fn open_on(
   day: Str,
   board: Board,
   window: (Int, Int) = roomy,
   has_touch: Bool = false,
 ) -> BrowserTab {
-  Clock.jump_after(0s, until_noon_on(day))
+  set_today(day)
   open_board(board: board, window: window, has_touch: has_touch)
 }
 
